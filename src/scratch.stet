@@ -1,0 +1,30 @@
+// The disk and the memory that a run may work in.
+import file_changes
+import io
+
+// Everything that grows with the input is sized from `memory`, by the shares below.
+pub data Space { folder: Path, memory: Size }
+
+const max_block_bytes = 256 * 1024  // Larger reads and writes are no faster.
+
+// The size of a tape's buffer. Fewer than 80 tapes are being read or written at any time.
+pub fn Space.block_bytes(self) -> Size { min(@memory / 256, max_block_bytes) }
+
+// A temporary file with no name, so that even a kill leaves nothing behind. It's only created by
+// the first write, so data that fits in its owner's buffer never touches the disk.
+pub type File { folder: Path, file: io.File? = none }
+
+pub fn File.new(space: Space) -> File { File { folder: space.folder } }
+
+pub fn File.write_at(edit self, at: Int, data: [u8]) {
+  if @file is none { @file = file_changes.create_unnamed(@folder) }
+  file = @file else panic("the file was just created")
+  file.write_at(at, data)
+}
+
+// Fills the whole of `into` with bytes that were written earlier.
+pub fn File.read_at(self, at: Int, edit into: [u8]) {
+  if into.is_empty() { return }
+  file = @file else panic("only bytes that were written are read")
+  if file.read_at(at, edit into) < into.size { fail file.error(:changed) }
+}
