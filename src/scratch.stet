@@ -10,6 +10,9 @@ const max_block_bytes = 256 * 1024  // Larger reads and writes are no faster.
 // The size of a tape's buffer. Fewer than 80 tapes are being read or written at any time.
 pub fn Space.block_bytes(self) -> Size { min(@memory / 256, max_block_bytes) }
 
+// The share of a sort by number. At most four are alive at once.
+pub fn Space.number_sort_bytes(self) -> Size { @memory / 8 }
+
 // A temporary file with no name, so that even a kill leaves nothing behind. It's only created by
 // the first write, so data that fits in its owner's buffer never touches the disk.
 pub type File { folder: Path, file: io.File? = none }
