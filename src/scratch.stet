@@ -7,7 +7,7 @@ pub data Space { folder: Path, memory: Size }
 
 const max_block_bytes = 256 * 1024  // Larger reads and writes are no faster.
 
-// The size of a tape's buffer. Fewer than 80 tapes are being read or written at any time.
+// The size of a tape's buffer. Ranking leaves two tapes waiting for each of its 60 rounds or so.
 pub fn Space.block_bytes(self) -> Size { min(@memory / 256, max_block_bytes) }
 
 // The share of a sort by number. At most four are alive at once.
