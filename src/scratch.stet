@@ -13,6 +13,9 @@ pub fn Space.block_bytes(self) -> Size { min(@memory / 256, max_block_bytes) }
 // The share of a sort by number. At most four are alive at once.
 pub fn Space.number_sort_bytes(self) -> Size { @memory / 8 }
 
+// The share of a batch that's sorted by text. Only one is filled at a time, and never during ranking.
+pub fn Space.text_sort_bytes(self) -> Size { @memory / 2 }
+
 // A temporary file with no name, so that even a kill leaves nothing behind. It's only created by
 // the first write, so data that fits in its owner's buffer never touches the disk.
 pub type File { folder: Path, file: io.File? = none }
