@@ -1,0 +1,59 @@
+// One line of the input: an id, a parent, a date and a page count, separated by tabs.
+import time
+
+// The input begins with these names. Any further columns are only carried along.
+pub const columns = "id\tparent\tdate\tpages"
+
+// Bytes that sort in date order, with undated documents last.
+pub const date_key_bytes = 12
+pub type DateKey = [u8; date_key_bytes]
+
+pub type PageCount = Int where it >= 0
+
+// A document at the top level has an empty parent.
+pub data Document { id: [u8], parent: [u8], date: DateKey, pages: PageCount }
+
+pub table Mistake | message: Str {
+  few_columns     | "expected an id, a parent, a date and a page count, separated by tabs"
+  empty_id        | "the id is empty"
+  nul_in_id       | "the id or the parent has a NUL byte"
+  bad_date        | "the date isn't like 2024-03-09 or 2024-03-09T17:30:00Z, and isn't empty"
+  bad_pages       | "the page count isn't a whole number from 0 to 2^63 - 1"
+}
+
+pub fn is_header(line: [u8]) -> Bool {
+  line.strip_prefix(columns) is some(rest) and (rest.is_empty() or rest[0] == '\t')
+}
+
+pub fn parse(line: [u8]) -> Document {
+  (id, some(after_id)) = line.cut('\t') else fail Mistake.few_columns
+  (parent, some(after_parent)) = after_id.cut('\t') else fail Mistake.few_columns
+  (date, some(after_date)) = after_parent.cut('\t') else fail Mistake.few_columns
+  (pages, _) = after_date.cut('\t')
+  if id.is_empty() { fail Mistake.empty_id }
+
+  // A NUL marks the end of an id inside a sort key.
+  if id.has(0) or parent.has(0) { fail Mistake.nul_in_id }
+  Document {
+    id,
+    parent,
+    date: date_key(date) else fail Mistake.bad_date,
+    pages: pages.parse_digits(10) else fail Mistake.bad_pages,
+  }
+}
+
+fn date_key(text: [u8]) -> DateKey? {
+  var key: DateKey = [255; date_key_bytes]
+  if text.is_empty() { return key }
+  (seconds, nanoseconds) = try since_1970(text)
+  key.store_be64(0, u64(seconds - time.min_millis / 1000))
+  key.store_be32(8, u32(nanoseconds))
+  key
+}
+
+// A day with no time of day counts as its first moment in UTC.
+fn since_1970(text: [u8]) -> (Int, Int)? {
+  if time.Date.parse(text) is some(day) { return (day.day_number() * 86_400, 0) }
+  timestamp = time.Timestamp.parse(try text.utf8()) catch _ { return none }
+  timestamp.to_parts()
+}
