@@ -1,0 +1,12 @@
+import io
+import ./catalog { Catalog }
+import ./scratch { Space }
+
+// So small that a few documents spill to disk, and a line may have 64 bytes.
+pub fn small_space() -> Space { Space { folder: ".", memory: 1 << 14 } }
+
+// Reads lines whose columns are separated by commas, after a header.
+pub fn catalog_of(lines: [Str]) -> Catalog {
+  io.save("in", "id,parent,date,pages\n{lines.join("\n")}".replace(",", "\t"))
+  catalog.read(small_space(), io.reader("in"))
+}
