@@ -1,0 +1,121 @@
+import random
+import system { FakeDisk }
+import ./helpers { catalog_of, small_space }
+
+with Fs, Disk, FileInfo, FileControl = FakeDisk.new()
+
+// The rows that the program writes, without the header, and with commas for tabs.
+fn rows_of(lines: [Str]) -> List<Text> {
+  var order = arrange(small_space(), catalog_of(lines)), out = List<u8>()
+  tally = order.write(bytes => out.extend(bytes))
+  text = out.utf8_lossy().replace("\t", ",")
+  for status in Status.all { expect tally.of(status) == text.count(",{status.label},") }
+  text.lines()[1..].map(line => copy line)
+}
+
+test "a family is followed by broken families, and then by circles" {
+  lines = [
+    "scan,reply,2024-01-01,2",
+    "loop,loop,,7",
+    "stray,lost,,1",
+    "reply,inbox,2024-03-02,1",
+    "inbox,,,0,Inbox",
+    "inner,stray,,4",
+    "caught,loop,,1",
+    "offer,inbox,2024-03-01,3",
+  ]
+
+  expect rows_of(lines) == [
+    "0,,,ok,inbox,,,0,Inbox",
+    "1,1,3,ok,offer,inbox,2024-03-01,3",
+    "1,4,4,ok,reply,inbox,2024-03-02,1",
+    "2,5,6,ok,scan,reply,2024-01-01,2",
+    "0,7,7,missing-parent,stray,lost,,1",
+    "1,8,11,missing-ancestor,inner,stray,,4",
+    ",,,circular-ancestor,caught,loop,,1",
+    ",,,circular,loop,loop,,7",
+  ]
+}
+
+// The plain version: it follows links in memory, and shares nothing with the program.
+
+// Day 0 means that there's no date.
+data Paper { id: Text, parent: Text, day: Int, pages: Int }
+
+fn Paper.line(self) -> Text {
+  date = if @day == 0 { "" } else { "2024-01-{@day.zero_pad(2)}" }
+  "{@id},{@parent},{date},{@pages}"
+}
+
+type Model { papers: List<Paper>, rows: List<Text> = [], last_page: Int = 0 }
+
+fn Model.children(self, parent: Str) -> List<Paper> {
+  @papers.filter(it => it.parent == parent).sorted_by(it => (it.day == 0, it.day, it.id[..]))
+}
+
+fn Model.visit(edit self, paper: Paper, depth: Int, status: Str) {
+  range = if paper.pages == 0 { "," } else { "{@last_page + 1},{@last_page + paper.pages}" }
+  @last_page += paper.pages
+  @rows.push("{depth},{range},{status},{paper.line()}")
+  for child in @children(paper.id) {
+    @visit(child, depth + 1, if status == "ok" { "ok" } else { "missing-ancestor" })
+  }
+}
+
+fn expected_rows(papers: [Paper]) -> List<Text> {
+  var model = Model { papers: copy papers }
+  parents = Map.of(papers, paper => (paper.id, paper.parent))
+  for paper in model.children("") { model.visit(paper, 0, "ok") }
+  for parent in Set.of(parents.values()).keys().sorted() {
+    if parent.is_empty() or parents.has(parent) { continue }
+    for paper in model.children(parent) { model.visit(paper, 0, "missing-parent") }
+  }
+
+  for paper in papers.sorted_by(it => it.id[..]) {
+    var ancestors = Set<Text>(), at = copy paper.parent
+    while parents.has(at) and ancestors.add(at) { at = parent_of(parents, at) }
+    if not parents.has(at) { continue }
+    status = if ancestors.has(paper.id) { "circular" } else { "circular-ancestor" }
+    model.rows.push(",,,{status},{paper.line()}")
+  }
+
+  model.rows
+}
+
+fn parent_of(parents: Map<Text, Text>, id: Str) -> Text { parents.get(id) else panic("no such id") }
+
+fn check_against_model(papers: [Paper]) {
+  lines = papers.map(paper => paper.line())
+  rows = rows_of(lines.map(line => line[..]))
+  expect rows.size == papers.size
+  expect rows == expected_rows(papers)
+}
+
+test "it agrees with the plain version on every way to link four documents" {
+  names = ["", "a", "b", "c", "d", "lost"]
+  set_time_limit(120s)
+  check_against_model([
+    Paper { id: "c", parent: names[each(0..6)], day: 1, pages: 1 },
+    Paper { id: "a", parent: names[each(0..6)], day: 2, pages: 2 },
+    Paper { id: "d", parent: names[each(0..6)], day: 0, pages: 0 },
+    Paper { id: "b", parent: names[each(0..6)], day: 1, pages: 5 },
+  ])
+}
+
+// Most parents are among the `reach` documents before their child, so a small reach makes deep
+// families. The others are any document at all, or are missing, or there's none.
+test "it agrees with the plain version on larger collections" (count: u8, reach: u8, seed: u8) {
+  var rng = random.new(seed)
+  var papers = List.filled_by(count, index => {
+    parent = match rng.below(20) {
+      0 => ""
+      1 | 2 => "message-{rng.below(Int(count) + 20)}"
+      else => "message-{index - 1 - rng.below(min(reach, index) + 1)}"
+    }
+
+    Paper { id: "message-{index}", parent, day: rng.below(4), pages: rng.below(4) }
+  })
+
+  rng.shuffle(edit papers)
+  check_against_model(papers)
+}
