@@ -13,8 +13,20 @@ pub type Problem =
   | no_header
   | mistake(Mistake)
   | repeated_id(first_line: Int)
+  | long_line(max_bytes: Int)
   | too_many_pages
   | too_many_documents
+
+pub fn Problem.message(self) -> Text {
+  match self {
+    :no_header => "expected a header that begins with id, parent, date and pages, separated by tabs"
+    :mistake(mistake) => mistake.message
+    :repeated_id(first_line) => "line {first_line} has the same id"
+    :long_line(max_bytes) => "the line is over {max_bytes} bytes, and needs a larger --memory"
+    :too_many_pages => "the pages add up to more than 2^63 - 1"
+    :too_many_documents => "there are more than {max_documents.with_commas()} documents"
+  }
+}
 
 pub data BadLine { line_number: Int, problem: Problem }
 
@@ -94,7 +106,9 @@ fn sort_by_id(
     value.extend(parsed.date)
     value.extend(line[parsed.id.size..])
     sorter.add(parsed.id, value)
-  })
+  }) catch io.Error { reason: :too_large, .. } {
+    fail only_problem(line_number + 1, :long_line(max_bytes: space.max_line_bytes()))
+  }
 
   if line_number == 0 { fail only_problem(1, :no_header) }
   (header, sorter.finish())

@@ -9,16 +9,18 @@ import ./text_sort
 import ./text_tape
 import ./tour
 
-pub table Status    | label: Str          | is_placed: Bool {
-  ok                | "ok"                | true
-  missing_parent    | "missing-parent"    | true
-  missing_ancestor  | "missing-ancestor"  | true
-  circular          | "circular"          | false
-  circular_ancestor | "circular-ancestor" | false
+pub table Status    | label: Str          | is_placed: Bool | meaning: Str {
+  ok                | "ok"                | true            | "in a complete family"
+  missing_parent    | "missing-parent"    | true            | "the parent isn't in the input"
+  missing_ancestor  | "missing-ancestor"  | true            | "inside one whose parent is missing"
+  circular          | "circular"          | false           | "its own ancestor, so it has no pages"
+  circular_ancestor | "circular-ancestor" | false           | "inside a circle, so it has no pages"
 }
 
 // How many documents have each status.
 pub type Tally { counts: [Size; 5] = [0; 5] }
+
+pub fn Tally.new() -> Tally { Tally {} }
 
 pub fn Tally.of(self, status: Status) -> Size { @counts[Int(status)] }
 
@@ -91,7 +93,7 @@ fn places_of(edit places: tape.Reader<Place>, document: u32) -> (Place, Place) {
 // Writes a header, and then each document's line with four columns in front of it.
 pub fn ReadingOrder.write(edit self, add: fn([u8]) fails io.Error) -> Tally {
   var out = concat(["depth\tfirst_page\tlast_page\tstatus\t", @header, "\n"])
-  var tally = Tally {}, pager = Pager(), written = 0
+  var tally = Tally(), pager = Pager(), written = 0
   while @rows.advance() {
     value = @rows.value()
     (depth, listing) = (value.load_le32(depth_at), Listing.decode(value[listing_at..]))

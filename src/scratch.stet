@@ -17,8 +17,12 @@ pub fn Space.max_line_bytes(self) -> Size { min(@memory / 256, 1 << 31) }
 // The share of a sort by number. At most four are alive at once.
 pub fn Space.number_sort_bytes(self) -> Size { @memory / 8 }
 
-// The share of a batch that's sorted by text. Only one is filled at a time, and never during ranking.
+// The share of a batch that's sorted by text. Only one is filled at a time, and never during
+// ranking.
 pub fn Space.text_sort_bytes(self) -> Size { @memory / 2 }
+
+// This is kept apart from a failure to read the input or write the output, as its cure differs.
+pub data Error { cause: io.Error }
 
 // A temporary file with no name, so that even a kill leaves nothing behind. It's only created by
 // the first write, so data that fits in its owner's buffer never touches the disk.
@@ -27,14 +31,18 @@ pub type File { folder: Path, file: io.File? = none }
 pub fn File.new(space: Space) -> File { File { folder: space.folder } }
 
 pub fn File.write_at(edit self, at: Int, data: [u8]) {
-  if @file is none { @file = file_changes.create_unnamed(@folder) }
+  if @file is none {
+    @file = file_changes.create_unnamed(@folder) catch cause { fail Error { cause } }
+  }
+
   file = @file else panic("the file was just created")
-  file.write_at(at, data)
+  file.write_at(at, data) catch cause { fail Error { cause } }
 }
 
 // Fills the whole of `into` with bytes that were written earlier.
 pub fn File.read_at(self, at: Int, edit into: [u8]) {
   if into.is_empty() { return }
   file = @file else panic("only bytes that were written are read")
-  if file.read_at(at, edit into) < into.size { fail file.error(:changed) }
+  size = file.read_at(at, edit into) catch cause { fail Error { cause } }
+  if size < into.size { fail Error { cause: file.error(:changed) } }
 }

@@ -28,5 +28,5 @@ test "a full disk fails a tape that outgrows its buffer, and no other" {
   Fs.free_bytes = 0
   numbers = List.filled(100, Number { value: 7 })
   expect write(numbers, 1 << 20) succeeds
-  expect write(numbers, 3000) fails io.Error { reason: :full, .. }
+  expect write(numbers, 3000) fails scratch.Error { cause: io.Error { reason: :full, .. } }
 }
