@@ -3,18 +3,31 @@
 // The sort never compares whole keys. It sorts by a word that holds seven bytes of each, and then
 // sorts each group that ties by the next seven.
 import parallel
+import ./scratch { Space }
 import ./text_tape
 
-// The entry that starts at `at`, and the part of its key that's being sorted by.
-data Item { word: Int, at: Int }
+// Where an entry is, and the part of its key that's being sorted by.
+data Item { word: Int, at: u32, size: u32 }
 
-const item_bytes = 32  // An Item, and its copy during a sort.
+const item_bytes = 32         // An Item, and its copy during a sort.
+const max_capacity = 1 << 31  // So that an offset fits in a u32.
 const word_bytes = 7
+const part_count = 16  // Work is split this many ways among the cores.
+const min_parallel_items = 1 << 14
 const prefetch_distance = 16
 
-pub type Batch { capacity: Size, entries: List<u8> = [], items: List<Item> = [] }
+// All the keys begin with the same `shared_bytes` bytes, as ids from one system tend to.
+pub type Batch {
+  capacity: Size,
+  block_bytes: Size,
+  entries: List<u8> = [],
+  items: List<Item> = [],
+  shared_bytes: Size = 0,
+}
 
-pub fn Batch.new(capacity: Size) -> Batch { Batch { capacity } }
+pub fn Batch.new(space: Space) -> Batch {
+  Batch { capacity: min(space.text_sort_bytes(), max_capacity), block_bytes: space.block_bytes() }
+}
 
 // An empty batch has room for any one entry.
 pub fn Batch.has_room(self, key: [u8], value: [u8]) -> Bool {
@@ -23,23 +36,65 @@ pub fn Batch.has_room(self, key: [u8], value: [u8]) -> Bool {
 }
 
 pub fn Batch.add(edit self, key: [u8], value: [u8]) {
-  @items.push(Item { word: word_of(key, 0), at: @entries.size })
+  @shared_bytes = if @items.is_empty() {
+    key.size
+  } else {
+    text_tape.key_at(@entries, 0)[..@shared_bytes].common_prefix(key).size
+  }
+
+  size = u32(text_tape.encoded_size(key, value))
+  @items.push(Item { word: 0, at: u32(@entries.size), size })
   text_tape.encode(edit @entries, key, value)
 }
 
 // Writes the entries in order, and empties the batch.
 pub fn Batch.drain(edit self, edit out: text_tape.Writer) {
-  sort(edit @items, @entries)
-  for index, item in @items {
-    if index + prefetch_distance < @items.size {
-      @entries.prefetch(@items[index + prefetch_distance].at)
-    }
-
-    out.add_encoded(@entries[item.at..][..text_tape.size_at(@entries, item.at)])
+  sort(edit @items, @entries, @shared_bytes)
+  var blocks = List.filled(part_count, List<u8>()), start = 0
+  while start < @items.size {
+    bounds = block_bounds(@items, start, @block_bytes)
+    gather(@entries, @items, bounds, edit blocks)
+    for block in blocks { out.add_block(block) }
+    start = bounds[part_count]
   }
 
   @items.clear()
   @entries.clear()
+}
+
+// Splits the items from `start` into parts of about a block each. The last parts may be empty.
+fn block_bounds(items: [Item], start: Size, block_bytes: Size) -> List<Int> {
+  var bounds: List<Int> = [start], end = start
+  for _ in 0..part_count {
+    var bytes = 0
+    while end < items.size and (bytes == 0 or bytes + items[end].size <= block_bytes) {
+      bytes += items[end].size
+      end += 1
+    }
+
+    bounds.push(end)
+  }
+
+  bounds
+}
+
+// Nearly every entry is a cache miss, so the cores share them, and each asks for its own early.
+fn gather(entries: [u8], items: [Item], bounds: [Int], edit blocks: [List<u8>]) {
+  blocks.parallel_each((part, edit block) => {
+    var bytes = replace(edit block, [])  // The blocks' own fields share cache lines.
+    bytes.clear()
+    own = items[bounds[part]..bounds[part + 1]]
+    for index, item in own {
+      if own.get(index + prefetch_distance) is some(later) {
+        entries.prefetch(later.at)
+        entries.prefetch(Int(later.at) + later.size - 1)
+      }
+
+      bytes.extend(entries[item.at..][..item.size])
+    }
+
+    block = bytes
+  })
 }
 
 // Seven bytes of the key from `depth`, padded with zeros, and then four bits that count the bytes
@@ -52,21 +107,54 @@ fn word_of(key: [u8], depth: Size) -> Int {
 
 fn key_goes_on(word: Int) -> Bool { (word & 15) > word_bytes }
 
+fn sort(edit items: [Item], entries: [u8], depth: Size) {
+  sort_by_word(edit items, entries, depth)
+
+  // No part ends inside a group that ties.
+  var bounds: List<Int> = [0]
+  for part in 1..=part_count {
+    var end = max(items.size * part / part_count, bounds[part - 1])
+    while 0 < end < items.size and items[end].word == items[end - 1].word { end += 1 }
+    bounds.push(end)
+  }
+
+  parallel.parts(edit items, bounds, (_, edit part) => break_ties(edit part, entries, depth))
+}
+
+fn sort_by_word(edit items: [Item], entries: [u8], depth: Size) {
+  if items.size < min_parallel_items {
+    load_words(edit items, entries, depth)
+    items.sort_by_int(item => item.word)
+  } else {
+    items.parallel_chunks(
+      min_parallel_items,
+      (_, edit part) => load_words(edit part, entries, depth),
+    )
+    parallel.sort_by_int(edit items, item => item.word)
+  }
+}
+
+fn load_words(edit items: [Item], entries: [u8], depth: Size) {
+  for index in 0..items.size {
+    if index + prefetch_distance < items.size {
+      entries.prefetch(items[index + prefetch_distance].at)
+    }
+
+    items[index].word = word_of(text_tape.key_at(entries, items[index].at), depth)
+  }
+}
+
 // The items from `start` to `end` are in the order of their words at `depth`.
 data Stretch { start: Size, end: Size, depth: Size }
 
-fn sort(edit items: [Item], entries: [u8]) {
-  parallel.sort_by_int(edit items, item => item.word)
-  var unfinished: List<Stretch> = [Stretch { start: 0, end: items.size, depth: 0 }]
+// This keeps its own stack, because the input decides how deep ties go.
+fn break_ties(edit items: [Item], entries: [u8], first_depth: Size) {
+  var unfinished: List<Stretch> = [Stretch { start: 0, end: items.size, depth: first_depth }]
   while unfinished.pop() is some(stretch) {
     (start, end) = first_tie(items, stretch.start, stretch.end) else continue
     if end < stretch.end { unfinished.push(Stretch { ..stretch, start: end }) }
     depth = stretch.depth + word_bytes
-    for edit item in items[start..end] {
-      item.word = word_of(text_tape.key_at(entries, item.at), depth)
-    }
-
-    items[start..end].sort_by_int(item => item.word)
+    sort_by_word(edit items[start..end], entries, depth)
     unfinished.push(Stretch { start, end, depth })
   }
 }

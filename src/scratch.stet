@@ -12,7 +12,7 @@ pub fn Space.block_bytes(self) -> Size { min(@memory / 256, max_block_bytes) }
 
 // A merge holds a line from each of 32 runs, and two merges can be under way. Entries keep their
 // sizes as u32s, which sets the upper limit.
-pub fn Space.max_line_bytes(self) -> Size { min(@memory / 256, 1 << 31) }
+pub fn Space.max_line_bytes(self) -> Size { min(@memory / 256, 1 << 30) }
 
 // The share of a sort by number. At most four are alive at once.
 pub fn Space.number_sort_bytes(self) -> Size { @memory / 8 }

@@ -12,9 +12,7 @@ type Run { tape: text_tape.Reader, merges: Size }
 // The runs are in the order that their entries arrived.
 pub type Sorter { space: Space, batch: Batch, runs: List<Run> = [] }
 
-pub fn Sorter.new(space: Space) -> Sorter {
-  Sorter { space, batch: Batch(space.text_sort_bytes()) }
-}
+pub fn Sorter.new(space: Space) -> Sorter { Sorter { space, batch: Batch(space) } }
 
 pub fn Sorter.add(edit self, key: [u8], value: [u8]) {
   if not @batch.has_room(key, value) { @end_run() }
