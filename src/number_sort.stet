@@ -9,7 +9,7 @@ import ./tape { Record }
 
 pub trait Keyed: Record { key(self) -> u32 }
 
-const max_fan_out = 256
+const max_fan_out = 1024
 const min_block_bytes = 4096  // Fewer buckets and more passes are faster than smaller writes.
 const max_block_bytes = 64 * 1024
 const cached_key_bits = 15  // A table with this many bits of key stays in the processor's cache.
@@ -67,6 +67,7 @@ pub inline fn Sorter.add(edit self, record: T) {
   if @fills[bucket].buffered == @block_bytes { @flush(bucket) }
   at = bucket * @block_bytes + @fills[bucket].buffered
   record.store(edit @blocks[at..at + T.width])
+  @blocks.prefetch(at + 64)  // The processor can't follow this many buffers by itself.
   @fills[bucket].buffered += T.width
 }
 

@@ -180,7 +180,7 @@ fn Distance.load(bytes: [u8], at: Size) -> Distance {
 pub Step is Record {
   width = 20
 
-  fn store(self, edit bytes: [u8]) {
+  inline fn store(self, edit bytes: [u8]) {
     bytes.store_le32(0, @id)
     bytes.store_le32(4, @previous)
     bytes.store_le32(8, @next)
@@ -202,7 +202,7 @@ pub Place is Record, Keyed {
 
   fn key(self) -> u32 { @step }
 
-  fn store(self, edit bytes: [u8]) {
+  inline fn store(self, edit bytes: [u8]) {
     bytes.store_le32(0, @step)
     bytes.store_le32(4, @ring)
     @offset.store(edit bytes, 8)
@@ -218,7 +218,7 @@ NewNext is Record, Keyed {
 
   fn key(self) -> u32 { @step }
 
-  fn store(self, edit bytes: [u8]) {
+  inline fn store(self, edit bytes: [u8]) {
     bytes.store_le32(0, @step)
     bytes.store_le32(4, @next)
     @added.store(edit bytes, 8)
@@ -234,7 +234,7 @@ NewPrevious is Record, Keyed {
 
   fn key(self) -> u32 { @step }
 
-  fn store(self, edit bytes: [u8]) {
+  inline fn store(self, edit bytes: [u8]) {
     bytes.store_le32(0, @step)
     bytes.store_le32(4, @previous)
   }
@@ -247,7 +247,7 @@ NewPrevious is Record, Keyed {
 Splice is Record {
   width = 16
 
-  fn store(self, edit bytes: [u8]) {
+  inline fn store(self, edit bytes: [u8]) {
     bytes.store_le32(0, @step)
     bytes.store_le32(4, @removed)
     @offset.store(edit bytes, 8)

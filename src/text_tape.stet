@@ -101,6 +101,7 @@ pub inline fn Reader.advance(edit self) -> Bool {
   size = size_at(@buffer, @start)
   if @buffer.size - @start < size { @refill(size) }
   @end = @start + size
+  @buffer.prefetch(@end + 256)  // A merge reads many tapes in turn, and each goes cold.
   true
 }
 

@@ -140,7 +140,7 @@ Outside is Record, Keyed {
 
   fn key(self) -> u32 { @document }
 
-  fn store(self, edit bytes: [u8]) {
+  inline fn store(self, edit bytes: [u8]) {
     bytes.store_le32(0, @document)
     bytes.store_le32(4, @before)
     bytes.store_le32(8, @after)
@@ -154,7 +154,7 @@ Outside is Record, Keyed {
 Inside is Record {
   width = 12
 
-  fn store(self, edit bytes: [u8]) {
+  inline fn store(self, edit bytes: [u8]) {
     bytes.store_le32(0, @document)
     bytes.store_le32(4, @first)
     bytes.store_le32(8, @last)
