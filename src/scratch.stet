@@ -18,8 +18,8 @@ pub fn Space.max_line_bytes(self) -> Size { min(@memory / 256, 1 << 30) }
 pub fn Space.number_sort_bytes(self) -> Size { @memory / 8 }
 
 // The share of a batch that's sorted by text. Only one is filled at a time, and never during
-// ranking.
-pub fn Space.text_sort_bytes(self) -> Size { @memory / 2 }
+// ranking. Its two lists keep their peak sizes, so if lines vary it can hold half as much again.
+pub fn Space.text_sort_bytes(self) -> Size { @memory / 8 * 3 }
 
 // This is kept apart from a failure to read the input or write the output, as its cure differs.
 pub data Error { cause: io.Error }
