@@ -8,7 +8,7 @@ import subprocess
 import sys
 
 MEGABYTE = 1 << 20
-RUNTIME_BYTES = 8 * MEGABYTE  # The program's code and its threads' stacks aren't in --memory.
+RUNTIME_BYTES = 8 * MEGABYTE  # The program's code, stacks and allocator aren't in --memory.
 HEADER = "id\tparent\tdate\tpages\ttitle\n"
 
 
@@ -117,6 +117,7 @@ def check(exit_code):
 
 # A child's peak memory counts its parent's at the fork, so the large lists live in other processes.
 def in_own_process(function, *arguments):
+    sys.stdout.flush()
     child = os.fork()
     if child == 0:
         function(*arguments)
@@ -124,24 +125,38 @@ def in_own_process(function, *arguments):
     assert os.waitpid(child, 0)[1] == 0
 
 
-# Returns the program's peak memory, in bytes.
+# Counts the reads and writes of a process that has ended. Only Linux says.
+def count_transfers(pid):
+    if sys.platform != "linux":
+        return None
+    os.waitid(os.P_PID, pid, os.WEXITED | os.WNOWAIT)
+    counts = dict(line.split(":") for line in open(f"/proc/{pid}/io"))
+    return int(counts["syscr"]) + int(counts["syscw"])
+
+
+# Returns the program's peak memory in bytes, and its number of reads and writes.
 def run(shape, count, megabytes):
     in_own_process(generate, shape, count)
     os.makedirs("spill", exist_ok=True)
     command = [os.environ["PROGRAM"], "in", "-o", "out", "-m", f"{megabytes}M", "-T", "spill"]
-    _, status, usage = os.wait4(subprocess.Popen(command).pid, 0)
+    process = subprocess.Popen(command, env=os.environ | {"STET_CORES": "4"})
+    transfers = count_transfers(process.pid)
+    _, status, usage = os.wait4(process.pid, 0)
     assert os.listdir("spill") == []
     in_own_process(check, os.waitstatus_to_exitcode(status))
-    return usage.ru_maxrss * (1 if sys.platform == "darwin" else 1024)
+    return usage.ru_maxrss * (1 if sys.platform == "darwin" else 1024), transfers
 
 
-def run_within_memory(shape, count, megabytes):
-    peak = run(shape, count, megabytes)
-    print(f"{count} documents took {peak / MEGABYTE:.1f}M, given {megabytes}M")
+def run_within_bounds(shape, count, megabytes):
+    peak, transfers = run(shape, count, megabytes)
+    print(f"{shape.__name__}: {peak / MEGABYTE:.1f}M of {megabytes}M, {transfers} reads and writes")
     assert peak <= megabytes * MEGABYTE + RUNTIME_BYTES
+
+    # Following links around the disk would take about one read for each document.
+    assert transfers is None or transfers < count / 10
 
 
 if __name__ == "__main__":
-    run_within_memory(mailboxes, 1_000_000, 32)
+    run_within_bounds(mailboxes, 1_000_000, 32)
     for shape in [mailboxes, one_chain, one_folder, one_circle, small_circles]:
         run(shape, 100_000, 1)
