@@ -13,5 +13,19 @@ SPEC.md is a short brief, so these were decided here. The owner may want them ot
 3. Siblings are in date order.
 4. Page numbers start at 1, and have no gaps or overlaps.
 5. I'm told of every document whose parent is missing or whose ancestry is circular.
-6. However many documents there are, the command stays within the memory that I give it, and never follows parent links around the disk.
+6. However many documents there are, the command stays within the memory that I give it (plus a few megabytes for itself), and never follows parent links around the disk.
 7. A run that fails says so, and never leaves a partial result in my output file.
+
+## Other rules
+- Ids are compared and ordered byte by byte, so case and spaces matter. An id can't be empty or have a NUL byte. There's no quoting, and the text needn't be UTF-8.
+- A day with no time counts as midnight UTC. Times are compared to the nanosecond.
+- Top-level documents are siblings of each other, and so are in date order.
+- Documents whose parent is missing are grouped by that parent's id, and are in date order within a group.
+- Documents with circular ancestry are listed in order of id.
+- A document with 0 pages has a place and a depth, but no page numbers.
+- Empty lines and a byte-order mark are skipped, and CR LF is written as LF.
+- One bad line refuses the whole input, because leaving it out would change other documents' pages. The first 100 that are found are named, and the rest are counted.
+- A line may take 1/256 of `--memory` (1M by default), up to 1G. A longer one refuses the input.
+- Input with 2^31 documents or more, or 2^63 pages or more in all, is refused.
+- `--out` can't name the input file.
+- Temporary files have no names, and vanish however the run ends. But a run that's killed leaves a hidden draft beside its `--out` file, which a later run removes.
