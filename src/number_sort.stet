@@ -3,7 +3,6 @@
 // It's a distribution sort, and compares nothing. Records are dealt into buckets by the high bits
 // of their keys. Then each bucket in turn is read into a table that has a slot for each of its
 // keys, or is dealt out again if that table would be too large.
-import hint
 import ./scratch { Space }
 import ./tape { Record }
 
@@ -79,7 +78,6 @@ fn Sorter.buffered(self, bucket: Size) -> [u8] {
 }
 
 fn Sorter.flush(edit self, bucket: Size) {
-  hint.no_inline()
   fill = @fills[bucket]
   if fill.buffered == 0 { return }
   block = @blocks[bucket * @block_bytes..][..fill.buffered]
@@ -126,7 +124,6 @@ pub inline fn Sorted.next(edit self) -> T? {
 
 // Moves `word` to the next record. Returns false if none is left.
 fn Sorted.find_unread(edit self) -> Bool {
-  hint.no_inline()
   loop {
     while @word < @unread.size {
       if @unread[@word] != 0 { return true }

@@ -1,5 +1,4 @@
 // Records of a fixed size, which are written once and then read once, in the same order.
-import hint
 import io
 import ./scratch { Space }
 
@@ -29,7 +28,6 @@ pub inline fn Writer.add(edit self, record: T) {
 }
 
 fn Writer.flush(edit self) {
-  hint.no_inline()
   @file.write_at(@flushed, @buffer[..@used])
   @flushed += @used
   @used = 0
@@ -66,7 +64,6 @@ pub inline fn Reader.next(edit self) -> T? {
 
 // Returns false at the end of the tape.
 fn Reader.refill(edit self) -> Bool {
-  hint.no_inline()
   size = min(@block_bytes, @file_size - @file_at)
   @buffer.grow_to(size, 0)
   @buffer.truncate(size)

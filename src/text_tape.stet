@@ -1,7 +1,6 @@
 // Entries of any size, which are written once and then read once, in the same order.
 //
 // An entry is a key and a value, both bytes, after a header that has their sizes.
-import hint
 import ./scratch { Space }
 
 const header_bytes = 8
@@ -57,7 +56,6 @@ pub fn Writer.add_block(edit self, entries: [u8]) {
 }
 
 fn Writer.flush(edit self) {
-  hint.no_inline()
   if @buffer.is_empty() { return }
   @file.write_at(@flushed, @buffer)
   @flushed += @buffer.size
@@ -113,7 +111,6 @@ pub inline fn Reader.encoded(self) -> [u8] { @buffer[@start..@end] }
 
 // Moves the current entry to the front of the buffer, and reads at least `needed` bytes of it.
 fn Reader.refill(edit self, needed: Size) {
-  hint.no_inline()
   kept = @buffer.size - @start
   @buffer.copy_items(@start, 0, kept)
   more = min(max(@block_bytes, needed) - kept, @file_size - @file_at)
