@@ -68,17 +68,19 @@ const rest_at = date_at + date_key_bytes
 
 pub fn read(space: Space, take input: io.Reader) -> Catalog {
   var bad = BadInput {}
-  (header, by_id) = sort_by_id(space, input, edit bad)
+  (header, documents, by_id) = sort_by_id(space, input, edit bad)
   catalog = number(space, header, by_id, edit bad)
   if bad.count > 0 { fail bad }
+  if catalog.count != documents { panic("a document was lost in the sort by id") }
   catalog
 }
 
+// Returns the header, the number of documents and the documents.
 fn sort_by_id(
   space: Space,
   take input: io.Reader,
   edit bad: BadInput,
-) -> (List<u8>, text_sort.Sorted) {
+) -> (List<u8>, Size, text_sort.Sorted) {
   var sorter = text_sort.Sorter(space), header = List<u8>(), value = List<u8>()
   var line_number = 0, documents = 0, total_pages = 0
   input.each_line(space.max_line_bytes(), line => {
@@ -111,7 +113,7 @@ fn sort_by_id(
   }
 
   if line_number == 0 { fail only_problem(1, :no_header) }
-  (header, sorter.finish())
+  (header, documents, sorter.finish())
 }
 
 fn only_problem(line_number: Int, problem: Problem) -> BadInput {
