@@ -2,8 +2,14 @@
 import file_changes
 import io
 
-// Everything that grows with the input is sized from `memory`, by the shares below.
-pub data Space { folder: Path, memory: Size }
+// Everything that grows with the input is sized from `memory`, which the workers share equally.
+pub data Space { folder: Path, memory: Size, workers: Workers = 1 }
+
+// With more, a worker's share wouldn't have room for a few of the longest lines.
+pub const max_workers = 8
+pub type Workers = Int where 1 <= it <= max_workers
+
+pub fn Space.share(self) -> Size { @memory / @workers }
 
 const max_block_bytes = 256 * 1024  // Larger reads and writes are no faster.
 
