@@ -1,0 +1,278 @@
+// The distribution pass of an external sort: workers deal records into buckets by ranges of a key.
+//
+// The next pass takes a bucket at a time into memory, and puts its records in order there. A bucket
+// that's too large for that is first dealt out again, into narrower ranges.
+//
+// A dealer gathers each bucket's records in a slot. A full slot goes to the dealer's spool as a
+// block, which ends with the place of that bucket's previous block. So writes are large and in
+// order, and finding a bucket's blocks takes no memory.
+import ./scratch { Space }
+import ./spool { Spool }
+
+const min_block_bytes = 2048  // Fewer buckets and more passes are faster than smaller reads.
+const max_block_bytes = 16 * 1024
+const trailer_bytes = 12
+
+// A sized record's body can be copied in whole words, so this many bytes after it may be written.
+pub const slack_bytes = 16
+
+// Bucket `b` has the `1 << bits` keys from `first + (b << bits)`.
+pub data Ranges { first: Size, bits: Bits, count: Size }
+pub type Bits = Int where 0 <= it <= 32
+
+// Covers the keys with ranges of `bits` bits, or wider ones if `memory` can't serve that many.
+pub fn Ranges.new(first: Size, keys: Size, bits: Bits, memory: Size) -> Ranges {
+  var wider = bits
+  while keys.ceil_div(1 << wider) > max(memory / min_block_bytes, 2) { wider += 1 }
+  Ranges { first, bits: wider, count: max(keys.ceil_div(1 << wider), 1) }
+}
+
+pub fn Ranges.first_key(self, bucket: Size) -> Size { @first + (bucket << @bits) }
+
+// The most bits whose values can all be counted below `count`.
+pub fn bits_within(count: Size) -> Bits { (count.bit_width() - 1).clamp(0, 32) }
+
+// Every record begins with its key, as four bytes. A sized one goes on with its body's size, which
+// takes one byte, or five if it's long, and then its body.
+pub type Layout = fixed(width: Size) | sized
+
+const long_size = 255
+
+// A record of a fixed size. `store` and `load` are given exactly `width` bytes.
+pub trait Record: Plain {
+  const width: Size
+  key(self) -> u32
+  store(self, edit bytes: [u8])
+  load(bytes: [u8]) -> Self
+}
+
+pub inline fn each_record<T: Record, E>(records: [u8], visit: fn(T) fails E) {
+  for at in 0..records.size by T.width { visit(T.load(records[at..at + T.width])) }
+}
+
+pub inline fn key_at(records: [u8], at: Size) -> u32 { records.load_le32(at) }
+
+// Where the body of the sized record at `at` starts and ends. The next record starts at its end.
+pub inline fn body_at(records: [u8], at: Size) -> (Size, Size) {
+  size = records[at + 4]
+  if size < long_size {
+    (at + 5, at + 5 + size)
+  } else {
+    (at + 9, at + 9 + records.load_le32(at + 5))
+  }
+}
+
+// One dealer's records in one bucket. `at` and `size` are its latest block's, without the trailer.
+data Chain { at: Size = 0, size: Size = 0, bytes: Size = 0, records: Size = 0 }
+
+// All that one dealer dealt.
+pub type Hand { spool: Spool, chains: List<Chain> }
+
+// A slot's records end at `end`, and may go on to `limit`.
+data Slot { end: u32, limit: u32, records: u32 = 0 }
+
+pub type Dealer {
+  ranges: Ranges,
+  block_bytes: Size,
+  blocks: List<u8>,
+  slots: List<Slot>,
+  chains: List<Chain>,
+  out: spool.Writer,
+}
+
+// The slots take up to `memory` bytes. With none, each record is a block.
+pub fn Dealer.new(space: Space, worker: Size, ranges: Ranges, memory: Size) -> Dealer {
+  block_bytes = min(memory / ranges.count, max_block_bytes)
+  stride = block_bytes + slack_bytes
+  Dealer {
+    ranges,
+    block_bytes,
+    blocks: List.filled(ranges.count * stride, u8(0)),
+    slots: List.filled_by(ranges.count, bucket => {
+      Slot { end: u32(bucket * stride), limit: u32(bucket * stride + block_bytes) }
+    }),
+    chains: List.filled(ranges.count, Chain {}),
+    out: spool.Writer(space, worker),
+  }
+}
+
+inline fn Dealer.bucket_of(self, key: u32) -> Size { (Int(key) - @ranges.first) >> @ranges.bits }
+
+pub inline fn Dealer.add<T: Record>(edit self, record: T) {
+  @put(record.key(), T.width, (edit bytes) => record.store(edit bytes[..T.width]))
+}
+
+// Adds a sized record, whose body `fill` writes. It's given `slack_bytes` more than `size`.
+pub inline fn Dealer.add_sized(edit self, key: u32, size: Size, fill: fn(edit [u8])) {
+  start = if size < long_size { 5 } else { 9 }
+  @put(key, start + size, (edit bytes) => {
+    bytes.store_le32(0, key)
+    bytes[4] = u8(min(size, long_size))
+    bytes.store_le32(5, u32(size))  // A short body writes over this.
+    fill(edit bytes[start..])
+  })
+}
+
+// Adds a record that's already encoded.
+pub inline fn Dealer.add_encoded(edit self, record: [u8]) {
+  @put(key_at(record, 0), record.size, (edit bytes) => bytes[..record.size].copy_from(record))
+}
+
+inline fn Dealer.put(edit self, key: u32, size: Size, fill: fn(edit [u8])) {
+  bucket = @bucket_of(key)
+  if Int(@slots[bucket].end) + size > @slots[bucket].limit {
+    if size > @block_bytes {
+      var block = List.filled(size + slack_bytes, u8(0))
+      fill(edit block)
+      @add_block(block[..size], 1)
+      return
+    }
+
+    @flush(bucket)
+  }
+
+  edit slot = @slots[bucket]
+  at = Int(slot.end)
+  slot.end = u32(at + size)
+  slot.records += 1
+  fill(edit @blocks[at..at + size + slack_bytes])
+  @blocks.prefetch(at + size + 64)  // The processor can't follow this many slots by itself.
+}
+
+// Adds encoded records that all belong in one bucket, without the use of its slot.
+pub fn Dealer.add_block(edit self, block: [u8], records: Size) {
+  if block.is_empty() { return }
+  bucket = @bucket_of(key_at(block, 0))
+  @chains[bucket].extend(edit @out, block, records)
+}
+
+fn Dealer.flush(edit self, bucket: Size) {
+  slot = @slots[bucket]
+  start = Int(slot.limit) - @block_bytes
+  if slot.end == start { return }
+  @chains[bucket].extend(edit @out, @blocks[start..slot.end], slot.records)
+  @slots[bucket] = Slot { end: u32(start), limit: slot.limit }
+}
+
+fn Chain.extend(edit self, edit out: spool.Writer, block: [u8], records: Size) {
+  var trailer = [u8(0); trailer_bytes]
+  trailer.store_le64(0, u64(@at))
+  trailer.store_le32(8, u32(@size))
+  self = Chain {
+    at: out.position(),
+    size: block.size,
+    bytes: @bytes + block.size,
+    records: @records + records,
+  }
+
+  out.add(block)
+  out.add(trailer)
+}
+
+pub fn Dealer.finish(take self) -> Hand {
+  var dealer = take self
+  for bucket in 0..dealer.slots.size { dealer.flush(bucket) }
+  Hand { spool: (take dealer.out).finish(), chains: take dealer.chains }
+}
+
+// The hands of all the dealers of a pass. A bucket's records come back in no particular order.
+pub data Deal { layout: Layout, ranges: Ranges, hands: List<Hand> }
+
+pub fn Deal.bytes(self, bucket: Size) -> Size { @hands.sum(hand => hand.chains[bucket].bytes) }
+
+pub fn Deal.records(self, bucket: Size) -> Size { @hands.sum(hand => hand.chains[bucket].records) }
+
+pub fn Deal.total_records(self) -> Size {
+  @hands.sum(hand => hand.chains.sum(chain => chain.records))
+}
+
+// Makes a buffer at least this large. It loses its items, so as never to hold two copies of them.
+pub fn make_room<T: Plain>(edit buffer: List<T>, size: Size, zero: T) {
+  if buffer.size >= size { return }
+  buffer = []
+  buffer = List.filled(size + size / 8, zero)
+}
+
+// Reads a bucket into the start of `buffer`, with at least `spare` bytes after it. Returns its
+// size.
+pub fn Deal.load(self, bucket: Size, edit buffer: List<u8>, spare: Size = 0) -> Size {
+  make_room(edit buffer, @bytes(bucket) + max(spare, trailer_bytes), 0)
+  var end = 0
+  for hand in @hands {
+    var at = hand.chains[bucket].at, size = hand.chains[bucket].size
+    while size > 0 {
+      start = end
+      end += size
+      (at, size) = hand.read_block(at, edit buffer[start..end + trailer_bytes])
+    }
+  }
+
+  end
+}
+
+// Reads a bucket through `buffer`, a block at a time. `visit` may write over each.
+pub fn Deal.each_block<E>(self, bucket: Size, edit buffer: List<u8>, visit: fn(edit [u8]) fails E) {
+  for hand in @hands {
+    var at = hand.chains[bucket].at, size = hand.chains[bucket].size
+    while size > 0 {
+      end = size
+      make_room(edit buffer, end + trailer_bytes, 0)
+      (at, size) = hand.read_block(at, edit buffer[..end + trailer_bytes])
+      visit(edit buffer[..end])
+    }
+  }
+}
+
+// Returns the place and the size of the block before this one, whose size is 0 if there's none.
+fn Hand.read_block(self, at: Size, edit into: [u8]) -> (Size, Size) {
+  @spool.read_at(at, edit into)
+  trailer = into[into.size - trailer_bytes..]
+  (Int(trailer.load_le64(0)), trailer.load_le32(8))
+}
+
+pub fn Deal.release(take self) {
+  for hand in take @hands { (take hand.spool).release() }
+}
+
+// Deals one bucket's records into other ranges.
+pub fn Deal.deal_again(self, space: Space, worker: Size, bucket: Size, ranges: Ranges) -> Deal {
+  var dealer = Dealer(space, worker, ranges, narrowing_bytes(space)), buffer = List<u8>()
+  @each_block(bucket, edit buffer, (edit block) => {
+    var at = 0
+    while at < block.size {
+      end = if @layout is :fixed(width) { at + width } else { body_at(block, at).1 }
+      dealer.add_encoded(block[at..end])
+      at = end
+    }
+  })
+
+  Deal { layout: @layout, ranges, hands: [dealer.finish()] }
+}
+
+// What a worker has to leave free for dealing a bucket out again.
+pub fn narrowing_bytes(space: Space) -> Size { space.share() / 8 }
+
+// Calls `visit` with the parts of one bucket in the order of their keys, and skips empty ones. The
+// deals have the same ranges, and stay in step. `widest` says how many bits of key a part may span,
+// given the one at hand. If that's the bucket's own or more, the bucket is the only part.
+pub fn each_part<E>(
+  space: Space,
+  worker: Size,
+  deals: [Deal],
+  bucket: Size,
+  widest: fn([Deal], Size) -> Bits,
+  visit: fn([Deal], Size) fails E,
+) fails E | scratch.Error {
+  if deals.all(deal => deal.records(bucket) == 0) { return }
+  wide = deals[0].ranges
+  bits = widest(deals, bucket)
+  if bits >= wide.bits {
+    visit(deals, bucket)
+    return
+  }
+
+  ranges = Ranges(wide.first_key(bucket), 1 << wide.bits, bits, narrowing_bytes(space))
+  narrow = deals.map(deal => deal.deal_again(space, worker, bucket, ranges))
+  for part in 0..ranges.count { each_part(space, worker, narrow, part, widest, visit) }
+  for deal in take narrow { deal.release() }
+}
