@@ -1,0 +1,212 @@
+// The input, which workers read in pieces of whole lines. It's read twice: once for its links, and
+// once to put its lines in order. So a stream is first copied to a temporary file.
+import io
+import masks
+import ./document
+import ./scratch { Space }
+
+// A piece's buffer goes on for this long after its text, so that it can be read in whole vectors.
+pub const padding_bytes = 64
+
+const max_piece_bytes = 128 * 1024
+const overlap_bytes = 512  // Most pieces' last lines end within this.
+const byte_order_mark = "\u{feff}"
+
+pub data Unreadable { cause: io.Error }
+
+type Storage = held(List<u8>) | file(io.File) | copied(scratch.File)
+
+pub type Input { pub readonly size: Size, name: Text, storage: Storage }
+
+// Opens a file, or standard input if there's no path.
+pub fn open(space: Space, path: Path?) -> Input {
+  open_or_copy(space, path) catch io.Error(cause) { fail Unreadable { cause } }
+}
+
+fn open_or_copy(space: Space, path: Path?) -> Input {
+  if path is none and io.open_stdin() is some(file) { return of_file(file) }
+  reader = io.reader_or_stdin(path)
+  if path is some(named)
+      and (reader.size() else 0) > space.block_bytes()
+      and reader.position() == 0 {
+    return of_file(io.open(named))
+  }
+
+  copy_stream(space, reader)
+}
+
+fn of_file(take file: io.File) -> Input {
+  Input { size: file.size(), name: copy file.name, storage: :file(file) }
+}
+
+pub fn of_bytes(bytes: [u8]) -> Input {
+  Input { size: bytes.size, name: "", storage: :held(copy bytes) }
+}
+
+// This stops early at a wrong header or a line that's too long, since the stream may never end.
+// What it has copied by then is enough for the input to be refused.
+fn copy_stream(space: Space, take stream: io.Reader) -> Input {
+  var reader = take stream, held = List<u8>(), file = scratch.File(space)
+  var size = 0, line_start = 0, opening = List<u8>()
+  while reader.fill(1) > 0 {
+    chunk = reader.buffered()
+    opening.extend(chunk.first_items(byte_order_mark.size + document.columns.size - opening.size))
+    if chunk.find_last('\n') is some(at) { line_start = size + at + 1 }
+    if size + chunk.size <= space.block_bytes() {
+      held.extend(chunk)
+    } else {
+      if not held.is_empty() { file.write_at(0, held.take()) }
+      file.write_at(size, chunk)
+    }
+
+    size += chunk.size
+    reader.skip(chunk.size)
+    if size - line_start > space.max_line_bytes() { break }
+    if line_start > 0 and not without_mark(opening).starts_with(document.columns) { break }
+  }
+
+  storage: Storage = if held.size == size { :held(held) } else { :copied(file) }
+  Input { size, name: copy reader.name, storage }
+}
+
+pub fn without_mark(line: [u8]) -> [u8] { line.strip_prefix(byte_order_mark) else line }
+
+// Takes off an LF or a CR LF. The input's last line may have neither.
+pub fn without_ending(line: [u8]) -> [u8] {
+  line.strip_suffix("\r\n") else line.strip_suffix("\n") else line
+}
+
+// The failure for an input that isn't what it was when it was first read.
+pub fn Input.changed(self) -> Unreadable {
+  Unreadable { cause: io.Error { path: copy @name, reason: :changed } }
+}
+
+pub fn Input.read_at(self, at: Size, edit into: [u8]) {
+  match @storage {
+    :held(bytes) => into.copy_from(bytes[at..][..into.size])
+    :copied(file) => file.read_at(at, edit into)
+    :file(file) => {
+      size = file.read_at(at, edit into) catch cause { fail Unreadable { cause } }
+      if size < into.size { fail @changed() }
+    }
+  }
+}
+
+// Whole lines, which are `buffer[start..end]`. `buffer[0]` is at offset `at` of the input.
+pub data Piece { buffer: List<u8> = [], at: Size = 0, start: Size = 0, end: Size = 0 }
+
+pub fn Piece.text(self) -> [u8] { @buffer[@start..@end] }
+
+pub fn piece_bytes(space: Space) -> Size { (space.share() / 32).clamp(16, max_piece_bytes) }
+
+// Reads the lines that start from offset `from` up to `to`. If the last is longer than a line may
+// be, the piece has only enough of it to show that.
+pub fn Input.read_lines(self, space: Space, from: Size, to: Size, edit piece: Piece) {
+  piece.at = max(from - 1, 0)
+  own = max(min(to, @size) - piece.at, 0)
+  var size = @read_more(edit piece, 0, own + overlap_bytes)
+  piece.start = if from == 0 { 0 } else { min(piece.buffer[..own].find_or_end('\n') + 1, own) }
+  piece.end = own
+  if piece.start == own { return }
+
+  var searched = own - 1
+  loop {
+    piece.end = min(searched + piece.buffer[searched..size].find_or_end('\n') + 1, size)
+    is_whole = piece.buffer[piece.end - 1] == '\n' or piece.at + size == @size
+    if is_whole or size - own >= space.max_line_bytes() { return }
+    searched = size
+    size = @read_more(edit piece, size, min(2 * size, own + space.max_line_bytes()))
+  }
+}
+
+// Fills a piece's buffer from `size` up to `wanted` or the input's end, and returns its new size.
+fn Input.read_more(self, edit piece: Piece, size: Size, wanted: Size) -> Size {
+  end = min(wanted, @size - piece.at)
+  piece.buffer.reserve_exact(max(end + padding_bytes - piece.buffer.size, 0))
+  piece.buffer.grow_to(end + padding_bytes, 0)
+  @read_at(piece.at + size, edit piece.buffer[size..end])
+  end
+}
+
+// Where a line is in its piece's buffer, without its ending.
+pub data Line { start: u32, end: u32 }
+
+// A piece's lines that aren't empty are `all[..count]`. `longest` counts a line's ending too.
+pub type Lines {
+  pub readonly count: Size = 0,
+  pub readonly longest: Size = 0,
+  all: List<Line> = [],
+  feeds: List<u32> = [],
+}
+
+pub fn Lines.new() -> Lines { Lines {} }
+
+pub fn Lines.found(self) -> [Line] { @all[..@count] }
+
+pub fn Lines.find(edit self, piece: Piece) {
+  feeds = find_feeds(piece.buffer, piece.start, piece.end, edit @feeds)
+  @all.grow_to(feeds + 1, Line { start: 0, end: 0 })
+  var start = piece.start, count = 0, longest = 0
+  for feed in @feeds[..feeds] {
+    end = if feed > start and piece.buffer[feed - 1] == '\r' { feed - 1 } else { feed }
+    @all[count] = Line { start: u32(start), end }
+    count += Int(end > start)
+    longest = max(longest, Int(feed) + 1 - start)
+    start = Int(feed) + 1
+  }
+
+  @all[count] = Line { start: u32(start), end: u32(piece.end) }
+  @count = count + Int(piece.end > start)
+  @longest = max(longest, piece.end - start)
+}
+
+// Puts the places of the line feeds at the start of `feeds`, and returns how many there are.
+simd fn find_feeds(buffer: [u8], start: Size, end: Size, edit feeds: List<u32>) -> Size {
+  var count = 0
+  for at in start..end by 64 {
+    if feeds.size < count + 64 { feeds.grow_to(count + 1024, 0) }
+    block = buffer[at..at + 64]
+    var found = masks.bitmask_x64(k => block[k] == '\n')
+    if end - at < 64 { found &= (u64(1) << (end - at)) - 1 }
+
+    // Whether a block has none, one or two can't be predicted, so two are always stored.
+    total = found.count_ones()
+    for k in 0..2 {
+      feeds[count + k] = u32(at + masks.first_set_bit(found))
+      found = masks.clear_first_set_bit(found)
+    }
+
+    for k in 2..total {
+      feeds[count + k] = u32(at + masks.first_set_bit(found))
+      found = masks.clear_first_set_bit(found)
+    }
+
+    count += total
+  }
+
+  count
+}
+
+// Shows whether some bytes are the same on the second reading. It's Fletcher's sum, in eight lanes.
+pub simd fn checksum(bytes: [u8]) -> u64 {
+  var sums = [u64(0); 8], weighted = [u64(0); 8], at = 0
+  while at + 64 <= bytes.size {
+    block = bytes[at..at + 64]
+    for k in 0..8 {
+      sums[k] = sums[k] +% block.load_le64(8 * k)
+      weighted[k] = weighted[k] +% sums[k]
+    }
+
+    at += 64
+  }
+
+  var total = u64(0)
+  for k in 0..8 { total = stir(stir(total, sums[k]), weighted[k]) }
+  for rest in at..bytes.size by 8 {
+    total = stir(total, bytes[rest..].first_items(8).load_le64_padded())
+  }
+
+  total
+}
+
+fn stir(total: u64, word: u64) -> u64 { ((total ^ word) *% 0x9e37_79b9_7f4a_7c15).rotate_left(29) }

@@ -1,0 +1,84 @@
+import system { FakeDisk }
+
+with Fs, Disk, FileInfo, FileControl = FakeDisk.new()
+
+// A line may have 2,048 bytes, and that much of a stream is held in memory.
+fn space() -> Space { Space { folder: ".", memory: 1 << 19 } }
+
+table Token | text: Text {
+  feed      | "\n"
+  carriage  | "\r"
+  letter    | "a"
+  phrase    | "x".repeat(61)
+}
+
+// The lines that aren't empty, as the workers find them in pieces of `size` bytes.
+fn lines_in_pieces(source: Input, size: Size) -> List<List<u8>> {
+  var piece = Piece {}, lines = Lines(), found = List<List<u8>>()
+  for from in 0..source.size by size {
+    source.read_lines(space(), from, from + size, edit piece)
+    lines.find(piece)
+    for line in lines.found() { found.push(copy piece.buffer[line.start..line.end]) }
+  }
+
+  found
+}
+
+fn check_lines(text: Str, size: Size) {
+  io.save("in", text)
+  var expected = List<List<u8>>()
+  io.reader("in").each_line(system.no_limit, line => {
+    if not line.is_empty() { expected.push(copy line) }
+  })
+
+  expect lines_in_pieces(of_file(io.open("in")), size) == expected
+}
+
+test "pieces of any size have the lines that the library's reader finds" (tokens: List<Token>) {
+  check_lines(tokens.map(token => token.text).join(""), each(1, 2, 7, 64, 1000))
+}
+
+test "a line may go on far beyond its piece, and a block may have many lines" {
+  long = "x".repeat(each(511, 512, 513, 2046))
+  check_lines("a\n{long}\r\n{"b\n".repeat(700)}{long}", each(3, 100, 5000))
+}
+
+test "a line that's too long is cut short, but still shows as too long" {
+  length = each(2047, 2048, 2049, 9000)
+  var piece = Piece {}, lines = Lines()
+  of_bytes("a\n{"x".repeat(length - 1)}\nb\n").read_lines(space(), 0, each(3, 20), edit piece)
+  lines.find(piece)
+  expect (lines.longest > 2048) == (length > 2048)
+  expect piece.buffer.size < 3000
+}
+
+fn copy_of(text: Str) -> Input {
+  io.save("in", text)
+  copy_stream(space(), io.reader("in"))
+}
+
+test "a stream is copied whole, unless it's sure to be refused" {
+  text = "{each("", "\u{feff}")}{document.columns}\n{"a\n".repeat(each(0, 900, 9000))}"
+  var found = List.filled(text.size, u8(0))
+  copy_of(text).read_at(0, edit found)
+  expect found == text.bytes
+  expect copy_of("y\n".repeat(50_000)).size < 50_000
+  expect copy_of(text + "y".repeat(100_000)).size < 100_000
+}
+
+test "a file that has been cut short can't be read" {
+  io.save("in", "abc")
+  source = of_file(io.open("in"))
+  io.open_to_write("in").resize(2)
+  var piece = Piece {}
+  expect source.read_lines(space(), 0, 3, edit piece) fails Unreadable { .. }
+}
+
+test "the checksum notices a changed byte, and two that changed places" {
+  bytes = List.filled_by(150, i => u8(i))
+  at = each(0..150)
+  var changed = copy bytes, swapped = copy bytes
+  changed[at] ^= 1
+  swapped.swap(at, (at + 64) % 150)
+  expect checksum(changed) != checksum(bytes) and checksum(swapped) != checksum(bytes)
+}
