@@ -1,6 +1,6 @@
 // Reads the input, and numbers its documents from 1 in order of id. Later passes use the numbers.
 import io
-import ./document { Mistake, PageCount, date_key_bytes }
+import ./document { Mistake, PageCount }
 import ./scratch { Space }
 import ./text_sort
 import ./text_tape
@@ -8,6 +8,7 @@ import ./text_tape
 // Each document has two steps in the tour, and a step's id is a u32.
 const max_documents = (1 << 31) - 1
 const max_listed_problems = 100
+const date_key_bytes = 12
 
 pub type Problem =
   | no_header
@@ -105,7 +106,8 @@ fn sort_by_id(
     value.clear()
     value.put_le64(u64(line_number))
     value.put_le64(u64(parsed.pages))
-    value.extend(parsed.date)
+    value.put_be64(u64(parsed.date.seconds))
+    value.put_be32(parsed.date.nanoseconds)
     value.extend(line[parsed.id.size..])
     sorter.add(parsed.id, value)
   }) catch io.Error { reason: :too_large, .. } {

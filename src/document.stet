@@ -4,14 +4,15 @@ import time
 // The input begins with these names. Any further columns are only carried along.
 pub const columns = "id\tparent\tdate\tpages"
 
-// Bytes that sort in date order, with undated documents last.
-pub const date_key_bytes = 12
-pub type DateKey = [u8; date_key_bytes]
+// A moment, counted from the start of the year 0. Undated documents come after the year 9999.
+pub data Date { seconds: Size, nanoseconds: u32 = 0 }
+
+pub const undated = Date { seconds: (1 << 39) - 1 }
 
 pub type PageCount = Int where it >= 0
 
 // A document at the top level has an empty parent.
-pub data Document { id: [u8], parent: [u8], date: DateKey, pages: PageCount }
+pub data Document { id: [u8], parent: [u8], date: Date, pages: PageCount }
 
 pub table Mistake | message: Str {
   few_columns     | "expected an id, a parent, a date and a page count, separated by tabs"
@@ -37,18 +38,15 @@ pub fn parse(line: [u8]) -> Document {
   Document {
     id,
     parent,
-    date: date_key(date) else fail Mistake.bad_date,
+    date: parse_date(date) else fail Mistake.bad_date,
     pages: pages.parse_digits(10) else fail Mistake.bad_pages,
   }
 }
 
-fn date_key(text: [u8]) -> DateKey? {
-  var key: DateKey = [255; date_key_bytes]
-  if text.is_empty() { return key }
+pub fn parse_date(text: [u8]) -> Date? {
+  if text.is_empty() { return undated }
   (seconds, nanoseconds) = try since_1970(text)
-  key.store_be64(0, u64(seconds - time.min_millis / 1000))
-  key.store_be32(8, u32(nanoseconds))
-  key
+  Date { seconds: seconds - time.min_millis / 1000, nanoseconds: u32(nanoseconds) }
 }
 
 // A day with no time of day counts as its first moment in UTC.

@@ -35,10 +35,11 @@ test "dates sort by the moment that they name, and no date sorts last" {
   ]
 
   for i in 1..rising.size {
-    expect (try date_key(rising[i - 1])).less(try date_key(rising[i]))
+    (earlier, later) = (try parse_date(rising[i - 1]), try parse_date(rising[i]))
+    expect (earlier.seconds, earlier.nanoseconds) < (later.seconds, later.nanoseconds)
   }
 
-  expect date_key("2024-03-10") == date_key("2024-03-10T02:00:00+02:00")
+  expect parse_date("2024-03-10") == parse_date("2024-03-10T02:00:00+02:00")
 }
 
 test is_header {
