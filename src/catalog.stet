@@ -1,44 +1,12 @@
 // Reads the input, and numbers its documents from 1 in order of id. Later passes use the numbers.
 import io
-import ./document { Mistake, PageCount }
+import ./document { PageCount }
+import ./refusal { BadInput, max_documents, only_problem }
 import ./scratch { Space }
 import ./text_sort
 import ./text_tape
 
-// Each document has two steps in the tour, and a step's id is a u32.
-const max_documents = (1 << 31) - 1
-const max_listed_problems = 100
 const date_key_bytes = 12
-
-pub type Problem =
-  | no_header
-  | mistake(Mistake)
-  | repeated_id(first_line: Int)
-  | long_line(max_bytes: Int)
-  | too_many_pages
-  | too_many_documents
-
-pub fn Problem.message(self) -> Text {
-  match self {
-    :no_header => "expected a header that begins with id, parent, date and pages, separated by tabs"
-    :mistake(mistake) => mistake.message
-    :repeated_id(first_line) => "line {first_line} has the same id"
-    :long_line(max_bytes) => "the line is over {max_bytes} bytes, and needs a larger --memory"
-    :too_many_pages => "the pages add up to more than 2^63 - 1"
-    :too_many_documents => "there are more than {max_documents.with_commas()} documents"
-  }
-}
-
-pub data BadLine { line_number: Int, problem: Problem }
-
-// Leaving out a bad line would change other documents' pages, so one is enough to refuse the input.
-// `listed` has the first few that were found.
-pub data BadInput { listed: List<BadLine> = [], count: Size = 0 }
-
-fn BadInput.add(edit self, line_number: Int, problem: Problem) {
-  if @listed.size < max_listed_problems { @listed.push(BadLine { line_number, problem }) }
-  @count += 1
-}
 
 pub data Catalog {
   header: List<u8>,
@@ -116,10 +84,6 @@ fn sort_by_id(
 
   if line_number == 0 { fail only_problem(1, :no_header) }
   (header, documents, sorter.finish())
-}
-
-fn only_problem(line_number: Int, problem: Problem) -> BadInput {
-  BadInput { listed: [BadLine { line_number, problem }], count: 1 }
 }
 
 fn number(

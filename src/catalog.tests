@@ -1,5 +1,6 @@
 import system { FakeDisk }
 import ./helpers { catalog_of }
+import ./refusal { BadLine }
 
 with Fs, Disk, FileInfo, FileControl = FakeDisk.new()
 

@@ -1,5 +1,6 @@
 import io
 import ./catalog { Catalog }
+import ./input { Input }
 import ./scratch { Space }
 
 // So small that a few documents spill to disk, and a line may have 64 bytes.
@@ -9,4 +10,9 @@ pub fn small_space() -> Space { Space { folder: ".", memory: 1 << 14 } }
 pub fn catalog_of(lines: [Str]) -> Catalog {
   io.save("in", "id,parent,date,pages\n{lines.join("\n")}".replace(",", "\t"))
   catalog.read(small_space(), io.reader("in"))
+}
+
+// The input with these lines after its header. Their columns are separated by commas.
+pub fn input_of(lines: [Str]) -> Input {
+  input.of_bytes("id,parent,date,pages\n{lines.join("\n")}".replace(",", "\t"))
 }

@@ -5,8 +5,9 @@ import cli
 import io
 import settings
 import system
-import ./catalog { BadInput }
+import ./catalog
 import ./reading_order { Status, Tally }
+import ./refusal { BadInput }
 import ./scratch { Space }
 
 const program = "family-order"

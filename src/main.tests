@@ -24,7 +24,7 @@ fn with_tool(scene: fn()) {
   scenarios.run(main, autostart: false, files: files, scene)
 }
 
-fn refusal(lines: [Str]) -> CommandResult {
+fn refused(lines: [Str]) -> CommandResult {
   var stderr = ""
   for line in lines { stderr.add("family-order: {line}\n") }
   stderr.add("family-order: the input was refused, and nothing was written\n")
@@ -75,11 +75,11 @@ test "broken ancestry is listed, counted and shown in the exit code" with scenar
 
 test "bad input is refused, and the output file is left alone" with scenarios {
   with_tool(() => {
-    no_header = "line 1: {catalog.Problem.no_header.message()}"
-    expect run_command("-o out") == refusal([no_header])
-    expect run_command("-o out", input: "a\t\t\t1\n") == refusal([no_header])
+    no_header = "line 1: {refusal.Problem.no_header.message()}"
+    expect run_command("-o out") == refused([no_header])
+    expect run_command("-o out", input: "a\t\t\t1\n") == refused([no_header])
     expect run_command("-o out", input: family + "\t\t\t1\nbox\t\t\t1\n")
-      == refusal(["line 4: the id is empty", "line 5: line 3 has the same id"])
+      == refused(["line 4: the id is empty", "line 5: line 3 has the same id"])
     expect run_command("-o out", input: header + "x\n".repeat(103)).stderr
       .contains(": and 3 more\n")
     expect read_file("out") == "old"
@@ -90,7 +90,7 @@ test "a line that's too long for the memory is refused, and fits in more" with s
   with_tool(() => {
     input = family + "x".repeat(5000) + "\t\t\t1\n"
     expect run_command("-m 1M", input: input)
-      == refusal(["line 4: the line is over 4096 bytes, and needs a larger --memory"])
+      == refused(["line 4: the line is over 4096 bytes, and needs a larger --memory"])
     expect run_command("-m 2M", input: input).exit_code == 0
   })
 }

@@ -1,0 +1,31 @@
+import io
+import system { FakeDisk }
+import ./helpers { input_of, small_space }
+
+with Fs, Disk, FileInfo, FileControl = FakeDisk.new()
+
+fn problems_of(lines: [Str]) -> BadInput { explain(small_space(), input_of(lines)) }
+
+test "mistakes are listed by line, and then repeated ids by id" {
+  expect problems_of(["z,,,1", "", "z,,,1\r", "a,,,1", "a,,,1", "b,,,x"]).listed == [
+    BadLine { line_number: 7, problem: :mistake(:bad_pages) },
+    BadLine { line_number: 6, problem: :repeated_id(first_line: 5) },
+    BadLine { line_number: 4, problem: :repeated_id(first_line: 2) },
+  ]
+}
+
+test "a line's length counts its ending, and one that's too long is the only problem" {
+  line = "a,,,1,".pad_end(64, 'x')
+  expect problems_of(["x", line]).listed
+    == [BadLine { line_number: 2, problem: :mistake(:few_columns) }]
+  expect problems_of(["x", line, ""]) == only_problem(3, :long_line(max_bytes: 64))
+}
+
+test "an input has to begin with the header" {
+  source = input.of_bytes(each("", "\u{feff}", "\n{document.columns}", "{document.columns}\r"))
+  expect explain(small_space(), source) == only_problem(1, :no_header)
+}
+
+test "an input that has no problem the second time must have changed" {
+  expect problems_of(["a,,,1"]) fails input.Unreadable { cause: io.Error { reason: :changed, .. } }
+}
