@@ -20,6 +20,8 @@ pub const slack_bytes = 16
 pub data Ranges { first: Size, bits: Bits, count: Size }
 pub type Bits = Int where 0 <= it <= 32
 
+pub const one_bucket = Ranges { first: 0, bits: 32, count: 1 }
+
 // Covers the keys with ranges of `bits` bits, or wider ones if `memory` can't serve that many.
 pub fn Ranges.new(first: Size, keys: Size, bits: Bits, memory: Size) -> Ranges {
   var wider = bits
@@ -59,6 +61,14 @@ pub inline fn body_at(records: [u8], at: Size) -> (Size, Size) {
     (at + 5, at + 5 + size)
   } else {
     (at + 9, at + 9 + records.load_le32(at + 5))
+  }
+}
+
+// Copies `size` bytes, and up to `slack_bytes` more. On short texts that's faster than an exact
+// copy.
+pub inline fn copy_padded(edit to: [u8], from: [u8], size: Size) {
+  for at in 0..size by slack_bytes {
+    to[at..at + slack_bytes].copy_from(from[at..at + slack_bytes])
   }
 }
 

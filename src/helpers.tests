@@ -4,7 +4,7 @@ import ./input { Input }
 import ./scratch { Space }
 
 // So small that a few documents spill to disk, and a line may have 64 bytes.
-pub fn small_space() -> Space { Space { folder: ".", memory: 1 << 14 } }
+pub fn small_space() -> Space { Space { folder: ".", memory: 1 << 14, workers: 2 } }
 
 // Reads lines whose columns are separated by commas, after a header.
 pub fn catalog_of(lines: [Str]) -> Catalog {

@@ -1,0 +1,81 @@
+import system { FakeDisk }
+import ./crew { JobList }
+import ./helpers { input_of, small_space }
+import ./spool { Scratch, Store }
+
+with Fs, Disk, FileInfo, FileControl = FakeDisk.new()
+with Scratch = Store(small_space(), 0), Jobs = JobList()
+
+// Each record's text, number and key, in order of text.
+fn records_of(dealt: Deal) -> List<(List<u8>, u32, u32)> {
+  var buffer = List<u8>(), found = List<(List<u8>, u32, u32)>()
+  for bucket in 0..dealt.ranges.count {
+    size = dealt.load(bucket, edit buffer)
+    var at = 0
+    while at < size {
+      (start, end) = deal.body_at(buffer, at)
+      found.push(
+        (copy buffer[start + text_at..end], buffer.load_le32(start), deal.key_at(buffer, at))
+      )
+      at = end
+    }
+  }
+
+  found.sorted()
+}
+
+test "in order of text, an id is followed by its children's links, by date and then by id" {
+  long = "p".repeat(17)
+  found = read(
+    small_space(),
+    input_of([
+      "{long},,,0",
+      "b,{long},,1",
+      "a,{long},,1",
+      "c,{long},2024-01-01T00:00:00.5Z,1",
+      "d,{long},2024-01-01,1",
+      "e,{long},2024-01-01T00:00:01Z,1",
+    ]),
+  )
+
+  expect found.count == 6 and found.header == document.columns.bytes
+  expect records_of(found.top_level).map(record => record.1) == [1]
+  family = records_of(found.by_parent).filter(record => record.0.starts_with(long))
+  expect family.map(record => record.1) == [1 | is_id, 5, 4, 6, 3, 2]
+  expect family.all(record => record.2 == family[0].2)
+}
+
+test "the spans have every document's line, and none crosses into another range" {
+  lines = List.filled_by(300, index => "{index},,,1\r\n")
+  source = input_of(lines.map(line => line[..]))
+  var buffer = List<u8>(), seen = 0
+  spans = read(small_space(), source).spans
+  size = spans.load(0, edit buffer)
+  deal.each_record(buffer[..size], (span: Span) => {
+    var text = List.filled(span.size, u8(0))
+    source.read_at(span.at, edit text)
+    expect input.checksum(text) == span.checksum
+    count = text.count(byte => byte == '\r')
+    expect text.starts_with("{span.first - 1}\t")
+    bits = span_bits(small_space())
+    expect span.first >> bits == (span.first + count - 1) >> bits
+    seen += count
+  })
+
+  expect seen == lines.size
+}
+
+test "every kind of problem but a repeated id is noticed" {
+  most = "a,,,9223372036854775807"
+  cases: List<List<Str>> = [["x"], ["a,,,1,".pad_end(65, 'x')], [most, "b,,,1"]]
+  for lines in cases { expect read(small_space(), input_of(lines)) fails Refused {} }
+  expect read(small_space(), input_of([most, "\n".repeat(900), "b,,,1"])) fails Refused {}
+  expect read(small_space(), input_of([most, "b,,,0"])) succeeds
+  expect read(small_space(), input.of_bytes(each("", "a\t\t\t1"))) fails Refused {}
+}
+
+test "the documents have to be few enough to number" {
+  var totals = Totals { documents: max_documents - 2 }
+  expect totals.add_documents(2) == max_documents - 1
+  expect totals.add_documents(1) fails Refused {}
+}
