@@ -64,6 +64,16 @@ pub inline fn body_at(records: [u8], at: Size) -> (Size, Size) {
   }
 }
 
+// Calls `visit` with each sized record's key and body.
+pub inline fn each_sized<E>(records: [u8], visit: fn(u32, [u8]) fails E) {
+  var at = 0
+  while at < records.size {
+    (start, end) = body_at(records, at)
+    visit(key_at(records, at), records[start..end])
+    at = end
+  }
+}
+
 // Copies `size` bytes, and up to `slack_bytes` more. On short texts that's faster than an exact
 // copy.
 pub inline fn copy_padded(edit to: [u8], from: [u8], size: Size) {
@@ -191,6 +201,8 @@ pub data Deal { layout: Layout, ranges: Ranges, hands: List<Hand> }
 pub fn Deal.bytes(self, bucket: Size) -> Size { @hands.sum(hand => hand.chains[bucket].bytes) }
 
 pub fn Deal.records(self, bucket: Size) -> Size { @hands.sum(hand => hand.chains[bucket].records) }
+
+pub fn Deal.total_bytes(self) -> Size { @hands.sum(hand => hand.chains.sum(chain => chain.bytes)) }
 
 pub fn Deal.total_records(self) -> Size {
   @hands.sum(hand => hand.chains.sum(chain => chain.records))

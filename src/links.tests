@@ -11,14 +11,9 @@ fn records_of(dealt: Deal) -> List<(List<u8>, u32, u32)> {
   var buffer = List<u8>(), found = List<(List<u8>, u32, u32)>()
   for bucket in 0..dealt.ranges.count {
     size = dealt.load(bucket, edit buffer)
-    var at = 0
-    while at < size {
-      (start, end) = deal.body_at(buffer, at)
-      found.push(
-        (copy buffer[start + text_at..end], buffer.load_le32(start), deal.key_at(buffer, at))
-      )
-      at = end
-    }
+    deal.each_sized(buffer[..size], (key, body) => {
+      found.push((copy body[text_at..], body.load_le32(0), key))
+    })
   }
 
   found.sorted()

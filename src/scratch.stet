@@ -14,7 +14,7 @@ pub fn Space.share(self) -> Size { @memory / @workers }
 const max_block_bytes = 256 * 1024  // Larger reads and writes are no faster.
 
 // The size of a tape's buffer. Ranking leaves two tapes waiting for each of its 60 rounds or so.
-pub fn Space.block_bytes(self) -> Size { min(@memory / 256, max_block_bytes) }
+pub fn Space.block_bytes(self) -> Size { min(@share() / 256, max_block_bytes) }
 
 // A merge holds a line from each of 32 runs, and two merges can be under way. Entries keep their
 // sizes as u32s, which sets the upper limit.
@@ -25,7 +25,7 @@ pub fn Space.number_sort_bytes(self) -> Size { @memory / 8 }
 
 // The share of a batch that's sorted by text. Only one is filled at a time, and never during
 // ranking. Its two lists keep their peak sizes, so if lines vary it can hold half as much again.
-pub fn Space.text_sort_bytes(self) -> Size { @memory / 8 * 3 }
+pub fn Space.text_sort_bytes(self) -> Size { @share() / 8 * 3 }
 
 // This is kept apart from a failure to read the input or write the output, as its cure differs.
 pub data Error { cause: io.Error }

@@ -12,8 +12,8 @@ const min_buffer_bytes = 64
 const max_buffer_bytes = 128 * 1024
 const extents_per_input = 1024  // Extents grow with the input, so that lists of them don't.
 
-// A power of two, so that writes line up with pages and never cross the end of an extent.
-fn buffer_bytes(space: Space) -> Size {
+// The size of a buffer. It's a power of two, so that writes line up with pages and with extents.
+pub fn piece_bytes(space: Space) -> Size {
   1 << ((space.share() / 32).clamp(min_buffer_bytes, max_buffer_bytes).bit_width() - 1)
 }
 
@@ -29,7 +29,7 @@ pub locked port Scratch = Store { allocate, release }
 pub fn Store.new(space: Space, input_bytes: Size) -> Store {
   Store {
     folder: space.folder,
-    extent_bytes: (input_bytes / extents_per_input + 1).round_up(buffer_bytes(space)),
+    extent_bytes: (input_bytes / extents_per_input + 1).round_up(piece_bytes(space)),
     lanes: List.filled_by(space.workers, _ => Lane {}),
   }
 }
@@ -105,7 +105,7 @@ fn Spool.error(self, reason: system.FsError) -> scratch.Error {
 pub type Writer { spool: Spool, buffer_bytes: Size }
 
 pub fn Writer.new(space: Space, worker: Size) -> Writer {
-  Writer { spool: Spool { worker, folder: space.folder }, buffer_bytes: buffer_bytes(space) }
+  Writer { spool: Spool { worker, folder: space.folder }, buffer_bytes: piece_bytes(space) }
 }
 
 pub fn Writer.position(self) -> Size { @spool.size }

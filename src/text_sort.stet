@@ -3,8 +3,9 @@ import ./batch { Batch }
 import ./scratch { Space }
 import ./text_tape
 
-// Each run that's being merged has an open file, and a buffer of one block or one entry.
-const max_fan_in = 32
+// Each run that's being merged has an open file, and a buffer of one block or one entry. Every
+// worker may be merging, and a line's limit doesn't depend on their number.
+fn max_fan_in(space: Space) -> Size { 32 / space.workers }
 
 // A sorted tape, whose entries have been through `merges` merges.
 type Run { tape: text_tape.Reader, merges: Size }
@@ -24,9 +25,9 @@ fn Sorter.end_run(edit self) {
   var out = text_tape.Writer(@space)
   @batch.drain(edit out)
   @runs.push(Run { tape: out.rewind(), merges: 0 })
-  while @runs.size >= max_fan_in
-      and @runs[@runs.size - max_fan_in].merges == @runs[@runs.size - 1].merges {
-    @merge_last(max_fan_in)
+  fan_in = max_fan_in(@space)
+  while @runs.size >= fan_in and @runs[@runs.size - fan_in].merges == @runs[@runs.size - 1].merges {
+    @merge_last(fan_in)
   }
 }
 
@@ -41,8 +42,9 @@ fn Sorter.merge_last(edit self, count: Size) {
 pub fn Sorter.finish(take self) -> Sorted {
   var sorter = take self
   sorter.end_run()
-  while sorter.runs.size > max_fan_in {
-    sorter.merge_last(min(sorter.runs.size - max_fan_in + 1, max_fan_in))
+  fan_in = max_fan_in(sorter.space)
+  while sorter.runs.size > fan_in {
+    sorter.merge_last(min(sorter.runs.size - fan_in + 1, fan_in))
   }
 
   Sorted(take sorter.runs)

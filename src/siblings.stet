@@ -1,0 +1,219 @@
+// Sorts one part of the links in memory: matches each with its parent's id, gathers the links of
+// each parent, and puts them in order of date.
+import sorted/numbers
+import ./deal { Deal, Dealer }
+import ./links { is_id, text_at }
+import ./refusal { Refused }
+import ./scratch { Space }
+import ./spool
+
+// An item is a link's date, above the index of its record or of its parent's.
+const index_bits = 24
+const index_mask = (u64(1) << index_bits) - 1
+
+const table_bytes_per_record = 32  // About what the lists below take, apart from `records`.
+const max_inserted = 12            // Larger families are sorted with vectors.
+
+pub fn fits(space: Space, bytes: Size, records: Size) -> Bool {
+  bytes <= min(space.share() / 2, 1 << 31)
+    and records <= min(space.share() / 2 / table_bytes_per_record, 1 << index_bits)
+}
+
+// The buffers are kept from part to part. In the lists of records, ids come first, and then links.
+pub type Sorter {
+  records: List<u8> = [],
+  id_count: Size = 0,
+  count: Size = 0,
+  places: List<u32> = [],  // Where each record is.
+  documents: List<u32> = [],  // Each record's document, with `is_id` set in an id's.
+  table: List<u32> = [],  // A hash table of ids, as their indexes plus 1.
+  ends: List<u32> = [],  // For each id, its number of children, and then where they end in `items`.
+  found: List<u64> = [],  // An item for each link that has found its parent.
+  items: List<u64> = [],  // Each family's parent, and then its children.
+}
+
+pub fn Sorter.new() -> Sorter { Sorter {} }
+
+// Adds each family to `families` as its parent's number, with `is_id` set, and then its children's.
+// Adds just the parent's to `parents`. Links whose parent isn't there go to `strays`.
+pub fn Sorter.sort(
+  edit self,
+  dealt: Deal,
+  part: Size,
+  edit families: spool.Writer,
+  edit parents: spool.Writer,
+  edit strays: Dealer,
+) {
+  size = dealt.load(part, edit @records, deal.slack_bytes)
+  @count = dealt.records(part)
+  deal.make_room(edit @places, @count, 0)
+  deal.make_room(edit @documents, @count, 0)
+  @id_count = index_records(@records[..size], edit @places[..@count], edit @documents[..@count])
+
+  slots = 2 << @id_count.bit_width()
+  deal.make_room(edit @table, slots, 0)
+  enter_ids(@records, @places[..@id_count], edit @table[..slots])
+
+  deal.make_room(edit @ends, @id_count, 0)
+  deal.make_room(edit @found, @count - @id_count, 0)
+  @ends[..@id_count].fill(0)
+  @find_parents(slots, edit strays)
+
+  deal.make_room(edit @items, @count + 1, 0)
+  (parent_count, item_count) = @gather()
+  @sort_families(parent_count)
+
+  // The records are no longer needed, and take more room than their numbers do.
+  for at, item in @items[..item_count] {
+    @records.store_le32(4 * at, @documents[Int(item & index_mask)])
+  }
+
+  families.add(@records[..4 * item_count])
+  for at, id in @table[..parent_count] { @records.store_le32(4 * at, @documents[id] ^ is_id) }
+  parents.add(@records[..4 * parent_count])
+}
+
+// Lists the ids from the front and the links from the back, and returns the number of ids. Which is
+// next can't be predicted, so each record is stored at both ends.
+fn index_records(records: [u8], edit places: [u32], edit documents: [u32]) -> Size {
+  var at = 0, front = 0, back = places.size - 1
+  while at < records.size {
+    (start, end) = deal.body_at(records, at)
+    number = records.load_le32(start)
+    (places[front], documents[front]) = (u32(at), number)
+    (places[back], documents[back]) = (u32(at), number)
+    front += Int(number >> 31)
+    back -= Int(~number >> 31)
+    at = end
+  }
+
+  front
+}
+
+inline fn text_of(records: [u8], at: Size) -> [u8] {
+  (start, end) = deal.body_at(records, at)
+  records[start + text_at..end]
+}
+
+// Returns the size of the id's text if the other record's begins with it, and so names the same id.
+inline fn size_if_same(records: [u8], id_at: Size, other_at: Size) -> Size? {
+  if deal.key_at(records, id_at) != deal.key_at(records, other_at) { return none }
+  (id, other) = (text_of(records, id_at), text_of(records, other_at))
+  if other.size < id.size { return none }
+  is_same = if 8 <= id.size <= 16 {
+    last = id.size - 8
+    ((id.load_le64(0) ^ other.load_le64(0)) | (id.load_le64(last) ^ other.load_le64(last))) == 0
+  } else {
+    other.starts_with(id)
+  }
+
+  if is_same { id.size } else { none }
+}
+
+fn enter_ids(records: [u8], places: [u32], edit table: [u32]) {
+  table.fill(0)
+  mask = table.size - 1
+  for index, at in places {
+    var slot = Int(deal.key_at(records, at)) & mask
+    while table[slot] != 0 {
+      if size_if_same(records, places[table[slot] - 1], at) is not none { fail Refused {} }
+      slot = (slot + 1) & mask
+    }
+
+    table[slot] = u32(index + 1)
+  }
+}
+
+const no_parent = u64.max_value()
+
+fn Sorter.find_parents(edit self, slots: Size, edit strays: Dealer) {
+  (records, ids, table) = (@records[..], @places[..@id_count], @table[..slots])
+  for link, at in @places[@id_count..@count] {
+    var slot = Int(deal.key_at(records, at)) & (slots - 1)
+    loop {
+      if table[slot] == 0 {
+        strays.add_encoded(records[at..deal.body_at(records, at).1])
+        @found[link] = no_parent
+        break
+      }
+
+      id = table[slot] - 1
+      if size_if_same(records, ids[id], at) is some(size) {
+        date = records.load_be64(deal.body_at(records, at).0 + text_at + size) & ~index_mask
+        @found[link] = date | u64(id)
+        @ends[id] += 1
+        break
+      }
+
+      slot = (slot + 1) & (slots - 1)
+    }
+  }
+}
+
+// Lays out the families in `items`, and lists the ids that have children in `table`, which has done
+// its job. Returns the sizes of the two. About half of all ids have children, so none takes a
+// branch.
+fn Sorter.gather(edit self) -> (Size, Size) {
+  var parent_count = 0, item_count = 0
+  for id in 0..@id_count {
+    children = Int(@ends[id])
+    @table[parent_count] = u32(id)
+    @items[item_count] = u64(id)
+    @ends[id] = u32(item_count + 1)
+    parent_count += Int(children > 0)
+    item_count += Int(children > 0) + children
+  }
+
+  for link, item in @found[..@count - @id_count] {
+    if item == no_parent { continue }
+    edit end = @ends[Int(item & index_mask)]
+    @items[end] = (item & ~index_mask) | u64(@id_count + link)
+    end += 1
+  }
+
+  (parent_count, item_count)
+}
+
+fn Sorter.sort_families(edit self, parent_count: Size) {
+  var start = 0
+  for id in @table[..parent_count] {
+    end = Int(@ends[id])
+    if end - start > 2 {
+      sort_children(edit @items[start + 1..end], @records, @places)
+    }
+
+    start = end
+  }
+}
+
+inline fn sort_children(edit items: [u64], records: [u8], places: [u32]) {
+  if items.size > max_inserted {
+    numbers.sort_u64s(edit items)
+  } else {
+    // An insertion sort that carries each item all the way, as that takes no branch on the dates.
+    for next in 1..items.size {
+      var carried = items[next]
+      for at in reverse 0..next {
+        (items[at + 1], carried) = (max(items[at], carried), min(items[at], carried))
+      }
+
+      items[0] = carried
+    }
+  }
+
+  // The rest of their texts decides between those in the same second.
+  var start = 0
+  while start + 1 < items.size {
+    var end = start + 1
+    while end < items.size and (items[end] ^ items[start]) <= index_mask { end += 1 }
+    if end - start > 1 { break_tie(edit items[start..end], records, places) }
+    start = end
+  }
+}
+
+fn break_tie(edit items: [u64], records: [u8], places: [u32]) {
+  items.sort_with((a, b) => {
+    text_of(records, places[Int(a & index_mask)])
+      .less(text_of(records, places[Int(b & index_mask)]))
+  })
+}
