@@ -198,6 +198,10 @@ pub fn Dealer.finish(take self) -> Hand {
 // The hands of all the dealers of a pass. A bucket's records come back in no particular order.
 pub data Deal { layout: Layout, ranges: Ranges, hands: List<Hand> }
 
+pub fn of<T: Record>(ranges: Ranges, take hands: List<Hand>) -> Deal {
+  Deal { layout: :fixed(T.width), ranges, hands }
+}
+
 pub fn Deal.bytes(self, bucket: Size) -> Size { @hands.sum(hand => hand.chains[bucket].bytes) }
 
 pub fn Deal.records(self, bucket: Size) -> Size { @hands.sum(hand => hand.chains[bucket].records) }
@@ -254,6 +258,10 @@ fn Hand.read_block(self, at: Size, edit into: [u8]) -> (Size, Size) {
 
 pub fn Deal.release(take self) {
   for hand in take @hands { (take hand.spool).release() }
+}
+
+pub fn release_all<n>(take deals: [Deal; n]) {
+  for deal in take deals { deal.release() }
 }
 
 // Deals one bucket's records into other ranges.

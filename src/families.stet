@@ -49,7 +49,7 @@ type Findings { families: spool.Writer, parents: spool.Writer, strays: Dealer }
 pub fn find(space: Space, documents: Size, take by_parent: Deal, take top_level: Deal) -> Families {
   deals = [by_parent]
   found = crew.run(space, deals[0].ranges.count, worker => sort_buckets(space, worker, deals))
-  for dealt in take deals { dealt.release() }
+  deal.release_all(deals)
 
   strays = Deal { layout: :sized, ranges: deal.one_bucket, hands: found.map(all => all.2) }
   (top, first_stray) = list_collection(space, [top_level, strays])
@@ -145,6 +145,6 @@ fn list_collection(space: Space, take deals: [Deal; 2]) -> (Spool, u32?) {
     family.add(sorted.value())
   }
 
-  for dealt in take deals { dealt.release() }
+  deal.release_all(deals)
   (family.finish(), first_stray)
 }

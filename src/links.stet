@@ -82,11 +82,7 @@ pub fn read(space: Space, source: Input) -> Links {
       count: Count.documents(),
       by_parent: Deal { layout: :sized, ranges, hands: hands.map(all => all.0) },
       top_level: Deal { layout: :sized, ranges: deal.one_bucket, hands: hands.map(all => all.1) },
-      spans: Deal {
-        layout: :fixed(Span.width),
-        ranges: deal.one_bucket,
-        hands: hands.map(all => all.2),
-      },
+      spans: deal.of<Span>(deal.one_bucket, hands.map(all => all.2)),
     }
   }
 }

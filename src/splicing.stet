@@ -1,0 +1,428 @@
+// External list ranking: finds each step's place in a linked ring without following the links.
+//
+// Each round splices out about a third of the steps, no two of them adjacent, and deals word of
+// that to their neighbors' buckets. The last rounds are in memory. When every ring has shrunk to
+// one step, the rounds are undone in reverse, and each step takes its place from the step that it
+// came after.
+import ./crew { Jobs }
+import ./deal { Bits, Deal, Dealer, Hand, Ranges, Record }
+import ./scratch { Space }
+import ./spool { Spool }
+
+// `length` is the distance from the start of this step to the start of the next.
+pub data Step { id: u32, previous: u32, next: u32, length: u32 }
+
+// This step is never spliced out, so its ring is measured from it.
+pub const anchor: u32 = 0
+
+// These tell a step that the one after it, or the one before it, has been spliced out.
+data NewNext { step: u32, next: u32, added: u32 }
+pub data NewPrevious { step: u32, previous: u32 }
+
+// `removed` came directly after `step`, at this offset from it.
+data Splice { step: u32, removed: u32, offset: u32 }
+
+// In the anchor's ring, `place` is the distance from the anchor. All the steps of another ring have
+// the same place, which is no other ring's, and is at least the length of the anchor's.
+pub data Place { step: u32, place: u32 }
+
+pub data Ranking { places: Deal, length: u32 }
+
+pub inline fn place_after(place: u32, offset: u32, length: u32) -> u32 {
+  if place < length { place + offset } else { place }
+}
+
+// Each round shuffles the steps in another way. No two steps tie, since every operation here can
+// be reversed. So each ring has a lowest step, and every round shortens it.
+inline fn priority(step: u32, round: u32) -> Int {
+  mixed = (step ^ (round *% 0x9e37_79b9)) *% 0x85eb_ca6b
+  if step == anchor { 1 << 32 } else { (mixed ^ (mixed >> 15)) *% 0xc2b2_ae35 }
+}
+
+inline fn is_spliced_out(step: Step, round: u32) -> Bool {
+  claim if result { step.id != anchor }
+
+  own = priority(step.id, round)
+  (own < priority(step.previous, round)) & (own < priority(step.next, round))
+}
+
+// If two neighbors went in one round, each would hand its links to a step that's gone.
+pub proof fn neighbors_are_never_both_spliced_out(first: Step, second: Step, round: u32) {
+  require first.next == second.id, second.previous == first.id
+  claim not (is_spliced_out(first, round) and is_spliced_out(second, round))
+}
+
+const max_steps_in_memory = 1 << 15  // With more, a round on all cores is faster.
+const batch_bytes = 4096
+
+// A part's table has four bytes for each id. An even id and the next are always in the same part.
+pub fn part_bits(space: Space) -> Bits { deal.bits_within(space.share() / 32).clamp(1, 17) }
+
+// For each of the two or three dealers of steps that a pass has.
+pub fn slot_bytes(space: Space) -> Size { space.share() / 4 }
+
+pub fn ranges_for(space: Space, ids: Size) -> Ranges {
+  Ranges(0, ids, part_bits(space), slot_bytes(space))
+}
+
+// How many bits of id a part may span, if the records of the first deal have to be in memory.
+pub fn widest_part(space: Space, deals: [Deal], part: Size) -> Bits {
+  bits = deals[0].ranges.bits
+  min(
+    if deals[0].bytes(part) > space.share() / 4 { max(bits - 1, 1) } else { bits },
+    part_bits(space),
+  )
+}
+
+// The steps, `NewPrevious` and `NewNext` records that a round starts with.
+type Remaining = [Deal; 3]
+
+// Finds the place of every step, once `changes` have been made to them. The links then have to form
+// rings, one of which has the anchor. The lengths have to add up to a u32, and can only be 0 there.
+pub fn rank(space: Space, take steps: Deal, take changes: Deal) -> Ranking {
+  ranges = steps.ranges
+  var remaining = [steps, changes, deal.of<NewNext>(ranges, [])]
+  var rounds = List<Deal>(), rings = List<Spool>()
+  loop {
+    // The last round on disk only makes the changes.
+    is_last = remaining[0].total_records() <= (space.memory / 256).clamp(1, max_steps_in_memory)
+    round = if is_last { none } else { u32(rounds.size) }
+    found = crew.run(space, ranges.count, worker => splice_out(space, worker, remaining, round))
+    deal.release_all(take remaining)
+    remaining = [
+      deal.of<Step>(ranges, found.map(it => it.kept)),
+      deal.of<NewPrevious>(ranges, found.map(it => it.new_previouses)),
+      deal.of<NewNext>(ranges, found.map(it => it.new_nexts)),
+    ]
+
+    rounds.push(deal.of<Splice>(ranges, found.map(it => it.splices)))
+    rings.extend(found.map(it => it.rings))
+    if is_last { break }
+  }
+
+  var ranking = rank_the_rest(space, remaining[0], rings)
+  deal.release_all(take remaining)
+  while rounds.pop() is some(splices) {
+    deals = [take ranking.places, splices]
+    length = ranking.length
+    hands = crew.run(space, ranges.count, worker => restore(space, worker, deals, length))
+    deal.release_all(deals)
+    ranking = Ranking { places: deal.of<Place>(ranges, hands), length }
+  }
+
+  ranking
+}
+
+// One worker's share of a round. `splices` are those of the round before, and `rings` has the ids
+// of the steps that are all that's left of theirs.
+data Outcome { kept: Hand, new_previouses: Hand, new_nexts: Hand, splices: Hand, rings: Spool }
+
+// One pass that both finishes the last round's splices and chooses this round's.
+fn splice_out(space: Space, worker: Size, remaining: Remaining, round: u32?) -> Outcome {
+  ranges = remaining[0].ranges
+  var kept = Dealer(space, worker, ranges, 0), splices = Dealer(space, worker, ranges, 0)
+  slots = min(slot_bytes(space), remaining[0].total_bytes() / space.workers)
+  var new_previouses = Dealer(space, worker, ranges, slots * 2 / 3)
+  var new_nexts = Dealer(space, worker, ranges, slots), rings = spool.Writer(space, worker)
+  var buffer = List<u8>(), changes = List<u8>(), table = List<u32>()
+  while Jobs.next() is some(bucket) {
+    deal.each_part(
+      space,
+      worker,
+      remaining,
+      bucket,
+      (deals, part) => widest_part(space, deals, part),
+      (deals, part) => {
+        var size = deals[0].load(part, edit buffer)
+        first = deals[0].ranges.first_key(part)
+        deal.make_room(edit table, 1 << deals[0].ranges.bits, 0)
+        for at in 0..size by Step.width { table[deal.key_at(buffer, at) - first] = u32(at) }
+
+        deals[1].each_block(part, edit changes, (edit block) => {
+          change_previouses(edit buffer[..size], table, first, block)
+        })
+
+        changed = deals[2].load(part, edit changes)
+        change_nexts(edit buffer[..size], table, first, edit changes[..changed])
+        splices.add_block(changes[..changed], changed / Splice.width)
+        if round is some(number) {
+          size =
+            choose(edit buffer[..size], number, edit new_previouses, edit new_nexts, edit rings)
+        }
+
+        kept.add_block(buffer[..size], size / Step.width)
+      },
+    )
+  }
+
+  Outcome {
+    kept: kept.finish(),
+    new_previouses: new_previouses.finish(),
+    new_nexts: new_nexts.finish(),
+    splices: splices.finish(),
+    rings: rings.finish(),
+  }
+}
+
+// The table has the offset of each step from id `first` on. It isn't cleared between parts.
+inline fn offset_of(steps: [u8], table: [u32], first: Size, id: u32) -> Size {
+  at = Int(table[id - first])
+  if deal.key_at(steps, at) != id { panic("a step links to one that's gone") }
+  at
+}
+
+fn change_previouses(edit steps: [u8], table: [u32], first: Size, changes: [u8]) {
+  deal.each_record(changes, (change: NewPrevious) => {
+    steps.store_le32(offset_of(steps, table, first, change.step) + previous_at, change.previous)
+  })
+}
+
+// Replaces each `NewNext` with the `Splice` that will undo it.
+fn change_nexts(edit steps: [u8], table: [u32], first: Size, edit changes: [u8]) {
+  for change_at in 0..changes.size by NewNext.width {
+    edit record = changes[change_at..change_at + NewNext.width]
+    change = NewNext.load(record)
+    at = offset_of(steps, table, first, change.step)
+    step = Step.load(steps[at..at + Step.width])
+    Splice { step: step.id, removed: step.next, offset: step.length }.store(edit record)
+    Step { ..step, next: change.next, length: step.length + change.added }.store(
+      edit steps[at..at + Step.width]
+    )
+  }
+}
+
+// Moves the steps that stay to the front, and returns their size. The choice can't be predicted, so
+// each step is stored both there and in a batch of those that go.
+fn choose(
+  edit steps: [u8],
+  round: u32,
+  edit new_previouses: Dealer,
+  edit new_nexts: Dealer,
+  edit rings: spool.Writer,
+) -> Size {
+  var kept = 0, batch = [u8(0); batch_bytes]
+  for start in 0..steps.size by batch_bytes {
+    var gone = 0
+    for at in start..min(start + batch_bytes, steps.size) by Step.width {
+      step = Step.load(steps[at..at + Step.width])
+      goes = is_spliced_out(step, round) | ((step.next == step.id) & (step.id != anchor))
+      steps.copy16(at, kept)
+      batch[gone..gone + Step.width].copy_from(steps[at..at + Step.width])
+      kept += Step.width * Int(not goes)
+      gone += Step.width * Int(goes)
+    }
+
+    deal.each_record(batch[..gone], (step: Step) => if step.next == step.id {
+      rings.add(step.id.le_bytes())
+    } else {
+      new_previouses.add(NewPrevious { step: step.next, previous: step.previous })
+      new_nexts.add(NewNext { step: step.previous, next: step.next, added: step.length })
+    })
+  }
+
+  kept
+}
+
+// Ranks the steps that are left, and gives a place to each ring that ended earlier.
+fn rank_the_rest(space: Space, left: Deal, take rings: List<Spool>) -> Ranking {
+  var steps = List<Step>(), buffer = List<u8>()
+  for bucket in 0..left.ranges.count {
+    size = left.load(bucket, edit buffer)
+    deal.each_record(buffer[..size], (step: Step) => steps.push(step))
+  }
+
+  // In memory, steps go by their indexes, and the anchor's is 0 too.
+  steps.swap(
+    0,
+    steps.find_where(step => step.id == anchor) else panic("the anchor is never removed"),
+  )
+  ids = steps.map(step => step.id)
+  renumber(edit steps)
+  (splices, ring_steps) = splice_in_memory(edit steps)
+
+  length = steps[anchor].length
+  var places = List.filled(steps.size, u32(0)), next_ring = length
+  for step in ring_steps {
+    places[step] = next_ring
+    next_ring += 1
+  }
+
+  for splice in reverse splices {
+    places[splice.removed] = place_after(places[splice.step], splice.offset, length)
+  }
+
+  var dealer = Dealer(space, 0, left.ranges, min(slot_bytes(space), 2 * left.total_bytes()))
+  for index, id in ids { dealer.add(Place { step: id, place: places[index] }) }
+  buffer = List.filled(spool.piece_bytes(space), 0)
+  for list in take rings {
+    list.each_piece(
+      edit buffer,
+      piece => for at in 0..piece.size by 4 {
+        dealer.add(Place { step: piece.load_le32(at), place: next_ring })
+        next_ring += 1
+      },
+    )
+
+    list.release()
+  }
+
+  Ranking { places: deal.of<Place>(left.ranges, [dealer.finish()]), length }
+}
+
+fn renumber(edit steps: [Step]) {
+  var indexes = Map<u32, u32>()
+  for index, step in steps { indexes[step.id] = u32(index) }
+  for index in 0..steps.size {
+    next = indexes.get(steps[index].next) else panic("a step links to one that's gone")
+    steps[index].id = u32(index)
+    steps[index].next = next
+    steps[next].previous = u32(index)
+  }
+}
+
+// Returns the splices in order, and the step that's left of each ring but the anchor's.
+fn splice_in_memory(edit steps: [Step]) -> (List<Splice>, List<u32>) {
+  var left = List.filled_by(steps.size - 1, index => u32(index + 1))
+  var splices = List<Splice>(), rings = List<u32>(), round: u32 = 0
+  while not left.is_empty() {
+    chosen = left.filter(id => is_spliced_out(steps[id], round))
+    left.retain(id => not is_spliced_out(steps[id], round))
+    for id in chosen {
+      step = steps[id]
+      splices.push(Splice { step: step.previous, removed: id, offset: steps[step.previous].length })
+      steps[step.previous].next = step.next
+      steps[step.previous].length += step.length
+      steps[step.next].previous = step.previous
+    }
+
+    rings.extend(left.filter(id => steps[id].next == id))
+    left.retain(id => steps[id].next != id)
+    round += 1
+  }
+
+  (splices, rings)
+}
+
+// Undoes a round. `deals` are the places so far and the splices, and the result has all the places.
+fn restore(space: Space, worker: Size, deals: [Deal; 2], length: u32) -> Hand {
+  slots = min(slot_bytes(space), deals[1].total_bytes() / space.workers)
+  var places = Dealer(space, worker, deals[0].ranges, slots)
+  var buffer = List<u8>(), table = List<u32>()
+  while Jobs.next() is some(bucket) {
+    deal.each_part(
+      space,
+      worker,
+      deals,
+      bucket,
+      (narrow, part) => widest_part(space, narrow, part),
+      (narrow, part) => {
+        size = narrow[0].load(part, edit buffer)
+        first = narrow[0].ranges.first_key(part)
+        deal.make_room(edit table, 1 << narrow[0].ranges.bits, 0)
+        deal.each_record(buffer[..size], (found: Place) => {
+          table[found.step - first] = found.place
+        })
+
+        places.add_block(buffer[..size], size / Place.width)
+        narrow[1].each_block(
+          part,
+          edit buffer,
+          (edit block) => deal.each_record(block, (splice: Splice) => {
+            place = place_after(table[splice.step - first], splice.offset, length)
+            places.add(Place { step: splice.removed, place })
+          }),
+        )
+      },
+    )
+  }
+
+  places.finish()
+}
+
+// The records' layouts on disk.
+
+const previous_at = 4
+
+pub Step is Record {
+  width = 16
+
+  fn key(self) -> u32 { @id }
+
+  inline fn store(self, edit bytes: [u8]) {
+    bytes.store_le32(0, @id)
+    bytes.store_le32(previous_at, @previous)
+    bytes.store_le32(8, @next)
+    bytes.store_le32(12, @length)
+  }
+
+  inline fn load(bytes: [u8]) -> Step {
+    Step {
+      id: bytes.load_le32(0),
+      previous: bytes.load_le32(previous_at),
+      next: bytes.load_le32(8),
+      length: bytes.load_le32(12),
+    }
+  }
+}
+
+pub NewPrevious is Record {
+  width = 8
+
+  fn key(self) -> u32 { @step }
+
+  inline fn store(self, edit bytes: [u8]) {
+    bytes.store_le32(0, @step)
+    bytes.store_le32(4, @previous)
+  }
+
+  inline fn load(bytes: [u8]) -> NewPrevious {
+    NewPrevious { step: bytes.load_le32(0), previous: bytes.load_le32(4) }
+  }
+}
+
+NewNext is Record {
+  width = 12
+
+  fn key(self) -> u32 { @step }
+
+  inline fn store(self, edit bytes: [u8]) {
+    bytes.store_le32(0, @step)
+    bytes.store_le32(4, @next)
+    bytes.store_le32(8, @added)
+  }
+
+  inline fn load(bytes: [u8]) -> NewNext {
+    NewNext { step: bytes.load_le32(0), next: bytes.load_le32(4), added: bytes.load_le32(8) }
+  }
+}
+
+Splice is Record {
+  width = 12
+
+  fn key(self) -> u32 { @step }
+
+  inline fn store(self, edit bytes: [u8]) {
+    bytes.store_le32(0, @step)
+    bytes.store_le32(4, @removed)
+    bytes.store_le32(8, @offset)
+  }
+
+  inline fn load(bytes: [u8]) -> Splice {
+    Splice { step: bytes.load_le32(0), removed: bytes.load_le32(4), offset: bytes.load_le32(8) }
+  }
+}
+
+pub Place is Record {
+  width = 8
+
+  fn key(self) -> u32 { @step }
+
+  inline fn store(self, edit bytes: [u8]) {
+    bytes.store_le32(0, @step)
+    bytes.store_le32(4, @place)
+  }
+
+  inline fn load(bytes: [u8]) -> Place {
+    Place { step: bytes.load_le32(0), place: bytes.load_le32(4) }
+  }
+}
