@@ -16,20 +16,22 @@ const trailer_bytes = 12
 // A sized record's body can be copied in whole words, so this many bytes after it may be written.
 pub const slack_bytes = 16
 
-// Bucket `b` has the `1 << bits` keys from `first + (b << bits)`.
-pub data Ranges { first: Size, bits: Bits, count: Size }
+// Of the `keys` keys from `first`, bucket `b` has the `1 << bits` from `first + (b << bits)`.
+pub data Ranges { first: Size, keys: Size, bits: Bits, count: Size }
 pub type Bits = Int where 0 <= it <= 32
 
-pub const one_bucket = Ranges { first: 0, bits: 32, count: 1 }
+pub const one_bucket = Ranges { first: 0, keys: 1 << 32, bits: 32, count: 1 }
 
 // Covers the keys with ranges of `bits` bits, or wider ones if `memory` can't serve that many.
 pub fn Ranges.new(first: Size, keys: Size, bits: Bits, memory: Size) -> Ranges {
   var wider = bits
   while keys.ceil_div(1 << wider) > max(memory / min_block_bytes, 2) { wider += 1 }
-  Ranges { first, bits: wider, count: max(keys.ceil_div(1 << wider), 1) }
+  Ranges { first, keys, bits: wider, count: max(keys.ceil_div(1 << wider), 1) }
 }
 
 pub fn Ranges.first_key(self, bucket: Size) -> Size { @first + (bucket << @bits) }
+
+pub fn Ranges.keys_in(self, bucket: Size) -> Size { min(@keys - (bucket << @bits), 1 << @bits) }
 
 // The most bits whose values can all be counted below `count`.
 pub fn bits_within(count: Size) -> Bits { (count.bit_width() - 1).clamp(0, 32) }
@@ -249,6 +251,15 @@ pub fn Deal.each_block<E>(self, bucket: Size, edit buffer: List<u8>, visit: fn(e
   }
 }
 
+pub inline fn Deal.each<T: Record, E>(
+  self,
+  bucket: Size,
+  edit buffer: List<u8>,
+  visit: fn(T) fails E,
+) {
+  @each_block(bucket, edit buffer, (edit block) => each_record(block, visit))
+}
+
 // Returns the place and the size of the block before this one, whose size is 0 if there's none.
 fn Hand.read_block(self, at: Size, edit into: [u8]) -> (Size, Size) {
   @spool.read_at(at, edit into)
@@ -301,7 +312,7 @@ pub fn each_part<E>(
     return
   }
 
-  ranges = Ranges(wide.first_key(bucket), 1 << wide.bits, bits, narrowing_bytes(space))
+  ranges = Ranges(wide.first_key(bucket), wide.keys_in(bucket), bits, narrowing_bytes(space))
   narrow = deals.map(deal => deal.deal_again(space, worker, bucket, ranges))
   for part in 0..ranges.count { each_part(space, worker, narrow, part, widest, visit) }
   for deal in take narrow { deal.release() }

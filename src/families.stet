@@ -16,6 +16,10 @@ pub const collection: u32 = 0
 // parent's number, with `is_id` set, and then its children's in order.
 pub data Families { lists: List<Spool>, parents: Parents, first_stray: u32? }
 
+pub fn Families.release(take self) {
+  for list in take @lists { list.release() }
+}
+
 // A bit for each document that says whether it has children, as far as there's memory for them.
 pub type Parents { bits: List<u64> }
 
@@ -25,7 +29,7 @@ pub inline fn Parents.may_have(self, document: u32) -> Bool {
   word >= @bits.size or ((@bits[word] >> Int(document & 63)) & 1) == 1
 }
 
-fn Parents.new(space: Space, documents: Size, take lists: List<Spool>) -> Parents {
+pub fn Parents.new(space: Space, documents: Size, take lists: List<Spool>) -> Parents {
   var bits = List.filled(min(documents / 64 + 1, space.memory / 64), u64(0))
   var buffer = List.filled(spool.piece_bytes(space), u8(0))
   for list in take lists {

@@ -1,0 +1,342 @@
+// Turns the families into a tour that enters and leaves every document, has it ranked, and gives
+// each document its position: how many times the tour has entered or left one before it enters this
+// one.
+//
+// The tour starts by entering the collection, which doesn't count. Leaving it leads back there, so
+// the tour is a ring. Documents with circular ancestry are out of its reach, and form other rings.
+//
+// Two kinds of step are spliced out as the tour is built, since their neighbors are already at
+// hand:
+// - A leaf, which is a document with no children, becomes part of the step before it.
+// - If all of a document's children are leaves, leaving it becomes part of entering it: a fold.
+import ./crew { Jobs }
+import ./deal { Deal, Dealer, Hand, Ranges, Record }
+import ./families { Families, Parents, collection }
+import ./links { is_id }
+import ./scratch { Space }
+import ./splicing { NewPrevious, Place, Ranking, Step, place_after }
+import ./spool
+
+// So the tour begins at the anchor, and a document's two steps are always in the same part.
+fn enter(document: u32) -> u32 { 2 * document }
+
+fn leave(document: u32) -> u32 { 2 * document + 1 }
+
+fn own_length(document: u32) -> u32 { u32(document != collection) }
+
+// These are keyed by the step that enters a document. An Outside has the steps before it's entered
+// and after it's left, and the length of leaving it.
+data Outside { step: u32, before: u32, after: u32, length: u32 }
+
+// An Inside has the steps after it's entered and before it's left, and the length of the leaves
+// that come before `first`. If it has only leaves, `first` is 0.
+data Inside { step: u32, first: u32, last: u32, leaves: u32 }
+
+data Leaf { step: u32, document: u32, offset: u32 }
+data Fold { step: u32, offset: u32 }
+
+// Positions in the tour are below its `length`. The next two numbers stand for the documents that
+// it doesn't reach: those that hang from a circle, and those that are in one.
+pub data Position { document: u32, position: u32 }
+pub data Positions { by_document: Deal, length: u32 }
+
+pub fn find(space: Space, documents: Size, take found: Families) -> Positions {
+  ranges = splicing.ranges_for(space, 2 * (documents + 1))
+  chained = crew.run(space, found.lists.size, worker => chain_lists(space, worker, ranges, found))
+  found.release()
+
+  sides = [
+    deal.of<Outside>(ranges, chained.map(all => all.0)),
+    deal.of<Inside>(ranges, chained.map(all => all.1)),
+  ]
+
+  built = crew.run(space, ranges.count, worker => build_steps(space, worker, sides))
+  deal.release_all(sides)
+
+  Ranking { places, length } = splicing.rank(
+    space,
+    deal.of<Step>(ranges, built.map(all => all.0)),
+    deal.of<NewPrevious>(ranges, built.map(all => all.1)),
+  )
+
+  ranked = [
+    places,
+    deal.of<Fold>(ranges, built.map(all => all.2)),
+    deal.of<Leaf>(ranges, chained.map(all => all.2)),
+  ]
+
+  by_document = Ranges(0, documents + 1, links.span_bits(space), space.share() / 2)
+  hands =
+    crew.run(space, ranges.count, worker => { restore(space, worker, ranked, length, by_document) })
+
+  deal.release_all(ranked)
+  Positions { by_document: deal.of<Position>(by_document, hands), length }
+}
+
+type Chainer { outsides: Dealer, insides: Dealer, leaves: Dealer }
+
+// One parent's children so far. `latest` is the last step, which follows `before_latest`, and its
+// record waits until it's known what comes after it.
+data Chain { parent: u32, latest: u32, before_latest: u32 = 0, length: u32, inside: Inside }
+
+inline fn Chain.new(parent: u32) -> Chain {
+  inside = Inside { step: enter(parent), first: 0, last: 0, leaves: 0 }
+  Chain { parent, latest: enter(parent), length: own_length(parent), inside }
+}
+
+// Returns hands of Outsides, Insides and Leaves.
+fn chain_lists(space: Space, worker: Size, ranges: Ranges, found: Families) -> (Hand, Hand, Hand) {
+  slots = min(splicing.slot_bytes(space), found.lists.sum(list => list.size))
+  var chainer = Chainer {
+    outsides: Dealer(space, worker, ranges, slots),
+    insides: Dealer(space, worker, ranges, slots),
+    leaves: Dealer(space, worker, ranges, slots),
+  }
+
+  var buffer = List.filled(spool.piece_bytes(space), u8(0))
+  while Jobs.next() is some(job) {
+    var chain: Chain? = none
+    found.lists[job].each_piece(edit buffer, piece => {
+      chain = chainer.add_piece(found.parents, piece, chain)
+    })
+
+    if chain is some(last) { chainer.close(last) }
+  }
+
+  if worker == 0 {
+    (entering, leaving) = (enter(collection), leave(collection))
+    chainer.outsides.add(Outside { step: entering, before: leaving, after: entering, length: 0 })
+  }
+
+  Chainer { outsides, insides, leaves } = take chainer
+  (outsides.finish(), insides.finish(), leaves.finish())
+}
+
+// Goes on with the family that the last piece ended in, and returns the one that this ends in.
+fn Chainer.add_piece(edit self, parents: Parents, piece: [u8], unfinished: Chain?) -> Chain {
+  var chain = unfinished else Chain(piece.load_le32(0) ^ is_id)
+  for at in (if unfinished is none { 4 } else { 0 })..piece.size by 4 {
+    number = piece.load_le32(at)
+    if number >= is_id {
+      @close(chain)
+      chain = Chain(number ^ is_id)
+    } else if parents.may_have(number) {
+      @link(edit chain, enter(number))
+      (chain.before_latest, chain.latest, chain.length) = (chain.latest, leave(number), 1)
+    } else {
+      @leaves.add(Leaf { step: chain.latest, document: number, offset: chain.length })
+      chain.length += 2
+    }
+  }
+
+  chain
+}
+
+inline fn Chainer.link(edit self, edit chain: Chain, next: u32) {
+  if chain.latest == enter(chain.parent) {
+    chain.inside.first = next
+    chain.inside.leaves = chain.length - own_length(chain.parent)
+  } else {
+    step = chain.latest - 1
+    @outsides.add(Outside { step, before: chain.before_latest, after: next, length: chain.length })
+  }
+}
+
+inline fn Chainer.close(edit self, finished: Chain) {
+  var chain = finished
+  @link(edit chain, if chain.latest == enter(chain.parent) { 0 } else { leave(chain.parent) })
+  @insides.add(Inside { ..chain.inside, last: chain.latest })
+}
+
+// Joins each Outside with its Inside. Returns hands of Steps, of their changes and of Folds.
+fn build_steps(space: Space, worker: Size, sides: [Deal; 2]) -> (Hand, Hand, Hand) {
+  ranges = sides[0].ranges
+  slots = min(splicing.slot_bytes(space) / 2, sides[0].total_bytes())
+  var steps = Dealer(space, worker, ranges, slots), changes = Dealer(space, worker, ranges, slots)
+  var folds = Dealer(space, worker, ranges, slots), buffer = List<u8>(), insides = List<Inside>()
+  childless = Inside { step: 0, first: 0, last: 0, leaves: 0 }
+  while Jobs.next() is some(bucket) {
+    deal.each_part(
+      space,
+      worker,
+      sides,
+      bucket,
+      (_, _) => splicing.part_bits(space),
+      (deals, part) => {
+        first = deals[0].ranges.first_key(part)
+        deal.make_room(edit insides, deals[0].ranges.keys_in(part) / 2, childless)
+        deals[1].each(part, edit buffer, (inside: Inside) => {
+          insides[(inside.step - first) >> 1] = inside
+        })
+
+        deals[0].each(part, edit buffer, (outside: Outside) => {
+          id = outside.step
+          inside = replace(edit insides[(id - first) >> 1], childless)
+          length = own_length(id >> 1) + inside.leaves
+          if inside.first == 0 {
+            steps.add(Step {
+              id,
+              previous: outside.before,
+              next: outside.after,
+              length: length + outside.length,
+            })
+
+            changes.add(NewPrevious { step: outside.after, previous: id })
+            folds.add(Fold { step: id, offset: length })
+          } else {
+            steps.add(Step { id, previous: outside.before, next: inside.first, length })
+            steps.add(Step {
+              id: id + 1,
+              previous: inside.last,
+              next: outside.after,
+              length: outside.length,
+            })
+          }
+        })
+      },
+    )
+  }
+
+  (steps.finish(), changes.finish(), folds.finish())
+}
+
+// Restores the folds and the leaves. `ranked` has the Places, and then those two.
+fn restore(space: Space, worker: Size, ranked: [Deal; 3], length: u32, ranges: Ranges) -> Hand {
+  slots = min(space.share() / 2, ranked.sum(dealt => dealt.total_bytes()))
+  var positions = Dealer(space, worker, ranges, slots)
+  var buffer = List<u8>(), block = List<u8>(), places = List<u32>()
+  while Jobs.next() is some(bucket) {
+    deal.each_part(
+      space,
+      worker,
+      ranked,
+      bucket,
+      (deals, part) => splicing.widest_part(space, deals, part),
+      (deals, part) => {
+        first = deals[0].ranges.first_key(part)
+        size = deals[0].load(part, edit buffer)
+        deal.make_room(edit places, deals[0].ranges.keys_in(part), 0)
+        deal.each_record(buffer[..size], (found: Place) => {
+          places[found.step - first] = found.place
+        })
+
+        deals[1].each(part, edit block, (fold: Fold) => {
+          places[fold.step - first + 1] =
+            place_after(places[fold.step - first], fold.offset, length)
+        })
+
+        deals[2].each(part, edit block, (leaf: Leaf) => {
+          position = min(place_after(places[leaf.step - first], leaf.offset, length), length)
+          positions.add(Position { document: leaf.document, position })
+        })
+
+        deal.each_record(buffer[..size], (found: Place) => {
+          document = found.step >> 1
+          if found.step != enter(document) or document == collection { return }
+          position = position_of(found.place, places[leave(document) - first], length)
+          positions.add(Position { document, position })
+        })
+      },
+    )
+  }
+
+  positions.finish()
+}
+
+// A circle of parents has two sides, so the steps that enter its documents form one ring, and the
+// steps that leave them form another. A family that hangs from it is wholly in one of the two.
+fn position_of(entering: u32, leaving: u32, length: u32) -> u32 {
+  if entering < length { entering } else if entering == leaving { length } else { length + 1 }
+}
+
+// The records' layouts on disk.
+
+Outside is Record {
+  width = 16
+
+  fn key(self) -> u32 { @step }
+
+  inline fn store(self, edit bytes: [u8]) {
+    bytes.store_le32(0, @step)
+    bytes.store_le32(4, @before)
+    bytes.store_le32(8, @after)
+    bytes.store_le32(12, @length)
+  }
+
+  inline fn load(bytes: [u8]) -> Outside {
+    Outside {
+      step: bytes.load_le32(0),
+      before: bytes.load_le32(4),
+      after: bytes.load_le32(8),
+      length: bytes.load_le32(12),
+    }
+  }
+}
+
+Inside is Record {
+  width = 16
+
+  fn key(self) -> u32 { @step }
+
+  inline fn store(self, edit bytes: [u8]) {
+    bytes.store_le32(0, @step)
+    bytes.store_le32(4, @first)
+    bytes.store_le32(8, @last)
+    bytes.store_le32(12, @leaves)
+  }
+
+  inline fn load(bytes: [u8]) -> Inside {
+    Inside {
+      step: bytes.load_le32(0),
+      first: bytes.load_le32(4),
+      last: bytes.load_le32(8),
+      leaves: bytes.load_le32(12),
+    }
+  }
+}
+
+Leaf is Record {
+  width = 12
+
+  fn key(self) -> u32 { @step }
+
+  inline fn store(self, edit bytes: [u8]) {
+    bytes.store_le32(0, @step)
+    bytes.store_le32(4, @document)
+    bytes.store_le32(8, @offset)
+  }
+
+  inline fn load(bytes: [u8]) -> Leaf {
+    Leaf { step: bytes.load_le32(0), document: bytes.load_le32(4), offset: bytes.load_le32(8) }
+  }
+}
+
+Fold is Record {
+  width = 8
+
+  fn key(self) -> u32 { @step }
+
+  inline fn store(self, edit bytes: [u8]) {
+    bytes.store_le32(0, @step)
+    bytes.store_le32(4, @offset)
+  }
+
+  inline fn load(bytes: [u8]) -> Fold {
+    Fold { step: bytes.load_le32(0), offset: bytes.load_le32(4) }
+  }
+}
+
+pub Position is Record {
+  width = 8
+
+  fn key(self) -> u32 { @document }
+
+  inline fn store(self, edit bytes: [u8]) {
+    bytes.store_le32(0, @document)
+    bytes.store_le32(4, @position)
+  }
+
+  inline fn load(bytes: [u8]) -> Position {
+    Position { document: bytes.load_le32(0), position: bytes.load_le32(4) }
+  }
+}
