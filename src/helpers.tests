@@ -3,6 +3,8 @@ import ./catalog { Catalog }
 import ./families { Families }
 import ./input { Input }
 import ./links
+import ./positions
+import ./rows { Rows }
 import ./scratch { Space }
 
 // So small that a few documents spill to disk, and a line may have 64 bytes.
@@ -22,4 +24,12 @@ pub fn input_of(lines: [Str]) -> Input {
 pub fn families_of(space: Space, lines: [Str]) -> Families {
   found = links.read(space, input_of(lines))
   families.find(space, found.count, found.by_parent, found.top_level)
+}
+
+// The first reading is of `source`, and the second of `again`.
+pub fn rows_of(space: Space, source: Input, again: Input) -> Rows {
+  found = links.read(space, source)
+  lists = families.find(space, found.count, found.by_parent, found.top_level)
+  first_stray = lists.first_stray
+  rows.deal_out(space, again, found.spans, positions.find(space, found.count, lists), first_stray)
 }

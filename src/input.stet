@@ -119,6 +119,12 @@ pub fn Input.read_lines(self, space: Space, from: Size, to: Size, edit piece: Pi
   }
 }
 
+// Reads lines that are known to be at this offset.
+pub fn Input.read_exactly(self, at: Size, size: Size, edit piece: Piece) {
+  (piece.at, piece.start) = (at, 0)
+  piece.end = @read_more(edit piece, 0, size)
+}
+
 // Fills a piece's buffer from `size` up to `wanted` or the input's end, and returns its new size.
 fn Input.read_more(self, edit piece: Piece, size: Size, wanted: Size) -> Size {
   end = min(wanted, @size - piece.at)
