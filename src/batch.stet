@@ -3,12 +3,16 @@
 // The sort never compares whole keys. It sorts by a word that holds seven bytes of each, and then
 // sorts each group that ties by the next seven.
 import parallel
+import ./buffers
 import ./scratch { Space }
 import ./text_tape
 
 // Where an entry is, and the part of its key that's being sorted by.
 data Item { word: Int, at: u32, size: u32 }
 
+Item is buffers.Item { item_bytes = 16 }
+
+const small_bytes = 64 * 1024
 const item_bytes = 32         // An Item, and its copy during a sort.
 const max_capacity = 1 << 31  // So that an offset fits in a u32.
 const word_bytes = 7
@@ -23,6 +27,7 @@ pub type Batch {
   entries: List<u8> = [],
   items: List<Item> = [],
   shared_bytes: Size = 0,
+  reserved: Size = 0,
 }
 
 pub fn Batch.new(space: Space) -> Batch {
@@ -43,8 +48,16 @@ pub fn Batch.add(edit self, key: [u8], value: [u8]) {
   }
 
   size = u32(text_tape.encoded_size(key, value))
+  if @entries.size + size > @reserved { @reserve(@entries.size + size) }
   @items.push(Item { word: 0, at: u32(@entries.size), size })
   text_tape.encode(edit @entries, key, value)
+}
+
+// A small batch takes little, and any other has room for all that it may hold.
+fn Batch.reserve(edit self, needed: Size) {
+  @reserved = if needed <= small_bytes { small_bytes } else { max(needed, @capacity) }
+  buffers.reserve(edit @entries, @reserved)
+  buffers.reserve(edit @items, @reserved / item_bytes)
 }
 
 // Writes the entries in order, and empties the batch.

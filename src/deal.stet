@@ -6,6 +6,7 @@
 // A dealer gathers each bucket's records in a slot. A full slot goes to the dealer's spool as a
 // block, which ends with the place of that bucket's previous block. So writes are large and in
 // order, and finding a bucket's blocks takes no memory.
+import ./buffers { make_room }
 import ./scratch { Space }
 import ./spool { Spool }
 
@@ -25,7 +26,7 @@ pub const one_bucket = Ranges { first: 0, keys: 1 << 32, bits: 32, count: 1 }
 // Covers the keys with ranges of `bits` bits, or wider ones if `memory` can't serve that many.
 pub fn Ranges.new(first: Size, keys: Size, bits: Bits, memory: Size) -> Ranges {
   var wider = bits
-  while keys.ceil_div(1 << wider) > max(memory / min_block_bytes, 2) { wider += 1 }
+  while keys.ceil_div(1 << wider) > max(buffers.within(memory) / min_block_bytes, 2) { wider += 1 }
   Ranges { first, keys, bits: wider, count: max(keys.ceil_div(1 << wider), 1) }
 }
 
@@ -104,12 +105,14 @@ pub type Dealer {
 
 // The slots take up to `memory` bytes. With none, each record is a block.
 pub fn Dealer.new(space: Space, worker: Size, ranges: Ranges, memory: Size) -> Dealer {
-  block_bytes = min(memory / ranges.count, max_block_bytes)
-  stride = block_bytes + slack_bytes
+  stride = (buffers.within(memory) / ranges.count).clamp(slack_bytes, max_block_bytes + slack_bytes)
+  block_bytes = stride - slack_bytes
+  var blocks = List<u8>()
+  make_room(edit blocks, ranges.count * stride, 0)
   Dealer {
     ranges,
     block_bytes,
-    blocks: List.filled(ranges.count * stride, u8(0)),
+    blocks,
     slots: List.filled_by(ranges.count, bucket => {
       Slot { end: u32(bucket * stride), limit: u32(bucket * stride + block_bytes) }
     }),
@@ -212,13 +215,6 @@ pub fn Deal.total_bytes(self) -> Size { @hands.sum(hand => hand.chains.sum(chain
 
 pub fn Deal.total_records(self) -> Size {
   @hands.sum(hand => hand.chains.sum(chain => chain.records))
-}
-
-// Makes a buffer at least this large. It loses its items, so as never to hold two copies of them.
-pub fn make_room<T: Plain>(edit buffer: List<T>, size: Size, zero: T) {
-  if buffer.size >= size { return }
-  buffer = []
-  buffer = List.filled(size + size / 8, zero)
 }
 
 // Reads a bucket into the start of `buffer`, with at least `spare` bytes after it. Returns its

@@ -1,4 +1,5 @@
 // The second pass. It sorts the links by parent and date, and so lists each document's children.
+import ./buffers { make_room }
 import ./crew { Jobs }
 import ./deal { Bits, Deal, Dealer }
 import ./links { is_id, text_at }
@@ -30,7 +31,8 @@ pub inline fn Parents.may_have(self, document: u32) -> Bool {
 }
 
 pub fn Parents.new(space: Space, documents: Size, take lists: List<Spool>) -> Parents {
-  var bits = List.filled(min(documents / 64 + 1, space.memory / 64), u64(0))
+  var bits = List<u64>()
+  make_room(edit bits, min(documents / 64 + 1, space.memory / 64), 0)
   var buffer = List.filled(spool.piece_bytes(space), u8(0))
   for list in take lists {
     list.each_piece(edit buffer, piece => {

@@ -2,6 +2,7 @@
 // once to put its lines in order. So a stream is first copied to a temporary file.
 import io
 import masks
+import ./buffers { make_room }
 import ./document
 import ./scratch { Space }
 
@@ -128,8 +129,7 @@ pub fn Input.read_exactly(self, at: Size, size: Size, edit piece: Piece) {
 // Fills a piece's buffer from `size` up to `wanted` or the input's end, and returns its new size.
 fn Input.read_more(self, edit piece: Piece, size: Size, wanted: Size) -> Size {
   end = min(wanted, @size - piece.at)
-  piece.buffer.reserve_exact(max(end + padding_bytes - piece.buffer.size, 0))
-  piece.buffer.grow_to(end + padding_bytes, 0)
+  make_room(edit piece.buffer, end + padding_bytes, 0)
   @read_at(piece.at + size, edit piece.buffer[size..end])
   end
 }

@@ -1,14 +1,17 @@
 // family-order [FILE] [-o FILE] [--memory SIZE] [--temp-dir FOLDER]
 //
-// The passes are, in order: catalog, tour, ranking and reading_order.
+// The passes are, in order: links, families, positions (with splicing), rows and reading_order.
 import cli
+import cores
 import io
 import settings
 import system
-import ./catalog
+import ./crew { JobList, Jobs }
+import ./input { Unreadable }
 import ./reading_order { Status, Tally }
 import ./refusal { BadInput }
 import ./scratch { Space }
+import ./spool { Scratch, Store }
 
 const program = "family-order"
 const min_memory = 1 << 20
@@ -38,18 +41,15 @@ fn parse_memory(text: Str) -> Size? {
   if bytes < min_memory { none } else { Size.of(bytes) }
 }
 
-type Unreadable { cause: io.Error }
-
-fn run(space: Space, input: Path?, output: Path?) -> Tally {
+fn run(alone: Space, from: Path?, to: Path?) -> Tally {
   // All the work is inside the save, so an output that can't be written is noticed at the start.
   var tally = Tally()
-  io.save_or_print(output, add => {
-    found = catalog.read(space, io.reader_or_stdin(input)) catch io.Error(cause) {
-      fail Unreadable { cause }
+  io.save_or_print(to, add => {
+    source = input.open(alone, from)
+    space = alone.shared(cores.count(), source.size)
+    with Scratch = Store(space, source.size), Jobs = JobList() {
+      tally = reading_order.arrange(space, source).write(space, add)
     }
-
-    var order = reading_order.arrange(space, found)
-    tally = order.write(add)
   })
 
   tally
@@ -84,8 +84,8 @@ fn main() -> u8 {
   options = cli.read<Options>(program) catch e { return cli.report(e) }
   memory = parse_memory(options.memory)
     else return cli.report(cli.invalid(program, "--memory takes a size of 1M or more, such as 64M"))
-  (input, output) = (options.file?.path(), options.out?.path())
-  if input is some(from) and output is some(to) {
+  (given, output) = (options.file?.path(), options.out?.path())
+  if given is some(from) and output is some(to) {
     is_same = io.is_same_file(from, to) catch e { return report(input_is_refused, "{e}") }
     if is_same {
       return cli.report(cli.invalid(program, "--out would replace the input"))
@@ -93,7 +93,7 @@ fn main() -> u8 {
   }
 
   space = Space { folder: options.temp_dir?.path() else io.temp_folder(), memory }
-  tally = run(space, input, output) catch failure {
+  tally = run(space, given, output) catch failure {
     return match failure {
       BadInput(bad) => report_bad_input(bad)
       Unreadable(e) => report(input_is_refused, "can't read the input: {e.cause}")

@@ -19,7 +19,7 @@ fn chain(count: Size) -> Text {
 }
 
 fn with_tool(scene: fn()) {
-  long = chain(150)
+  long = chain(1500)
   files: [(Str, [u8])] = [("in", family), ("long", long), ("out", "old"), ("spill/keep", "")]
   scenarios.run(main, autostart: false, files: files, scene)
 }

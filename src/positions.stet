@@ -9,6 +9,7 @@
 // hand:
 // - A leaf, which is a document with no children, becomes part of the step before it.
 // - If all of a document's children are leaves, leaving it becomes part of entering it: a fold.
+import ./buffers { make_room }
 import ./crew { Jobs }
 import ./deal { Deal, Dealer, Hand, Ranges, Record }
 import ./families { Families, Parents, collection }
@@ -164,7 +165,7 @@ fn build_steps(space: Space, worker: Size, sides: [Deal; 2]) -> (Hand, Hand, Han
       (_, _) => splicing.part_bits(space),
       (deals, part) => {
         first = deals[0].ranges.first_key(part)
-        deal.make_room(edit insides, deals[0].ranges.keys_in(part) / 2, childless)
+        make_room(edit insides, deals[0].ranges.keys_in(part) / 2, childless)
         deals[1].each(part, edit buffer, (inside: Inside) => {
           insides[(inside.step - first) >> 1] = inside
         })
@@ -215,7 +216,7 @@ fn restore(space: Space, worker: Size, ranked: [Deal; 3], length: u32, ranges: R
       (deals, part) => {
         first = deals[0].ranges.first_key(part)
         size = deals[0].load(part, edit buffer)
-        deal.make_room(edit places, deals[0].ranges.keys_in(part), 0)
+        make_room(edit places, deals[0].ranges.keys_in(part), 0)
         deal.each_record(buffer[..size], (found: Place) => {
           places[found.step - first] = found.place
         })
@@ -248,6 +249,8 @@ fn restore(space: Space, worker: Size, ranked: [Deal; 3], length: u32, ranges: R
 fn position_of(entering: u32, leaving: u32, length: u32) -> u32 {
   if entering < length { entering } else if entering == leaving { length } else { length + 1 }
 }
+
+Inside is buffers.Item { item_bytes = 16 }
 
 // The records' layouts on disk.
 

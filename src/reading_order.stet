@@ -1,13 +1,17 @@
-// Puts the catalog's documents in the order that the tour enters them, and writes them out.
-import io
-import ./catalog { Catalog, Listing }
+// Runs the passes that put the documents in reading order, and prints each with four columns in
+// front.
+import ./buffers { make_room }
+import ./deal { Bits, Deal }
+import ./input { Input }
 import ./pages { Pager }
-import ./ranking { Place, anchor }
+import ./quick_parse
+import ./refusal { Refused }
+import ./rows { Rows }
 import ./scratch { Space }
-import ./tape
+import ./families
+import ./links
+import ./positions
 import ./text_sort
-import ./text_tape
-import ./tour
 
 pub table Status    | label: Str          | is_placed: Bool | meaning: Str {
   ok                | "ok"                | true            | "in a complete family"
@@ -24,116 +28,213 @@ pub fn Tally.new() -> Tally { Tally {} }
 
 pub fn Tally.of(self, status: Status) -> Size { @counts[Int(status)] }
 
-// Each row's key is its position. Its value is its Standing, its depth and its Listing.
-pub type ReadingOrder { header: List<u8>, count: Size, rows: text_sort.Sorted }
+pub data ReadingOrder { header: List<u8>, count: Size, rows: Rows }
 
-const depth_at = 1
-const listing_at = 5
-const chunk_bytes = 64 * 1024
-
-// Where the ranking found a document.
-type Standing = in_tour | in_circle | below_circle
-
-// A circle of parents has two sides, so the steps that enter its documents form one ring, and the
-// steps that leave them form another. A family that hangs from it is wholly in one of the two.
-fn standing_of(entering: Place, leaving: Place) -> Standing {
-  if entering.ring == anchor { return :in_tour }
-  if entering.ring == leaving.ring { :below_circle } else { :in_circle }
+// Fails with a `refusal.BadInput` if the input has a problem.
+pub fn arrange(space: Space, source: Input) -> ReadingOrder {
+  run_passes(space, source) catch Refused(_) { fail refusal.explain(space, source) }
 }
 
-pub fn arrange(space: Space, take found: Catalog) -> ReadingOrder {
-  Catalog { header, count, ids, listings, links } = take found
-  steps = tour.build(space, count, ids, links)
-  places = ranking.rank(space, steps, tour.step_count(count))
-  ReadingOrder { header, count, rows: sort_rows(space, count, places, listings) }
+fn run_passes(space: Space, source: Input) -> ReadingOrder {
+  links.Links { header, count, by_parent, top_level, spans } = links.read(space, source)
+  lists = families.find(space, count, by_parent, top_level)
+  first_stray = lists.first_stray
+  found = positions.find(space, count, lists)
+  ReadingOrder { header, count, rows: rows.deal_out(space, source, spans, found, first_stray) }
 }
 
-fn sort_rows(
+// Writes a header, and then each document's row.
+pub fn ReadingOrder.write<E>(self, space: Space, add: fn([u8]) fails E) -> Tally {
+  var printer = Printer(space, @header), part = Part()
+  for bucket in 0..@rows.placed[0].ranges.count {
+    @each_part(space, 0, bucket, edit part, ordered => printer.print_part(@rows, ordered, add))
+  }
+
+  printer.finish(space, self, add)
+}
+
+// Puts each part of a bucket in order, in `part`.
+pub fn ReadingOrder.each_part<E>(
+  self,
   space: Space,
-  count: Size,
-  take ranked: tape.Reader<Place>,
-  take numbered: text_tape.Reader,
-) -> text_sort.Sorted {
-  var places = take ranked, listings = take numbered
-  var rows = text_sort.Sorter(space), value = List<u8>()
-  _ = places_of(edit places, 0)  // The collection itself has no row.
-  for number in 1..=count {
-    (entering, leaving) = places_of(edit places, u32(number))
-    if not listings.advance() { panic("every document has a listing") }
+  worker: Size,
+  bucket: Size,
+  edit part: Part,
+  visit: fn(Part) fails E,
+) {
+  deal.each_part(
+    rows.ordering_space(space),
+    worker,
+    @rows.placed,
+    bucket,
+    (deals, narrow) => widest_part(space, deals[0], narrow),
+    (deals, narrow) => {
+      part.load(deals[0], narrow)
+      visit(part)
+    },
+  )
+}
 
-    // The tour enters the collection first, so positions start at 1, and it adds a level. Documents
-    // that the tour doesn't reach come after all the rest, in order of id.
-    standing = standing_of(entering, leaving)
-    (position, depth) = if standing == :in_tour {
-      (entering.offset.entered, entering.offset.entered - entering.offset.left - 1)
+// The rows and the table are kept from part to part, so each has a limit of its own.
+fn widest_part(space: Space, placed: Deal, part: Size) -> Bits {
+  excess = placed.bytes(part) / rows.part_bytes(space)
+  bits = if excess == 0 { placed.ranges.bits } else { placed.ranges.bits - excess.bit_width() - 1 }
+  bits.clamp(0, rows.table_bits(space))
+}
+
+// Some rows, and `offsets[..count]` of them in order of position.
+pub type Part { rows: List<u8> = [], offsets: List<u32> = [], count: Size = 0 }
+
+pub fn Part.new() -> Part { Part {} }
+
+const no_row = u32.max_value()
+
+fn Part.load(edit self, placed: Deal, part: Size) {
+  size = placed.load(part, edit @rows, input.padding_bytes)
+  (first, keys) = (placed.ranges.first_key(part), placed.ranges.keys_in(part))
+  make_room(edit @offsets, keys, 0)
+  @offsets[..keys].fill(no_row)
+  var at = 0
+  while at < size {
+    @offsets[deal.key_at(@rows, at) - first] = u32(at)
+    at = deal.body_at(@rows, at).1
+  }
+
+  var count = 0
+  for key in 0..keys {
+    offset = @offsets[key]
+    @offsets[count] = offset
+    count += Int(offset != no_row)
+  }
+
+  @count = count
+}
+
+const max_piece_bytes = 256 * 1024
+const prefetch_distance = 12
+
+// `open` is how many documents the tour is inside, just after it has entered the latest.
+pub type Printer {
+  out: List<u8>,
+  piece_bytes: Size,
+  pager: Pager = Pager(),
+  placed: Size = 0,
+  open: Size = 0,
+  tally: Tally = Tally(),
+}
+
+pub fn Printer.new(space: Space, header: [u8]) -> Printer {
+  Printer {
+    out: concat(["depth\tfirst_page\tlast_page\tstatus\t", header, "\n"]),
+    piece_bytes: min(space.memory / 64, max_piece_bytes),
+  }
+}
+
+// The parts have to come in order.
+pub fn Printer.print_part<E>(edit self, all: Rows, part: Part, add: fn([u8]) fails E) {
+  var done = 0
+  while done < part.count {
+    done = @fill_piece(part.rows, part.offsets[..part.count], done, all.strays_from)
+    if @out.size >= @piece_bytes { @flush(add) }
+  }
+}
+
+fn Printer.flush<E>(edit self, add: fn([u8]) fails E) {
+  add(@out)
+  @out.clear()
+}
+
+// Prints the rows from the one at index `from` until the piece is full, and returns where it got
+// to.
+simd fn Printer.fill_piece(
+  edit self,
+  rows: [u8],
+  offsets: [u32],
+  from: Size,
+  strays_from: u32,
+) -> Size {
+  for index in from..offsets.size {
+    if offsets.get(index + prefetch_distance) is some(later) {
+      rows.prefetch(later)
+      rows.prefetch(Int(later) + 64)
+    }
+
+    position = deal.key_at(rows, offsets[index])
+    (start, end) = deal.body_at(rows, offsets[index])
+
+    // The position counts the documents that were entered, and the ones of those that were left.
+    depth = 2 * @placed - position
+    if depth < 0 or depth > @open { panic("a position was skipped or repeated") }
+    @placed += 1
+    @open = depth + 1
+
+    // The tour visits all the complete families before the first stray.
+    status: Status = if position < strays_from {
+      :ok
+    } else if depth == 0 {
+      :missing_parent
     } else {
-      (u32(count + number), u32(0))
+      :missing_ancestor
     }
 
-    value.clear()
-    value.push(u8(Int(standing)))
-    value.put_le32(depth)
-    value.extend(listings.value())
-    rows.add(position.be_bytes(), value)
-  }
-
-  rows.finish()
-}
-
-// Reads the places of the steps that enter and leave the next document.
-fn places_of(edit places: tape.Reader<Place>, document: u32) -> (Place, Place) {
-  (some(entering), some(leaving)) = (places.next(), places.next()) else panic("a step has no place")
-  if entering.step != tour.enter(document) or leaving.step != tour.leave(document) {
-    panic("a step's place is out of order")
-  }
-
-  (entering, leaving)
-}
-
-// Writes a header, and then each document's line with four columns in front of it.
-pub fn ReadingOrder.write(edit self, add: fn([u8]) fails io.Error) -> Tally {
-  var out = concat(["depth\tfirst_page\tlast_page\tstatus\t", @header, "\n"])
-  var tally = Tally(), pager = Pager(), written = 0
-  while @rows.advance() {
-    value = @rows.value()
-    (depth, listing) = (value.load_le32(depth_at), Listing.decode(value[listing_at..]))
-    status: Status = match Standing.all[value[0]] {
-      :in_circle => :circular
-      :below_circle => :circular_ancestor
-      :in_tour if depth == 0 and listing.has_parent => :missing_parent
-      // The tour visits all the complete families before the first broken one.
-      :in_tour => if tally.of(:missing_parent) > 0 { :missing_ancestor } else { :ok }
+    @out.extend_number(depth, 10)
+    @out.push('\t')
+    if @pager.assign(quick_parse.pages(rows[start..], end - start)) is some(range) {
+      @out.extend_number(range.first, 10)
+      @out.push('\t')
+      @out.extend_number(range.last, 10)
+    } else {
+      @out.push('\t')
     }
 
-    written += 1
-    if status.is_placed and @rows.key().load_be32(0) != written { panic("a position was skipped") }
-    tally.counts[Int(status)] += 1
-    add_row(edit out, edit pager, status, depth, listing)
-    if out.size >= chunk_bytes {
-      add(out)
-      out.clear()
-    }
+    @end_row(status, rows[start..end])
+    if @out.size >= @piece_bytes { return index + 1 }
   }
 
-  if written != @count { panic("a document was lost") }
-  add(out)
-  tally
+  offsets.size
 }
 
-fn add_row(edit out: List<u8>, edit pager: Pager, status: Status, depth: u32, listing: Listing) {
-  if status.is_placed { out.extend_number(depth, 10) }
-  out.push('\t')
-  if status.is_placed and pager.assign(listing.pages) is some(range) {
-    out.extend_number(range.first, 10)
-    out.push('\t')
-    out.extend_number(range.last, 10)
-  } else {
-    out.push('\t')
+inline fn Printer.end_row(edit self, status: Status, line: [u8]) {
+  @tally.counts[Int(status)] += 1
+  @out.push('\t')
+  @out.extend(status.label)
+  @out.push('\t')
+  @out.extend(line)
+  @out.push('\n')
+}
+
+// Prints the documents that the tour doesn't reach, in order of id.
+pub fn Printer.finish<E>(
+  edit self,
+  space: Space,
+  order: ReadingOrder,
+  add: fn([u8]) fails E,
+) -> Tally {
+  var sorter = text_sort.Sorter(Space { ..space, workers: 1 })
+  var buffer = List<u8>()
+  var value = List<u8>()
+  order.rows.unplaced.each_block(
+    0,
+    edit buffer,
+    (edit block) => deal.each_sized(block, (position, line) => {
+      value.clear()
+      value.push(u8(position > order.rows.length))
+      value.extend(line)
+      sorter.add(line.cut('\t').0, value)
+    }),
+  )
+
+  var sorted = sorter.finish()
+  while sorted.advance() {
+    @out.extend("\t\t")
+    @end_row(
+      if sorted.value()[0] == 1 { :circular } else { :circular_ancestor },
+      sorted.value()[1..],
+    )
+    if @out.size >= @piece_bytes { @flush(add) }
   }
 
-  out.push('\t')
-  out.extend(status.label)
-  out.push('\t')
-  out.extend(listing.line)
-  out.push('\n')
+  if @tally.counts.sum() != order.count { panic("a document was lost") }
+  @flush(add)
+  @tally
 }

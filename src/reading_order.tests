@@ -1,13 +1,17 @@
 import random
 import system { FakeDisk }
-import ./helpers { catalog_of, small_space }
+import ./crew { JobList, Jobs }
+import ./helpers { input_of, small_space }
+import ./refusal { BadInput, BadLine, only_problem }
+import ./spool { Scratch, Store }
 
 with Fs, Disk, FileInfo, FileControl = FakeDisk.new()
+with Scratch = Store(small_space(), 0), Jobs = JobList()
 
 // The rows that the program writes, without the header, and with commas for tabs.
 fn rows_of(lines: [Str]) -> List<Text> {
-  var order = arrange(small_space(), catalog_of(lines)), out = List<u8>()
-  tally = order.write(bytes => out.extend(bytes))
+  var out = List<u8>()
+  tally = arrange(small_space(), input_of(lines)).write(small_space(), bytes => out.extend(bytes))
   text = out.utf8_lossy().replace("\t", ",")
   for status in Status.all { expect tally.of(status) == text.count(",{status.label},") }
   text.lines()[1..].map(line => copy line)
@@ -118,4 +122,27 @@ test "it agrees with the plain version on larger collections" (count: u8, reach:
 
   rng.shuffle(edit papers)
   check_against_model(papers)
+}
+
+fn problems_of(lines: [Str]) -> BadInput {
+  _ = arrange(small_space(), input_of(lines)) catch BadInput(bad) { return bad }
+  BadInput {}
+}
+
+test "every bad line is found, and a repeated id names its first line" {
+  expect problems_of(["a,,,1", "b,,,x", "a,,,2", "a,,,1"]).listed == [
+    BadLine { line_number: 3, problem: :mistake(:bad_pages) },
+    BadLine { line_number: 4, problem: :repeated_id(first_line: 2) },
+    BadLine { line_number: 5, problem: :repeated_id(first_line: 2) },
+  ]
+}
+
+test "bad lines beyond the first hundred are only counted" {
+  bad = problems_of(List<Str>.filled(150, "x"))
+  expect bad.count == 150 and bad.listed.size == 100
+}
+
+test "the pages have to add up to a number that can be printed" {
+  expect problems_of(["a,,,9223372036854775806", "b,,,1"]).count == 0
+  expect problems_of(["a,,,9223372036854775807", "b,,,1"]) == only_problem(3, :too_many_pages)
 }

@@ -1,6 +1,7 @@
 // Reads the input a second time, and deals out its lines by their documents' positions.
+import ./buffers { make_room }
 import ./crew { Jobs }
-import ./deal { Deal, Dealer, Hand, Ranges }
+import ./deal { Bits, Deal, Dealer, Hand, Ranges }
 import ./input { Input, Lines, Piece }
 import ./links { Span }
 import ./positions { Position, Positions }
@@ -8,10 +9,10 @@ import ./scratch { Space }
 
 // A row is a sized record, whose key is a position and whose body is a line.
 pub data Rows {
-  placed: Deal,
-  unplaced: Deal,    // Those that the tour doesn't reach, in one bucket.
-  length: u32,       // The tour's.
-  strays_from: u32,  // The first stray's position, or the tour's length if there's none.
+  placed: [Deal; 1],  // As `deal.each_part` takes it.
+  unplaced: Deal,     // Those that the tour doesn't reach, in one bucket.
+  length: u32,        // The tour's.
+  strays_from: u32,   // The first stray's position, or the tour's length if there's none.
 }
 
 const usual_bucket_bytes = 4 << 20
@@ -20,18 +21,20 @@ const usual_max_buckets = 1024
 // Two workers put buckets in order as fast as they can be written, and so each has half the memory.
 pub fn ordering_space(space: Space) -> Space { Space { ..space, workers: min(space.workers, 2) } }
 
-// The most that a part's rows and its table may take.
-pub fn part_bytes(space: Space) -> Size { min(ordering_space(space).share() / 4 * 3, 1 << 31) }
+// The most that a part's rows may take. Its table has four bytes for each position that it spans.
+pub fn part_bytes(space: Space) -> Size {
+  buffers.within(min(ordering_space(space).share() / 4 * 3, 1 << 31))
+}
 
-pub const table_bytes_per_position = 4
+pub fn table_bits(space: Space) -> Bits { deal.bits_within(ordering_space(space).share() / 32) }
 
 fn slot_bytes(space: Space) -> Size { space.share() / 4 * 3 }
 
 fn row_ranges(space: Space, input_bytes: Size, documents: Size, length: u32) -> Ranges {
   wanted = max(usual_bucket_bytes, input_bytes / usual_max_buckets)
-  bytes_per_position = (input_bytes / max(documents, 1) + 5) / 2 + table_bytes_per_position
+  bytes_per_position = (input_bytes / max(documents, 1) + 5) / 2
   bits = deal.bits_within(min(part_bytes(space) / 8 * 7, wanted) / bytes_per_position)
-  Ranges(0, length, bits, slot_bytes(space))
+  Ranges(0, length, min(bits, table_bits(space)), slot_bytes(space))
 }
 
 // Fails if the lines aren't the ones that the spans were made from.
@@ -72,7 +75,7 @@ pub fn deal_out(
 
   deal.release_all(deals)
   Rows {
-    placed: Deal { layout: :sized, ranges, hands: dealt.map(all => all.0) },
+    placed: [Deal { layout: :sized, ranges, hands: dealt.map(all => all.0) }],
     unplaced: Deal { layout: :sized, ranges: deal.one_bucket, hands: dealt.map(all => all.1) },
     length,
     strays_from: dealt.map(all => all.2).min() else length,
@@ -93,7 +96,7 @@ type Placer {
 // `deals` are the Positions and the Spans.
 fn Placer.add_part(edit self, source: Input, deals: [Deal], part: Size, first_stray: u32?) {
   (first, count) = (deals[0].ranges.first_key(part), deals[0].ranges.keys_in(part))
-  deal.make_room(edit @positions, count, 0)
+  make_room(edit @positions, count, 0)
   deals[0].each(part, edit @buffer, (found: Position) => {
     @positions[found.document - first] = found.position
   })

@@ -6,25 +6,30 @@ import io
 pub data Space { folder: Path, memory: Size, workers: Workers = 1 }
 
 // With more, a worker's share wouldn't have room for a few of the longest lines.
-pub const max_workers = 8
+const max_workers = 8
 pub type Workers = Int where 1 <= it <= max_workers
 
 pub fn Space.share(self) -> Size { @memory / @workers }
 
-const max_block_bytes = 256 * 1024  // Larger reads and writes are no faster.
+const min_share = 2 << 20             // With less, blocks are so small that one worker is faster.
+const min_input_bytes_each = 1 << 18  // With less, starting a worker takes longer than it saves.
 
-// The size of a tape's buffer. Ranking leaves two tapes waiting for each of its 60 rounds or so.
-pub fn Space.block_bytes(self) -> Size { min(@share() / 256, max_block_bytes) }
+// Shares the memory among as many workers as are worth having.
+pub fn Space.shared(self, cores: Size, input_bytes: Size) -> Space {
+  useful = min(@memory / min_share, input_bytes / min_input_bytes_each)
+  Space { ..self, workers: min(cores, useful).clamp(1, max_workers) }
+}
 
-// A merge holds a line from each of 32 runs, and two merges can be under way. Entries keep their
-// sizes as u32s, which sets the upper limit.
+// Entries and records keep their sizes as u32s, which sets the upper limit.
 pub fn Space.max_line_bytes(self) -> Size { min(@memory / 256, 1 << 30) }
 
-// The share of a sort by number. At most four are alive at once.
-pub fn Space.number_sort_bytes(self) -> Size { @memory / 8 }
+const max_block_bytes = 256 * 1024  // Larger reads and writes are no faster.
 
-// The share of a batch that's sorted by text. Only one is filled at a time, and never during
-// ranking. Its two lists keep their peak sizes, so if lines vary it can hold half as much again.
+// The size of a text tape's buffer. A merge has up to 32 of them.
+pub fn Space.block_bytes(self) -> Size { min(@share() / 256, max_block_bytes) }
+
+// The share of a batch that's sorted by text. Its two lists keep their peak sizes, so if lines vary
+// it can hold half as much again.
 pub fn Space.text_sort_bytes(self) -> Size { @share() / 8 * 3 }
 
 // This is kept apart from a failure to read the input or write the output, as its cure differs.

@@ -1,6 +1,7 @@
 // Sorts one part of the links in memory: matches each with its parent's id, gathers the links of
 // each parent, and puts them in order of date.
 import sorted/numbers
+import ./buffers { make_room }
 import ./deal { Deal, Dealer }
 import ./links { is_id, text_at }
 import ./refusal { Refused }
@@ -15,7 +16,7 @@ const table_bytes_per_record = 32  // About what the lists below take, apart fro
 const max_inserted = 12            // Larger families are sorted with vectors.
 
 pub fn fits(space: Space, bytes: Size, records: Size) -> Bool {
-  bytes <= min(space.share() / 2, 1 << 31)
+  bytes + deal.slack_bytes <= buffers.within(min(space.share() / 2, 1 << 31))
     and records <= min(space.share() / 2 / table_bytes_per_record, 1 << index_bits)
 }
 
@@ -46,20 +47,20 @@ pub fn Sorter.sort(
 ) {
   size = dealt.load(part, edit @records, deal.slack_bytes)
   @count = dealt.records(part)
-  deal.make_room(edit @places, @count, 0)
-  deal.make_room(edit @documents, @count, 0)
+  make_room(edit @places, @count, 0)
+  make_room(edit @documents, @count, 0)
   @id_count = index_records(@records[..size], edit @places[..@count], edit @documents[..@count])
 
   slots = 2 << @id_count.bit_width()
-  deal.make_room(edit @table, slots, 0)
+  make_room(edit @table, slots, 0)
   enter_ids(@records, @places[..@id_count], edit @table[..slots])
 
-  deal.make_room(edit @ends, @id_count, 0)
-  deal.make_room(edit @found, @count - @id_count, 0)
+  make_room(edit @ends, @id_count, 0)
+  make_room(edit @found, @count - @id_count, 0)
   @ends[..@id_count].fill(0)
   @find_parents(slots, edit strays)
 
-  deal.make_room(edit @items, @count + 1, 0)
+  make_room(edit @items, @count + 1, 0)
   (parent_count, item_count) = @gather()
   @sort_families(parent_count)
 

@@ -4,6 +4,7 @@
 // that to their neighbors' buckets. The last rounds are in memory. When every ring has shrunk to
 // one step, the rounds are undone in reverse, and each step takes its place from the step that it
 // came after.
+import ./buffers { make_room }
 import ./crew { Jobs }
 import ./deal { Bits, Deal, Dealer, Hand, Ranges, Record }
 import ./scratch { Space }
@@ -135,7 +136,7 @@ fn splice_out(space: Space, worker: Size, remaining: Remaining, round: u32?) -> 
       (deals, part) => {
         var size = deals[0].load(part, edit buffer)
         first = deals[0].ranges.first_key(part)
-        deal.make_room(edit table, deals[0].ranges.keys_in(part), 0)
+        make_room(edit table, deals[0].ranges.keys_in(part), 0)
         for at in 0..size by Step.width { table[deal.key_at(buffer, at) - first] = u32(at) }
 
         deals[1].each_block(part, edit changes, (edit block) => {
@@ -318,7 +319,7 @@ fn restore(space: Space, worker: Size, deals: [Deal; 2], length: u32) -> Hand {
       (narrow, part) => {
         size = narrow[0].load(part, edit buffer)
         first = narrow[0].ranges.first_key(part)
-        deal.make_room(edit table, narrow[0].ranges.keys_in(part), 0)
+        make_room(edit table, narrow[0].ranges.keys_in(part), 0)
         deal.each_record(buffer[..size], (found: Place) => {
           table[found.step - first] = found.place
         })

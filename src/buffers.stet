@@ -1,0 +1,45 @@
+// Working buffers, whose memory goes back to the system as soon as they're dropped.
+//
+// The runtime keeps most freed blocks for their own thread to use again. Each pass here wants other
+// sizes than the last, so that could double the memory that the process holds. But it does give
+// back a block of 32 MB, and the part of one that's never touched takes no memory.
+const own_block_bytes = 32 << 20
+const min_own_bytes = 160 * 1024  // Smaller blocks are quicker to use again than to give back.
+const huge_page_bytes = 2 << 20
+
+pub trait Item: Plain { const item_bytes: Size }
+
+pub u8 is Item { item_bytes = 1 }
+pub u32 is Item { item_bytes = 4 }
+pub u64 is Item { item_bytes = 8 }
+
+// Makes sure that a buffer can grow to this size without moving.
+pub inline fn reserve<T: Item>(edit buffer: List<T>, size: Size) {
+  wanted = if size * T.item_bytes < min_own_bytes {
+    size
+  } else {
+    max(size, own_block_bytes / T.item_bytes)
+  }
+
+  buffer.reserve_exact(max(wanted - buffer.size, 0))
+}
+
+// Makes a buffer at least this large.
+pub fn make_room<T: Item>(edit buffer: List<T>, size: Size, zero: T) {
+  if buffer.size >= size { return }
+  reserve(edit buffer, size)
+  buffer.grow_to(size, zero)
+}
+
+// A large buffer takes whole huge pages. This is the most that one can hold within a limit.
+pub fn within(limit: Size) -> Size {
+  if limit < huge_page_bytes { limit } else { limit / huge_page_bytes * huge_page_bytes }
+}
+
+test "a buffer keeps its items as it grows, and never shrinks" {
+  var buffer: List<u32> = [7]
+  size = each(1, 2, min_own_bytes)
+  make_room(edit buffer, size, 0)
+  make_room(edit buffer, 1, 0)
+  expect buffer.size == size and buffer[0] == 7 and buffer.sum() == 7
+}
