@@ -28,7 +28,7 @@ pub fn Tally.new() -> Tally { Tally {} }
 
 pub fn Tally.of(self, status: Status) -> Size { @counts[Int(status)] }
 
-pub data ReadingOrder { header: List<u8>, count: Size, rows: Rows }
+pub data ReadingOrder { space: Space, header: List<u8>, count: Size, rows: Rows }
 
 // Fails with a `refusal.BadInput` if the input has a problem.
 pub fn arrange(space: Space, source: Input) -> ReadingOrder {
@@ -40,34 +40,42 @@ fn run_passes(space: Space, source: Input) -> ReadingOrder {
   lists = families.find(space, count, by_parent, top_level)
   first_stray = lists.first_stray
   found = positions.find(space, count, lists)
-  ReadingOrder { header, count, rows: rows.deal_out(space, source, spans, found, first_stray) }
+  ReadingOrder {
+    space,
+    header,
+    count,
+    rows: rows.deal_out(space, source, spans, found, first_stray),
+  }
 }
 
+pub fn ReadingOrder.buckets(self) -> Size { @rows.placed[0].ranges.count }
+
 // Writes a header, and then each document's row.
-pub fn ReadingOrder.write<E>(self, space: Space, add: fn([u8]) fails E) -> Tally {
-  var printer = Printer(space, @header), part = Part()
-  for bucket in 0..@rows.placed[0].ranges.count {
-    @each_part(space, 0, bucket, edit part, ordered => printer.print_part(@rows, ordered, add))
+pub fn ReadingOrder.write<E>(self, add: fn([u8]) fails E) -> Tally {
+  var printer = Printer(self), part = Part()
+  for bucket in 0..@buckets() {
+    @each_part(0, bucket, edit part, ordered => {
+      printer.print_part(@rows, ordered, (edit piece) => add(piece))
+    })
   }
 
-  printer.finish(space, self, add)
+  printer.finish(self, (edit piece) => add(piece))
 }
 
 // Puts each part of a bucket in order, in `part`.
 pub fn ReadingOrder.each_part<E>(
   self,
-  space: Space,
   worker: Size,
   bucket: Size,
   edit part: Part,
   visit: fn(Part) fails E,
 ) {
   deal.each_part(
-    rows.ordering_space(space),
+    rows.ordering_space(@space),
     worker,
     @rows.placed,
     bucket,
-    (deals, narrow) => widest_part(space, deals[0], narrow),
+    (deals, narrow) => widest_part(@space, deals[0], narrow),
     (deals, narrow) => {
       part.load(deals[0], narrow)
       visit(part)
@@ -123,15 +131,15 @@ pub type Printer {
   tally: Tally = Tally(),
 }
 
-pub fn Printer.new(space: Space, header: [u8]) -> Printer {
+pub fn Printer.new(order: ReadingOrder) -> Printer {
   Printer {
-    out: concat(["depth\tfirst_page\tlast_page\tstatus\t", header, "\n"]),
-    piece_bytes: min(space.memory / 64, max_piece_bytes),
+    out: concat(["depth\tfirst_page\tlast_page\tstatus\t", order.header, "\n"]),
+    piece_bytes: min(order.space.memory / 64, max_piece_bytes),
   }
 }
 
-// The parts have to come in order.
-pub fn Printer.print_part<E>(edit self, all: Rows, part: Part, add: fn([u8]) fails E) {
+// The parts have to come in order. `add` is given each piece of the output, and may take it.
+pub fn Printer.print_part<E>(edit self, all: Rows, part: Part, add: fn(edit List<u8>) fails E) {
   var done = 0
   while done < part.count {
     done = @fill_piece(part.rows, part.offsets[..part.count], done, all.strays_from)
@@ -139,9 +147,10 @@ pub fn Printer.print_part<E>(edit self, all: Rows, part: Part, add: fn([u8]) fai
   }
 }
 
-fn Printer.flush<E>(edit self, add: fn([u8]) fails E) {
-  add(@out)
+fn Printer.flush<E>(edit self, add: fn(edit List<u8>) fails E) {
+  add(edit @out)
   @out.clear()
+  @out.reserve_exact(@piece_bytes + 1024)
 }
 
 // Prints the rows from the one at index `from` until the piece is full, and returns where it got
@@ -204,13 +213,8 @@ inline fn Printer.end_row(edit self, status: Status, line: [u8]) {
 }
 
 // Prints the documents that the tour doesn't reach, in order of id.
-pub fn Printer.finish<E>(
-  edit self,
-  space: Space,
-  order: ReadingOrder,
-  add: fn([u8]) fails E,
-) -> Tally {
-  var sorter = text_sort.Sorter(Space { ..space, workers: 1 })
+pub fn Printer.finish<E>(edit self, order: ReadingOrder, add: fn(edit List<u8>) fails E) -> Tally {
+  var sorter = text_sort.Sorter(Space { ..order.space, workers: 1 })
   var buffer = List<u8>()
   var value = List<u8>()
   order.rows.unplaced.each_block(

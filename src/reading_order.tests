@@ -11,7 +11,7 @@ with Scratch = Store(small_space(), 0), Jobs = JobList()
 // The rows that the program writes, without the header, and with commas for tabs.
 fn rows_of(lines: [Str]) -> List<Text> {
   var out = List<u8>()
-  tally = arrange(small_space(), input_of(lines)).write(small_space(), bytes => out.extend(bytes))
+  tally = arrange(small_space(), input_of(lines)).write(bytes => out.extend(bytes))
   text = out.utf8_lossy().replace("\t", ",")
   for status in Status.all { expect tally.of(status) == text.count(",{status.label},") }
   text.lines()[1..].map(line => copy line)

@@ -24,7 +24,7 @@ data Extent { file: FileId, start: Size, size: Size }
 
 pub type Store { folder: Path, extent_bytes: Size, lanes: List<Lane> }
 
-pub locked port Scratch = Store { allocate, release }
+pub locked port Scratch = Store { prepare, allocate, release }
 
 pub fn Store.new(space: Space, input_bytes: Size) -> Store {
   Store {
@@ -33,6 +33,9 @@ pub fn Store.new(space: Space, input_bytes: Size) -> Store {
     lanes: List.filled_by(space.workers, _ => Lane {}),
   }
 }
+
+// Starts afresh, once the input's size is known.
+fn Store.prepare(edit self, space: Space, input_bytes: Size) { self = Store(space, input_bytes) }
 
 fn Store.allocate(edit self, worker: Size) -> Extent fails io.Error {
   edit lane = @lanes[worker]
