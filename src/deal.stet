@@ -15,7 +15,7 @@ const max_block_bytes = 16 * 1024
 const trailer_bytes = 12
 
 // A sized record's body can be copied in whole words, so this many bytes after it may be written.
-pub const slack_bytes = 16
+pub const slack_bytes = 64
 
 // Of the `keys` keys from `first`, bucket `b` has the `1 << bits` from `first + (b << bits)`.
 pub data Ranges { first: Size, keys: Size, bits: Bits, count: Size }
@@ -34,6 +34,11 @@ pub fn Ranges.first_key(self, bucket: Size) -> Size { @first + (bucket << @bits)
 
 pub fn Ranges.keys_in(self, bucket: Size) -> Size { min(@keys - (bucket << @bits), 1 << @bits) }
 
+// Narrower ranges for one bucket, when it's dealt out again.
+pub fn Ranges.within(self, space: Space, bucket: Size, bits: Bits) -> Ranges {
+  Ranges(@first_key(bucket), @keys_in(bucket), bits, narrowing_bytes(space))
+}
+
 // The most bits whose values can all be counted below `count`.
 pub fn bits_within(count: Size) -> Bits { (count.bit_width() - 1).clamp(0, 32) }
 
@@ -41,6 +46,7 @@ pub fn bits_within(count: Size) -> Bits { (count.bit_width() - 1).clamp(0, 32) }
 // takes one byte, or five if it's long, and then its body.
 pub type Layout = fixed(width: Size) | sized
 
+pub const min_header_bytes = 5
 const long_size = 255
 
 // A record of a fixed size. `store` and `load` are given exactly `width` bytes.
@@ -77,12 +83,9 @@ pub inline fn each_sized<E>(records: [u8], visit: fn(u32, [u8]) fails E) {
   }
 }
 
-// Copies `size` bytes, and up to `slack_bytes` more. On short texts that's faster than an exact
-// copy.
-pub inline fn copy_padded(edit to: [u8], from: [u8], size: Size) {
-  for at in 0..size by slack_bytes {
-    to[at..at + slack_bytes].copy_from(from[at..at + slack_bytes])
-  }
+// Copies `size` bytes, rounded up to a multiple of `n`. That's faster than a short exact copy.
+pub inline fn copy_padded<n>(edit to: [u8], from: [u8], size: Size) {
+  for at in 0..size by n { to[at..at + n].copy_from(from[at..at + n]) }
 }
 
 // One dealer's records in one bucket. `at` and `size` are its latest block's, without the trailer.
@@ -308,7 +311,7 @@ pub fn each_part<E>(
     return
   }
 
-  ranges = Ranges(wide.first_key(bucket), wide.keys_in(bucket), bits, narrowing_bytes(space))
+  ranges = wide.within(space, bucket, bits)
   narrow = deals.map(deal => deal.deal_again(space, worker, bucket, ranges))
   for part in 0..ranges.count { each_part(space, worker, narrow, part, widest, visit) }
   for deal in take narrow { deal.release() }

@@ -2,6 +2,7 @@ import ./families { Families }
 import ./input { Input }
 import ./links
 import ./positions
+import ./printing { Totals }
 import ./rows { Rows }
 import ./scratch { Space }
 
@@ -23,5 +24,13 @@ pub fn rows_of(space: Space, source: Input, again: Input) -> Rows {
   found = links.read(space, source)
   lists = families.find(space, found.count, found.by_parent, found.top_level)
   first_stray = lists.first_stray
-  rows.deal_out(space, again, found.spans, positions.find(space, found.count, lists), first_stray)
+  all = Totals { rows: found.count, pages: found.pages }
+  rows.deal_out(
+    space,
+    again,
+    all,
+    found.spans,
+    positions.find(space, found.count, lists),
+    first_stray,
+  )
 }

@@ -32,6 +32,7 @@ pub fn span_bits(space: Space) -> Bits { min(deal.bits_within(space.share() / 64
 pub data Links {
   header: List<u8>,
   count: Size,
+  pages: Int,
   by_parent: Deal,
   top_level: Deal,  // The links that have no parent, in one bucket.
   spans: Deal,      // In one bucket.
@@ -39,7 +40,7 @@ pub data Links {
 
 type Totals { documents: Size = 0, pages: Int = 0 }
 
-locked port Count = Totals { add_documents, add_pages, documents }
+locked port Count = Totals { add_documents, add_pages, so_far }
 
 // Returns the number of the first.
 fn Totals.add_documents(edit self, count: Size) -> Size fails Refused {
@@ -52,7 +53,7 @@ fn Totals.add_pages(edit self, pages: Int) fails Refused {
   @pages = @pages.checked_add(pages) else fail Refused {}
 }
 
-fn Totals.documents(self) -> Size { @documents }
+fn Totals.so_far(self) -> Totals { self }
 
 // Fails with `Refused` at the first sign of a problem. Repeated ids are left to the next pass.
 pub fn read(space: Space, source: Input) -> Links {
@@ -79,7 +80,8 @@ pub fn read(space: Space, source: Input) -> Links {
 
     Links {
       header,
-      count: Count.documents(),
+      count: Count.so_far().documents,
+      pages: Count.so_far().pages,
       by_parent: Deal { layout: :sized, ranges, hands: hands.map(all => all.0) },
       top_level: Deal { layout: :sized, ranges: deal.one_bucket, hands: hands.map(all => all.1) },
       spans: deal.of<Span>(deal.one_bucket, hands.map(all => all.2)),
@@ -133,7 +135,7 @@ simd fn Dealers.add_lines(edit self, seed: Seed, buffer: [u8], lines: [Line], fi
       text_at + parsed.id.size + 1,
       (edit body) => {
         body.store_le32(0, number | is_id)
-        deal.copy_padded(edit body[text_at..], id, parsed.id.size)
+        deal.copy_padded<16>(edit body[text_at..], id, parsed.id.size)
         body[text_at + parsed.id.size] = 0
       },
     )
@@ -152,12 +154,12 @@ inline fn add_link(edit dealer: Dealer, seed: Seed, line: [u8], parsed: Document
   id_at = date_at + date_bytes + 4 * Int(has_fraction)
   dealer.add_sized(seed.hash(parent, parsed.parent.size), id_at + parsed.id.size, (edit body) => {
     body.store_le32(0, number)
-    deal.copy_padded(edit body[text_at..], parent, parsed.parent.size)
+    deal.copy_padded<16>(edit body[text_at..], parent, parsed.parent.size)
 
     // The first of these eight bytes is the NUL.
     body.store_be64(date_at - 1, u64(2 * parsed.date.seconds + Int(has_fraction)) << 16)
     body.store_be32(date_at + date_bytes, parsed.date.nanoseconds)
-    deal.copy_padded(edit body[id_at..], line, parsed.id.size)
+    deal.copy_padded<16>(edit body[id_at..], line, parsed.id.size)
   })
 }
 

@@ -3,15 +3,14 @@
 // The passes are, in order: links, families, positions (with splicing), rows and reading_order.
 import cli
 import cores
-import file_changes
 import io
 import settings
 import system
 import ./crew { JobList, Jobs }
 import ./input { Unreadable }
-import ./reading_order { ReadingOrder, Status, Tally }
+import ./printing { Status, Tally }
+import ./reading_order
 import ./refusal { BadInput }
-import ./relay
 import ./scratch { Space }
 import ./spool { Scratch, Store }
 
@@ -21,7 +20,6 @@ const min_memory = 1 << 20
 const some_are_flagged: u8 = 1
 const input_is_refused: u8 = 2
 const writing_failed: u8 = 3
-const reader_has_gone: u8 = 141  // As a shell shows a program that SIGPIPE has ended.
 
 // Puts documents in family order, with depths and continuous page numbers. The input's columns are
 // id, parent, date and pages, separated by tabs, under a header that names them.
@@ -46,32 +44,17 @@ fn parse_memory(text: Str) -> Size? {
 
 // All the work is inside the save, so an output that can't be written is noticed at the start.
 fn run(alone: Space, from: Path?, to: Path?) -> Tally {
-  with Scratch = Store(alone, 0), Jobs = JobList() {
-    var tally = Tally()
-    match to {
-      none => tally = relay.print(arrange(alone, from))
-      some(path) if is_plain_file(path) => file_changes.save_by_writer(path, (edit out) => {
-        tally = relay.write_file(arrange(alone, from), edit out)
-      })
-      some(_) => io.save_or_print(to, add => { tally = arrange(alone, from).write(add) })
+  var tally = Tally()
+  io.save_or_print(to, add => {
+    source = input.open(alone, from)
+    space = alone.shared(cores.count(), source.size)
+    with Scratch = Store(space, source.size), Jobs = JobList() {
+      tally = reading_order.arrange(space, source).write(add)
+      spool.close_files(space)
     }
+  })
 
-    tally
-  }
-}
-
-// A link, a pipe or a device is left to `io.save_or_print`, and so is saying what's wrong with a
-// path.
-fn is_plain_file(path: Path) -> Bool {
-  found = io.stat_no_follow(path) catch _ { return false }
-  (found?.kind else :file) == :file
-}
-
-fn arrange(alone: Space, from: Path?) -> ReadingOrder {
-  source = input.open(alone, from)
-  space = alone.shared(cores.count(), source.size)
-  Scratch.prepare(space, source.size)
-  reading_order.arrange(space, source)
+  tally
 }
 
 fn report(exit_code: u8, message: Str) -> u8 {
@@ -117,7 +100,6 @@ fn main() -> u8 {
       BadInput(bad) => report_bad_input(bad)
       Unreadable(e) => report(input_is_refused, "can't read the input: {e.cause}")
       scratch.Error(e) => report(writing_failed, "can't use a temporary file: {e.cause}")
-      io.Error(e) if output is none and e.reason is :closed => reader_has_gone
       io.Error(e) => report(writing_failed, "can't write the output: {e}")
     }
   }

@@ -1,34 +1,18 @@
-// Runs the passes that put the documents in reading order, and prints each with four columns in
-// front.
-import ./buffers { make_room }
-import ./deal { Bits, Deal }
+// Runs the passes that put the documents in reading order, and writes them out.
+import cores
+import tasks
+import ./deal { Deal }
+import ./families
 import ./input { Input }
-import ./pages { Pager }
-import ./quick_parse
+import ./links
+import ./positions
+import ./printing { Printer, Progress, Status, Tally, Totals }
 import ./refusal { Refused }
 import ./rows { Rows }
 import ./scratch { Space }
-import ./families
-import ./links
-import ./positions
 import ./text_sort
 
-pub table Status    | label: Str          | is_placed: Bool | meaning: Str {
-  ok                | "ok"                | true            | "in a complete family"
-  missing_parent    | "missing-parent"    | true            | "the parent isn't in the input"
-  missing_ancestor  | "missing-ancestor"  | true            | "inside one whose parent is missing"
-  circular          | "circular"          | false           | "its own ancestor, so it has no pages"
-  circular_ancestor | "circular-ancestor" | false           | "inside a circle, so it has no pages"
-}
-
-// How many documents have each status.
-pub type Tally { counts: [Size; 5] = [0; 5] }
-
-pub fn Tally.new() -> Tally { Tally {} }
-
-pub fn Tally.of(self, status: Status) -> Size { @counts[Int(status)] }
-
-pub data ReadingOrder { space: Space, header: List<u8>, count: Size, rows: Rows }
+pub data ReadingOrder { space: Space, header: List<u8>, all: Totals, rows: Rows }
 
 // Fails with a `refusal.BadInput` if the input has a problem.
 pub fn arrange(space: Space, source: Input) -> ReadingOrder {
@@ -36,209 +20,143 @@ pub fn arrange(space: Space, source: Input) -> ReadingOrder {
 }
 
 fn run_passes(space: Space, source: Input) -> ReadingOrder {
-  links.Links { header, count, by_parent, top_level, spans } = links.read(space, source)
+  links.Links { header, count, pages, by_parent, top_level, spans } = links.read(space, source)
   lists = families.find(space, count, by_parent, top_level)
   first_stray = lists.first_stray
   found = positions.find(space, count, lists)
+  all = Totals { rows: count, pages }
   ReadingOrder {
     space,
     header,
-    count,
-    rows: rows.deal_out(space, source, spans, found, first_stray),
+    all,
+    rows: rows.deal_out(space, source, all, spans, found, first_stray),
   }
 }
 
-pub fn ReadingOrder.buckets(self) -> Size { @rows.placed[0].ranges.count }
+const turn_ended = tasks.Notify.new()
+
+// Each worker's printer is here while it isn't at work. `turn` is the next worker of a batch to
+// learn where its bucket starts.
+type Shop { printers: List<Printer>, progress: Progress = Progress {}, turn: Size = 0 }
+
+locked port Printers = Shop { borrow, give_back, begin_batch, is_turn, take_turn }
+
+fn Shop.borrow(edit self, worker: Size) -> Printer { replace(edit @printers[worker], Printer()) }
+
+fn Shop.give_back(edit self, worker: Size, take printer: Printer) { @printers[worker] = printer }
+
+fn Shop.begin_batch(edit self) { @turn = 0 }
+
+fn Shop.is_turn(self, worker: Size) -> Bool { @turn == worker }
+
+fn Shop.take_turn(edit self, totals: Totals) -> Progress {
+  start = @progress
+  @progress.advance(totals)
+  @turn += 1
+  turn_ended.wake_all()
+  start
+}
 
 // Writes a header, and then each document's row.
 pub fn ReadingOrder.write<E>(self, add: fn([u8]) fails E) -> Tally {
-  var printer = Printer(self), part = Part()
-  for bucket in 0..@buckets() {
-    @each_part(0, bucket, edit part, ordered => {
-      printer.print_part(@rows, ordered, (edit piece) => add(piece))
-    })
-  }
-
-  printer.finish(self, (edit piece) => add(piece))
-}
-
-// Puts each part of a bucket in order, in `part`.
-pub fn ReadingOrder.each_part<E>(
-  self,
-  worker: Size,
-  bucket: Size,
-  edit part: Part,
-  visit: fn(Part) fails E,
-) {
-  deal.each_part(
-    rows.ordering_space(@space),
-    worker,
-    @rows.placed,
-    bucket,
-    (deals, narrow) => widest_part(@space, deals[0], narrow),
-    (deals, narrow) => {
-      part.load(deals[0], narrow)
-      visit(part)
-    },
-  )
-}
-
-// The rows and the table are kept from part to part, so each has a limit of its own.
-fn widest_part(space: Space, placed: Deal, part: Size) -> Bits {
-  excess = placed.bytes(part) / rows.part_bytes(space)
-  bits = if excess == 0 { placed.ranges.bits } else { placed.ranges.bits - excess.bit_width() - 1 }
-  bits.clamp(0, rows.table_bits(space))
-}
-
-// Some rows, and `offsets[..count]` of them in order of position.
-pub type Part { rows: List<u8> = [], offsets: List<u32> = [], count: Size = 0 }
-
-pub fn Part.new() -> Part { Part {} }
-
-const no_row = u32.max_value()
-
-fn Part.load(edit self, placed: Deal, part: Size) {
-  size = placed.load(part, edit @rows, input.padding_bytes)
-  (first, keys) = (placed.ranges.first_key(part), placed.ranges.keys_in(part))
-  make_room(edit @offsets, keys, 0)
-  @offsets[..keys].fill(no_row)
-  var at = 0
-  while at < size {
-    @offsets[deal.key_at(@rows, at) - first] = u32(at)
-    at = deal.body_at(@rows, at).1
-  }
-
-  var count = 0
-  for key in 0..keys {
-    offset = @offsets[key]
-    @offsets[count] = offset
-    count += Int(offset != no_row)
-  }
-
-  @count = count
-}
-
-const max_piece_bytes = 256 * 1024
-const prefetch_distance = 12
-
-// `open` is how many documents the tour is inside, just after it has entered the latest.
-pub type Printer {
-  out: List<u8>,
-  piece_bytes: Size,
-  pager: Pager = Pager(),
-  placed: Size = 0,
-  open: Size = 0,
-  tally: Tally = Tally(),
-}
-
-pub fn Printer.new(order: ReadingOrder) -> Printer {
-  Printer {
-    out: concat(["depth\tfirst_page\tlast_page\tstatus\t", order.header, "\n"]),
-    piece_bytes: min(order.space.memory / 64, max_piece_bytes),
-  }
-}
-
-// The parts have to come in order. `add` is given each piece of the output, and may take it.
-pub fn Printer.print_part<E>(edit self, all: Rows, part: Part, add: fn(edit List<u8>) fails E) {
-  var done = 0
-  while done < part.count {
-    done = @fill_piece(part.rows, part.offsets[..part.count], done, all.strays_from)
-    if @out.size >= @piece_bytes { @flush(add) }
-  }
-}
-
-fn Printer.flush<E>(edit self, add: fn(edit List<u8>) fails E) {
-  add(edit @out)
-  @out.clear()
-  @out.reserve_exact(@piece_bytes + 1024)
-}
-
-// Prints the rows from the one at index `from` until the piece is full, and returns where it got
-// to.
-simd fn Printer.fill_piece(
-  edit self,
-  rows: [u8],
-  offsets: [u32],
-  from: Size,
-  strays_from: u32,
-) -> Size {
-  for index in from..offsets.size {
-    if offsets.get(index + prefetch_distance) is some(later) {
-      rows.prefetch(later)
-      rows.prefetch(Int(later) + 64)
+  add(concat(["depth\tfirst_page\tlast_page\tstatus\t", @header, "\n"]))
+  var tally = Tally()
+  with Printers = Shop { printers: List.filled(@space.workers, Printer()) } {
+    @write_placed(@rows.placed, add)
+    for worker in 0..@space.workers {
+      printed = Printers.borrow(worker).tally
+      for status in Status.all { tally.add(status, printed.of(status)) }
     }
-
-    position = deal.key_at(rows, offsets[index])
-    (start, end) = deal.body_at(rows, offsets[index])
-
-    // The position counts the documents that were entered, and the ones of those that were left.
-    depth = 2 * @placed - position
-    if depth < 0 or depth > @open { panic("a position was skipped or repeated") }
-    @placed += 1
-    @open = depth + 1
-
-    // The tour visits all the complete families before the first stray.
-    status: Status = if position < strays_from {
-      :ok
-    } else if depth == 0 {
-      :missing_parent
-    } else {
-      :missing_ancestor
-    }
-
-    @out.extend_number(depth, 10)
-    @out.push('\t')
-    if @pager.assign(quick_parse.pages(rows[start..], end - start)) is some(range) {
-      @out.extend_number(range.first, 10)
-      @out.push('\t')
-      @out.extend_number(range.last, 10)
-    } else {
-      @out.push('\t')
-    }
-
-    @end_row(status, rows[start..end])
-    if @out.size >= @piece_bytes { return index + 1 }
   }
 
-  offsets.size
+  @write_unplaced(tally, add)
 }
 
-inline fn Printer.end_row(edit self, status: Status, line: [u8]) {
-  @tally.counts[Int(status)] += 1
-  @out.push('\t')
-  @out.extend(status.label)
-  @out.push('\t')
-  @out.extend(line)
-  @out.push('\n')
+// The workers print a batch of buckets, and then this core writes them. The two don't overlap,
+// because the runtime only sends a saved file to the disk as it grows while no other core is at
+// work. Otherwise the whole file would wait for the final sync.
+fn ReadingOrder.write_placed<E>(self, placed: Deal, add: fn([u8]) fails E) fails E | scratch.Error {
+  var batch = List<Size>()
+  for bucket in 0..placed.ranges.count {
+    bits = @widest_bits(placed, bucket)
+    if bits < placed.ranges.bits {
+      @write_batch(placed, batch.take(), add)
+      narrow = placed.deal_again(@space, 0, bucket, placed.ranges.within(@space, bucket, bits))
+      @write_placed(narrow, add)
+      narrow.release()
+    } else if placed.records(bucket) > 0 {
+      batch.push(bucket)
+      if batch.size == @space.workers { @write_batch(placed, batch.take(), add) }
+    }
+  }
+
+  @write_batch(placed, batch, add)
 }
 
-// Prints the documents that the tour doesn't reach, in order of id.
-pub fn Printer.finish<E>(edit self, order: ReadingOrder, add: fn(edit List<u8>) fails E) -> Tally {
-  var sorter = text_sort.Sorter(Space { ..order.space, workers: 1 })
-  var buffer = List<u8>()
-  var value = List<u8>()
-  order.rows.unplaced.each_block(
+// How many bits of position the parts of this bucket may span, if they're to fit in memory.
+fn ReadingOrder.widest_bits(self, placed: Deal, bucket: Size) -> deal.Bits {
+  if placed.records(bucket) == 0 { return placed.ranges.bits }
+  excess = @max_printed_bytes(placed, bucket) / rows.bucket_bytes(@space)
+  (placed.ranges.bits - excess.bit_width()).clamp(0, rows.table_bits(@space))
+}
+
+fn ReadingOrder.max_printed_bytes(self, placed: Deal, bucket: Size) -> Size {
+  end = placed.ranges.first_key(bucket) + placed.ranges.keys_in(bucket)
+  longest: Status = if end <= @rows.strays_from { :ok } else { :missing_ancestor }
+  placed.bytes(bucket) + placed.records(bucket) * printing.growth(@all, longest)
+}
+
+fn ReadingOrder.write_batch<E>(self, placed: Deal, buckets: [Size], add: fn([u8]) fails E) {
+  Printers.begin_batch()
+  if buckets.size == 1 {
+    @print(placed, buckets[0], 0)
+  } else {
+    cores.each(buckets.size, worker => @print(placed, buckets[worker], worker))
+  }
+
+  for worker in 0..buckets.size {
+    printer = Printers.borrow(worker)
+    add(printer.text())
+    Printers.give_back(worker, printer)
+  }
+}
+
+fn ReadingOrder.print(self, placed: Deal, bucket: Size, worker: Size) {
+  var printer = Printers.borrow(worker)
+  totals = printer.load(placed, bucket)
+
+  // The wait only ends early if another worker has failed, and then nothing more is written.
+  if not turn_ended.wait_until(() => Printers.is_turn(worker)) { return }
+  printer.print(Printers.take_turn(totals), @rows.strays_from, @max_printed_bytes(placed, bucket))
+  Printers.give_back(worker, printer)
+}
+
+// Writes the documents that the tour doesn't reach, in order of id, and adds them to the tally.
+fn ReadingOrder.write_unplaced<E>(self, placed: Tally, add: fn([u8]) fails E) -> Tally {
+  var sorter = text_sort.Sorter(Space { ..@space, workers: 1 })
+  var buffer = List<u8>(), row = List<u8>(), tally = placed
+  @rows.unplaced.each_block(
     0,
     edit buffer,
     (edit block) => deal.each_sized(block, (position, line) => {
-      value.clear()
-      value.push(u8(position > order.rows.length))
-      value.extend(line)
-      sorter.add(line.cut('\t').0, value)
+      status: Status = if position > @rows.length { :circular } else { :circular_ancestor }
+      tally.add(status, 1)
+      row.clear()
+      row.extend("\t\t\t")
+      row.extend(status.label)
+      row.push('\t')
+      row.extend(line)
+      row.push('\n')
+      sorter.add(line.cut('\t').0, row)
     }),
   )
 
-  var sorted = sorter.finish()
+  var sorted = sorter.finish(), written = placed.total()
   while sorted.advance() {
-    @out.extend("\t\t")
-    @end_row(
-      if sorted.value()[0] == 1 { :circular } else { :circular_ancestor },
-      sorted.value()[1..],
-    )
-    if @out.size >= @piece_bytes { @flush(add) }
+    add(sorted.value())
+    written += 1
   }
 
-  if @tally.counts.sum() != order.count { panic("a document was lost") }
-  @flush(add)
-  @tally
+  if written != @all.rows { panic("a document was lost") }
+  tally
 }

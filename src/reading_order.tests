@@ -146,3 +146,27 @@ test "the pages have to add up to a number that can be printed" {
   expect problems_of(["a,,,9223372036854775806", "b,,,1"]).count == 0
   expect problems_of(["a,,,9223372036854775807", "b,,,1"]) == only_problem(3, :too_many_pages)
 }
+
+// The chain leaves some buckets empty, and makes others too large to print at once.
+test "however several workers take turns, they write what one does, or else fail" {
+  set_time_limit(120s)
+  lines = ["0,,,1", "s,lost,,1", "c,c,,1"]
+    + List.filled_by(300, index => "{index + 1},{index},,{index % 3},{"x".repeat(200)}")
+  source = input_of(lines.map(line => line[..]))
+  expected = written_by(1, source)
+  expect written_by(3, source) == expected
+  simulate(() => {
+    found = written_by(3, source) catch scratch.Error(_) { return }
+    expect found == expected
+  })
+}
+
+fn written_by(workers: scratch.Workers, source: Input) -> List<u8> {
+  space = Space { folder: ".", memory: 1 << 16, workers }
+  var out = List<u8>()
+  with Scratch = Store(space, source.size) {
+    _ = arrange(space, source).write(bytes => out.extend(bytes))
+  }
+
+  out
+}

@@ -5,35 +5,33 @@ import ./deal { Bits, Deal, Dealer, Hand, Ranges }
 import ./input { Input, Lines, Piece }
 import ./links { Span }
 import ./positions { Position, Positions }
+import ./printing { Totals }
 import ./scratch { Space }
 
 // A row is a sized record, whose key is a position and whose body is a line.
 pub data Rows {
-  placed: [Deal; 1],  // As `deal.each_part` takes it.
-  unplaced: Deal,     // Those that the tour doesn't reach, in one bucket.
-  length: u32,        // The tour's.
-  strays_from: u32,   // The first stray's position, or the tour's length if there's none.
+  placed: Deal,
+  unplaced: Deal,    // Those that the tour doesn't reach, in one bucket.
+  length: u32,       // The tour's.
+  strays_from: u32,  // The first stray's position, or the tour's length if there's none.
 }
 
-const usual_bucket_bytes = 4 << 20
+const cached_bucket_bytes = 2 << 20  // Printing is fastest on a bucket that stays in the cache.
 const usual_max_buckets = 1024
 
-// Two workers put buckets in order as fast as they can be written, and so each has half the memory.
-pub fn ordering_space(space: Space) -> Space { Space { ..space, workers: min(space.workers, 2) } }
+// The most that a bucket may take once it's printed. It takes a little less before.
+pub fn bucket_bytes(space: Space) -> Size { buffers.within(min(space.share() / 2, 1 << 31)) }
 
-// The most that a part's rows may take. Its table has four bytes for each position that it spans.
-pub fn part_bytes(space: Space) -> Size {
-  buffers.within(min(ordering_space(space).share() / 4 * 3, 1 << 31))
-}
-
-pub fn table_bits(space: Space) -> Bits { deal.bits_within(ordering_space(space).share() / 32) }
+// To put a bucket in order takes four bytes for each position that it spans.
+pub fn table_bits(space: Space) -> Bits { deal.bits_within(space.share() / 64) }
 
 fn slot_bytes(space: Space) -> Size { space.share() / 4 * 3 }
 
-fn row_ranges(space: Space, input_bytes: Size, documents: Size, length: u32) -> Ranges {
-  wanted = max(usual_bucket_bytes, input_bytes / usual_max_buckets)
-  bytes_per_position = (input_bytes / max(documents, 1) + 5) / 2
-  bits = deal.bits_within(min(part_bytes(space) / 8 * 7, wanted) / bytes_per_position)
+// About every other position has a row, and buckets vary a little.
+fn row_ranges(space: Space, input_bytes: Size, all: Totals, length: u32) -> Ranges {
+  wanted = max(cached_bucket_bytes, input_bytes / usual_max_buckets * 2)
+  row_bytes = input_bytes / max(all.rows, 1) + deal.min_header_bytes + printing.growth(all, :ok)
+  bits = deal.bits_within(min(bucket_bytes(space), wanted) / 16 * 15 / row_bytes * 2)
   Ranges(0, length, min(bits, table_bits(space)), slot_bytes(space))
 }
 
@@ -41,13 +39,14 @@ fn row_ranges(space: Space, input_bytes: Size, documents: Size, length: u32) -> 
 pub fn deal_out(
   space: Space,
   source: Input,
+  all: Totals,
   take spans: Deal,
   take found: Positions,
   first_stray: u32?,
 ) -> Rows {
   Positions { by_document, length } = take found
   documents = by_document.ranges
-  ranges = row_ranges(space, source.size, by_document.total_records(), length)
+  ranges = row_ranges(space, source.size, all, length)
   deals = [by_document, spans.deal_again(space, 0, 0, documents)]
   spans.release()
 
@@ -75,10 +74,10 @@ pub fn deal_out(
 
   deal.release_all(deals)
   Rows {
-    placed: [Deal { layout: :sized, ranges, hands: dealt.map(all => all.0) }],
-    unplaced: Deal { layout: :sized, ranges: deal.one_bucket, hands: dealt.map(all => all.1) },
+    placed: Deal { layout: :sized, ranges, hands: dealt.map(it => it.0) },
+    unplaced: Deal { layout: :sized, ranges: deal.one_bucket, hands: dealt.map(it => it.1) },
     length,
-    strays_from: dealt.map(all => all.2).min() else length,
+    strays_from: dealt.map(it => it.2).min() else length,
   }
 }
 
@@ -119,7 +118,7 @@ simd fn Placer.add_lines(edit self, first: Size) {
     (position, size) = (@positions[first + index], Int(line.end) - line.start)
     edit dealer = if position < @length { @placed } else { @unplaced }
     dealer.add_sized(position, size, (edit body) => {
-      deal.copy_padded(edit body, @piece.buffer[line.start..], size)
+      deal.copy_padded<64>(edit body, @piece.buffer[line.start..], size)
     })
   }
 }

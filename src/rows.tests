@@ -22,7 +22,7 @@ fn listed(dealt: Deal) -> List<(u32, Text)> {
 test "each line is dealt out with its position" {
   source = input_of(["b,a,,1,x\r", "", "s,lost,,1", "c,c,,1", "d,c,,1", "a,,,0"])
   found = rows_of(small_space(), source, source)
-  expect listed(found.placed[0]) == [(0, "a,,,0"), (1, "b,a,,1,x"), (4, "s,lost,,1")]
+  expect listed(found.placed) == [(0, "a,,,0"), (1, "b,a,,1,x"), (4, "s,lost,,1")]
   expect listed(found.unplaced) == [(6, "d,c,,1"), (7, "c,c,,1")]
   expect found.length == 6 and found.strays_from == 4
 }
@@ -33,6 +33,6 @@ test "an input that has changed by the second reading is refused, but it may hav
     cause: io.Error { reason: :changed, .. },
   }
 
-  expect listed(rows_of(small_space(), source, input_of(["a,,,1,x", "b"])).placed[0])
+  expect listed(rows_of(small_space(), source, input_of(["a,,,1,x", "b"])).placed)
     == [(0, "a,,,1,x")]
 }

@@ -3,6 +3,7 @@
 // Each worker has one temporary file for the whole run, since writers of the same file wait for
 // each other. A spool is a list of that file's extents. Later spools take over the extents of those
 // that were released, and writing over a cached page takes half as long as filling a new one.
+import cores
 import file_changes
 import io
 import system { FileId }
@@ -14,7 +15,7 @@ const extents_per_input = 1024  // Extents grow with the input, so that lists of
 
 // The size of a buffer. It's a power of two, so that writes line up with pages and with extents.
 pub fn piece_bytes(space: Space) -> Size {
-  1 << ((space.share() / 32).clamp(min_buffer_bytes, max_buffer_bytes).bit_width() - 1)
+  1 << ((space.memory / 128).clamp(min_buffer_bytes, max_buffer_bytes).bit_width() - 1)
 }
 
 // A worker's file, which has no name and is only created when it's needed.
@@ -24,7 +25,7 @@ data Extent { file: FileId, start: Size, size: Size }
 
 pub type Store { folder: Path, extent_bytes: Size, lanes: List<Lane> }
 
-pub locked port Scratch = Store { prepare, allocate, release }
+pub locked port Scratch = Store { allocate, release, take_file }
 
 pub fn Store.new(space: Space, input_bytes: Size) -> Store {
   Store {
@@ -33,9 +34,6 @@ pub fn Store.new(space: Space, input_bytes: Size) -> Store {
     lanes: List.filled_by(space.workers, _ => Lane {}),
   }
 }
-
-// Starts afresh, once the input's size is known.
-fn Store.prepare(edit self, space: Space, input_bytes: Size) { self = Store(space, input_bytes) }
 
 fn Store.allocate(edit self, worker: Size) -> Extent fails io.Error {
   edit lane = @lanes[worker]
@@ -51,6 +49,16 @@ fn Store.allocate(edit self, worker: Size) -> Extent fails io.Error {
 
 fn Store.release(edit self, worker: Size, extents: [Extent]) {
   for extent in reverse extents { @lanes[worker].released.push(extent.start) }
+}
+
+fn Store.take_file(edit self, worker: Size) -> io.File? { @lanes[worker].file.take() }
+
+// Dropping the store would close them too, but one at a time, and each has many cached pages to
+// free.
+pub fn close_files(space: Space) {
+  if space.workers > 1 {
+    cores.each(space.workers, worker => { _ = Scratch.take_file(worker) })
+  }
 }
 
 // A spool that never filled its writer's buffer is `held` in memory, and has no extents.
@@ -133,6 +141,8 @@ fn Writer.flush(edit self) {
   }
 
   extent = spool.extents[spool.extents.size - 1]
+  if extent.size % @buffer_bytes != 0 { panic("the store was made for another amount of memory") }
+
   extent.file.write_at(extent.start + at % extent.size, spool.held) catch reason {
     fail spool.error(reason)
   }
