@@ -47,6 +47,7 @@ pub fn bits_within(count: Size) -> Bits { (count.bit_width() - 1).clamp(0, 32) }
 pub type Layout = fixed(width: Size) | sized
 
 pub const min_header_bytes = 5
+const max_header_bytes = 9
 const long_size = 255
 
 // A record of a fixed size. `store` and `load` are given exactly `width` bytes.
@@ -66,11 +67,8 @@ pub inline fn key_at(records: [u8], at: Size) -> u32 { records.load_le32(at) }
 // Where the body of the sized record at `at` starts and ends. The next record starts at its end.
 pub inline fn body_at(records: [u8], at: Size) -> (Size, Size) {
   size = records[at + 4]
-  if size < long_size {
-    (at + 5, at + 5 + size)
-  } else {
-    (at + 9, at + 9 + records.load_le32(at + 5))
-  }
+  if size < long_size { return (at + min_header_bytes, at + min_header_bytes + size) }
+  (at + max_header_bytes, at + max_header_bytes + records.load_le32(at + min_header_bytes))
 }
 
 // Calls `visit` with each sized record's key and body.
@@ -94,77 +92,96 @@ data Chain { at: Size = 0, size: Size = 0, bytes: Size = 0, records: Size = 0 }
 // All that one dealer dealt.
 pub type Hand { spool: Spool, chains: List<Chain> }
 
-// A slot's records end at `end`, and may go on to `limit`.
-data Slot { end: u32, limit: u32, records: u32 = 0 }
+// A slot's state is its records' bytes, and above those their number, so one addition updates both.
+const one_record = 1 << 16
 
 pub type Dealer {
   ranges: Ranges,
-  block_bytes: Size,
+  block_bytes: u16,
+  // Each bucket's slot and its slack, and then any record that's too long for one.
   blocks: List<u8>,
-  slots: List<Slot>,
+  slots: List<u32>,
+  long_bytes: Size = 0,
   chains: List<Chain>,
   out: spool.Writer,
 }
 
 // The slots take up to `memory` bytes. With none, each record is a block.
 pub fn Dealer.new(space: Space, worker: Size, ranges: Ranges, memory: Size) -> Dealer {
-  stride = (buffers.within(memory) / ranges.count).clamp(slack_bytes, max_block_bytes + slack_bytes)
-  block_bytes = stride - slack_bytes
+  block_bytes = (buffers.within(memory) / ranges.count - slack_bytes).clamp(0, max_block_bytes)
   var blocks = List<u8>()
-  make_room(edit blocks, ranges.count * stride, 0)
+  make_room(edit blocks, ranges.count * (block_bytes + slack_bytes), 0)
   Dealer {
     ranges,
-    block_bytes,
+    block_bytes: u16(block_bytes),
     blocks,
-    slots: List.filled_by(ranges.count, bucket => {
-      Slot { end: u32(bucket * stride), limit: u32(bucket * stride + block_bytes) }
-    }),
+    slots: List.filled(ranges.count, u32(0)),
     chains: List.filled(ranges.count, Chain {}),
     out: spool.Writer(space, worker),
   }
 }
 
-inline fn Dealer.bucket_of(self, key: u32) -> Size { (Int(key) - @ranges.first) >> @ranges.bits }
+inline fn Dealer.bucket_of(self, key: u32) -> Int { (Int(key) - @ranges.first) >> @ranges.bits }
+
+inline fn Dealer.slot_at(self, bucket: Int) -> Int { bucket * (Int(@block_bytes) + slack_bytes) }
 
 pub inline fn Dealer.add<T: Record>(edit self, record: T) {
-  @put(record.key(), T.width, (edit bytes) => record.store(edit bytes[..T.width]))
+  at = @allot(record.key(), T.width)
+  record.store(edit @blocks[at..at + T.width])
 }
 
 // Adds a sized record, whose body `fill` writes. It's given `slack_bytes` more than `size`.
 pub inline fn Dealer.add_sized(edit self, key: u32, size: Size, fill: fn(edit [u8])) {
-  start = if size < long_size { 5 } else { 9 }
-  @put(key, start + size, (edit bytes) => {
-    bytes.store_le32(0, key)
-    bytes[4] = u8(min(size, long_size))
-    bytes.store_le32(5, u32(size))  // A short body writes over this.
-    fill(edit bytes[start..])
-  })
+  var at = 0
+  if size < long_size {
+    at = @allot(key, min_header_bytes + size) + min_header_bytes
+    @blocks.store_le64(at - min_header_bytes, u64(key) | (u64(size) << 32))
+  } else {
+    at = @begin_long(key, size)
+  }
+
+  fill(edit @blocks[at..at + size + slack_bytes])
+}
+
+// Returns where the body goes.
+fn Dealer.begin_long(edit self, key: u32, size: Size) -> Size {
+  at = @allot(key, max_header_bytes + size)
+  @blocks.store_le32(at, key)
+  @blocks[at + 4] = long_size
+  @blocks.store_le32(at + min_header_bytes, u32(size))
+  at + max_header_bytes
 }
 
 // Adds a record that's already encoded.
 pub inline fn Dealer.add_encoded(edit self, record: [u8]) {
-  @put(key_at(record, 0), record.size, (edit bytes) => bytes[..record.size].copy_from(record))
+  at = @allot(key_at(record, 0), record.size)
+  @blocks[at..at + record.size].copy_from(record)
 }
 
-inline fn Dealer.put(edit self, key: u32, size: Size, fill: fn(edit [u8])) {
+// Returns the place in `blocks` for a new record.
+inline fn Dealer.allot(edit self, key: u32, size: Size) -> Int {
   bucket = @bucket_of(key)
-  if Int(@slots[bucket].end) + size > @slots[bucket].limit {
-    if size > @block_bytes {
-      var block = List.filled(size + slack_bytes, u8(0))
-      fill(edit block)
-      @add_block(block[..size], 1)
-      return
-    }
+  state = Int(@slots[bucket])
+  used = state & (one_record - 1)
+  if used + size > @block_bytes { return @make_way(bucket, size) }
+  @slots[bucket] = u32(state + one_record + size)
+  at = @slot_at(bucket) + used
+  @blocks.prefetch(at + size + 64)  // The processor can't follow this many slots by itself.
+  at
+}
 
+fn Dealer.make_way(edit self, bucket: Int, size: Size) -> Int {
+  if size <= @block_bytes {
     @flush(bucket)
+    @slots[bucket] = u32(one_record + size)
+    return @slot_at(bucket)
   }
 
-  edit slot = @slots[bucket]
-  at = Int(slot.end)
-  slot.end = u32(at + size)
-  slot.records += 1
-  fill(edit @blocks[at..at + size + slack_bytes])
-  @blocks.prefetch(at + size + 64)  // The processor can't follow this many slots by itself.
+  @flush_long()
+  @long_bytes = size
+  at = @slot_at(@slots.size)
+  make_room(edit @blocks, at + size + slack_bytes, 0)
+  at
 }
 
 // Adds encoded records that all belong in one bucket, without the use of its slot.
@@ -174,12 +191,17 @@ pub fn Dealer.add_block(edit self, block: [u8], records: Size) {
   @chains[bucket].extend(edit @out, block, records)
 }
 
-fn Dealer.flush(edit self, bucket: Size) {
-  slot = @slots[bucket]
-  start = Int(slot.limit) - @block_bytes
-  if slot.end == start { return }
-  @chains[bucket].extend(edit @out, @blocks[start..slot.end], slot.records)
-  @slots[bucket] = Slot { end: u32(start), limit: slot.limit }
+fn Dealer.flush(edit self, bucket: Int) {
+  state = Int(replace(edit @slots[bucket], 0))
+  block = @blocks[@slot_at(bucket)..][..state % one_record]
+  if state > 0 { @chains[bucket].extend(edit @out, block, state / one_record) }
+}
+
+fn Dealer.flush_long(edit self) {
+  if @long_bytes == 0 { return }
+  record = @blocks[@slot_at(@slots.size)..][..@long_bytes]
+  @chains[@bucket_of(key_at(record, 0))].extend(edit @out, record, 1)
+  @long_bytes = 0
 }
 
 fn Chain.extend(edit self, edit out: spool.Writer, block: [u8], records: Size) {
@@ -200,6 +222,7 @@ fn Chain.extend(edit self, edit out: spool.Writer, block: [u8], records: Size) {
 pub fn Dealer.finish(take self) -> Hand {
   var dealer = take self
   for bucket in 0..dealer.slots.size { dealer.flush(bucket) }
+  dealer.flush_long()
   Hand { spool: (take dealer.out).finish(), chains: take dealer.chains }
 }
 

@@ -30,6 +30,8 @@ pub inline fn Parents.may_have(self, document: u32) -> Bool {
   word >= @bits.size or ((@bits[word] >> Int(document & 63)) & 1) == 1
 }
 
+pub inline fn Parents.prefetch(self, document: u32) { @bits.prefetch(document >> 6) }
+
 pub fn Parents.new(space: Space, documents: Size, take lists: List<Spool>) -> Parents {
   var bits = List<u64>()
   make_room(edit bits, min(documents / 64 + 1, space.memory / 64), 0)

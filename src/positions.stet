@@ -74,6 +74,8 @@ pub fn find(space: Space, documents: Size, take found: Families) -> Positions {
   Positions { by_document: deal.of<Position>(by_document, hands), length }
 }
 
+const prefetch_bytes = 64
+
 type Chainer { outsides: Dealer, insides: Dealer, leaves: Dealer }
 
 // One parent's children so far. `latest` is the last step, which follows `before_latest`, and its
@@ -118,6 +120,7 @@ fn Chainer.add_piece(edit self, parents: Parents, piece: [u8], unfinished: Chain
   var chain = unfinished else Chain(piece.load_le32(0) ^ is_id)
   for at in (if unfinished is none { 4 } else { 0 })..piece.size by 4 {
     number = piece.load_le32(at)
+    if piece.le32(at + prefetch_bytes) is some(later) { parents.prefetch(later) }
     if number >= is_id {
       @close(chain)
       chain = Chain(number ^ is_id)

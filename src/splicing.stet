@@ -33,18 +33,18 @@ pub inline fn place_after(place: u32, offset: u32, length: u32) -> u32 {
   if place < length { place + offset } else { place }
 }
 
-// Each round shuffles the steps in another way. No two steps tie, since every operation here can
-// be reversed. So each ring has a lowest step, and every round shortens it.
-inline fn priority(step: u32, round: u32) -> Int {
-  mixed = (step ^ (round *% 0x9e37_79b9)) *% 0x85eb_ca6b
-  if step == anchor { 1 << 32 } else { (mixed ^ (mixed >> 15)) *% 0xc2b2_ae35 }
+// Each round shuffles the steps in another way, but leaves the anchor at 0. No two steps tie, since
+// every operation here can be reversed. So each ring has a highest step, and every round shortens
+// it.
+inline fn priority(step: u32, round: u32) -> u32 {
+  mixed = step *% (((round *% 0x9e37_79b8) ^ 0x85eb_ca6b) | 1)
+  (mixed ^ (mixed >> 15)) *% 0xc2b2_ae35
 }
 
 inline fn is_spliced_out(step: Step, round: u32) -> Bool {
   claim if result { step.id != anchor }
 
-  own = priority(step.id, round)
-  (own < priority(step.previous, round)) & (own < priority(step.next, round))
+  priority(step.id, round) > max(priority(step.previous, round), priority(step.next, round))
 }
 
 // If two neighbors went in one round, each would hand its links to a step that's gone.

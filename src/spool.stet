@@ -10,7 +10,7 @@ import system { FileId }
 import ./scratch { Space }
 
 const min_buffer_bytes = 64
-const max_buffer_bytes = 128 * 1024
+const max_buffer_bytes = 64 * 1024
 const extents_per_input = 1024  // Extents grow with the input, so that lists of them don't.
 
 // The size of a buffer. It's a power of two, so that writes line up with pages and with extents.
