@@ -43,6 +43,12 @@ pub fn parse(line: [u8]) -> Document {
   }
 }
 
+// The page count of a line that's known to be valid.
+pub fn pages_of(line: [u8]) -> PageCount {
+  column = line.split('\t').get(3) else ""
+  column.parse_digits(10) else panic("the line was valid when it was read")
+}
+
 pub fn parse_date(text: [u8]) -> Date? {
   if text.is_empty() { return undated }
   (seconds, nanoseconds) = try since_1970(text)

@@ -2,8 +2,8 @@
 // each: its id, and its link to its parent. Both go by the hash of an id, so a document's id ends
 // up in the same bucket as its children's links. The lines themselves stay in the input.
 import ./crew { Jobs }
-import ./deal { Bits, Deal, Dealer, Hand, Ranges, Record }
-import ./document { Document }
+import ./deal { Bits, Deal, Dealer, Hand, Ranges }
+import ./document { Date, Document }
 import ./input { Input, Line, Lines, Piece }
 import ./quick_parse
 import ./refusal { Refused, max_documents }
@@ -23,8 +23,32 @@ pub const date_bytes = 5
 const cached_bucket_bytes = 2 << 20
 const usual_max_buckets = 1024
 
-// Where the lines of a run of documents are in the input, from the one numbered `first`.
-pub data Span { first: u32, size: u32, at: Size, checksum: u64 }
+// Where the lines of a run of documents are in the input. It's a sized record, whose key is the
+// first one's number. `pages` has a byte for each, which saves parsing its line again.
+pub data Span { at: Size, size: u32, checksum: u64, pages: [u8] }
+
+// A document with this many pages or more does have to be parsed again.
+pub const many_pages = 255
+
+const span_pages_at = 20
+
+pub fn Span.decode(body: [u8]) -> Span {
+  Span {
+    at: Int(body.load_le64(0)),
+    size: body.load_le32(8),
+    checksum: body.load_le64(12),
+    pages: body[span_pages_at..],
+  }
+}
+
+fn Span.add_to(self, edit spans: Dealer, first: u32) {
+  spans.add_sized(first, span_pages_at + @pages.size, (edit body) => {
+    body.store_le64(0, u64(@at))
+    body.store_le32(8, @size)
+    body.store_le64(12, @checksum)
+    body[span_pages_at..][..@pages.size].copy_from(@pages)
+  })
+}
 
 // No span has documents on both sides of a multiple of `1 << span_bits`.
 pub fn span_bits(space: Space) -> Bits { min(deal.bits_within(space.share() / 64), 16) }
@@ -64,15 +88,16 @@ pub fn read(space: Space, source: Input) -> Links {
   with Count = Totals {} {
     hands = crew.run(space, (source.size - body_at).ceil_div(piece_bytes), worker => {
       var dealers = Dealers(space, worker, ranges, source.size)
-      var piece = Piece {}, lines = Lines()
+      var piece = Piece {}, lines = Lines(), pages = List<u8>()
       while Jobs.next() is some(job) {
         from = body_at + job * piece_bytes
         source.read_lines(space, from, from + piece_bytes, edit piece)
         lines.find(piece)
         if lines.longest > space.max_line_bytes() { fail Refused {} }
         first = Count.add_documents(lines.count)
-        Count.add_pages(dealers.add_lines(seed, piece.buffer, lines.found(), first))
-        add_spans(edit dealers.spans, span_bits(space), piece, lines.found(), first)
+        pages.grow_to(lines.count, 0)
+        Count.add_pages(dealers.add_lines(seed, piece.buffer, lines.found(), first, edit pages))
+        add_spans(edit dealers.spans, span_bits(space), piece, lines.found(), first, pages)
       }
 
       dealers.finish()
@@ -84,7 +109,7 @@ pub fn read(space: Space, source: Input) -> Links {
       pages: Count.so_far().pages,
       by_parent: Deal { layout: :sized, ranges, hands: hands.map(all => all.0) },
       top_level: Deal { layout: :sized, ranges: deal.one_bucket, hands: hands.map(all => all.1) },
-      spans: deal.of<Span>(deal.one_bucket, hands.map(all => all.2)),
+      spans: Deal { layout: :sized, ranges: deal.one_bucket, hands: hands.map(all => all.2) },
     }
   }
 }
@@ -122,60 +147,112 @@ fn Dealers.finish(take self) -> (Hand, Hand, Hand) {
   (by_parent.finish(), top_level.finish(), spans.finish())
 }
 
-// Returns the lines' pages.
-simd fn Dealers.add_lines(edit self, seed: Seed, buffer: [u8], lines: [Line], first: Size) -> Int {
-  var pages = 0
+// Puts each line's pages in `pages`, and returns their total.
+simd fn Dealers.add_lines(
+  edit self,
+  seed: Seed,
+  buffer: [u8],
+  lines: [Line],
+  first: Size,
+  edit pages: [u8],
+) -> Int {
+  var total = 0
   for index, line in lines {
-    id = buffer[line.start..]
-    parsed = quick_parse.parse(id, Int(line.end) - line.start) catch _ { fail Refused {} }
-    pages = pages.checked_add(parsed.pages) else fail Refused {}
-    number = u32(first + index)
-    @by_parent.add_sized(
-      seed.hash(id, parsed.id.size),
-      text_at + parsed.id.size + 1,
-      (edit body) => {
-        body.store_le32(0, number | is_id)
-        deal.copy_padded<16>(edit body[text_at..], id, parsed.id.size)
-        body[text_at + parsed.id.size] = 0
-      },
-    )
-
-    edit dealer = if parsed.parent.is_empty() { @top_level } else { @by_parent }
-    add_link(edit dealer, seed, id, parsed, number)
+    padded = buffer[line.start..]
+    parsed = quick_parse.parse(padded, Int(line.end) - line.start) catch _ { fail Refused {} }
+    total = total.checked_add(parsed.pages) else fail Refused {}
+    pages[index] = u8(min(parsed.pages, many_pages))
+    if parsed.id.size < 16 and 0 < parsed.parent.size < 16 and parsed.date.nanoseconds == 0 {
+      add_short(edit @by_parent, seed, padded, parsed, u32(first + index))
+    } else {
+      @add_any(seed, padded, parsed.id.size, parsed.parent.size, parsed.date, u32(first + index))
+    }
   }
 
-  pages
+  total
 }
 
-inline fn add_link(edit dealer: Dealer, seed: Seed, line: [u8], parsed: Document, number: u32) {
-  parent = line[parsed.id.size + 1..]
-  has_fraction = parsed.date.nanoseconds > 0
-  date_at = text_at + parsed.parent.size + 1
-  id_at = date_at + date_bytes + 4 * Int(has_fraction)
-  dealer.add_sized(seed.hash(parent, parsed.parent.size), id_at + parsed.id.size, (edit body) => {
-    body.store_le32(0, number)
-    deal.copy_padded<16>(edit body[text_at..], parent, parsed.parent.size)
+// The same as `add_any`, where each id and its NUL fit in two words.
+inline fn add_short(edit dealer: Dealer, seed: Seed, line: [u8], parsed: Document, number: u32) {
+  id = words_of(line, parsed.id.size)
+  dealer.add_sized(
+    finish_hash(seed.stir(seed.low, id)),
+    text_at + parsed.id.size + 1,
+    (edit body) => {
+      body.store_le32(0, number | is_id)
+      id.store(edit body, text_at)
+    },
+  )
 
-    // The first of these eight bytes is the NUL.
-    body.store_be64(date_at - 1, u64(2 * parsed.date.seconds + Int(has_fraction)) << 16)
-    body.store_be32(date_at + date_bytes, parsed.date.nanoseconds)
-    deal.copy_padded<16>(edit body[id_at..], line, parsed.id.size)
+  parent = words_of(line[parsed.id.size + 1..], parsed.parent.size)
+  date_at = text_at + parsed.parent.size + 1
+  dealer.add_sized(
+    finish_hash(seed.stir(seed.low, parent)),
+    date_at + date_bytes + parsed.id.size,
+    (edit body) => {
+      body.store_le32(0, number)
+      parent.store(edit body, text_at)
+      body.store_be64(date_at, date_word(parsed.date))
+      id.store(edit body, date_at + date_bytes)
+    },
+  )
+}
+
+fn Dealers.add_any(
+  edit self,
+  seed: Seed,
+  line: [u8],
+  id_size: Size,
+  parent_size: Size,
+  date: Date,
+  number: u32,
+) {
+  @by_parent.add_sized(seed.hash(line, id_size), text_at + id_size + 1, (edit body) => {
+    body.store_le32(0, number | is_id)
+    deal.copy_padded<32>(edit body[text_at..], line, id_size)
+    body[text_at + id_size] = 0
+  })
+
+  parent = line[id_size + 1..]
+  date_at = text_at + parent_size + 1
+  id_at = date_at + date_bytes + 4 * Int(date.nanoseconds > 0)
+  edit dealer = if parent_size == 0 { @top_level } else { @by_parent }
+  dealer.add_sized(seed.hash(parent, parent_size), id_at + id_size, (edit body) => {
+    body.store_le32(0, number)
+    deal.copy_padded<32>(edit body[text_at..], parent, parent_size)
+    body[date_at - 1] = 0
+    body.store_be64(date_at, date_word(date))
+    body.store_be32(date_at + date_bytes, date.nanoseconds)
+    deal.copy_padded<32>(edit body[id_at..], line, id_size)
   })
 }
 
-fn add_spans(edit spans: Dealer, bits: Bits, piece: Piece, lines: [Line], first: Size) {
+// The date's bytes, at the top of a word.
+inline fn date_word(date: Date) -> u64 {
+  u64(2 * date.seconds + Int(date.nanoseconds > 0)) << (64 - 8 * date_bytes)
+}
+
+fn add_spans(
+  edit spans: Dealer,
+  bits: Bits,
+  piece: Piece,
+  lines: [Line],
+  first: Size,
+  pages: [u8],
+) {
   var done = 0
   while done < lines.size {
     end = min((first + done + 1).round_up(1 << bits) - first, lines.size)
     start = lines[done].start
     text = piece.buffer[start..if end < lines.size { lines[end].start } else { piece.end }]
-    spans.add(Span {
-      first: u32(first + done),
-      size: u32(text.size),
+    span = Span {
       at: piece.at + start,
+      size: u32(text.size),
       checksum: input.checksum(text),
-    })
+      pages: pages[done..end],
+    }
 
+    span.add_to(edit spans, u32(first + done))
     done = end
   }
 }
@@ -188,40 +265,43 @@ fn Seed.random() -> Seed {
   Seed { low: bytes.load_le64(0), high: bytes.load_le64(8) }
 }
 
-// The 16 bytes from `16 - n` are a mask for the first `n` of 16.
-const window: List<u8> = concat([List.filled(16, u8(255)), List.filled(16, u8(0))])
-
-// An id has no NUL, so it can be padded with them.
 inline fn Seed.hash(self, padded: [u8], size: Size) -> u32 {
   var state = @low
   for at in 0..size by 16 {
-    (bytes, mask) = (padded[at..at + 16], window[max(at + 16 - size, 0)..][..16])
-    low = (bytes.load_le64(0) & mask.load_le64(0)) ^ state
-    high = (bytes.load_le64(8) & mask.load_le64(8)) ^ @high
-    state = (low *% high) ^ low.mul_high(high)
+    state = @stir(state, words_of(padded[at..], min(size - at, 16)))
   }
 
-  u32((state *% 0x9e37_79b9_7f4a_7c15) >> 32)
+  finish_hash(state)
 }
 
-pub Span is Record {
-  width = 24
+inline fn Seed.stir(self, state: u64, words: Words) -> u64 {
+  (low, high) = (words.low ^ state, words.high ^ @high)
+  (low *% high) ^ low.mul_high(high)
+}
 
-  fn key(self) -> u32 { @first }
+inline fn finish_hash(state: u64) -> u32 { u32((state *% 0x9e37_79b9_7f4a_7c15) >> 32) }
 
-  fn store(self, edit bytes: [u8]) {
-    bytes.store_le32(0, @first)
-    bytes.store_le32(4, @size)
-    bytes.store_le64(8, u64(@at))
-    bytes.store_le64(16, @checksum)
+// Up to 16 bytes of an id, padded with NULs, which no id has.
+data Words { low: u64, high: u64 }
+
+// The 16 bytes from `16 - n` are a mask for the first `n` of 16.
+const window: [u8; 32] = window_of_masks()
+
+fn window_of_masks() -> [u8; 32] {
+  var bytes = [u8(0); 32]
+  bytes[..16].fill(255)
+  bytes
+}
+
+inline fn words_of(padded: [u8], size: Size) -> Words {
+  (bytes, mask) = (padded[..16], window[16 - size..][..16])
+  Words {
+    low: bytes.load_le64(0) & mask.load_le64(0),
+    high: bytes.load_le64(8) & mask.load_le64(8),
   }
+}
 
-  fn load(bytes: [u8]) -> Span {
-    Span {
-      first: bytes.load_le32(0),
-      size: bytes.load_le32(4),
-      at: Int(bytes.load_le64(8)),
-      checksum: bytes.load_le64(16),
-    }
-  }
+inline fn Words.store(self, edit bytes: [u8], at: Size) {
+  bytes.store_le64(at, @low)
+  bytes.store_le64(at + 8, @high)
 }

@@ -20,7 +20,7 @@ fn records_of(dealt: Deal) -> List<(List<u8>, u32, u32)> {
 }
 
 test "in order of text, an id is followed by its children's links, by date and then by id" {
-  long = "p".repeat(17)
+  long = "p".repeat(each(1, 15, 16, 17))
   found = read(
     small_space(),
     input_of([
@@ -41,19 +41,21 @@ test "in order of text, an id is followed by its children's links, by date and t
 }
 
 test "the spans have every document's line, and none crosses into another range" {
-  lines = List.filled_by(300, index => "{index},,,1\r\n")
+  lines = List.filled_by(300, index => "{index},,,{index}\r\n")
   source = input_of(lines.map(line => line[..]))
   var buffer = List<u8>(), seen = 0
   spans = read(small_space(), source).spans
   size = spans.load(0, edit buffer)
-  deal.each_record(buffer[..size], (span: Span) => {
+  deal.each_sized(buffer[..size], (first, body) => {
+    span = Span.decode(body)
     var text = List.filled(span.size, u8(0))
     source.read_at(span.at, edit text)
     expect input.checksum(text) == span.checksum
     count = text.count(byte => byte == '\r')
-    expect text.starts_with("{span.first - 1}\t")
+    expect text.starts_with("{first - 1}\t")
+    expect span.pages == List.filled_by(count, index => u8(min(first - 1 + index, many_pages)))
     bits = span_bits(small_space())
-    expect span.first >> bits == (span.first + count - 1) >> bits
+    expect first >> bits == (first + count - 1) >> bits
     seen += count
   })
 

@@ -3,8 +3,8 @@ import ./buffers { make_room }
 import ./deal { Deal }
 import ./document { PageCount }
 import ./input
+import ./links { many_pages }
 import ./pages { Pager }
-import ./quick_parse
 
 pub table Status    | label: Str          | is_placed: Bool | meaning: Str {
   ok                | "ok"                | true            | "in a complete family"
@@ -39,7 +39,7 @@ pub fn Progress.advance(edit self, totals: Totals) {
 // The most that a row grows by when it's printed, in an output with these totals.
 pub fn growth(all: Totals, longest: Status) -> Size {
   columns = digits_in(all.rows) + 2 * digits_in(all.pages) + longest.label.size
-  columns + "\t\t\t\t\n".size - deal.min_header_bytes
+  columns + "\t\t\t\t\n".size - deal.min_header_bytes - 1
 }
 
 fn digits_in(number: Int) -> Size { u64(max(number, 1)).ilog10() + 1 }
@@ -76,6 +76,10 @@ pub fn Printer.text(self) -> [u8] { @out[..@printed] }
 const no_row = u32.max_value()
 const prefetch_distance = 8
 
+inline fn pages_of(rows: [u8], start: Size, end: Size) -> PageCount {
+  if rows[start] < many_pages { rows[start] } else { document.pages_of(rows[start + 1..end]) }
+}
+
 // Leaves the rows' offsets at the start of `offsets`, which has a slot for each position from
 // `first`.
 simd fn put_in_order(rows: [u8], size: Size, first: Size, edit offsets: [u32]) -> Totals {
@@ -84,7 +88,7 @@ simd fn put_in_order(rows: [u8], size: Size, first: Size, edit offsets: [u32]) -
   while at < size {
     (start, end) = deal.body_at(rows, at)
     offsets[deal.key_at(rows, at) - first] = u32(at)
-    pages += quick_parse.pages(rows[start..], end - start)
+    pages += pages_of(rows, start, end)
     at = end
   }
 
@@ -108,90 +112,96 @@ simd fn print_rows(
   edit out: [u8],
   edit tally: Tally,
 ) -> Size {
-  var pager = start.pager, at = 0
+  var pager = start.pager, numerals = Numerals {}, at = 0, broken = 0
   for index, offset in offsets {
-    if offsets.get(index + prefetch_distance) is some(later) {
-      rows.prefetch(later)
-      rows.prefetch(Int(later) + 64)
-    }
-
+    later = offsets[min(index + prefetch_distance, offsets.size - 1)]
+    for line in 0..3 { rows.prefetch(Int(later) + 64 * line) }
+    out.prefetch(at + 512)
+    out.prefetch(at + 576)
     position = deal.key_at(rows, offset)
     (from, to) = deal.body_at(rows, offset)
 
     // A position counts the documents that were entered, and those of them that were left again.
     depth = 2 * (start.rows + index) - position
-    if depth < 0 { panic("a position was skipped") }
-    at = put_column(edit out, at, depth)
-    if pager.assign(quick_parse.pages(rows[from..], to - from)) is some(range) {
-      at = put_column(edit out, at, range.first)
-      at = put_column(edit out, at, range.last)
+    if 0 <= depth < 10 {
+      out.store_le16(at, u16('0' + depth + 256 * '\t'))
+      at += 2
+    } else {
+      at = put_plainly(edit out, at, depth)
+    }
+
+    if pager.assign(pages_of(rows, from, to)) is some(range) {
+      at = numerals.put(edit out, at, range.first)
+      at = numerals.put(edit out, at, range.last)
     } else {
       at = put_text(edit out, at, "\t\t")
     }
 
     // The tour visits all the complete families before the first stray.
     if position < strays_from {
-      at = put_status(edit out, at, :ok, edit tally)
+      at = put_text(edit out, at, ok_column)
     } else {
       status: Status = if depth == 0 { :missing_parent } else { :missing_ancestor }
-      at = put_status(edit out, at, status, edit tally)
+      at = put_text(edit out, put_text(edit out, at, status.label), "\t")
+      tally.add(status, 1)
+      broken += 1
     }
 
-    deal.copy_padded<64>(edit out[at..], rows[from..], to - from)
-    at = put_text(edit out, at + to - from, "\n")
+    size = to - from - 1
+    deal.copy_padded<64>(edit out[at..], rows[from + 1..], size)
+    out[at + size] = '\n'
+    at += size + 1
   }
 
+  tally.add(:ok, offsets.size - broken)
   at
 }
 
-// Each of these returns where the next goes, and may write a few bytes beyond that.
+const ok_column = "{Status.ok.label}\t"
+
+// Each of these prints a column and its tab, and returns where the next goes.
 
 inline fn put_text(edit out: [u8], at: Size, text: [u8]) -> Size {
   out[at..at + text.size].copy_from(text)
   at + text.size
 }
 
-inline fn put_status(edit out: [u8], at: Size, status: Status, edit tally: Tally) -> Size {
-  tally.add(status, 1)
-  put_text(edit out, put_text(edit out, at, status.label), "\t")
-}
-
-const eight_digits = 100_000_000
-const zeros: u64 = 0x3030_3030_3030_3030
-
-inline fn put_column(edit out: [u8], at: Size, number: Int) -> Size {
-  var end = at
-  if number < 10 {
-    out[at] = '0' + u8(number)
-    end += 1
-  } else if number < eight_digits {
-    digits = digits_of(u32(number))
-    skipped = digits.trailing_zeros() & 56
-    out.store_le64(at, (digits | zeros) >> skipped)
-    end += 8 - (skipped >> 3)
-  } else if number < 10 * eight_digits {
-    out[at] = '0' + u8(u32(number) / eight_digits)
-    out.store_le64(at + 1, digits_of(u32(number) % eight_digits) | zeros)
-    end += 9
-  } else {
-    end = put_long(edit out, at, number)
+fn put_plainly(edit out: [u8], at: Size, number: Int) -> Size {
+  if number < 0 { panic("a position was skipped") }
+  var rest = number
+  end = at + digits_in(number)
+  for place in reverse at..end {
+    out[place] = '0' + u8(rest % 10)
+    rest /= 10
   }
 
   put_text(edit out, end, "\t")
 }
 
-fn put_long(edit out: [u8], at: Size, number: Int) -> Size {
-  end = put_column(edit out, at, number / eight_digits) - 1
-  out.store_le64(end, digits_of(u32(number % eight_digits)) | zeros)
-  end + 8
+// Prints rising numbers, whose first digits seldom change. `head[..size]` are those of `base`,
+// which ends in four zeros.
+data Numerals { base: Int = -group, head: [u8; 16] = [0; 16], size: HeadSize = 0 }
+
+type HeadSize = Int where 0 <= it < 16
+
+const group = 10_000
+const four_digits: List<u32> = List.filled_by(group, n => n.zero_pad(4).bytes.load_le32(0))
+
+// This may write a few bytes beyond the column.
+inline fn Numerals.put(edit self, edit out: [u8], at: Size, number: Int) -> Size {
+  if number - group >= @base {
+    if number < group { return put_plainly(edit out, at, number) }
+    self = Numerals(number)
+  }
+
+  edit column = out[at..at + 24]
+  column[..16].copy_from(@head)
+  column.store_le64(@size, u64(four_digits[number - @base]) | (u64('\t') << 32))
+  at + @size + 5
 }
 
-// A byte for each of a number's eight digits, with the first in the lowest. Each step halves every
-// group at once, and divides by multiplying.
-inline fn digits_of(number: u32) -> u64 {
-  fours = u64(number / 10_000) | (u64(number % 10_000) << 32)
-  hundreds = ((fours *% 5243) >> 19) & 0x7f_0000_007f
-  twos = hundreds | ((fours -% hundreds *% 100) <<% 16)
-  tens = ((twos *% 103) >> 10) & 0x000f_000f_000f_000f
-  tens | ((twos -% tens *% 10) <<% 8)
+fn Numerals.new(number: Int) -> Numerals {
+  var head = [u8(0); 16]
+  size = put_plainly(edit head, 0, number / group) - 1
+  Numerals { base: number / group * group, head, size }
 }

@@ -1,19 +1,22 @@
-fn column(number: Int) -> Text {
-  var out = List.filled(40, u8(0))
-  end = put_column(edit out, 1, number)
-  out[1..end].utf8_lossy()
+fn columns(numbers: [Int]) -> Text {
+  var out = List.filled(24 * numbers.size, u8(0)), numerals = Numerals {}, at = 0
+  for number in numbers { at = numerals.put(edit out, at, number) }
+  out[..at].utf8_lossy()
 }
 
-test "a number is printed as the library prints it" (number: Int) {
-  positive = if number < 0 { -(number + 1) } else { number }
-  expect column(positive) == "{positive}\t"
+fn check_printing(numbers: [Int]) {
+  expect columns(numbers) == numbers.map(number => "{number}\t").join("")
+}
+
+test "rising numbers are printed as the library prints them" (numbers: List<Int>) {
+  check_printing(numbers.map(number => if number < 0 { -(number + 1) } else { number }).sorted())
 }
 
 test "so are those at each change of length, and every group of four digits" {
   for power in 0..=18 {
-    for number in 10.pow(power) - 1..=10.pow(power) + 1 { expect column(number) == "{number}\t" }
+    check_printing([10.pow(power) - 1, 10.pow(power), 10.pow(power) + 1])
   }
 
-  expect column(Int.max_value()) == "{Int.max_value()}\t"
-  for group in 0..10_000 { expect column(group * 10_001) == "{group * 10_001}\t" }
+  check_printing([Int.max_value()])
+  check_printing(List.filled_by(21_000, number => number))
 }

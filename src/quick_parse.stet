@@ -21,26 +21,32 @@ inline fn parse_usual(padded: [u8], size: Size) -> Document? {
   }
 }
 
-// The page count of a line that's known to be valid.
-pub inline fn pages(padded: [u8], size: Size) -> Int {
-  if column_ends(padded, size) is some((_, _, date_end, pages_end))
-      and few_digits(padded[date_end + 1..], pages_end - date_end - 1) is some(count) {
-    return count
-  }
-
-  (document.parse(padded[..size]) catch _ { panic("the line was valid when it was read") }).pages
-}
-
 // Where the first four columns end. Returns none if there are fewer, or they have a byte below tab.
 inline fn column_ends(padded: [u8], size: Size) -> (Size, Size, Size, Size)? {
+  block = padded[..64]
+  var tabs = masks.bitmask_x64(k => block[k] == '\t') | (u64(size < 64) << (size & 63))
+  var ends = [0; 4]
+  for k in 0..4 {
+    ends[k] = masks.first_set_bit(tabs)
+    tabs = masks.clear_first_set_bit(tabs)
+  }
+
+  if ends[2] < size and ends[3] < 64 and masks.bitmask_x64(k => block[k] < '\t') == 0 {
+    return (ends[0], ends[1], ends[2], ends[3])
+  }
+
+  distant_column_ends(padded, size)
+}
+
+simd fn distant_column_ends(padded: [u8], size: Size) -> (Size, Size, Size, Size)? {
   var from = 0, stops = stops_in(padded, 0)
   first = next_stop(padded, size, edit from, edit stops)
   second = next_stop(padded, size, edit from, edit stops)
   third = next_stop(padded, size, edit from, edit stops)
   fourth = next_stop(padded, size, edit from, edit stops)
   if third == size { return none }
-  are_tabs = (padded[first] == '\t') & (padded[second] == '\t') & (padded[third] == '\t')
-  if are_tabs & ((fourth == size) | (padded[fourth] == '\t')) {
+  are_tabs = padded[first] == '\t' and padded[second] == '\t' and padded[third] == '\t'
+  if are_tabs and (fourth == size or padded[fourth] == '\t') {
     (first, second, third, fourth)
   } else {
     none
@@ -83,10 +89,10 @@ const minus: u8 = '-' ^ '+'
 
 fn form_of(text: Str) -> Form {
   var form = Form { pattern: [0; 32], kept: [0; 32], limit: [0; 32] }
-  for at, byte in text.bytes {
-    form.pattern[at] = byte
+  for at, mark in text.bytes {
+    form.pattern[at] = mark
     form.kept[at] = 255
-    form.limit[at] = if byte == '0' { 9 } else if byte == '+' { minus } else { 0 }
+    form.limit[at] = if mark == '0' { 9 } else if mark == '+' { minus } else { 0 }
   }
 
   form
@@ -98,10 +104,13 @@ const forms: List<Form> = List.filled_by(32, size => {
   form_of(usual.first_where(text => text.size == size) else "")
 })
 
-// By month, in a year that starts in March. February 29 is left to `document`.
+// The days before each year's March, and from then to each month. February 29 is left to
+// `document`.
+const days_to_march: List<u32> =
+  List.filled_by(10_000, year => { u32(year * 365 + year / 4 - year / 100 + year / 400 + 60) })
+
+const days_to_month: [u16; 13] = [0, 306, 337, 0, 31, 61, 92, 122, 153, 184, 214, 245, 275]
 const month_days: [u8; 13] = [0, 31, 28, 31, 30, 31, 30, 31, 31, 30, 31, 30, 31]
-const days_before: [u16; 13] = [0, 306, 337, 0, 31, 61, 92, 122, 153, 184, 214, 245, 275]
-const days_before_march_of_year_0 = 60
 
 inline fn usual_date(padded: [u8], size: Int) -> Date? {
   if size == 0 { return document.undated }
@@ -111,21 +120,31 @@ inline fn usual_date(padded: [u8], size: Int) -> Date? {
   for k in 0..32 { digits[k] = (text[k] ^ form.pattern[k]) & form.kept[k] }
   if masks.bitmask_x32(k => digits[k] > form.limit[k]) != 0 { return none }
 
-  year = pair(digits, 0) * 100 + pair(digits, 2)
-  (month, day) = (pair(digits, 5), pair(digits, 8))
-  (hour, minute, second) = (pair(digits, 11), pair(digits, 14), pair(digits, 17))
-  (sign, zone_hour, zone_minute) = (digits[sign_at], pair(digits, 20), pair(digits, 23))
+  // These are of "YYYY-MM-", "DDThh:mm" and "ss+hh:mm".
+  (date, time, zone) = (pairs(digits, 0), pairs(digits, 8), pairs(digits, 17))
+  (year, month, day) = (byte(date, 0) * 100 + byte(date, 2), byte(date, 5), byte(time, 0))
+  sign = Int(digits[sign_at])
 
   // In the first year and the last, a zone can move a time out of range.
   if year < 1 or year > 9998 or month > 12 or day < 1 or day > month_days[month] { return none }
-  if hour > 23 or minute > 59 or second > 59 or zone_hour > 23 or zone_minute > 59 { return none }
-  if Int(sign) * (Int(sign) - minus) != 0 { return none }
+  if (((time +% clock_margins) | (zone +% clock_margins)) & clock_overflows) != 0 { return none }
+  if sign * (sign - minus) != 0 { return none }
 
-  years = u32(year - Int(month < 3))
-  days = Int(years * 365 + years / 4 - years / 100 + years / 400) + days_before[month] + day - 1
-  zone = (zone_hour * 60 + zone_minute) * (1 - 2 * Int(sign == minus))
-  minutes = ((days + days_before_march_of_year_0) * 24 + hour) * 60 + minute - zone
-  Date { seconds: minutes * 60 + second }
+  days = Int(days_to_march[year - Int(month < 3)]) + days_to_month[month] + day - 1
+  minutes = minutes_in(time) + minutes_in(zone) * (2 * Int(sign == minus) - 1)
+  Date { seconds: days * 86_400 + minutes * 60 + byte(zone, 0) }
 }
 
-inline fn pair(digits: [u8; 32], at: Size) -> Int { Int(digits[at]) * 10 + digits[at + 1] }
+// Adding these sets a byte's top bit if byte 0 or 6 is over 59, or byte 3 is over 23.
+const clock_margins: u64 = (127 - 59) | ((127 - 23) << 24) | ((127 - 59) << 48)
+const clock_overflows: u64 = 128 | (128 << 24) | (128 << 48)
+
+// Each byte of the result is the two-digit number that starts there.
+inline fn pairs(digits: [u8; 32], at: Size) -> u64 {
+  word = digits.load_le64(at)
+  word *% 10 +% (word >> 8)
+}
+
+inline fn byte(word: u64, index: Size) -> Int { Int((word >> (8 * index)) & 255) }
+
+inline fn minutes_in(word: u64) -> Int { byte(word, 3) * 60 + byte(word, 6) }

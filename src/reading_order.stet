@@ -138,7 +138,8 @@ fn ReadingOrder.write_unplaced<E>(self, placed: Tally, add: fn([u8]) fails E) ->
   @rows.unplaced.each_block(
     0,
     edit buffer,
-    (edit block) => deal.each_sized(block, (position, line) => {
+    (edit block) => deal.each_sized(block, (position, body) => {
+      line = body[1..]
       status: Status = if position > @rows.length { :circular } else { :circular_ancestor }
       tally.add(status, 1)
       row.clear()

@@ -117,7 +117,12 @@ test "it agrees with the plain version on larger collections" (count: u8, reach:
       else => "message-{index - 1 - rng.below(min(reach, index) + 1)}"
     }
 
-    Paper { id: "message-{index}", parent, day: rng.below(4), pages: rng.below(4) }
+    Paper {
+      id: "message-{index}",
+      parent,
+      day: rng.below(4),
+      pages: [0, 1, 2, 3, 254, 255, 256, 9000][rng.below(8)],
+    }
   })
 
   rng.shuffle(edit papers)

@@ -8,7 +8,8 @@ import ./positions { Position, Positions }
 import ./printing { Totals }
 import ./scratch { Space }
 
-// A row is a sized record, whose key is a position and whose body is a line.
+// A row is a sized record, whose key is a position and whose body is its `Span`'s byte for its
+// pages, and then its line.
 pub data Rows {
   placed: Deal,
   unplaced: Deal,    // Those that the tour doesn't reach, in one bucket.
@@ -105,20 +106,22 @@ fn Placer.add_part(edit self, source: Input, deals: [Deal], part: Size, first_st
   }
 
   var spans = List<u8>()
-  deals[1].each(part, edit spans, (span: Span) => {
+  deals[1].each_block(part, edit spans, (edit block) => deal.each_sized(block, (document, body) => {
+    span = Span.decode(body)
     source.read_exactly(span.at, span.size, edit @piece)
     if input.checksum(@piece.text()) != span.checksum { fail source.changed() }
     @lines.find(@piece)
-    @add_lines(span.first - first)
-  })
+    @add_lines(document - first, span.pages)
+  }))
 }
 
-simd fn Placer.add_lines(edit self, first: Size) {
+simd fn Placer.add_lines(edit self, first: Size, pages: [u8]) {
   for index, line in @lines.found() {
     (position, size) = (@positions[first + index], Int(line.end) - line.start)
     edit dealer = if position < @length { @placed } else { @unplaced }
-    dealer.add_sized(position, size, (edit body) => {
-      deal.copy_padded<64>(edit body, @piece.buffer[line.start..], size)
+    dealer.add_sized(position, 1 + size, (edit body) => {
+      body[0] = pages[index]
+      deal.copy_padded<64>(edit body[1..], @piece.buffer[line.start..], size)
     })
   }
 }

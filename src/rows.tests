@@ -12,7 +12,7 @@ fn listed(dealt: Deal) -> List<(u32, Text)> {
   for bucket in 0..dealt.ranges.count {
     size = dealt.load(bucket, edit buffer)
     deal.each_sized(buffer[..size], (key, line) => {
-      found.push((key, line.utf8_lossy().replace("\t", ",")))
+      found.push((key, line[1..].utf8_lossy().replace("\t", ",")))
     })
   }
 
