@@ -11,7 +11,7 @@ import ./scratch { Space }
 import ./spool { Spool }
 
 const min_block_bytes = 2048  // Fewer buckets and more passes are faster than smaller reads.
-const max_block_bytes = 16 * 1024
+const max_block_bytes = 8 * 1024
 const trailer_bytes = 12
 
 // A sized record's body can be copied in whole words, so this many bytes after it may be written.
@@ -69,6 +69,12 @@ pub inline fn body_at(records: [u8], at: Size) -> (Size, Size) {
   size = records[at + 4]
   if size < long_size { return (at + min_header_bytes, at + min_header_bytes + size) }
   (at + max_header_bytes, at + max_header_bytes + records.load_le32(at + min_header_bytes))
+}
+
+// For a walk through sized records, in which each one's place waits for the size of the last.
+pub inline fn prefetch_ahead(records: [u8], at: Size) {
+  records.prefetch(at + 2048)
+  records.prefetch(at + 2048 + 64)
 }
 
 // Calls `visit` with each sized record's key and body.

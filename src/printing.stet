@@ -87,6 +87,7 @@ simd fn put_in_order(rows: [u8], size: Size, first: Size, edit offsets: [u32]) -
   var at = 0, pages = 0
   while at < size {
     (start, end) = deal.body_at(rows, at)
+    deal.prefetch_ahead(rows, at)
     offsets[deal.key_at(rows, at) - first] = u32(at)
     pages += pages_of(rows, start, end)
     at = end

@@ -17,20 +17,25 @@ const max_inserted = 12            // Larger families are sorted with vectors.
 
 pub fn fits(space: Space, bytes: Size, records: Size) -> Bool {
   bytes + deal.slack_bytes <= buffers.within(min(space.share() / 2, 1 << 31))
-    and records <= min(space.share() / 2 / table_bytes_per_record, 1 << index_bits)
+    and records <= min(space.share() / 2 / table_bytes_per_record, Int(index_mask))
 }
 
-// The buffers are kept from part to part. In the lists of records, ids come first, and then links.
+// Where a record is.
+data Entry { key: u32, at: u32 }
+
+Entry is buffers.Item { item_bytes = 8 }
+
+// The buffers are kept from part to part.
 pub type Sorter {
   records: List<u8> = [],
   id_count: Size = 0,
   count: Size = 0,
-  places: List<u32> = [],  // Where each record is.
-  documents: List<u32> = [],  // Each record's document, with `is_id` set in an id's.
-  table: List<u32> = [],  // A hash table of ids, as their indexes plus 1.
-  ends: List<u32> = [],  // For each id, its number of children, and then where they end in `items`.
-  found: List<u64> = [],  // An item for each link that has found its parent.
-  items: List<u64> = [],  // Each family's parent, and then its children.
+  entries: List<Entry> = [],  // The ids, and then the links.
+  documents: List<u32> = [],  // Each entry's document, with `is_id` set in an id's.
+  table: List<u32> = [],      // A hash table of ids, as their tags above their indexes plus 1.
+  ends: List<u32> = [],       // For each id, how many children it has, and then where they end.
+  found: List<u64> = [],      // An item for each link, with its parent's index.
+  items: List<u64> = [],      // Each family's parent, and then its children.
 }
 
 pub fn Sorter.new() -> Sorter { Sorter {} }
@@ -47,13 +52,13 @@ pub fn Sorter.sort(
 ) {
   size = dealt.load(part, edit @records, deal.slack_bytes)
   @count = dealt.records(part)
-  make_room(edit @places, @count, 0)
+  make_room(edit @entries, @count, Entry { key: 0, at: 0 })
   make_room(edit @documents, @count, 0)
-  @id_count = index_records(@records[..size], edit @places[..@count], edit @documents[..@count])
+  @id_count = index_records(@records[..size], edit @entries[..@count], edit @documents[..@count])
 
   slots = 2 << @id_count.bit_width()
   make_room(edit @table, slots, 0)
-  enter_ids(@records, @places[..@id_count], edit @table[..slots])
+  enter_ids(@records, @entries[..@id_count], edit @table[..slots])
 
   make_room(edit @ends, @id_count, 0)
   make_room(edit @found, @count - @id_count, 0)
@@ -75,14 +80,16 @@ pub fn Sorter.sort(
 }
 
 // Lists the ids from the front and the links from the back, and returns the number of ids. Which is
-// next can't be predicted, so each record is stored at both ends.
-fn index_records(records: [u8], edit places: [u32], edit documents: [u32]) -> Size {
-  var at = 0, front = 0, back = places.size - 1
+// next can't be predicted, so the choice is made by arithmetic.
+fn index_records(records: [u8], edit entries: [Entry], edit documents: [u32]) -> Size {
+  var at = 0, front = 0, back = entries.size - 1
   while at < records.size {
+    records.prefetch(at + 2048)
     (start, end) = deal.body_at(records, at)
-    number = records.load_le32(start)
-    (places[front], documents[front]) = (u32(at), number)
-    (places[back], documents[back]) = (u32(at), number)
+    (entry, number) =
+      (Entry { key: deal.key_at(records, at), at: u32(at) }, records.load_le32(start))
+    index = back + (front - back) * Int(number >> 31)
+    (entries[index], documents[index]) = (entry, number)
     front += Int(number >> 31)
     back -= Int(~number >> 31)
     at = end
@@ -98,7 +105,6 @@ inline fn text_of(records: [u8], at: Size) -> [u8] {
 
 // Returns the size of the id's text if the other record's begins with it, and so names the same id.
 inline fn size_if_same(records: [u8], id_at: Size, other_at: Size) -> Size? {
-  if deal.key_at(records, id_at) != deal.key_at(records, other_at) { return none }
   (id, other) = (text_of(records, id_at), text_of(records, other_at))
   if other.size < id.size { return none }
   is_same = if 8 <= id.size <= 16 {
@@ -111,44 +117,83 @@ inline fn size_if_same(records: [u8], id_at: Size, other_at: Size) -> Size? {
   if is_same { id.size } else { none }
 }
 
-fn enter_ids(records: [u8], places: [u32], edit table: [u32]) {
-  table.fill(0)
-  mask = table.size - 1
-  for index, at in places {
-    var slot = Int(deal.key_at(records, at)) & mask
-    while table[slot] != 0 {
-      if size_if_same(records, places[table[slot] - 1], at) is not none { fail Refused {} }
-      slot = (slot + 1) & mask
-    }
+// A slot has eight more bits of its id's key, so a search seldom has to look at a wrong record.
+inline fn tag_of(key: u32) -> u32 { (key >> 16) <<% index_bits }
 
-    table[slot] = u32(index + 1)
+// Returns the first slot from this one that's empty or has the key's tag.
+inline fn search(table: [u32], key: u32, from: Int) -> Int {
+  var slot = from & (table.size - 1)
+  while (table[slot] != 0) & ((table[slot] ^ tag_of(key)) > u32(index_mask)) {
+    slot = (slot + 1) & (table.size - 1)
+  }
+
+  slot
+}
+
+// Returns -1 for an empty slot.
+inline fn index_in(slot: u32) -> Int { Int(slot & u32(index_mask)) - 1 }
+
+// Returns the slot of the id that this record names, or else the empty one where it would go.
+inline fn slot_for(records: [u8], ids: [Entry], table: [u32], entry: Entry) -> Int {
+  var slot = search(table, entry.key, entry.key)
+  while table[slot] != 0
+      and size_if_same(records, ids[index_in(table[slot])].at, entry.at) is none {
+    slot = search(table, entry.key, slot + 1)
+  }
+
+  slot
+}
+
+fn enter_ids(records: [u8], ids: [Entry], edit table: [u32]) {
+  table.fill(0)
+  for index, id in ids {
+    slot = slot_for(records, ids, table, id)
+    if table[slot] != 0 { fail Refused {} }
+    table[slot] = tag_of(id.key) | u32(index + 1)
   }
 }
 
 const no_parent = u64.max_value()
+const batch_size = 64
 
+// Each link's likely parent is fetched a batch ahead of being checked, as its record is anywhere.
 fn Sorter.find_parents(edit self, slots: Size, edit strays: Dealer) {
-  (records, ids, table) = (@records[..], @places[..@id_count], @table[..slots])
-  for link, at in @places[@id_count..@count] {
-    var slot = Int(deal.key_at(records, at)) & (slots - 1)
-    loop {
-      if table[slot] == 0 {
-        strays.add_encoded(records[at..deal.body_at(records, at).1])
-        @found[link] = no_parent
-        break
+  (records, ids, table) = (@records[..], @entries[..@id_count], @table[..slots])
+  var guesses = [0; batch_size], link = 0
+  for batch in @entries[@id_count..@count].chunks(batch_size) {
+    for index, entry in batch {
+      guesses[index] = index_in(table[search(table, entry.key, entry.key)])
+      ids.prefetch(guesses[index])
+      records.prefetch(Int(entry.at) + 24)
+    }
+
+    for guess in guesses[..batch.size] {
+      if ids.get(guess) is some(id) { records.prefetch(Int(id.at) + 12) }
+    }
+
+    for index, entry in batch {
+      var id = guesses[index], item = if id < 0 { none } else { item_for(records, ids, id, entry) }
+      if item is none {
+        id = index_in(table[slot_for(records, ids, table, entry)])
+        if id >= 0 { item = item_for(records, ids, id, entry) }
       }
 
-      id = table[slot] - 1
-      if size_if_same(records, ids[id], at) is some(size) {
-        date = records.load_be64(deal.body_at(records, at).0 + text_at + size) & ~index_mask
-        @found[link] = date | u64(id)
+      if item is none {
+        strays.add_encoded(records[entry.at..deal.body_at(records, entry.at).1])
+      } else {
         @ends[id] += 1
-        break
       }
 
-      slot = (slot + 1) & (slots - 1)
+      @found[link] = item else no_parent
+      link += 1
     }
   }
+}
+
+// Returns none unless this is the link's parent.
+inline fn item_for(records: [u8], ids: [Entry], id: Int, link: Entry) -> u64? {
+  size = try size_if_same(records, ids[id].at, link.at)
+  (records.load_be64(deal.body_at(records, link.at).0 + text_at + size) & ~index_mask) | u64(id)
 }
 
 // Lays out the families in `items`, and lists the ids that have children in `table`, which has done
@@ -180,14 +225,14 @@ fn Sorter.sort_families(edit self, parent_count: Size) {
   for id in @table[..parent_count] {
     end = Int(@ends[id])
     if end - start > 2 {
-      sort_children(edit @items[start + 1..end], @records, @places)
+      sort_children(edit @items[start + 1..end], @records, @entries)
     }
 
     start = end
   }
 }
 
-inline fn sort_children(edit items: [u64], records: [u8], places: [u32]) {
+inline fn sort_children(edit items: [u64], records: [u8], entries: [Entry]) {
   if items.size > max_inserted {
     numbers.sort_u64s(edit items)
   } else {
@@ -207,14 +252,14 @@ inline fn sort_children(edit items: [u64], records: [u8], places: [u32]) {
   while start + 1 < items.size {
     var end = start + 1
     while end < items.size and (items[end] ^ items[start]) <= index_mask { end += 1 }
-    if end - start > 1 { break_tie(edit items[start..end], records, places) }
+    if end - start > 1 { break_tie(edit items[start..end], records, entries) }
     start = end
   }
 }
 
-fn break_tie(edit items: [u64], records: [u8], places: [u32]) {
+fn break_tie(edit items: [u64], records: [u8], entries: [Entry]) {
   items.sort_with((a, b) => {
-    text_of(records, places[Int(a & index_mask)])
-      .less(text_of(records, places[Int(b & index_mask)]))
+    text_of(records, entries[Int(a & index_mask)].at)
+      .less(text_of(records, entries[Int(b & index_mask)].at))
   })
 }
