@@ -32,3 +32,8 @@ pub fn run<R: Copy + Owned, E: Copy>(
     }
   })
 }
+
+// Calls `work` with each number below `workers`, all at once, so that they may wait for each other.
+pub fn each_at_once<E: Copy>(workers: Size, work: concurrent fn(Size) fails E) {
+  if workers == 1 { work(0) } else { cores.each(workers, work) }
+}

@@ -3,11 +3,12 @@
 // The passes are, in order: links, families, positions (with splicing), rows and reading_order.
 import cli
 import cores
+import file_changes
 import io
 import settings
 import system
 import ./crew { JobList, Jobs }
-import ./input { Unreadable }
+import ./input { Input, Unreadable }
 import ./printing { Status, Tally }
 import ./reading_order
 import ./refusal { BadInput }
@@ -43,18 +44,40 @@ fn parse_memory(text: Str) -> Size? {
 }
 
 // All the work is inside the save, so an output that can't be written is noticed at the start.
+// All the work is inside the save, so an output that can't be written is noticed at the start.
 fn run(alone: Space, from: Path?, to: Path?) -> Tally {
   var tally = Tally()
-  io.save_or_print(to, add => {
-    source = input.open(alone, from)
-    space = alone.shared(cores.count(), source.size)
-    with Scratch = Store(space, source.size), Jobs = JobList() {
-      tally = reading_order.arrange(space, source).write(add)
-      spool.close_files(space)
-    }
-  })
+  if to is some(path) and is_plain_file(path) {
+    file_changes.save_by_writer(path, (edit out) => {
+      (space, source) = open(alone, from)
+      with Scratch = Store(space, source.size), Jobs = JobList() {
+        tally = reading_order.arrange(space, source).save(edit out)
+        spool.close_files(space)
+      }
+    })
+  } else {
+    io.save_or_print(to, add => {
+      (space, source) = open(alone, from)
+      with Scratch = Store(space, source.size), Jobs = JobList() {
+        tally = reading_order.arrange(space, source).write(add)
+        spool.close_files(space)
+      }
+    })
+  }
 
   tally
+}
+
+// A link, a pipe or a device is left to `io.save_or_print`, and so is saying what's wrong with a
+// path.
+fn is_plain_file(path: Path) -> Bool {
+  found = io.stat_no_follow(path) catch _ { return false }
+  (found?.kind else :file) == :file
+}
+
+fn open(alone: Space, from: Path?) -> (Space, Input) {
+  source = input.open(alone, from)
+  (alone.shared(cores.count(), source.size), source)
 }
 
 fn report(exit_code: u8, message: Str) -> u8 {

@@ -1,6 +1,7 @@
 // Runs the passes that put the documents in reading order, and writes them out.
-import cores
+import file_changes
 import tasks
+import ./crew
 import ./deal { Deal }
 import ./families
 import ./input { Input }
@@ -9,6 +10,7 @@ import ./positions
 import ./printing { Printer, Progress, Status, Tally, Totals }
 import ./refusal { Refused }
 import ./rows { Rows }
+import ./saving { Saver, Saving }
 import ./scratch { Space }
 import ./text_sort
 
@@ -35,62 +37,121 @@ fn run_passes(space: Space, source: Input) -> ReadingOrder {
 
 const turn_ended = tasks.Notify.new()
 
-// Each worker's printer is here while it isn't at work. `turn` is the next worker of a batch to
-// learn where its bucket starts.
-type Shop { printers: List<Printer>, progress: Progress = Progress {}, turn: Size = 0 }
+// A longer batch has less of a pause at its start, but delays the disk.
+const saved_buckets_each = 6
 
-locked port Printers = Shop { borrow, give_back, begin_batch, is_turn, take_turn }
+// The buckets of a batch take turns to learn where they start, and again to be saved.
+type Stage = numbering | saving
+
+// Each worker's printer is here between batches.
+type Shop { printers: List<Printer>, progress: Progress = Progress {}, turns: [Size; 2] = [0; 2] }
+
+locked port Printers = Shop { borrow, give_back, begin_batch, is_turn, end_turn, advance }
 
 fn Shop.borrow(edit self, worker: Size) -> Printer { replace(edit @printers[worker], Printer()) }
 
 fn Shop.give_back(edit self, worker: Size, take printer: Printer) { @printers[worker] = printer }
 
-fn Shop.begin_batch(edit self) { @turn = 0 }
+fn Shop.begin_batch(edit self) { @turns = [0; 2] }
 
-fn Shop.is_turn(self, worker: Size) -> Bool { @turn == worker }
+fn Shop.is_turn(self, stage: Stage, index: Size) -> Bool { @turns[Int(stage)] == index }
 
-fn Shop.take_turn(edit self, totals: Totals) -> Progress {
+fn Shop.end_turn(edit self, stage: Stage) {
+  @turns[Int(stage)] += 1
+  turn_ended.wake_all()
+}
+
+// Returns where the output had got to.
+fn Shop.advance(edit self, totals: Totals) -> Progress {
   start = @progress
   @progress.advance(totals)
-  @turn += 1
-  turn_ended.wake_all()
   start
 }
 
-// Writes a header, and then each document's row.
-pub fn ReadingOrder.write<E>(self, add: fn([u8]) fails E) -> Tally {
-  add(concat(["depth\tfirst_page\tlast_page\tstatus\t", @header, "\n"]))
-  var tally = Tally()
-  with Printers = Shop { printers: List.filled(@space.workers, Printer()) } {
-    @write_placed(@rows.placed, add)
-    for worker in 0..@space.workers {
-      printed = Printers.borrow(worker).tally
-      for status in Status.all { tally.add(status, printed.of(status)) }
-    }
-  }
-
-  @write_unplaced(tally, add)
+// Returns false if another worker has failed, and then its failure ends the batch.
+fn wait_for_turn(stage: Stage, index: Size) -> Bool {
+  turn_ended.wait_until(() => Printers.is_turn(stage, index))
 }
 
-// The workers print a batch of buckets, and then this core writes them. The two don't overlap,
-// because the runtime only sends a saved file to the disk as it grows while no other core is at
-// work. Otherwise the whole file would wait for the final sync.
-fn ReadingOrder.write_placed<E>(self, placed: Deal, add: fn([u8]) fails E) fails E | scratch.Error {
+// Writes a header, and then each document's row. Only this core can call `add`, so the workers
+// print a bucket each, and then wait while those are written.
+pub fn ReadingOrder.write<E>(self, add: fn([u8]) fails E) -> Tally {
+  add(@header_row())
+  with Printers = Shop { printers: List.filled(@space.workers, Printer()) } {
+    @each_batch(@rows.placed, @space.workers, (placed, buckets) => {
+      crew.each_at_once(buckets.size, worker => {
+        var printer = Printers.borrow(worker)
+        _ = @print(edit printer, placed, buckets[worker], worker)
+        Printers.give_back(worker, printer)
+      })
+
+      for worker in 0..buckets.size {
+        printer = Printers.borrow(worker)
+        add(printer.text())
+        Printers.give_back(worker, printer)
+      }
+    })
+
+    @write_unplaced(add)
+  }
+}
+
+// Writes the same as `write`, but each worker saves what it has printed while the others print
+// more.
+pub fn ReadingOrder.save(self, edit out: file_changes.Writer) -> Tally {
+  with Printers = Shop { printers: List.filled(@space.workers, Printer()) },
+      Saving = Saver(out.take()) {
+    Saving.add(@header_row())
+    @each_batch(@rows.placed, @space.workers * saved_buckets_each, (placed, buckets) => {
+      crew.each_at_once(
+        min(@space.workers, buckets.size),
+        worker => @save_share(placed, buckets, worker),
+      )
+      Saving.send_to_disk()
+    })
+
+    out = Saving.finish()
+    @write_unplaced(bytes => out.add(bytes))
+  }
+}
+
+fn ReadingOrder.save_share(self, placed: Deal, buckets: [Size], worker: Size) {
+  var printer = Printers.borrow(worker)
+  for index in worker..buckets.size by @space.workers {
+    if not @print(edit printer, placed, buckets[index], index) { return }
+    if not wait_for_turn(:saving, index) { return }
+    Saving.add(printer.text())
+    Printers.end_turn(:saving)
+  }
+
+  Printers.give_back(worker, printer)
+}
+
+fn ReadingOrder.header_row(self) -> List<u8> {
+  concat(["depth\tfirst_page\tlast_page\tstatus\t", @header, "\n"])
+}
+
+// Passes on the buckets that have rows, in order and up to `size` at a time. One that's too large
+// to print is first dealt out again.
+fn ReadingOrder.each_batch<E>(self, placed: Deal, size: Size, visit: fn(Deal, [Size]) fails E)
+    fails E | scratch.Error {
   var batch = List<Size>()
   for bucket in 0..placed.ranges.count {
     bits = @widest_bits(placed, bucket)
-    if bits < placed.ranges.bits {
-      @write_batch(placed, batch.take(), add)
+    is_too_large = bits < placed.ranges.bits
+    if not is_too_large and placed.records(bucket) > 0 { batch.push(bucket) }
+    is_last = bucket == placed.ranges.count - 1
+    if not batch.is_empty() and (batch.size == size or is_too_large or is_last) {
+      Printers.begin_batch()
+      visit(placed, batch.take())
+    }
+
+    if is_too_large {
       narrow = placed.deal_again(@space, 0, bucket, placed.ranges.within(@space, bucket, bits))
-      @write_placed(narrow, add)
+      @each_batch(narrow, size, visit)
       narrow.release()
-    } else if placed.records(bucket) > 0 {
-      batch.push(bucket)
-      if batch.size == @space.workers { @write_batch(placed, batch.take(), add) }
     }
   }
-
-  @write_batch(placed, batch, add)
 }
 
 // How many bits of position the parts of this bucket may span, if they're to fit in memory.
@@ -106,35 +167,33 @@ fn ReadingOrder.max_printed_bytes(self, placed: Deal, bucket: Size) -> Size {
   placed.bytes(bucket) + placed.records(bucket) * printing.growth(@all, longest)
 }
 
-fn ReadingOrder.write_batch<E>(self, placed: Deal, buckets: [Size], add: fn([u8]) fails E) {
-  Printers.begin_batch()
-  if buckets.size == 1 {
-    @print(placed, buckets[0], 0)
-  } else {
-    cores.each(buckets.size, worker => @print(placed, buckets[worker], worker))
-  }
-
-  for worker in 0..buckets.size {
-    printer = Printers.borrow(worker)
-    add(printer.text())
-    Printers.give_back(worker, printer)
-  }
-}
-
-fn ReadingOrder.print(self, placed: Deal, bucket: Size, worker: Size) {
-  var printer = Printers.borrow(worker)
+// Prints the bucket that's at this index in its batch. Returns false if another worker has failed.
+fn ReadingOrder.print(
+  self,
+  edit printer: Printer,
+  placed: Deal,
+  bucket: Size,
+  index: Size,
+) -> Bool {
   totals = printer.load(placed, bucket)
-
-  // The wait only ends early if another worker has failed, and then nothing more is written.
-  if not turn_ended.wait_until(() => Printers.is_turn(worker)) { return }
-  printer.print(Printers.take_turn(totals), @rows.strays_from, @max_printed_bytes(placed, bucket))
-  Printers.give_back(worker, printer)
+  if not wait_for_turn(:numbering, index) { return false }
+  start = Printers.advance(totals)
+  Printers.end_turn(:numbering)
+  printer.print(start, @rows.strays_from, @max_printed_bytes(placed, bucket))
+  true
 }
 
-// Writes the documents that the tour doesn't reach, in order of id, and adds them to the tally.
-fn ReadingOrder.write_unplaced<E>(self, placed: Tally, add: fn([u8]) fails E) -> Tally {
+// Writes the documents that the tour doesn't reach, in order of id. Returns the tally of them all.
+fn ReadingOrder.write_unplaced<E>(self, add: fn([u8]) fails E) -> Tally {
+  var tally = Tally()
+  for worker in 0..@space.workers {
+    printed = Printers.borrow(worker).tally
+    for status in Status.all { tally.add(status, printed.of(status)) }
+  }
+
+  var written = tally.total()
   var sorter = text_sort.Sorter(Space { ..@space, workers: 1 })
-  var buffer = List<u8>(), row = List<u8>(), tally = placed
+  var buffer = List<u8>(), row = List<u8>()
   @rows.unplaced.each_block(
     0,
     edit buffer,
@@ -152,7 +211,7 @@ fn ReadingOrder.write_unplaced<E>(self, placed: Tally, add: fn([u8]) fails E) ->
     }),
   )
 
-  var sorted = sorter.finish(), written = placed.total()
+  var sorted = sorter.finish()
   while sorted.advance() {
     add(sorted.value())
     written += 1

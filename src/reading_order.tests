@@ -1,3 +1,4 @@
+import io
 import random
 import system { FakeDisk }
 import ./crew { JobList, Jobs }
@@ -152,18 +153,46 @@ test "the pages have to add up to a number that can be printed" {
   expect problems_of(["a,,,9223372036854775807", "b,,,1"]) == only_problem(3, :too_many_pages)
 }
 
-// The chain leaves some buckets empty, and makes others too large to print at once.
-test "however several workers take turns, they write what one does, or else fail" {
-  set_time_limit(120s)
+// It leaves some buckets empty, and makes others too large to print at once.
+fn long_chain() -> Input {
   lines = ["0,,,1", "s,lost,,1", "c,c,,1"]
     + List.filled_by(300, index => "{index + 1},{index},,{index % 3},{"x".repeat(200)}")
-  source = input_of(lines.map(line => line[..]))
+  input_of(lines.map(line => line[..]))
+}
+
+test "however several workers take turns, they write what one does, or else fail" {
+  set_time_limit(120s)
+  source = long_chain()
   expected = written_by(1, source)
   expect written_by(3, source) == expected
   simulate(() => {
     found = written_by(3, source) catch scratch.Error(_) { return }
     expect found == expected
   })
+}
+
+test "however several workers take turns to save a file, it's whole or else the old one" {
+  set_time_limit(120s)
+  source = long_chain()
+  expected = written_by(1, source)
+  save_by(3, source)
+  expect io.read("out") == expected
+
+  io.save("out", "old")
+  has_saved = simulate(() => {
+    save_by(3, source) catch _ { return false }
+    true
+  })
+
+  found = io.read("out")
+  expect found == expected or (not has_saved and found == "old".bytes)
+}
+
+fn save_by(workers: scratch.Workers, source: Input) {
+  space = Space { folder: ".", memory: 1 << 16, workers }
+  with Scratch = Store(space, source.size) {
+    file_changes.save_by_writer("out", (edit out) => { _ = arrange(space, source).save(edit out) })
+  }
 }
 
 fn written_by(workers: scratch.Workers, source: Input) -> List<u8> {

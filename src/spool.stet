@@ -3,10 +3,10 @@
 // Each worker has one temporary file for the whole run, since writers of the same file wait for
 // each other. A spool is a list of that file's extents. Later spools take over the extents of those
 // that were released, and writing over a cached page takes half as long as filling a new one.
-import cores
 import file_changes
 import io
 import system { FileId }
+import ./crew
 import ./scratch { Space }
 
 const min_buffer_bytes = 64
@@ -56,9 +56,7 @@ fn Store.take_file(edit self, worker: Size) -> io.File? { @lanes[worker].file.ta
 // Dropping the store would close them too, but one at a time, and each has many cached pages to
 // free.
 pub fn close_files(space: Space) {
-  if space.workers > 1 {
-    cores.each(space.workers, worker => { _ = Scratch.take_file(worker) })
-  }
+  crew.each_at_once(space.workers, worker => { _ = Scratch.take_file(worker) })
 }
 
 // A spool that never filled its writer's buffer is `held` in memory, and has no extents.
