@@ -31,7 +31,10 @@ pub type Batch {
 }
 
 pub fn Batch.new(space: Space) -> Batch {
-  Batch { capacity: min(space.text_sort_bytes(), max_capacity), block_bytes: space.block_bytes() }
+  Batch {
+    capacity: min(space.text_sort_bytes(), max_capacity),
+    block_bytes: space.block_bytes() / 4,
+  }
 }
 
 // An empty batch has room for any one entry.

@@ -4,7 +4,7 @@
 // sizes than the last, so that could double the memory that the process holds. But it does give
 // back a block of 32 MB, and the part of one that's never touched takes no memory.
 const own_block_bytes = 32 << 20
-const min_own_bytes = 160 * 1024  // Smaller blocks are quicker to use again than to give back.
+const min_own_bytes = 96 * 1024  // Smaller blocks are quicker to use again than to give back.
 const huge_page_bytes = 2 << 20
 
 pub trait Item: Plain { const item_bytes: Size }

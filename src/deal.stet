@@ -114,7 +114,8 @@ pub type Dealer {
 
 // The slots take up to `memory` bytes. With none, each record is a block.
 pub fn Dealer.new(space: Space, worker: Size, ranges: Ranges, memory: Size) -> Dealer {
-  block_bytes = (buffers.within(memory) / ranges.count - slack_bytes).clamp(0, max_block_bytes)
+  total = buffers.within(min(memory, ranges.count * max_block_bytes))
+  block_bytes = max(total / ranges.count - slack_bytes, 0)
   var blocks = List<u8>()
   make_room(edit blocks, ranges.count * (block_bytes + slack_bytes), 0)
   Dealer {

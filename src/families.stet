@@ -85,7 +85,14 @@ fn sort_buckets(space: Space, worker: Size, deals: [Deal]) -> (Spool, Spool, dea
       bucket,
       (narrow, part) => widest_part(space, total_bytes, narrow[0], part),
       (narrow, part) => if siblings.fits(space, narrow[0].bytes(part), narrow[0].records(part)) {
-        sorter.sort(narrow[0], part, edit found.families, edit found.parents, edit found.strays)
+        sorter.sort(
+          space,
+          narrow[0],
+          part,
+          edit found.families,
+          edit found.parents,
+          edit found.strays,
+        )
       } else {
         sorter = siblings.Sorter()  // Its memory is needed.
         found.add_sorted(sort_on_disk(space, narrow, part))

@@ -65,9 +65,9 @@ pub fn Printer.load(edit self, placed: Deal, bucket: Size) -> Totals {
   totals
 }
 
-// Prints the bucket that was loaded, which takes no more than `max_bytes`.
+// Prints the bucket that was loaded, which takes no more than `max_bytes` with padding after it.
 pub fn Printer.print(edit self, start: Progress, strays_from: u32, max_bytes: Size) {
-  make_room(edit @out, max_bytes + input.padding_bytes, 0)
+  make_room(edit @out, max_bytes, 0)
   @printed = print_rows(@rows, @offsets[..@count], start, strays_from, edit @out, edit @tally)
 }
 

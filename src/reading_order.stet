@@ -38,7 +38,7 @@ fn run_passes(space: Space, source: Input) -> ReadingOrder {
 const turn_ended = tasks.Notify.new()
 
 // A longer batch has less of a pause at its start, but delays the disk.
-const saved_buckets_each = 6
+const saved_buckets_each = 12
 
 // The buckets of a batch take turns to learn where they start, and again to be saved.
 type Stage = numbering | saving
@@ -77,8 +77,8 @@ fn wait_for_turn(stage: Stage, index: Size) -> Bool {
 // print a bucket each, and then wait while those are written.
 pub fn ReadingOrder.write<E>(self, add: fn([u8]) fails E) -> Tally {
   add(@header_row())
-  with Printers = Shop { printers: List.filled(@space.workers, Printer()) } {
-    @each_batch(@rows.placed, @space.workers, (placed, buckets) => {
+  with Printers = Shop { printers: List.filled(@printers(), Printer()) } {
+    @each_batch(@rows.placed, @printers(), (placed, buckets) => {
       crew.each_at_once(buckets.size, worker => {
         var printer = Printers.borrow(worker)
         _ = @print(edit printer, placed, buckets[worker], worker)
@@ -99,12 +99,12 @@ pub fn ReadingOrder.write<E>(self, add: fn([u8]) fails E) -> Tally {
 // Writes the same as `write`, but each worker saves what it has printed while the others print
 // more.
 pub fn ReadingOrder.save(self, edit out: file_changes.Writer) -> Tally {
-  with Printers = Shop { printers: List.filled(@space.workers, Printer()) },
+  with Printers = Shop { printers: List.filled(@printers(), Printer()) },
       Saving = Saver(out.take()) {
     Saving.add(@header_row())
-    @each_batch(@rows.placed, @space.workers * saved_buckets_each, (placed, buckets) => {
+    @each_batch(@rows.placed, @printers() * saved_buckets_each, (placed, buckets) => {
       crew.each_at_once(
-        min(@space.workers, buckets.size),
+        min(@printers(), buckets.size),
         worker => @save_share(placed, buckets, worker),
       )
       Saving.send_to_disk()
@@ -117,7 +117,7 @@ pub fn ReadingOrder.save(self, edit out: file_changes.Writer) -> Tally {
 
 fn ReadingOrder.save_share(self, placed: Deal, buckets: [Size], worker: Size) {
   var printer = Printers.borrow(worker)
-  for index in worker..buckets.size by @space.workers {
+  for index in worker..buckets.size by @printers() {
     if not @print(edit printer, placed, buckets[index], index) { return }
     if not wait_for_turn(:saving, index) { return }
     Saving.add(printer.text())
@@ -126,6 +126,9 @@ fn ReadingOrder.save_share(self, placed: Deal, buckets: [Size], worker: Size) {
 
   Printers.give_back(worker, printer)
 }
+
+// A printer fills a whole share of the memory, and three print as fast as the rows can be written.
+fn ReadingOrder.printers(self) -> Size { @space.workers - @space.workers / 4 }
 
 fn ReadingOrder.header_row(self) -> List<u8> {
   concat(["depth\tfirst_page\tlast_page\tstatus\t", @header, "\n"])
@@ -164,7 +167,9 @@ fn ReadingOrder.widest_bits(self, placed: Deal, bucket: Size) -> deal.Bits {
 fn ReadingOrder.max_printed_bytes(self, placed: Deal, bucket: Size) -> Size {
   end = placed.ranges.first_key(bucket) + placed.ranges.keys_in(bucket)
   longest: Status = if end <= @rows.strays_from { :ok } else { :missing_ancestor }
-  placed.bytes(bucket) + placed.records(bucket) * printing.growth(@all, longest)
+  placed.bytes(bucket)
+    + placed.records(bucket) * printing.growth(@all, longest)
+    + input.padding_bytes
 }
 
 // Prints the bucket that's at this index in its batch. Returns false if another worker has failed.
@@ -186,7 +191,7 @@ fn ReadingOrder.print(
 // Writes the documents that the tour doesn't reach, in order of id. Returns the tally of them all.
 fn ReadingOrder.write_unplaced<E>(self, add: fn([u8]) fails E) -> Tally {
   var tally = Tally()
-  for worker in 0..@space.workers {
+  for worker in 0..@printers() {
     printed = Printers.borrow(worker).tally
     for status in Status.all { tally.add(status, printed.of(status)) }
   }

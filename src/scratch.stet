@@ -23,7 +23,7 @@ pub fn Space.shared(self, cores: Size, input_bytes: Size) -> Space {
 // Entries and records keep their sizes as u32s, which sets the upper limit.
 pub fn Space.max_line_bytes(self) -> Size { min(@memory / 256, 1 << 30) }
 
-const max_block_bytes = 256 * 1024  // Larger reads and writes are no faster.
+const max_block_bytes = 128 * 1024  // Larger reads and writes are no faster.
 
 // The size of a text tape's buffer. A merge has up to 32 of them.
 pub fn Space.block_bytes(self) -> Size { min(@share() / 256, max_block_bytes) }

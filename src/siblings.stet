@@ -12,12 +12,13 @@ import ./spool
 const index_bits = 24
 const index_mask = (u64(1) << index_bits) - 1
 
-const table_bytes_per_record = 32  // About what the lists below take, apart from `records`.
-const max_inserted = 12            // Larger families are sorted with vectors.
+const list_bytes_per_record = 36  // About what a Sorter's other lists take.
+const max_inserted = 12           // Larger families are sorted with vectors.
 
 pub fn fits(space: Space, bytes: Size, records: Size) -> Bool {
   bytes + deal.slack_bytes <= buffers.within(min(space.share() / 2, 1 << 31))
-    and records <= min(space.share() / 2 / table_bytes_per_record, Int(index_mask))
+    and bytes + records * list_bytes_per_record <= space.share() / 16 * 15
+    and records <= Int(index_mask)
 }
 
 // Where a record is.
@@ -44,14 +45,21 @@ pub fn Sorter.new() -> Sorter { Sorter {} }
 // Adds just the parent's to `parents`. Links whose parent isn't there go to `strays`.
 pub fn Sorter.sort(
   edit self,
+  space: Space,
   dealt: Deal,
   part: Size,
   edit families: spool.Writer,
   edit parents: spool.Writer,
   edit strays: Dealer,
 ) {
+  // Long records in one part and many in another mustn't add up to too much.
+  (bytes, records) = (dealt.bytes(part), dealt.records(part))
+  if not fits(space, max(bytes, @records.size - deal.slack_bytes), max(records, @entries.size)) {
+    self = Sorter()
+  }
+
   size = dealt.load(part, edit @records, deal.slack_bytes)
-  @count = dealt.records(part)
+  @count = records
   make_room(edit @entries, @count, Entry { key: 0, at: 0 })
   make_room(edit @documents, @count, 0)
   @id_count = index_records(@records[..size], edit @entries[..@count], edit @documents[..@count])

@@ -53,7 +53,7 @@ pub proof fn neighbors_are_never_both_spliced_out(first: Step, second: Step, rou
   claim not (is_spliced_out(first, round) and is_spliced_out(second, round))
 }
 
-const max_steps_in_memory = 1 << 15  // With more, a round on all cores is faster.
+const max_steps_in_memory = 1 << 13  // With more, a round on all cores is faster.
 const batch_bytes = 4096
 
 // A part's table has four bytes for each id. An even id and the next are always in the same part.
