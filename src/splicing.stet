@@ -252,7 +252,7 @@ fn rank_the_rest(space: Space, left: Deal, take rings: List<Spool>) -> Ranking {
     places[splice.removed] = place_after(places[splice.step], splice.offset, length)
   }
 
-  var dealer = Dealer(space, 0, left.ranges, min(slot_bytes(space), 2 * left.total_bytes()))
+  var dealer = Dealer(space, 0, left.ranges, slot_bytes(space))
   for index, id in ids { dealer.add(Place { step: id, place: places[index] }) }
   buffer = List.filled(spool.piece_bytes(space), 0)
   for list in take rings {

@@ -36,6 +36,10 @@ def one_circle(number, count, rng):
     return (number + 1) % count
 
 
+def own_parents(number, count, rng):
+    return number
+
+
 def small_circles(number, count, rng):
     size = 1 << (number * 10 // count)
     return number // size * size + (number + 1) % size
@@ -158,5 +162,7 @@ def run_within_bounds(shape, count, megabytes):
 
 if __name__ == "__main__":
     run_within_bounds(mailboxes, 1_000_000, 32)
+    run_within_bounds(own_parents, 300_000, 32)
+    run_within_bounds(one_folder, 300_000, 16)
     for shape in [mailboxes, one_chain, one_folder, one_circle, small_circles]:
         run(shape, 100_000, 1)
