@@ -12,7 +12,6 @@ data Item { word: Int, at: u32, size: u32 }
 
 Item is buffers.Item { item_bytes = 16 }
 
-const small_bytes = 64 * 1024
 const item_bytes = 32         // An Item, and its copy during a sort.
 const max_capacity = 1 << 31  // So that an offset fits in a u32.
 const word_bytes = 7
@@ -56,11 +55,13 @@ pub fn Batch.add(edit self, key: [u8], value: [u8]) {
   text_tape.encode(edit @entries, key, value)
 }
 
-// A small batch takes little, and any other has room for all that it may hold.
 fn Batch.reserve(edit self, needed: Size) {
-  @reserved = if needed <= small_bytes { small_bytes } else { max(needed, @capacity) }
+  @reserved = max(min(2 * needed, @capacity), needed)
   buffers.reserve(edit @entries, @reserved)
-  buffers.reserve(edit @items, @reserved / item_bytes)
+  buffers.reserve(
+    edit @items,
+    min(@reserved / text_tape.encoded_size([], []), @capacity / item_bytes),
+  )
 }
 
 // Writes the entries in order, and empties the batch.

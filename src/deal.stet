@@ -7,6 +7,7 @@
 // block, which ends with the place of that bucket's previous block. So writes are large and in
 // order, and finding a bucket's blocks takes no memory.
 import ./buffers { make_room }
+import ./crew { Jobs }
 import ./scratch { Space }
 import ./spool { Spool }
 
@@ -322,10 +323,21 @@ pub fn Deal.deal_again(self, space: Space, worker: Size, bucket: Size, ranges: R
 // What a worker has to leave free for dealing a bucket out again.
 pub fn narrowing_bytes(space: Space) -> Size { space.share() / 8 }
 
+// Takes buckets from `Jobs` until none is left, and visits their parts.
+pub fn work_through<E>(
+  space: Space,
+  worker: Size,
+  deals: [Deal],
+  widest: fn([Deal], Size) -> Bits,
+  visit: fn([Deal], Size) fails E,
+) {
+  while Jobs.next() is some(bucket) { each_part(space, worker, deals, bucket, widest, visit) }
+}
+
 // Calls `visit` with the parts of one bucket in the order of their keys, and skips empty ones. The
 // deals have the same ranges, and stay in step. `widest` says how many bits of key a part may span,
 // given the one at hand. If that's the bucket's own or more, the bucket is the only part.
-pub fn each_part<E>(
+fn each_part<E>(
   space: Space,
   worker: Size,
   deals: [Deal],

@@ -1,6 +1,6 @@
 // The second pass. It sorts the links by parent and date, and so lists each document's children.
 import ./buffers { make_room }
-import ./crew { Jobs }
+import ./crew
 import ./deal { Bits, Deal, Dealer }
 import ./links { is_id, text_at }
 import ./refusal { Refused }
@@ -77,31 +77,31 @@ fn sort_buckets(space: Space, worker: Size, deals: [Deal]) -> (Spool, Spool, dea
   }
 
   total_bytes = deals[0].total_bytes()
-  while Jobs.next() is some(bucket) {
-    deal.each_part(
-      space,
-      worker,
-      deals,
-      bucket,
-      (narrow, part) => widest_part(space, total_bytes, narrow[0], part),
-      (narrow, part) => if siblings.fits(space, narrow[0].bytes(part), narrow[0].records(part)) {
-        sorter.sort(
-          space,
-          narrow[0],
-          part,
-          edit found.families,
-          edit found.parents,
-          edit found.strays,
-        )
-      } else {
-        sorter = siblings.Sorter()  // Its memory is needed.
-        found.add_sorted(sort_on_disk(space, narrow, part))
-      },
-    )
-  }
+  deal.work_through(
+    space,
+    worker,
+    deals,
+    (narrow, part) => widest_part(space, total_bytes, narrow[0], part),
+    (narrow, part) => found.add_part(space, edit sorter, narrow, part),
+  )
 
   Findings { families, parents, strays } = take found
   (families.finish(), parents.finish(), strays.finish())
+}
+
+fn Findings.add_part(
+  edit self,
+  space: Space,
+  edit sorter: siblings.Sorter,
+  deals: [Deal],
+  part: Size,
+) {
+  if siblings.fits(space, deals[0].bytes(part), deals[0].records(part)) {
+    sorter.sort(space, deals[0], part, edit @families, edit @parents, edit @strays)
+  } else {
+    sorter = siblings.Sorter()  // Its memory is needed.
+    @add_sorted(sort_on_disk(space, deals, part))
+  }
 }
 
 // A part that's too large is narrowed, unless it's so far above the average that one family must be

@@ -1,6 +1,6 @@
 import random
 import system { FakeDisk }
-import ./crew { JobList }
+import ./crew { JobList, Jobs }
 import ./helpers { families_of }
 import ./spool { Scratch, Store }
 

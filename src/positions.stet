@@ -152,56 +152,54 @@ inline fn Chainer.close(edit self, finished: Chain) {
   @insides.add(Inside { ..chain.inside, last: chain.latest })
 }
 
+type Builder { steps: Dealer, changes: Dealer, folds: Dealer }
+
+const childless = Inside { step: 0, first: 0, last: 0, leaves: 0 }
+
 // Joins each Outside with its Inside. Returns hands of Steps, of their changes and of Folds.
 fn build_steps(space: Space, worker: Size, sides: [Deal; 2]) -> (Hand, Hand, Hand) {
   ranges = sides[0].ranges
   slots = min(splicing.slot_bytes(space) / 2, sides[0].total_bytes())
-  var steps = Dealer(space, worker, ranges, slots), changes = Dealer(space, worker, ranges, slots)
-  var folds = Dealer(space, worker, ranges, slots), buffer = List<u8>(), insides = List<Inside>()
-  childless = Inside { step: 0, first: 0, last: 0, leaves: 0 }
-  while Jobs.next() is some(bucket) {
-    deal.each_part(
-      space,
-      worker,
-      sides,
-      bucket,
-      (_, _) => splicing.part_bits(space),
-      (deals, part) => {
-        first = deals[0].ranges.first_key(part)
-        make_room(edit insides, deals[0].ranges.keys_in(part) / 2, childless)
-        deals[1].each(part, edit buffer, (inside: Inside) => {
-          insides[(inside.step - first) >> 1] = inside
-        })
-
-        deals[0].each(part, edit buffer, (outside: Outside) => {
-          id = outside.step
-          inside = replace(edit insides[(id - first) >> 1], childless)
-          length = own_length(id >> 1) + inside.leaves
-          if inside.first == 0 {
-            steps.add(Step {
-              id,
-              previous: outside.before,
-              next: outside.after,
-              length: length + outside.length,
-            })
-
-            changes.add(NewPrevious { step: outside.after, previous: id })
-            folds.add(Fold { step: id, offset: length })
-          } else {
-            steps.add(Step { id, previous: outside.before, next: inside.first, length })
-            steps.add(Step {
-              id: id + 1,
-              previous: inside.last,
-              next: outside.after,
-              length: outside.length,
-            })
-          }
-        })
-      },
-    )
+  var builder = Builder {
+    steps: Dealer(space, worker, ranges, slots),
+    changes: Dealer(space, worker, ranges, slots),
+    folds: Dealer(space, worker, ranges, slots),
   }
 
+  var buffer = List<u8>(), insides = List<Inside>()
+  splicing.work_through(space, worker, sides, (deals, part) => {
+    first = deals[0].ranges.first_key(part)
+    make_room(edit insides, deals[0].ranges.keys_in(part) / 2, childless)
+    deals[1].each(part, edit buffer, (inside: Inside) => {
+      insides[(inside.step - first) >> 1] = inside
+    })
+
+    size = deals[0].load(part, edit buffer)
+    for at in 0..size by Outside.width {
+      if buffer.le32(at + 16 * Outside.width) is some(later) {
+        insides.prefetch((later - first) >> 1)
+      }
+
+      outside = Outside.load(buffer[at..at + Outside.width])
+      builder.add(outside, replace(edit insides[(outside.step - first) >> 1], childless))
+    }
+  })
+
+  Builder { steps, changes, folds } = take builder
   (steps.finish(), changes.finish(), folds.finish())
+}
+
+inline fn Builder.add(edit self, outside: Outside, inside: Inside) {
+  (id, previous, next) = (outside.step, outside.before, outside.after)
+  length = own_length(id >> 1) + inside.leaves
+  if inside.first == 0 {
+    @steps.add(Step { id, previous, next, length: length + outside.length })
+    @changes.add(NewPrevious { step: next, previous: id })
+    @folds.add(Fold { step: id, offset: length })
+  } else {
+    @steps.add(Step { id, previous, next: inside.first, length })
+    @steps.add(Step { id: id + 1, previous: inside.last, next, length: outside.length })
+  }
 }
 
 // Restores the folds and the leaves. `ranked` has the Places, and then those two.
@@ -209,40 +207,26 @@ fn restore(space: Space, worker: Size, ranked: [Deal; 3], length: u32, ranges: R
   slots = min(space.share() / 2, ranked.sum(dealt => dealt.total_bytes()))
   var positions = Dealer(space, worker, ranges, slots)
   var buffer = List<u8>(), block = List<u8>(), places = List<u32>()
-  while Jobs.next() is some(bucket) {
-    deal.each_part(
-      space,
-      worker,
-      ranked,
-      bucket,
-      (deals, part) => splicing.widest_part(space, deals, part),
-      (deals, part) => {
-        first = deals[0].ranges.first_key(part)
-        size = deals[0].load(part, edit buffer)
-        make_room(edit places, deals[0].ranges.keys_in(part), 0)
-        deal.each_record(buffer[..size], (found: Place) => {
-          places[found.step - first] = found.place
-        })
+  splicing.work_through(space, worker, ranked, (deals, part) => {
+    first = deals[0].ranges.first_key(part)
+    size = splicing.load_places(deals[0], part, edit buffer, edit places)
+    deals[1].each(part, edit block, (fold: Fold) => {
+      places[fold.step - first + 1] = place_after(places[fold.step - first], fold.offset, length)
+    })
 
-        deals[1].each(part, edit block, (fold: Fold) => {
-          places[fold.step - first + 1] =
-            place_after(places[fold.step - first], fold.offset, length)
-        })
+    // All that a leaf outside the tour can do is hang from a circle.
+    deals[2].each(part, edit block, (leaf: Leaf) => {
+      position = min(place_after(places[leaf.step - first], leaf.offset, length), length)
+      positions.add(Position { document: leaf.document, position })
+    })
 
-        deals[2].each(part, edit block, (leaf: Leaf) => {
-          position = min(place_after(places[leaf.step - first], leaf.offset, length), length)
-          positions.add(Position { document: leaf.document, position })
-        })
-
-        deal.each_record(buffer[..size], (found: Place) => {
-          document = found.step >> 1
-          if found.step != enter(document) or document == collection { return }
-          position = position_of(found.place, places[leave(document) - first], length)
-          positions.add(Position { document, position })
-        })
-      },
-    )
-  }
+    deal.each_record(buffer[..size], (found: Place) => {
+      document = found.step >> 1
+      if found.step != enter(document) or document == collection { return }
+      position = position_of(found.place, places[leave(document) - first], length)
+      positions.add(Position { document, position })
+    })
+  })
 
   positions.finish()
 }

@@ -1,6 +1,6 @@
 // Reads the input a second time, and deals out its lines by their documents' positions.
 import ./buffers { make_room }
-import ./crew { Jobs }
+import ./crew
 import ./deal { Bits, Deal, Dealer, Hand, Ranges }
 import ./input { Input, Lines, Piece }
 import ./links { Span }
@@ -59,16 +59,13 @@ pub fn deal_out(
       strays_from: length,
     }
 
-    while Jobs.next() is some(bucket) {
-      deal.each_part(
-        space,
-        worker,
-        deals,
-        bucket,
-        (_, _) => links.span_bits(space),
-        (narrow, part) => { placer.add_part(source, narrow, part, first_stray) },
-      )
-    }
+    deal.work_through(
+      space,
+      worker,
+      deals,
+      (_, _) => links.span_bits(space),
+      (narrow, part) => { placer.add_part(source, narrow, part, first_stray) },
+    )
 
     placer.finish()
   })

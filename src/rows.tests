@@ -1,6 +1,6 @@
 import io
 import system { FakeDisk }
-import ./crew { JobList }
+import ./crew { JobList, Jobs }
 import ./helpers { input_of, rows_of, small_space }
 import ./spool { Scratch, Store }
 

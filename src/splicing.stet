@@ -5,7 +5,7 @@
 // one step, the rounds are undone in reverse, and each step takes its place from the step that it
 // came after.
 import ./buffers { make_room }
-import ./crew { Jobs }
+import ./crew
 import ./deal { Bits, Deal, Dealer, Hand, Ranges, Record }
 import ./scratch { Space }
 import ./spool { Spool }
@@ -57,7 +57,7 @@ const max_steps_in_memory = 1 << 13  // With more, a round on all cores is faste
 const batch_bytes = 4096
 
 // A part's table has four bytes for each id. An even id and the next are always in the same part.
-pub fn part_bits(space: Space) -> Bits { deal.bits_within(space.share() / 32).clamp(1, 17) }
+fn part_bits(space: Space) -> Bits { deal.bits_within(space.share() / 32).clamp(1, 17) }
 
 // For each of the two or three dealers of steps that a pass has.
 pub fn slot_bytes(space: Space) -> Size { space.share() / 4 }
@@ -66,13 +66,20 @@ pub fn ranges_for(space: Space, ids: Size) -> Ranges {
   Ranges(0, ids, part_bits(space), slot_bytes(space))
 }
 
-// How many bits of id a part may span, if the records of the first deal have to be in memory.
-pub fn widest_part(space: Space, deals: [Deal], part: Size) -> Bits {
-  bits = deals[0].ranges.bits
-  min(
-    if deals[0].bytes(part) > space.share() / 4 { max(bits - 1, 1) } else { bits },
-    part_bits(space),
+// Visits parts whose tables fit in memory, along with all of the first deal's records.
+pub fn work_through<E>(space: Space, worker: Size, deals: [Deal], visit: fn([Deal], Size) fails E) {
+  deal.work_through(
+    space,
+    worker,
+    deals,
+    (narrow, part) => widest_part(space, narrow[0], part),
+    visit,
   )
+}
+
+fn widest_part(space: Space, loaded: Deal, part: Size) -> Bits {
+  is_too_large = loaded.bytes(part) > space.share() / 4
+  (loaded.ranges.bits - Int(is_too_large)).clamp(1, part_bits(space))
 }
 
 // The steps, `NewPrevious` and `NewNext` records that a round starts with.
@@ -126,35 +133,25 @@ fn splice_out(space: Space, worker: Size, remaining: Remaining, round: u32?) -> 
   var new_previouses = Dealer(space, worker, ranges, slots * 2 / 3)
   var new_nexts = Dealer(space, worker, ranges, slots), rings = spool.Writer(space, worker)
   var buffer = List<u8>(), changes = List<u8>(), table = List<u32>()
-  while Jobs.next() is some(bucket) {
-    deal.each_part(
-      space,
-      worker,
-      remaining,
-      bucket,
-      (deals, part) => widest_part(space, deals, part),
-      (deals, part) => {
-        var size = deals[0].load(part, edit buffer)
-        first = deals[0].ranges.first_key(part)
-        make_room(edit table, deals[0].ranges.keys_in(part), 0)
-        for at in 0..size by Step.width { table[deal.key_at(buffer, at) - first] = u32(at) }
+  work_through(space, worker, remaining, (deals, part) => {
+    var size = deals[0].load(part, edit buffer)
+    first = deals[0].ranges.first_key(part)
+    make_room(edit table, deals[0].ranges.keys_in(part), 0)
+    for at in 0..size by Step.width { table[deal.key_at(buffer, at) - first] = u32(at) }
 
-        deals[1].each_block(part, edit changes, (edit block) => {
-          change_previouses(edit buffer[..size], table, first, block)
-        })
+    deals[1].each_block(part, edit changes, (edit block) => {
+      change_previouses(edit buffer[..size], table, first, block)
+    })
 
-        changed = deals[2].load(part, edit changes)
-        change_nexts(edit buffer[..size], table, first, edit changes[..changed])
-        splices.add_block(changes[..changed], changed / Splice.width)
-        if round is some(number) {
-          size =
-            choose(edit buffer[..size], number, edit new_previouses, edit new_nexts, edit rings)
-        }
+    changed = deals[2].load(part, edit changes)
+    change_nexts(edit buffer[..size], table, first, edit changes[..changed])
+    splices.add_block(changes[..changed], changed / Splice.width)
+    if round is some(number) {
+      size = choose(edit buffer[..size], number, edit new_previouses, edit new_nexts, edit rings)
+    }
 
-        kept.add_block(buffer[..size], size / Step.width)
-      },
-    )
-  }
+    kept.add_block(buffer[..size], size / Step.width)
+  })
 
   Outcome {
     kept: kept.finish(),
@@ -309,35 +306,27 @@ fn restore(space: Space, worker: Size, deals: [Deal; 2], length: u32) -> Hand {
   slots = min(slot_bytes(space), deals[1].total_bytes() / space.workers)
   var places = Dealer(space, worker, deals[0].ranges, slots)
   var buffer = List<u8>(), table = List<u32>()
-  while Jobs.next() is some(bucket) {
-    deal.each_part(
-      space,
-      worker,
-      deals,
-      bucket,
-      (narrow, part) => widest_part(space, narrow, part),
-      (narrow, part) => {
-        size = narrow[0].load(part, edit buffer)
-        first = narrow[0].ranges.first_key(part)
-        make_room(edit table, narrow[0].ranges.keys_in(part), 0)
-        deal.each_record(buffer[..size], (found: Place) => {
-          table[found.step - first] = found.place
-        })
-
-        places.add_block(buffer[..size], size / Place.width)
-        narrow[1].each_block(
-          part,
-          edit buffer,
-          (edit block) => deal.each_record(block, (splice: Splice) => {
-            place = place_after(table[splice.step - first], splice.offset, length)
-            places.add(Place { step: splice.removed, place })
-          }),
-        )
-      },
-    )
-  }
+  work_through(space, worker, deals, (narrow, part) => {
+    size = load_places(narrow[0], part, edit buffer, edit table)
+    places.add_block(buffer[..size], size / Place.width)
+    first = narrow[0].ranges.first_key(part)
+    narrow[1].each(part, edit buffer, (splice: Splice) => {
+      place = place_after(table[splice.step - first], splice.offset, length)
+      places.add(Place { step: splice.removed, place })
+    })
+  })
 
   places.finish()
+}
+
+// Reads a part's Places into `buffer`, and returns their size. Each also goes in its id's slot of
+// the table, which starts at the part's first id.
+pub fn load_places(places: Deal, part: Size, edit buffer: List<u8>, edit table: List<u32>) -> Size {
+  size = places.load(part, edit buffer)
+  first = places.ranges.first_key(part)
+  make_room(edit table, places.ranges.keys_in(part), 0)
+  deal.each_record(buffer[..size], (found: Place) => { table[found.step - first] = found.place })
+  size
 }
 
 // The records' layouts on disk.

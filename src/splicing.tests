@@ -1,6 +1,6 @@
 import random
 import system { FakeDisk }
-import ./crew { JobList }
+import ./crew { JobList, Jobs }
 import ./spool { Scratch, Store }
 
 fn space_of(memory: Size) -> Space { Space { folder: ".", memory, workers: 2 } }
