@@ -4,7 +4,7 @@
 // sizes than the last, so that could double the memory that the process holds. But it does give
 // back a block of 32 MB, and the part of one that's never touched takes no memory.
 const own_block_bytes = 32 << 20
-const min_own_bytes = 96 * 1024  // Smaller blocks are quicker to use again than to give back.
+const small_block_bytes = 64 * 1024  // Smaller blocks are quicker to use again than to give back.
 const huge_page_bytes = 2 << 20
 
 pub trait Item: Plain { const item_bytes: Size }
@@ -15,13 +15,14 @@ pub u64 is Item { item_bytes = 8 }
 
 // Makes sure that a buffer can grow to this size without moving.
 pub inline fn reserve<T: Item>(edit buffer: List<T>, size: Size) {
-  wanted = if size * T.item_bytes < min_own_bytes {
-    size
+  bytes = size * T.item_bytes
+  block_bytes = if bytes <= small_block_bytes {
+    small_block_bytes
   } else {
-    max(size, own_block_bytes / T.item_bytes)
+    max(bytes, own_block_bytes)
   }
 
-  buffer.reserve_exact(max(wanted - buffer.size, 0))
+  buffer.reserve_exact(max(block_bytes / T.item_bytes - buffer.size, 0))
 }
 
 // Makes a buffer at least this large.
@@ -38,7 +39,7 @@ pub fn within(limit: Size) -> Size {
 
 test "a buffer keeps its items as it grows, and never shrinks" {
   var buffer: List<u32> = [7]
-  size = each(1, 2, min_own_bytes)
+  size = each(1, 2, small_block_bytes)
   make_room(edit buffer, size, 0)
   make_room(edit buffer, 1, 0)
   expect buffer.size == size and buffer[0] == 7 and buffer.sum() == 7

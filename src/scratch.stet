@@ -9,15 +9,35 @@ pub data Space { folder: Path, memory: Size, workers: Workers = 1 }
 const max_workers = 8
 pub type Workers = Int where 1 <= it <= max_workers
 
-pub fn Space.share(self) -> Size { @memory / @workers }
+// The runtime holds some memory for each thread. That's allowed for in the first few workers, and
+// comes out of `memory` for the rest.
+const free_workers = 4
+const thread_bytes = 3 << 20
 
-const min_share = 2 << 20             // With less, blocks are so small that one worker is faster.
+pub fn Space.share(self) -> Size {
+  (@memory - thread_bytes * max(@workers - free_workers, 0)) / @workers
+}
+
+const min_share = 4 << 20  // With less, blocks are so small that fewer workers are faster.
 const min_input_bytes_each = 1 << 18  // With less, starting a worker takes longer than it saves.
 
 // Shares the memory among as many workers as are worth having.
 pub fn Space.shared(self, cores: Size, input_bytes: Size) -> Space {
-  useful = min(@memory / min_share, input_bytes / min_input_bytes_each)
+  affordable =
+    min(@memory / min_share, (@memory + free_workers * thread_bytes) / (min_share + thread_bytes))
+  useful = min(affordable, input_bytes / min_input_bytes_each)
   Space { ..self, workers: min(cores, useful).clamp(1, max_workers) }
+}
+
+test "each worker gets a useful share, and a small input or memory gets one worker" (
+  megabytes: u8,
+  cores: u8,
+) {
+  alone = Space { folder: ".", memory: Int(megabytes) << 20 }
+  space = alone.shared(cores, 1 << 30)
+  expect space.workers == 1 or (space.workers <= cores and space.share() >= min_share)
+  expect alone.shared(cores, 1000).workers == 1
+  expect Space { ..alone, memory: 16 << 20 }.shared(8, 1 << 30).workers == 4
 }
 
 // Entries and records keep their sizes as u32s, which sets the upper limit.

@@ -17,12 +17,12 @@ fn check_sort(keys: [List<u8>], memory: Size) {
   expect not sorted.advance()
 }
 
-// Keys made of these often tie, share long prefixes, or end at the edge of a seven-byte word.
+// Keys made of these often tie, share long prefixes, or end at the edge of a five-byte word.
 table Piece | bytes: [u8] {
   zero      | [0]
   high      | [255]
-  six       | "aaaaaa"
-  seven     | "aaaaaaa"
+  four      | "aaaa"
+  five      | "aaaaa"
 }
 
 test "it agrees with a stable sort in memory" (keys: List<List<Piece>>) {

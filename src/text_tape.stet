@@ -44,17 +44,6 @@ pub inline fn Writer.add_encoded(edit self, entry: [u8]) {
   @buffer.extend(entry)
 }
 
-// Adds up to a block of encoded entries. Once the tape is on disk, they go straight there.
-pub fn Writer.add_block(edit self, entries: [u8]) {
-  if @flushed == 0 and @buffer.size + entries.size <= @block_bytes {
-    @buffer.extend(entries)
-  } else if not entries.is_empty() {
-    @flush()
-    @file.write_at(@flushed, entries)
-    @flushed += entries.size
-  }
-}
-
 fn Writer.flush(edit self) {
   if @buffer.is_empty() { return }
   @file.write_at(@flushed, @buffer)
