@@ -270,14 +270,16 @@ pub fn Deal.load(self, bucket: Size, edit buffer: List<u8>, spare: Size = 0) -> 
 
 // Reads a bucket through `buffer`, a block at a time. `visit` may write over each.
 pub fn Deal.each_block<E>(self, bucket: Size, edit buffer: List<u8>, visit: fn(edit [u8]) fails E) {
-  for hand in @hands {
-    var at = hand.chains[bucket].at, size = hand.chains[bucket].size
-    while size > 0 {
-      end = size
-      make_room(edit buffer, end + trailer_bytes, 0)
-      (at, size) = hand.read_block(at, edit buffer[..end + trailer_bytes])
-      visit(edit buffer[..end])
-    }
+  for hand in @hands { hand.each_block(bucket, edit buffer, visit) }
+}
+
+fn Hand.each_block<E>(self, bucket: Size, edit buffer: List<u8>, visit: fn(edit [u8]) fails E) {
+  var at = @chains[bucket].at, size = @chains[bucket].size
+  while size > 0 {
+    end = size
+    make_room(edit buffer, end + trailer_bytes, 0)
+    (at, size) = @read_block(at, edit buffer[..end + trailer_bytes])
+    visit(edit buffer[..end])
   }
 }
 
@@ -307,17 +309,32 @@ pub fn release_all<n>(take deals: [Deal; n]) {
 
 // Deals one bucket's records into other ranges.
 pub fn Deal.deal_again(self, space: Space, worker: Size, bucket: Size, ranges: Ranges) -> Deal {
-  var dealer = Dealer(space, worker, ranges, narrowing_bytes(space)), buffer = List<u8>()
-  @each_block(bucket, edit buffer, (edit block) => {
+  var dealer = Dealer(space, worker, ranges, narrowing_bytes(space))
+  for hand in @hands { dealer.add_all(hand, bucket, @layout) }
+  Deal { layout: @layout, ranges, hands: [dealer.finish()] }
+}
+
+// The same, between passes, when all the workers are free to take a hand each.
+pub fn Deal.deal_again_together(self, space: Space, bucket: Size, ranges: Ranges) -> Deal {
+  hands = crew.run(space, @hands.size, worker => {
+    var dealer = Dealer(space, worker, ranges, narrowing_bytes(space))
+    while Jobs.next() is some(job) { dealer.add_all(@hands[job], bucket, @layout) }
+    dealer.finish()
+  })
+
+  Deal { layout: @layout, ranges, hands }
+}
+
+fn Dealer.add_all(edit self, hand: Hand, bucket: Size, layout: Layout) {
+  var buffer = List<u8>()
+  hand.each_block(bucket, edit buffer, (edit block) => {
     var at = 0
     while at < block.size {
-      end = if @layout is :fixed(width) { at + width } else { body_at(block, at).1 }
-      dealer.add_encoded(block[at..end])
+      end = if layout is :fixed(width) { at + width } else { body_at(block, at).1 }
+      @add_encoded(block[at..end])
       at = end
     }
   })
-
-  Deal { layout: @layout, ranges, hands: [dealer.finish()] }
 }
 
 // What a worker has to leave free for dealing a bucket out again.

@@ -51,7 +51,7 @@ fn Span.add_to(self, edit spans: Dealer, first: u32) {
 }
 
 // No span has documents on both sides of a multiple of `1 << span_bits`.
-pub fn span_bits(space: Space) -> Bits { min(deal.bits_within(space.share() / 64), 16) }
+pub fn span_bits(space: Space) -> Bits { min(deal.bits_within(space.memory / 256), 16) }
 
 pub data Links {
   header: List<u8>,

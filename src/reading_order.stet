@@ -21,8 +21,10 @@ pub fn arrange(space: Space, source: Input) -> ReadingOrder {
   run_passes(space, source) catch Refused(_) { fail refusal.explain(space, source) }
 }
 
-fn run_passes(space: Space, source: Input) -> ReadingOrder {
-  links.Links { header, count, pages, by_parent, top_level, spans } = links.read(space, source)
+fn run_passes(first_space: Space, source: Input) -> ReadingOrder {
+  links.Links { header, count, pages, by_parent, top_level, spans } =
+    links.read(first_space, source)
+  space = first_space.for_documents(count)
   lists = families.find(space, count, by_parent, top_level)
   first_stray = lists.first_stray
   found = positions.find(space, count, lists)
@@ -150,7 +152,8 @@ fn ReadingOrder.each_batch<E>(self, placed: Deal, size: Size, visit: fn(Deal, [S
     }
 
     if is_too_large {
-      narrow = placed.deal_again(@space, 0, bucket, placed.ranges.within(@space, bucket, bits))
+      narrow =
+        placed.deal_again_together(@space, bucket, placed.ranges.within(@space, bucket, bits))
       @each_batch(narrow, size, visit)
       narrow.release()
     }

@@ -48,7 +48,7 @@ pub fn deal_out(
   Positions { by_document, length } = take found
   documents = by_document.ranges
   ranges = row_ranges(space, source.size, all, length)
-  deals = [by_document, spans.deal_again(space, 0, 0, documents)]
+  deals = [by_document, spans.deal_again_together(space, 0, documents)]
   spans.release()
 
   dealt = crew.run(space, documents.count, worker => {

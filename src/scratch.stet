@@ -2,42 +2,64 @@
 import file_changes
 import io
 
-// Everything that grows with the input is sized from `memory`, which the workers share equally.
-pub data Space { folder: Path, memory: Size, workers: Workers = 1 }
+// Everything that grows with the input is sized from `memory`. The workers share it equally, apart
+// from what's `set_aside` for the runtime.
+pub data Space { folder: Path, memory: Size, workers: Workers = 1, set_aside: Size = 0 }
 
 // With more, a worker's share wouldn't have room for a few of the longest lines.
 const max_workers = 8
 pub type Workers = Int where 1 <= it <= max_workers
 
-// The runtime holds some memory for each thread. That's allowed for in the first few workers, and
-// comes out of `memory` for the rest.
-const free_workers = 4
-const thread_bytes = 3 << 20
-
-pub fn Space.share(self) -> Size {
-  (@memory - thread_bytes * max(@workers - free_workers, 0)) / @workers
-}
+pub fn Space.share(self) -> Size { (@memory - @set_aside) / @workers }
 
 const min_share = 4 << 20  // With less, blocks are so small that fewer workers are faster.
 const min_input_bytes_each = 1 << 18  // With less, starting a worker takes longer than it saves.
 
+// The runtime holds up to this much for each thread, which is set aside. Where memory is short, a
+// few threads fit in what the program may take for itself.
+const thread_bytes = 2 << 20
+const usual_free_threads = 4
+
 // Shares the memory among as many workers as are worth having.
 pub fn Space.shared(self, cores: Size, input_bytes: Size) -> Space {
-  affordable =
-    min(@memory / min_share, (@memory + free_workers * thread_bytes) / (min_share + thread_bytes))
-  useful = min(affordable, input_bytes / min_input_bytes_each)
-  Space { ..self, workers: min(cores, useful).clamp(1, max_workers) }
+  usual = @shared_among(min(cores, input_bytes / min_input_bytes_each), usual_free_threads)
+  usual.for_documents(input_bytes / 64)
 }
 
-test "each worker gets a useful share, and a small input or memory gets one worker" (
-  megabytes: u8,
-  cores: u8,
-) {
-  alone = Space { folder: ".", memory: Int(megabytes) << 20 }
-  space = alone.shared(cores, 1 << 30)
+// Beyond about the square of a share in kilobytes, buckets have to be dealt out again, and each
+// pass takes all of its share. So that many documents leave no thread free. An input counts as at
+// least one document for each 64 bytes.
+pub fn Space.for_documents(self, documents: Size) -> Space {
+  if @share() >= min_share and documents.isqrt() > @share() >> 10 {
+    @shared_among(@workers, 0)
+  } else {
+    self
+  }
+}
+
+fn Space.shared_among(self, most: Size, free_threads: Size) -> Space {
+  with_threads = (@memory + free_threads * thread_bytes) / (min_share + thread_bytes)
+  workers = min(most, min(@memory / min_share, with_threads)).clamp(1, max_workers)
+  set_aside = if workers == 1 {
+    0
+  } else {
+    min(thread_bytes * workers, @memory - min_share * workers)
+  }
+
+  Space { ..self, workers, set_aside }
+}
+
+test "each worker gets a useful share" (megabytes: u8, cores: u8, input_bytes: Size) {
+  space = Space { folder: ".", memory: Int(megabytes) << 20 }.shared(cores, input_bytes)
   expect space.workers == 1 or (space.workers <= cores and space.share() >= min_share)
-  expect alone.shared(cores, 1000).workers == 1
-  expect Space { ..alone, memory: 16 << 20 }.shared(8, 1 << 30).workers == 4
+}
+
+test "a small input gets one worker, and one that strains the memory gets fewer" {
+  alone = Space { folder: ".", memory: 16 << 20 }
+  expect alone.shared(8, 1000).workers == 1
+  expect alone.shared(8, 900_000_000).for_documents(10_000_000).workers == 4
+  expect alone.shared(8, 2_000_000_000).workers == 2
+  expect alone.shared(8, 900_000_000).for_documents(50_000_000).workers == 2
 }
 
 // Entries and records keep their sizes as u32s, which sets the upper limit.
