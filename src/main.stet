@@ -44,7 +44,6 @@ fn parse_memory(text: Str) -> Size? {
 }
 
 // All the work is inside the save, so an output that can't be written is noticed at the start.
-// All the work is inside the save, so an output that can't be written is noticed at the start.
 fn run(alone: Space, from: Path?, to: Path?) -> Tally {
   var tally = Tally()
   if to is some(path) and is_plain_file(path) {
