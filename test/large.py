@@ -2,6 +2,7 @@
 # Runs the built program, $PROGRAM, on large collections. It starts in an empty folder.
 #
 # The output is checked against the rules themselves, and not against another way of producing it.
+import filecmp
 import os
 import random
 import subprocess
@@ -160,8 +161,16 @@ def run_within_bounds(shape, count, megabytes):
     assert transfers is None or transfers < count / 10
 
 
+# A stream is copied before it's read, and is written by one core, so it takes other paths.
+def pipes_give_the_last_output():
+    command = 'cat in | "$PROGRAM" -m 16M -T spill | cat > piped'
+    subprocess.run(command, shell=True, env=os.environ | {"STET_CORES": "4"})
+    assert filecmp.cmp("out", "piped", shallow=False)
+
+
 if __name__ == "__main__":
     run_within_bounds(mailboxes, 1_000_000, 32)
+    pipes_give_the_last_output()
     run_within_bounds(own_parents, 300_000, 32)
     run_within_bounds(one_folder, 300_000, 16)
     for shape in [mailboxes, one_chain, one_folder, one_circle, small_circles]:
