@@ -18,17 +18,20 @@ fn lines_in_pieces(source: Input, size: Size) -> List<List<u8>> {
   for from in 0..source.size by size {
     source.read_lines(space(), from, from + size, edit piece)
     lines.find(piece)
-    for line in lines.found() { found.push(copy piece.buffer[line.start..line.end]) }
+    for line in lines.found() { found.push(within_limit(piece.buffer[line.start..line.end])) }
   }
 
   found
 }
 
+// Of a line that's too long, only the start has to be read.
+fn within_limit(line: [u8]) -> List<u8> { copy line.first_items(2048) }
+
 fn check_lines(text: Str, size: Size) {
   io.save("in", text)
   var expected = List<List<u8>>()
   io.reader("in").each_line(system.no_limit, line => {
-    if not line.is_empty() { expected.push(copy line) }
+    if not line.is_empty() { expected.push(within_limit(line)) }
   })
 
   expect lines_in_pieces(of_file(io.open("in")), size) == expected
@@ -39,7 +42,7 @@ test "pieces of any size have the lines that the library's reader finds" (tokens
 }
 
 test "a line may go on far beyond its piece, and a block may have many lines" {
-  long = "x".repeat(each(511, 512, 513, 2046))
+  long = "x".repeat(each(511, 512, 513, 2046, 2074))
   check_lines("a\n{long}\r\n{"b\n".repeat(700)}{long}", each(3, 100, 5000))
 }
 
