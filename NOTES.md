@@ -27,5 +27,6 @@ SPEC.md is a short brief, so these were decided here. The owner may want them ot
 - One bad line refuses the whole input, because leaving it out would change other documents' pages. The first 100 that are found are named, and the rest are counted.
 - A line may take 1/256 of `--memory` (1M by default), up to 1G. A longer one refuses the input.
 - Input with 2^31 documents or more, or 2^63 pages or more in all, is refused.
+- An input file is read twice. If its documents' lines change or it's cut short in between, it's refused with exit code 2. Anything that's added to its end during the run is left out.
 - `--out` can't name the input file.
 - Temporary files have no names, and vanish however the run ends. But a run that's killed leaves a hidden draft beside its `--out` file, which a later run removes.
