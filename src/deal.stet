@@ -60,6 +60,8 @@ pub trait Record: Plain {
 }
 
 pub inline fn each_record<T: Record, E>(records: [u8], visit: fn(T) fails E) {
+  require records.size % T.width == 0
+
   for at in 0..records.size by T.width { visit(T.load(records[at..at + T.width])) }
 }
 
