@@ -5,7 +5,8 @@ import os
 import sys
 
 sys.path.insert(0, os.path.join(os.path.dirname(os.path.abspath(__file__)), "..", "test"))
-from large import mailboxes, one_chain, one_circle, one_folder, run_within_bounds, small_circles
+from runs import run_within_bounds
+from samples import *
 
 for shape in [mailboxes, one_chain, one_folder, one_circle, small_circles]:
-    run_within_bounds(shape, 5_000_000, 64)
+    run_within_bounds(shape, Uniform, 5_000_000, 64)
