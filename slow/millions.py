@@ -1,12 +1,26 @@
 #!/usr/bin/env python3
-# Makes test/large.py's checks on five million documents of each shape. It takes some 10 minutes,
-# and gigabytes for the checks. Run it in an empty folder, with the program's path in PROGRAM.
+# Makes test/large.py's checks on five million documents of each shape, and measures the ten million
+# that README.md times. It takes some 15 minutes, and gigabytes for the checks. Run it in an empty
+# folder, with the program's path in PROGRAM.
 import os
+import subprocess
 import sys
 
-sys.path.insert(0, os.path.join(os.path.dirname(os.path.abspath(__file__)), "..", "test"))
-from runs import run_within_bounds
-from samples import *
+HERE = os.path.dirname(os.path.abspath(__file__))
+sys.path.insert(0, os.path.join(HERE, "..", "test"))
+from runs import Run, run_within_bounds, try_collection
+from samples import Uniform, Varied, mailboxes, one_chain, one_circle, one_folder, small_circles
 
-for shape in [mailboxes, one_chain, one_folder, one_circle, small_circles]:
-    run_within_bounds(shape, Uniform, 5_000_000, 64)
+for shape, style, on_four, on_eight in [
+    (mailboxes, Uniform, (241_000, 32_000), (426_000, 35_000)),
+    (mailboxes, Varied, (262_000, 36_000), (475_000, 38_000)),
+    (one_chain, Uniform, (282_000, 43_000), (612_000, 60_000)),
+    (one_folder, Uniform, (200_000, 33_000), (425_000, 94_000)),
+    (one_circle, Uniform, (283_000, 55_000), (401_000, 61_000)),
+    (small_circles, Uniform, (277_000, 55_000), (391_000, 61_000)),
+]:
+    try_collection(shape, style, 5_000_000, Run(64, 4, *on_four), Run(40, 8, *on_eight))
+
+with open("in", "w") as file:
+    subprocess.run([os.path.join(HERE, "mailboxes.py"), "10000000"], stdout=file, check=True)
+assert run_within_bounds(Run(256, 4, 335_000, 46_000), 10_000_000, "out") == 1

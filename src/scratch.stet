@@ -62,6 +62,13 @@ test "a small input gets one worker, and one that strains the memory gets fewer"
   expect alone.shared(8, 900_000_000).for_documents(50_000_000).workers == 2
 }
 
+test "the scripts in test/ get the workers that they're meant to try" {
+  for (megabytes, cores) in [(16, 4), (32, 4), (256, 4), (40, 8), (256, 8)] {
+    space = Space { folder: ".", memory: megabytes << 20 }.shared(cores, each(30, 140) << 20)
+    expect space.for_documents(1_000_000).workers == cores
+  }
+}
+
 // Entries and records keep their sizes as u32s, which sets the upper limit.
 pub fn Space.max_line_bytes(self) -> Size { min(@memory / 256, 1 << 30) }
 

@@ -1,59 +1,88 @@
 # Runs the built program, $PROGRAM, on a large collection in the working folder, and checks it.
+import ctypes
 import filecmp
 import os
 import subprocess
 import sys
+from typing import NamedTuple
 
 from rules import check
 from samples import generate
 
 MEGABYTE = 1 << 20
 RUNTIME_BYTES = 8 * MEGABYTE  # The program's code, stacks and allocator aren't in --memory.
+PR_SET_CHILD_SUBREAPER = 36
 
 
-# A child's peak memory counts its parent's at the fork, so the large lists live in other processes.
-def in_own_process(function, *arguments):
-    sys.stdout.flush()
-    child = os.fork()
-    if child == 0:
-        function(*arguments)
-        sys.exit(0)
-    assert os.waitpid(child, 0)[1] == 0
+# A run's options, and how many reads and writes it's known to make. They vary by about 2% from run
+# to run. If a change moves them, find out why before you change the numbers.
+class Run(NamedTuple):
+    megabytes: int
+    cores: int
+    reads: int
+    writes: int
 
 
-# Counts the reads and writes of a process that has ended. Only Linux says.
-def count_transfers(pid):
+def environment(cores):
+    return os.environ | {"STET_CORES": str(cores)}
+
+
+# A child's peak memory counts its parent's at the fork, and Python alone takes more than a run at
+# 1M may. So a shell forks the program, which starts once the shell has left it to this process.
+def start_adopted(command, cores):
+    assert ctypes.CDLL(None).prctl(PR_SET_CHILD_SUBREAPER, ctypes.c_ulong(1), 0, 0, 0) == 0
+    script = 'exec 3<&0; (read go <&3; exec "$@") & echo $!'
+    pipes = {"stdin": subprocess.PIPE, "stdout": subprocess.PIPE}
+    shell = subprocess.Popen(["sh", "-c", script, "sh", *command], env=environment(cores), **pipes)
+    pid = int(shell.stdout.readline())
+    shell.wait()
+    shell.stdin.close()
+    return pid
+
+
+def is_near(found, known):
+    return abs(found - known) <= known / 10
+
+
+# Runs the program on the `count` documents in the file "in", and returns its exit code. It checks
+# the memory and the use of the disk, which only Linux can measure.
+def run_within_bounds(run, count, out):
+    os.makedirs("spill", exist_ok=True)
+    command = [os.environ["PROGRAM"], "in", "-o", out, "-m", f"{run.megabytes}M", "-T", "spill"]
     if sys.platform != "linux":
-        return None
+        return subprocess.run(command, env=environment(run.cores)).returncode
+
+    pid = start_adopted(command, run.cores)
     os.waitid(os.P_PID, pid, os.WEXITED | os.WNOWAIT)
     counts = dict(line.split(":") for line in open(f"/proc/{pid}/io"))
-    return int(counts["syscr"]) + int(counts["syscw"])
-
-
-# Returns the program's peak memory in bytes, and its number of reads and writes.
-def run(shape, style, count, megabytes):
-    in_own_process(generate, shape, style, count)
-    os.makedirs("spill", exist_ok=True)
-    command = [os.environ["PROGRAM"], "in", "-o", "out", "-m", f"{megabytes}M", "-T", "spill"]
-    process = subprocess.Popen(command, env=os.environ | {"STET_CORES": "4"})
-    transfers = count_transfers(process.pid)
-    _, status, usage = os.wait4(process.pid, 0)
+    _, status, usage = os.wait4(pid, 0)
+    peak, reads, writes = usage.ru_maxrss * 1024, int(counts["syscr"]), int(counts["syscw"])
+    print(f"{run}: {peak / MEGABYTE:.1f}M, {reads} reads, {writes} writes", flush=True)
+    assert peak <= run.megabytes * MEGABYTE + RUNTIME_BYTES
+    assert is_near(reads, run.reads) and is_near(writes, run.writes)
     assert os.listdir("spill") == []
-    in_own_process(check, os.waitstatus_to_exitcode(status))
-    return usage.ru_maxrss * (1 if sys.platform == "darwin" else 1024), transfers
+
+    # Following links around the disk would take a read or more for each document. With little
+    # memory for so many, blocks are smaller and there are more passes.
+    is_cramped = run.megabytes * MEGABYTE < 12 * count
+    assert reads + writes < count / (2.5 if is_cramped else 10)
+    return os.waitstatus_to_exitcode(status)
 
 
-def run_within_bounds(shape, style, count, megabytes):
-    peak, transfers = run(shape, style, count, megabytes)
-    print(f"{shape.__name__}: {peak / MEGABYTE:.1f}M of {megabytes}M, {transfers} reads and writes")
-    assert peak <= megabytes * MEGABYTE + RUNTIME_BYTES
-
-    # Following links around the disk would take about one read for each document.
-    assert transfers is None or transfers < count / 10
+# The first run's output is checked against the rules, and the others' have to be the same.
+def try_collection(shape, style, count, *runs):
+    print(f"{count} documents, {shape.__name__}, {style.__name__}", flush=True)
+    generate(shape, style, count)
+    exit_code = run_within_bounds(runs[0], count, "out")
+    check(exit_code)
+    for run in runs[1:]:
+        assert run_within_bounds(run, count, "again") == exit_code
+        assert filecmp.cmp("out", "again", shallow=False)
 
 
 # A stream is copied before it's read, and is written by one core, so it takes other paths.
 def pipes_give_the_last_output():
-    command = 'cat in | "$PROGRAM" -m 16M -T spill | cat > piped'
-    subprocess.run(command, shell=True, env=os.environ | {"STET_CORES": "4"})
-    assert filecmp.cmp("out", "piped", shallow=False)
+    for megabytes, cores in [(16, 4), (40, 8)]:
+        command = f'cat in | "$PROGRAM" -m {megabytes}M -T spill | cat > piped'
+        subprocess.run(command, shell=True, env=environment(cores))
+        assert filecmp.cmp("out", "piped", shallow=False)
