@@ -8,6 +8,7 @@ import ./input { Input, Line, Lines, Piece }
 import ./quick_parse
 import ./refusal { Refused, max_documents }
 import ./scratch { Space }
+import ./hashing { Seed, finish_hash, words_of }
 
 // A record's body is a document's number, as four bytes, and then a text.
 // - An id's number has `is_id` set, and its text is the id and a NUL.
@@ -255,53 +256,4 @@ fn add_spans(
     span.add_to(edit spans, u32(first + done))
     done = end
   }
-}
-
-// Each run hashes in its own way, so that no input can be made to crowd one bucket.
-data Seed { low: u64, high: u64 }
-
-fn Seed.random() -> Seed {
-  bytes = Random.bytes(16)
-  Seed { low: bytes.load_le64(0), high: bytes.load_le64(8) }
-}
-
-inline fn Seed.hash(self, padded: [u8], size: Size) -> u32 {
-  var state = @low
-  for at in 0..size by 16 {
-    state = @stir(state, words_of(padded[at..], min(size - at, 16)))
-  }
-
-  finish_hash(state)
-}
-
-inline fn Seed.stir(self, state: u64, words: Words) -> u64 {
-  (low, high) = (words.low ^ state, words.high ^ @high)
-  (low *% high) ^ low.mul_high(high)
-}
-
-inline fn finish_hash(state: u64) -> u32 { u32((state *% 0x9e37_79b9_7f4a_7c15) >> 32) }
-
-// Up to 16 bytes of an id, padded with NULs, which no id has.
-data Words { low: u64, high: u64 }
-
-// The 16 bytes from `16 - n` are a mask for the first `n` of 16.
-const window: [u8; 32] = window_of_masks()
-
-fn window_of_masks() -> [u8; 32] {
-  var bytes = [u8(0); 32]
-  bytes[..16].fill(255)
-  bytes
-}
-
-inline fn words_of(padded: [u8], size: Size) -> Words {
-  (bytes, mask) = (padded[..16], window[16 - size..][..16])
-  Words {
-    low: bytes.load_le64(0) & mask.load_le64(0),
-    high: bytes.load_le64(8) & mask.load_le64(8),
-  }
-}
-
-inline fn Words.store(self, edit bytes: [u8], at: Size) {
-  bytes.store_le64(at, @low)
-  bytes.store_le64(at + 8, @high)
 }
