@@ -1,7 +1,7 @@
 // The second pass. It sorts the links by parent and date, and so lists each document's children.
 import ./buffers { make_room }
 import ./crew
-import ./deal { Bits, Deal, Dealer }
+import ./deal { Bits, Deal, Dealer, Record }
 import ./links { is_id, text_at }
 import ./refusal { Refused }
 import ./scratch { Space }
@@ -15,7 +15,9 @@ pub const collection: u32 = 0
 
 // A list is whole families, in no particular order, as numbers of four bytes. A family is its
 // parent's number, with `is_id` set, and then its children's in order.
-pub data Families { lists: List<Spool>, parents: Parents, first_stray: u32? }
+pub data Families { lists: List<Spool>, parents: Parents }
+
+pub data Stray { document: u32 }
 
 pub fn Families.release(take self) {
   for list in take @lists { list.release() }
@@ -53,19 +55,22 @@ pub fn Parents.new(space: Space, documents: Size, take lists: List<Spool>) -> Pa
 // What one worker finds.
 type Findings { families: spool.Writer, parents: spool.Writer, strays: Dealer }
 
-// Takes the links of this many documents. Fails with `Refused` if two have the same id.
-pub fn find(space: Space, documents: Size, take by_parent: Deal, take top_level: Deal) -> Families {
+// Takes the links of this many documents, and also returns the Strays, in one bucket. Fails with
+// `Refused` if two have the same id.
+pub fn find(
+  space: Space,
+  documents: Size,
+  take by_parent: Deal,
+  take top_level: Deal,
+) -> (Families, Deal) {
   deals = [by_parent]
   found = crew.run(space, deals[0].ranges.count, worker => sort_buckets(space, worker, deals))
   deal.release_all(deals)
 
-  strays = Deal { layout: :sized, ranges: deal.one_bucket, hands: found.map(all => all.2) }
-  (top, first_stray) = list_collection(space, [top_level, strays])
-  Families {
-    lists: found.map(all => all.0) + [top],
-    parents: Parents(space, documents, found.map(all => all.1)),
-    first_stray,
-  }
+  unmatched = Deal { layout: :sized, ranges: deal.one_bucket, hands: found.map(all => all.2) }
+  (top, strays) = list_collection(space, [top_level, unmatched])
+  parents = Parents(space, documents, found.map(all => all.1))
+  (Families { lists: found.map(all => all.0) + [top], parents }, strays)
 }
 
 fn sort_buckets(space: Space, worker: Size, deals: [Deal]) -> (Spool, Spool, deal.Hand) {
@@ -150,16 +155,27 @@ fn Findings.add_sorted(edit self, take records: text_sort.Sorted) {
   }
 }
 
-// Returns the collection's own family, and the first stray in it.
-fn list_collection(space: Space, take deals: [Deal; 2]) -> (Spool, u32?) {
+// Returns the collection's own family, and the Strays in it.
+fn list_collection(space: Space, take deals: [Deal; 2]) -> (Spool, Deal) {
   var sorted = sort_on_disk(Space { ..space, workers: 1 }, deals, 0)
-  var family = spool.Writer(space, 0), first_stray: u32? = none
+  var family = spool.Writer(space, 0)
+  var strays = Dealer(space, 0, deal.one_bucket, space.share() / 64)
   family.add((collection | is_id).le_bytes())
   while sorted.advance() {
-    if first_stray is none and sorted.key()[0] != 0 { first_stray = sorted.value().load_le32(0) }
+    if sorted.key()[0] != 0 { strays.add(Stray { document: sorted.value().load_le32(0) }) }
     family.add(sorted.value())
   }
 
   deal.release_all(deals)
-  (family.finish(), first_stray)
+  (family.finish(), deal.of<Stray>(deal.one_bucket, [strays.finish()]))
+}
+
+pub Stray is Record {
+  width = 4
+
+  fn key(self) -> u32 { @document }
+
+  inline fn store(self, edit bytes: [u8]) { bytes.store_le32(0, @document) }
+
+  inline fn load(bytes: [u8]) -> Stray { Stray { document: bytes.load_le32(0) } }
 }

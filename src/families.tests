@@ -1,7 +1,7 @@
 import random
 import system { FakeDisk }
 import ./crew { JobList, Jobs }
-import ./helpers { families_of }
+import ./helpers { families_of, input_of }
 import ./spool { Scratch, Store }
 
 // In the smaller memory, a family of a hundred is sorted on disk.
@@ -33,9 +33,13 @@ fn children_of(found: Families) -> Map<u32, List<u32>> {
 
 test "the collection has the top level by date, and then the strays by their parents' ids" {
   lines = ["a,z,,1", "b,aa,,1", "c,,,1", "d,z,2024-01-01,1", "e,a,,1", "f,,2024-01-01,1"]
-  found = families_of(either_space(), lines)
+  space = either_space()
+  linked = links.read(space, input_of(lines))
+  (found, strays) = find(space, linked.count, linked.by_parent, linked.top_level)
   expect children_of(found) == Map<u32, List<u32>>.of_pairs([(0, [6, 3, 2, 4, 1]), (1, [5])])
-  expect found.first_stray == 2
+  var listed = List<u32>(), buffer = List<u8>()
+  strays.each(0, edit buffer, (stray: Stray) => listed.push(stray.document))
+  expect listed.sorted() == [1, 2, 4]
   expect [1, 2, 3, 4, 5, 6].filter(number => found.parents.may_have(u32(number))) == [1]
 }
 
@@ -78,7 +82,8 @@ test "ids that have the same hash are told apart" {
   }
 
   by_parent = Deal { layout: :sized, ranges: deal.one_bucket, hands: [dealer.finish()] }
-  found = find(space, 5, by_parent, Deal { layout: :sized, ranges: deal.one_bucket, hands: [] })
+  (found, _) =
+    find(space, 5, by_parent, Deal { layout: :sized, ranges: deal.one_bucket, hands: [] })
   expect children_of(found) == Map<u32, List<u32>>.of_pairs([(0, [5]), (2, [4])])
 }
 

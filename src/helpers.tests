@@ -16,21 +16,13 @@ pub fn input_of(lines: [Str]) -> Input {
 
 pub fn families_of(space: Space, lines: [Str]) -> Families {
   found = links.read(space, input_of(lines))
-  families.find(space, found.count, found.by_parent, found.top_level)
+  families.find(space, found.count, found.by_parent, found.top_level).0
 }
 
 // The first reading is of `source`, and the second of `again`.
 pub fn rows_of(space: Space, source: Input, again: Input) -> Rows {
   found = links.read(space, source)
-  lists = families.find(space, found.count, found.by_parent, found.top_level)
-  first_stray = lists.first_stray
+  (lists, strays) = families.find(space, found.count, found.by_parent, found.top_level)
   all = Totals { rows: found.count, pages: found.pages }
-  rows.deal_out(
-    space,
-    again,
-    all,
-    found.spans,
-    positions.find(space, found.count, lists),
-    first_stray,
-  )
+  rows.deal_out(space, again, all, found.spans, positions.find(space, found.count, lists), strays)
 }

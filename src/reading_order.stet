@@ -25,16 +25,10 @@ fn run_passes(first_space: Space, source: Input) -> ReadingOrder {
   links.Links { header, count, pages, by_parent, top_level, spans } =
     links.read(first_space, source)
   space = first_space.for_documents(count)
-  lists = families.find(space, count, by_parent, top_level)
-  first_stray = lists.first_stray
+  (lists, strays) = families.find(space, count, by_parent, top_level)
   found = positions.find(space, count, lists)
   all = Totals { rows: count, pages }
-  ReadingOrder {
-    space,
-    header,
-    all,
-    rows: rows.deal_out(space, source, all, spans, found, first_stray),
-  }
+  ReadingOrder { space, header, all, rows: rows.deal_out(space, source, all, spans, found, strays) }
 }
 
 const turn_ended = tasks.Notify.new()

@@ -2,6 +2,7 @@
 import ./buffers { make_room }
 import ./crew
 import ./deal { Bits, Deal, Dealer, Hand, Ranges }
+import ./families { Stray }
 import ./input { Input, Lines, Piece }
 import ./links { Span }
 import ./positions { Position, Positions }
@@ -43,13 +44,18 @@ pub fn deal_out(
   all: Totals,
   take spans: Deal,
   take found: Positions,
-  first_stray: u32?,
+  take strays: Deal,
 ) -> Rows {
   Positions { by_document, length } = take found
   documents = by_document.ranges
   ranges = row_ranges(space, source.size, all, length)
-  deals = [by_document, spans.deal_again_together(space, 0, documents)]
-  spans.release()
+  deals = [
+    by_document,
+    spans.deal_again_together(space, 0, documents),
+    strays.deal_again_together(space, 0, documents),
+  ]
+
+  deal.release_all([spans, strays])
 
   dealt = crew.run(space, documents.count, worker => {
     var placer = Placer {
@@ -64,7 +70,7 @@ pub fn deal_out(
       worker,
       deals,
       (_, _) => links.span_bits(space),
-      (narrow, part) => { placer.add_part(source, narrow, part, first_stray) },
+      (narrow, part) => { placer.add_part(source, narrow, part) },
     )
 
     placer.finish()
@@ -90,17 +96,17 @@ type Placer {
   lines: Lines = Lines(),
 }
 
-// `deals` are the Positions and the Spans.
-fn Placer.add_part(edit self, source: Input, deals: [Deal], part: Size, first_stray: u32?) {
+// `deals` are the Positions, the Spans and the Strays.
+fn Placer.add_part(edit self, source: Input, deals: [Deal], part: Size) {
   (first, count) = (deals[0].ranges.first_key(part), deals[0].ranges.keys_in(part))
   make_room(edit @positions, count, 0)
   deals[0].each(part, edit @buffer, (found: Position) => {
     @positions[found.document - first] = found.position
   })
 
-  if first_stray is some(stray) and first <= stray < first + count {
-    @strays_from = @positions[stray - first]
-  }
+  deals[2].each(part, edit @buffer, (stray: Stray) => {
+    @strays_from = min(@strays_from, @positions[stray.document - first])
+  })
 
   var spans = List<u8>()
   deals[1].each_block(part, edit spans, (edit block) => deal.each_sized(block, (document, body) => {
