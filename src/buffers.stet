@@ -9,6 +9,7 @@ const huge_page_bytes = 2 << 20
 
 pub trait Item: Plain { const item_bytes: Size }
 
+pub Bool is Item { item_bytes = 1 }
 pub u8 is Item { item_bytes = 1 }
 pub u32 is Item { item_bytes = 4 }
 pub u64 is Item { item_bytes = 8 }

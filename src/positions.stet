@@ -37,8 +37,9 @@ data Leaf { step: u32, document: u32, offset: u32 }
 data Fold { step: u32, offset: u32 }
 
 // Positions in the tour are below its `length`. The next two numbers stand for the documents that
-// it doesn't reach: those that hang from a circle, and those that are in one.
-pub data Position { document: u32, position: u32 }
+// it doesn't reach: those that hang from a circle, and those that are in one. `leaving`
+// is where the tour leaves the document, and is only there to be checked.
+pub data Position { document: u32, position: u32, leaving: u32 }
 pub data Positions { by_document: Deal, length: u32 }
 
 pub fn find(space: Space, documents: Size, take found: Families) -> Positions {
@@ -217,14 +218,15 @@ fn restore(space: Space, worker: Size, ranked: [Deal; 3], length: u32, ranges: R
     // All that a leaf outside the tour can do is hang from a circle.
     deals[2].each(part, edit block, (leaf: Leaf) => {
       position = min(place_after(places[leaf.step - first], leaf.offset, length), length)
-      positions.add(Position { document: leaf.document, position })
+      positions.add(Position { document: leaf.document, position, leaving: position + 1 })
     })
 
     deal.each_record(buffer[..size], (found: Place) => {
       document = found.step >> 1
       if found.step != enter(document) or document == collection { return }
-      position = position_of(found.place, places[leave(document) - first], length)
-      positions.add(Position { document, position })
+      leaving = places[leave(document) - first]
+      position = position_of(found.place, leaving, length)
+      positions.add(Position { document, position, leaving })
     })
   })
 
@@ -317,16 +319,21 @@ Fold is Record {
 }
 
 pub Position is Record {
-  width = 8
+  width = 12
 
   fn key(self) -> u32 { @document }
 
   inline fn store(self, edit bytes: [u8]) {
     bytes.store_le32(0, @document)
     bytes.store_le32(4, @position)
+    bytes.store_le32(8, @leaving)
   }
 
   inline fn load(bytes: [u8]) -> Position {
-    Position { document: bytes.load_le32(0), position: bytes.load_le32(4) }
+    Position {
+      document: bytes.load_le32(0),
+      position: bytes.load_le32(4),
+      leaving: bytes.load_le32(8),
+    }
   }
 }

@@ -1,4 +1,6 @@
-// Reads the input a second time, and deals out its lines by their documents' positions.
+// Reads the input a second time, and deals out its lines by their documents' positions. Only
+// here do the lines meet their positions, so this is also where the tour is checked.
+import ./audit { Audit, Stay }
 import ./buffers { make_room }
 import ./crew
 import ./deal { Bits, Deal, Dealer, Hand, Ranges }
@@ -37,7 +39,7 @@ fn row_ranges(space: Space, input_bytes: Size, all: Totals, length: u32) -> Rang
   Ranges(0, length, min(bits, table_bits(space)), slot_bytes(space))
 }
 
-// Fails if the lines aren't the ones that the spans were made from.
+// Fails if the lines aren't the ones that the spans were made from. Panics if the tour is wrong.
 pub fn deal_out(
   space: Space,
   source: Input,
@@ -46,6 +48,8 @@ pub fn deal_out(
   take found: Positions,
   take strays: Deal,
 ) -> Rows {
+  claim if succeeds { last Audit.passes returned true }
+
   Positions { by_document, length } = take found
   documents = by_document.ranges
   ranges = row_ranges(space, source.size, all, length)
@@ -57,12 +61,13 @@ pub fn deal_out(
 
   deal.release_all([spans, strays])
 
+  blank = Audit(length)
   dealt = crew.run(space, documents.count, worker => {
     var placer = Placer {
       placed: Dealer(space, worker, ranges, min(slot_bytes(space), 2 * source.size)),
       unplaced: Dealer(space, worker, deal.one_bucket, space.share() / 64),
       length,
-      strays_from: length,
+      audit: blank,
     }
 
     deal.work_through(
@@ -77,11 +82,14 @@ pub fn deal_out(
   })
 
   deal.release_all(deals)
+  var whole = copy blank
+  for (_, _, share) in dealt { whole.merge(share) }
+  if not whole.passes() { panic("the tour failed its check") }
   Rows {
     placed: Deal { layout: :sized, ranges, hands: dealt.map(it => it.0) },
     unplaced: Deal { layout: :sized, ranges: deal.one_bucket, hands: dealt.map(it => it.1) },
     length,
-    strays_from: dealt.map(it => it.2).min() else length,
+    strays_from: whole.strays_from,
   }
 }
 
@@ -89,8 +97,9 @@ type Placer {
   placed: Dealer,
   unplaced: Dealer,
   length: u32,
-  strays_from: u32,
-  positions: List<u32> = [],
+  audit: Audit,
+  stays: List<Stay> = [],
+  are_strays: List<Bool> = [],
   buffer: List<u8> = [],
   piece: Piece = Piece {},
   lines: Lines = Lines(),
@@ -99,13 +108,15 @@ type Placer {
 // `deals` are the Positions, the Spans and the Strays.
 fn Placer.add_part(edit self, source: Input, deals: [Deal], part: Size) {
   (first, count) = (deals[0].ranges.first_key(part), deals[0].ranges.keys_in(part))
-  make_room(edit @positions, count, 0)
+  make_room(edit @stays, count, Stay { entering: 0, leaving: 0 })
   deals[0].each(part, edit @buffer, (found: Position) => {
-    @positions[found.document - first] = found.position
+    @stays[found.document - first] = Stay { entering: found.position, leaving: found.leaving }
   })
 
+  make_room(edit @are_strays, count, false)
+  @are_strays.fill(false)
   deals[2].each(part, edit @buffer, (stray: Stray) => {
-    @strays_from = min(@strays_from, @positions[stray.document - first])
+    @are_strays[stray.document - first] = true
   })
 
   var spans = List<u8>()
@@ -114,13 +125,14 @@ fn Placer.add_part(edit self, source: Input, deals: [Deal], part: Size) {
     source.read_exactly(span.at, span.size, edit @piece)
     if input.checksum(@piece.text()) != span.checksum { fail source.changed() }
     @lines.find(@piece)
+    @audit_lines(document - first)
     @add_lines(document - first, span.pages)
   }))
 }
 
 simd fn Placer.add_lines(edit self, first: Size, pages: [u8]) {
   for index, line in @lines.found() {
-    (position, size) = (@positions[first + index], Int(line.end) - line.start)
+    (position, size) = (@stays[first + index].entering, Int(line.end) - line.start)
     edit dealer = if position < @length { @placed } else { @unplaced }
     dealer.add_sized(position, 1 + size, (edit body) => {
       body[0] = pages[index]
@@ -129,7 +141,18 @@ simd fn Placer.add_lines(edit self, first: Size, pages: [u8]) {
   }
 }
 
-fn Placer.finish(take self) -> (Hand, Hand, u32) {
-  Placer { placed, unplaced, strays_from, .. } = take self
-  (placed.finish(), unplaced.finish(), strays_from)
+// This is fastest as a loop of its own, on a local copy.
+simd fn Placer.audit_lines(edit self, first: Size) {
+  var so_far = @audit
+  (stays, are_strays) = (@stays[first..][..@lines.count], @are_strays[first..][..@lines.count])
+  for index, line in @lines.found() {
+    so_far.add(@piece.buffer[line.start..], stays[index], are_strays[index])
+  }
+
+  @audit = so_far
+}
+
+fn Placer.finish(take self) -> (Hand, Hand, Audit) {
+  Placer { placed, unplaced, audit, .. } = take self
+  (placed.finish(), unplaced.finish(), audit)
 }

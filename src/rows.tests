@@ -1,5 +1,8 @@
 import io
+import runtime
+import sim
 import system { FakeDisk }
+import tasks
 import ./crew { JobList, Jobs }
 import ./helpers { input_of, rows_of, small_space }
 import ./spool { Scratch, Store }
@@ -35,4 +38,24 @@ test "an input that has changed by the second reading is refused, but it may hav
 
   expect listed(rows_of(small_space(), source, input_of(["a,,,1,x", "b"])).placed)
     == [(0, "a,,,1,x")]
+}
+
+// Deals out the rows of one collection by the tour of another, whose lines are in the same order.
+fn deal_by_tour_of(other: [Str], lines: [Str]) {
+  space = Space { ..small_space(), workers: 1 }
+  (source, linked) = (input_of(lines), links.read(space, input_of(lines)))
+  (_, strays) = families.find(space, linked.count, linked.by_parent, linked.top_level)
+  found = positions.find(space, other.size, helpers.families_of(space, other))
+  _ = deal_out(space, source, Totals { rows: linked.count, pages: 0 }, linked.spans, found, strays)
+}
+
+test "a wrong tour stops the run" {
+  lines: [Str] = ["a,,,0", "b,,,0", "c,a,,0"]
+  deal_by_tour_of(lines, lines)
+  wrong = each("c,b,,0", "c,,,0")
+  sim.allow_panics(1)
+  expect tasks.isolated(
+    () => deal_by_tour_of([lines[0], lines[1], wrong], lines)
+  ) fails tasks.StopReport { .. }
+  expect runtime.last_stop()?.message == "the tour failed its check"
 }
