@@ -3,9 +3,11 @@
 // At each position, the tour is inside one document, or at the top. Entering a document moves it
 // from the parent to that document, and leaving moves it back. So each move should start at the
 // stop where another ended, apart from the first and the last. Then the positions have no gap or
-// repeat, and they're in family order.
+// repeat, and they're in family order, as audit_proofs.stet shows.
 //
 // To compare the stops would take another sort, so this compares two sums of their hashes.
+part audit_proofs
+
 import masks
 import ./buffers
 import ./hashing { Seed, words_of }

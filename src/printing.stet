@@ -1,4 +1,5 @@
 // Puts one bucket of rows in order, and prints each with four columns in front.
+import ./audit
 import ./buffers { make_room }
 import ./deal { Deal }
 import ./document { PageCount }
@@ -104,6 +105,13 @@ simd fn put_in_order(rows: [u8], size: Size, first: Size, edit offsets: [u32]) -
   Totals { rows: count, pages }
 }
 
+// A position counts the documents that were entered, and those of them that were left again.
+inline fn depth_of(row: Int, position: u32) -> Int {
+  claim result == audit.depth_at(row, position)
+
+  2 * row - position
+}
+
 // Returns the size of what it printed.
 simd fn print_rows(
   rows: [u8],
@@ -122,8 +130,7 @@ simd fn print_rows(
     position = deal.key_at(rows, offset)
     (from, to) = deal.body_at(rows, offset)
 
-    // A position counts the documents that were entered, and those of them that were left again.
-    depth = 2 * (start.rows + index) - position
+    depth = depth_of(start.rows + index, position)
     if 0 <= depth < 10 {
       out.store_le16(at, u16('0' + depth + 256 * '\t'))
       at += 2
