@@ -4,6 +4,8 @@
 // that to their neighbors' buckets. The last rounds are in memory. When every ring has shrunk to
 // one step, the rounds are undone in reverse, and each step takes its place from the step that it
 // came after.
+part splicing_proofs
+
 import ./buffers { make_room }
 import ./crew
 import ./deal { Bits, Deal, Dealer, Hand, Ranges, Record }
@@ -30,7 +32,31 @@ pub data Place { step: u32, place: u32 }
 pub data Ranking { places: Deal, length: u32 }
 
 pub inline fn place_after(place: u32, offset: u32, length: u32) -> u32 {
+  claim if Int(place) + offset <= length { result == Int(place) + offset }
+  claim if place >= length { result == place }
+
   if place < length { place + offset } else { place }
+}
+
+// What a step tells its neighbors as it goes.
+inline fn Step.farewell(self) -> (NewNext, NewPrevious) {
+  (
+    NewNext { step: @previous, next: @next, added: @length },
+    NewPrevious { step: @next, previous: @previous },
+  )
+}
+
+// The step once its next has gone, and the splice that will undo that.
+inline fn Step.skipping(self, change: NewNext) -> (Step, Splice) {
+  (
+    Step { ..self, next: change.next, length: @length + change.added },
+    Splice { step: @id, removed: @next, offset: @length },
+  )
+}
+
+// Takes the place of the step that stayed, and returns that of the one that was removed.
+inline fn Splice.restored(self, place: u32, length: u32) -> Place {
+  Place { step: @removed, place: place_after(place, @offset, length) }
 }
 
 // Each round shuffles the steps in another way, but leaves the anchor at 0. No two steps tie, since
@@ -181,11 +207,9 @@ fn change_nexts(edit steps: [u8], table: [u32], first: Size, edit changes: [u8])
     edit record = changes[change_at..change_at + NewNext.width]
     change = NewNext.load(record)
     at = offset_of(steps, table, first, change.step)
-    step = Step.load(steps[at..at + Step.width])
-    Splice { step: step.id, removed: step.next, offset: step.length }.store(edit record)
-    Step { ..step, next: change.next, length: step.length + change.added }.store(
-      edit steps[at..at + Step.width]
-    )
+    (step, splice) = Step.load(steps[at..at + Step.width]).skipping(change)
+    splice.store(edit record)
+    step.store(edit steps[at..at + Step.width])
   }
 }
 
@@ -213,8 +237,9 @@ fn choose(
     deal.each_record(batch[..gone], (step: Step) => if step.next == step.id {
       rings.add(step.id.le_bytes())
     } else {
-      new_previouses.add(NewPrevious { step: step.next, previous: step.previous })
-      new_nexts.add(NewNext { step: step.previous, next: step.next, added: step.length })
+      (new_next, new_previous) = step.farewell()
+      new_previouses.add(new_previous)
+      new_nexts.add(new_next)
     })
   }
 
@@ -246,7 +271,8 @@ fn rank_the_rest(space: Space, left: Deal, take rings: List<Spool>) -> Ranking {
   }
 
   for splice in reverse splices {
-    places[splice.removed] = place_after(places[splice.step], splice.offset, length)
+    found = splice.restored(places[splice.step], length)
+    places[found.step] = found.place
   }
 
   var dealer = Dealer(space, 0, left.ranges, slot_bytes(space))
@@ -286,11 +312,11 @@ fn splice_in_memory(edit steps: [Step]) -> (List<Splice>, List<u32>) {
     chosen = left.filter(id => is_spliced_out(steps[id], round))
     left.retain(id => not is_spliced_out(steps[id], round))
     for id in chosen {
-      step = steps[id]
-      splices.push(Splice { step: step.previous, removed: id, offset: steps[step.previous].length })
-      steps[step.previous].next = step.next
-      steps[step.previous].length += step.length
-      steps[step.next].previous = step.previous
+      (new_next, new_previous) = steps[id].farewell()
+      (step, splice) = steps[new_next.step].skipping(new_next)
+      splices.push(splice)
+      steps[new_next.step] = step
+      steps[new_previous.step].previous = new_previous.previous
     }
 
     rings.extend(left.filter(id => steps[id].next == id))
@@ -311,8 +337,7 @@ fn restore(space: Space, worker: Size, deals: [Deal; 2], length: u32) -> Hand {
     places.add_block(buffer[..size], size / Place.width)
     first = narrow[0].ranges.first_key(part)
     narrow[1].each(part, edit buffer, (splice: Splice) => {
-      place = place_after(table[splice.step - first], splice.offset, length)
-      places.add(Place { step: splice.removed, place })
+      places.add(splice.restored(table[splice.step - first], length))
     })
   })
 
