@@ -9,6 +9,8 @@
 // hand:
 // - A leaf, which is a document with no children, becomes part of the step before it.
 // - If all of a document's children are leaves, leaving it becomes part of entering it: a fold.
+part positions_proofs
+
 import ./buffers { make_room }
 import ./crew { Jobs }
 import ./deal { Deal, Dealer, Hand, Ranges, Record }
@@ -88,6 +90,37 @@ inline fn Chain.new(parent: u32) -> Chain {
   Chain { parent, latest: enter(parent), length: own_length(parent), inside }
 }
 
+inline fn Chain.with_leaf(self, document: u32) -> (Chain, Leaf) {
+  (Chain { ..self, length: @length + 2 }, Leaf { step: @latest, document, offset: @length })
+}
+
+// A branch is a child that may have children. This also returns the last one's finished record.
+inline fn Chain.with_branch(self, document: u32) -> (Chain, Outside?) {
+  (inside, outside) = @linked_to(enter(document))
+  longer = Chain {
+    parent: @parent,
+    latest: leave(document),
+    before_latest: @latest,
+    length: 1,
+    inside,
+  }
+
+  (longer, outside)
+}
+
+inline fn Chain.closed(self) -> (Inside, Outside?) {
+  (inside, outside) = @linked_to(if @latest == enter(@parent) { 0 } else { leave(@parent) })
+  (Inside { ..inside, last: @latest }, outside)
+}
+
+inline fn Chain.linked_to(self, next: u32) -> (Inside, Outside?) {
+  if @latest == enter(@parent) {
+    (Inside { ..@inside, first: next, leaves: @length - own_length(@parent) }, none)
+  } else {
+    (@inside, Outside { step: @latest - 1, before: @before_latest, after: next, length: @length })
+  }
+}
+
 // Returns hands of Outsides, Insides and Leaves.
 fn chain_lists(space: Space, worker: Size, ranges: Ranges, found: Families) -> (Hand, Hand, Hand) {
   slots = min(splicing.slot_bytes(space), found.lists.sum(list => list.size))
@@ -126,31 +159,23 @@ fn Chainer.add_piece(edit self, parents: Parents, piece: [u8], unfinished: Chain
       @close(chain)
       chain = Chain(number ^ is_id)
     } else if parents.may_have(number) {
-      @link(edit chain, enter(number))
-      (chain.before_latest, chain.latest, chain.length) = (chain.latest, leave(number), 1)
+      (longer, outside) = chain.with_branch(number)
+      if outside is some(done) { @outsides.add(done) }
+      chain = longer
     } else {
-      @leaves.add(Leaf { step: chain.latest, document: number, offset: chain.length })
-      chain.length += 2
+      (longer, leaf) = chain.with_leaf(number)
+      @leaves.add(leaf)
+      chain = longer
     }
   }
 
   chain
 }
 
-inline fn Chainer.link(edit self, edit chain: Chain, next: u32) {
-  if chain.latest == enter(chain.parent) {
-    chain.inside.first = next
-    chain.inside.leaves = chain.length - own_length(chain.parent)
-  } else {
-    step = chain.latest - 1
-    @outsides.add(Outside { step, before: chain.before_latest, after: next, length: chain.length })
-  }
-}
-
 inline fn Chainer.close(edit self, finished: Chain) {
-  var chain = finished
-  @link(edit chain, if chain.latest == enter(chain.parent) { 0 } else { leave(chain.parent) })
-  @insides.add(Inside { ..chain.inside, last: chain.latest })
+  (inside, outside) = finished.closed()
+  if outside is some(done) { @outsides.add(done) }
+  @insides.add(inside)
 }
 
 type Builder { steps: Dealer, changes: Dealer, folds: Dealer }
@@ -191,16 +216,56 @@ fn build_steps(space: Space, worker: Size, sides: [Deal; 2]) -> (Hand, Hand, Han
 }
 
 inline fn Builder.add(edit self, outside: Outside, inside: Inside) {
+  match join(outside, inside) {
+    :folded(step, change, fold) => {
+      @steps.add(step)
+      @changes.add(change)
+      @folds.add(fold)
+    }
+    :apart(entering, leaving) => {
+      @steps.add(entering)
+      @steps.add(leaving)
+    }
+  }
+}
+
+// A document's steps.
+type Joined = folded(Step, NewPrevious, Fold) | apart(entering: Step, leaving: Step)
+
+inline fn join(outside: Outside, inside: Inside) -> Joined {
   (id, previous, next) = (outside.step, outside.before, outside.after)
   length = own_length(id >> 1) + inside.leaves
   if inside.first == 0 {
-    @steps.add(Step { id, previous, next, length: length + outside.length })
-    @changes.add(NewPrevious { step: next, previous: id })
-    @folds.add(Fold { step: id, offset: length })
+    :folded(
+      Step { id, previous, next, length: length + outside.length },
+      NewPrevious { step: next, previous: id },
+      Fold { step: id, offset: length },
+    )
   } else {
-    @steps.add(Step { id, previous, next: inside.first, length })
-    @steps.add(Step { id: id + 1, previous: inside.last, next, length: outside.length })
+    :apart(
+      Step { id, previous, next: inside.first, length },
+      Step { id: id + 1, previous: inside.last, next, length: outside.length },
+    )
   }
+}
+
+// Each of these takes the place of the step that it was made part of.
+
+inline fn Fold.restored(self, place: u32, length: u32) -> Place {
+  claim result.step == @step + 1
+  claim if Int(place) + @offset <= length { result.place == Int(place) + @offset }
+  claim if place >= length { result.place == place }
+
+  Place { step: @step + 1, place: place_after(place, @offset, length) }
+}
+
+// All that a leaf outside the tour can do is hang from a circle.
+inline fn Leaf.restored(self, place: u32, length: u32) -> Position {
+  claim result.document == @document and result.leaving == result.position + 1
+  claim result.position == min(Int(place) + @offset, length)
+
+  position = min(place_after(place, @offset, length), length)
+  Position { document: @document, position, leaving: position + 1 }
 }
 
 // Restores the folds and the leaves. `ranked` has the Places, and then those two.
@@ -212,13 +277,12 @@ fn restore(space: Space, worker: Size, ranked: [Deal; 3], length: u32, ranges: R
     first = deals[0].ranges.first_key(part)
     size = splicing.load_places(deals[0], part, edit buffer, edit places)
     deals[1].each(part, edit block, (fold: Fold) => {
-      places[fold.step - first + 1] = place_after(places[fold.step - first], fold.offset, length)
+      found = fold.restored(places[fold.step - first], length)
+      places[found.step - first] = found.place
     })
 
-    // All that a leaf outside the tour can do is hang from a circle.
     deals[2].each(part, edit block, (leaf: Leaf) => {
-      position = min(place_after(places[leaf.step - first], leaf.offset, length), length)
-      positions.add(Position { document: leaf.document, position, leaving: position + 1 })
+      positions.add(leaf.restored(places[leaf.step - first], length))
     })
 
     deal.each_record(buffer[..size], (found: Place) => {
