@@ -92,7 +92,13 @@ pub inline fn each_sized<E>(records: [u8], visit: fn(u32, [u8]) fails E) {
 
 // Copies `size` bytes, rounded up to a multiple of `n`. That's faster than a short exact copy.
 pub inline fn copy_padded<n>(edit to: [u8], from: [u8], size: Size) {
-  for at in 0..size by n { to[at..at + n].copy_from(from[at..at + n]) }
+  claim size <= to.size and size <= from.size and to[..size] == from[..size]
+
+  for at in 0..size by n {
+    invariant at <= to.size and at <= from.size and to[..at] == from[..at]
+
+    to[at..at + n].copy_from(from[at..at + n])
+  }
 }
 
 // One dealer's records in one bucket. `at` and `size` are its latest block's, without the trailer.

@@ -50,6 +50,9 @@ pub fn pages_of(line: [u8]) -> PageCount {
 }
 
 pub fn parse_date(text: [u8]) -> Date? {
+  claim if text.is_empty() { result == undated }
+  claim if not text.is_empty() and result is some(date) { date.seconds < undated.seconds }
+
   if text.is_empty() { return undated }
   (seconds, nanoseconds) = try since_1970(text)
   Date { seconds: seconds - time.min_millis / 1000, nanoseconds: u32(nanoseconds) }

@@ -31,6 +31,12 @@ pub inline fn finish_hash(state: u64) -> u32 { u32((state *% 0x9e37_79b9_7f4a_7c
 // Up to 16 bytes of an id, padded with NULs, which no id has.
 data Words { low: u64, high: u64 }
 
+pub spec fn Words.bytes(self) -> [u8] {
+  claim result.size == 16
+
+  @low.le_bytes()[..] + @high.le_bytes()[..]
+}
+
 // The 16 bytes from `16 - n` are a mask for the first `n` of 16.
 const window: [u8; 32] = window_of_masks()
 
@@ -41,6 +47,10 @@ fn window_of_masks() -> [u8; 32] {
 }
 
 pub inline fn words_of(padded: [u8], size: Size) -> Words {
+  claim size <= 16 and every k in 0..16 {
+    result.bytes()[k] == if k < size { padded[k] } else { 0 }
+  }
+
   (bytes, mask) = (padded[..16], window[16 - size..][..16])
   Words {
     low: bytes.load_le64(0) & mask.load_le64(0),
@@ -49,6 +59,8 @@ pub inline fn words_of(padded: [u8], size: Size) -> Words {
 }
 
 pub inline fn Words.store(self, edit bytes: [u8], at: Size) {
+  claim bytes == (old bytes)[..at] + @bytes() + (old bytes)[at + 16..]
+
   bytes.store_le64(at, @low)
   bytes.store_le64(at + 8, @high)
 }

@@ -1,6 +1,8 @@
 // The first pass. It checks each line, numbers the documents from 1, and deals out two records for
 // each: its id, and its link to its parent. Both go by the hash of an id, so a document's id ends
 // up in the same bucket as its children's links. The lines themselves stay in the input.
+part links_proofs
+
 import ./crew { Jobs }
 import ./deal { Bits, Deal, Dealer, Hand, Ranges }
 import ./document { Date, Document }
@@ -19,6 +21,15 @@ pub const text_at = 4
 
 // A date is its seconds and a bit that says whether four bytes of nanoseconds follow.
 pub const date_bytes = 5
+
+spec fn date_text(date: Date) -> [u8] {
+  rest = if date.nanoseconds == 0 { [] } else { big_endian_bytes(date.nanoseconds, 4) }
+  big_endian_bytes(2 * date.seconds + Int(date.nanoseconds > 0), date_bytes) + rest
+}
+
+spec fn link_text(parent: [u8], date: Date, id: [u8]) -> [u8] {
+  parent + [0] + date_text(date) + id
+}
 
 // The next pass is fastest on a bucket that stays in the cache.
 const cached_bucket_bytes = 2 << 20
@@ -175,6 +186,8 @@ simd fn Dealers.add_lines(
 
 // The same as `add_any`, where each id and its NUL fit in two words.
 inline fn add_short(edit dealer: Dealer, seed: Seed, line: [u8], parsed: Document, number: u32) {
+  proved require parsed.id.size < 16 and parsed.parent.size < 16 and parsed.date.nanoseconds == 0
+
   id = words_of(line, parsed.id.size)
   dealer.add_sized(
     finish_hash(seed.stir(seed.low, id)),
@@ -186,17 +199,35 @@ inline fn add_short(edit dealer: Dealer, seed: Seed, line: [u8], parsed: Documen
   )
 
   parent = words_of(line[parsed.id.size + 1..], parsed.parent.size)
-  date_at = text_at + parsed.parent.size + 1
   dealer.add_sized(
     finish_hash(seed.stir(seed.low, parent)),
-    date_at + date_bytes + parsed.id.size,
+    text_at + parsed.parent.size + 1 + date_bytes + parsed.id.size,
     (edit body) => {
       body.store_le32(0, number)
-      parent.store(edit body, text_at)
-      body.store_be64(date_at, date_word(parsed.date))
-      id.store(edit body, date_at + date_bytes)
+      store_short_link(edit body[text_at..], line, parsed.id.size, parsed.parent.size, parsed.date)
     },
   )
+}
+
+inline fn store_short_link(
+  edit text: [u8],
+  line: [u8],
+  id_size: Size,
+  parent_size: Size,
+  date: Date,
+) {
+  proved require id_size < 16 and parent_size < 16 and date.nanoseconds == 0
+  claim text.starts_with(link_text(line[id_size + 1..][..parent_size], date, line[..id_size]))
+
+  (id, parent) = (words_of(line, id_size), words_of(line[id_size + 1..], parent_size))
+  parent.store(edit text, 0)
+  prove text[..parent_size + 1] == line[id_size + 1..][..parent_size] + [0]
+  text.store_be64(parent_size + 1, date_word(date))
+  proof a_word_starts_with_its_date(date)
+  prove text[..parent_size + 1 + date_bytes]
+    == line[id_size + 1..][..parent_size] + [0] + date_text(date)
+  id.store(edit text, parent_size + 1 + date_bytes)
+  prove text[parent_size + 1 + date_bytes..][..id_size] == line[..id_size]
 }
 
 fn Dealers.add_any(
@@ -215,17 +246,29 @@ fn Dealers.add_any(
   })
 
   parent = line[id_size + 1..]
-  date_at = text_at + parent_size + 1
-  id_at = date_at + date_bytes + 4 * Int(date.nanoseconds > 0)
   edit dealer = if parent_size == 0 { @top_level } else { @by_parent }
-  dealer.add_sized(seed.hash(parent, parent_size), id_at + id_size, (edit body) => {
+  size = text_at + parent_size + 1 + date_size(date) + id_size
+  dealer.add_sized(seed.hash(parent, parent_size), size, (edit body) => {
     body.store_le32(0, number)
-    deal.copy_padded<32>(edit body[text_at..], parent, parent_size)
-    body[date_at - 1] = 0
-    body.store_be64(date_at, date_word(date))
-    body.store_be32(date_at + date_bytes, date.nanoseconds)
-    deal.copy_padded<32>(edit body[id_at..], line, id_size)
+    store_link(edit body[text_at..], line, id_size, parent_size, date)
   })
+}
+
+inline fn store_link(edit text: [u8], line: [u8], id_size: Size, parent_size: Size, date: Date) {
+  claim text.starts_with(link_text(line[id_size + 1..][..parent_size], date, line[..id_size]))
+
+  deal.copy_padded<32>(edit text, line[id_size + 1..], parent_size)
+  text[parent_size] = 0
+  text.store_be64(parent_size + 1, date_word(date))
+  text.store_be32(parent_size + 1 + date_bytes, date.nanoseconds)
+  deal.copy_padded<32>(edit text[parent_size + 1 + date_size(date)..], line, id_size)
+  proof a_word_starts_with_its_date(date)
+}
+
+inline fn date_size(date: Date) -> Size {
+  claim result == date_text(date).size
+
+  date_bytes + 4 * Int(date.nanoseconds > 0)
 }
 
 // The date's bytes, at the top of a word.
