@@ -1,5 +1,7 @@
 // Sorts one part of the links in memory: matches each with its parent's id, gathers the links of
 // each parent, and puts them in order of date.
+part siblings_proofs
+
 import sorted/numbers
 import ./buffers { make_room }
 import ./deal { Deal, Dealer }
@@ -201,7 +203,21 @@ fn Sorter.find_parents(edit self, slots: Size, edit strays: Dealer) {
 // Returns none unless this is the link's parent.
 inline fn item_for(records: [u8], ids: [Entry], id: Int, link: Entry) -> u64? {
   size = try size_if_same(records, ids[id].at, link.at)
-  (records.load_be64(deal.body_at(records, link.at).0 + text_at + size) & ~index_mask) | u64(id)
+  item_at(records, deal.body_at(records, link.at).0 + text_at + size, id)
+}
+
+inline fn item_at(records: [u8], date_at: Size, id: Int) -> u64 {
+  claim if id <= index_mask {
+    date_of(result) == big_endian(records[date_at..][..links.date_bytes])
+      and result & index_mask == id
+  }
+
+  word = records.load_be64(date_at)
+  proof loads_64(records, date_at)
+  proof big_endian_join(records[date_at..][..5], records[date_at + 5..][..3])
+  prove records[date_at..date_at + 8] == records[date_at..][..5] + records[date_at + 5..][..3]
+  prove Int(word) == big_endian(records[date_at..date_at + 8])
+  (word & ~index_mask) | u64(id)
 }
 
 // Lays out the families in `items`, and lists the ids that have children in `table`, which has done
@@ -241,33 +257,95 @@ fn Sorter.sort_families(edit self, parent_count: Size) {
 }
 
 inline fn sort_children(edit items: [u64], records: [u8], entries: [Entry]) {
-  if items.size > max_inserted {
-    numbers.sort_u64s(edit items)
-  } else {
-    // An insertion sort that carries each item all the way, as that takes no branch on the dates.
-    for next in 1..items.size {
-      var carried = items[next]
-      for at in reverse 0..next {
-        (items[at + 1], carried) = (max(items[at], carried), min(items[at], carried))
-      }
-
-      items[0] = carried
-    }
+  claim is_permutation(items, old items)
+  claim if have_links(old items, records, entries) {
+    every at in 1..items.size { are_in_order(items[at - 1], items[at], records, entries) }
   }
 
+  if items.size > max_inserted { numbers.sort_u64s(edit items) } else { insertion_sort(edit items) }
+
   // The rest of their texts decides between those in the same second.
+  spec by_date = items
   var start = 0
   while start + 1 < items.size {
+    invariant 0 <= start <= items.size and is_permutation(items, by_date)
+    invariant every at in 0..items.size { date_of(items[at]) == date_of(by_date[at]) }
+    invariant if have_links(by_date, records, entries) {
+      have_links(items, records, entries) and every at in 1..min(start + 1, items.size) {
+        are_in_order(items[at - 1], items[at], records, entries)
+      }
+    }
+
+    invariant start == 0
+      or start == items.size
+      or date_of(by_date[start - 1]) < date_of(by_date[start])
+
     var end = start + 1
-    while end < items.size and (items[end] ^ items[start]) <= index_mask { end += 1 }
+    while end < items.size and is_same_second(items[end], items[start]) {
+      invariant start < end <= items.size
+        and every at in start..end { date_of(items[at]) == date_of(items[start]) }
+
+      end += 1
+    }
+
+    spec before = items
     if end - start > 1 { break_tie(edit items[start..end], records, entries) }
+    proof a_tie_keeps_its_dates(
+      before[start..end],
+      items[start..end],
+      date_of(before[start]),
+      records,
+      entries,
+    )
+    prove every at in start..end { items[start..end][at - start] == items[at] }
+    prove every at in 0..items.size { date_of(items[at]) == date_of(by_date[at]) }
+    prove end == items.size or date_of(by_date[end - 1]) < date_of(by_date[end])
     start = end
   }
 }
 
+inline fn is_same_second(a: u64, b: u64) -> Bool {
+  claim result == (date_of(a) == date_of(b))
+
+  (a ^ b) <= index_mask
+}
+
+// It carries each item all the way, as that takes no branch on the dates.
+inline fn insertion_sort(edit items: [u64]) {
+  claim is_permutation(items, old items)
+  claim every at in 1..items.size { items[at - 1] <= items[at] }
+
+  for next in 1..items.size {
+    invariant is_permutation(items, old items)
+    invariant every at in 1..min(next, items.size) { items[at - 1] <= items[at] }
+
+    var carried = items[next]
+    for at in reverse 0..next {
+      invariant is_permutation(items.with_item_at(at, carried), old items)
+      invariant every k in 1..at { items[k - 1] <= items[k] }
+      invariant every k in at + 2..next + 1 { items[k - 1] <= items[k] }
+      invariant at == next
+        or (carried <= items[at + 1] and (at == 0 or items[at - 1] <= items[at + 1]))
+
+      (items[at + 1], carried) = (max(items[at], carried), min(items[at], carried))
+    }
+
+    items[0] = carried
+  }
+}
+
 fn break_tie(edit items: [u64], records: [u8], entries: [Entry]) {
-  items.sort_with((a, b) => {
-    text_of(records, entries[Int(a & index_mask)].at)
-      .less(text_of(records, entries[Int(b & index_mask)].at))
-  })
+  claim is_permutation(items, old items)
+  claim if have_links(old items, records, entries) {
+    every at in 1..items.size { not text_is_less(items[at], items[at - 1], records, entries) }
+  }
+
+  items.sort_with((a, b) => comes_first(a, b, records, entries))
+}
+
+inline fn comes_first(a: u64, b: u64, records: [u8], entries: [Entry]) -> Bool {
+  claim result == text_is_less(a, b, records, entries)
+
+  text_of(records, entries[Int(a & index_mask)].at)
+    .less(text_of(records, entries[Int(b & index_mask)].at))
 }

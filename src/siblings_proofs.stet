@@ -1,0 +1,54 @@
+// The order that a family is sorted into, in memory.
+part of siblings
+
+// An item's date, but for its nanoseconds.
+spec fn date_of(item: u64) -> Int { Int(item) / (1 << index_bits) }
+
+// The text of an item's link, unless its index leads to no whole record.
+spec fn link_of(item: u64, records: [u8], entries: [Entry]) -> [u8]? {
+  opaque
+  at = Int((try entries.get(Int(item & index_mask))).at)
+  if (try records.get(at + 4)) == 255 and at + 9 > records.size { return none }
+  (start, end) = deal.body_at(records, at)
+  records.slice(start + text_at, end)
+}
+
+spec fn have_links(items: [u64], records: [u8], entries: [Entry]) -> Bool {
+  every item in items { link_of(item, records, entries) is not none }
+}
+
+spec fn text_is_less(a: u64, b: u64, records: [u8], entries: [Entry]) -> Bool {
+  (link_of(a, records, entries) else []).less(link_of(b, records, entries) else [])
+}
+
+spec fn are_in_order(a: u64, b: u64, records: [u8], entries: [Entry]) -> Bool {
+  date_of(a) < date_of(b) or (date_of(a) == date_of(b) and not text_is_less(b, a, records, entries))
+}
+
+// Reordering some items of one date leaves every date where it was, and every link there.
+proof fn a_tie_keeps_its_dates(
+  before: [u64],
+  after: [u64],
+  date: Int,
+  records: [u8],
+  entries: [Entry],
+) {
+  require is_permutation(after, before), every item in before { date_of(item) == date }
+  claim every item in after { date_of(item) == date }
+  claim if have_links(before, records, entries) { have_links(after, records, entries) }
+}
+
+// An item's date is the start of the part of its link's text that siblings don't share. So the
+// order above is that of the texts, which src/links_proofs.stet shows is by date and id.
+pub proof fn dates_agree_with_texts(a: [u8], b: [u8], date_at: Int) {
+  require 0 <= date_at,
+    date_at + links.date_bytes <= min(a.size, b.size),
+    a[..date_at] == b[..date_at]
+  require big_endian(a[date_at..][..links.date_bytes])
+    < big_endian(b[date_at..][..links.date_bytes])
+  claim a.less(b)
+
+  less_past(a, b, date_at)
+  big_endian_order(a[date_at..][..links.date_bytes], b[date_at..][..links.date_bytes])
+  less_before(a[date_at..], b[date_at..], links.date_bytes)
+}
