@@ -55,7 +55,10 @@ const long_size = 255
 pub trait Record: Plain {
   const width: Size
   key(self) -> u32
+
   store(self, edit bytes: [u8])
+    claim identical(Self.load(bytes), self) and key_at(bytes, 0) == @key()
+
   load(bytes: [u8]) -> Self
 }
 
