@@ -1,8 +1,8 @@
 import ./families { Families }
 import ./input { Input }
+import ./ledger { Totals }
 import ./links
 import ./positions
-import ./printing { Totals }
 import ./rows { Rows }
 import ./scratch { Space }
 

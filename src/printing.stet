@@ -4,8 +4,8 @@ import ./buffers { make_room }
 import ./deal { Deal }
 import ./document { PageCount }
 import ./input
+import ./ledger { Progress, Stretch, Totals }
 import ./links { many_pages }
-import ./pages { Pager }
 
 pub table Status    | label: Str          | is_placed: Bool | meaning: Str {
   ok                | "ok"                | true            | "in a complete family"
@@ -26,17 +26,6 @@ pub fn Tally.total(self) -> Size { @counts.sum() }
 
 pub inline fn Tally.add(edit self, status: Status, count: Size) { @counts[Int(status)] += count }
 
-// How far the output has got.
-pub data Progress { rows: Size = 0, pager: Pager = Pager() }
-
-// What a bucket holds.
-pub data Totals { rows: Size, pages: PageCount }
-
-pub fn Progress.advance(edit self, totals: Totals) {
-  @rows += totals.rows
-  _ = @pager.assign(totals.pages)
-}
-
 // The most that a row grows by when it's printed, in an output with these totals.
 pub fn growth(all: Totals, longest: Status) -> Size {
   columns = digits_in(all.rows) + 2 * digits_in(all.pages) + longest.label.size
@@ -52,6 +41,7 @@ pub type Printer {
   count: Size = 0,
   out: List<u8> = [],
   printed: Size = 0,
+  pub readonly stretch: Stretch = Stretch {},
   pub readonly tally: Tally = Tally(),
 }
 
@@ -61,7 +51,9 @@ pub fn Printer.load(edit self, placed: Deal, bucket: Size) -> Totals {
   size = placed.load(bucket, edit @rows, input.padding_bytes)
   keys = placed.ranges.keys_in(bucket)
   make_room(edit @offsets, keys, 0)
-  totals = put_in_order(@rows, size, placed.ranges.first_key(bucket), edit @offsets[..keys])
+  first = placed.ranges.first_key(bucket)
+  totals = put_in_order(@rows, size, first, edit @offsets[..keys])
+  @stretch = Stretch { from: first, to: first + keys }
   @count = totals.rows
   totals
 }
@@ -69,7 +61,8 @@ pub fn Printer.load(edit self, placed: Deal, bucket: Size) -> Totals {
 // Prints the bucket that was loaded, which takes no more than `max_bytes` with padding after it.
 pub fn Printer.print(edit self, start: Progress, strays_from: u32, max_bytes: Size) {
   make_room(edit @out, max_bytes, 0)
-  @printed = print_rows(@rows, @offsets[..@count], start, strays_from, edit @out, edit @tally)
+  (size, end) = print_rows(@rows, @offsets[..@count], start, strays_from, edit @out, edit @tally)
+  (@printed, @stretch.start, @stretch.end) = (size, start, end)
 }
 
 pub fn Printer.text(self) -> [u8] { @out[..@printed] }
@@ -112,7 +105,7 @@ inline fn depth_of(row: Int, position: u32) -> Int {
   2 * row - position
 }
 
-// Returns the size of what it printed.
+// Returns the size of what it printed, and how far that takes the output.
 simd fn print_rows(
   rows: [u8],
   offsets: [u32],
@@ -120,7 +113,7 @@ simd fn print_rows(
   strays_from: u32,
   edit out: [u8],
   edit tally: Tally,
-) -> Size {
+) -> (Size, Progress) {
   var pager = start.pager, numerals = Numerals {}, at = 0, broken = 0
   for index, offset in offsets {
     later = offsets[min(index + prefetch_distance, offsets.size - 1)]
@@ -162,7 +155,7 @@ simd fn print_rows(
   }
 
   tally.add(:ok, offsets.size - broken)
-  at
+  (at, Progress { rows: start.rows + offsets.size, pager })
 }
 
 const ok_column = "{Status.ok.label}\t"

@@ -3,11 +3,13 @@ import file_changes
 import tasks
 import ./crew
 import ./deal { Deal }
+import ./document
 import ./families
 import ./input { Input }
+import ./ledger { Ledger, Progress, Stretch, Totals }
 import ./links
 import ./positions
-import ./printing { Printer, Progress, Status, Tally, Totals }
+import ./printing { Printer, Status, Tally }
 import ./refusal { Refused }
 import ./rows { Rows }
 import ./saving { Saver, Saving }
@@ -39,10 +41,24 @@ const saved_buckets_each = 12
 // The buckets of a batch take turns to learn where they start, and again to be saved.
 type Stage = numbering | saving
 
-// Each worker's printer is here between batches.
-type Shop { printers: List<Printer>, progress: Progress = Progress {}, turns: [Size; 2] = [0; 2] }
+// Each worker's printer is here between batches. The `progress` runs ahead of what's written.
+type Shop {
+  printers: List<Printer>,
+  progress: Progress = Progress {},
+  ledger: Ledger = Ledger(),
+  turns: [Size; 2] = [0; 2],
+}
 
-locked port Printers = Shop { borrow, give_back, begin_batch, is_turn, end_turn, advance }
+locked port Printers = Shop {
+  borrow,
+  give_back,
+  begin_batch,
+  is_turn,
+  end_turn,
+  advance,
+  record,
+  close,
+}
 
 fn Shop.borrow(edit self, worker: Size) -> Printer { replace(edit @printers[worker], Printer()) }
 
@@ -59,9 +75,23 @@ fn Shop.end_turn(edit self, stage: Stage) {
 
 // Returns where the output had got to.
 fn Shop.advance(edit self, totals: Totals) -> Progress {
+  claim result == old @progress
+  claim @progress.rows == result.rows + totals.rows
+  claim @progress.pager.used == result.pager.used + totals.pages
+
   start = @progress
   @progress.advance(totals)
   start
+}
+
+fn Shop.record(edit self, stretch: Stretch) { @ledger.record(stretch) }
+
+fn Shop.close(self, unplaced: Totals, input: Totals) { @ledger.close(unplaced, input) }
+
+// Every bucket is written through here, so that the ledger has it first.
+fn write_bucket<E>(printer: Printer, add: fn([u8]) fails E) {
+  Printers.record(printer.stretch)
+  add(printer.text())
 }
 
 // Returns false if another worker has failed, and then its failure ends the batch.
@@ -72,6 +102,8 @@ fn wait_for_turn(stage: Stage, index: Size) -> Bool {
 // Writes a header, and then each document's row. Only this core can call `add`, so the workers
 // print a bucket each, and then wait while those are written.
 pub fn ReadingOrder.write<E>(self, add: fn([u8]) fails E) -> Tally {
+  claim if succeeds { Ledger.close returned _ }
+
   add(@header_row())
   with Printers = Shop { printers: List.filled(@printers(), Printer()) } {
     @each_batch(@rows.placed, @printers(), (placed, buckets) => {
@@ -83,7 +115,7 @@ pub fn ReadingOrder.write<E>(self, add: fn([u8]) fails E) -> Tally {
 
       for worker in 0..buckets.size {
         printer = Printers.borrow(worker)
-        add(printer.text())
+        write_bucket(printer, add)
         Printers.give_back(worker, printer)
       }
     })
@@ -95,6 +127,8 @@ pub fn ReadingOrder.write<E>(self, add: fn([u8]) fails E) -> Tally {
 // Writes the same as `write`, but each worker saves what it has printed while the others print
 // more.
 pub fn ReadingOrder.save(self, edit out: file_changes.Writer) -> Tally {
+  claim if succeeds { Ledger.close returned _ }
+
   with Printers = Shop { printers: List.filled(@printers(), Printer()) },
       Saving = Saver(out.take()) {
     Saving.add(@header_row())
@@ -116,7 +150,7 @@ fn ReadingOrder.save_share(self, placed: Deal, buckets: [Size], worker: Size) {
   for index in worker..buckets.size by @printers() {
     if not @print(edit printer, placed, buckets[index], index) { return }
     if not wait_for_turn(:saving, index) { return }
-    Saving.add(printer.text())
+    write_bucket(printer, text => Saving.add(text))
     Printers.end_turn(:saving)
   }
 
@@ -193,7 +227,7 @@ fn ReadingOrder.write_unplaced<E>(self, add: fn([u8]) fails E) -> Tally {
     for status in Status.all { tally.add(status, printed.of(status)) }
   }
 
-  var written = tally.total()
+  var unplaced = Totals { rows: 0, pages: 0 }
   var sorter = text_sort.Sorter(Space { ..@space, workers: 1 })
   var buffer = List<u8>(), row = List<u8>()
   @rows.unplaced.each_block(
@@ -203,6 +237,7 @@ fn ReadingOrder.write_unplaced<E>(self, add: fn([u8]) fails E) -> Tally {
       line = body[1..]
       status: Status = if position > @rows.length { :circular } else { :circular_ancestor }
       tally.add(status, 1)
+      unplaced.pages += document.pages_of(line)
       row.clear()
       row.extend("\t\t\t")
       row.extend(status.label)
@@ -216,9 +251,9 @@ fn ReadingOrder.write_unplaced<E>(self, add: fn([u8]) fails E) -> Tally {
   var sorted = sorter.finish()
   while sorted.advance() {
     add(sorted.value())
-    written += 1
+    unplaced.rows += 1
   }
 
-  if written != @all.rows { panic("a document was lost") }
+  Printers.close(unplaced, @all)
   tally
 }

@@ -6,9 +6,10 @@ import ./crew
 import ./deal { Bits, Deal, Dealer, Hand, Ranges }
 import ./families { Stray }
 import ./input { Input, Lines, Piece }
+import ./ledger { Totals }
 import ./links { Span }
 import ./positions { Position, Positions }
-import ./printing { Totals }
+import ./printing
 import ./scratch { Space }
 
 // A row is a sized record, whose key is a position and whose body is its `Span`'s byte for its
