@@ -45,9 +45,10 @@ pub fn parse(line: [u8]) -> Document {
 
 // The page count of a line that's known to be valid.
 pub fn pages_of(line: [u8]) -> PageCount {
-  column = line.split('\t').get(3) else ""
-  column.parse_digits(10) else panic("the line was valid when it was read")
+  page_column(line) else panic("the line was valid when it was read")
 }
+
+pub fn page_column(line: [u8]) -> PageCount? { (try line.split('\t').get(3)).parse_digits(10) }
 
 pub fn parse_date(text: [u8]) -> Date? {
   claim if text.is_empty() { result == undated }

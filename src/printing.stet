@@ -1,4 +1,6 @@
 // Puts one bucket of rows in order, and prints each with four columns in front.
+part printing_proofs
+
 import ./audit
 import ./buffers { make_room }
 import ./deal { Deal }
@@ -6,6 +8,7 @@ import ./document { PageCount }
 import ./input
 import ./ledger { Progress, Stretch, Totals }
 import ./links { many_pages }
+import ./pages { Pager }
 
 pub table Status    | label: Str          | is_placed: Bool | meaning: Str {
   ok                | "ok"                | true            | "in a complete family"
@@ -32,7 +35,18 @@ pub fn growth(all: Totals, longest: Status) -> Size {
   columns + "\t\t\t\t\n".size - deal.min_header_bytes - 1
 }
 
-fn digits_in(number: Int) -> Size { u64(max(number, 1)).ilog10() + 1 }
+fn digits_in(number: Int) -> Size {
+  claim if number >= 0 { result == signed_decimal(number).size }
+
+  count = u64(max(number, 1)).ilog10() + 1
+  prove 1 <= count <= 19
+  prove if number >= 1 { pow10(count - 1) <= number < pow10(count) } by { cases count }
+  prove if number >= 1 { count == signed_decimal(number).size } by {
+    digits_are_counted(number, count)
+  }
+
+  count
+}
 
 // One worker's buffers. `offsets[..count]` are those of a bucket's rows, in order.
 pub type Printer {
@@ -60,6 +74,11 @@ pub fn Printer.load(edit self, placed: Deal, bucket: Size) -> Totals {
 
 // Prints the bucket that was loaded, which takes no more than `max_bytes` with padding after it.
 pub fn Printer.print(edit self, start: Progress, strays_from: u32, max_bytes: Size) {
+  claim @count <= @offsets.size and @printed <= @out.size
+  claim @text() == listing(@loaded(), start.rows, start.pager.used, strays_from)
+  claim @stretch.start == start and @stretch.end.rows == start.rows + @loaded().size
+  claim @stretch.end.pager.used == start.pager.used + total_pages(@loaded())
+
   make_room(edit @out, max_bytes, 0)
   (size, end) = print_rows(@rows, @offsets[..@count], start, strays_from, edit @out, edit @tally)
   (@printed, @stretch.start, @stretch.end) = (size, start, end)
@@ -77,9 +96,22 @@ inline fn pages_of(rows: [u8], start: Size, end: Size) -> PageCount {
 // Leaves the rows' offsets at the start of `offsets`, which has a slot for each position from
 // `first`.
 simd fn put_in_order(rows: [u8], size: Size, first: Size, edit offsets: [u32]) -> Totals {
+  claim result.rows <= offsets.size
+  claim every index in 1..result.rows {
+    position_at(rows, offsets[index - 1]) < position_at(rows, offsets[index])
+  }
+
+  claim every offset in offsets[..result.rows] {
+    first <= position_at(rows, offset) < first + offsets.size
+  }
+
   offsets.fill(no_row)
   var at = 0, pages = 0
   while at < size {
+    invariant every key, offset in offsets {
+      offset == no_row or position_at(rows, offset) == first + key
+    }
+
     (start, end) = deal.body_at(rows, at)
     deal.prefetch_ahead(rows, at)
     offsets[deal.key_at(rows, at) - first] = u32(at)
@@ -90,6 +122,16 @@ simd fn put_in_order(rows: [u8], size: Size, first: Size, edit offsets: [u32]) -
   // Whether a position has a row can't be predicted.
   var count = 0
   for key in 0..offsets.size {
+    invariant 0 <= count <= key
+    invariant every later in key..offsets.size {
+      offsets[later] == no_row or position_at(rows, offsets[later]) == first + later
+    }
+
+    invariant every index in 0..count { first <= position_at(rows, offsets[index]) < first + key }
+    invariant every index in 1..count {
+      position_at(rows, offsets[index - 1]) < position_at(rows, offsets[index])
+    }
+
     offset = offsets[key]
     offsets[count] = offset
     count += Int(offset != no_row)
@@ -114,29 +156,29 @@ simd fn print_rows(
   edit out: [u8],
   edit tally: Tally,
 ) -> (Size, Progress) {
+  spec listed = rows_at(rows, offsets)
+  claim result.0 <= out.size
+    and out[..result.0] == listing(listed, start.rows, start.pager.used, strays_from)
+  claim result.1.rows == start.rows + listed.size
+  claim result.1.pager.used == start.pager.used + total_pages(listed)
+
   var pager = start.pager, numerals = Numerals {}, at = 0, broken = 0
   for index, offset in offsets {
+    invariant pager.used == start.pager.used + total_pages(listed[..index])
+    invariant 0 <= at <= out.size
+      and out[..at] == listing(listed[..index], start.rows, start.pager.used, strays_from)
+
     later = offsets[min(index + prefetch_distance, offsets.size - 1)]
     for line in 0..3 { rows.prefetch(Int(later) + 64 * line) }
     out.prefetch(at + 512)
     out.prefetch(at + 576)
     position = deal.key_at(rows, offset)
     (from, to) = deal.body_at(rows, offset)
-
     depth = depth_of(start.rows + index, position)
-    if 0 <= depth < 10 {
-      out.store_le16(at, u16('0' + depth + 256 * '\t'))
-      at += 2
-    } else {
-      at = put_plainly(edit out, at, depth)
-    }
-
-    if pager.assign(pages_of(rows, from, to)) is some(range) {
-      at = numerals.put(edit out, at, range.first)
-      at = numerals.put(edit out, at, range.last)
-    } else {
-      at = put_text(edit out, at, "\t\t")
-    }
+    pages = pages_of(rows, from, to)
+    spec (pages_before, printed) = (pager.used, out[..at])
+    at = put_depth(edit out, at, depth)
+    at = numerals.put_pages(edit out, at, edit pager, pages)
 
     // The tour visits all the complete families before the first stray.
     if position < strays_from {
@@ -148,10 +190,22 @@ simd fn print_rows(
       broken += 1
     }
 
-    size = to - from - 1
-    deal.copy_padded<64>(edit out[at..], rows[from + 1..], size)
-    out[at + size] = '\n'
-    at += size + 1
+    prove out[..at]
+      == printed
+        + column(depth)
+        + page_columns(pages_before, pages)
+        + (status_of(position, depth, strays_from).label.bytes + ['\t'])
+    at = put_line(edit out, at, rows[from + 1..], to - from - 1)
+    prove listed[index] == Row { position, pages, line: rows[from + 1..to] } by {
+      unfold row_at(rows, offset) 1
+    }
+
+    prove out[..at]
+        == printed + row_text(listed[index], start.rows + index, pages_before, strays_from) by {
+      unfold row_text(listed[index], start.rows + index, pages_before, strays_from) 1
+    }
+
+    proof one_more_row(listed, index, start.rows, start.pager.used, strays_from)
   }
 
   tally.add(:ok, offsets.size - broken)
@@ -160,19 +214,46 @@ simd fn print_rows(
 
 const ok_column = "{Status.ok.label}\t"
 
-// Each of these prints a column and its tab, and returns where the next goes.
+// Each of these prints a column and what ends it, and returns where the next goes.
 
 inline fn put_text(edit out: [u8], at: Size, text: [u8]) -> Size {
+  claim has_added(old out, out, at, result, text)
+
   out[at..at + text.size].copy_from(text)
   at + text.size
 }
 
+inline fn put_depth(edit out: [u8], at: Size, depth: Int) -> Size {
+  claim has_added(old out, out, at, result, column(depth))
+
+  if depth < 0 or depth >= 10 { return put_plainly(edit out, at, depth) }
+  out.store_le16(at, u16('0' + depth + 256 * '\t'))
+  proof last_digit(depth)
+  at + 2
+}
+
+inline fn put_line(edit out: [u8], at: Size, padded: [u8], size: Size) -> Size {
+  claim size <= padded.size and has_added(old out, out, at, result, padded[..size] + ['\n'])
+
+  deal.copy_padded<64>(edit out[at..], padded, size)
+  out[at + size] = '\n'
+  at + size + 1
+}
+
 fn put_plainly(edit out: [u8], at: Size, number: Int) -> Size {
+  claim has_added(old out, out, at, result, column(number))
+
   if number < 0 { panic("a position was skipped") }
   var rest = number
   end = at + digits_in(number)
-  for place in reverse at..end {
-    out[place] = '0' + u8(rest % 10)
+  edit digits = out[at..end]
+  for place in reverse 0..digits.size {
+    invariant rest >= 0
+      and signed_decimal(number)
+        == (if place == 0 { [] } else { signed_decimal(rest) }) + digits[place..]
+
+    proof last_digit(rest)
+    digits[place] = '0' + u8(rest % 10)
     rest /= 10
   }
 
@@ -181,27 +262,51 @@ fn put_plainly(edit out: [u8], at: Size, number: Int) -> Size {
 
 // Prints rising numbers, whose first digits seldom change. `head[..size]` are those of `base`,
 // which ends in four zeros.
-data Numerals { base: Int = -group, head: [u8; 16] = [0; 16], size: HeadSize = 0 }
+type Numerals { base: Int = -group, head: [u8; 16] = [0; 16], size: HeadSize = 0 }
+  claim @base == -group
+    or (@base >= group and @base % group == 0 and @head[..@size] == signed_decimal(@base / group))
 
 type HeadSize = Int where 0 <= it < 16
 
 const group = 10_000
 const four_digits: List<u32> = List.filled_by(group, n => n.zero_pad(4).bytes.load_le32(0))
 
+inline fn Numerals.put_pages(
+  edit self,
+  edit out: [u8],
+  at: Size,
+  edit pager: Pager,
+  pages: PageCount,
+) -> Size {
+  claim has_added(old out, out, at, result, page_columns(old pager.used, pages))
+  claim pager.used == old pager.used + pages
+
+  range = pager.assign(pages) else return put_text(edit out, at, "\t\t")
+  next = @put(edit out, at, range.first)
+  @put(edit out, next, range.last)
+}
+
 // This may write a few bytes beyond the column.
-inline fn Numerals.put(edit self, edit out: [u8], at: Size, number: Int) -> Size {
+inline fn Numerals.put(edit self, edit out: [u8], at: Size, number: PageCount) -> Size {
+  claim has_added(old out, out, at, result, column(number))
+
   if number - group >= @base {
     if number < group { return put_plainly(edit out, at, number) }
     self = Numerals(number)
   }
 
-  edit column = out[at..at + 24]
-  column[..16].copy_from(@head)
-  column.store_le64(@size, u64(four_digits[number - @base]) | (u64('\t') << 32))
+  edit room = out[at..at + 24]
+  room[..16].copy_from(@head)
+  room.store_le64(@size, u64(four_digits[number - @base]) | (u64('\t') << 32))
+  proof last_four_digits(number)
+  proof the_table_has_the_digits(number - @base)
   at + @size + 5
 }
 
 fn Numerals.new(number: Int) -> Numerals {
+  proved require number >= group
+  claim result.base == number / group * group
+
   var head = [u8(0); 16]
   size = put_plainly(edit head, 0, number / group) - 1
   Numerals { base: number / group * group, head, size }

@@ -1,0 +1,171 @@
+// What the output has to be for some rows, and why its page numbers have no gaps or overlaps.
+part of printing
+
+spec data Row { position: Int, pages: Int, line: List<u8> }
+
+spec fn column(number: Int) -> [u8] { signed_decimal(number) + ['\t'] }
+
+spec fn page_columns(pages_before: Int, pages: Int) -> [u8] {
+  if pages == 0 { ['\t', '\t'] } else { column(pages_before + 1) + column(pages_before + pages) }
+}
+
+spec fn status_of(position: Int, depth: Int, strays_from: u32) -> Status {
+  if position < strays_from {
+    :ok
+  } else if depth == 0 {
+    :missing_parent
+  } else {
+    :missing_ancestor
+  }
+}
+
+spec fn row_text(row: Row, rows_before: Int, pages_before: Int, strays_from: u32) -> [u8] {
+  opaque
+  depth = audit.depth_at(rows_before, row.position)
+  status = status_of(row.position, depth, strays_from).label.bytes + ['\t']
+  column(depth) + page_columns(pages_before, row.pages) + status + row.line + ['\n']
+}
+
+spec fn total_pages(rows: [Row]) -> Int { rows.sum(row => row.pages) }
+
+spec fn listing(rows: [Row], rows_before: Int, pages_before: Int, strays_from: u32) -> [u8] {
+  opaque
+  last = rows.last() else return []
+  others = rows[..rows.size - 1]
+  listing(others, rows_before, pages_before, strays_from)
+    + row_text(last, rows_before + others.size, pages_before + total_pages(others), strays_from)
+}
+
+// If each bucket starts where the last one ended, as the ledger checks, the output is the same as
+// if all the rows were in one.
+pub proof fn buckets_join_up(earlier: [Row], later: [Row], strays_from: u32) {
+  decreases later.size
+  claim listing(earlier + later, 0, 0, strays_from)
+    == listing(earlier, 0, 0, strays_from)
+      + listing(later, earlier.size, total_pages(earlier), strays_from)
+
+  if later.size > 0 {
+    spec others = later[..later.size - 1]
+    buckets_join_up(earlier, others, strays_from)
+    one_more_row(earlier + later, earlier.size + others.size, 0, 0, strays_from)
+    one_more_row(later, others.size, earlier.size, total_pages(earlier), strays_from)
+    prove (earlier + later)[..earlier.size + others.size] == earlier + others
+    prove (earlier + later)[..earlier.size + later.size] == earlier + later
+      and later[..later.size] == later
+  }
+}
+
+proof fn one_more_row(rows: [Row], at: Int, rows_before: Int, pages_before: Int, strays_from: u32) {
+  require 0 <= at < rows.size
+  claim total_pages(rows[..at + 1]) == total_pages(rows[..at]) + rows[at].pages
+  claim listing(rows[..at + 1], rows_before, pages_before, strays_from)
+    == listing(rows[..at], rows_before, pages_before, strays_from)
+      + row_text(rows[at], rows_before + at, pages_before + total_pages(rows[..at]), strays_from)
+}
+
+// How many of the first `count` rows' page columns take in this page.
+spec fn owners(rows: [Row], count: Int, page: Int) -> Int {
+  require 0 <= count <= rows.size
+  decreases count
+
+  if count == 0 { return 0 }
+  before = total_pages(rows[..count - 1])
+  owners(rows, count - 1, page) + Int(before + 1 <= page <= before + rows[count - 1].pages)
+}
+
+// Each page from 1 to the total belongs to just one row, and no other page belongs to any.
+pub proof fn pages_have_no_gap_or_overlap(rows: [Row], count: Int, page: Int) {
+  require 0 <= count <= rows.size, every row in rows { row.pages >= 0 }
+  decreases count
+  claim total_pages(rows[..count]) >= 0
+  claim owners(rows, count, page) == Int(1 <= page <= total_pages(rows[..count]))
+
+  if count > 0 { pages_have_no_gap_or_overlap(rows, count - 1, page) }
+}
+
+// The row whose record is at this offset.
+spec fn row_at(records: [u8], offset: u32) -> Row {
+  opaque
+  nothing = Row { position: 0, pages: 0, line: [] }
+  size = records.get(Int(offset) + 4) else return nothing
+  if size == 255 and Int(offset) + 9 > records.size { return nothing }
+  (start, end) = deal.body_at(records, offset)
+  line = records.slice(start + 1, end) else return nothing
+  pages = if records[start] < many_pages {
+    records[start]
+  } else {
+    document.page_column(line) else 0
+  }
+
+  Row { position: deal.key_at(records, offset), pages, line }
+}
+
+spec fn rows_at(records: [u8], offsets: [u32]) -> [Row] {
+  offsets.map(offset => row_at(records, offset))
+}
+
+spec fn Printer.loaded(self) -> [Row] { rows_at(@rows, @offsets[..min(@count, @offsets.size)]) }
+
+spec fn position_at(records: [u8], offset: u32) -> Int {
+  if Int(offset) + 4 <= records.size { deal.key_at(records, offset) } else { 0 }
+}
+
+// `after` is `before` up to `at`, and then has the text, which ends at `end`.
+spec fn has_added(before: [u8], after: [u8], at: Int, end: Int, text: [u8]) -> Bool {
+  0 <= at
+    and end == at + text.size
+    and end <= after.size
+    and after.size == before.size
+    and after[..end] == before[..at] + text
+}
+
+spec fn digit(number: Int) -> u8 { u8('0' + number.floor_mod(10)) }
+
+proof fn last_four_digits(number: Int) {
+  require number >= group
+  claim signed_decimal(number)
+    == signed_decimal(number / group)
+      + [digit(number / 1000), digit(number / 100), digit(number / 10), digit(number)]
+
+  last_digit(number)
+  last_digit(number / 10)
+  last_digit(number / 100)
+  last_digit(number / 1000)
+}
+
+proof fn last_digit(number: Int) {
+  require number >= 0
+  claim signed_decimal(number)
+    == (if number < 10 { [] } else { signed_decimal(number / 10) }) + [digit(number)]
+}
+
+// The build works this out, since a proof can't go through so long a table.
+const is_table_right: Bool = every number in 0..group {
+  four_digits.get(number) == digits_word(number)
+}
+
+fn digits_word(number: Int) -> u32 {
+  u32.wrap(
+    0x3030_3030
+      + number / 1000
+      + 256 * (number / 100 % 10)
+      + 65_536 * (number / 10 % 10)
+      + 16_777_216 * (number % 10)
+  )
+}
+
+proof fn the_table_has_the_digits(number: Int) {
+  require 0 <= number < group
+  claim four_digits.get(number) == digits_word(number)
+
+  prove is_table_right
+}
+
+proof fn digits_are_counted(number: Int, count: Int) {
+  require count >= 1, pow10(count - 1) <= number < pow10(count)
+  decreases count
+  claim signed_decimal(number).size == count
+
+  last_digit(number)
+  if count > 1 { digits_are_counted(number / 10, count - 1) }
+}
