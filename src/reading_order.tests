@@ -204,3 +204,74 @@ fn written_by(workers: scratch.Workers, source: Input) -> List<u8> {
 
   out
 }
+
+// The simulations above are so long that a run tries few of their faults. These are short enough
+// for `--thorough` to try each one, and its summary says so if an edit makes them too long.
+
+const cramped = Space { folder: ".", memory: 1 << 13, workers: 3 }
+
+// It has a leaf, a fold, a stray and a circle.
+fn every_kind() -> Input {
+  input_of(["a,,,1", "b,a,,2", "c,b,,0", "d,a,,3", "s,lost,,1", "o,o,,1", "p,o,,1"])
+}
+
+test "whichever call fails in any pass, several workers write what one does, or else fail" {
+  expected = written_by(1, every_kind())
+  with Scratch = Store(cramped, 0) {
+    simulate(() => {
+      order = arrange(cramped, every_kind()) catch scratch.Error(_) { return }
+      check_writing(order, expected)
+    })
+  }
+}
+
+// What's written before a failure has to be right too, since it may have gone down a pipe.
+fn check_writing(order: ReadingOrder, expected: [u8]) {
+  var out = List<u8>()
+  _ = order.write(bytes => out.extend(bytes)) catch scratch.Error(_) {
+    expect expected.starts_with(out)
+    return
+  }
+
+  expect out == expected
+}
+
+// The rows are put in buckets of four positions. The first four make a batch for three printers,
+// and the next is too large to print at once.
+fn arranged_in_buckets() -> (ReadingOrder, List<u8>) {
+  title = "x".repeat(20)
+  lines = List.filled_by(8, index => "{index},,,{index % 3}")
+    + ["a,,,1,{title}", "b,a,,1,{title}", "c,b,,1,{title}", "o,o,,1"]
+  source = input_of(lines.map(line => line[..]))
+  var order = arrange(cramped, source)
+  ranges = deal.Ranges { first: 0, keys: order.rows.length, bits: 2, count: 6 }
+  order.rows.placed = order.rows.placed.deal_again(cramped, 0, 0, ranges)
+  order.space.memory = 1 << 10
+  widths = List.filled_by(5, bucket => Int(order.widest_bits(order.rows.placed, bucket)))
+  expect order.printers() == 3 and widths == [2, 2, 2, 2, 1]
+  (order, written_by(1, source))
+}
+
+test "whichever call fails as workers take turns to print, what they've written is right" {
+  with Scratch = Store(cramped, 0) {
+    (order, expected) = arranged_in_buckets()
+    simulate(() => check_writing(order, expected))
+  }
+}
+
+test "whichever call fails as workers take turns to save, the file is whole or else the old one" {
+  with Scratch = Store(cramped, 0) {
+    (order, expected) = arranged_in_buckets()
+    io.save("out", "old")
+    has_saved = simulate(() => {
+      file_changes.save_by_writer("out", (edit out) => { _ = order.save(edit out) }) catch _ {
+        return false
+      }
+
+      true
+    })
+
+    found = io.read("out")
+    expect found == expected or (not has_saved and found == "old".bytes)
+  }
+}
