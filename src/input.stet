@@ -193,21 +193,18 @@ simd fn find_feeds(buffer: [u8], start: Size, end: Size, edit feeds: List<u32>) 
   count
 }
 
-// Shows whether some bytes are the same on the second reading. It's Fletcher's sum, in eight lanes.
-pub simd fn checksum(bytes: [u8]) -> u64 {
-  var sums = [u64(0); 8], weighted = [u64(0); 8], at = 0
+// Shows whether some bytes are the same on the second reading. Each word is stirred into one of
+// eight lanes, as changes to a plain sum can cancel out. Vectors would multiply more slowly.
+pub fn checksum(bytes: [u8]) -> u64 {
+  var lanes = [u64(0); 8], at = 0
   while at + 64 <= bytes.size {
     block = bytes[at..at + 64]
-    for k in 0..8 {
-      sums[k] = sums[k] +% block.load_le64(8 * k)
-      weighted[k] = weighted[k] +% sums[k]
-    }
-
+    for k in 0..8 { lanes[k] = stir(lanes[k], block.load_le64(8 * k)) }
     at += 64
   }
 
   var total = u64(0)
-  for k in 0..8 { total = stir(stir(total, sums[k]), weighted[k]) }
+  for lane in lanes { total = stir(total, lane) }
   for rest in at..bytes.size by 8 {
     total = stir(total, bytes[rest..].first_items(8).load_le64_padded())
   }

@@ -85,3 +85,15 @@ test "the checksum notices a changed byte, and two that changed places" {
   swapped.swap(at, (at + 64) % 150)
   expect checksum(changed) != checksum(bytes) and checksum(swapped) != checksum(bytes)
 }
+
+// Fletcher's sum missed both of these, which an edit to lines of one width can make.
+test "a checksum notices changes that cancel out" {
+  original = List.filled(300 * 64, u8('5'))
+  for column in 0..64 {
+    var shared_out = copy original, swapped = copy original, unswapped = copy original
+    (shared_out[column], shared_out[64 + column], shared_out[128 + column]) = ('6', '3', '6')
+    expect checksum(shared_out) != checksum(original)
+    (unswapped[column], swapped[256 * 64 + column]) = ('6', '6')
+    expect checksum(swapped) != checksum(unswapped)
+  }
+}
