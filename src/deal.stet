@@ -85,12 +85,24 @@ pub inline fn prefetch_ahead(records: [u8], at: Size) {
 
 // Calls `visit` with each sized record's key and body.
 pub inline fn each_sized<E>(records: [u8], visit: fn(u32, [u8]) fails E) {
+  require are_whole(records)
+
   var at = 0
   while at < records.size {
     (start, end) = body_at(records, at)
     visit(key_at(records, at), records[start..end])
     at = end
   }
+}
+
+fn are_whole(records: [u8]) -> Bool {
+  var at = 0
+  while records.get(at + 4) is some(size) {
+    if size == long_size and at + max_header_bytes > records.size { return false }
+    at = body_at(records, at).1
+  }
+
+  at == records.size
 }
 
 // Copies `size` bytes, rounded up to a multiple of `n`. That's faster than a short exact copy.

@@ -83,6 +83,8 @@ pub fn Input.changed(self) -> Unreadable {
 }
 
 pub fn Input.read_at(self, at: Size, edit into: [u8]) {
+  require at + into.size <= @size
+
   match @storage {
     :held(bytes) => into.copy_from(bytes[at..][..into.size])
     :copied(file) => file.read_at(at, edit into)

@@ -45,6 +45,8 @@ pub const many_pages = 255
 const span_pages_at = 20
 
 pub fn Span.decode(body: [u8]) -> Span {
+  require body.size >= span_pages_at and body.load_le64(0) <= 1 << 56
+
   Span {
     at: Int(body.load_le64(0)),
     size: body.load_le32(8),

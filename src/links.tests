@@ -48,6 +48,7 @@ test "the spans have every document's line, and none crosses into another range"
   size = spans.load(0, edit buffer)
   deal.each_sized(buffer[..size], (first, body) => {
     span = Span.decode(body)
+    expect span.at + span.size <= source.size
     var text = List.filled(span.size, u8(0))
     source.read_at(span.at, edit text)
     expect input.checksum(text) == span.checksum

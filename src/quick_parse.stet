@@ -3,13 +3,18 @@
 // Each function takes bytes that go on for `input.padding_bytes` after the `size` that it parses.
 import masks
 import ./document { Date, Document }
+import ./input { padding_bytes }
 
 // Gives the same answer as `document.parse(padded[..size])`.
 pub inline fn parse(padded: [u8], size: Size) -> Document {
+  require padded.size >= size + padding_bytes
+
   parse_usual(padded, size) else document.parse(padded[..size])
 }
 
 inline fn parse_usual(padded: [u8], size: Size) -> Document? {
+  require padded.size >= size + padding_bytes
+
   (id_end, parent_end, date_end, pages_end) = try column_ends(padded, size)
   if id_end == 0 { return none }
   Document {

@@ -11,7 +11,7 @@ fn check_line(line: [u8]) {
     bytes = padded(line, filler)
     found = Outcome.parsed(parse(bytes, line.size)) catch mistake { Outcome.refused(mistake) }
     expect found == expected
-    if expected is :parsed(parsed) { expect document.pages_of(line) == parsed.pages }
+    if expected is :parsed(parsed) { expect document.page_column(line) == parsed.pages }
   }
 }
 
