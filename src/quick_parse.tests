@@ -73,3 +73,11 @@ test "it agrees with the plain parser on times in any zone" (seed: u32) {
 test "it agrees with the plain parser on any columns" (columns: List<List<u8>>) {
   check_line(columns.flat_map(column => concat([column, "\t"])))
 }
+
+// The quick way has a table of years, and one of months.
+test "it agrees with the plain parser on the last days of every February, and the first of March" {
+  set_time_limit(120s)
+  for year in 0..10_000 {
+    for day in ["02-28", "02-29", "03-01"] { check_line("a\t\t{year.zero_pad(4)}-{day}\t1") }
+  }
+}
