@@ -91,6 +91,8 @@ inline fn Chain.new(parent: u32) -> Chain {
 }
 
 inline fn Chain.with_leaf(self, document: u32) -> (Chain, Leaf) {
+  claim result.1.document == document
+
   (Chain { ..self, length: @length + 2 }, Leaf { step: @latest, document, offset: @length })
 }
 
