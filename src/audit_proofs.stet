@@ -97,18 +97,6 @@ spec fn has_one_move_each(visits: [Visit]) -> Bool {
   }
 }
 
-proof fn two_count_twice(visits: [Visit], i: Int, j: Int, f: fn(Visit) -> Bool) {
-  require 0 <= i < j < visits.size, f(visits[i]), f(visits[j])
-  claim visits.count(f) >= 2
-
-  prove visits == visits[..j] + visits[j..]
-  prove visits[..j][i] == visits[i] and visits[j..][0] == visits[j]
-
-  count_join(visits[..j], visits[j..], f)
-  count_range(visits[..j], f)
-  count_range(visits[j..], f)
-}
-
 proof fn no_position_is_shared(visits: [Visit], top: u64, length: u32) {
   require moves_join_up(visits, top, length)
   claim has_one_move_each(visits)
@@ -121,13 +109,6 @@ proof fn no_position_is_shared(visits: [Visit], top: u64, length: u32) {
   } by {
     positions_have_no_gap_or_repeat(visits, top, length, a.stay.entering)
     positions_have_no_gap_or_repeat(visits, top, length, a.stay.leaving)
-    if i < j and a.stay.entering == b.stay.entering {
-      two_count_twice(visits, i, j, it => it.stay.entering == a.stay.entering)
-    }
-
-    if i < j and a.stay.leaving == b.stay.leaving {
-      two_count_twice(visits, i, j, it => it.stay.leaving == a.stay.leaving)
-    }
   }
 }
 
@@ -142,15 +123,7 @@ proof fn moves_start_where_the_tour_is(visits: [Visit], top: u64, length: u32) {
 
   no_position_is_shared(visits, top, length)
   spec ends = arrivals_of(visits, top)
-  spec starts = departures_of(visits, top, length)
-  prove every stop in ends { inside_at(visits, top, stop.position) == stop.inside } by {
-    unfold inside_at(visits, top, stop.position) 1
-  }
-
-  permutation_all(starts, ends, stop => inside_at(visits, top, stop.position) == stop.inside)
-  prove every i, visit in visits { is_on_the_way(visits, top, visit) } by {
-    prove starts[i] == visit.departures()[0] and starts[visits.size + i] == visit.departures()[1]
-  }
+  prove every stop in ends { inside_at(visits, top, stop.position) == stop.inside }
 }
 
 // The documents that the tour is inside, from the top down.
@@ -259,8 +232,6 @@ proof fn leaving_shortens_the_path(visits: [Visit], top: u64, at: Int, path: [Vi
   require inside_at(visits, top, at + 1) == left.parent,
     row_at(visits, at + 1) == row_at(visits, at)
   claim path.size > 0 and is_path(visits, top, at + 1, path[..path.size - 1])
-
-  prove path.size > 0 and path[path.size - 1] == left
 }
 
 // The id that's this many parents up from `id`.
@@ -283,10 +254,6 @@ pub proof fn depths_count_ancestors(visits: [Visit], top: u64, length: u32, visi
   positions_have_no_gap_or_repeat(visits, top, length, visit.stay.entering)
   the_path_is_kept(visits, top, length, visit.stay.entering)
   moves_start_where_the_tour_is(visits, top, length)
-  spec path = path_at(visits, visit.stay.entering)
-  if path.size > 0 {
-    prove visits.has(path[path.size - 1]) and path[path.size - 1].id == visit.parent
-  }
 }
 
 // The rows that come right after a document's, until the tour leaves it, are all its descendants

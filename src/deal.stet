@@ -109,11 +109,7 @@ fn are_whole(records: [u8]) -> Bool {
 pub inline fn copy_padded<n>(edit to: [u8], from: [u8], size: Size) {
   claim size <= to.size and size <= from.size and to[..size] == from[..size]
 
-  for at in 0..size by n {
-    invariant at <= to.size and at <= from.size and to[..at] == from[..at]
-
-    to[at..at + n].copy_from(from[at..at + n])
-  }
+  for at in 0..size by n { to[at..at + n].copy_from(from[at..at + n]) }
 }
 
 // One dealer's records in one bucket. `at` and `size` are its latest block's, without the trailer.

@@ -225,7 +225,6 @@ inline fn store_short_link(
   parent.store(edit text, 0)
   prove text[..parent_size + 1] == line[id_size + 1..][..parent_size] + [0]
   text.store_be64(parent_size + 1, date_word(date))
-  proof a_word_starts_with_its_date(date)
   prove text[..parent_size + 1 + date_bytes]
     == line[id_size + 1..][..parent_size] + [0] + date_text(date)
   id.store(edit text, parent_size + 1 + date_bytes)
@@ -264,7 +263,6 @@ inline fn store_link(edit text: [u8], line: [u8], id_size: Size, parent_size: Si
   text.store_be64(parent_size + 1, date_word(date))
   text.store_be32(parent_size + 1 + date_bytes, date.nanoseconds)
   deal.copy_padded<32>(edit text[parent_size + 1 + date_size(date)..], line, id_size)
-  proof a_word_starts_with_its_date(date)
 }
 
 inline fn date_size(date: Date) -> Size {

@@ -118,11 +118,9 @@ pub proof fn children_follow_in_order(tour: Tour, parent: u32, children: [Child]
   prove every index in 0..children.size {
     tour.stay(parent, children, index).0 == tour.after(parent, children, index)
   } by {
-    the_chain_keeps_up(tour, parent, children, index)
     the_inside_stays(parent, children, index + 1, children.size)
   }
 
-  the_chain_keeps_up(tour, parent, children, children.size)
   the_inside_stays(parent, children, 0, children.size)
 }
 
@@ -162,13 +160,6 @@ proof fn the_latest_is_linked(tour: Tour, parent: u32, children: [Child], count:
     the_latest_is_linked(tour, parent, children, count - 1)
     the_inside_stays(parent, children, count, children.size)
   }
-}
-
-proof fn the_chain_keeps_up(tour: Tour, parent: u32, children: [Child], count: Int) {
-  require parent < is_id, 0 <= count <= children.size < is_id
-  claim tour.place(chain_of(parent, children, count).latest)
-      + chain_of(parent, children, count).length
-    == tour.after(parent, children, count)
 }
 
 // The first branch settles a chain's Inside.

@@ -40,7 +40,6 @@ fn digits_in(number: Int) -> Size {
 
   count = u64(max(number, 1)).ilog10() + 1
   prove 1 <= count <= 19
-  prove if number >= 1 { pow10(count - 1) <= number < pow10(count) } by { cases count }
   prove if number >= 1 { count == signed_decimal(number).size } by {
     digits_are_counted(number, count)
   }
@@ -122,16 +121,6 @@ simd fn put_in_order(rows: [u8], size: Size, first: Size, edit offsets: [u32]) -
   // Whether a position has a row can't be predicted.
   var count = 0
   for key in 0..offsets.size {
-    invariant 0 <= count <= key
-    invariant every later in key..offsets.size {
-      offsets[later] == no_row or position_at(rows, offsets[later]) == first + later
-    }
-
-    invariant every index in 0..count { first <= position_at(rows, offsets[index]) < first + key }
-    invariant every index in 1..count {
-      position_at(rows, offsets[index - 1]) < position_at(rows, offsets[index])
-    }
-
     offset = offsets[key]
     offsets[count] = offset
     count += Int(offset != no_row)
@@ -164,9 +153,10 @@ simd fn print_rows(
 
   var pager = start.pager, numerals = Numerals {}, at = 0, broken = 0
   for index, offset in offsets {
-    invariant pager.used == start.pager.used + total_pages(listed[..index])
+    // What's been printed so far is the listing of the rows so far.
     invariant 0 <= at <= out.size
       and out[..at] == listing(listed[..index], start.rows, start.pager.used, strays_from)
+    invariant pager.used == start.pager.used + total_pages(listed[..index])
 
     later = offsets[min(index + prefetch_distance, offsets.size - 1)]
     for line in 0..3 { rows.prefetch(Int(later) + 64 * line) }
@@ -201,11 +191,7 @@ simd fn print_rows(
     }
 
     prove out[..at]
-        == printed + row_text(listed[index], start.rows + index, pages_before, strays_from) by {
-      unfold row_text(listed[index], start.rows + index, pages_before, strays_from) 1
-    }
-
-    proof one_more_row(listed, index, start.rows, start.pager.used, strays_from)
+      == printed + row_text(listed[index], start.rows + index, pages_before, strays_from)
   }
 
   tally.add(:ok, offsets.size - broken)
@@ -228,7 +214,6 @@ inline fn put_depth(edit out: [u8], at: Size, depth: Int) -> Size {
 
   if depth < 0 or depth >= 10 { return put_plainly(edit out, at, depth) }
   out.store_le16(at, u16('0' + depth + 256 * '\t'))
-  proof last_digit(depth)
   at + 2
 }
 
@@ -252,7 +237,6 @@ fn put_plainly(edit out: [u8], at: Size, number: Int) -> Size {
       and signed_decimal(number)
         == (if place == 0 { [] } else { signed_decimal(rest) }) + digits[place..]
 
-    proof last_digit(rest)
     digits[place] = '0' + u8(rest % 10)
     rest /= 10
   }

@@ -47,20 +47,7 @@ pub proof fn buckets_join_up(earlier: [Row], later: [Row], strays_from: u32) {
   if later.size > 0 {
     spec others = later[..later.size - 1]
     buckets_join_up(earlier, others, strays_from)
-    one_more_row(earlier + later, earlier.size + others.size, 0, 0, strays_from)
-    one_more_row(later, others.size, earlier.size, total_pages(earlier), strays_from)
-    prove (earlier + later)[..earlier.size + others.size] == earlier + others
-    prove (earlier + later)[..earlier.size + later.size] == earlier + later
-      and later[..later.size] == later
   }
-}
-
-proof fn one_more_row(rows: [Row], at: Int, rows_before: Int, pages_before: Int, strays_from: u32) {
-  require 0 <= at < rows.size
-  claim total_pages(rows[..at + 1]) == total_pages(rows[..at]) + rows[at].pages
-  claim listing(rows[..at + 1], rows_before, pages_before, strays_from)
-    == listing(rows[..at], rows_before, pages_before, strays_from)
-      + row_text(rows[at], rows_before + at, pages_before + total_pages(rows[..at]), strays_from)
 }
 
 // How many of the first `count` rows' page columns take in this page.
@@ -126,17 +113,6 @@ proof fn last_four_digits(number: Int) {
   claim signed_decimal(number)
     == signed_decimal(number / group)
       + [digit(number / 1000), digit(number / 100), digit(number / 10), digit(number)]
-
-  last_digit(number)
-  last_digit(number / 10)
-  last_digit(number / 100)
-  last_digit(number / 1000)
-}
-
-proof fn last_digit(number: Int) {
-  require number >= 0
-  claim signed_decimal(number)
-    == (if number < 10 { [] } else { signed_decimal(number / 10) }) + [digit(number)]
 }
 
 // The build works this out, since a proof can't go through so long a table.
@@ -166,6 +142,5 @@ proof fn digits_are_counted(number: Int, count: Int) {
   decreases count
   claim signed_decimal(number).size == count
 
-  last_digit(number)
   if count > 1 { digits_are_counted(number / 10, count - 1) }
 }

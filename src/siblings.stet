@@ -212,12 +212,7 @@ inline fn item_at(records: [u8], date_at: Size, id: Int) -> u64 {
       and result & index_mask == id
   }
 
-  word = records.load_be64(date_at)
-  proof loads_64(records, date_at)
-  proof big_endian_join(records[date_at..][..5], records[date_at + 5..][..3])
-  prove records[date_at..date_at + 8] == records[date_at..][..5] + records[date_at + 5..][..3]
-  prove Int(word) == big_endian(records[date_at..date_at + 8])
-  (word & ~index_mask) | u64(id)
+  (records.load_be64(date_at) & ~index_mask) | u64(id)
 }
 
 // Lays out the families in `items`, and lists the ids that have children in `table`, which has done
@@ -281,12 +276,7 @@ inline fn sort_children(edit items: [u64], records: [u8], entries: [Entry]) {
       or date_of(by_date[start - 1]) < date_of(by_date[start])
 
     var end = start + 1
-    while end < items.size and is_same_second(items[end], items[start]) {
-      invariant start < end <= items.size
-        and every at in start..end { date_of(items[at]) == date_of(items[start]) }
-
-      end += 1
-    }
+    while end < items.size and is_same_second(items[end], items[start]) { end += 1 }
 
     spec before = items
     if end - start > 1 { break_tie(edit items[start..end], records, entries) }
@@ -297,9 +287,7 @@ inline fn sort_children(edit items: [u64], records: [u8], entries: [Entry]) {
       records,
       entries,
     )
-    prove every at in start..end { items[start..end][at - start] == items[at] }
     prove every at in 0..items.size { date_of(items[at]) == date_of(by_date[at]) }
-    prove end == items.size or date_of(by_date[end - 1]) < date_of(by_date[end])
     start = end
   }
 }
@@ -316,14 +304,12 @@ inline fn insertion_sort(edit items: [u64]) {
   claim every at in 1..items.size { items[at - 1] <= items[at] }
 
   for next in 1..items.size {
-    invariant is_permutation(items, old items)
     invariant every at in 1..min(next, items.size) { items[at - 1] <= items[at] }
 
     var carried = items[next]
     for at in reverse 0..next {
       invariant is_permutation(items.with_item_at(at, carried), old items)
       invariant every k in 1..at { items[k - 1] <= items[k] }
-      invariant every k in at + 2..next + 1 { items[k - 1] <= items[k] }
       invariant at == next
         or (carried <= items[at + 1] and (at == 0 or items[at - 1] <= items[at + 1]))
 

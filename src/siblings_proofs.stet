@@ -47,8 +47,4 @@ pub proof fn dates_agree_with_texts(a: [u8], b: [u8], date_at: Int) {
   require big_endian(a[date_at..][..links.date_bytes])
     < big_endian(b[date_at..][..links.date_bytes])
   claim a.less(b)
-
-  less_past(a, b, date_at)
-  big_endian_order(a[date_at..][..links.date_bytes], b[date_at..][..links.date_bytes])
-  less_before(a[date_at..], b[date_at..], links.date_bytes)
 }
