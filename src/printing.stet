@@ -25,8 +25,6 @@ pub fn Tally.new() -> Tally { Tally {} }
 
 pub fn Tally.of(self, status: Status) -> Size { @counts[Int(status)] }
 
-pub fn Tally.total(self) -> Size { @counts.sum() }
-
 pub inline fn Tally.add(edit self, status: Status, count: Size) { @counts[Int(status)] += count }
 
 // The most that a row grows by when it's printed, in an output with these totals.
