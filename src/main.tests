@@ -49,6 +49,14 @@ test "it takes a spreadsheet's byte-order mark and line endings" with scenarios 
   })
 }
 
+test "a file whose lines end in CR alone isn't taken for one long header" with scenarios {
+  with_tool(() => {
+    input = tabbed("id,parent,date,pages,title\rmemo,box,,2,Memo\rbox,,,0,Box\r")
+    expect run_command("", input: input)
+      == refused(["line 1: the lines end in CR alone, and have to end in LF or CR LF"])
+  })
+}
+
 test "broken ancestry is listed, counted and shown in the exit code" with scenarios {
   with_tool(() => {
     input = header + tabbed("a,b,,1\nb,a,,1\nc,a,,1\nd,lost,,1\ne,d,,1\n")
