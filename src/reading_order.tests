@@ -143,6 +143,29 @@ test "every bad line is found, and a repeated id names its first line" {
   ]
 }
 
+table Ending | text: Str | is_understood: Bool {
+  lf         | "\n"      | true
+  cr_lf      | "\r\n"    | true
+  cr         | "\r"      | false
+  cr_cr_lf   | "\r\r\n"  | false
+  lf_cr      | "\n\r"    | false
+}
+
+test "whatever ends the lines, each document gets a row or else the input is refused" {
+  (ending, more_columns) = (each(Ending.all), each("", "\t", "\tt", "\tt\tu"))
+  count = each(0..4)
+  lines =
+    ["{document.columns}{more_columns}"] + List.filled_by(count, id => "{id}\t\t\t1{more_columns}")
+  text = each("", "\u{feff}") + lines.join(ending.text) + each("", ending.text)
+  order = arrange(small_space(), input.of_bytes(text)) catch BadInput(_) {
+    expect not ending.is_understood
+    return
+  }
+
+  tally = order.write(_ => {})
+  expect Status.all.sum(status => tally.of(status)) == count
+}
+
 test "bad lines beyond the first hundred are only counted" {
   bad = problems_of(List<Str>.filled(150, "x"))
   expect bad.count == 150 and bad.listed.size == 100
