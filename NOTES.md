@@ -23,7 +23,7 @@ SPEC.md is a short brief, so these were decided here. The owner may want them ot
 - Documents whose parent is missing are grouped by that parent's id, and are in date order within a group.
 - Documents with circular ancestry are listed in order of id.
 - A document with 0 pages has a place and a depth, but no page numbers.
-- Empty lines and a byte-order mark are skipped, and CR LF is written as LF.
+- Empty lines and a byte-order mark are skipped, and CR LF is written as LF. A CR alone doesn't end a line. One that's inside the header refuses the input, and one in a document's line is part of its text.
 - One bad line refuses the whole input, because leaving it out would change other documents' pages. The first 100 that are found are named, and the rest are counted.
 - A line may take 1/256 of `--memory` (1M by default), up to 1G. A longer one refuses the input.
 - Input with 2^31 documents or more, or 2^63 pages or more in all, is refused.

@@ -23,7 +23,13 @@ pub table Mistake | message: Str {
 }
 
 pub fn is_header(line: [u8]) -> Bool {
-  line.strip_prefix(columns) is some(rest) and (rest.is_empty() or rest[0] == '\t')
+  rest = line.strip_prefix(columns) else return false
+  (rest.is_empty() or rest[0] == '\t') and not runs_on(line)
+}
+
+// If lines end in CR alone, the first has the header and then all the documents.
+pub fn runs_on(first_line: [u8]) -> Bool {
+  first_line.starts_with(columns) and first_line.trim_end().has('\r')
 }
 
 pub fn parse(line: [u8]) -> Document {

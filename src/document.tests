@@ -46,5 +46,7 @@ test is_header {
   "id\tparent\tdate\tpages"        => true
   "id\tparent\tdate\tpages\ttitle" => true
   "id\tparent\tdate\tpagesize"     => false
+  "id\tparent\tdate\tpages\tx\r"   => true
+  "id\tparent\tdate\tpages\tx\ra"  => false
   "a\t\t2024-03-09\t1"             => false
 }

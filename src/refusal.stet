@@ -11,6 +11,7 @@ const max_listed_problems = 100
 
 pub type Problem =
   | no_header
+  | cr_endings
   | mistake(Mistake)
   | repeated_id(first_line: Int)
   | long_line(max_bytes: Int)
@@ -20,6 +21,7 @@ pub type Problem =
 pub fn Problem.message(self) -> Text {
   match self {
     :no_header => "expected a header that begins with id, parent, date and pages, separated by tabs"
+    :cr_endings => "the lines end in CR alone, and have to end in LF or CR LF"
     :mistake(mistake) => mistake.message
     :repeated_id(first_line) => "line {first_line} has the same id"
     :long_line(max_bytes) => "the line is over {max_bytes} bytes, and needs a larger --memory"
@@ -77,6 +79,12 @@ fn read_ids(space: Space, source: Input, edit ids: text_sort.Sorter, edit bad: B
     source.read_lines(space, from, from + size, edit piece)
     for whole in piece.text().split_inclusive('\n') {
       line_number += 1
+
+      // This goes before the length, since more memory wouldn't help.
+      if line_number == 1 and document.runs_on(input.without_mark(whole)) {
+        fail only_problem(1, :cr_endings)
+      }
+
       if whole.size > space.max_line_bytes() {
         fail only_problem(line_number, :long_line(max_bytes: space.max_line_bytes()))
       }

@@ -26,6 +26,12 @@ test "an input has to begin with the header" {
   expect explain(small_space(), source) == only_problem(1, :no_header)
 }
 
+test "lines that end in CR alone are named as that, however long they are together" {
+  header = each("", "\u{feff}") + document.columns + each("", "\ttitle")
+  source = input.of_bytes(header + "\ra\t\t\t1".repeat(each(1, 1000)))
+  expect explain(small_space(), source) == only_problem(1, :cr_endings)
+}
+
 test "an input that has no problem the second time must have changed" {
   expect problems_of(["a,,,1"]) fails input.Unreadable { cause: io.Error { reason: :changed, .. } }
 }
