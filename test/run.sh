@@ -18,4 +18,10 @@ printf 'stray\tlost\t\t1\n' | cat in - | "$PROGRAM" > out 2> err || code=$?
 [ "$code" = 1 ]
 grep -q '1 document marked missing-parent' err
 
+cp in kept
+code=0
+"$PROGRAM" -o in < in 2> err || code=$?
+cmp kept in
+[ "$code" = 2 ]
+
 "$PROGRAM" --help | grep -q usage
