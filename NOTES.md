@@ -28,5 +28,5 @@ SPEC.md is a short brief, so these were decided here. The owner may want them ot
 - A line may take 1/256 of `--memory` (1M by default), up to 1G. A longer one refuses the input.
 - Input with 2^31 documents or more, or 2^63 pages or more in all, is refused.
 - An input file is read twice. If its documents' lines change or it's cut short in between, it's refused with exit code 2. Anything that's added to its end during the run is left out.
-- `--out` can't name the input file.
+- `--out` can't name the input file, even one that's given as `< FILE`. That can't be noticed through a pipe, or with `<> FILE`.
 - Temporary files have no names, and vanish however the run ends. But a run that's killed, or that fails one of its own checks, leaves a hidden draft beside its `--out` file, which a later run removes.

@@ -24,6 +24,13 @@ pub fn open(space: Space, path: Path?) -> Input {
   open_or_copy(space, path) catch io.Error(cause) { fail Unreadable { cause } }
 }
 
+// Whether `open` would read this file. What feeds a pipe can't be known.
+pub fn is_read_from(path: Path?, file: Path) -> Bool {
+  if path is some(named) { return io.is_same_file(named, file) }
+  :ok(redirected) = Stdin.stat_file() else return false
+  io.stat(file) is some(found) and found.is_same_file(redirected)
+}
+
 fn open_or_copy(space: Space, path: Path?) -> Input {
   if path is none and io.open_stdin() is some(file) { return of_file(file) }
   reader = io.reader_or_stdin(path)

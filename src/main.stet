@@ -109,8 +109,8 @@ fn main() -> u8 {
   memory = parse_memory(options.memory)
     else return cli.report(cli.invalid(program, "--memory takes a size of 1M or more, such as 64M"))
   (given, output) = (options.file?.path(), options.out?.path())
-  if given is some(from) and output is some(to) {
-    is_same = io.is_same_file(from, to) catch e { return report(input_is_refused, "{e}") }
+  if output is some(to) {
+    is_same = input.is_read_from(given, to) catch e { return report(input_is_refused, "{e}") }
     if is_same {
       return cli.report(cli.invalid(program, "--out would replace the input"))
     }
