@@ -40,6 +40,21 @@ test "an input that has changed by the second reading is refused, but it may hav
     == [(0, "a,,,1,x")]
 }
 
+// Three lines of 60 bytes, the first two from these years.
+fn dated(first: Int, second: Int) -> Input {
+  lines = [("aa", first), ("zz", second), ("zy", 2000)].map(
+    ((id, year)) => "{id},,{year}-01-01,1,".pad_end(59, 'x')
+  )
+  input_of(lines.map(line => line[..]))
+}
+
+test "two dates that have changed by the second reading don't hide each other" {
+  space = Space { ..small_space(), workers: 1 }
+  expect rows_of(space, dated(2011, 2018), dated(2019, 2013)) fails input.Unreadable {
+    cause: io.Error { reason: :changed, .. },
+  }
+}
+
 // Deals out the rows of one collection by the tour of another, whose lines are in the same order.
 fn deal_by_tour_of(other: [Str], lines: [Str]) {
   space = Space { ..small_space(), workers: 1 }
