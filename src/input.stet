@@ -2,6 +2,7 @@
 // once to put its lines in order. So a stream is first copied to a temporary file.
 import io
 import masks
+import xxh
 import ./buffers { make_room }
 import ./document
 import ./scratch { Space }
@@ -202,23 +203,5 @@ simd fn find_feeds(buffer: [u8], start: Size, end: Size, edit feeds: List<u32>) 
   count
 }
 
-// Shows whether some bytes are the same on the second reading. Each word is stirred into one of
-// eight lanes, as changes to a plain sum can cancel out. Vectors would multiply more slowly.
-pub fn checksum(bytes: [u8]) -> u64 {
-  var lanes = [u64(0); 8], at = 0
-  while at + 64 <= bytes.size {
-    block = bytes[at..at + 64]
-    for k in 0..8 { lanes[k] = stir(lanes[k], block.load_le64(8 * k)) }
-    at += 64
-  }
-
-  var total = u64(0)
-  for lane in lanes { total = stir(total, lane) }
-  for rest in at..bytes.size by 8 {
-    total = stir(total, bytes[rest..].first_items(8).load_le64_padded())
-  }
-
-  total
-}
-
-fn stir(total: u64, word: u64) -> u64 { ((total ^ word) *% 0x9e37_79b9_7f4a_7c15).rotate_left(29) }
+// Shows whether some bytes are the same on the second reading.
+pub fn checksum(bytes: [u8]) -> u64 { xxh.xxh64(bytes, 0) }
