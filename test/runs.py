@@ -44,29 +44,39 @@ def is_near(found, known):
     return abs(found - known) <= known / 10
 
 
-# Runs the program on the `count` documents in the file "in", and returns its exit code. It checks
-# the memory and the use of the disk, which only Linux can measure.
-def run_within_bounds(run, count, out):
+# Runs the program on the file "in", and checks its memory. Returns its exit code, and its numbers
+# of reads and writes. Only Linux can measure those, or the memory.
+def run_within_memory(megabytes, cores, out):
     os.makedirs("spill", exist_ok=True)
-    command = [os.environ["PROGRAM"], "in", "-o", out, "-m", f"{run.megabytes}M", "-T", "spill"]
+    command = [os.environ["PROGRAM"], "in", "-o", out, "-m", f"{megabytes}M", "-T", "spill"]
     if sys.platform != "linux":
-        return subprocess.run(command, env=environment(run.cores)).returncode
+        return subprocess.run(command, env=environment(cores)).returncode, None, None
 
-    pid = start_adopted(command, run.cores)
+    pid = start_adopted(command, cores)
     os.waitid(os.P_PID, pid, os.WEXITED | os.WNOWAIT)
     counts = dict(line.split(":") for line in open(f"/proc/{pid}/io"))
     _, status, usage = os.wait4(pid, 0)
     peak, reads, writes = usage.ru_maxrss * 1024, int(counts["syscr"]), int(counts["syscw"])
-    print(f"{run}: {peak / MEGABYTE:.1f}M, {reads} reads, {writes} writes", flush=True)
-    assert peak <= run.megabytes * MEGABYTE + RUNTIME_BYTES
-    assert is_near(reads, run.reads) and is_near(writes, run.writes)
+    found = f"{peak / MEGABYTE:.1f}M, {reads} reads, {writes} writes"
+    print(f"-m {megabytes}M on {cores} cores: {found}", flush=True)
+    assert peak <= megabytes * MEGABYTE + RUNTIME_BYTES
     assert os.listdir("spill") == []
+    return os.waitstatus_to_exitcode(status), reads, writes
+
+
+# The same for `count` documents, but it checks the use of the disk too. Returns the exit code.
+def run_within_bounds(run, count, out):
+    exit_code, reads, writes = run_within_memory(run.megabytes, run.cores, out)
+    if reads is None:
+        return exit_code
+
+    assert is_near(reads, run.reads) and is_near(writes, run.writes)
 
     # Following links around the disk would take a read or more for each document. With little
     # memory for so many, blocks are smaller and there are more passes.
     is_cramped = run.megabytes * MEGABYTE < 12 * count
     assert reads + writes < count / (2.5 if is_cramped else 10)
-    return os.waitstatus_to_exitcode(status)
+    return exit_code
 
 
 # The first run's output is checked against the rules, and the others' have to be the same.
