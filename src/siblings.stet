@@ -320,7 +320,9 @@ inline fn insertion_sort(edit items: [u64]) {
   }
 }
 
+// A tie may be a whole part, and the runtime would hold on to the memory of a copy.
 fn break_tie(edit items: [u64], records: [u8], entries: [Entry]) {
+  claim never allocates
   claim is_permutation(items, old items)
   claim if have_links(old items, records, entries) {
     every at in 1..items.size { not text_is_less(items[at], items[at - 1], records, entries) }
