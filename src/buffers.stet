@@ -33,8 +33,15 @@ pub fn make_room<T: Item>(edit buffer: List<T>, size: Size, zero: T) {
   buffer.grow_to(size, zero)
 }
 
-// A large buffer takes whole huge pages. This is the most that one can hold within a limit.
+// The memory that a buffer of this many bytes takes. A large one takes whole huge pages.
+pub fn footprint(bytes: Size) -> Size {
+  if bytes < huge_page_bytes { bytes } else { bytes.round_up(huge_page_bytes) }
+}
+
+// The most that a buffer can hold within a limit.
 pub fn within(limit: Size) -> Size {
+  claim footprint(result) <= limit
+
   if limit < huge_page_bytes { limit } else { limit / huge_page_bytes * huge_page_bytes }
 }
 

@@ -14,12 +14,15 @@ import ./spool
 const index_bits = 24
 const index_mask = (u64(1) << index_bits) - 1
 
-const list_bytes_per_record = 36  // About what a Sorter's other lists take.
-const max_inserted = 12           // Larger families are sorted with vectors.
+// About what each of a Sorter's other lists takes for a record.
+const list_bytes_per_record = [8, 4, 4, 4, 8, 8]
+const max_inserted = 12  // Larger families are sorted with vectors.
 
 pub fn fits(space: Space, bytes: Size, records: Size) -> Bool {
-  bytes + deal.slack_bytes <= buffers.within(min(space.share() / 2, 1 << 31))
-    and bytes + records * list_bytes_per_record <= space.share() / 16 * 15
+  loaded = buffers.footprint(bytes + deal.slack_bytes)
+  lists = list_bytes_per_record.sum(width => buffers.footprint(records * width))
+  loaded <= min(space.share() / 2, 1 << 31)
+    and loaded + lists <= space.share() / 16 * 15
     and records <= Int(index_mask)
 }
 
