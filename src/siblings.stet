@@ -2,6 +2,7 @@
 // each parent, and puts them in order of date.
 part siblings_proofs
 
+import sorted
 import sorted/numbers
 import ./buffers { make_room }
 import ./deal { Deal, Dealer }
@@ -331,7 +332,12 @@ fn break_tie(edit items: [u64], records: [u8], entries: [Entry]) {
     every at in 1..items.size { not text_is_less(items[at], items[at - 1], records, entries) }
   }
 
-  items.sort_with((a, b) => comes_first(a, b, records, entries))
+  sorted.sort_unstable(edit items, (a, b) => comes_first(a, b, records, entries))
+
+  // That sort doesn't claim to put them in order.
+  for at in 1..items.size {
+    if comes_first(items[at], items[at - 1], records, entries) { panic("a tie is out of order") }
+  }
 }
 
 inline fn comes_first(a: u64, b: u64, records: [u8], entries: [Entry]) -> Bool {
