@@ -6,6 +6,8 @@ SPEC.md is a short brief, so these were decided here. The owner may want them ot
 - **Does a document with circular ancestry get pages?** No. It can't follow its parent, and cutting the circle would invent a hierarchy. It's listed at the end, flagged, as is everything inside it.
 - **What if two documents have the same id?** Their children can't be told apart, so the whole input is refused, with the lines at fault.
 - **How are siblings with the same date, or none, ordered?** Undated ones come last, and ties go by id, so the order of arrival never changes a page number.
+- **Should an input that may be unfinished be refused?** It isn't. Documents that are added to the file during a run are left out with no warning, and a last line needs no ending, so one that was cut from `120` pages to `12` counts as 12. The alternative is to refuse a file that has grown, and a last line with no ending, which some editors leave out.
+- **Should a CR alone in a document's line be refused?** It isn't, since a title may have one. So if a file with extra columns has LF after its header and then CR alone, all its documents are read as one.
 
 ## Rules that must always hold
 1. Every document that I hand in comes out exactly once, unchanged.
@@ -18,7 +20,7 @@ SPEC.md is a short brief, so these were decided here. The owner may want them ot
 
 ## Other rules
 - Ids are compared and ordered byte by byte, so case and spaces matter. An id can't be empty or have a NUL byte. There's no quoting, and the text needn't be UTF-8.
-- A day with no time counts as midnight UTC. Times are compared to the nanosecond.
+- A day with no time counts as midnight UTC. Times are compared to the nanosecond, and a leap second counts as the second after it.
 - Top-level documents are siblings of each other, and so are in date order.
 - Documents whose parent is missing are grouped by that parent's id, and are in date order within a group.
 - Documents with circular ancestry are listed in order of id.
