@@ -1,11 +1,6 @@
 # Notes
 
 ## Open questions about the spec
-SPEC.md is a short brief, so these were decided here. The owner may want them otherwise.
-- **Does a document with a missing parent get pages?** Yes. It heads a family of its own, after all the complete families, and is flagged.
-- **Does a document with circular ancestry get pages?** No. It can't follow its parent, and cutting the circle would invent a hierarchy. It's listed at the end, flagged, as is everything inside it.
-- **What if two documents have the same id?** Their children can't be told apart, so the whole input is refused, with the lines at fault.
-- **How are siblings with the same date, or none, ordered?** Undated ones come last, and ties go by id, so the order of arrival never changes a page number.
 - **Should an input that may be unfinished be refused?** It isn't. Documents that are added to the file during a run are left out with no warning, and a last line needs no ending, so one that was cut from `120` pages to `12` counts as 12. The alternative is to refuse a file that has grown, and a last line with no ending, which some editors leave out.
 - **Should a CR alone in a document's line be refused?** It isn't, since a title may have one. So if a file with extra columns has LF after its header and then CR alone, all its documents are read as one.
 
@@ -17,13 +12,18 @@ SPEC.md is a short brief, so these were decided here. The owner may want them ot
 5. I'm told of every document whose parent is missing or whose ancestry is circular.
 6. However many documents there are, the command stays within the memory that I give it (plus a few megabytes for itself), and never follows parent links around the disk.
 7. A run that fails says so, and never leaves a partial result in my output file.
+8. If the exit code is 0 or 1, every document that was in my file when the command finished reading it has a row of its own.
+9. Two different ids are never taken for the same one.
 
 ## Other rules
+- A document whose parent is missing heads a family of its own. That family gets pages, after all the complete families.
+- Documents with circular ancestry get no pages, and nor does anything inside them. They're listed at the end, in order of id.
+- A repeated id refuses the input, and the lines at fault are named.
+- Undated siblings come last, and ties go by id, so the order of arrival never changes a page number.
 - Ids are compared and ordered byte by byte, so case and spaces matter. An id can't be empty or have a NUL byte. There's no quoting, and the text needn't be UTF-8.
 - A day with no time counts as midnight UTC. Times are compared to the nanosecond, and a leap second counts as the second after it.
 - Top-level documents are siblings of each other, and so are in date order.
 - Documents whose parent is missing are grouped by that parent's id, and are in date order within a group.
-- Documents with circular ancestry are listed in order of id.
 - A document with 0 pages has a place and a depth, but no page numbers.
 - Empty lines and a byte-order mark are skipped, and CR LF is written as LF. A CR alone doesn't end a line. One that's inside the header refuses the input, and one in a document's line is part of its text.
 - One bad line refuses the whole input, because leaving it out would change other documents' pages. The first 100 that are found are named, and the rest are counted.
@@ -31,4 +31,5 @@ SPEC.md is a short brief, so these were decided here. The owner may want them ot
 - Input with 2^31 documents or more, or 2^63 pages or more in all, is refused.
 - An input file is read twice. If its documents' lines change or it's cut short in between, it's refused with exit code 2. Anything that's added to its end during the run is left out.
 - `--out` can't name the input file, even one that's given as `< FILE`. That can't be noticed through a pipe, or with `<> FILE`.
+- Rows may already be on standard output when one of the run's own checks fails.
 - Temporary files have no names, and vanish however the run ends. But a run that's killed, or that fails one of its own checks, leaves a hidden draft beside its `--out` file, which a later run removes.
