@@ -1,4 +1,6 @@
 // These tests run the real main on a simulated machine.
+import io
+import sim
 import server/scenarios {
   CommandResult, check_all_or_nothing, check_concurrent, read_file, run_command, set_disk_fault,
   start_command, write_file,
@@ -124,6 +126,52 @@ test "wrong options and missing files are named" with scenarios {
       exit_code: 3,
       stderr: "family-order: can't use a temporary file: \"x\": no such file or folder\n",
     }
+  })
+}
+
+// The result of a run, and the output file after it.
+type Outcome = (CommandResult, Text?)
+
+// Runs a command on the file "in", and rewrites that in place before one of its file operations.
+// Returns none if it has fewer.
+fn outcome_of_edit(command: Str, before: Str, after: Str, operation: Int) -> Outcome? {
+  write_file("in", before)
+  write_file("out", "old")
+  (result, edited) = sim.pause_at_file_operation(
+    operation,
+    1m,
+    () => run_command(command),
+    _ => write_file("in", after),
+  )
+
+  if edited is none { none } else { (result, read_file("out")) }
+}
+
+// A named file of up to 4,096 bytes is held in memory, and a larger one is read twice.
+test "a file that grows before any read of it is refused, even in mid-line" with scenarios {
+  set_time_limit(120s)
+  with_tool(() => {
+    command = each("in -m 1M", "in -m 1M -o out")
+    title = "x".repeat(each(0, 3000))
+    early = header + tabbed("a,,,1,{title}\nb,,,1,{title}\n")
+    whole = early + tabbed("late,,,120\n{each("", "later,,,1,{"x".repeat(900)}\n")}")
+    part = whole[..each(0, early.size, early.size + 5, early.size + 9)]
+    (of_part, of_whole) =
+      (outcome_of_edit(command, part, part, 1), outcome_of_edit(command, whole, whole, 1))
+    stderr = "family-order: can't read the input: \"in\": {io.error("in", :changed).reason}\n"
+    as_changed: Outcome = (CommandResult { exit_code: 2, stderr }, "old")
+
+    var operation = 1, refusals = 0
+    while outcome_of_edit(command, part, whole, operation) is some(found) {
+      // If it makes no difference to spoil the file at this point, it has been read.
+      is_read = outcome_of_edit(command, part, "?".repeat(part.size), operation) == of_part
+      is_unopened = refusals == 0 and found == of_whole
+      expect found == as_changed or is_unopened or (is_read and found == of_part)
+      refusals += Int(found == as_changed)
+      operation += 1
+    }
+
+    expect refusals > 0
   })
 }
 
