@@ -1,7 +1,6 @@
 # Notes
 
 ## Open questions about the spec
-- **Should an input that may be unfinished be refused?** It isn't. Documents that are added to the file during a run are left out with no warning, and a last line needs no ending, so one that was cut from `120` pages to `12` counts as 12. The alternative is to refuse a file that has grown, and a last line with no ending, which some editors leave out.
 - **Should a CR alone in a document's line be refused?** It isn't, since a title may have one. So if a file with extra columns has LF after its header and then CR alone, all its documents are read as one.
 
 ## Rules that must always hold
@@ -29,7 +28,9 @@
 - One bad line refuses the whole input, because leaving it out would change other documents' pages. The first 100 that are found are named, and the rest are counted.
 - A line may take 1/256 of `--memory` (1M by default), up to 1G. A longer one refuses the input.
 - Input with 2^31 documents or more, or 2^63 pages or more in all, is refused.
-- An input file is read twice. If its documents' lines change or it's cut short in between, it's refused with exit code 2. Anything that's added to its end during the run is left out.
+- An input file is read twice, and refused with exit code 2 if it changes. That includes having grown by the time the reading ends. A named file of up to 1/256 of `--memory`, and at most 128K, is read just once, and is refused if its size changes meanwhile.
+- A pipe is read once, to wherever it ends. So is standard input that's open for writing too (`<> FILE`), or that's been partly read.
+- The last line needs no ending.
 - `--out` can't name the input file, even one that's given as `< FILE`. That can't be noticed through a pipe, or with `<> FILE`.
 - Rows may already be on standard output when one of the run's own checks fails.
 - Temporary files have no names, and vanish however the run ends. But a run that's killed, or that fails one of its own checks, leaves a hidden draft beside its `--out` file, which a later run removes.

@@ -35,13 +35,14 @@ pub fn is_read_from(path: Path?, file: Path) -> Bool {
 fn open_or_copy(space: Space, path: Path?) -> Input {
   if path is none and io.open_stdin() is some(file) { return of_file(file) }
   reader = io.reader_or_stdin(path)
-  if path is some(named)
-      and (reader.size() else 0) > space.block_bytes()
-      and reader.position() == 0 {
-    return of_file(io.open(named))
-  }
+  (some(named), some(size)) = (path, reader.size()) else return copy_stream(space, reader)
+  file = io.open(named)
+  if size > space.block_bytes() and reader.position() == 0 { return of_file(file) }
 
-  copy_stream(space, reader)
+  // A small file is read just this once.
+  copied = copy_stream(space, reader)
+  if file.size() != size { fail file.error(:changed) }
+  copied
 }
 
 fn of_file(take file: io.File) -> Input {
@@ -88,6 +89,14 @@ pub fn without_ending(line: [u8]) -> [u8] {
 // The failure for an input that isn't what it was when it was first read.
 pub fn Input.changed(self) -> Unreadable {
   Unreadable { cause: io.Error { path: copy @name, reason: :changed } }
+}
+
+// No read goes past the size that the file had when it was opened. So this has to follow the last
+// one, or what was added meanwhile would be left out.
+pub fn Input.check_size(self) {
+  :file(file) = @storage else return
+  size = file.size() catch cause { fail Unreadable { cause } }
+  if size != @size { fail @changed() }
 }
 
 pub fn Input.read_at(self, at: Size, edit into: [u8]) {

@@ -18,9 +18,20 @@ import ./text_sort
 
 pub data ReadingOrder { space: Space, header: List<u8>, all: Totals, rows: Rows }
 
-// Fails with a `refusal.BadInput` if the input has a problem.
+// Fails with a `refusal.BadInput` if the input has a problem. Nothing reads the input after this.
 pub fn arrange(space: Space, source: Input) -> ReadingOrder {
-  run_passes(space, source) catch Refused(_) { fail refusal.explain(space, source) }
+  claim if succeeds {
+    after Input.read_at returned _ { Input.check_size returned _ }
+  }
+
+  order = run_passes(space, source) catch Refused(_) {
+    bad = refusal.explain(space, source)
+    source.check_size()  // A line may only look bad because it was half written.
+    fail bad
+  }
+
+  source.check_size()
+  order
 }
 
 fn run_passes(first_space: Space, source: Input) -> ReadingOrder {

@@ -30,14 +30,11 @@ test "each line is dealt out with its position" {
   expect found.length == 6 and found.strays_from == 4
 }
 
-test "an input that has changed by the second reading is refused, but it may have grown" {
+test "an input that has changed by the second reading is refused" {
   source = input_of(["a,,,1,x"])
   expect rows_of(small_space(), source, input_of(["a,,,1,y"])) fails input.Unreadable {
     cause: io.Error { reason: :changed, .. },
   }
-
-  expect listed(rows_of(small_space(), source, input_of(["a,,,1,x", "b"])).placed)
-    == [(0, "a,,,1,x")]
 }
 
 // Three lines of 60 bytes, the first two from these years.
