@@ -37,6 +37,13 @@ test "an input that has changed by the second reading is refused" {
   }
 }
 
+test "a document that's written over empty lines between the readings isn't left out" {
+  (before, after) = (input_of(["\n\n\n\n\n", "a,,,1"]), input_of(["b,,,1", "a,,,1"]))
+  expect rows_of(small_space(), before, after) fails input.Unreadable {
+    cause: io.Error { reason: :changed, .. },
+  }
+}
+
 // Three lines of 60 bytes, the first two from these years.
 fn dated(first: Int, second: Int) -> Input {
   lines = [("aa", first), ("zz", second), ("zy", 2000)].map(
