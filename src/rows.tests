@@ -4,6 +4,7 @@ import sim
 import system { FakeDisk }
 import tasks
 import ./crew { JobList, Jobs }
+import ./document
 import ./helpers { input_of, rows_of, small_space }
 import ./spool { Scratch, Store }
 
@@ -41,6 +42,22 @@ test "a document that's written over empty lines between the readings isn't left
   (before, after) = (input_of(["\n\n\n\n\n", "a,,,1"]), input_of(["b,,,1", "a,,,1"]))
   expect rows_of(small_space(), before, after) fails input.Unreadable {
     cause: io.Error { reason: :changed, .. },
+  }
+}
+
+// A piece has 256 bytes, so the longest gaps cross into the next.
+test "whichever byte has changed by the second reading, the input is refused" {
+  set_time_limit(120s)
+  gap = "\n".repeat(each(0, 1, 300))
+  text = "\u{feff}{document.columns}\r\n{gap}" + each("", "a\t\t\t1\n{gap}b\ta\t\t2\r\n\r\n")
+  for at in 0..text.size {
+    var changed = copy text.bytes
+    changed[at] ^= 1
+    expect rows_of(
+      small_space(),
+      input.of_bytes(text),
+      input.of_bytes(changed),
+    ) fails input.Unreadable { cause: io.Error { reason: :changed, .. } }
   }
 }
 
