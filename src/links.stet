@@ -37,6 +37,9 @@ const usual_max_buckets = 1024
 
 // Where the lines of a run of documents are in the input. It's a sized record, whose key is the
 // first one's number. `pages` has a byte for each, which saves parsing its line again.
+//
+// The header, and any empty lines that start a piece, are gaps. A gap has a span with no documents,
+// under key 0, so that the second reading checks every byte.
 pub data Span { at: Size, size: u32, checksum: u64, pages: [u8] }
 
 // A document with this many pages or more does have to be parsed again.
@@ -95,13 +98,15 @@ fn Totals.so_far(self) -> Totals { self }
 
 // Fails with `Refused` at the first sign of a problem. Repeated ids are left to the next pass.
 pub fn read(space: Space, source: Input) -> Links {
-  (header, body_at) = read_header(space, source)
+  (header, opening) = read_header(space, source)
+  body_at = opening.end
   ranges = hash_ranges(space, source.size)
   seed = Seed.random()
   piece_bytes = input.piece_bytes(space)
   with Count = Totals {} {
     hands = crew.run(space, (source.size - body_at).ceil_div(piece_bytes), worker => {
       var dealers = Dealers(space, worker, ranges, source.size)
+      if worker == 0 { add_gap(edit dealers.spans, 0, opening.text()) }
       var piece = Piece {}, lines = Lines(), pages = List<u8>()
       while Jobs.next() is some(job) {
         from = body_at + job * piece_bytes
@@ -128,13 +133,13 @@ pub fn read(space: Space, source: Input) -> Links {
   }
 }
 
-// Returns the header, and the offset of the line after it.
-fn read_header(space: Space, source: Input) -> (List<u8>, Size) {
+// Returns the header, and the piece that has just its line.
+fn read_header(space: Space, source: Input) -> (List<u8>, Piece) {
   var piece = Piece {}
   source.read_lines(space, 0, 1, edit piece)
   header = input.without_mark(input.without_ending(piece.text()))
   if piece.end > space.max_line_bytes() or not document.is_header(header) { fail Refused {} }
-  (copy header, piece.end)
+  (copy header, piece)
 }
 
 fn slot_bytes(space: Space) -> Size { space.share() / 4 * 3 }
@@ -284,6 +289,9 @@ fn add_spans(
   first: Size,
   pages: [u8],
 ) {
+  gap_end = if lines.is_empty() { piece.end } else { lines[0].start }
+  add_gap(edit spans, piece.at + piece.start, piece.buffer[piece.start..gap_end])
+
   var done = 0
   while done < lines.size {
     end = min((first + done + 1).round_up(1 << bits) - first, lines.size)
@@ -299,4 +307,9 @@ fn add_spans(
     span.add_to(edit spans, u32(first + done))
     done = end
   }
+}
+
+fn add_gap(edit spans: Dealer, at: Size, text: [u8]) {
+  if text.is_empty() { return }
+  Span { at, size: u32(text.size), checksum: input.checksum(text), pages: [] }.add_to(edit spans, 0)
 }

@@ -52,6 +52,12 @@ test "the spans have every document's line, and none crosses into another range"
     var text = List.filled(span.size, u8(0))
     source.read_at(span.at, edit text)
     expect input.checksum(text) == span.checksum
+    if first == 0 {
+      expect span.pages.is_empty()
+      expect text.utf8() == if span.at == 0 { "{document.columns}\n" } else { "\n" }
+      return
+    }
+
     count = text.count(byte => byte == '\r')
     expect text.starts_with("{first - 1}\t")
     expect span.pages == List.filled_by(count, index => u8(min(first - 1 + index, many_pages)))

@@ -125,6 +125,7 @@ fn Placer.add_part(edit self, source: Input, deals: [Deal], part: Size) {
     span = Span.decode(body)
     source.read_exactly(span.at, span.size, edit @piece)
     if input.checksum(@piece.text()) != span.checksum { fail source.changed() }
+    if span.pages.is_empty() { return }
     @lines.find(@piece)
     @audit_lines(document - first)
     @add_lines(document - first, span.pages)
