@@ -59,6 +59,43 @@ test "a file whose lines end in CR alone isn't taken for one long header" with s
   })
 }
 
+const titled_header = "id\tparent\tdate\tpages\ttitle\n"
+const inner_cr = "the line has a CR inside it, and lines have to end in LF or CR LF"
+
+test "documents whose lines end in CR alone aren't taken for one" with scenarios {
+  with_tool(() => {
+    three = "mail,,2024-03-01,1,Offer\rscan,mail,2024-03-01,2,Signed copy\rfax,lost,,3,Cover\r"
+    expect run_command("", input: titled_header + tabbed(three)) == refused(["line 2: {inner_cr}"])
+
+    // Together, these are too long, and the next have a bad page count.
+    memos = List.filled_by(250, id => tabbed("d{id},,2024-03-01,1,Memo\r")).join("")
+    expect run_command("-m 1M", input: titled_header + memos) == refused(["line 2: {inner_cr}"])
+    expect run_command("", input: header + tabbed("mail,,,1\rscan,mail,,2\r"))
+      == refused(["line 2: {inner_cr}"])
+  })
+}
+
+test "a CR is refused at the start of a line or in a title, but not at the end" with scenarios {
+  with_tool(() => {
+    input = titled_header + tabbed("\rmail,,,1,Offer\n\rscan,mail,,2,Signed copy\n")
+    expect run_command("", input: input) == refused(["line 2: {inner_cr}", "line 3: {inner_cr}"])
+
+    cr_lf_header = titled_header.replace("\n", "\r\n")
+    write_file(
+      "in.tsv",
+      cr_lf_header + tabbed("mail,,2024-03-01,1,Offer\r\nscan,mail,2024-03-01,2,Signed\rcopy\r\n"),
+    )
+    expect run_command("in.tsv") == refused(["line 3: {inner_cr}"])
+
+    accepted = cr_lf_header + tabbed("scan,mail,,2,Signed copy\r\r\nmail,,,12,Offer")
+    expect run_command("", input: accepted) == CommandResult {
+      stdout: tabbed("depth,first_page,last_page,status,")
+        + titled_header
+        + tabbed("0,1,12,ok,mail,,,12,Offer\n1,13,14,ok,scan,mail,,2,Signed copy\r\n"),
+    }
+  })
+}
+
 test "broken ancestry is listed, counted and shown in the exit code" with scenarios {
   with_tool(() => {
     input = header + tabbed("a,b,,1\nb,a,,1\nc,a,,1\nd,lost,,1\ne,d,,1\n")
