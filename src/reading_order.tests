@@ -166,6 +166,23 @@ test "whatever ends the lines, each document gets a row or else the input is ref
   expect Status.all.sum(status => tally.of(status)) == count
 }
 
+test "however line endings are mixed, each document gets a row or else the input is refused" {
+  endings = [each(Ending.all), each(Ending.all), each(Ending.all), each(Ending.all)]
+  more_columns = each("", "\tt")
+  var text = ""
+  for index, ending in endings {
+    line = if index == 0 { document.columns } else { "{index}\t\t\t1" }
+    text.add("{line}{more_columns}{ending.text}")
+  }
+
+  order = arrange(small_space(), input.of_bytes(text)) catch BadInput(_) {
+    expect endings.any(ending => not ending.is_understood)
+    return
+  }
+
+  expect order.write(_ => {}).of(:ok) == 3
+}
+
 test "bad lines beyond the first hundred are only counted" {
   bad = problems_of(List<Str>.filled(150, "x"))
   expect bad.count == 150 and bad.listed.size == 100
