@@ -1,7 +1,7 @@
 # Notes
 
 ## Open questions about the spec
-- **Should a CR alone in a document's line be refused?** It isn't, since a title may have one. So if a file with extra columns has LF after its header and then CR alone, all its documents are read as one.
+None.
 
 ## Rules that must always hold
 1. Every document that I hand in comes out exactly once, unchanged.
@@ -24,7 +24,8 @@
 - Top-level documents are siblings of each other, and so are in date order.
 - Documents whose parent is missing are grouped by that parent's id, and are in date order within a group.
 - A document with 0 pages has a place and a depth, but no page numbers.
-- Empty lines and a byte-order mark are skipped, and CR LF is written as LF. A CR alone doesn't end a line. One that's inside the header refuses the input, and one in a document's line is part of its text.
+- Empty lines and a byte-order mark are skipped, and CR LF is written as LF. A CR alone doesn't end a line. One that's inside the header refuses the input.
+- A document's line is a bad line if it has a CR with anything but more CRs after it. That takes the place of any other complaint about the line. It even does for a line that's too long, if the first byte after the CRs is within the limit. Extra CRs at the very end of a line are part of its text.
 - One bad line refuses the whole input, because leaving it out would change other documents' pages. The first 100 that are found are named, and the rest are counted.
 - A line may take 1/256 of `--memory` (1M by default), up to 1G. A longer one refuses the input.
 - Input with 2^31 documents or more, or 2^63 pages or more in all, is refused.

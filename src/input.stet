@@ -86,6 +86,27 @@ pub fn without_ending(line: [u8]) -> [u8] {
   line.strip_suffix("\r\n") else line.strip_suffix("\n") else line
 }
 
+// Whether a CR has anything but more CRs after it on its line. What follows may be a document.
+pub simd fn has_inner_cr(text: [u8]) -> Bool {
+  claim result == any later in 0..text.size { follows_cr(text, later) }
+
+  var found = false
+  for at in 1..text.size {
+    invariant found == any later in 0..min(at, text.size) { follows_cr(text, later) }
+
+    found |= (text[at - 1] == '\r') & (text[at] != '\r') & (text[at] != '\n')
+  }
+
+  found
+}
+
+// Whether this byte isn't a CR, but there's one before it on its line.
+spec fn follows_cr(text: [u8], later: Int) -> Bool {
+  0 <= later < text.size and text[later] != '\r' and any at in 0..later {
+    text[at] == '\r' and every k in at..=later { text[k] != '\n' }
+  }
+}
+
 // The failure for an input that isn't what it was when it was first read.
 pub fn Input.changed(self) -> Unreadable {
   Unreadable { cause: io.Error { path: copy @name, reason: :changed } }

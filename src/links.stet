@@ -112,7 +112,10 @@ pub fn read(space: Space, source: Input) -> Links {
         from = body_at + job * piece_bytes
         source.read_lines(space, from, from + piece_bytes, edit piece)
         lines.find(piece)
-        if lines.longest > space.max_line_bytes() { fail Refused {} }
+        if lines.longest > space.max_line_bytes() or input.has_inner_cr(piece.text()) {
+          fail Refused {}
+        }
+
         first = Count.add_documents(lines.count)
         pages.grow_to(lines.count, 0)
         Count.add_pages(dealers.add_lines(seed, piece.buffer, lines.found(), first, edit pages))

@@ -183,8 +183,17 @@ test "however line endings are mixed, each document gets a row or else the input
   expect order.write(_ => {}).of(:ok) == 3
 }
 
+test "a CR is noticed anywhere inside a line, wherever that is in its piece" {
+  lines = List.filled_by(12, id => "{id},,,1,".pad_end(41, 'x'))
+  (index, at) = (each(0..12), each(0..=41))
+  var changed = copy lines
+  changed[index].insert(at, "\r")
+  expect problems_of(changed.map(line => line[..]))
+    == if at < 41 { only_problem(index + 2, :inner_cr) } else { BadInput {} }
+}
+
 test "bad lines beyond the first hundred are only counted" {
-  bad = problems_of(List<Str>.filled(150, "x"))
+  bad = problems_of(List<Str>.filled(150, each("x", "a,,,1,x\ry")))
   expect bad.count == 150 and bad.listed.size == 100
 }
 

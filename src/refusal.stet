@@ -12,6 +12,7 @@ const max_listed_problems = 100
 pub type Problem =
   | no_header
   | cr_endings
+  | inner_cr
   | mistake(Mistake)
   | repeated_id(first_line: Int)
   | long_line(max_bytes: Int)
@@ -22,6 +23,7 @@ pub fn Problem.message(self) -> Text {
   match self {
     :no_header => "expected a header that begins with id, parent, date and pages, separated by tabs"
     :cr_endings => "the lines end in CR alone, and have to end in LF or CR LF"
+    :inner_cr => "the line has a CR inside it, and lines have to end in LF or CR LF"
     :mistake(mistake) => mistake.message
     :repeated_id(first_line) => "line {first_line} has the same id"
     :long_line(max_bytes) => "the line is over {max_bytes} bytes, and needs a larger --memory"
@@ -48,8 +50,8 @@ pub fn only_problem(line_number: Int, problem: Problem) -> BadInput {
 // The failure of a pass that has noticed a problem.
 pub data Refused {}
 
-// Lists the mistakes in order of line, and then the repeated ids in order of id. Any other problem
-// ends the search, and is listed alone.
+// Lists the mistakes and inner CRs in order of line, and then the repeated ids in order of id. Any
+// other problem ends the search, and is listed alone.
 pub fn explain(shared: Space, source: Input) -> BadInput {
   space = Space { ..shared, workers: 1 }
   var bad = BadInput {}, ids = text_sort.Sorter(space)
@@ -80,9 +82,14 @@ fn read_ids(space: Space, source: Input, edit ids: text_sort.Sorter, edit bad: B
     for whole in piece.text().split_inclusive('\n') {
       line_number += 1
 
-      // This goes before the length, since more memory wouldn't help.
+      // These go before the length, since more memory wouldn't help.
       if line_number == 1 and document.runs_on(input.without_mark(whole)) {
         fail only_problem(1, :cr_endings)
+      }
+
+      if line_number > 1 and input.has_inner_cr(whole.first_items(space.max_line_bytes())) {
+        bad.add(line_number, :inner_cr)
+        continue
       }
 
       if whole.size > space.max_line_bytes() {

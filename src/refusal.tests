@@ -21,6 +21,25 @@ test "a line's length counts its ending, and one that's too long is the only pro
   expect problems_of(["x", line, ""]) == only_problem(3, :long_line(max_bytes: 64))
 }
 
+test "an inner CR is its line's only problem, and other lines' are still listed" {
+  line =
+    each("\ra,,,1", "a\rb,,,1", "a,\r\rb,,1", "a,,\r,1", "a,,,1\r,", "a,,,1,\r ", ",,,x\r\0", "\rx")
+  expect problems_of(["a,,,1", "x", line + "y".repeat(each(0, 999)), "a,,,1", "\r\r", ""]).listed
+    == [
+      BadLine { line_number: 3, problem: :mistake(:few_columns) },
+      BadLine { line_number: 4, problem: :inner_cr },
+      BadLine { line_number: 6, problem: :mistake(:few_columns) },
+      BadLine { line_number: 5, problem: :repeated_id(first_line: 2) },
+    ]
+}
+
+test "a line is only too long if what follows its CRs is beyond the limit" {
+  (before, crs) = (each(58..66), each(1..4))
+  line = "a,,,1,".pad_end(before, 'x') + "\r".repeat(crs) + "x".repeat(each(9, 999))
+  problem: Problem = if before + crs < 64 { :inner_cr } else { :long_line(max_bytes: 64) }
+  expect problems_of([line]) == only_problem(2, problem)
+}
+
 test "an input has to begin with the header" {
   source = input.of_bytes(each("", "\u{feff}", "\n{document.columns}", "{document.columns}\r"))
   expect explain(small_space(), source) == only_problem(1, :no_header)
