@@ -27,7 +27,7 @@ None.
 - Empty lines and a byte-order mark are skipped, and CR LF is written as LF. A CR alone doesn't end a line. One that's inside the header refuses the input.
 - A document's line is a bad line if it has a CR with anything but more CRs after it. That takes the place of any other complaint about the line. It even does for a line that's too long, if the first byte after the CRs is within the limit. Extra CRs at the very end of a line are part of its text.
 - One bad line refuses the whole input, because leaving it out would change other documents' pages. The first 100 that are found are named, and the rest are counted.
-- A line may take 1/256 of `--memory` (1M by default), up to 1G. A longer one refuses the input.
+- A line may take 1/256 of `--memory` (1M by default), up to 1G. A longer one refuses the input, and is the only problem that's named. If it's refused for a CR instead, the lines after it are still checked, but a pipe is given up on after another 1G with no LF.
 - Input with 2^31 documents or more, or 2^63 pages or more in all, is refused.
 - An input file is read twice, and refused with exit code 2 if it changes. That includes having grown by the time the reading ends. A named file of up to 1/256 of `--memory`, and at most 128K, is read just once, and is refused if its size changes meanwhile.
 - A pipe is read once, to wherever it ends. So is standard input that's open for writing too (`<> FILE`), or that's been partly read.

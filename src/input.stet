@@ -54,14 +54,21 @@ pub fn of_bytes(bytes: [u8]) -> Input {
 }
 
 // This stops early at a wrong header or a line that's too long, since the stream may never end.
-// What it has copied by then is enough for the input to be refused.
+// What it has copied by then is enough for the input to be refused. But a long line with an inner
+// CR is only one bad line among others, so the copy goes on after it.
 fn copy_stream(space: Space, take stream: io.Reader) -> Input {
   var reader = take stream, held = List<u8>(), file = scratch.File(space)
-  var size = 0, line_start = 0, opening = List<u8>()
+  var size = 0, line_start = 0, opening = List<u8>(), line = List<u8>()
+  limit = space.max_line_bytes()
   while reader.fill(1) > 0 {
     chunk = reader.buffered()
     opening.extend(chunk.first_items(byte_order_mark.size + document.columns.size - opening.size))
-    if chunk.find_last('\n') is some(at) { line_start = size + at + 1 }
+    if chunk.find_last('\n') is some(at) {
+      line_start = size + at + 1
+      line.clear()
+    }
+
+    line.extend(chunk[max(line_start - size, 0)..].first_items(limit - line.size))
     if size + chunk.size <= space.block_bytes() {
       held.extend(chunk)
     } else {
@@ -71,12 +78,25 @@ fn copy_stream(space: Space, take stream: io.Reader) -> Input {
 
     size += chunk.size
     reader.skip(chunk.size)
-    if size - line_start > space.max_line_bytes() { break }
     if line_start > 0 and not without_mark(opening).starts_with(document.columns) { break }
+    if size - line_start > limit {
+      if line_start == 0 or not has_inner_cr(line) or not skip_to_feed(edit reader) { break }
+    }
   }
 
   storage: Storage = if held.size == size { :held(held) } else { :copied(file) }
   Input { size, name: copy reader.name, storage }
+}
+
+// Returns false if the stream ends first, or goes on for longer than any line may.
+fn skip_to_feed(edit reader: io.Reader) -> Bool {
+  end = reader.position() + scratch.longest_line_bytes
+  while reader.position() < end and reader.fill(1) > 0 {
+    reader.skip(reader.buffered().find_or_end('\n'))
+    if not reader.buffered().is_empty() { return true }
+  }
+
+  false
 }
 
 pub fn without_mark(line: [u8]) -> [u8] { line.strip_prefix(byte_order_mark) else line }

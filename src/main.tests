@@ -5,6 +5,7 @@ import server/scenarios {
   CommandResult, check_all_or_nothing, check_concurrent, read_file, run_command, set_disk_fault,
   start_command, write_file,
 }
+import ./document
 
 fn tabbed(text: Str) -> Text { text.replace(",", "\t") }
 
@@ -93,6 +94,24 @@ test "a CR is refused at the start of a line or in a title, but not at the end" 
         + titled_header
         + tabbed("0,1,12,ok,mail,,,12,Offer\n1,13,14,ok,scan,mail,,2,Signed copy\r\n"),
     }
+  })
+}
+
+test "a pipe's bad lines are the same as a file's, after a long one with a CR" with scenarios {
+  with_tool(() => {
+    long = "a\t\t\t1\t".pad_end(each(9, 4094), 'x') + "\r" + "x".repeat(each(5000, 200_000))
+    input = header + "{long}\nx\n{long}\n\t\t\t1\n{long}"
+    write_file("in", input)
+    expected = refused([
+      "line 2: {inner_cr}",
+      "line 3: {document.Mistake.few_columns.message}",
+      "line 4: {inner_cr}",
+      "line 5: the id is empty",
+      "line 6: {inner_cr}",
+    ])
+
+    expect run_command("in -m 1M") == expected
+    expect run_command("-m 1M", input: input) == expected
   })
 }
 

@@ -69,8 +69,9 @@ test "the scripts in test/ get the workers that they're meant to try" {
   }
 }
 
-// Entries and records keep their sizes as u32s, which sets the upper limit.
-pub fn Space.max_line_bytes(self) -> Size { min(@memory / 256, 1 << 30) }
+pub const longest_line_bytes = 1 << 30  // Entries and records keep their sizes as u32s.
+
+pub fn Space.max_line_bytes(self) -> Size { min(@memory / 256, longest_line_bytes) }
 
 const max_block_bytes = 128 * 1024  // Larger reads and writes are no faster.
 

@@ -24,4 +24,10 @@ code=0
 cmp kept in
 [ "$code" = 2 ]
 
+# A pipe that never ends is still refused, if its lines end in CR alone.
+code=0
+{ cat in; yes | tr '\n' '\r'; } | "$PROGRAM" > out 2> err || code=$?
+[ "$code" = 2 ]
+grep -q 'line 4: .* CR' err
+
 "$PROGRAM" --help | grep -q usage
