@@ -1,7 +1,7 @@
 import random
 import system { FakeDisk }
 import ./crew { JobList, Jobs }
-import ./helpers { families_of, input_of }
+import ./helpers { each_id_size, families_of, ids_with, input_of }
 import ./spool { Scratch, Store }
 
 // In the smaller memory, a family of a hundred is sorted on disk.
@@ -68,23 +68,41 @@ test "a repeated id is noticed, even that of a large family's parent" {
   expect families_of(either_space(), lines.map(line => line[..])) fails Refused {}
 }
 
-// Real ids seldom share a hash, so these are given the same one.
-test "ids that have the same hash are told apart" {
-  space = space_of(1 << 22)
-  stem = "s".repeat(each(0, 5, 6, 13, 14, 15, 300))
-  texts = ["{stem}a\0", "{stem}b\0", "{stem}ab\0", "{stem}b\0date!x", "{stem}c\0date!y"]
+// Real ids seldom share a hash, so this gives them all the same one. The ids are numbered from 1,
+// and then come the links to these parents.
+fn children_by_one_hash(space: Space, ids: [Text], parents: [Text]) -> Map<u32, List<u32>> {
+  texts = ids.map(id => "{id}\0") + parents.map(parent => "{parent}\0date!x")
   var dealer = Dealer(space, 0, deal.one_bucket, 1000)
   for index, text in texts {
     dealer.add_sized(7, text_at + text.size, (edit body) => {
-      body.store_le32(0, u32(index + 1) | if index < 3 { is_id } else { 0 })
+      body.store_le32(0, u32(index + 1) | if index < ids.size { is_id } else { 0 })
       body[text_at..][..text.size].copy_from(text)
     })
   }
 
   by_parent = Deal { layout: :sized, ranges: deal.one_bucket, hands: [dealer.finish()] }
-  (found, _) =
-    find(space, 5, by_parent, Deal { layout: :sized, ranges: deal.one_bucket, hands: [] })
-  expect children_of(found) == Map<u32, List<u32>>.of_pairs([(0, [5]), (2, [4])])
+  top_level = Deal { layout: :sized, ranges: deal.one_bucket, hands: [] }
+  children_of(find(space, texts.size, by_parent, top_level).0)
+}
+
+test "ids that have the same hash are told apart" {
+  stem = "s".repeat(each(0, 5, 6, 13, 14, 15, 300))
+  (ids, parents) = (["{stem}a", "{stem}b", "{stem}ab"], ["{stem}b", "{stem}c"])
+  expect children_by_one_hash(space_of(1 << 22), ids, parents)
+    == Map<u32, List<u32>>.of_pairs([(0, [5]), (2, [4])])
+}
+
+test "ids that differ in any one byte are told apart, in memory and on disk" {
+  set_time_limit(120s)
+  size = each_id_size()
+  (ids, lost) = (ids_with('a', size) + ids_with('b', size), ids_with('c', size))
+
+  // The smaller memory is less than the records take, so they're sorted on disk.
+  space = space_of(each(128 + 2 * ids.size * size, 1 << 27))
+  var expected = Map<u32, List<u32>>()
+  for number in 1..=ids.size { expected[u32(number)] = [u32(ids.size + number)] }
+  expected[collection] = List.filled_by(lost.size, index => u32(2 * ids.size + index + 1))
+  expect children_by_one_hash(space, ids, ids + lost) == expected
 }
 
 test "documents that there's no bit for may have children" {

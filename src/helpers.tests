@@ -14,6 +14,19 @@ pub fn input_of(lines: [Str]) -> Input {
   input.of_bytes("id,parent,date,pages\n{lines.join("\n")}".replace(",", "\t"))
 }
 
+// Tries every size of id up to 300, and a few up to the longest that the default memory allows.
+pub fn each_id_size() -> Size {
+  sizes = List<Size>.filled_by(300, index => index + 1) + [1000, 70_000, 1 << 20]
+  sizes[each(0..sizes.size)]
+}
+
+// Ids that have this letter at one place, and are otherwise all "s". There's one for each place,
+// unless they're very long. They're in order.
+pub fn ids_with(letter: Char, size: Size) -> List<Text> {
+  places = if size <= 300 { List.filled_by(size, at => at) } else { [0, size / 2, size - 1] }
+  places.map(at => "{"s".repeat(at)}{letter}{"s".repeat(size - at - 1)}")
+}
+
 pub fn families_of(space: Space, lines: [Str]) -> Families {
   found = links.read(space, input_of(lines))
   families.find(space, found.count, found.by_parent, found.top_level).0

@@ -139,6 +139,15 @@ test "broken ancestry is listed, counted and shown in the exit code" with scenar
   })
 }
 
+test "ids that differ only near their start aren't taken for repeats" with scenarios {
+  with_tool(() => {
+    lines = List.filled_by(2000, index => "{index.zero_pad(6)}-ACME.msg\t\t\t1\n")
+    rows = List.filled_by(2000, index => "0\t{index + 1}\t{index + 1}\tok\t{lines[index]}")
+    expect run_command("", input: header + lines.reversed().join(""))
+      == CommandResult { stdout: out_header + rows.join("") }
+  })
+}
+
 test "bad input is refused, and the output file is left alone" with scenarios {
   with_tool(() => {
     no_header = "line 1: {refusal.Problem.no_header.message()}"

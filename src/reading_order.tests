@@ -2,7 +2,7 @@ import io
 import random
 import system { FakeDisk }
 import ./crew { JobList, Jobs }
-import ./helpers { input_of, small_space }
+import ./helpers { each_id_size, ids_with, input_of, small_space }
 import ./refusal { BadInput, BadLine, only_problem }
 import ./spool { Scratch, Store }
 
@@ -10,9 +10,9 @@ with Fs, Disk, FileInfo, FileControl = FakeDisk.new()
 with Scratch = Store(small_space(), 0), Jobs = JobList()
 
 // The rows that the program writes, without the header, and with commas for tabs.
-fn rows_of(lines: [Str]) -> List<Text> {
+fn rows_of(lines: [Str], space: Space = small_space()) -> List<Text> {
   var out = List<u8>()
-  tally = arrange(small_space(), input_of(lines)).write(bytes => out.extend(bytes))
+  tally = arrange(space, input_of(lines)).write(bytes => out.extend(bytes))
   text = out.utf8_lossy().replace("\t", ",")
   for status in Status.all { expect tally.of(status) == text.count(",{status.label},") }
   text.lines()[1..].map(line => copy line)
@@ -141,6 +141,26 @@ test "every bad line is found, and a repeated id names its first line" {
     BadLine { line_number: 4, problem: :repeated_id(first_line: 2) },
     BadLine { line_number: 5, problem: :repeated_id(first_line: 2) },
   ]
+}
+
+const roomy = Space { folder: ".", memory: 1 << 29 }
+
+test "ids that differ in any one byte are two documents" with Scratch = Store(roomy, 0) {
+  set_time_limit(120s)
+  size = each_id_size()
+  ids = (ids_with('a', size) + ids_with('b', size)).sorted()
+  var lines = List<Text>(), expected = List<Text>()
+  for index, id in ids {
+    lines += ["{id},,,0", "{index},{id},,0"]
+    expected += ["0,,,ok,{id},,,0", "1,,,ok,{index},{id},,0"]
+  }
+
+  expect rows_of(lines.map(line => line[..]), roomy) == expected
+
+  // The search for repeats compares them in its own way.
+  lines.push(copy lines[0])
+  expect refusal.explain(roomy, input_of(lines.map(line => line[..])))
+    == only_problem(lines.size + 1, :repeated_id(first_line: 2))
 }
 
 table Ending | text: Str | is_understood: Bool {
