@@ -130,16 +130,22 @@ fn sort_on_disk(space: Space, deals: [Deal], part: Size) -> text_sort.Sorted {
   sorter.finish()
 }
 
+// No proof needs the `prove` lines. They stop a quicker comparison from skipping a byte of an id.
 fn Findings.add_sorted(edit self, take records: text_sort.Sorted) {
   var sorted = take records, id = List<u8>(), childless: u32? = none
   while sorted.advance() {
     (text, number) = (sorted.key(), sorted.value().load_le32(0))
     if number >= is_id {
-      if text == id { fail Refused {} }
+      if text == id {
+        prove text == id
+        fail Refused {}
+      }
+
       id.clear()
       id.extend(text)
       childless = number
     } else if not id.is_empty() and text.starts_with(id) {
+      prove text.starts_with(id)
       if childless.take() is some(parent) {
         @families.add(parent.le_bytes())
         @parents.add((parent ^ is_id).le_bytes())

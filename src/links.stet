@@ -27,6 +27,8 @@ spec fn date_text(date: Date) -> [u8] {
   big_endian_bytes(2 * date.seconds + Int(date.nanoseconds > 0), date_bytes) + rest
 }
 
+spec fn id_text(id: [u8]) -> [u8] { id + [0] }
+
 spec fn link_text(parent: [u8], date: Date, id: [u8]) -> [u8] {
   parent + [0] + date_text(date) + id
 }
@@ -204,7 +206,7 @@ inline fn add_short(edit dealer: Dealer, seed: Seed, line: [u8], parsed: Documen
     text_at + parsed.id.size + 1,
     (edit body) => {
       body.store_le32(0, number | is_id)
-      id.store(edit body, text_at)
+      store_short_id(edit body[text_at..], line, parsed.id.size)
     },
   )
 
@@ -217,6 +219,13 @@ inline fn add_short(edit dealer: Dealer, seed: Seed, line: [u8], parsed: Documen
       store_short_link(edit body[text_at..], line, parsed.id.size, parsed.parent.size, parsed.date)
     },
   )
+}
+
+inline fn store_short_id(edit text: [u8], line: [u8], size: Size) {
+  proved require size < 16
+  claim text.starts_with(id_text(line[..size]))
+
+  words_of(line, size).store(edit text, 0)
 }
 
 inline fn store_short_link(
@@ -250,8 +259,7 @@ fn Dealers.add_any(
 ) {
   @by_parent.add_sized(seed.hash(line, id_size), text_at + id_size + 1, (edit body) => {
     body.store_le32(0, number | is_id)
-    deal.copy_padded<32>(edit body[text_at..], line, id_size)
-    body[text_at + id_size] = 0
+    store_id(edit body[text_at..], line, id_size)
   })
 
   parent = line[id_size + 1..]
@@ -261,6 +269,13 @@ fn Dealers.add_any(
     body.store_le32(0, number)
     store_link(edit body[text_at..], line, id_size, parent_size, date)
   })
+}
+
+inline fn store_id(edit text: [u8], line: [u8], size: Size) {
+  claim text.starts_with(id_text(line[..size]))
+
+  deal.copy_padded<32>(edit text, line, size)
+  text[size] = 0
 }
 
 inline fn store_link(edit text: [u8], line: [u8], id_size: Size, parent_size: Size, date: Date) {

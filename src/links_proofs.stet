@@ -1,4 +1,4 @@
-// Why sorting the links by their texts puts siblings in date order.
+// Why sorting the links by their texts puts siblings in date order, and keeps ids apart.
 part of links
 
 spec fn is_earlier(a: Date, b: Date) -> Bool {
@@ -50,4 +50,11 @@ pub proof fn families_stay_together(a: [u8], a_rest: [u8], b: [u8], b_rest: [u8]
   if a.size > 0 and b.size > 0 and a[0] == b[0] {
     families_stay_together(a[1..], a_rest, b[1..], b_rest)
   }
+}
+
+// An id's text is the start of no other id's, and of no link's but its own children's.
+pub proof fn ids_stay_apart(id: [u8], other: [u8], date: Date, child: [u8]) {
+  require not id.has(0), not other.has(0), date.seconds <= document.undated.seconds
+  claim id_text(other).starts_with(id_text(id)) == (id == other)
+  claim link_text(other, date, child).starts_with(id_text(id)) == (id == other)
 }

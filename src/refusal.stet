@@ -61,6 +61,7 @@ pub fn explain(shared: Space, source: Input) -> BadInput {
   while sorted.advance() {
     line_number = Int(sorted.value().load_le64(0))
     if sorted.key() == last_id {
+      prove sorted.key() == last_id  // This stops a quicker comparison from skipping a byte.
       bad.add(line_number, :repeated_id(first_line: last_line_number))
     } else {
       last_id.clear()

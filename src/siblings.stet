@@ -119,6 +119,9 @@ inline fn text_of(records: [u8], at: Size) -> [u8] {
 
 // Returns the size of the id's text if the other record's begins with it, and so names the same id.
 inline fn size_if_same(records: [u8], id_at: Size, other_at: Size) -> Size? {
+  claim (result is not none) == names_id(records, id_at, other_at)
+  claim if result is some(size) { size == record_text(records, id_at)?.size }
+
   (id, other) = (text_of(records, id_at), text_of(records, other_at))
   if other.size < id.size { return none }
   is_same = if 8 <= id.size <= 16 {
@@ -149,6 +152,8 @@ inline fn index_in(slot: u32) -> Int { Int(slot & u32(index_mask)) - 1 }
 
 // Returns the slot of the id that this record names, or else the empty one where it would go.
 inline fn slot_for(records: [u8], ids: [Entry], table: [u32], entry: Entry) -> Int {
+  claim table[result] == 0 or names_id(records, ids[index_in(table[result])].at, entry.at)
+
   var slot = search(table, entry.key, entry.key)
   while table[slot] != 0
       and size_if_same(records, ids[index_in(table[slot])].at, entry.at) is none {
@@ -206,6 +211,8 @@ fn Sorter.find_parents(edit self, slots: Size, edit strays: Dealer) {
 
 // Returns none unless this is the link's parent.
 inline fn item_for(records: [u8], ids: [Entry], id: Int, link: Entry) -> u64? {
+  claim (result is not none) == names_id(records, ids[id].at, link.at)
+
   size = try size_if_same(records, ids[id].at, link.at)
   item_at(records, deal.body_at(records, link.at).0 + text_at + size, id)
 }

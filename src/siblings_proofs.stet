@@ -1,5 +1,20 @@
-// The order that a family is sorted into, in memory.
+// When two records name the same id, and the order that a family is sorted into, in memory.
 part of siblings
+
+// The text of the record at this offset, unless there's no whole record there.
+spec fn record_text(records: [u8], at: Size) -> [u8]? {
+  if (try records.get(at + 4)) == 255 and at + 9 > records.size { return none }
+  (start, end) = deal.body_at(records, at)
+  records.slice(start + text_at, end)
+}
+
+// Whether the other record's text begins with every byte of the id's. src/links_proofs.stet shows
+// that it's then the same id.
+spec fn names_id(records: [u8], id_at: Size, other_at: Size) -> Bool {
+  record_text(records, id_at) is some(id)
+    and record_text(records, other_at) is some(other)
+    and other.starts_with(id)
+}
 
 // An item's date, but for its nanoseconds.
 spec fn date_of(item: u64) -> Int { Int(item) / (1 << index_bits) }
@@ -7,10 +22,7 @@ spec fn date_of(item: u64) -> Int { Int(item) / (1 << index_bits) }
 // The text of an item's link, unless its index leads to no whole record.
 spec fn link_of(item: u64, records: [u8], entries: [Entry]) -> [u8]? {
   opaque
-  at = Int((try entries.get(Int(item & index_mask))).at)
-  if (try records.get(at + 4)) == 255 and at + 9 > records.size { return none }
-  (start, end) = deal.body_at(records, at)
-  records.slice(start + text_at, end)
+  record_text(records, (try entries.get(Int(item & index_mask))).at)
 }
 
 spec fn have_links(items: [u64], records: [u8], entries: [Entry]) -> Bool {
