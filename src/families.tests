@@ -57,6 +57,16 @@ test "a family of any size is in order of date, to the nanosecond, and then of i
   expect children.size == 2 and children.get(u32(count + 1)) == expected
 }
 
+// The tie is all of its part's links, which leaves the least room to spare.
+test "undated siblings go by id, in whatever order they arrive" (numbers: List<u16>) {
+  ids = Set.of(numbers).keys().map(number => "{number}")
+  lines = ids.map(id => "{id},p,,1") + ["p,,,0"]
+  expected =
+    List.filled_by(ids.size, index => u32(index + 1)).sorted_by(number => ids[number - 1][..])
+  children = children_of(families_of(space_of(1 << 22), lines.map(line => line[..])))
+  expect (children.get(u32(lines.size)) else []) == expected
+}
+
 test "a large family whose parent is missing is all strays" {
   lines = List.filled_by(300, index => "{index.zero_pad(3)},lost,,1")
   found = families_of(either_space(), lines.map(line => line[..]))

@@ -2,7 +2,6 @@
 // each parent, and puts them in order of date.
 part siblings_proofs
 
-import sorted
 import sorted/numbers
 import ./buffers { make_room }
 import ./deal { Deal, Dealer }
@@ -41,7 +40,7 @@ pub type Sorter {
   documents: List<u32> = [],  // Each entry's document, with `is_id` set in an id's.
   table: List<u32> = [],      // A hash table of ids, as their tags above their indexes plus 1.
   ends: List<u32> = [],       // For each id, how many children it has, and then where they end.
-  found: List<u64> = [],      // An item for each link, with its parent's index.
+  found: List<u64> = [],      // An item for each link, with its parent's index. Then it's spare.
   items: List<u64> = [],      // Each family's parent, and then its children.
 }
 
@@ -255,18 +254,16 @@ fn Sorter.sort_families(edit self, parent_count: Size) {
   for id in @table[..parent_count] {
     end = Int(@ends[id])
     if end - start > 2 {
-      sort_children(edit @items[start + 1..end], @records, @entries)
+      sort_children(edit @items[start + 1..end], edit @found, @records, @entries)
     }
 
     start = end
   }
 }
 
-inline fn sort_children(edit items: [u64], records: [u8], entries: [Entry]) {
+inline fn sort_children(edit items: [u64], edit spare: [u64], records: [u8], entries: [Entry]) {
   claim is_permutation(items, old items)
-  claim if have_links(old items, records, entries) {
-    every at in 1..items.size { are_in_order(items[at - 1], items[at], records, entries) }
-  }
+  claim every at in 1..items.size { are_in_order(items[at - 1], items[at], records, entries) }
 
   if items.size > max_inserted { numbers.sort_u64s(edit items) } else { insertion_sort(edit items) }
 
@@ -276,10 +273,8 @@ inline fn sort_children(edit items: [u64], records: [u8], entries: [Entry]) {
   while start + 1 < items.size {
     invariant 0 <= start <= items.size and is_permutation(items, by_date)
     invariant every at in 0..items.size { date_of(items[at]) == date_of(by_date[at]) }
-    invariant if have_links(by_date, records, entries) {
-      have_links(items, records, entries) and every at in 1..min(start + 1, items.size) {
-        are_in_order(items[at - 1], items[at], records, entries)
-      }
+    invariant every at in 1..min(start + 1, items.size) {
+      are_in_order(items[at - 1], items[at], records, entries)
     }
 
     invariant start == 0
@@ -290,14 +285,11 @@ inline fn sort_children(edit items: [u64], records: [u8], entries: [Entry]) {
     while end < items.size and is_same_second(items[end], items[start]) { end += 1 }
 
     spec before = items
-    if end - start > 1 { break_tie(edit items[start..end], records, entries) }
-    proof a_tie_keeps_its_dates(
-      before[start..end],
-      items[start..end],
-      date_of(before[start]),
-      records,
-      entries,
-    )
+    if end - start > 1 {
+      break_tie(edit items[start..end], edit spare, records, entries)
+    }
+
+    proof a_tie_keeps_its_dates(before[start..end], items[start..end], date_of(before[start]))
     prove every at in 0..items.size { date_of(items[at]) == date_of(by_date[at]) }
     start = end
   }
@@ -331,20 +323,65 @@ inline fn insertion_sort(edit items: [u64]) {
   }
 }
 
-// A tie may be a whole part, and the runtime would hold on to the memory of a copy.
-fn break_tie(edit items: [u64], records: [u8], entries: [Entry]) {
+// A merge sort. A tie may be a whole part, and the runtime would hold on to the memory of a copy,
+// so it borrows `spare`, which has to be half as long.
+fn break_tie(edit items: [u64], edit spare: [u64], records: [u8], entries: [Entry]) {
   claim never allocates
   claim is_permutation(items, old items)
-  claim if have_links(old items, records, entries) {
-    every at in 1..items.size { not text_is_less(items[at], items[at - 1], records, entries) }
-  }
+  claim are_by_text(items, records, entries)
 
-  sorted.sort_unstable(edit items, (a, b) => comes_first(a, b, records, entries))
-
-  // That sort doesn't claim to put them in order.
-  for at in 1..items.size {
-    if comes_first(items[at], items[at - 1], records, entries) { panic("a tie is out of order") }
+  if items.size < 2 { return }
+  half = items.size / 2
+  break_tie(edit items[..half], edit spare, records, entries)
+  break_tie(edit items[half..], edit spare, records, entries)
+  if comes_first(items[half], items[half - 1], records, entries) {
+    spare[..half].copy_from(items[..half])
+    merge(edit items, spare[..half], records, entries)
   }
+}
+
+// Merges `left` with the items after the first `left.size`, which are written over.
+inline fn merge(edit items: [u64], left: [u64], records: [u8], entries: [Entry]) {
+  proved require left.size <= items.size
+  proved require are_by_text(left, records, entries)
+    and are_by_text(items[left.size..], records, entries)
+  claim is_permutation(items, left + (old items)[left.size..])
+  claim are_by_text(items, records, entries)
+
+  var taken = 0, right = left.size
+  while taken < left.size {
+    spec done = taken + right - left.size
+
+    invariant 0 <= taken <= left.size <= right <= items.size
+    invariant items[right..] == (old items)[right..]
+    invariant is_permutation(items[..done], left[..taken] + (old items)[left.size..right])
+    invariant are_by_text(items[..done], records, entries)
+    invariant if done > 0 and taken < left.size {
+      not text_is_less(left[taken], items[done - 1], records, entries)
+    }
+
+    invariant if done > 0 and right < items.size {
+      not text_is_less(items[right], items[done - 1], records, entries)
+    }
+
+    to = taken + right - left.size
+    if right < items.size and comes_first(items[right], left[taken], records, entries) {
+      items[to] = items[right]
+      right += 1
+      prefetch_texts(items[right..], records, entries)
+    } else {
+      items[to] = left[taken]
+      taken += 1
+      prefetch_texts(left[taken..], records, entries)
+    }
+  }
+}
+
+// In a large tie, an item's entry and then its record are both cache misses.
+inline fn prefetch_texts(coming: [u64], records: [u8], entries: [Entry]) {
+  if coming.size <= 8 { return }
+  entries.prefetch(Int(coming[8] & index_mask))
+  records.prefetch(entries[Int(coming[4] & index_mask)].at)
 }
 
 inline fn comes_first(a: u64, b: u64, records: [u8], entries: [Entry]) -> Bool {

@@ -25,29 +25,22 @@ spec fn link_of(item: u64, records: [u8], entries: [Entry]) -> [u8]? {
   record_text(records, (try entries.get(Int(item & index_mask))).at)
 }
 
-spec fn have_links(items: [u64], records: [u8], entries: [Entry]) -> Bool {
-  every item in items { link_of(item, records, entries) is not none }
-}
-
 spec fn text_is_less(a: u64, b: u64, records: [u8], entries: [Entry]) -> Bool {
   (link_of(a, records, entries) else []).less(link_of(b, records, entries) else [])
+}
+
+spec fn are_by_text(items: [u64], records: [u8], entries: [Entry]) -> Bool {
+  every at in 1..items.size { not text_is_less(items[at], items[at - 1], records, entries) }
 }
 
 spec fn are_in_order(a: u64, b: u64, records: [u8], entries: [Entry]) -> Bool {
   date_of(a) < date_of(b) or (date_of(a) == date_of(b) and not text_is_less(b, a, records, entries))
 }
 
-// Reordering some items of one date leaves every date where it was, and every link there.
-proof fn a_tie_keeps_its_dates(
-  before: [u64],
-  after: [u64],
-  date: Int,
-  records: [u8],
-  entries: [Entry],
-) {
+// Reordering some items of one date leaves every date where it was.
+proof fn a_tie_keeps_its_dates(before: [u64], after: [u64], date: Int) {
   require is_permutation(after, before), every item in before { date_of(item) == date }
   claim every item in after { date_of(item) == date }
-  claim if have_links(before, records, entries) { have_links(after, records, entries) }
 }
 
 // An item's date is the start of the part of its link's text that siblings don't share. So the
