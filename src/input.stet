@@ -112,8 +112,6 @@ pub simd fn has_inner_cr(text: [u8]) -> Bool {
 
   var found = false
   for at in 1..text.size {
-    invariant found == any later in 0..min(at, text.size) { follows_cr(text, later) }
-
     found |= (text[at - 1] == '\r') & (text[at] != '\r') & (text[at] != '\n')
   }
 

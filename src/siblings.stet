@@ -271,6 +271,7 @@ inline fn sort_children(edit items: [u64], edit spare: [u64], records: [u8], ent
   spec by_date = items
   var start = 0
   while start + 1 < items.size {
+    // Breaking a tie moves no date, and everything before `start` is in its final order.
     invariant 0 <= start <= items.size and is_permutation(items, by_date)
     invariant every at in 0..items.size { date_of(items[at]) == date_of(by_date[at]) }
     invariant every at in 1..min(start + 1, items.size) {
@@ -311,6 +312,7 @@ inline fn insertion_sort(edit items: [u64]) {
 
     var carried = items[next]
     for at in reverse 0..next {
+      // The items on each side of the carried one's place stay in order.
       invariant is_permutation(items.with_item_at(at, carried), old items)
       invariant every k in 1..at { items[k - 1] <= items[k] }
       invariant at == next
