@@ -287,10 +287,16 @@ fn every_kind() -> Input {
 test "whichever call fails in any pass, several workers write what one does, or else fail" {
   expected = written_by(1, every_kind())
   with Scratch = Store(cramped, 0) {
-    simulate(() => {
-      order = arrange(cramped, every_kind()) catch scratch.Error(_) { return }
-      check_writing(order, expected)
-    })
+    order = simulate(() => arrange(cramped, every_kind())) catch scratch.Error(_) { return }
+    check_writing(order, expected)
+  }
+}
+
+test "whichever call fails as every kind of row is written, what's been written is right" {
+  expected = written_by(1, every_kind())
+  with Scratch = Store(cramped, 0) {
+    order = arrange(cramped, every_kind())
+    simulate(() => check_writing(order, expected))
   }
 }
 
