@@ -1,7 +1,7 @@
 # Notes
 
 ## Open questions about the spec
-None.
+- The count of circular documents on standard error ends "so it has no pages", even if some of them keep pages that were issued. Should it be reworded with `--issued`? It's left as in an ordinary run, since only the page numbers are to differ.
 
 ## Rules that must always hold
 1. Every document that I hand in comes out exactly once, unchanged.
@@ -13,12 +13,15 @@ None.
 7. A run that fails says so, and never leaves a partial result in my output file.
 8. If the exit code is 0 or 1, every document that was in my file when the command finished reading it has a row of its own.
 9. Two different ids are never taken for the same one.
+10. A page number, once issued, always belongs to the same document. With an empty batch, any output comes back byte for byte.
+11. After any number of batches, every page from 1 to the highest belongs to exactly one document.
+12. The issued file and the batch may both have millions of documents, within the same memory bound. Adding a batch takes at most a few times as long as an ordinary run on the collection, and runs without `--issued` are no slower for it.
 
 ## Other rules
 - A document whose parent is missing heads a family of its own. That family gets pages, after all the complete families.
-- Documents with circular ancestry get no pages, and nor does anything inside them. They're listed at the end, in order of id.
+- Documents with circular ancestry get no new pages, and nor does anything inside them, but they keep any that were issued. They're listed at the end, in order of id.
 - A repeated id refuses the input, and the lines at fault are named.
-- Undated siblings come last, and ties go by id, so the order of arrival never changes a page number.
+- Undated siblings come last, and ties go by id, so the order of a file's lines never changes a page number.
 - Ids are compared and ordered byte by byte, so case and spaces matter. An id can't be empty or have a NUL byte. There's no quoting, and the text needn't be UTF-8.
 - A day with no time counts as midnight UTC. Times are compared to the nanosecond, and a leap second counts as the second after it.
 - Top-level documents are siblings of each other, and so are in date order.
@@ -35,3 +38,16 @@ None.
 - `--out` can't name the input file, even one that's given as `< FILE`. That can't be noticed through a pipe, or with `<> FILE`.
 - Rows may already be on standard output when one of the run's own checks fails.
 - Temporary files have no names, and vanish however the run ends. But a run that's killed, or that fails one of its own checks, leaves a hidden draft beside its `--out` file, which a later run removes.
+
+### With `--issued FILE`
+- The collection is FILE's documents and the batch's. Only its page numbers differ from an ordinary run's. A row that has them in FILE keeps them, and the other documents are numbered in reading order, after FILE's highest page.
+- FILE's row order, depths and statuses are ignored, whatever they hold. A row with empty page columns is numbered like a new document.
+- A batch line with exactly the text of an issued document is that document. The same id with any other text refuses the run, and so does an id that's repeated within either file, even on a line that's sent again.
+- FILE's header has to be the four added columns and then exactly the batch's header. So an empty batch still needs its header.
+- A row is refused if its document would be a bad line in the input. It's also refused unless its page columns are both empty, or are numbers from 1 up, with no sign or leading zero, that span its page count.
+- A gap or an overlap in FILE's pages refuses the run. The lowest such page is named, and only if nothing else is wrong.
+- Only LF ends a line in FILE, so a CR before it is part of the text. Empty lines and a byte-order mark are skipped there too, and the last line needs no ending.
+- Neither a row's added columns nor its LF count towards the limit on a line, since an input's last line may fill the limit and have no ending. If FILE is a pipe, it's given up on after a row that's 1G over the limit.
+- The limits on documents and pages are the collection's, in which a document that's sent again counts once.
+- FILE's bad lines are listed before the batch's, and then the repeated ids of both.
+- FILE is read twice, or just once, by the rules for the input, and is refused if it changes. `--out` can't name it.
