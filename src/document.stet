@@ -4,6 +4,9 @@ import time
 // The input begins with these names. Any further columns are only carried along.
 pub const columns = "id\tparent\tdate\tpages"
 
+// The output has these in front of them.
+pub const added_columns = "depth\tfirst_page\tlast_page\tstatus\t"
+
 // A moment, counted from the start of the year 0. Undated documents come after the year 9999.
 pub data Date { seconds: Size, nanoseconds: u32 = 0 }
 

@@ -171,9 +171,7 @@ fn ReadingOrder.save_share(self, placed: Deal, buckets: [Size], worker: Size) {
 // A printer fills a whole share of the memory, and three print as fast as the rows can be written.
 fn ReadingOrder.printers(self) -> Size { @space.workers - @space.workers / 4 }
 
-fn ReadingOrder.header_row(self) -> List<u8> {
-  concat(["depth\tfirst_page\tlast_page\tstatus\t", @header, "\n"])
-}
+fn ReadingOrder.header_row(self) -> List<u8> { concat([document.added_columns, @header, "\n"]) }
 
 // Passes on the buckets that have rows, in order and up to `size` at a time. One that's too large
 // to print is first dealt out again.
