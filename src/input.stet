@@ -14,15 +14,21 @@ const max_piece_bytes = 128 * 1024
 const overlap_bytes = 512  // Most pieces' last lines end within this.
 const byte_order_mark = "\u{feff}"
 
-pub data Unreadable { cause: io.Error }
+// A plain input has a document on each line. An issued one is an earlier output.
+pub table Form | title: Str        | header_start: Text {
+  plain        | "the input"       | document.columns
+  issued       | "the issued file" | document.added_columns + document.columns
+}
+
+pub data Unreadable { cause: io.Error, form: Form }
 
 type Storage = held(List<u8>) | file(io.File) | copied(scratch.File)
 
-pub type Input { pub readonly size: Size, name: Text, storage: Storage }
+pub type Input { pub readonly size: Size, pub readonly form: Form, name: Text, storage: Storage }
 
 // Opens a file, or standard input if there's no path.
-pub fn open(space: Space, path: Path?) -> Input {
-  open_or_copy(space, path) catch io.Error(cause) { fail Unreadable { cause } }
+pub fn open(space: Space, path: Path?, form: Form) -> Input {
+  open_or_copy(space, path, form) catch io.Error(cause) { fail Unreadable { cause, form } }
 }
 
 // Whether `open` would read this file. What feeds a pipe can't be known.
@@ -32,37 +38,38 @@ pub fn is_read_from(path: Path?, file: Path) -> Bool {
   io.stat(file) is some(found) and found.is_same_file(redirected)
 }
 
-fn open_or_copy(space: Space, path: Path?) -> Input {
-  if path is none and io.open_stdin() is some(file) { return of_file(file) }
+fn open_or_copy(space: Space, path: Path?, form: Form) -> Input {
+  if path is none and io.open_stdin() is some(file) { return of_file(file, form) }
   reader = io.reader_or_stdin(path)
-  (some(named), some(size)) = (path, reader.size()) else return copy_stream(space, reader)
+  (some(named), some(size)) = (path, reader.size()) else return copy_stream(space, reader, form)
   file = io.open(named)
-  if size > space.block_bytes() and reader.position() == 0 { return of_file(file) }
+  if size > space.block_bytes() and reader.position() == 0 { return of_file(file, form) }
 
   // A small file is read just this once.
-  copied = copy_stream(space, reader)
+  copied = copy_stream(space, reader, form)
   if file.size() != size { fail file.error(:changed) }
   copied
 }
 
-fn of_file(take file: io.File) -> Input {
-  Input { size: file.size(), name: copy file.name, storage: :file(file) }
+fn of_file(take file: io.File, form: Form) -> Input {
+  Input { size: file.size(), form, name: copy file.name, storage: :file(file) }
 }
 
-pub fn of_bytes(bytes: [u8]) -> Input {
-  Input { size: bytes.size, name: "", storage: :held(copy bytes) }
+pub fn of_bytes(bytes: [u8], form: Form = :plain) -> Input {
+  Input { size: bytes.size, form, name: "", storage: :held(copy bytes) }
 }
 
 // This stops early at a wrong header or a line that's too long, since the stream may never end.
 // What it has copied by then is enough for the input to be refused. But a long line with an inner
-// CR is only one bad line among others, so the copy goes on after it.
-fn copy_stream(space: Space, take stream: io.Reader) -> Input {
+// CR is only one bad line among others, so the copy goes on after it. So it does after a long
+// issued row, whose added columns don't count.
+fn copy_stream(space: Space, take stream: io.Reader, form: Form) -> Input {
   var reader = take stream, held = List<u8>(), file = scratch.File(space)
   var size = 0, line_start = 0, opening = List<u8>(), line = List<u8>()
   limit = space.max_line_bytes()
   while reader.fill(1) > 0 {
     chunk = reader.buffered()
-    opening.extend(chunk.first_items(byte_order_mark.size + document.columns.size - opening.size))
+    opening.extend(chunk.first_items(byte_order_mark.size + form.header_start.size - opening.size))
     if chunk.find_last('\n') is some(at) {
       line_start = size + at + 1
       line.clear()
@@ -78,14 +85,19 @@ fn copy_stream(space: Space, take stream: io.Reader) -> Input {
 
     size += chunk.size
     reader.skip(chunk.size)
-    if line_start > 0 and not without_mark(opening).starts_with(document.columns) { break }
-    if size - line_start > limit {
+    if line_start > 0 and not without_mark(opening).starts_with(form.header_start) { break }
+    if form == :issued {
+      if line_start == 0 and size > limit + opening.size { break }
+      if size - line_start > limit + scratch.longest_line_bytes {
+        fail io.Error { path: copy reader.name, reason: :too_large }
+      }
+    } else if size - line_start > limit {
       if line_start == 0 or not has_inner_cr(line) or not skip_to_feed(edit reader) { break }
     }
   }
 
   storage: Storage = if held.size == size { :held(held) } else { :copied(file) }
-  Input { size, name: copy reader.name, storage }
+  Input { size, form, name: copy reader.name, storage }
 }
 
 // Returns false if the stream ends first, or goes on for longer than any line may.
@@ -127,14 +139,14 @@ spec fn follows_cr(text: [u8], later: Int) -> Bool {
 
 // The failure for an input that isn't what it was when it was first read.
 pub fn Input.changed(self) -> Unreadable {
-  Unreadable { cause: io.Error { path: copy @name, reason: :changed } }
+  Unreadable { cause: io.Error { path: copy @name, reason: :changed }, form: @form }
 }
 
 // No read goes past the size that the file had when it was opened. So this has to follow the last
 // one, or what was added meanwhile would be left out.
 pub fn Input.check_size(self) {
   :file(file) = @storage else return
-  size = file.size() catch cause { fail Unreadable { cause } }
+  size = file.size() catch cause { fail Unreadable { cause, form: @form } }
   if size != @size { fail @changed() }
 }
 
@@ -145,7 +157,7 @@ pub fn Input.read_at(self, at: Size, edit into: [u8]) {
     :held(bytes) => into.copy_from(bytes[at..][..into.size])
     :copied(file) => file.read_at(at, edit into)
     :file(file) => {
-      size = file.read_at(at, edit into) catch cause { fail Unreadable { cause } }
+      size = file.read_at(at, edit into) catch cause { fail Unreadable { cause, form: @form } }
       if size < into.size { fail @changed() }
     }
   }
@@ -155,6 +167,9 @@ pub fn Input.read_at(self, at: Size, edit into: [u8]) {
 pub data Piece { buffer: List<u8> = [], at: Size = 0, start: Size = 0, end: Size = 0 }
 
 pub fn Piece.text(self) -> [u8] { @buffer[@start..@end] }
+
+// It depends on where the piece is, so the sum of an input's shows whether any of it has changed.
+pub fn Piece.checksum(self) -> u64 { checksum(@text(), u64(@at + @start)) }
 
 pub fn piece_bytes(space: Space) -> Size { (space.share() / 32).clamp(16, max_piece_bytes) }
 
@@ -252,4 +267,4 @@ simd fn find_feeds(buffer: [u8], start: Size, end: Size, edit feeds: List<u32>) 
 }
 
 // Shows whether some bytes are the same on the second reading.
-pub fn checksum(bytes: [u8]) -> u64 { xxh.xxh64(bytes, 0) }
+pub fn checksum(bytes: [u8], seed: u64 = 0) -> u64 { xxh.xxh64(bytes, seed) }

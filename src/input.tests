@@ -34,7 +34,7 @@ fn check_lines(text: Str, size: Size) {
     if not line.is_empty() { expected.push(within_limit(line)) }
   })
 
-  expect lines_in_pieces(of_file(io.open("in")), size) == expected
+  expect lines_in_pieces(of_file(io.open("in"), :plain), size) == expected
 }
 
 test "pieces of any size have the lines that the library's reader finds" (tokens: List<Token>) {
@@ -55,9 +55,9 @@ test "a line that's too long is cut short, but still shows as too long" {
   expect piece.buffer.size < 3000
 }
 
-fn copy_of(text: Str) -> Input {
+fn copy_of(text: Str, form: Form = :plain) -> Input {
   io.save("in", text)
-  copy_stream(space(), io.reader("in"))
+  copy_stream(space(), io.reader("in"), form)
 }
 
 test "a stream is copied whole, unless it's sure to be refused" {
@@ -69,9 +69,17 @@ test "a stream is copied whole, unless it's sure to be refused" {
   expect copy_of(text + "y".repeat(100_000)).size < 100_000
 }
 
+test "an issued stream is copied past a long row, but not past a wrong header" {
+  header = each("", "\u{feff}") + Form.issued.header_start
+  text = "{header.pad_end(2048 + 36, 'x')}\n{"y".repeat(100_000)}\nz\n"
+  expect copy_of(text, :issued).size == text.size
+  expect copy_of("{document.columns}\n{"y\n".repeat(50_000)}", :issued).size < 50_000
+  expect copy_of(header + "y".repeat(100_000), :issued).size < 100_000
+}
+
 test "a file that has been cut short can't be read" {
   io.save("in", "abc")
-  source = of_file(io.open("in"))
+  source = of_file(io.open("in"), :plain)
   io.open_to_write("in").resize(2)
   var piece = Piece {}
   expect source.read_lines(space(), 0, 3, edit piece) fails Unreadable { .. }

@@ -1,8 +1,10 @@
 // The issued file, which is an earlier output. Each of its rows is a document's line, with four
 // columns in front.
+import ./buffers { make_room }
 import ./document { PageCount }
-import ./input
+import ./input { Input, Piece }
 import ./pages { PageRange }
+import ./scratch { Space }
 
 // The depth and the status are ignored.
 pub data Row { first_page: [u8], last_page: [u8], line: [u8] }
@@ -37,4 +39,49 @@ pub fn Row.range(self, count: PageCount) -> PageRange? {
 // Takes a number only as the command writes it, so that it comes out again unchanged.
 fn page_number(column: [u8]) -> PageCount? {
   if column.starts_with("0") { none } else { column.parse_digits(10) }
+}
+
+// An input's last line may fill the limit and have no ending, and its row has to be read back. So
+// the LF doesn't count here.
+pub fn Row.is_too_long(self, space: Space) -> Bool { @line.size > space.max_line_bytes() }
+
+// Reads the rows that start from offset `from` up to `to`, and returns a checksum of what it read.
+// If the last is longer than a line may be, the piece has only the parts of it that matter.
+pub fn read_rows(space: Space, file: Input, from: Size, to: Size, edit piece: Piece) -> u64 {
+  file.read_lines(space, from, to, edit piece)
+  unfinished = piece.text().size - (piece.text().find_last('\n') else -1) - 1
+  if unfinished == 0 or piece.at + piece.end == file.size { return piece.checksum() }
+
+  start = piece.end - unfinished
+  (row, checksum) = read_long_row(space, file, piece.at + start, piece.checksum())
+  piece.end = start + row.size
+  make_room(edit piece.buffer, piece.end + input.padding_bytes, 0)
+  piece.buffer[start..piece.end].copy_from(row)
+  checksum
+}
+
+// A longer column is no page number, and nor is this much of it.
+const kept_column_bytes = 20
+
+// The added columns may be of any length, so this keeps just the start of each. It keeps enough of
+// the line to show whether that's too long.
+fn read_long_row(space: Space, file: Input, start: Size, seed: u64) -> (List<u8>, u64) {
+  var row = List<u8>(), checksum = seed, part = Piece {}, tabs = 0, room = kept_column_bytes
+  for at in start..file.size by input.piece_bytes(space) {
+    file.read_exactly(at, input.piece_bytes(space), edit part)
+    checksum = input.checksum(part.text(), checksum)
+    for byte in part.text() {
+      if byte == '\n' or (tabs == 4 and room == 0) { return (row, checksum) }
+      if byte == '\t' and tabs < 4 {
+        row.push(byte)
+        tabs += 1
+        room = if tabs == 4 { space.max_line_bytes() + 1 } else { kept_column_bytes }
+      } else if room > 0 {
+        row.push(byte)
+        room -= 1
+      }
+    }
+  }
+
+  (row, checksum)
 }

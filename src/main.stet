@@ -75,7 +75,7 @@ fn is_plain_file(path: Path) -> Bool {
 }
 
 fn open(alone: Space, from: Path?) -> (Space, Input) {
-  source = input.open(alone, from)
+  source = input.open(alone, from, :plain)
   (alone.shared(cores.count(), source.size), source)
 }
 
@@ -120,7 +120,7 @@ fn main() -> u8 {
   tally = run(space, given, output) catch failure {
     return match failure {
       BadInput(bad) => report_bad_input(bad)
-      Unreadable(e) => report(input_is_refused, "can't read the input: {e.cause}")
+      Unreadable(e) => report(input_is_refused, "can't read {e.form.title}: {e.cause}")
       scratch.Error(e) => report(writing_failed, "can't use a temporary file: {e.cause}")
       io.Error(e) => report(writing_failed, "can't write the output: {e}")
     }

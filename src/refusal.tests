@@ -52,5 +52,8 @@ test "lines that end in CR alone are named as that, however long they are togeth
 }
 
 test "an input that has no problem the second time must have changed" {
-  expect problems_of(["a,,,1"]) fails input.Unreadable { cause: io.Error { reason: :changed, .. } }
+  expect problems_of(["a,,,1"]) fails input.Unreadable {
+    cause: io.Error { reason: :changed, .. },
+    form: :plain,
+  }
 }

@@ -35,6 +35,7 @@ test "an input that has changed by the second reading is refused" {
   source = input_of(["a,,,1,x"])
   expect rows_of(small_space(), source, input_of(["a,,,1,y"])) fails input.Unreadable {
     cause: io.Error { reason: :changed, .. },
+    form: :plain,
   }
 }
 
@@ -42,6 +43,7 @@ test "a document that's written over empty lines between the readings isn't left
   (before, after) = (input_of(["\n\n\n\n\n", "a,,,1"]), input_of(["b,,,1", "a,,,1"]))
   expect rows_of(small_space(), before, after) fails input.Unreadable {
     cause: io.Error { reason: :changed, .. },
+    form: :plain,
   }
 }
 
@@ -57,7 +59,7 @@ test "whichever byte has changed by the second reading, the input is refused" {
       small_space(),
       input.of_bytes(text),
       input.of_bytes(changed),
-    ) fails input.Unreadable { cause: io.Error { reason: :changed, .. } }
+    ) fails input.Unreadable { cause: io.Error { reason: :changed, .. }, form: :plain }
   }
 }
 
@@ -73,6 +75,7 @@ test "two dates that have changed by the second reading don't hide each other" {
   space = Space { ..small_space(), workers: 1 }
   expect rows_of(space, dated(2011, 2018), dated(2019, 2013)) fails input.Unreadable {
     cause: io.Error { reason: :changed, .. },
+    form: :plain,
   }
 }
 
