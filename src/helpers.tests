@@ -39,3 +39,9 @@ pub fn rows_of(space: Space, source: Input, again: Input) -> Rows {
   all = Totals { rows: found.count, pages: found.pages }
   rows.deal_out(space, again, all, found.spans, positions.find(space, found.count, lists), strays)
 }
+
+// The issued file with these rows after its header. Their columns are separated by commas.
+pub fn issued_of(rows: [Str]) -> Input {
+  text = "depth,first_page,last_page,status,id,parent,date,pages\n{rows.join("\n")}"
+  input.of_bytes(text.replace(",", "\t"), :issued)
+}

@@ -5,7 +5,9 @@ import masks
 import xxh
 import ./buffers { make_room }
 import ./document
+import ./marks
 import ./scratch { Space }
+import ./spool { Spool }
 
 // A piece's buffer goes on for this long after its text, so that it can be read in whole vectors.
 pub const padding_bytes = 64
@@ -14,15 +16,17 @@ const max_piece_bytes = 128 * 1024
 const overlap_bytes = 512  // Most pieces' last lines end within this.
 const byte_order_mark = "\u{feff}"
 
-// A plain input has a document on each line. An issued one is an earlier output.
+// A plain input has a document on each line. An issued one is an earlier output, and a merged one
+// is made from one of each.
 pub table Form | title: Str        | header_start: Text {
   plain        | "the input"       | document.columns
   issued       | "the issued file" | document.added_columns + document.columns
+  merged       | "the collection"  | document.columns
 }
 
 pub data Unreadable { cause: io.Error, form: Form }
 
-type Storage = held(List<u8>) | file(io.File) | copied(scratch.File)
+type Storage = held(List<u8>) | file(io.File) | copied(scratch.File) | spooled(List<Spool>)
 
 pub type Input { pub readonly size: Size, pub readonly form: Form, name: Text, storage: Storage }
 
@@ -57,6 +61,17 @@ fn of_file(take file: io.File, form: Form) -> Input {
 
 pub fn of_bytes(bytes: [u8], form: Form = :plain) -> Input {
   Input { size: bytes.size, form, name: "", storage: :held(copy bytes) }
+}
+
+// A merged input, which is these spools one after another.
+pub fn of_spools(take spools: List<Spool>) -> Input {
+  Input { size: spools.sum(it => it.size), form: :merged, name: "", storage: :spooled(spools) }
+}
+
+// Lets later spools have a merged input's place on the disk.
+pub fn Input.release(take self) {
+  :spooled(spools) = take @storage else return
+  for one in take spools { one.release() }
 }
 
 // This stops early at a wrong header or a line that's too long, since the stream may never end.
@@ -156,11 +171,23 @@ pub fn Input.read_at(self, at: Size, edit into: [u8]) {
   match @storage {
     :held(bytes) => into.copy_from(bytes[at..][..into.size])
     :copied(file) => file.read_at(at, edit into)
+    :spooled(spools) => spool.read_across(spools, at, edit into)
     :file(file) => {
       size = file.read_at(at, edit into) catch cause { fail Unreadable { cause, form: @form } }
       if size < into.size { fail @changed() }
     }
   }
+}
+
+// A merged line may have filled the limit before it had a mark and an ending.
+pub fn Input.max_line_bytes(self, space: Space) -> Size {
+  space.max_line_bytes() + if @form == :merged { marks.max_bytes + 1 } else { 0 }
+}
+
+// Whether one of a piece's lines is too long, or has a CR inside it. Merged lines have been checked
+// already, and a mark may follow the CRs that end one's text.
+pub fn Input.has_bad_line(self, space: Space, piece: Piece, lines: Lines) -> Bool {
+  lines.longest > @max_line_bytes(space) or (@form != :merged and has_inner_cr(piece.text()))
 }
 
 // Whole lines, which are `buffer[start..end]`. `buffer[0]` is at offset `at` of the input.
@@ -187,9 +214,9 @@ pub fn Input.read_lines(self, space: Space, from: Size, to: Size, edit piece: Pi
   loop {
     piece.end = min(searched + piece.buffer[searched..size].find_or_end('\n') + 1, size)
     is_whole = piece.buffer[piece.end - 1] == '\n' or piece.at + size == @size
-    if is_whole or size - own >= space.max_line_bytes() { return }
+    if is_whole or size - own >= @max_line_bytes(space) { return }
     searched = size
-    size = @read_more(edit piece, size, min(2 * size, own + space.max_line_bytes()))
+    size = @read_more(edit piece, size, min(2 * size, own + @max_line_bytes(space)))
   }
 }
 

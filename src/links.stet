@@ -114,10 +114,7 @@ pub fn read(space: Space, source: Input) -> Links {
         from = body_at + job * piece_bytes
         source.read_lines(space, from, from + piece_bytes, edit piece)
         lines.find(piece)
-        if lines.longest > space.max_line_bytes() or input.has_inner_cr(piece.text()) {
-          fail Refused {}
-        }
-
+        if source.has_bad_line(space, piece, lines) { fail Refused {} }
         first = Count.add_documents(lines.count)
         pages.grow_to(lines.count, 0)
         Count.add_pages(dealers.add_lines(seed, piece.buffer, lines.found(), first, edit pages))
@@ -139,18 +136,18 @@ pub fn read(space: Space, source: Input) -> Links {
 }
 
 // Returns the header, and the piece that has just its line.
-fn read_header(space: Space, source: Input) -> (List<u8>, Piece) {
+pub fn read_header(space: Space, source: Input) -> (List<u8>, Piece) {
   var piece = Piece {}
   source.read_lines(space, 0, 1, edit piece)
   header = input.without_mark(input.without_ending(piece.text()))
-  if piece.end > space.max_line_bytes() or not document.is_header(header) { fail Refused {} }
+  if piece.end > source.max_line_bytes(space) or not document.is_header(header) { fail Refused {} }
   (copy header, piece)
 }
 
-fn slot_bytes(space: Space) -> Size { space.share() / 4 * 3 }
+pub fn slot_bytes(space: Space) -> Size { space.share() / 4 * 3 }
 
 // The records usually take a little less room than the input does.
-fn hash_ranges(space: Space, input_bytes: Size) -> Ranges {
+pub fn hash_ranges(space: Space, input_bytes: Size) -> Ranges {
   bucket_bytes = min(space.share() / 2, max(cached_bucket_bytes, input_bytes / usual_max_buckets))
   bits = 32 - min((input_bytes / max(bucket_bytes, 1)).bit_width(), 32)
   Ranges(0, 1 << 32, bits, slot_bytes(space))

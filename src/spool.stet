@@ -92,6 +92,16 @@ pub fn Spool.read_at(self, at: Size, edit into: [u8]) {
   }
 }
 
+// The same, for the bytes of several spools, one after another.
+pub fn read_across(spools: [Spool], at: Size, edit into: [u8]) {
+  var start = 0
+  for spool in spools {
+    (from, to) = (max(at, start), min(at + into.size, start + spool.size))
+    if from < to { spool.read_at(from - start, edit into[from - at..to - at]) }
+    start += spool.size
+  }
+}
+
 // Passes on all the bytes in order, in pieces of `buffer.size` apart from the last.
 pub fn Spool.each_piece<E>(self, edit buffer: [u8], visit: fn([u8]) fails E) {
   require buffer.size > 0

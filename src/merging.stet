@@ -1,0 +1,211 @@
+// With `--issued`, this comes before the other passes. It merges the issued documents and the batch
+// into one input, which has each document once, with a mark for its pages.
+//
+// The lines of both files are dealt out by the hash of their ids, and each bucket is sorted by id.
+// So a line that's sent again comes straight after the issued one.
+import ./coverage { Collector }
+import ./crew { Jobs }
+import ./deal { Deal, Dealer, Ranges }
+import ./hashing { Seed }
+import ./input { Input, Lines, Piece }
+import ./issued
+import ./links
+import ./marks
+import ./quick_parse
+import ./refusal { Refused }
+import ./scratch { Space }
+import ./spool { Spool }
+import ./text_sort
+
+pub data Merged {
+  collection: Input,
+  ranges: Deal,  // The issued pages, for `coverage` to check.
+  file_checksum: u64,
+  batch_checksum: u64,
+}
+
+// A record's body is a marked line, and then a byte for where it's from.
+type Origin = file | batch
+
+// Fails with `Refused` at the first sign of a problem. The limits on the whole collection are left
+// to the next pass.
+pub fn merge(space: Space, file: Input, batch: Input) -> Merged {
+  (header, opening) = links.read_header(space, batch)
+  var piece = Piece {}
+  header_checksum = read_piece(space, file, 0, 1, edit piece)
+  if not issued.is_header(piece.text().cut('\n').0, header) { fail Refused {} }
+
+  (ranges, seed) = (links.hash_ranges(space, file.size + batch.size), Seed.random())
+  (rows, issued_ranges, rows_checksum) = deal_rows(space, file, ranges, seed)
+  (lines, lines_checksum) = deal_lines(space, batch, ranges, seed)
+  deals = [rows, lines]
+  spools = crew.run(space, ranges.count, worker => merge_buckets(space, worker, header, deals))
+  deal.release_all(deals)
+  Merged {
+    collection: input.of_spools(spools),
+    ranges: issued_ranges,
+    file_checksum: header_checksum +% rows_checksum,
+    batch_checksum: opening.checksum() +% lines_checksum,
+  }
+}
+
+// The second reading of a file, which fails unless it's what the first found.
+pub fn read_again(space: Space, source: Input, checksum: u64) {
+  var piece = Piece {}
+  header_checksum = read_piece(space, source, 0, 1, edit piece)
+  shares = crew.run(space, pieces_in(space, source), _ => each_piece(space, source, _ => {}))
+  if header_checksum +% wrapping_sum(shares) != checksum { fail source.changed() }
+}
+
+fn wrapping_sum(checksums: [u64]) -> u64 {
+  var sum: u64 = 0
+  for checksum in checksums { sum = sum +% checksum }
+  sum
+}
+
+fn pieces_in(space: Space, source: Input) -> Size { source.size.ceil_div(input.piece_bytes(space)) }
+
+// Takes the pieces after the header from `Jobs`, and returns the sum of their checksums.
+fn each_piece<E>(space: Space, source: Input, visit: fn(Piece) fails E) -> u64 {
+  var piece = Piece {}, sum: u64 = 0
+  size = input.piece_bytes(space)
+  while Jobs.next() is some(job) {
+    sum = sum +% read_piece(space, source, 1 + job * size, 1 + (job + 1) * size, edit piece)
+    visit(piece)
+  }
+
+  sum
+}
+
+// Returns a checksum of what it read.
+fn read_piece(space: Space, source: Input, from: Size, to: Size, edit piece: Piece) -> u64 {
+  if source.form == :issued { return issued.read_rows(space, source, from, to, edit piece) }
+  source.read_lines(space, from, to, edit piece)
+  piece.checksum()
+}
+
+// Returns the issued documents' records, their ranges of pages, and the checksum of their rows.
+fn deal_rows(space: Space, file: Input, ranges: Ranges, seed: Seed) -> (Deal, Deal, u64) {
+  dealt = crew.run(space, pieces_in(space, file), worker => {
+    var dealer = dealer_for(space, worker, ranges, file), collector = Collector(space, worker)
+    checksum = each_piece(space, file, piece => {
+      add_rows(space, edit dealer, edit collector, seed, piece)
+    })
+
+    (dealer.finish(), collector.finish(), checksum)
+  })
+
+  (
+    Deal { layout: :sized, ranges, hands: dealt.map(all => all.0) },
+    Deal { layout: :sized, ranges: deal.one_bucket, hands: dealt.map(all => all.1) },
+    wrapping_sum(dealt.map(all => all.2)),
+  )
+}
+
+simd fn add_rows(
+  space: Space,
+  edit dealer: Dealer,
+  edit collector: Collector,
+  seed: Seed,
+  piece: Piece,
+) {
+  var next = piece.start
+  for text in piece.text().split('\n') {
+    end = next + text.size
+    next = end + 1
+    if text.is_empty() { continue }
+    row = issued.split(text) catch _ { fail Refused {} }
+    if row.is_too_long(space) or input.has_inner_cr(row.line) { fail Refused {} }
+    padded = piece.buffer[end - row.line.size..]
+    parsed = quick_parse.parse(padded, row.line.size) catch _ { fail Refused {} }
+    range = row.range(parsed.pages) catch _ { fail Refused {} }
+    if range is some(pages) { collector.add(pages) }
+    add_record(edit dealer, seed.hash(padded, parsed.id.size), row.line, row.first_page, :file)
+  }
+}
+
+// Returns the batch's records, and the checksum of its lines.
+fn deal_lines(space: Space, batch: Input, ranges: Ranges, seed: Seed) -> (Deal, u64) {
+  dealt = crew.run(space, pieces_in(space, batch), worker => {
+    var dealer = dealer_for(space, worker, ranges, batch), lines = Lines()
+    checksum = each_piece(space, batch, piece => {
+      lines.find(piece)
+      if batch.has_bad_line(space, piece, lines) { fail Refused {} }
+      add_lines(edit dealer, seed, piece.buffer, lines.found())
+    })
+
+    (dealer.finish(), checksum)
+  })
+
+  hands = dealt.map(all => all.0)
+  (Deal { layout: :sized, ranges, hands }, wrapping_sum(dealt.map(all => all.1)))
+}
+
+// A line has to be parsed before it's marked, or the mark could pass for a column that it lacks.
+simd fn add_lines(edit dealer: Dealer, seed: Seed, buffer: [u8], lines: [input.Line]) {
+  for line in lines {
+    (padded, size) = (buffer[line.start..], Int(line.end) - line.start)
+    parsed = quick_parse.parse(padded, size) catch _ { fail Refused {} }
+    add_record(edit dealer, seed.hash(padded, parsed.id.size), padded[..size], "", :batch)
+  }
+}
+
+fn dealer_for(space: Space, worker: Size, ranges: Ranges, source: Input) -> Dealer {
+  Dealer(space, worker, ranges, min(links.slot_bytes(space), 8 * source.size))
+}
+
+inline fn add_record(edit dealer: Dealer, hash: u32, line: [u8], first_page: [u8], origin: Origin) {
+  size = marks.marked_size(line, first_page)
+  dealer.add_sized(hash, size + 1, (edit body) => {
+    marks.store(edit body[..size], line, first_page)
+    body[size] = u8(Int(origin))
+  })
+}
+
+// `deals` are the file's records and then the batch's. The sort keeps that order within an id.
+fn merge_buckets(space: Space, worker: Size, header: [u8], deals: [Deal]) -> Spool {
+  var out = spool.Writer(space, worker), buffer = List<u8>(), sieve = Sieve {}
+
+  // The header's own text may end in a CR, which an LF alone would make part of the ending.
+  if worker == 0 { out.add(concat([header, "\r\n"])) }
+  while Jobs.next() is some(bucket) {
+    var sorter = text_sort.Sorter(space)
+    for dealt in deals {
+      dealt.each_block(bucket, edit buffer, (edit block) => deal.each_sized(block, (_, body) => {
+        id_size = body.find_or_end('\t')
+        sorter.add(body[..id_size], body[id_size..])
+      }))
+    }
+
+    var sorted = sorter.finish()
+    while sorted.advance() {
+      (id, value) = (sorted.key(), sorted.value())
+      (marked, origin) = (value[..value.size - 1], Origin.all[value[value.size - 1]])
+      if not sieve.is_new(id, marks.line_of(marked), origin) { continue }
+      out.add(id)
+      out.add(marked)
+      out.add("\n")
+    }
+  }
+
+  out.finish()
+}
+
+// The latest line, as its id and the rest, and where it was from.
+type Sieve { id: List<u8> = [], rest: List<u8> = [], origin: Origin = :batch }
+
+// Returns false for an issued document that's sent again, and refuses any other repeat of an id.
+fn Sieve.is_new(edit self, id: [u8], rest: [u8], origin: Origin) -> Bool {
+  if id == @id {
+    if @origin != :file or origin != :batch or rest != @rest { fail Refused {} }
+    @origin = origin
+    return false
+  }
+
+  @id.clear()
+  @id.extend(id)
+  @rest.clear()
+  @rest.extend(rest)
+  @origin = origin
+  true
+}
