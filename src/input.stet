@@ -157,6 +157,14 @@ pub fn Input.changed(self) -> Unreadable {
   Unreadable { cause: io.Error { path: copy @name, reason: :changed }, form: @form }
 }
 
+// The same, where it's not known which of two inputs has changed.
+pub fn either_changed(one: Input, other: Input) -> Unreadable {
+  Unreadable {
+    cause: io.Error { path: "{one.name} or {other.name}", reason: :changed },
+    form: :merged,
+  }
+}
+
 // No read goes past the size that the file had when it was opened. So this has to follow the last
 // one, or what was added meanwhile would be left out.
 pub fn Input.check_size(self) {

@@ -84,10 +84,7 @@ fn report(exit_code: u8, message: Str) -> u8 {
 }
 
 fn report_bad_input(bad: BadInput) -> u8 {
-  for line in bad.listed {
-    _ = report(input_is_refused, "line {line.line_number}: {line.problem.message()}")
-  }
-
+  for line in bad.listed { _ = report(input_is_refused, line.message()) }
   unlisted = bad.count - bad.listed.size
   if unlisted > 0 { _ = report(input_is_refused, "and {unlisted} more") }
   report(input_is_refused, "the input was refused, and nothing was written")

@@ -1,6 +1,6 @@
 import io
 import system { FakeDisk }
-import ./helpers { input_of, small_space }
+import ./helpers { input_of, issued_of, small_space }
 
 with Fs, Disk, FileInfo, FileControl = FakeDisk.new()
 
@@ -55,5 +55,70 @@ test "an input that has no problem the second time must have changed" {
   expect problems_of(["a,,,1"]) fails input.Unreadable {
     cause: io.Error { reason: :changed, .. },
     form: :plain,
+  }
+}
+
+fn messages_of(rows: [Str], lines: [Str]) -> List<Text> {
+  explain_both(small_space(), issued_of(rows), input_of(lines)).listed.map(line => line.message())
+}
+
+test "each file's lines are counted within it, and the issued file's come first" {
+  rows: [Str] = [
+    "", "0,1,1,ok", "0,1,1,ok,", "0,01,1,ok,a,,,1", "0,1,2,ok,b,,,1", "0,1,1,ok,c,,,1\r",
+    "0,,,ok,d\r,,,1", "\r",
+  ]
+  expect messages_of(rows, ["x,,x,1"]) == [
+    "issued line 3: {Flaw.few_columns.message}",
+    "issued line 4: {Mistake.few_columns.message}",
+    "issued line 5: {Flaw.bad_numbers.message}",
+    "issued line 6: {Flaw.wrong_span.message}",
+    "issued line 7: {Mistake.bad_pages.message}",
+    "issued line 8: {Problem.inner_cr.message()}",
+    "issued line 9: {Flaw.few_columns.message}",
+    "line 2: {Mistake.bad_date.message}",
+  ]
+}
+
+test "a repeated id names both lines, unless it's an issued document that's sent once more" {
+  rows: [Str] = ["0,,,ok,a,,,0", "0,,,ok,b,,,0", "0,,,ok,c,,,0", "0,,,ok,d,,,0", "0,,,ok,d,,,0"]
+  expect messages_of(rows, ["e,,,0", "e,,,0", "d,,,0", "c,,,0", "c,,,0", "b,,,0,", "a,,,0"]) == [
+    "line 7: issued line 3 has the same id, but other text",
+    "line 6: line 5 has the same id",
+    "issued line 6: issued line 5 has the same id",
+    "line 3: line 2 has the same id",
+  ]
+}
+
+test "a row whose line is too long is the only problem, unless it has a CR inside it" {
+  row = "0,1,1,{"s".repeat(each(2, 999))},"
+  long = "x".repeat(each(59, 999))
+  expect messages_of(["x", "{row}a,,,1,{long}"], ["x"])
+    == ["issued line 3: {Problem.long_line(max_bytes: 64).message()}"]
+  expect messages_of(["{row}a,,,1,\r{long}", "{row}b,,,1,{long[..58]}", "x"], [])
+    == ["issued line 2: {Problem.inner_cr.message()}", "issued line 4: {Flaw.few_columns.message}"]
+}
+
+test "the limit on pages is the collection's, where a document that's sent again counts once" {
+  large = "a,,,9223372036854775806"
+  too_many = Problem.too_many_pages.message()
+  expect messages_of(["0,,,ok,{large}"], [large, "z,,,1", "b,,,1"]) == ["line 4: {too_many}"]
+  expect messages_of(["0,,,ok,{large}", "0,,,ok,b,,,2"], []) == ["issued line 3: {too_many}"]
+}
+
+test "a wrong header is the only problem, and the batch's is looked at first" {
+  header = Form.issued.header_start
+  file = input.of_bytes(
+    each("", "\n{header}", "{header}\r\nx", "{header}\tx", document.columns),
+    :issued,
+  )
+  expect explain_both(small_space(), file, input_of(["x"]))
+    == only_problem(1, :other_header, :issued)
+  expect explain_both(small_space(), file, input.of_bytes("")) == only_problem(1, :no_header)
+}
+
+test "if neither file has a problem the second time, one must have changed" {
+  expect messages_of(["0,1,1,ok,a,,,1"], ["a,,,1"]) fails input.Unreadable {
+    cause: io.Error { reason: :changed, .. },
+    ..,
   }
 }
