@@ -17,7 +17,7 @@ fn complaint(stretches: [Stretch], input: Totals) -> Text? {
   tasks.isolated(() => {
     var ledger = Ledger()
     for stretch in stretches { ledger.record(stretch) }
-    ledger.close(Totals { rows: 1, pages: 3 }, input)
+    _ = ledger.close(Totals { rows: 1, pages: 3 }, input)
   }) catch _ {
     return runtime.last_stop()?.message
   }

@@ -6,10 +6,11 @@ pub data PageRange { first: Int, last: Int }
 // The pages from 1 to `used` have been handed out.
 pub type Pager { pub readonly used: PageCount = 0 }
 
-pub fn Pager.new() -> Pager {
-  claim result.used == 0
+// It starts after the pages that were issued earlier.
+pub fn Pager.new(issued: PageCount = 0) -> Pager {
+  claim result.used == issued
 
-  Pager {}
+  Pager { used: issued }
 }
 
 // A document with no pages, such as a folder, gets no numbers.

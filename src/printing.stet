@@ -8,7 +8,8 @@ import ./document { PageCount }
 import ./input
 import ./ledger { Progress, Stretch, Totals }
 import ./links { many_pages }
-import ./pages { Pager }
+import ./marks
+import ./pages { PageRange, Pager }
 
 pub table Status    | label: Str          | is_placed: Bool | meaning: Str {
   ok                | "ok"                | true            | "in a complete family"
@@ -18,8 +19,8 @@ pub table Status    | label: Str          | is_placed: Bool | meaning: Str {
   circular_ancestor | "circular-ancestor" | false           | "inside a circle, so it has no pages"
 }
 
-// How many documents have each status.
-pub type Tally { counts: [Size; 5] = [0; 5] }
+// How many documents have each status, and which pages were handed out.
+pub type Tally { counts: [Size; 5] = [0; 5], pub new_pages: PageRange? = none }
 
 pub fn Tally.new() -> Tally { Tally {} }
 
@@ -47,6 +48,7 @@ fn digits_in(number: Int) -> Size {
 
 // One worker's buffers. `offsets[..count]` are those of a bucket's rows, in order.
 pub type Printer {
+  are_marked: Bool,
   rows: List<u8> = [],
   offsets: List<u32> = [],
   count: Size = 0,
@@ -56,14 +58,15 @@ pub type Printer {
   pub readonly tally: Tally = Tally(),
 }
 
-pub fn Printer.new() -> Printer { Printer {} }
+// The lines of a merged input have marks.
+pub fn Printer.new(are_marked: Bool = false) -> Printer { Printer { are_marked } }
 
 pub fn Printer.load(edit self, placed: Deal, bucket: Size) -> Totals {
   size = placed.load(bucket, edit @rows, input.padding_bytes)
   keys = placed.ranges.keys_in(bucket)
   make_room(edit @offsets, keys, 0)
   first = placed.ranges.first_key(bucket)
-  totals = put_in_order(@rows, size, first, edit @offsets[..keys])
+  totals = put_in_order(@rows, @are_marked, size, first, edit @offsets[..keys])
   @stretch = Stretch { from: first, to: first + keys }
   @count = totals.rows
   totals
@@ -74,10 +77,11 @@ pub fn Printer.print(edit self, start: Progress, strays_from: u32, max_bytes: Si
   claim @count <= @offsets.size and @printed <= @out.size
   claim @text() == listing(@loaded(), start.rows, start.pager.used, strays_from)
   claim @stretch.start == start and @stretch.end.rows == start.rows + @loaded().size
-  claim @stretch.end.pager.used == start.pager.used + total_pages(@loaded())
+  claim @stretch.end.pager.used == start.pager.used + new_pages(@loaded())
 
   make_room(edit @out, max_bytes, 0)
-  (size, end) = print_rows(@rows, @offsets[..@count], start, strays_from, edit @out, edit @tally)
+  (size, end) =
+    print_rows(@rows, @are_marked, @offsets[..@count], start, strays_from, edit @out, edit @tally)
   (@printed, @stretch.start, @stretch.end) = (size, start, end)
 }
 
@@ -92,7 +96,13 @@ inline fn pages_of(rows: [u8], start: Size, end: Size) -> PageCount {
 
 // Leaves the rows' offsets at the start of `offsets`, which has a slot for each position from
 // `first`.
-simd fn put_in_order(rows: [u8], size: Size, first: Size, edit offsets: [u32]) -> Totals {
+simd fn put_in_order(
+  rows: [u8],
+  are_marked: Bool,
+  size: Size,
+  first: Size,
+  edit offsets: [u32],
+) -> Totals {
   claim result.rows <= offsets.size
   claim every index in 1..result.rows {
     position_at(rows, offsets[index - 1]) < position_at(rows, offsets[index])
@@ -112,7 +122,8 @@ simd fn put_in_order(rows: [u8], size: Size, first: Size, edit offsets: [u32]) -
     (start, end) = deal.body_at(rows, at)
     deal.prefetch_ahead(rows, at)
     offsets[deal.key_at(rows, at) - first] = u32(at)
-    pages += pages_of(rows, start, end)
+    (_, issued) = marks.take_off(rows[start + 1..end], are_marked)
+    if issued is none { pages += pages_of(rows, start, end) }
     at = end
   }
 
@@ -137,36 +148,42 @@ inline fn depth_of(row: Int, position: u32) -> Int {
 // Returns the size of what it printed, and how far that takes the output.
 simd fn print_rows(
   rows: [u8],
+  are_marked: Bool,
   offsets: [u32],
   start: Progress,
   strays_from: u32,
   edit out: [u8],
   edit tally: Tally,
 ) -> (Size, Progress) {
-  spec listed = rows_at(rows, offsets)
+  spec listed = rows_at(rows, are_marked, offsets)
   claim result.0 <= out.size
     and out[..result.0] == listing(listed, start.rows, start.pager.used, strays_from)
   claim result.1.rows == start.rows + listed.size
-  claim result.1.pager.used == start.pager.used + total_pages(listed)
+  claim result.1.pager.used == start.pager.used + new_pages(listed)
 
   var pager = start.pager, numerals = Numerals {}, at = 0, broken = 0
   for index, offset in offsets {
     // What's been printed so far is the listing of the rows so far.
     invariant 0 <= at <= out.size
       and out[..at] == listing(listed[..index], start.rows, start.pager.used, strays_from)
-    invariant pager.used == start.pager.used + total_pages(listed[..index])
+    invariant pager.used == start.pager.used + new_pages(listed[..index])
 
     later = offsets[min(index + prefetch_distance, offsets.size - 1)]
-    for line in 0..3 { rows.prefetch(Int(later) + 64 * line) }
+    for step in 0..3 { rows.prefetch(Int(later) + 64 * step) }
     out.prefetch(at + 512)
     out.prefetch(at + 576)
     position = deal.key_at(rows, offset)
     (from, to) = deal.body_at(rows, offset)
     depth = depth_of(start.rows + index, position)
     pages = pages_of(rows, from, to)
+    (line, issued) = marks.take_off(rows[from + 1..to], are_marked)
     spec (pages_before, printed) = (pager.used, out[..at])
     at = put_depth(edit out, at, depth)
-    at = numerals.put_pages(edit out, at, edit pager, pages)
+    at = if issued is some(first) {
+      put_issued(edit out, at, first, pages)
+    } else {
+      numerals.put_pages(edit out, at, edit pager, pages)
+    }
 
     // The tour visits all the complete families before the first stray.
     if position < strays_from {
@@ -181,11 +198,11 @@ simd fn print_rows(
     prove out[..at]
       == printed
         + column(depth)
-        + page_columns(pages_before, pages)
+        + page_columns(pages_ahead(issued, pages_before), pages)
         + (status_of(position, depth, strays_from).label.bytes + ['\t'])
-    at = put_line(edit out, at, rows[from + 1..], to - from - 1)
-    prove listed[index] == Row { position, pages, line: rows[from + 1..to] } by {
-      unfold row_at(rows, offset) 1
+    at = put_line(edit out, at, rows[from + 1..], line.size)
+    prove listed[index] == Row { position, pages, issued, line } by {
+      unfold row_at(rows, are_marked, offset) 1
     }
 
     prove out[..at]
@@ -221,6 +238,13 @@ inline fn put_line(edit out: [u8], at: Size, padded: [u8], size: Size) -> Size {
   deal.copy_padded<64>(edit out[at..], padded, size)
   out[at + size] = '\n'
   at + size + 1
+}
+
+fn put_issued(edit out: [u8], at: Size, first: PageCount, pages: PageCount) -> Size {
+  require pages > 0
+  claim has_added(old out, out, at, result, page_columns(first - 1, pages))
+
+  put_plainly(edit out, put_plainly(edit out, at, first), first - 1 + pages)
 }
 
 fn put_plainly(edit out: [u8], at: Size, number: Int) -> Size {

@@ -1,12 +1,18 @@
 // What the output has to be for some rows, and why its page numbers have no gaps or overlaps.
 part of printing
 
-spec data Row { position: Int, pages: Int, line: List<u8> }
+// `issued` is the first page that an earlier run gave it.
+spec data Row { position: Int, pages: Int, issued: Int?, line: List<u8> }
 
 spec fn column(number: Int) -> [u8] { signed_decimal(number) + ['\t'] }
 
 spec fn page_columns(pages_before: Int, pages: Int) -> [u8] {
   if pages == 0 { ['\t', '\t'] } else { column(pages_before + 1) + column(pages_before + pages) }
+}
+
+// How many pages come before a row's own. If it was issued pages, no other row affects that.
+spec fn pages_ahead(issued: Int?, handed_out: Int) -> Int {
+  if issued is some(first) { first - 1 } else { handed_out }
 }
 
 spec fn status_of(position: Int, depth: Int, strays_from: u32) -> Status {
@@ -23,17 +29,20 @@ spec fn row_text(row: Row, rows_before: Int, pages_before: Int, strays_from: u32
   opaque
   depth = audit.depth_at(rows_before, row.position)
   status = status_of(row.position, depth, strays_from).label.bytes + ['\t']
-  column(depth) + page_columns(pages_before, row.pages) + status + row.line + ['\n']
+  pages = page_columns(pages_ahead(row.issued, pages_before), row.pages)
+  column(depth) + pages + status + row.line + ['\n']
 }
 
-spec fn total_pages(rows: [Row]) -> Int { rows.sum(row => row.pages) }
+spec fn new_pages(rows: [Row]) -> Int {
+  rows.sum(row => if row.issued is none { row.pages } else { 0 })
+}
 
 spec fn listing(rows: [Row], rows_before: Int, pages_before: Int, strays_from: u32) -> [u8] {
   opaque
   last = rows.last() else return []
   others = rows[..rows.size - 1]
   listing(others, rows_before, pages_before, strays_from)
-    + row_text(last, rows_before + others.size, pages_before + total_pages(others), strays_from)
+    + row_text(last, rows_before + others.size, pages_before + new_pages(others), strays_from)
 }
 
 // If each bucket starts where the last one ended, as the ledger checks, the output is the same as
@@ -42,7 +51,7 @@ pub proof fn buckets_join_up(earlier: [Row], later: [Row], strays_from: u32) {
   decreases later.size
   claim listing(earlier + later, 0, 0, strays_from)
     == listing(earlier, 0, 0, strays_from)
-      + listing(later, earlier.size, total_pages(earlier), strays_from)
+      + listing(later, earlier.size, new_pages(earlier), strays_from)
 
   if later.size > 0 {
     spec others = later[..later.size - 1]
@@ -56,7 +65,7 @@ spec fn owners(rows: [Row], count: Int, page: Int) -> Int {
   decreases count
 
   if count == 0 { return 0 }
-  before = total_pages(rows[..count - 1])
+  before = new_pages(rows[..count - 1])
   owners(rows, count - 1, page) + Int(before + 1 <= page <= before + rows[count - 1].pages)
 }
 
@@ -64,34 +73,37 @@ spec fn owners(rows: [Row], count: Int, page: Int) -> Int {
 pub proof fn pages_have_no_gap_or_overlap(rows: [Row], count: Int, page: Int) {
   require 0 <= count <= rows.size, every row in rows { row.pages >= 0 }
   decreases count
-  claim total_pages(rows[..count]) >= 0
-  claim owners(rows, count, page) == Int(1 <= page <= total_pages(rows[..count]))
+  claim new_pages(rows[..count]) >= 0
+  claim owners(rows, count, page) == Int(1 <= page <= new_pages(rows[..count]))
 
   if count > 0 { pages_have_no_gap_or_overlap(rows, count - 1, page) }
 }
 
 // The row whose record is at this offset.
-spec fn row_at(records: [u8], offset: u32) -> Row {
+spec fn row_at(records: [u8], are_marked: Bool, offset: u32) -> Row {
   opaque
-  nothing = Row { position: 0, pages: 0, line: [] }
+  nothing = Row { position: 0, pages: 0, issued: none, line: [] }
   size = records.get(Int(offset) + 4) else return nothing
   if size == 255 and Int(offset) + 9 > records.size { return nothing }
   (start, end) = deal.body_at(records, offset)
-  line = records.slice(start + 1, end) else return nothing
+  text = records.slice(start + 1, end) else return nothing
   pages = if records[start] < many_pages {
     records[start]
   } else {
-    document.page_column(line) else 0
+    document.page_column(text) else 0
   }
 
-  Row { position: deal.key_at(records, offset), pages, line }
+  (line, issued) = marks.take_off(text, are_marked)
+  Row { position: deal.key_at(records, offset), pages, issued, line }
 }
 
-spec fn rows_at(records: [u8], offsets: [u32]) -> [Row] {
-  offsets.map(offset => row_at(records, offset))
+spec fn rows_at(records: [u8], are_marked: Bool, offsets: [u32]) -> [Row] {
+  offsets.map(offset => row_at(records, are_marked, offset))
 }
 
-spec fn Printer.loaded(self) -> [Row] { rows_at(@rows, @offsets[..min(@count, @offsets.size)]) }
+spec fn Printer.loaded(self) -> [Row] {
+  rows_at(@rows, @are_marked, @offsets[..min(@count, @offsets.size)])
+}
 
 spec fn position_at(records: [u8], offset: u32) -> Int {
   if Int(offset) + 4 <= records.size { deal.key_at(records, offset) } else { 0 }

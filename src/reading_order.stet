@@ -1,13 +1,17 @@
 // Runs the passes that put the documents in reading order, and writes them out.
 import file_changes
 import tasks
+import ./coverage
 import ./crew
 import ./deal { Deal }
-import ./document
+import ./document { PageCount }
 import ./families
 import ./input { Input }
 import ./ledger { Ledger, Progress, Stretch, Totals }
 import ./links
+import ./marks
+import ./merging { Merged }
+import ./pages { PageRange }
 import ./positions
 import ./printing { Printer, Status, Tally }
 import ./refusal { Refused }
@@ -16,7 +20,14 @@ import ./saving { Saver, Saving }
 import ./scratch { Space }
 import ./text_sort
 
-pub data ReadingOrder { space: Space, header: List<u8>, all: Totals, rows: Rows }
+// If a batch is being added, `issued` is the highest page so far, or 0, and the lines have marks.
+pub data ReadingOrder {
+  space: Space,
+  header: List<u8>,
+  all: Totals,
+  rows: Rows,
+  issued: PageCount? = none,
+}
 
 // Fails with a `refusal.BadInput` if the input has a problem. Nothing reads the input after this.
 pub fn arrange(space: Space, source: Input) -> ReadingOrder {
@@ -32,6 +43,38 @@ pub fn arrange(space: Space, source: Input) -> ReadingOrder {
 
   source.check_size()
   order
+}
+
+// The same, for the documents of an issued file and a batch together. If nothing else is wrong, it
+// may fail with a `coverage.Fault`.
+pub fn arrange_both(space: Space, file: Input, batch: Input) -> ReadingOrder {
+  (order, ranges) = merge_and_run(space, file, batch) catch Refused(_) {
+    bad = refusal.explain_both(space, file, batch) catch input.Unreadable(e) {
+      check_sizes(file, batch)  // This may tell which of them has changed.
+      fail e
+    }
+
+    check_sizes(file, batch)
+    fail bad
+  }
+
+  check_sizes(file, batch)
+  ReadingOrder { ..order, issued: coverage.check(space, ranges) }
+}
+
+fn check_sizes(file: Input, batch: Input) {
+  file.check_size()
+  batch.check_size()
+}
+
+// Also returns the ranges of pages that were issued.
+fn merge_and_run(space: Space, file: Input, batch: Input) -> (ReadingOrder, Deal) {
+  Merged { collection, ranges, file_checksum, batch_checksum } = merging.merge(space, file, batch)
+  order = run_passes(space, collection)
+  collection.release()
+  merging.read_again(order.space, file, file_checksum)
+  merging.read_again(order.space, batch, batch_checksum)
+  (order, ranges)
 }
 
 fn run_passes(first_space: Space, source: Input) -> ReadingOrder {
@@ -53,12 +96,7 @@ const saved_buckets_each = 12
 type Stage = numbering | saving
 
 // Each worker's printer is here between batches. The `progress` runs ahead of what's written.
-type Shop {
-  printers: List<Printer>,
-  progress: Progress = Progress {},
-  ledger: Ledger = Ledger(),
-  turns: [Size; 2] = [0; 2],
-}
+type Shop { printers: List<Printer>, progress: Progress, ledger: Ledger, turns: [Size; 2] = [0; 2] }
 
 locked port Printers = Shop {
   borrow,
@@ -69,6 +107,15 @@ locked port Printers = Shop {
   advance,
   record,
   close,
+}
+
+fn Shop.new(printers: Size, issued: PageCount?) -> Shop {
+  ledger = Ledger(issued else 0)
+  Shop {
+    printers: List.filled(printers, Printer(are_marked: issued is not none)),
+    progress: ledger.written,
+    ledger,
+  }
 }
 
 fn Shop.borrow(edit self, worker: Size) -> Printer { replace(edit @printers[worker], Printer()) }
@@ -97,7 +144,9 @@ fn Shop.advance(edit self, totals: Totals) -> Progress {
 
 fn Shop.record(edit self, stretch: Stretch) { @ledger.record(stretch) }
 
-fn Shop.close(self, unplaced: Totals, input: Totals) { @ledger.close(unplaced, input) }
+fn Shop.close(self, unplaced: Totals, input: Totals) -> PageRange? {
+  @ledger.close(unplaced, input)
+}
 
 // Every bucket is written through here, so that the ledger has it first.
 fn write_bucket<E>(printer: Printer, add: fn([u8]) fails E) {
@@ -116,7 +165,7 @@ pub fn ReadingOrder.write<E>(self, add: fn([u8]) fails E) -> Tally {
   claim if succeeds { Ledger.close returned _ }
 
   add(@header_row())
-  with Printers = Shop { printers: List.filled(@printers(), Printer()) } {
+  with Printers = Shop(@printers(), @issued) {
     @each_batch(@rows.placed, @printers(), (placed, buckets) => {
       crew.each_at_once(buckets.size, worker => {
         var printer = Printers.borrow(worker)
@@ -140,8 +189,7 @@ pub fn ReadingOrder.write<E>(self, add: fn([u8]) fails E) -> Tally {
 pub fn ReadingOrder.save(self, edit out: file_changes.Writer) -> Tally {
   claim if succeeds { Ledger.close returned _ }
 
-  with Printers = Shop { printers: List.filled(@printers(), Printer()) },
-      Saving = Saver(out.take()) {
+  with Printers = Shop(@printers(), @issued), Saving = Saver(out.take()) {
     Saving.add(@header_row())
     @each_batch(@rows.placed, @printers() * saved_buckets_each, (placed, buckets) => {
       crew.each_at_once(
@@ -243,12 +291,18 @@ fn ReadingOrder.write_unplaced<E>(self, add: fn([u8]) fails E) -> Tally {
     0,
     edit buffer,
     (edit block) => deal.each_sized(block, (position, body) => {
-      line = body[1..]
+      (line, issued) = marks.take_off(body[1..], @issued is not none)
       status: Status = if position > @rows.length { :circular } else { :circular_ancestor }
       tally.add(status, 1)
-      unplaced.pages += document.pages_of(line)
+      count = document.pages_of(line)
       row.clear()
-      row.extend("\t\t\t")
+      if issued is some(first) {
+        row.extend("\t{first}\t{first - 1 + count}\t")
+      } else {
+        row.extend("\t\t\t")
+        unplaced.pages += count
+      }
+
       row.extend(status.label)
       row.push('\t')
       row.extend(line)
@@ -263,6 +317,6 @@ fn ReadingOrder.write_unplaced<E>(self, add: fn([u8]) fails E) -> Tally {
     unplaced.rows += 1
   }
 
-  Printers.close(unplaced, @all)
+  tally.new_pages = Printers.close(unplaced, @all)
   tally
 }

@@ -2,7 +2,7 @@ import io
 import random
 import system { FakeDisk }
 import ./crew { JobList, Jobs }
-import ./helpers { each_id_size, ids_with, input_of, small_space }
+import ./helpers { each_id_size, ids_with, input_of, issued_of, small_space }
 import ./refusal { BadInput, BadLine, only_problem }
 import ./spool { Scratch, Store }
 
@@ -349,4 +349,53 @@ test "whichever call fails as workers take turns to save, the file is whole or e
     found = io.read("out")
     expect found == expected or (not has_saved and found == "old".bytes)
   }
+}
+
+// Adding a batch.
+
+// The rows that the program writes, as in `rows_of`, and the pages that it says are new.
+fn with_batch(rows: [Text], lines: [Text]) -> (List<Text>, PageRange?) {
+  var out = List<u8>()
+  (file, batch) = (issued_of(rows.map(row => row[..])), input_of(lines.map(line => line[..])))
+  tally = arrange_both(small_space(), file, batch).write(bytes => out.extend(bytes))
+  text = out.utf8_lossy().replace("\t", ",")
+  for status in Status.all { expect tally.of(status) == text.count(",{status.label},") }
+  (text.trim_suffix("\n").split('\n').list()[1..].map(line => copy line), tally.new_pages)
+}
+
+test "issued rows keep their pages wherever they go, and the others follow the highest" {
+  rows: List<Text> = [
+    "0,301,301,missing-parent,fax,zip,,1",
+    "0,1,300,ok,mail,,,300,Mail\r",
+    ",,,circular,freed,mail,,9700",
+    ",,,circular,loop,loop,,7",
+  ]
+
+  (found, new_pages) = with_batch(rows, ["zip,fax,,5", "early,,2024-01-01,2", "box,mail,,0"])
+  expect new_pages == PageRange { first: 302, last: 10_003 }
+  expect found == [
+    "0,302,303,ok,early,,2024-01-01,2",
+    "0,1,300,ok,mail,,,300,Mail\r",
+    "1,,,ok,box,mail,,0",
+    "1,304,10003,ok,freed,mail,,9700",
+    ",301,301,circular,fax,zip,,1",
+    ",,,circular,loop,loop,,7",
+    ",,,circular,zip,fax,,5",
+  ]
+}
+
+test "the last page that there can be is issued, and kept" {
+  most = Int.max_value()
+  line = "a,{each("", "a")},,{most - 1},".pad_end(63, 'x')
+  (rows, new_pages) = with_batch(["0,1,{most - 1},ok,{line}x"], ["b,,,1"])
+  expect new_pages == PageRange { first: most, last: most }
+  expect with_batch(rows, ["b,,,1"]) == (rows, none)
+  expect with_batch(rows, ["b,,,1", "c,,,1"]) fails BadInput { .. }
+}
+
+test "a gap or an overlap is only named if nothing else is wrong" {
+  expect with_batch(["0,2,2,ok,a,,,1"], []) fails coverage.Fault.gap(page: 1)
+  expect with_batch(["0,1,1,ok,a,,,1", ",1,1,,b,b,,1"], []) fails coverage.Fault.overlap(page: 1)
+  expect with_batch(["0,1,1,ok,a,,,1", "0,1,1,ok,a,,,1"], []) fails BadInput { .. }
+  expect with_batch(["0,2,2,ok,a,,,1"], ["x"]) fails BadInput { .. }
 }
