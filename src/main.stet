@@ -1,16 +1,18 @@
-// family-order [FILE] [-o FILE] [--memory SIZE] [--temp-dir FOLDER]
+// family-order [FILE] [--issued FILE] [-o FILE] [--memory SIZE] [--temp-dir FOLDER]
 //
 // The passes are, in order: links, families, positions (with splicing), rows and reading_order.
+// With `--issued`, merging comes first.
 import cli
 import cores
 import file_changes
 import io
 import settings
 import system
+import ./coverage
 import ./crew { JobList, Jobs }
-import ./input { Input, Unreadable }
+import ./input { Form, Input, Unreadable }
 import ./printing { Status, Tally }
-import ./reading_order
+import ./reading_order { ReadingOrder }
 import ./refusal { BadInput }
 import ./scratch { Space }
 import ./spool { Scratch, Store }
@@ -26,6 +28,7 @@ const writing_failed: u8 = 3
 // id, parent, date and pages, separated by tabs, under a header that names them.
 data Options {
   file: cli.FileOrDash?,  // the documents (default: standard input)
+  issued: cli.File?,      // an earlier output to add them to, whose page numbers stay as they are
   out: cli.FileOrDash?,   // where to write the reading order (default: standard output)
   memory: Text = "256M",  // how much memory to work in, at least 1M
   temp_dir: cli.File?,    // where to keep temporary files (default: $TMPDIR, or /tmp)
@@ -33,6 +36,7 @@ data Options {
 
 Options is cli.Cli {
   file as "FILE"
+  issued as "--issued FILE"
   out as "-o --out FILE"
   memory as "-m --memory SIZE"
   temp_dir as "-T --temp-dir FOLDER"
@@ -44,21 +48,21 @@ fn parse_memory(text: Str) -> Size? {
 }
 
 // All the work is inside the save, so an output that can't be written is noticed at the start.
-fn run(alone: Space, from: Path?, to: Path?) -> Tally {
+fn run(alone: Space, from: Path?, issued: Path?, to: Path?) -> Tally {
   var tally = Tally()
   if to is some(path) and is_plain_file(path) {
     file_changes.save_by_writer(path, (edit out) => {
-      (space, source) = open(alone, from)
-      with Scratch = Store(space, source.size), Jobs = JobList() {
-        tally = reading_order.arrange(space, source).save(edit out)
+      (space, sources) = open(alone, from, issued)
+      with Scratch = Store(space, sources.size()), Jobs = JobList() {
+        tally = sources.arrange(space).save(edit out)
         spool.close_files(space)
       }
     })
   } else {
     io.save_or_print(to, add => {
-      (space, source) = open(alone, from)
-      with Scratch = Store(space, source.size), Jobs = JobList() {
-        tally = reading_order.arrange(space, source).write(add)
+      (space, sources) = open(alone, from, issued)
+      with Scratch = Store(space, sources.size()), Jobs = JobList() {
+        tally = sources.arrange(space).write(add)
         spool.close_files(space)
       }
     })
@@ -74,9 +78,19 @@ fn is_plain_file(path: Path) -> Bool {
   (found?.kind else :file) == :file
 }
 
-fn open(alone: Space, from: Path?) -> (Space, Input) {
-  source = input.open(alone, from, :plain)
-  (alone.shared(cores.count(), source.size), source)
+type Sources { file: Input?, batch: Input }
+
+fn open(alone: Space, from: Path?, issued: Path?) -> (Space, Sources) {
+  file: Input? = if issued is none { none } else { input.open(alone, issued, :issued) }
+  sources = Sources { file, batch: input.open(alone, from, :plain) }
+  (alone.shared(cores.count(), sources.size()), sources)
+}
+
+fn Sources.size(self) -> Size { (@file?.size else 0) + @batch.size }
+
+fn Sources.arrange(self, space: Space) -> ReadingOrder {
+  file = @file else return reading_order.arrange(space, @batch)
+  reading_order.arrange_both(space, file, @batch)
 }
 
 fn report(exit_code: u8, message: Str) -> u8 {
@@ -87,7 +101,24 @@ fn report_bad_input(bad: BadInput) -> u8 {
   for line in bad.listed { _ = report(input_is_refused, line.message()) }
   unlisted = bad.count - bad.listed.size
   if unlisted > 0 { _ = report(input_is_refused, "and {unlisted} more") }
+  report_refusal()
+}
+
+fn report_fault(fault: coverage.Fault) -> u8 {
+  _ = report(input_is_refused, fault.message())
+  report_refusal()
+}
+
+fn report_refusal() -> u8 {
   report(input_is_refused, "the input was refused, and nothing was written")
+}
+
+fn report_new_pages(tally: Tally) {
+  _ = if tally.new_pages is some(range) {
+    report(0, "new pages: {range.first} to {range.last}")
+  } else {
+    report(0, "no new pages")
+  }
 }
 
 fn report_flagged(tally: Tally) -> u8 {
@@ -101,27 +132,37 @@ fn report_flagged(tally: Tally) -> u8 {
   exit_code
 }
 
+// Which of the files that are read is also the output, if either is.
+fn replaced_by(out: Path, given: Path?, issued: Path?) -> Form? {
+  if input.is_read_from(given, out) { return :plain }
+  if issued is some(file) and io.is_same_file(file, out) { :issued } else { none }
+}
+
 fn main() -> u8 {
   options = cli.read<Options>(program) catch e { return cli.report(e) }
   memory = parse_memory(options.memory)
     else return cli.report(cli.invalid(program, "--memory takes a size of 1M or more, such as 64M"))
-  (given, output) = (options.file?.path(), options.out?.path())
+  (given, issued, output) = (options.file?.path(), options.issued?.path(), options.out?.path())
   if output is some(to) {
-    is_same = input.is_read_from(given, to) catch e { return report(input_is_refused, "{e}") }
-    if is_same {
-      return cli.report(cli.invalid(program, "--out would replace the input"))
+    replaced = replaced_by(to, given, issued) catch e { return report(input_is_refused, "{e}") }
+    if replaced is some(form) {
+      return cli.report(
+        cli.invalid(program, "--out would replace {system.unquoted_line(form.title)}")
+      )
     }
   }
 
   space = Space { folder: options.temp_dir?.path() else io.temp_folder(), memory }
-  tally = run(space, given, output) catch failure {
+  tally = run(space, given, issued, output) catch failure {
     return match failure {
       BadInput(bad) => report_bad_input(bad)
+      coverage.Fault(fault) => report_fault(fault)
       Unreadable(e) => report(input_is_refused, "can't read {e.form.title}: {e.cause}")
       scratch.Error(e) => report(writing_failed, "can't use a temporary file: {e.cause}")
       io.Error(e) => report(writing_failed, "can't write the output: {e}")
     }
   }
 
+  if issued is not none { report_new_pages(tally) }
   report_flagged(tally)
 }
