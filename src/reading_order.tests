@@ -109,8 +109,7 @@ test "it agrees with the plain version on every way to link four documents" {
 
 // Most parents are among the `reach` documents before their child, so a small reach makes deep
 // families. The others are any document at all, or are missing, or there's none.
-test "it agrees with the plain version on larger collections" (count: u8, reach: u8, seed: u8) {
-  var rng = random.new(seed)
+fn random_papers(count: u8, reach: u8, edit rng: random.Rng) -> List<Paper> {
   var papers = List.filled_by(count, index => {
     parent = match rng.below(20) {
       0 => ""
@@ -127,7 +126,12 @@ test "it agrees with the plain version on larger collections" (count: u8, reach:
   })
 
   rng.shuffle(edit papers)
-  check_against_model(papers)
+  papers
+}
+
+test "it agrees with the plain version on larger collections" (count: u8, reach: u8, seed: u8) {
+  var rng = random.new(seed)
+  check_against_model(random_papers(count, reach, edit rng))
 }
 
 fn problems_of(lines: [Str]) -> BadInput {
@@ -359,8 +363,12 @@ fn with_batch(rows: [Text], lines: [Text]) -> (List<Text>, PageRange?) {
   (file, batch) = (issued_of(rows.map(row => row[..])), input_of(lines.map(line => line[..])))
   tally = arrange_both(small_space(), file, batch).write(bytes => out.extend(bytes))
   text = out.utf8_lossy().replace("\t", ",")
-  for status in Status.all { expect tally.of(status) == text.count(",{status.label},") }
-  (text.trim_suffix("\n").split('\n').list()[1..].map(line => copy line), tally.new_pages)
+  written = text.trim_suffix("\n").split('\n').list()[1..].map(line => copy line)
+  for status in Status.all {
+    expect tally.of(status) == written.count(row => columns_of(row)[3] == status.label)
+  }
+
+  (written, tally.new_pages)
 }
 
 test "issued rows keep their pages wherever they go, and the others follow the highest" {
@@ -398,4 +406,136 @@ test "a gap or an overlap is only named if nothing else is wrong" {
   expect with_batch(["0,1,1,ok,a,,,1", ",1,1,,b,b,,1"], []) fails coverage.Fault.overlap(page: 1)
   expect with_batch(["0,1,1,ok,a,,,1", "0,1,1,ok,a,,,1"], []) fails BadInput { .. }
   expect with_batch(["0,2,2,ok,a,,,1"], ["x"]) fails BadInput { .. }
+}
+
+// A row's columns are its depth, first page, last page, status, id, parent, date and pages.
+fn columns_of(row: Str) -> List<Text> { row.split(',').map(column => copy column) }
+
+fn number_in(column: Str) -> Int { column.to_int() else panic("not a number") }
+
+// The first and the last page of each row that has them, by its id.
+fn pages_by_id(rows: [Text]) -> Map<Text, (Int, Int)> {
+  numbered = rows.map(row => columns_of(row)).filter(columns => not columns[1].is_empty())
+  Map.of(numbered, columns => (columns[4], (number_in(columns[1]), number_in(columns[2]))))
+}
+
+// The plain version: the rows of an ordinary run on the collection, with other page numbers.
+fn expected_with_batch(issued: [Text], collection: [Paper]) -> (List<Text>, PageRange?) {
+  kept = pages_by_id(issued)
+  highest = kept.values().map(range => range.1).max() else 0
+  var rows = List<Text>(), last_page = highest
+  for row in expected_rows(collection) {
+    var columns = columns_of(row)
+    if kept.get(columns[4]) is some((first, last)) {
+      (columns[1], columns[2]) = ("{first}", "{last}")
+    } else if not columns[1].is_empty() {
+      columns[1] = "{last_page + 1}"
+      last_page += number_in(columns[7])
+      columns[2] = "{last_page}"
+    }
+
+    rows.push(columns.join(","))
+  }
+
+  (
+    rows,
+    if last_page == highest { none } else { PageRange { first: highest + 1, last: last_page } },
+  )
+}
+
+// These are the rules that must hold, whatever the plain version says.
+fn check_citations(before: [Text], after: [Text]) {
+  now = pages_by_id(after)
+  for id, range in pages_by_id(before) { expect now.get(id) == range }
+  var next_page = 1
+  for (first, last) in now.values().sorted() {
+    expect first == next_page and last >= first
+    next_page = last + 1
+  }
+
+  expect with_batch(after, []) == (copy after, none)
+}
+
+// Adds a batch, checks the result and returns it.
+fn checked_batch(issued: [Text], batch: [Paper], collection: [Paper]) -> List<Text> {
+  (rows, new_pages) = with_batch(issued, batch.map(paper => paper.line()))
+  expect (rows, new_pages) == expected_with_batch(issued, collection)
+  check_citations(issued, rows)
+  rows
+}
+
+test "a batch agrees with the plain version on every way to link and split three documents" {
+  names = ["", "a", "b", "c", "lost"]
+  set_time_limit(120s)
+  papers = [
+    Paper { id: "c", parent: names[each(0..5)], day: 1, pages: 1 },
+    Paper { id: "a", parent: names[each(0..5)], day: 2, pages: 2 },
+    Paper { id: "b", parent: names[each(0..5)], day: 0, pages: each(0, 5) },
+  ]
+
+  issued_count = each(0..=3)
+  _ = checked_batch(expected_rows(papers[..issued_count]), papers[issued_count..], papers)
+}
+
+type FewPapers = u8 where it <= 120
+
+// Before each batch, the rows are shuffled, and some get another parent and date.
+test "so do several batches, with overlaps and corrections" (
+  count: FewPapers,
+  reach: u8,
+  seed: u8,
+) {
+  set_time_limit(120s)
+  var rng = random.new(seed)
+  var papers = random_papers(count, reach, edit rng), rows = List<Text>(), sent = 0
+  for _ in 0..3 {
+    rng.shuffle(edit rows)
+    for edit row in rows {
+      if rng.below(8) > 0 { continue }
+      columns = columns_of(row)
+      edit paper = papers.first_where(it => it.id == columns[4]) else panic("no such id")
+      (paper.parent, paper.day) = ("message-{rng.below(Int(count) + 1)}", rng.below(4))
+      row = "{columns[..4].join(",")},{paper.line()}"
+    }
+
+    (from, to) = (rng.below(sent + 1), sent + rng.below(papers.size - sent + 1))
+    rows = checked_batch(rows, papers[from..to], papers[..to])
+    sent = to
+  }
+}
+
+// The quick passes and `refusal` have to agree, or a bad file would be reported as changed.
+test "however one byte of an issued file is spoiled, it's refused or no page moves" {
+  set_time_limit(120s)
+  var text = "0,1,2,ok,a,,,2\n1,3,12,ok,b,a,,10\n,,,circular,c,c,,1\n0,,,ok,d,,,0"
+  at = each(0..text.size)
+  text = text[..at] + each("", ",", "\n", "\r", "0", "1", "a") + text[at + each(0, 1)..]
+  spoiled = text.split('\n').filter(row => not row.is_empty()).map(row => copy row)
+  (rows, _) = with_batch(spoiled, ["b,a,,10", "e,a,,1"]) catch failure {
+    expect failure is BadInput(_) | coverage.Fault(_)
+    return
+  }
+
+  check_citations(spoiled, rows)
+}
+
+// The batch sends one document again, puts one in a circle and adds one.
+fn added_by(space: Space) -> List<u8> {
+  file = issued_of(["0,1,1,ok,a,,,1", "0,2,3,missing-parent,b,c,,2"])
+  var out = List<u8>()
+  with Scratch = Store(space, 0) {
+    order = arrange_both(space, file, input_of(["a,,,1", "c,b,,1", "d,a,,1"]))
+    _ = order.write(bytes => out.extend(bytes))
+  }
+
+  out
+}
+
+test "whichever call fails as a batch is added, several workers write what one does, or else fail" {
+  set_time_limit(120s)
+  expected = added_by(Space { ..small_space(), workers: 1 })
+  simulate(() => {
+    found = added_by(Space { ..cramped, memory: 10_000 }) catch scratch.Error(_) { return }
+    expect found == expected
+  })
 }
