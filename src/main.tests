@@ -414,3 +414,67 @@ test "an issued file that's missing, has another header or is the output is refu
     expect read_file("issued.tsv") == ordered
   })
 }
+
+// Runs a command on the file "in" as it's changed before each file operation in turn. It has to be
+// refused from when the file is opened until it has been read. Returns how often it was.
+fn refusals_of_edits(command: Str, title: Str, before: Str, after: Str) -> Int {
+  (of_before, of_after) =
+    (outcome_of_edit(command, before, before, 1), outcome_of_edit(command, after, after, 1))
+  expect of_before?.0.exit_code == 0 and of_after?.0.exit_code == 0
+  stderr = messages(["can't read {title}: \"in\": {io.error("in", :changed).reason}"])
+  as_changed: Outcome = (CommandResult { exit_code: 2, stderr }, "old")
+
+  var operation = 1, refusals = 0
+  while outcome_of_edit(command, before, after, operation) is some(found) {
+    is_read = outcome_of_edit(command, before, "?".repeat(before.size), operation) == of_before
+    is_unread = refusals == 0 and found == of_after
+    expect found == as_changed or is_unread or (is_read and found == of_before)
+    refusals += Int(found == as_changed)
+    operation += 1
+  }
+
+  refusals
+}
+
+test "an issued file or a batch that changes during the run is refused" with scenarios {
+  set_time_limit(120s)
+  with_tool(() => {
+    (is_issued, size) = (each(true, false), each(1, 3000))
+    (a, b) = (tabbed("a,,,1,{"x".repeat(size)}\n"), tabbed("b,,,1,{"x".repeat(size)}\n"))
+    (file, batch) = (out_header + "0\t1\t1\tok\t{a}0\t2\t2\tok\t{b}", header + a + b)
+    write_file("other", if is_issued { header } else { out_header })
+    (command, title, before, late) = if is_issued {
+      ("other --issued in -m 1M -o out", "the issued file", file, "0\t3\t3\tok\tc\t\t\t1\n")
+    } else {
+      ("in --issued other -m 1M -o out", "the input", batch, "c\t\t\t1\n")
+    }
+
+    expect refusals_of_edits(command, title, before, before + late) > 0
+
+    // A small file is read just once.
+    refusals = refusals_of_edits(command, title, before, before.replace("x", "y"))
+    expect (refusals > 0) == (size > 1)
+  })
+}
+
+test "whatever fails as a batch is added, the output is the old one or the new one" with scenarios {
+  set_time_limit(120s)
+  with_tool(() => {
+    write_file("issued.tsv", run_command("", input: chain(1000)).stdout)
+    check_all_or_nothing("long --issued issued.tsv -o out -m 1M -T spill")
+  })
+}
+
+test "with an empty batch, an output of the oddest input comes back byte for byte" with scenarios {
+  with_tool(() => {
+    first_line = document.columns + each("\n", "\t\r\r\n", "\t".pad_end(4075, 'h') + "\n")
+    lines = "\u{feff}a\t\t\t007\t\r\r\r\nb\tb\t\t2\t\t\nc\tlost\t\t0\r\n\n"
+    longest = "d\t{each("a", "b")}\t\t1\t".pad_end(4095, 'x') + each("x", "\r", "\n")
+    first = run_command("-m 1M", input: first_line + lines + longest)
+    write_file("issued.tsv", first.stdout)
+    again = CommandResult { ..first, stderr: messages(["no new pages"]) + first.stderr }
+    expect first.exit_code == 1
+    expect run_command("-m 1M --issued issued.tsv", input: first_line) == again
+    expect run_command("-m 1M --issued issued.tsv", input: first_line + lines + longest) == again
+  })
+}
