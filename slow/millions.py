@@ -1,6 +1,6 @@
 #!/usr/bin/env python3
 # Makes test/large.py's checks on five million documents of each shape, and measures the ten million
-# that README.md times. It takes some 15 minutes, and gigabytes for the checks. Run it in an empty
+# that README.md times. It takes some 20 minutes, and gigabytes for the checks. Run it in an empty
 # folder, with the program's path in PROGRAM.
 import os
 import subprocess
@@ -8,7 +8,7 @@ import sys
 
 HERE = os.path.dirname(os.path.abspath(__file__))
 sys.path.insert(0, os.path.join(HERE, "..", "test"))
-from runs import Run, run_within_bounds, try_collection
+from runs import Run, run_within_bounds, try_batch, try_collection
 from samples import Uniform, Varied, mailboxes, one_chain, one_circle, one_folder, small_circles
 
 for shape, style, on_four, on_eight in [
@@ -20,6 +20,9 @@ for shape, style, on_four, on_eight in [
     (small_circles, Uniform, (277_000, 55_000), (391_000, 61_000)),
 ]:
     try_collection(shape, style, 5_000_000, Run(64, 4, *on_four), Run(40, 8, *on_eight))
+
+for shape, style in [(mailboxes, Varied), (one_chain, Uniform), (small_circles, Uniform)]:
+    try_batch(shape, style, 5_000_000, (64, 4), (40, 8), (1, 4))
 
 with open("in", "w") as file:
     subprocess.run([os.path.join(HERE, "mailboxes.py"), "10000000"], stdout=file, check=True)

@@ -33,3 +33,16 @@ done
 cp original other
 "$PROGRAM" in -o other < other
 cmp expected other
+
+# Nor can --out lead to the issued file.
+cp expected in
+for from in in soft hard; do
+  for out in in ./in "$PWD/in" soft hard; do
+    echo "--issued $from -o $out"
+    code=0
+    "$PROGRAM" original --issued "$from" -o "$out" 2> err || code=$?
+    cmp expected "$out"
+    [ "$code" = 2 ]
+    grep -q 'would replace the issued file' err
+  done
+done

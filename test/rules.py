@@ -76,3 +76,21 @@ def check(exit_code):
     check_placed(rows[:placed], parents)
     check_unplaced(rows[placed:], parents)
     assert exit_code == (0 if all(row[3] == "ok" for row in rows) else 1)
+
+
+def rows_in(path):
+    return (line.split("\t", 8) for line in open_bytewise(path))
+
+
+# Adding a batch has to give an ordinary run's output, but for the page numbers.
+def check_batch(issued, ordinary, out):
+    kept = {row[4]: row[1:3] for row in rows_in(issued) if row[1].isdigit()}
+    last_page = max((int(last) for _, last in kept.values()), default=0)
+    for expected, row in zip(rows_in(ordinary), rows_in(out), strict=True):
+        if row[4] in kept:
+            expected[1:3] = kept.pop(row[4])
+        elif expected[1].isdigit():
+            expected[1:3] = str(last_page + 1), str(last_page + int(row[7]))
+            last_page += int(row[7])
+        assert row == expected, row[4]
+    assert not kept

@@ -30,4 +30,14 @@ code=0
 [ "$code" = 2 ]
 grep -q 'line 4: .* CR' err
 
+# The issued file may be a pipe too, and one that never ends is refused.
+cat expected | "$PROGRAM" in --issued /dev/stdin 2> err | diff expected -
+grep -q 'no new pages' err
+for start in /dev/null expected; do
+  code=0
+  cat "$start" /dev/zero | "$PROGRAM" in --issued /dev/stdin -T . > out 2> err || code=$?
+  [ "$code" = 2 ]
+  [ ! -s out ]
+done
+
 "$PROGRAM" --help | grep -q usage

@@ -2,12 +2,14 @@
 import ctypes
 import filecmp
 import os
+import random
+import resource
 import subprocess
 import sys
 from typing import NamedTuple
 
-from rules import check
-from samples import generate
+from rules import check, check_batch
+from samples import HEADER, generate, open_bytewise
 
 MEGABYTE = 1 << 20
 RUNTIME_BYTES = 8 * MEGABYTE  # The program's code, stacks and allocator aren't in --memory.
@@ -46,9 +48,10 @@ def is_near(found, known):
 
 # Runs the program on the file "in", and checks its memory. Returns its exit code, and its numbers
 # of reads and writes. Only Linux can measure those, or the memory.
-def run_within_memory(megabytes, cores, out):
+def run_within_memory(megabytes, cores, out, *options):
     os.makedirs("spill", exist_ok=True)
     command = [os.environ["PROGRAM"], "in", "-o", out, "-m", f"{megabytes}M", "-T", "spill"]
+    command += options
     if sys.platform != "linux":
         return subprocess.run(command, env=environment(cores)).returncode, None, None
 
@@ -96,3 +99,40 @@ def pipes_give_the_last_output():
         command = f'cat in | "$PROGRAM" -m {megabytes}M -T spill | cat > piped'
         subprocess.run(command, shell=True, env=environment(cores))
         assert filecmp.cmp("out", "piped", shallow=False)
+
+
+# Runs the program on these lines. Returns its exit code, and the processor time that it took.
+def run_on(lines, megabytes, cores, out, *options):
+    with open_bytewise("in", "w") as file:
+        file.writelines([HEADER, *lines])
+    before = resource.getrusage(resource.RUSAGE_CHILDREN)
+    exit_code, _, _ = run_within_memory(megabytes, cores, out, *options)
+    after = resource.getrusage(resource.RUSAGE_CHILDREN)
+    return exit_code, after.ru_utime + after.ru_stime - before.ru_utime - before.ru_stime
+
+
+# Issues half of a collection, and adds the rest in a batch that overlaps it. The issued rows are
+# shuffled, which leaves the most pages to sort. Each setting is megabytes and cores.
+def try_batch(shape, style, count, *settings):
+    print(f"a batch of {count} documents, {shape.__name__}, {style.__name__}", flush=True)
+    generate(shape, style, count)
+    lines = open_bytewise("in").readlines()[1:]
+    run_on(lines[: len(lines) // 2], 256, 4, "issued")
+    header, *rows = open_bytewise("issued")
+    random.Random(1).shuffle(rows)
+    with open_bytewise("issued", "w") as file:
+        file.writelines([header, *rows])
+
+    for setting in settings:
+        exit_code, ordinary = run_on(lines, *setting, "ordinary")
+        out = "out" if setting == settings[0] else "again"
+        found, seconds = run_on(lines[len(lines) // 4 :], *setting, out, "--issued", "issued")
+        print(f"{seconds:.2f} s of processor time, and {ordinary:.2f} s without --issued")
+        assert found == exit_code and filecmp.cmp("out", out, shallow=False)
+
+        # It usually takes two or three times as long. The rest allows for a busy machine.
+        assert seconds < 6 * ordinary + 1
+
+    check_batch("issued", "ordinary", "out")
+    assert run_on([], *settings[0], "again", "--issued", "out")[0] == exit_code
+    assert filecmp.cmp("out", "again", shallow=False)
