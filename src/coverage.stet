@@ -31,7 +31,19 @@ pub fn Collector.add(edit self, range: PageRange) {
   }
 }
 
+fn is_sound(range: PageRange) -> Bool { 1 <= range.first <= range.last }
+
+// How many of these ranges take in the page.
+spec fn owners(ranges: [PageRange], page: Int) -> Int {
+  ranges.count(range => range.first <= page <= range.last)
+}
+
 fn joined(earlier: PageRange, later: PageRange) -> PageRange? {
+  require is_sound(earlier) and is_sound(later)
+  claim if result is some(both) {
+    every page: Int { owners([both], page) == owners([earlier, later], page) }
+  }
+
   if later.first - 1 != earlier.last { return none }
   PageRange { first: earlier.first, last: later.last }
 }
@@ -69,12 +81,35 @@ pub fn check(space: Space, take ranges: Deal) -> PageCount {
 }
 
 // Goes through the ranges in order of their first pages.
-type Sweep { highest: PageCount = 0 }
+type Sweep { highest: PageCount = 0, passed: ProofOnly<List<PageRange>> = proof_only([]) }
+  // Each page up to the highest has one owner, and no other page has any.
+  claim every page: Int { owners(@passed, page) == Int(1 <= page <= @highest) }
 
 fn Sweep.add(edit self, range: PageRange) {
-  require 1 <= range.first <= range.last
+  claim if succeeds { @passed == old @passed + [range] }
+  claim fails == ((old self).fault_in(range) is not none)
 
-  if range.first <= @highest { fail Fault.overlap(page: range.first) }
-  if range.first - 1 > @highest { fail Fault.gap(page: @highest + 1) }
-  @highest = range.last
+  if @fault_in(range) is some(fault) { fail fault }
+  self = Sweep { highest: range.last, passed: proof_only(@passed + [range]) }
+}
+
+fn Sweep.fault_in(self, range: PageRange) -> Fault? {
+  require is_sound(range)
+
+  if range.first <= @highest { return :overlap(page: range.first) }
+  if range.first - 1 > @highest { :gap(page: @highest + 1) } else { none }
+}
+
+// If the ranges come in order, a fault is real, and no lower page has one.
+pub proof fn a_fault_is_the_lowest(sweep: Sweep, range: PageRange, later: [PageRange], page: Int) {
+  require is_sound(range), every other in later { other.first >= range.first }
+
+  spec count = owners(sweep.passed + [range] + later, page)
+  claim if sweep.fault_in(range) is some(:gap(at)) {
+    1 <= at < range.last and (if page == at { count == 0 }) and (if 1 <= page < at { count == 1 })
+  }
+
+  claim if sweep.fault_in(range) is some(:overlap(at)) {
+    (if page == at { count > 1 }) and (if 1 <= page < at { count == 1 })
+  }
 }

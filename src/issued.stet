@@ -29,6 +29,24 @@ pub inline fn split(row: [u8]) -> Row {
 
 // The pages that were issued to this row's document, which has `count` of them.
 pub fn Row.range(self, count: PageCount) -> PageRange? {
+  claim if succeeds and result is some(range) {
+    1 <= range.first <= range.last
+      and range.last == range.first - 1 + count
+      and @first_page == signed_decimal(range.first)
+      and @last_page == signed_decimal(range.last)
+  }
+
+  claim (succeeds and result is none) == (@first_page.is_empty() and @last_page.is_empty())
+
+  // Whatever the command writes is taken.
+  claim every first: Int {
+    if 1 <= first <= first - 1 + count <= Int.max_value()
+        and @first_page == signed_decimal(first)
+        and @last_page == signed_decimal(first - 1 + count) {
+      succeeds
+    }
+  }
+
   if @first_page.is_empty() and @last_page.is_empty() { return none }
   first = page_number(@first_page) else fail Flaw.bad_numbers
   last = page_number(@last_page) else fail Flaw.bad_numbers
@@ -38,6 +56,12 @@ pub fn Row.range(self, count: PageCount) -> PageRange? {
 
 // Takes a number only as the command writes it, so that it comes out again unchanged.
 fn page_number(column: [u8]) -> PageCount? {
+  claim if result is some(number) { number >= 1 and column == signed_decimal(number) }
+  claim every number: Int {
+    if 1 <= number <= Int.max_value() and column == signed_decimal(number) { result == number }
+  }
+
+  proof one_decimal(column)
   if column.starts_with("0") { none } else { column.parse_digits(10) }
 }
 

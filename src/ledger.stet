@@ -45,11 +45,13 @@ pub type Ledger {
   }
 
 pub fn Ledger.new(issued: PageCount = 0) -> Ledger {
+  claim result.issued == issued
+
   Ledger { issued, written: Progress { pager: Pager(issued) } }
 }
 
 pub fn Ledger.record(edit self, stretch: Stretch) {
-  claim @stretches == old @stretches + [stretch]
+  claim @stretches == old @stretches + [stretch] and @issued == old @issued
 
   if stretch.start != @written or stretch.from < @position {
     panic("a bucket doesn't start where the last one ended")
@@ -64,6 +66,11 @@ pub fn Ledger.record(edit self, stretch: Stretch) {
 pub fn Ledger.close(self, unplaced: Totals, input: Totals) -> PageRange? {
   claim @written.rows + unplaced.rows == input.rows
   claim @written.pager.used + unplaced.pages == input.pages
+  claim if result is some(range) {
+    range.first == @issued + 1 and range.last == @written.pager.used
+  } else {
+    @written.pager.used == @issued
+  }
 
   if @written.rows != input.rows - unplaced.rows { panic("a document was lost") }
   if @written.pager.used != input.pages - unplaced.pages { panic("the pages don't add up") }

@@ -196,6 +196,13 @@ type Sieve { id: List<u8> = [], rest: List<u8> = [], origin: Origin = :batch }
 
 // Returns false for an issued document that's sent again, and refuses any other repeat of an id.
 fn Sieve.is_new(edit self, id: [u8], rest: [u8], origin: Origin) -> Bool {
+  // A line is only left out if it's the batch's, and the issued one before it has the same text.
+  spec is_sent_again =
+    old @origin == :file and origin == :batch and id == old @id and rest == old @rest
+  claim (succeeds and not result) == is_sent_again
+  claim fails == (id == old @id and not is_sent_again)
+  claim if succeeds { @id == id and @rest == rest and @origin == origin }
+
   if id == @id {
     if @origin != :file or origin != :batch or rest != @rest { fail Refused {} }
     @origin = origin

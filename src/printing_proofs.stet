@@ -47,36 +47,62 @@ spec fn listing(rows: [Row], rows_before: Int, pages_before: Int, strays_from: u
 
 // If each bucket starts where the last one ended, as the ledger checks, the output is the same as
 // if all the rows were in one.
-pub proof fn buckets_join_up(earlier: [Row], later: [Row], strays_from: u32) {
+pub proof fn buckets_join_up(earlier: [Row], later: [Row], highest: Int, strays_from: u32) {
   decreases later.size
-  claim listing(earlier + later, 0, 0, strays_from)
-    == listing(earlier, 0, 0, strays_from)
-      + listing(later, earlier.size, new_pages(earlier), strays_from)
+  claim listing(earlier + later, 0, highest, strays_from)
+    == listing(earlier, 0, highest, strays_from)
+      + listing(later, earlier.size, highest + new_pages(earlier), strays_from)
 
   if later.size > 0 {
     spec others = later[..later.size - 1]
-    buckets_join_up(earlier, others, strays_from)
+    buckets_join_up(earlier, others, highest, strays_from)
   }
 }
 
-// How many of the first `count` rows' page columns take in this page.
-spec fn owners(rows: [Row], count: Int, page: Int) -> Int {
+// How many of the first `count` rows' page columns take in this page, if the listing starts after
+// the `highest` page that was issued.
+spec fn owners(rows: [Row], count: Int, highest: Int, page: Int) -> Int {
   require 0 <= count <= rows.size
   decreases count
 
   if count == 0 { return 0 }
-  before = new_pages(rows[..count - 1])
-  owners(rows, count - 1, page) + Int(before + 1 <= page <= before + rows[count - 1].pages)
+  before = pages_ahead(rows[count - 1].issued, highest + new_pages(rows[..count - 1]))
+  owners(rows, count - 1, highest, page) + Int(before + 1 <= page <= before + rows[count - 1].pages)
 }
 
-// Each page from 1 to the total belongs to just one row, and no other page belongs to any.
-pub proof fn pages_have_no_gap_or_overlap(rows: [Row], count: Int, page: Int) {
+// How many of them were issued this page.
+spec fn issued_owners(rows: [Row], count: Int, page: Int) -> Int {
+  require 0 <= count <= rows.size
+  decreases count
+
+  if count == 0 { return 0 }
+  row = rows[count - 1]
+  issued_owners(rows, count - 1, page)
+    + Int(row.issued is some(first) and first <= page < first + row.pages)
+}
+
+// Each page from 1 to the total belongs to just one row, and no other page belongs to any, if that
+// was so of the issued pages. It's so in an ordinary run, which has none.
+pub proof fn pages_have_no_gap_or_overlap(rows: [Row], count: Int, highest: Int, page: Int) {
+  require 0 <= count <= rows.size, highest >= 0, every row in rows { row.pages >= 0 }
+  require (highest == 0 and every row in rows { row.issued is none })
+    or issued_owners(rows, count, page) == Int(1 <= page <= highest)
+  claim new_pages(rows[..count]) >= 0
+  claim owners(rows, count, highest, page) == Int(1 <= page <= highest + new_pages(rows[..count]))
+
+  new_pages_follow_the_highest(rows, count, highest, page)
+}
+
+// No page up to the highest is given to a row that wasn't issued it.
+pub proof fn new_pages_follow_the_highest(rows: [Row], count: Int, highest: Int, page: Int) {
   require 0 <= count <= rows.size, every row in rows { row.pages >= 0 }
   decreases count
   claim new_pages(rows[..count]) >= 0
-  claim owners(rows, count, page) == Int(1 <= page <= new_pages(rows[..count]))
+  claim if every row in rows { row.issued is none } { issued_owners(rows, count, page) == 0 }
+  claim owners(rows, count, highest, page)
+    == issued_owners(rows, count, page) + Int(highest < page <= highest + new_pages(rows[..count]))
 
-  if count > 0 { pages_have_no_gap_or_overlap(rows, count - 1, page) }
+  if count > 0 { new_pages_follow_the_highest(rows, count - 1, highest, page) }
 }
 
 // The row whose record is at this offset.

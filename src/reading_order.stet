@@ -48,6 +48,11 @@ pub fn arrange(space: Space, source: Input) -> ReadingOrder {
 // The same, for the documents of an issued file and a batch together. If nothing else is wrong, it
 // may fail with a `coverage.Fault`.
 pub fn arrange_both(space: Space, file: Input, batch: Input) -> ReadingOrder {
+  claim if succeeds { coverage.check returned _ }
+  claim if succeeds {
+    after Input.read_at returned _ { check_sizes returned _ }
+  }
+
   (order, ranges) = merge_and_run(space, file, batch) catch Refused(_) {
     bad = refusal.explain_both(space, file, batch) catch input.Unreadable(e) {
       check_sizes(file, batch)  // This may tell which of them has changed.
@@ -63,12 +68,19 @@ pub fn arrange_both(space: Space, file: Input, batch: Input) -> ReadingOrder {
 }
 
 fn check_sizes(file: Input, batch: Input) {
+  claim if succeeds {
+    Input.check_size(file) returned _ and Input.check_size(batch) returned _
+  }
+
   file.check_size()
   batch.check_size()
 }
 
 // Also returns the ranges of pages that were issued.
 fn merge_and_run(space: Space, file: Input, batch: Input) -> (ReadingOrder, Deal) {
+  claim if succeeds { merging.read_again(source: file) returned _ }
+  claim if succeeds { merging.read_again(source: batch) returned _ }
+
   Merged { collection, ranges, file_checksum, batch_checksum } = merging.merge(space, file, batch)
   order = run_passes(space, collection)
   collection.release()
