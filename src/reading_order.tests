@@ -519,23 +519,15 @@ test "however one byte of an issued file is spoiled, it's refused or no page mov
   check_citations(spoiled, rows)
 }
 
-// The batch sends one document again, puts one in a circle and adds one.
-fn added_by(space: Space) -> List<u8> {
-  file = issued_of(["0,1,1,ok,a,,,1", "0,2,3,missing-parent,b,c,,2"])
-  var out = List<u8>()
-  with Scratch = Store(space, 0) {
-    order = arrange_both(space, file, input_of(["a,,,1", "c,b,,1", "d,a,,1"]))
-    _ = order.write(bytes => out.extend(bytes))
-  }
-
-  out
-}
-
-test "whichever call fails as a batch is added, several workers write what one does, or else fail" {
+// The batch sends one document again, and puts another in a circle.
+test "whichever call fails as a batch is added, several workers write what they should, or fail" {
   set_time_limit(120s)
-  expected = added_by(Space { ..small_space(), workers: 1 })
-  simulate(() => {
-    found = added_by(Space { ..cramped, memory: 10_000 }) catch scratch.Error(_) { return }
-    expect found == expected
-  })
+  space = Space { ..cramped, memory: 10_000 }
+  (file, batch) =
+    (issued_of(["0,1,1,ok,a,,,1", "0,2,3,,b,c,,2"]), input_of(["a,,,1", "c,b,,1", "d,a,,1"]))
+  rows = "0,1,1,ok,a,,,1\n1,4,4,ok,d,a,,1\n,2,3,circular,b,c,,2\n,,,circular,c,b,,1\n"
+  with Scratch = Store(space, 0) {
+    order = simulate(() => arrange_both(space, file, batch)) catch scratch.Error(_) { return }
+    check_writing(order, "{input.Form.issued.header_start}\n{rows.replace(",", "\t")}")
+  }
 }
