@@ -3,12 +3,13 @@
 # that README.md times. It takes some 20 minutes, and gigabytes for the checks. Run it in an empty
 # folder, with the program's path in PROGRAM.
 import os
+import random
 import subprocess
 import sys
 
 HERE = os.path.dirname(os.path.abspath(__file__))
 sys.path.insert(0, os.path.join(HERE, "..", "test"))
-from runs import Run, run_within_bounds, try_batch, try_collection
+from runs import Run, run_on, run_within_bounds, try_batch, try_collection
 from samples import Uniform, Varied, mailboxes, one_chain, one_circle, one_folder, small_circles
 
 for shape, style, on_four, on_eight in [
@@ -22,7 +23,14 @@ for shape, style, on_four, on_eight in [
     try_collection(shape, style, 5_000_000, Run(64, 4, *on_four), Run(40, 8, *on_eight))
 
 for shape, style in [(mailboxes, Varied), (one_chain, Uniform), (small_circles, Uniform)]:
-    try_batch(shape, style, 5_000_000, (64, 4), (40, 8), (1, 4))
+    try_batch(shape, style, 5_000_000, (64, 4), (44, 8), (1, 4))
+
+# A batch takes the most memory with as many short lines as its workers can manage, in one chain.
+lines = [f"{id:x}\t{id - 1:x}\t\t1\t\n" for id in range(16_000_000)]
+random.Random(1).shuffle(lines)
+run_on(lines[:3_000_000], 256, 4, "issued")
+for setting in [(16, 4), (20, 4), (28, 8), (32, 8), (40, 8), (44, 8)]:
+    assert run_on(lines[3_000_000:], *setting, "out", "--issued", "issued")[0] == 1
 
 with open("in", "w") as file:
     subprocess.run([os.path.join(HERE, "mailboxes.py"), "10000000"], stdout=file, check=True)

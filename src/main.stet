@@ -83,7 +83,7 @@ type Sources { file: Input?, batch: Input }
 fn open(alone: Space, from: Path?, issued: Path?) -> (Space, Sources) {
   file: Input? = if issued is none { none } else { input.open(alone, issued, :issued) }
   sources = Sources { file, batch: input.open(alone, from, :plain) }
-  (alone.shared(cores.count(), sources.size()), sources)
+  (alone.shared(cores.count(), sources.size(), is_merging: issued is not none), sources)
 }
 
 fn Sources.size(self) -> Size { (@file?.size else 0) + @batch.size }

@@ -19,10 +19,12 @@ const min_input_bytes_each = 1 << 18  // With less, starting a worker takes long
 // few threads fit in what the program may take for itself.
 const thread_bytes = 2 << 20
 const usual_free_threads = 4
+const merging_free_threads = 2  // Merging a batch leaves each thread holding more of that.
 
 // Shares the memory among as many workers as are worth having.
-pub fn Space.shared(self, cores: Size, input_bytes: Size) -> Space {
-  usual = @shared_among(min(cores, input_bytes / min_input_bytes_each), usual_free_threads)
+pub fn Space.shared(self, cores: Size, input_bytes: Size, is_merging: Bool = false) -> Space {
+  free_threads = if is_merging { merging_free_threads } else { usual_free_threads }
+  usual = @shared_among(min(cores, input_bytes / min_input_bytes_each), free_threads)
   usual.for_documents(input_bytes / 64)
 }
 
@@ -66,6 +68,13 @@ test "the scripts in test/ get the workers that they're meant to try" {
   for (megabytes, cores) in [(16, 4), (32, 4), (256, 4), (40, 8), (256, 8)] {
     space = Space { folder: ".", memory: megabytes << 20 }.shared(cores, each(30, 140) << 20)
     expect space.for_documents(1_000_000).workers == cores
+  }
+}
+
+test "adding a batch takes 4M more for as many workers, where memory is short" {
+  for (megabytes, cores, workers) in [(16, 4, 3), (20, 4, 4), (40, 8, 7), (44, 8, 8), (256, 8, 8)] {
+    space = Space { folder: ".", memory: megabytes << 20 }
+    expect space.shared(cores, 200 << 20, is_merging: true).workers == workers
   }
 }
 
