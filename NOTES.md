@@ -1,10 +1,11 @@
 # Notes
 
 ## Open questions about the spec
-- The count of circular documents on standard error ends "so it has no pages", even if some of them keep pages that were issued. Should it be reworded with `--issued`? It's left as in an ordinary run, since only the page numbers are to differ.
+- What should a correction do if it changes the page count of a document that has page numbers? Its pages are to start where they did, but fewer would take an issued page from it, and more would run into the next document's. Rules 4, 10 and 11 forbid both, so the batch is refused. Only the document with the highest issued page can grow, since that breaks none of them.
+- Should that document be able to grow while its ancestry is circular? It can, since its row has to span its page count, though standard error still says that it "gets no new pages".
 
 ## Rules that must always hold
-1. Every document that I hand in comes out exactly once, unchanged.
+1. Every document that I hand in comes out exactly once, unchanged. If I correct it, it comes out as corrected.
 2. Every document is followed immediately by all its descendants, and is one level deeper than its parent.
 3. Siblings are in date order.
 4. Page numbers start at 1, and have no gaps or overlaps.
@@ -15,7 +16,9 @@
 9. Two different ids are never taken for the same one.
 10. A page number, once issued, always belongs to the same document. With an empty batch, any output comes back byte for byte.
 11. After any number of batches, every page from 1 to the highest belongs to exactly one document.
-12. The issued file and the batch may both have millions of documents, within the same memory bound. Adding a batch takes at most a few times as long as an ordinary run on the collection, and runs without `--issued` are no slower for it.
+12. The issued file and the batch may both have millions of documents, within the same memory bound. Adding a batch takes at most a few times as long as an ordinary run on the collection, and runs without `--issued` are no slower for it. Nor are runs without `--corrections` any slower for that option.
+13. A correction changes the text of its own document, and of no other.
+14. Running the same batch again on the result gives the same bytes, and corrects nothing.
 
 ## Other rules
 - A document whose parent is missing heads a family of its own. That family gets pages, after all the complete families.
@@ -42,12 +45,22 @@
 ### With `--issued FILE`
 - The collection is FILE's documents and the batch's. Only its page numbers differ from an ordinary run's. A row that has them in FILE keeps them, and the other documents are numbered in reading order, after FILE's highest page.
 - FILE's row order, depths and statuses are ignored, whatever they hold. A row with empty page columns is numbered like a new document.
-- A batch line with exactly the text of an issued document is that document. The same id with any other text refuses the run, and so does an id that's repeated within either file, even on a line that's sent again.
+- A batch line with exactly the text of an issued document is that document. The same id with any other text refuses the run, unless there's `--corrections`. An id that's repeated within either file always does, even on a line that's sent again.
 - FILE's header has to be the four added columns and then exactly the batch's header. So an empty batch still needs its header.
 - A row is refused if its document would be a bad line in the input. It's also refused unless its page columns are both empty, or are numbers from 1 up, with no sign or leading zero, that span its page count.
 - A gap or an overlap in FILE's pages refuses the run. The lowest such page is named, and only if nothing else is wrong.
 - Only LF ends a line in FILE, so a CR before it is part of the text. Empty lines and a byte-order mark are skipped there too, and the last line needs no ending.
 - Neither a row's added columns nor its LF count towards the limit on a line, since an input's last line may fill the limit and have no ending. If FILE is a pipe, it's given up on after a row that's 1G over the limit.
 - The limits on documents and pages are the collection's, in which a document that's sent again counts once.
+- Both counts of documents with circular ancestry end "so it gets no new pages", where an ordinary run's end "so it has no pages".
 - FILE's bad lines are listed before the batch's, and then the repeated ids of both.
 - FILE is read twice, or just once, by the rules for the input, and is refused if it changes. `--out` can't name it.
+
+### With `--corrections`
+- It's refused without `--issued`.
+- A batch line with an issued document's id and any other text replaces that text, whole. Texts are compared byte by byte, so `7` pages in place of `007` is a correction.
+- A corrected document's pages start where they did. One that had no page numbers may have any page count, and is numbered like a new document.
+- A correction is refused if it lowers the page count of a document that has page numbers, or raises that of one whose pages aren't FILE's highest. Both lines are named, among the repeated ids.
+- If the document with FILE's highest page grows, its added pages are the first of the `new pages`, and other documents are numbered after them.
+- The limit on pages counts a corrected document by its new line.
+- `documents corrected: N` follows the line on new pages. A run that's refused doesn't say it.
