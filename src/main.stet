@@ -121,12 +121,14 @@ fn report_new_pages(tally: Tally) {
   }
 }
 
-fn report_flagged(tally: Tally) -> u8 {
+fn report_flagged(tally: Tally, is_batch: Bool) -> u8 {
+  unnumbered = if is_batch { "so it gets no new pages" } else { "so it has no pages" }
   var exit_code: u8 = 0
   for status in Status.all {
     if status == :ok or tally.of(status) == 0 { continue }
     documents = tally.of(status).with_noun("document", "documents")
-    exit_code = report(some_are_flagged, "{documents} marked {status.label}: {status.meaning}")
+    meaning: Text = if status.is_placed { status.meaning } else { "{status.meaning}, {unnumbered}" }
+    exit_code = report(some_are_flagged, "{documents} marked {status.label}: {meaning}")
   }
 
   exit_code
@@ -164,5 +166,5 @@ fn main() -> u8 {
   }
 
   if issued is not none { report_new_pages(tally) }
-  report_flagged(tally)
+  report_flagged(tally, is_batch: issued is not none)
 }

@@ -351,10 +351,20 @@ test "a document that the batch puts in a circle keeps its pages" with scenarios
       ]),
       stderr: messages([
         "new pages: 5 to 6",
-        "2 documents marked circular: its own ancestor, so it has no pages",
-        "1 document marked circular-ancestor: inside a circle, so it has no pages",
+        "2 documents marked circular: its own ancestor, so it gets no new pages",
+        "1 document marked circular-ancestor: inside a circle, so it gets no new pages",
       ]),
     }
+
+    expect add_batch(output_of(["0,1,2,missing-parent,fax,zip,,2,Fax"]), "zip,fax,,5,Archive\n")
+      == CommandResult {
+        exit_code: 1,
+        stdout: output_of([",1,2,circular,fax,zip,,2,Fax", ",,,circular,zip,fax,,5,Archive"]),
+        stderr: messages([
+          "no new pages",
+          "2 documents marked circular: its own ancestor, so it gets no new pages",
+        ]),
+      }
   })
 }
 
@@ -472,7 +482,8 @@ test "with an empty batch, an output of the oddest input comes back byte for byt
     longest = "d\t{each("a", "b")}\t\t1\t".pad_end(4095, 'x') + each("x", "\r", "\n")
     first = run_command("-m 1M", input: first_line + lines + longest)
     write_file("issued.tsv", first.stdout)
-    again = CommandResult { ..first, stderr: messages(["no new pages"]) + first.stderr }
+    counts = first.stderr.replace("so it has no pages", "so it gets no new pages")
+    again = CommandResult { ..first, stderr: messages(["no new pages"]) + counts }
     expect first.exit_code == 1
     expect run_command("-m 1M --issued issued.tsv", input: first_line) == again
     expect run_command("-m 1M --issued issued.tsv", input: first_line + lines + longest) == again

@@ -15,8 +15,8 @@ pub table Status    | label: Str          | is_placed: Bool | meaning: Str {
   ok                | "ok"                | true            | "in a complete family"
   missing_parent    | "missing-parent"    | true            | "the parent isn't in the input"
   missing_ancestor  | "missing-ancestor"  | true            | "inside one whose parent is missing"
-  circular          | "circular"          | false           | "its own ancestor, so it has no pages"
-  circular_ancestor | "circular-ancestor" | false           | "inside a circle, so it has no pages"
+  circular          | "circular"          | false           | "its own ancestor"
+  circular_ancestor | "circular-ancestor" | false           | "inside a circle"
 }
 
 // How many documents have each status, and which pages were handed out.
