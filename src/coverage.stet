@@ -16,13 +16,18 @@ pub fn Fault.message(self) -> Text {
 
 // Collects one worker's ranges in one bucket. Most rows follow on from the one before, so those
 // are joined, which leaves few to sort.
-pub type Collector { dealer: Dealer, latest: PageRange? = none }
+pub type Collector {
+  dealer: Dealer,
+  latest: PageRange? = none,
+  pub readonly highest: PageCount = 0,
+}
 
 pub fn Collector.new(space: Space, worker: Size) -> Collector {
   Collector { dealer: Dealer(space, worker, deal.one_bucket, space.share() / 64) }
 }
 
 pub fn Collector.add(edit self, range: PageRange) {
+  @highest = max(@highest, range.last)
   if @latest is some(latest) and joined(latest, range) is some(both) {
     @latest = both
   } else {

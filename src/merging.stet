@@ -2,15 +2,18 @@
 // into one input, which has each document once, with a mark for its pages.
 //
 // The lines of both files are dealt out by the hash of their ids, and each bucket is sorted by id.
-// So a line that's sent again comes straight after the issued one.
+// So a line that's sent again, or a correction, comes straight after the issued one.
+import ./corrections { Corrections }
 import ./coverage { Collector }
 import ./crew { Jobs }
 import ./deal { Deal, Dealer, Ranges }
+import ./document { PageCount }
 import ./hashing { Seed }
 import ./input { Input, Lines, Piece }
 import ./issued
 import ./links
 import ./marks
+import ./pages { PageRange }
 import ./quick_parse
 import ./refusal { Refused }
 import ./scratch { Space }
@@ -20,6 +23,7 @@ import ./text_sort
 pub data Merged {
   collection: Input,
   ranges: Deal,  // The issued pages, for `coverage` to check.
+  corrected: Corrections,
   file_checksum: u64,
   batch_checksum: u64,
 }
@@ -29,21 +33,27 @@ type Origin = file | batch
 
 // Fails with `Refused` at the first sign of a problem. The limits on the whole collection are left
 // to the next pass.
-pub fn merge(space: Space, file: Input, batch: Input) -> Merged {
+pub fn merge(space: Space, file: Input, batch: Input, may_correct: Bool = false) -> Merged {
   (header, opening) = links.read_header(space, batch)
   var piece = Piece {}
   header_checksum = read_piece(space, file, 0, 1, edit piece)
   if not issued.is_header(piece.text().cut('\n').0, header) { fail Refused {} }
 
   (ranges, seed) = (links.hash_ranges(space, file.size + batch.size), Seed.random())
-  (rows, issued_ranges, rows_checksum) = deal_rows(space, file, ranges, seed)
+  (rows, issued_ranges, highest, rows_checksum) = deal_rows(space, file, ranges, seed)
   (lines, lines_checksum) = deal_lines(space, batch, ranges, seed)
   deals = [rows, lines]
-  spools = crew.run(space, ranges.count, worker => merge_buckets(space, worker, header, deals))
+  shares = crew.run(space, ranges.count, worker => {
+    merge_buckets(space, worker, header, deals, may_correct, highest)
+  })
+
   deal.release_all(deals)
+  var corrected = Corrections {}
+  for share in shares { corrected.add(share.1) }
   Merged {
-    collection: input.of_spools(spools),
+    collection: input.of_spools(shares.map(share => share.0)),
     ranges: issued_ranges,
+    corrected,
     file_checksum: header_checksum +% rows_checksum,
     batch_checksum: opening.checksum() +% lines_checksum,
   }
@@ -84,21 +94,29 @@ fn read_piece(space: Space, source: Input, from: Size, to: Size, edit piece: Pie
   piece.checksum()
 }
 
-// Returns the issued documents' records, their ranges of pages, and the checksum of their rows.
-fn deal_rows(space: Space, file: Input, ranges: Ranges, seed: Seed) -> (Deal, Deal, u64) {
+// Returns the issued documents' records, their ranges of pages, the highest page in those, and the
+// checksum of their rows.
+fn deal_rows(
+  space: Space,
+  file: Input,
+  ranges: Ranges,
+  seed: Seed,
+) -> (Deal, Deal, PageCount, u64) {
   dealt = crew.run(space, pieces_in(space, file), worker => {
     var dealer = dealer_for(space, worker, ranges, file), collector = Collector(space, worker)
     checksum = each_piece(space, file, piece => {
       add_rows(space, edit dealer, edit collector, seed, piece)
     })
 
-    (dealer.finish(), collector.finish(), checksum)
+    highest = collector.highest
+    (dealer.finish(), collector.finish(), highest, checksum)
   })
 
   (
     Deal { layout: :sized, ranges, hands: dealt.map(all => all.0) },
     Deal { layout: :sized, ranges: deal.one_bucket, hands: dealt.map(all => all.1) },
-    wrapping_sum(dealt.map(all => all.2)),
+    dealt.map(all => all.2).max() else panic("there's always a worker"),
+    wrapping_sum(dealt.map(all => all.3)),
   )
 }
 
@@ -163,56 +181,115 @@ inline fn add_record(edit dealer: Dealer, hash: u32, line: [u8], first_page: [u8
 }
 
 // `deals` are the file's records and then the batch's. The sort keeps that order within an id.
-fn merge_buckets(space: Space, worker: Size, header: [u8], deals: [Deal]) -> Spool {
-  var out = spool.Writer(space, worker), buffer = List<u8>(), sieve = Sieve {}
+fn merge_buckets(
+  space: Space,
+  worker: Size,
+  header: [u8],
+  deals: [Deal],
+  may_correct: Bool,
+  highest: PageCount,
+) -> (Spool, Corrections) {
+  var out = spool.Writer(space, worker), buffer = List<u8>()
+  var sieve = Sieve {}, corrected = Corrections {}
 
   // The header's own text may end in a CR, which an LF alone would make part of the ending.
   if worker == 0 { out.add(concat([header, "\r\n"])) }
   while Jobs.next() is some(bucket) {
-    var sorter = text_sort.Sorter(space)
-    for dealt in deals {
-      dealt.each_block(bucket, edit buffer, (edit block) => deal.each_sized(block, (_, body) => {
-        id_size = body.find_or_end('\t')
-        sorter.add(body[..id_size], body[id_size..])
-      }))
-    }
-
-    var sorted = sorter.finish()
+    var sorted = sort_bucket(space, deals, bucket, edit buffer)
     while sorted.advance() {
-      (id, value) = (sorted.key(), sorted.value())
-      (marked, origin) = (value[..value.size - 1], Origin.all[value[value.size - 1]])
-      if not sieve.is_new(id, marks.line_of(marked), origin) { continue }
-      out.add(id)
-      out.add(marked)
-      out.add("\n")
+      record = Record.decode(sorted.key(), sorted.value())
+      match sieve.kind_of(record, may_correct) {
+        :new => sieve.write(edit out)
+        :sent_again => {}
+        :correction => corrected.add(sieve.correction_by(record, highest))
+      }
+
+      sieve.hold(record)
     }
   }
 
-  out.finish()
+  sieve.write(edit out)
+  (out.finish(), corrected)
 }
 
-// The latest line, as its id and the rest, and where it was from.
-type Sieve { id: List<u8> = [], rest: List<u8> = [], origin: Origin = :batch }
-
-// Returns false for an issued document that's sent again, and refuses any other repeat of an id.
-fn Sieve.is_new(edit self, id: [u8], rest: [u8], origin: Origin) -> Bool {
-  // A line is only left out if it's the batch's, and the issued one before it has the same text.
-  spec is_sent_again =
-    old @origin == :file and origin == :batch and id == old @id and rest == old @rest
-  claim (succeeds and not result) == is_sent_again
-  claim fails == (id == old @id and not is_sent_again)
-  claim if succeeds { @id == id and @rest == rest and @origin == origin }
-
-  if id == @id {
-    if @origin != :file or origin != :batch or rest != @rest { fail Refused {} }
-    @origin = origin
-    return false
+fn sort_bucket(
+  space: Space,
+  deals: [Deal],
+  bucket: Size,
+  edit buffer: List<u8>,
+) -> text_sort.Sorted {
+  var sorter = text_sort.Sorter(space)
+  for dealt in deals {
+    dealt.each_block(bucket, edit buffer, (edit block) => deal.each_sized(block, (_, body) => {
+      id_size = body.find_or_end('\t')
+      sorter.add(body[..id_size], body[id_size..])
+    }))
   }
 
-  @id.clear()
-  @id.extend(id)
+  sorter.finish()
+}
+
+// A line is its id and the rest.
+data Record { id: [u8], rest: [u8], mark: [u8], origin: Origin }
+
+inline fn Record.decode(id: [u8], after_id: [u8]) -> Record {
+  marked = after_id[..after_id.size - 1]
+  rest = marks.line_of(marked)
+  Record { id, rest, mark: marked[rest.size..], origin: Origin.all[after_id[marked.size]] }
+}
+
+// Holds the latest line until another id comes, since the next line may correct it.
+type Sieve { id: List<u8> = [], rest: List<u8> = [], mark: List<u8> = [], origin: Origin = :batch }
+
+type Kind = new | sent_again | correction
+
+// Refuses a repeated id, unless it's an issued document that's sent again or may be corrected.
+fn Sieve.kind_of(self, next: Record, may_correct: Bool) -> Kind {
+  // A line only takes another's place if it's the batch's, and that's an issued one with its id.
+  spec is_resent = @origin == :file and next.origin == :batch and next.id == @id
+  claim (succeeds and result is :sent_again) == (is_resent and next.rest == @rest)
+  claim (succeeds and result is :correction) == (is_resent and next.rest != @rest and may_correct)
+  claim (succeeds and result is :new) == (next.id != @id)
+
+  if next.id != @id { return :new }
+  if @origin != :file or next.origin != :batch { fail Refused {} }
+  if next.rest == @rest { return :sent_again }
+  if not may_correct { fail Refused {} }
+  :correction
+}
+
+// Refuses a correction whose page count doesn't suit the pages that were issued.
+fn Sieve.correction_by(self, next: Record, highest: PageCount) -> Corrections {
+  kept = marks.take_off(@mark, true).1.map(first => {
+    PageRange { first, last: first - 1 + document.pages_of(@rest) }
+  })
+
+  added_pages = corrections.added_pages(kept, document.pages_of(next.rest), highest)
+    else fail Refused {}
+  Corrections { count: 1, added_pages }
+}
+
+// A document has its latest line, and the mark of its first.
+fn Sieve.hold(edit self, next: Record) {
+  claim @id == next.id and @rest == next.rest and @origin == next.origin
+  claim if next.id == old @id { @mark == old @mark } else { @mark == next.mark }
+
+  if next.id != @id {
+    @id.clear()
+    @id.extend(next.id)
+    @mark.clear()
+    @mark.extend(next.mark)
+  }
+
   @rest.clear()
-  @rest.extend(rest)
-  @origin = origin
-  true
+  @rest.extend(next.rest)
+  @origin = next.origin
+}
+
+fn Sieve.write(self, edit out: spool.Writer) {
+  if @id.is_empty() { return }
+  out.add(@id)
+  out.add(@rest)
+  out.add(@mark)
+  out.add("\n")
 }

@@ -7,9 +7,17 @@ import ./spool { Scratch, Store }
 with Fs, Disk, FileInfo, FileControl = FakeDisk.new()
 with Scratch = Store(small_space(), 0), Jobs = JobList()
 
-// The merged lines in order of their text, with commas for tabs.
 fn merged_lines(rows: [Str], lines: [Str]) -> List<Text> {
-  Merged { collection, .. } = merge(small_space(), issued_of(rows), input_of(lines))
+  lines_in(merge(small_space(), issued_of(rows), input_of(lines)).collection)
+}
+
+fn corrected_lines(rows: [Str], lines: [Str]) -> (List<Text>, Corrections) {
+  merged = merge(small_space(), issued_of(rows), input_of(lines), may_correct: true)
+  (lines_in(merged.collection), merged.corrected)
+}
+
+// The merged lines in order of their text, with commas for tabs.
+fn lines_in(collection: Input) -> List<Text> {
   var text = List.filled(collection.size, u8(0))
   collection.read_at(0, edit text)
   found = text.utf8_lossy().replace("\t", ",").split('\n').map(line => copy line)
@@ -37,6 +45,33 @@ test "any other repeat of an id is refused" {
   expect merged_lines([row], [line, line]) fails Refused {}
   expect merged_lines([], [line, line]) fails Refused {}
   expect merged_lines([row, row], []) fails Refused {}
+}
+
+test "a correction takes the place of its document's whole line, and keeps its mark" {
+  rows: [Str] = ["0,1,1,ok,a,,,1,A", "0,2,2,ok,aa,,,1,A", "0,3,3,ok,b,,,1,A"]
+  other = each("a,,,1,B", "a,,,1,A,", "a,,,1,A,7", "a,,,01,A", "a,,,1", "a,,,1,A\r", "a,b,,1,")
+  expect corrected_lines(rows, ["b,,,1,A", "c,,,1,A", other])
+    == (["{other},1", "aa,,,1,A,2", "b,,,1,A,3", "c,,,1,A,"], Corrections { count: 1 })
+}
+
+test "corrections are counted in every bucket, and only the last document may grow" {
+  last = each(0, 200, 399)
+  pages = List.filled_by(400, id => (id + 399 - last) % 400 + 1)
+  texts = List.filled_by(400, id => "0,{pages[id]},{pages[id]},ok,{id},,,1")
+  rows = texts.map(row => row[..])
+  lines = List.filled_by(400, id => "{id},,,{if id == last { 4 } else { 1 }},x")
+  expected = List.filled_by(400, id => "{lines[id]},{pages[id]}")
+  expect corrected_lines(rows, lines.map(line => line[..]))
+    == (expected.sorted(), Corrections { count: 400, added_pages: 3 })
+  expect corrected_lines(rows, ["{(last + 399) % 400},,,2"]) fails Refused {}
+  expect corrected_lines(rows, ["{last},,,0"]) fails Refused {}
+}
+
+test "an id that's repeated within either file isn't a correction" {
+  (row, one, other) = ("0,,,ok,a,,,0,A", each("a,,,0,A", "a,,,0,B"), each("a,,,0,A", "a,,,0,B"))
+  expect corrected_lines([row], [one, other]) fails Refused {}
+  expect corrected_lines([], [one, other]) fails Refused {}
+  expect corrected_lines([row, "0,,,ok,{one}"], [each("", other)]) fails Refused {}
 }
 
 test "a bad line in either file is refused, even if a mark would make up its columns" {

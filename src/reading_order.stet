@@ -81,7 +81,8 @@ fn merge_and_run(space: Space, file: Input, batch: Input) -> (ReadingOrder, Deal
   claim if succeeds { merging.read_again(source: file) returned _ }
   claim if succeeds { merging.read_again(source: batch) returned _ }
 
-  Merged { collection, ranges, file_checksum, batch_checksum } = merging.merge(space, file, batch)
+  Merged { collection, ranges, corrected: _, file_checksum, batch_checksum } =
+    merging.merge(space, file, batch)
   order = run_passes(space, collection)
   collection.release()
   merging.read_again(order.space, file, file_checksum)
