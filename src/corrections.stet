@@ -11,19 +11,23 @@ pub fn Corrections.add(edit self, more: Corrections) {
   @added_pages = max(@added_pages, more.added_pages)
 }
 
-// Returns how many pages follow a document's `issued` ones once it's corrected to have `count`.
-// It's none if the document would lose a page, or take one of the others up to the `highest`.
-pub fn added_pages(issued: PageRange?, count: PageCount, highest: PageCount) -> PageCount? {
-  range = issued else return 0
-  added = try PageCount.of(count - (range.last - range.first + 1))
-  if added == 0 or range.last == highest { added } else { none }
+pub table Clash | message: Str {
+  lost_page     | "a lower page count would take an issued page away"
+  taken_page    | "a higher page count would overlap the next issued page"
+}
+
+// How many pages follow a document's `issued` ones once it's corrected to have `count`. The pages
+// up to `highest` all have owners already.
+pub fn added_pages(issued: PageRange, count: PageCount, highest: PageCount) -> PageCount {
+  added = PageCount.of(count - (issued.last - issued.first + 1)) else fail Clash.lost_page
+  if added > 0 and issued.last < highest { fail Clash.taken_page }
+  added
 }
 
 test "a numbered document can't shrink, and can only grow if its pages are the highest" {
   issued = PageRange { first: 5, last: 6 }
   expect added_pages(issued, 2, each(6, 7)) == 0
-  expect added_pages(issued, each(0, 1), each(6, 7)) is none
-  expect added_pages(issued, 3, 7) is none
+  expect added_pages(issued, each(0, 1), each(6, 7)) fails :lost_page
+  expect added_pages(issued, 3, 7) fails :taken_page
   expect added_pages(issued, Int.max_value(), 6) == Int.max_value() - 2
-  expect added_pages(none, each(0, 9), each(0, 6)) == 0
 }

@@ -260,12 +260,12 @@ fn Sieve.kind_of(self, next: Record, may_correct: Bool) -> Kind {
 
 // Refuses a correction whose page count doesn't suit the pages that were issued.
 fn Sieve.correction_by(self, next: Record, highest: PageCount) -> Corrections {
-  kept = marks.take_off(@mark, true).1.map(first => {
-    PageRange { first, last: first - 1 + document.pages_of(@rest) }
-  })
+  first = marks.take_off(@mark, true).1 else return Corrections { count: 1 }
+  kept = PageRange { first, last: first - 1 + document.pages_of(@rest) }
+  added_pages = corrections.added_pages(kept, document.pages_of(next.rest), highest) catch _ {
+    fail Refused {}
+  }
 
-  added_pages = corrections.added_pages(kept, document.pages_of(next.rest), highest)
-    else fail Refused {}
   Corrections { count: 1, added_pages }
 }
 

@@ -1,9 +1,11 @@
 // Says what's wrong with an input. The fast passes only notice that something is, and keep no line
 // numbers, so this reads the input again, in order and with the plain parser.
+import ./corrections { Clash }
 import ./document { Document, Mistake, PageCount }
 import ./input { Form, Input, Piece }
 import ./issued { Flaw }
 import ./links
+import ./pages { PageRange }
 import ./scratch { Space }
 import ./text_sort
 
@@ -20,6 +22,7 @@ pub type Problem =
   | flaw(Flaw)
   | repeated_id(first_line: Int)
   | other_text(issued_line: Int)
+  | other_count(issued_line: Int, range: PageRange, clash: Clash)
   | long_line(max_bytes: Int)
   | too_many_pages
   | too_many_documents
@@ -35,6 +38,10 @@ pub fn Problem.message(self, form: Form = :plain) -> Text {
     :flaw(flaw) => flaw.message
     :repeated_id(first_line) => "{line_name(first_line, form)} has the same id"
     :other_text(issued_line) => "{line_name(issued_line, :issued)} has the same id, but other text"
+    :other_count(issued_line, range, clash) => {
+      row = line_name(issued_line, :issued)
+      "{row} has pages {range.first} to {range.last}, and {clash.message}"
+    }
     :long_line(max_bytes) => "the line is over {max_bytes} bytes, and needs a larger --memory"
     :too_many_pages => "the pages add up to more than 2^63 - 1"
     :too_many_documents => "there are more than {max_documents.with_commas()} documents"
@@ -159,76 +166,142 @@ fn each_document<E>(
 
 // The same as `explain`, for a batch and the issued file that it's added to. The file's bad lines
 // are listed before the batch's.
-pub fn explain_both(shared: Space, file: Input, batch: Input) -> BadInput {
+pub fn explain_both(
+  shared: Space,
+  file: Input,
+  batch: Input,
+  may_correct: Bool = false,
+) -> BadInput {
   space = Space { ..shared, workers: 1 }
   (header, _) = links.read_header(space, batch) catch Refused(_) { return explain(space, batch) }
-  bad = find_in_both(space, file, batch, header) catch BadInput(only) { return only }
+  bad = find_in_both(space, file, batch, header, may_correct) catch BadInput(only) { return only }
   if bad.count == 0 { fail input.either_changed(file, batch) }
   bad
 }
 
-fn find_in_both(space: Space, file: Input, batch: Input, header: [u8]) -> BadInput {
-  var bad = BadInput {}, count = Count {}, ids = text_sort.Sorter(space)
-  each_row(space, file, header, edit bad, (line_number, line, parsed) => {
-    count.add(parsed.pages, line_number, :issued)
-    ids.add(parsed.id, Entry { line_number, form: :issued, rest: line[parsed.id.size..] }.encode())
+// A correction changes what a row adds to the collection, so with `may_correct` the rows are only
+// counted once they've met the batch's lines.
+fn find_in_both(
+  space: Space,
+  file: Input,
+  batch: Input,
+  header: [u8],
+  may_correct: Bool,
+) -> BadInput {
+  var bad = BadInput {}, count = Count {}, ids = text_sort.Sorter(space), highest = 0
+  each_row(space, file, header, edit bad, (line_number, line, parsed, range) => {
+    if not may_correct { count.add(parsed.pages, line_number, :issued) }
+    last_page = range?.last else 0
+    highest = max(highest, last_page)
+    entry = Entry { line_number, form: :issued, last_page, rest: line[parsed.id.size..] }
+    ids.add(parsed.id, entry.encode())
   })
 
   each_document(space, batch, edit bad, (line_number, line, parsed) => {
     ids.add(parsed.id, Entry { line_number, form: :plain, rest: line[parsed.id.size..] }.encode())
   })
 
-  var added = find_repeats(space, ids.finish(), edit bad).finish()
-  while added.advance() {
-    count.add(Int(added.value().load_le64(0)), Int(added.key().load_be64(0)), :plain)
-  }
-
+  find_repeats(space, ids.finish(), may_correct, highest, edit bad).add_to(edit count)
   bad
 }
 
-// What's sorted along with an id: where its line is, and the rest of that.
-data Entry { line_number: Int, form: Form, rest: [u8] }
+// What's sorted along with an id: where its line is, its last issued page or 0, and the rest of the
+// line.
+data Entry { line_number: Int, form: Form, last_page: Int = 0, rest: [u8] }
 
 fn Entry.encode(self) -> List<u8> {
-  concat([u64(@line_number).le_bytes()[..], [u8(Int(@form))], @rest])
+  concat([u64(@line_number).le_bytes()[..], [u8(Int(@form))], u64(@last_page).le_bytes(), @rest])
 }
 
 fn Entry.decode(value: [u8]) -> Entry {
-  Entry { line_number: Int(value.load_le64(0)), form: Form.all[value[8]], rest: value[9..] }
+  (line_number, last_page) = (Int(value.load_le64(0)), Int(value.load_le64(9)))
+  Entry { line_number, form: Form.all[value[8]], last_page, rest: value[17..] }
 }
 
-// Each id's issued entries come before the batch's. Returns the pages of the documents that only
-// the batch has, by their line numbers.
-fn find_repeats(space: Space, take ids: text_sort.Sorted, edit bad: BadInput) -> text_sort.Sorter {
-  var sorted = take ids, added = text_sort.Sorter(space)
-  var id = List<u8>(), issued_rest = List<u8>(), in_file: Int? = none, in_batch: Int? = none
+fn Entry.pages(self) -> PageCount { document.pages_of(@rest) }
+
+// Each id's issued entries come before the batch's. Returns the documents that only the batch has,
+// or all of them if it may correct any.
+fn find_repeats(
+  space: Space,
+  take ids: text_sort.Sorted,
+  may_correct: Bool,
+  highest: PageCount,
+  edit bad: BadInput,
+) -> Uncounted {
+  var sorted = take ids, uncounted = Uncounted { by_line: text_sort.Sorter(space) }
+  var id = List<u8>(), issued_entry = List<u8>(), in_file: Int? = none, in_batch: Int? = none
   while sorted.advance() {
-    if sorted.key() != id { (id, in_file, in_batch) = (copy sorted.key(), none, none) }
-    Entry { line_number, form, rest } = Entry.decode(sorted.value())
-    if (if form == :issued { in_file } else { in_batch }) is some(first_line) {
-      bad.add(line_number, :repeated_id(first_line), form)
-    } else if form == :issued {
-      (in_file, issued_rest) = (line_number, copy rest)
+    if sorted.key() != id {
+      uncounted.end_document()
+      (id, in_file, in_batch) = (copy sorted.key(), none, none)
+    }
+
+    entry = Entry.decode(sorted.value())
+    if (if entry.form == :issued { in_file } else { in_batch }) is some(first_line) {
+      bad.add(entry.line_number, :repeated_id(first_line), entry.form)
+    } else if entry.form == :issued {
+      (in_file, issued_entry) = (entry.line_number, copy sorted.value())
+      if may_correct { uncounted.go_by(entry) }
     } else {
-      in_batch = line_number
-      if in_file is some(issued_line) {
-        if rest != issued_rest { bad.add(line_number, :other_text(issued_line)) }
-      } else {
-        added.add(u64(line_number).be_bytes(), u64(document.pages_of(rest)).le_bytes())
+      in_batch = entry.line_number
+      if in_file is not none {
+        row = Entry.decode(issued_entry)
+        if entry.rest == row.rest { continue }
+        check_correction(row, entry, may_correct, highest) catch problem {
+          bad.add(entry.line_number, problem)
+          continue
+        }
       }
+
+      uncounted.go_by(entry)
     }
   }
 
-  added
+  uncounted.end_document()
+  uncounted
 }
 
-// The same as `each_document`, for the rows of an issued file.
+// Fails with the Problem of a line that has a row's id and other text, if it has one.
+fn check_correction(row: Entry, line: Entry, may_correct: Bool, highest: PageCount) {
+  if not may_correct { fail Problem.other_text(issued_line: row.line_number) }
+  if row.last_page == 0 { return }
+  range = PageRange { first: row.last_page - row.pages() + 1, last: row.last_page }
+  _ = corrections.added_pages(range, line.pages(), highest) catch clash {
+    fail Problem.other_count(issued_line: row.line_number, range, clash)
+  }
+}
+
+// Documents that are yet to be counted towards the limits.
+type Uncounted { by_line: text_sort.Sorter, latest: (Form, Int, PageCount)? = none }
+
+// The latest document is to be counted by this entry, and not by an earlier one.
+fn Uncounted.go_by(edit self, entry: Entry) {
+  @latest = (entry.form, entry.line_number, entry.pages())
+}
+
+fn Uncounted.end_document(edit self) {
+  (form, line_number, pages) = @latest.take() else return
+  key = concat([[u8(Int(form == :plain))][..], u64(line_number).be_bytes()])
+  @by_line.add(key, u64(pages).le_bytes())
+}
+
+// Counts them in the order of their lines, with the issued file's first.
+fn Uncounted.add_to(take self, edit count: Count) {
+  var sorted = (take @by_line).finish()
+  while sorted.advance() {
+    form: Form = if sorted.key()[0] == 0 { :issued } else { :plain }
+    count.add(Int(sorted.value().load_le64(0)), Int(sorted.key().load_be64(1)), form)
+  }
+}
+
+// The same as `each_document`, for the rows of an issued file. It passes on their pages too.
 fn each_row<E>(
   space: Space,
   file: Input,
   header: [u8],
   edit bad: BadInput,
-  visit: fn(Int, [u8], Document) fails E,
+  visit: fn(Int, [u8], Document, PageRange?) fails E,
 ) {
   var piece = Piece {}, line_number = 0
   size = input.piece_bytes(space)
@@ -242,25 +315,25 @@ fn each_row<E>(
       }
 
       if line_number == 1 or text.is_empty() { continue }
-      (line, parsed) = parse_row(space, text) catch problem {
+      (line, parsed, range) = parse_row(space, text) catch problem {
         if problem is :long_line(_) { fail only_problem(line_number, problem, :issued) }
         bad.add(line_number, problem, :issued)
         continue
       }
 
-      visit(line_number, line, parsed)
+      visit(line_number, line, parsed, range)
     }
   }
 
   if line_number == 0 { fail only_problem(1, :other_header, :issued) }
 }
 
-// Returns a row's line and its document, or fails with its Problem.
-fn parse_row(space: Space, text: [u8]) -> ([u8], Document) {
+// Returns a row's line, its document and its pages, or fails with its Problem.
+fn parse_row(space: Space, text: [u8]) -> ([u8], Document, PageRange?) {
   row = issued.split(text) catch flaw { fail Problem.flaw(flaw) }
   if input.has_inner_cr(row.line.first_items(space.max_line_bytes())) { fail Problem.inner_cr }
   if row.is_too_long(space) { fail Problem.long_line(max_bytes: space.max_line_bytes()) }
   parsed = document.parse(row.line) catch mistake { fail Problem.mistake(mistake) }
-  _ = row.range(parsed.pages) catch flaw { fail Problem.flaw(flaw) }
-  (row.line, parsed)
+  range = row.range(parsed.pages) catch flaw { fail Problem.flaw(flaw) }
+  (row.line, parsed, range)
 }

@@ -58,8 +58,9 @@ test "an input that has no problem the second time must have changed" {
   }
 }
 
-fn messages_of(rows: [Str], lines: [Str]) -> List<Text> {
-  explain_both(small_space(), issued_of(rows), input_of(lines)).listed.map(line => line.message())
+fn messages_of(rows: [Str], lines: [Str], may_correct: Bool = false) -> List<Text> {
+  bad = explain_both(small_space(), issued_of(rows), input_of(lines), may_correct)
+  bad.listed.map(line => line.message())
 }
 
 test "each file's lines are counted within it, and the issued file's come first" {
@@ -121,4 +122,26 @@ test "if neither file has a problem the second time, one must have changed" {
     cause: io.Error { reason: :changed, .. },
     ..,
   }
+}
+
+test "a correction is only named if its id is repeated, or its page count can't be had" {
+  rows: [Str] = ["0,6,7,,d,,,2", "0,1,2,,a,,,2", "0,3,4,,b,,,2", "0,5,5,,c,,,1", ",,,,e,e,,1"]
+  lines: [Str] = ["a,,,1", "b,,,3", "c,a,,01,C", "d,,,3", "e,,,9", "c,,,1"]
+  expect messages_of(rows, lines, may_correct: true) == [
+    "line 2: issued line 3 has pages 1 to 2, and {Clash.lost_page.message}",
+    "line 3: issued line 4 has pages 3 to 4, and {Clash.taken_page.message}",
+    "line 7: line 4 has the same id",
+  ]
+}
+
+test "the limit on pages counts a corrected document by its new line" {
+  (most, too_many) = (Int.max_value(), Problem.too_many_pages.message())
+  (large, small) = (",,,,z,z,,{most}", "0,1,1,ok,b,,,1")
+  expect messages_of([large, small], ["z,z,,{most - 1}", ",,,0"], may_correct: true)
+    == ["line 3: the id is empty"]
+  expect messages_of([large, small], ["z,z,,{most - 1}", "a,,,1"], may_correct: true)
+    == ["line 3: {too_many}"]
+  expect messages_of([large, small], ["b,,,1"], may_correct: true) == ["issued line 3: {too_many}"]
+  expect messages_of([small, ",,,,a,a,,1"], ["b,,,{most}"], may_correct: true)
+    == ["line 2: {too_many}"]
 }
