@@ -1,4 +1,4 @@
-// family-order [FILE] [--issued FILE] [-o FILE] [--memory SIZE] [--temp-dir FOLDER]
+// family-order [FILE] [--issued FILE [--corrections]] [-o FILE] [--memory SIZE] [--temp-dir FOLDER]
 //
 // The passes are, in order: links, families, positions (with splicing), rows and reading_order.
 // With `--issued`, merging comes first.
@@ -29,10 +29,11 @@ const writing_failed: u8 = 3
 data Options {
   file: cli.FileOrDash?,  // the documents (default: standard input)
   issued: cli.File?,      // an earlier output to add them to, whose page numbers stay as they are
+  corrections: Bool,      // let the input replace the text of issued documents that have its ids
   out: cli.FileOrDash?,   // where to write the reading order (default: standard output)
   memory: Text = "256M",  // how much memory to work in, at least 1M
   temp_dir: cli.File?,    // where to keep temporary files (default: $TMPDIR, or /tmp)
-}
+} where issued is not none or not corrections, "--corrections needs --issued FILE"
 
 Options is cli.Cli {
   file as "FILE"
@@ -48,13 +49,13 @@ fn parse_memory(text: Str) -> Size? {
 }
 
 // All the work is inside the save, so an output that can't be written is noticed at the start.
-fn run(alone: Space, from: Path?, issued: Path?, to: Path?) -> Tally {
+fn run(alone: Space, from: Path?, issued: Path?, may_correct: Bool, to: Path?) -> Tally {
   var tally = Tally()
   if to is some(path) and is_plain_file(path) {
     file_changes.save_by_writer(path, (edit out) => {
       (space, sources) = open(alone, from, issued)
       with Scratch = Store(space, sources.size()), Jobs = JobList() {
-        tally = sources.arrange(space).save(edit out)
+        tally = sources.arrange(space, may_correct).save(edit out)
         spool.close_files(space)
       }
     })
@@ -62,7 +63,7 @@ fn run(alone: Space, from: Path?, issued: Path?, to: Path?) -> Tally {
     io.save_or_print(to, add => {
       (space, sources) = open(alone, from, issued)
       with Scratch = Store(space, sources.size()), Jobs = JobList() {
-        tally = sources.arrange(space).write(add)
+        tally = sources.arrange(space, may_correct).write(add)
         spool.close_files(space)
       }
     })
@@ -88,9 +89,9 @@ fn open(alone: Space, from: Path?, issued: Path?) -> (Space, Sources) {
 
 fn Sources.size(self) -> Size { (@file?.size else 0) + @batch.size }
 
-fn Sources.arrange(self, space: Space) -> ReadingOrder {
+fn Sources.arrange(self, space: Space, may_correct: Bool) -> ReadingOrder {
   file = @file else return reading_order.arrange(space, @batch)
-  reading_order.arrange_both(space, file, @batch)
+  reading_order.arrange_both(space, file, @batch, may_correct)
 }
 
 fn report(exit_code: u8, message: Str) -> u8 {
@@ -155,7 +156,7 @@ fn main() -> u8 {
   }
 
   space = Space { folder: options.temp_dir?.path() else io.temp_folder(), memory }
-  tally = run(space, given, issued, output) catch failure {
+  tally = run(space, given, issued, options.corrections, output) catch failure {
     return match failure {
       BadInput(bad) => report_bad_input(bad)
       coverage.Fault(fault) => report_fault(fault)
@@ -166,5 +167,6 @@ fn main() -> u8 {
   }
 
   if issued is not none { report_new_pages(tally) }
+  if options.corrections { _ = report(0, "documents corrected: {tally.corrected}") }
   report_flagged(tally, is_batch: issued is not none)
 }

@@ -19,8 +19,12 @@ pub table Status    | label: Str          | is_placed: Bool | meaning: Str {
   circular_ancestor | "circular-ancestor" | false           | "inside a circle"
 }
 
-// How many documents have each status, and which pages were handed out.
-pub type Tally { counts: [Size; 5] = [0; 5], pub new_pages: PageRange? = none }
+// How many documents have each status or were corrected, and which pages were handed out.
+pub type Tally {
+  counts: [Size; 5] = [0; 5],
+  pub corrected: Size = 0,
+  pub new_pages: PageRange? = none,
+}
 
 pub fn Tally.new() -> Tally { Tally {} }
 

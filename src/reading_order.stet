@@ -1,6 +1,7 @@
 // Runs the passes that put the documents in reading order, and writes them out.
 import file_changes
 import tasks
+import ./corrections { Corrections }
 import ./coverage
 import ./crew
 import ./deal { Deal }
@@ -11,7 +12,7 @@ import ./ledger { Ledger, Progress, Stretch, Totals }
 import ./links
 import ./marks
 import ./merging { Merged }
-import ./pages { PageRange }
+import ./pages { PageRange, Pager }
 import ./positions
 import ./printing { Printer, Status, Tally }
 import ./refusal { Refused }
@@ -27,6 +28,8 @@ pub data ReadingOrder {
   all: Totals,
   rows: Rows,
   issued: PageCount? = none,
+  corrected: Size = 0,
+  added_pages: PageRange? = none,  // Those that a correction has added, which end at `issued`.
 }
 
 // Fails with a `refusal.BadInput` if the input has a problem. Nothing reads the input after this.
@@ -47,14 +50,19 @@ pub fn arrange(space: Space, source: Input) -> ReadingOrder {
 
 // The same, for the documents of an issued file and a batch together. If nothing else is wrong, it
 // may fail with a `coverage.Fault`.
-pub fn arrange_both(space: Space, file: Input, batch: Input) -> ReadingOrder {
+pub fn arrange_both(
+  space: Space,
+  file: Input,
+  batch: Input,
+  may_correct: Bool = false,
+) -> ReadingOrder {
   claim if succeeds { coverage.check returned _ }
   claim if succeeds {
     after Input.read_at returned _ { check_sizes returned _ }
   }
 
-  (order, ranges) = merge_and_run(space, file, batch) catch Refused(_) {
-    bad = refusal.explain_both(space, file, batch) catch input.Unreadable(e) {
+  (order, ranges, corrected) = merge_and_run(space, file, batch, may_correct) catch Refused(_) {
+    bad = refusal.explain_both(space, file, batch, may_correct) catch input.Unreadable(e) {
       check_sizes(file, batch)  // This may tell which of them has changed.
       fail e
     }
@@ -64,7 +72,9 @@ pub fn arrange_both(space: Space, file: Input, batch: Input) -> ReadingOrder {
   }
 
   check_sizes(file, batch)
-  ReadingOrder { ..order, issued: coverage.check(space, ranges) }
+  var pager = Pager(coverage.check(space, ranges))
+  added_pages = pager.assign(corrected.added_pages)
+  ReadingOrder { ..order, issued: pager.used, corrected: corrected.count, added_pages }
 }
 
 fn check_sizes(file: Input, batch: Input) {
@@ -76,18 +86,23 @@ fn check_sizes(file: Input, batch: Input) {
   batch.check_size()
 }
 
-// Also returns the ranges of pages that were issued.
-fn merge_and_run(space: Space, file: Input, batch: Input) -> (ReadingOrder, Deal) {
+// Also returns the ranges of pages that were issued, and what was corrected.
+fn merge_and_run(
+  space: Space,
+  file: Input,
+  batch: Input,
+  may_correct: Bool,
+) -> (ReadingOrder, Deal, Corrections) {
   claim if succeeds { merging.read_again(source: file) returned _ }
   claim if succeeds { merging.read_again(source: batch) returned _ }
 
-  Merged { collection, ranges, corrected: _, file_checksum, batch_checksum } =
-    merging.merge(space, file, batch)
+  Merged { collection, ranges, corrected, file_checksum, batch_checksum } =
+    merging.merge(space, file, batch, may_correct)
   order = run_passes(space, collection)
   collection.release()
   merging.read_again(order.space, file, file_checksum)
   merging.read_again(order.space, batch, batch_checksum)
-  (order, ranges)
+  (order, ranges, corrected)
 }
 
 fn run_passes(first_space: Space, source: Input) -> ReadingOrder {
@@ -330,6 +345,13 @@ fn ReadingOrder.write_unplaced<E>(self, add: fn([u8]) fails E) -> Tally {
     unplaced.rows += 1
   }
 
-  tally.new_pages = Printers.close(unplaced, @all)
+  numbered = Printers.close(unplaced, @all)
+  tally.new_pages = if @added_pages is some(added) {
+    PageRange { first: added.first, last: (numbered else added).last }
+  } else {
+    numbered
+  }
+
+  tally.corrected = @corrected
   tally
 }
