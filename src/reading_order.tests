@@ -359,16 +359,21 @@ test "whichever call fails as workers take turns to save, the file is whole or e
 
 // The rows that the program writes, as in `rows_of`, and the pages that it says are new.
 fn with_batch(rows: [Text], lines: [Text]) -> (List<Text>, PageRange?) {
+  (written, tally) = run_batch(rows, lines, may_correct: false)
+  (written, tally.new_pages)
+}
+
+fn run_batch(rows: [Text], lines: [Text], may_correct: Bool) -> (List<Text>, Tally) {
   var out = List<u8>()
   (file, batch) = (issued_of(rows.map(row => row[..])), input_of(lines.map(line => line[..])))
-  tally = arrange_both(small_space(), file, batch).write(bytes => out.extend(bytes))
+  tally = arrange_both(small_space(), file, batch, may_correct).write(bytes => out.extend(bytes))
   text = out.utf8_lossy().replace("\t", ",")
   written = text.trim_suffix("\n").split('\n').list()[1..].map(line => copy line)
   for status in Status.all {
     expect tally.of(status) == written.count(row => columns_of(row)[3] == status.label)
   }
 
-  (written, tally.new_pages)
+  (written, tally)
 }
 
 test "issued rows keep their pages wherever they go, and the others follow the highest" {
@@ -419,10 +424,16 @@ fn pages_by_id(rows: [Text]) -> Map<Text, (Int, Int)> {
   Map.of(numbered, columns => (columns[4], (number_in(columns[1]), number_in(columns[2]))))
 }
 
+fn highest_in(ranges: Map<Text, (Int, Int)>) -> Int {
+  ranges.values().map(range => range.1).max() else 0
+}
+
 // The plain version: the rows of an ordinary run on the collection, with other page numbers.
-fn expected_with_batch(issued: [Text], collection: [Paper]) -> (List<Text>, PageRange?) {
-  kept = pages_by_id(issued)
-  highest = kept.values().map(range => range.1).max() else 0
+fn expected_with_batch(
+  kept: Map<Text, (Int, Int)>,
+  collection: [Paper],
+) -> (List<Text>, PageRange?) {
+  highest = highest_in(kept)
   var rows = List<Text>(), last_page = highest
   for row in expected_rows(collection) {
     var columns = columns_of(row)
@@ -459,7 +470,7 @@ fn check_citations(before: [Text], after: [Text]) {
 // Adds a batch, checks the result and returns it.
 fn checked_batch(issued: [Text], batch: [Paper], collection: [Paper]) -> List<Text> {
   (rows, new_pages) = with_batch(issued, batch.map(paper => paper.line()))
-  expect (rows, new_pages) == expected_with_batch(issued, collection)
+  expect (rows, new_pages) == expected_with_batch(pages_by_id(issued), collection)
   check_citations(issued, rows)
   rows
 }
@@ -528,6 +539,139 @@ test "whichever call fails as a batch is added, several workers write what they 
   rows = "0,1,1,ok,a,,,1\n1,4,4,ok,d,a,,1\n,2,3,circular,b,c,,2\n,,,circular,c,b,,1\n"
   with Scratch = Store(space, 0) {
     order = simulate(() => arrange_both(space, file, batch)) catch scratch.Error(_) { return }
+    check_writing(order, "{input.Form.issued.header_start}\n{rows.replace(",", "\t")}")
+  }
+}
+
+// Corrections.
+
+// Makes a batch's corrections, and checks the rules that must hold.
+fn checked_corrections(issued: [Text], lines: [Text]) -> (List<Text>, Tally) {
+  (rows, tally) = run_batch(issued, lines, may_correct: true)
+  now = pages_by_id(rows)
+  for id, (first, last) in pages_by_id(issued) {
+    expect now.get(id) is some(range) and range.0 == first and range.1 >= last
+  }
+
+  check_citations([], rows)
+
+  var texts = texts_by_id(issued)
+  for line in lines { texts[line.cut(',').0] = line }
+  expect texts_by_id(rows) == texts and rows.size == texts.size
+
+  (again, second) = run_batch(rows, lines, may_correct: true)
+  expect again == rows and second.corrected == 0 and second.new_pages is none
+  (rows, tally)
+}
+
+fn texts_by_id(rows: [Text]) -> Map<Text, Text> {
+  Map.of(rows.map(row => columns_of(row)), columns => (columns[4], columns[4..].join(",")))
+}
+
+// The plain version starts each document's pages where they did. It returns none if an issued page
+// would then have any owners but its old one.
+fn corrected_pages(issued: [Text], collection: [Paper]) -> Map<Text, (Int, Int)>? {
+  before = pages_by_id(issued)
+  after = Map.of_pairs(collection.filter_map(paper => {
+    before.get(paper.id).map(range => (copy paper.id, (range.0, range.0 + paper.pages - 1)))
+  }))
+
+  for id, (first, last) in before {
+    for page in [first, last] {
+      if after.any((owner, range) => (range.0 <= page <= range.1) != (owner == id)) { return none }
+    }
+  }
+
+  after
+}
+
+// Returns the rows, or none if the batch was rightly refused.
+fn compare_corrections(issued: [Text], batch: [Paper], collection: [Paper]) -> List<Text>? {
+  lines = batch.map(paper => paper.line())
+  kept = corrected_pages(issued, collection) else {
+    expect run_batch(issued, lines, may_correct: true) fails BadInput { .. }
+    return none
+  }
+
+  (rows, tally) = checked_corrections(issued, lines)
+  expect rows == expected_with_batch(kept, collection).0
+
+  (first, last) = (highest_in(pages_by_id(issued)) + 1, highest_in(pages_by_id(rows)))
+  expect tally.new_pages == if first <= last { PageRange { first, last } } else { none }
+  texts = texts_by_id(issued)
+  expect tally.corrected == batch.count(it => texts.get(it.id) is some(text) and text != it.line())
+  rows
+}
+
+test "corrections agree with the plain version on every change to two page counts" {
+  set_time_limit(120s)
+  a = Paper { id: "a", parent: "", day: 1, pages: each(0..3) }
+  b = Paper { id: "b", parent: each("a", "b"), day: 1, pages: each(0..3) }
+  batch = [
+    Paper { ..a, pages: each(0..3) },
+    Paper { ..b, parent: each("a", "b", "c"), pages: each(0..3) },
+    Paper { id: "c", parent: "", day: 0, pages: each(0, 1) },
+  ]
+
+  _ = compare_corrections(expected_rows([a, b]), batch, batch)
+}
+
+// About one document in each batch gets another page count, as the highest often does.
+test "so do several batches that correct any column" (count: FewPapers, reach: u8, seed: u8) {
+  set_time_limit(120s)
+  var rng = random.new(seed)
+  var papers = random_papers(count, reach, edit rng), rows = List<Text>(), sent = 0
+  for _ in 0..4 {
+    rng.shuffle(edit rows)
+    (from, to) = (rng.below(sent + 1), sent + rng.below(papers.size - sent + 1))
+    issued = pages_by_id(rows)
+    var changed = copy papers
+    for edit paper in changed[from..to] {
+      if rng.below(8) == 0 { paper.parent = "message-{rng.below(Int(count) + 1)}" }
+      if rng.below(8) == 0 { paper.day = rng.below(4) }
+      is_highest = issued.get(paper.id)?.1 == highest_in(issued)
+      if rng.below(if is_highest { 2 } else { to - from }) == 0 {
+        paper.pages = rng.below(2 * paper.pages + 3)
+      }
+    }
+
+    rows = compare_corrections(rows, changed[from..to], changed[..to]) else continue
+    (papers, sent) = (changed, to)
+  }
+}
+
+// Here too, the quick passes and `refusal` have to agree.
+test "however one byte of a correction or its row is spoiled, it's refused or the rules hold" {
+  set_time_limit(120s)
+  var texts: List<Text> = [
+    "0,1,2,ok,a,,,2\n1,3,12,ok,b,a,,10\n,,,,c,c,,1", "a,c,,2\nb,a,,11\nc,,,3",
+  ]
+  edit text = texts[each(0, 1)]
+  at = each(0..text.size)
+  text = text[..at] + each("", ",", "\n", "0", "1", "a") + text[at + each(0, 1)..]
+  files = texts.map(file => file.split('\n').filter(it => not it.is_empty()).map(it => copy it))
+  _ = run_batch(files[0], files[1], may_correct: true) catch failure {
+    expect failure is BadInput(_) | coverage.Fault(_)
+    return
+  }
+
+  _ = checked_corrections(files[0], files[1])
+}
+
+test "whichever call fails as corrections are made, several workers make them all, or fail" {
+  set_time_limit(120s)
+  space = Space { ..cramped, memory: 10_000 }
+  (file, batch) =
+    (issued_of(["0,1,1,ok,a,,,1", "0,2,3,,b,c,,2"]), input_of(["a,,,1,A", "b,a,,3", "c,a,,1"]))
+  rows = "0,1,1,ok,a,,,1,A\n1,2,4,ok,b,a,,3\n1,5,5,ok,c,a,,1\n"
+  with Scratch = Store(space, 0) {
+    order = simulate(
+      () => arrange_both(space, file, batch, may_correct: true)
+    ) catch scratch.Error(_) {
+      return
+    }
+
+    expect order.corrected == 2
     check_writing(order, "{input.Form.issued.header_start}\n{rows.replace(",", "\t")}")
   }
 }
