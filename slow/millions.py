@@ -9,7 +9,7 @@ import sys
 
 HERE = os.path.dirname(os.path.abspath(__file__))
 sys.path.insert(0, os.path.join(HERE, "..", "test"))
-from runs import Run, run_on, run_within_bounds, try_batch, try_collection
+from runs import Run, run_on, run_within_bounds, try_batch, try_collection, try_corrections
 from samples import Uniform, Varied, mailboxes, one_chain, one_circle, one_folder, small_circles
 
 for shape, style, on_four, on_eight in [
@@ -24,6 +24,8 @@ for shape, style, on_four, on_eight in [
 
 for shape, style in [(mailboxes, Varied), (one_chain, Uniform), (small_circles, Uniform)]:
     try_batch(shape, style, 5_000_000, (64, 4), (44, 8), (1, 4))
+
+try_corrections(mailboxes, Varied, 5_000_000, (64, 4), (44, 8), (1, 4))
 
 # A batch takes the most memory with as many short lines as its workers can manage, in one chain.
 lines = [f"{id:x}\t{id - 1:x}\t\t1\t\n" for id in range(16_000_000)]

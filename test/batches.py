@@ -1,17 +1,7 @@
 #!/usr/bin/env python3
 # Adds batches to large collections with the built program, from the least memory to the default.
 from runs import try_batch
-from samples import Uniform, Varied, mailboxes, one_chain, small_circles
-
-
-# Each line is nearly as long as 44M allows, and its ids take nearly all of it.
-class Longest:
-    def name(number):
-        return f"{number:x}".rjust(44 * 4096 // 2 - 10, "s")
-
-    def rest(number, is_early, rng):
-        return "\t1\tx\n"
-
+from samples import Longest, Uniform, Varied, mailboxes, one_chain, small_circles
 
 try_batch(mailboxes, Uniform, 1_000_000, (32, 4), (1, 4), (20, 4), (44, 8), (256, 8))
 try_batch(mailboxes, Varied, 200_000, (1, 4), (44, 8))

@@ -136,3 +136,42 @@ def try_batch(shape, style, count, *settings):
     check_batch("issued", "ordinary", "out")
     assert run_on([], *settings[0], "again", "--issued", "out")[0] == exit_code
     assert filecmp.cmp("out", "again", shallow=False)
+
+
+def without_parent_or_date(line):
+    id, _, _, rest = line.split("\t", 3)
+    return f"{id}\t\t\t{rest}"
+
+
+# Makes the corrections in "in" to an issued file. They have to give "out", and this count.
+def check_count(issued, count):
+    command = [os.environ["PROGRAM"], "in", "-o", "again", "--issued", issued, "--corrections"]
+    stderr = subprocess.run(command, stderr=subprocess.PIPE, text=True).stderr
+    assert f"documents corrected: {count}\n" in stderr
+    assert filecmp.cmp("out", "again", shallow=False)
+
+
+# Issues three quarters of a collection, the last of them with no parents or dates. Then a batch
+# sends the second quarter again, corrects the third and adds the fourth.
+def try_corrections(shape, style, count, *settings):
+    print(f"corrections to {count} documents, {shape.__name__}, {style.__name__}", flush=True)
+    generate(shape, style, count)
+    lines = [line for line in open_bytewise("in") if line != "\n"][1:]
+    quarter = count // 4
+    right, batch = lines[2 * quarter : 3 * quarter], lines[quarter:]
+    wrong = [without_parent_or_date(line) for line in right]
+    run_on(lines[: 2 * quarter] + wrong, 256, 4, "issued")
+    options = ["--issued", "issued", "--corrections"]
+
+    for setting in settings:
+        exit_code, ordinary = run_on(lines, *setting, "ordinary")
+        assert run_on(batch + wrong[:1], *setting, "refused", *options)[0] == 2
+        out = "out" if setting == settings[0] else "again"
+        found, seconds = run_on(batch, *setting, out, *options)
+        assert found == exit_code and filecmp.cmp("out", out, shallow=False)
+        assert seconds < 6 * ordinary + 1
+
+    assert not os.path.exists("refused")
+    check_batch("issued", "ordinary", "out")
+    check_count("issued", sum(old != new for old, new in zip(wrong, right)))
+    check_count("out", 0)

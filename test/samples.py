@@ -87,6 +87,15 @@ class Varied:
         return f"{Varied.date(rng)}\t{pages}{title}{ending}"
 
 
+# Each line is nearly as long as 44M allows, and its ids take nearly all of it.
+class Longest:
+    def name(number):
+        return f"{number:x}".rjust(44 * 4096 // 2 - 10, "s")
+
+    def rest(number, is_early, rng):
+        return "\t1\tx\n"
+
+
 # Latin-1 has a character for each byte, in the same order.
 def open_bytewise(path, mode="r"):
     return open(path, mode, encoding="latin-1", newline="\n")
