@@ -19,6 +19,21 @@ pub table Clash | message: Str {
 // How many pages follow a document's `issued` ones once it's corrected to have `count`. The pages
 // up to `highest` all have owners already.
 pub fn added_pages(issued: PageRange, count: PageCount, highest: PageCount) -> PageCount {
+  require 1 <= issued.first <= issued.last <= highest
+
+  // It's refused just when an issued page would change hands.
+  spec last = issued.first - 1 + count
+  claim succeeds == every page in 1..=highest {
+    (issued.first <= page <= issued.last) == (issued.first <= page <= last)
+  }
+
+  // The added pages are all those of the document that are beyond the highest.
+  claim if succeeds {
+    every page: Int {
+      if page > highest { (issued.first <= page <= last) == (page <= highest + result) }
+    }
+  }
+
   added = PageCount.of(count - (issued.last - issued.first + 1)) else fail Clash.lost_page
   if added > 0 and issued.last < highest { fail Clash.taken_page }
   added

@@ -27,6 +27,8 @@ pub fn Collector.new(space: Space, worker: Size) -> Collector {
 }
 
 pub fn Collector.add(edit self, range: PageRange) {
+  claim @highest == max(old @highest, range.last)
+
   @highest = max(@highest, range.last)
   if @latest is some(latest) and joined(latest, range) is some(both) {
     @latest = both
