@@ -1,8 +1,7 @@
 # Notes
 
 ## Open questions about the spec
-- What should a correction do if it changes the page count of a document that has page numbers? Its pages are to start where they did, but fewer would take an issued page from it, and more would run into the next document's. Rules 4, 10 and 11 forbid both, so the batch is refused. Only the document with the highest issued page can grow, since that breaks none of them.
-- Should that document be able to grow while its ancestry is circular? It can, since its row has to span its page count, though standard error still says that it "gets no new pages".
+None.
 
 ## Rules that must always hold
 1. Every document that I hand in comes out exactly once, unchanged. If I correct it, it comes out as corrected.
@@ -30,7 +29,7 @@
 - Top-level documents are siblings of each other, and so are in date order.
 - Documents whose parent is missing are grouped by that parent's id, and are in date order within a group.
 - A document with 0 pages has a place and a depth, but no page numbers.
-- Empty lines and a byte-order mark are skipped, and CR LF is written as LF. A CR alone doesn't end a line. One that's inside the header refuses the input.
+- The header has to be the first line. A byte-order mark before it and empty lines after it are skipped, and CR LF is written as LF. A CR alone doesn't end a line. One that's inside the header refuses the input.
 - A document's line is a bad line if it has a CR with anything but more CRs after it. That takes the place of any other complaint about the line. It even does for a line that's too long, if the first byte after the CRs is within the limit. Extra CRs at the very end of a line are part of its text.
 - One bad line refuses the whole input, because leaving it out would change other documents' pages. The first 100 that are found are named, and the rest are counted.
 - A line may take 1/256 of `--memory` (1M by default), up to 1G. A longer one refuses the input, and is the only problem that's named. If it's refused for a CR instead, the lines after it are still checked, but a pipe is given up on after another 1G with no LF.
@@ -40,7 +39,7 @@
 - The last line needs no ending.
 - `--out` can't name the input file, even one that's given as `< FILE`. That can't be noticed through a pipe, or with `<> FILE`.
 - Rows may already be on standard output when one of the run's own checks fails.
-- Temporary files have no names, and vanish however the run ends. But a run that's killed, or that fails one of its own checks, leaves a hidden draft beside its `--out` file, which a later run removes.
+- Temporary files have no names, and vanish however the run ends. But a run that's killed, or that fails one of its own checks, leaves a hidden draft beside its `--out` file. A later run to that file removes it, unless it was written while another run was writing there too. Then it may stay until it's removed by hand.
 
 ### With `--issued FILE`
 - The collection is FILE's documents and the batch's. Only its page numbers differ from an ordinary run's. A row that has them in FILE keeps them, and the other documents are numbered in reading order, after FILE's highest page.
@@ -49,7 +48,7 @@
 - FILE's header has to be the four added columns and then exactly the batch's header. So an empty batch still needs its header.
 - A row is refused if its document would be a bad line in the input. It's also refused unless its page columns are both empty, or are numbers from 1 up, with no sign or leading zero, that span its page count.
 - A gap or an overlap in FILE's pages refuses the run. The lowest such page is named, and only if nothing else is wrong.
-- Only LF ends a line in FILE, so a CR before it is part of the text. Empty lines and a byte-order mark are skipped there too, and the last line needs no ending.
+- Only LF ends a line in FILE, so a CR before it is part of the text. A byte-order mark before the header and empty lines after it are skipped there too, and the last line needs no ending.
 - Neither a row's added columns nor its LF count towards the limit on a line, since an input's last line may fill the limit and have no ending. If FILE is a pipe, it's given up on after a row that's 1G over the limit.
 - The limits on documents and pages are the collection's, in which a document that's sent again counts once.
 - Both counts of documents with circular ancestry end "so it gets no new pages", where an ordinary run's end "so it has no pages".
@@ -60,7 +59,8 @@
 - It's refused without `--issued`.
 - A batch line with an issued document's id and any other text replaces that text, whole. Texts are compared byte by byte, so `7` pages in place of `007` is a correction.
 - A corrected document's pages start where they did. One that had no page numbers may have any page count, and is numbered like a new document.
-- A correction is refused if it lowers the page count of a document that has page numbers, or raises that of one whose pages aren't FILE's highest. Both lines are named, among the repeated ids.
-- If the document with FILE's highest page grows, its added pages are the first of the `new pages`, and other documents are numbered after them.
+- A correction is refused if it lowers the page count of a document that has page numbers, or raises that of one whose pages aren't FILE's highest, since an issued page would change hands. Both lines are named, among the repeated ids.
+- The document with FILE's highest page may grow. Its added pages are the first of the `new pages`, and other documents are numbered after them.
+- It may grow even while its ancestry is circular, since its row has to span its page count. Standard error then still says that it "gets no new pages".
 - The limit on pages counts a corrected document by its new line.
 - `documents corrected: N` follows the line on new pages. A run that's refused doesn't say it.
