@@ -643,3 +643,17 @@ test "the oddest corrections change nothing when they're made again" with scenar
     expect read_file("out") == again.stdout and again.exit_code == first.exit_code
   })
 }
+
+// Files that are cut short.
+
+const cut_short = "the line doesn't end in LF, so the file may be cut short"
+
+test "an issued file or a batch of corrections that ends in mid-line is refused" with scenarios {
+  with_tool(() => {
+    issued = output_of(["0,,,ok,inbox,,,0,Inbox", "1,1,3,ok,offer,inbox,2024-03-01,3,Offer"])
+    expect add_batch(issued.trim_suffix("er\n"), "memo,inbox,2024-03-05,2,Memo\n")
+      == refused(["issued line 3: {cut_short}"])
+    expect correct(one_thread, "reply,inbox,2024-03-02,1,Re: Of")
+      == refused(["line 2: {cut_short}"])
+  })
+}
