@@ -675,3 +675,51 @@ test "whichever call fails as corrections are made, several workers make them al
     check_writing(order, "{input.Form.issued.header_start}\n{rows.replace(",", "\t")}")
   }
 }
+
+// Files that are cut short.
+
+// A file that ends just after an LF has to give a row for each of its documents. Any other has to
+// be refused, with its last line named.
+fn check_every_cut<E>(
+  whole: Str,
+  form: input.Form,
+  run: fn(Input) -> ReadingOrder fails E | BadInput,
+) {
+  for size in 1..=whole.size {
+    text = whole.bytes[..size]
+    lines = text.split('\n').list()
+    order = run(input.of_bytes(text, form)) catch BadInput(bad) {
+      expect not text.ends_with("\n")
+      expect bad.listed.any(line => line.form == form and line.line_number == lines.size)
+      continue
+    }
+
+    expect text.ends_with("\n")
+    expect order.write(_ => {}).of(:ok) == lines[1..].count(line => not line.trim().is_empty())
+  }
+}
+
+// A row with a long status is read in its own way.
+test "an issued file that's cut anywhere but just after an LF is refused" {
+  set_time_limit(120s)
+  header = "{document.columns}\ttitle\n"
+  rows = "0,1,12,ok,a,,,12,Export\r\n\n0,,,{"s".repeat(each(2, 900))},b,,,0,Box\n0,,,ok,c,,,0\n"
+  may_correct = each(false, true)
+  check_every_cut(
+    "\u{feff}{document.added_columns}{header}{rows.replace(",", "\t")}",
+    :issued,
+    file => arrange_both(small_space(), file, input.of_bytes(header), may_correct),
+  )
+}
+
+test "so is a batch of corrections" {
+  set_time_limit(120s)
+  header = "{document.columns}\ttitle"
+  file = input.of_bytes("{document.added_columns}{header}\n", :issued)
+  lines = "\na,,,12,Export\n\n{List.filled_by(20, id => "{id},a,,10,Title\n").join("")}"
+  check_every_cut(
+    header + lines.replace(",", "\t").replace("\n", each("\n", "\r\n")),
+    :plain,
+    batch => arrange_both(small_space(), file, batch, may_correct: true),
+  )
+}
