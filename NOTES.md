@@ -18,6 +18,7 @@ None.
 12. The issued file and the batch may both have millions of documents, within the same memory bound. Adding a batch takes at most a few times as long as an ordinary run on the collection, and runs without `--issued` are no slower for it. Nor are runs without `--corrections` any slower for that option.
 13. A correction changes the text of its own document, and of no other.
 14. Running the same batch again on the result gives the same bytes, and corrects nothing.
+15. An issued file that's cut anywhere but just after an LF is refused.
 
 ## Other rules
 - A document whose parent is missing heads a family of its own. That family gets pages, after all the complete families.
@@ -36,7 +37,7 @@ None.
 - Input with 2^31 documents or more, or 2^63 pages or more in all, is refused.
 - An input file is read twice, and refused with exit code 2 if it changes. That includes having grown by the time the reading ends. A named file of up to 1/256 of `--memory`, and at most 128K, is read just once, and is refused if its size changes meanwhile.
 - A pipe is read once, to wherever it ends. So is standard input that's open for writing too (`<> FILE`), or that's been partly read.
-- The last line needs no ending.
+- The input's last line needs no ending, unless there's `--corrections`.
 - `--out` can't name the input file, even one that's given as `< FILE`. That can't be noticed through a pipe, or with `<> FILE`.
 - Rows may already be on standard output when one of the run's own checks fails.
 - Temporary files have no names, and vanish however the run ends. But a run that's killed, or that fails one of its own checks, leaves a hidden draft beside its `--out` file. A later run to that file removes it, unless it was written while another run was writing there too. Then it may stay until it's removed by hand.
@@ -48,7 +49,8 @@ None.
 - FILE's header has to be the four added columns and then exactly the batch's header. So an empty batch still needs its header.
 - A row is refused if its document would be a bad line in the input. It's also refused unless its page columns are both empty, or are numbers from 1 up, with no sign or leading zero, that span its page count.
 - A gap or an overlap in FILE's pages refuses the run. The lowest such page is named, and only if nothing else is wrong.
-- Only LF ends a line in FILE, so a CR before it is part of the text. A byte-order mark before the header and empty lines after it are skipped there too, and the last line needs no ending.
+- Only LF ends a line in FILE, so a CR before it is part of the text. A byte-order mark before the header and empty lines after it are skipped there too.
+- FILE has to end in LF, even if it's only a header. Otherwise its last line is a bad line, and unless it's bad for another reason, the message says that the file may be cut short. Like any bad line, it isn't compared with others for a repeated id.
 - Neither a row's added columns nor its LF count towards the limit on a line, since an input's last line may fill the limit and have no ending. If FILE is a pipe, it's given up on after a row that's 1G over the limit.
 - The limits on documents and pages are the collection's, in which a document that's sent again counts once.
 - Both counts of documents with circular ancestry end "so it gets no new pages", where an ordinary run's end "so it has no pages".
@@ -57,6 +59,7 @@ None.
 
 ### With `--corrections`
 - It's refused without `--issued`.
+- The batch has to end in LF, by the same rule as FILE. If it's only a header with no LF, and FILE's header differs, both are named.
 - A batch line with an issued document's id and any other text replaces that text, whole. Texts are compared byte by byte, so `7` pages in place of `007` is a correction.
 - A corrected document's pages start where they did. One that had no page numbers may have any page count, and is numbered like a new document.
 - A correction is refused if it lowers the page count of a document that has page numbers, or raises that of one whose pages aren't FILE's highest, since an issued page would change hands. Both lines are named, among the repeated ids.

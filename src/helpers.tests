@@ -14,6 +14,9 @@ pub fn input_of(lines: [Str]) -> Input {
   input.of_bytes("id,parent,date,pages\n{lines.join("\n")}".replace(",", "\t"))
 }
 
+// The same with a last LF, which a batch of corrections needs.
+pub fn ended_input_of(lines: [Str]) -> Input { input_of([lines.join("\n"), ""]) }
+
 // Tries every size of id up to 300, and a few up to the longest that the default memory allows.
 pub fn each_id_size() -> Size {
   sizes = List<Size>.filled_by(300, index => index + 1) + [1000, 70_000, 1 << 20]
@@ -42,6 +45,6 @@ pub fn rows_of(space: Space, source: Input, again: Input) -> Rows {
 
 // The issued file with these rows after its header. Their columns are separated by commas.
 pub fn issued_of(rows: [Str]) -> Input {
-  text = "depth,first_page,last_page,status,id,parent,date,pages\n{rows.join("\n")}"
+  text = "depth,first_page,last_page,status,id,parent,date,pages\n{rows.join("\n")}\n"
   input.of_bytes(text.replace(",", "\t"), :issued)
 }

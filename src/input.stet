@@ -133,6 +133,9 @@ pub fn without_ending(line: [u8]) -> [u8] {
   line.strip_suffix("\r\n") else line.strip_suffix("\n") else line
 }
 
+// Whether the last of these lines has no LF, as when a file is cut short.
+pub fn lacks_feed(text: [u8]) -> Bool { not text.is_empty() and not text.ends_with("\n") }
+
 // Whether a CR has anything but more CRs after it on its line. What follows may be a document.
 pub simd fn has_inner_cr(text: [u8]) -> Bool {
   claim result == any later in 0..text.size { follows_cr(text, later) }

@@ -88,14 +88,15 @@ pub fn read_rows(space: Space, file: Input, from: Size, to: Size, edit piece: Pi
 const kept_column_bytes = 20
 
 // The added columns may be of any length, so this keeps just the start of each. It keeps enough of
-// the line to show whether that's too long.
+// the line to show whether that's too long, and if it isn't, its LF.
 fn read_long_row(space: Space, file: Input, start: Size, seed: u64) -> (List<u8>, u64) {
   var row = List<u8>(), checksum = seed, part = Piece {}, tabs = 0, room = kept_column_bytes
   for at in start..file.size by input.piece_bytes(space) {
     file.read_exactly(at, input.piece_bytes(space), edit part)
     checksum = input.checksum(part.text(), checksum)
     for byte in part.text() {
-      if byte == '\n' or (tabs == 4 and room == 0) { return (row, checksum) }
+      if byte == '\n' { return (row + [byte], checksum) }
+      if tabs == 4 and room == 0 { return (row, checksum) }
       if byte == '\t' and tabs < 4 {
         row.push(byte)
         tabs += 1

@@ -634,7 +634,7 @@ test "a bad line, a repeated id or --corrections by itself is refused" with scen
 test "the oddest corrections change nothing when they're made again" with scenarios {
   with_tool(() => {
     write_file("issued.tsv", out_header + tabbed("0,1,7,ok,a,,,7\n0,8,8,ok,b,,,1\n"))
-    longest = "b\t{each("a", "b")}\t\t2\t".pad_end(4095, 'x') + each("x", "\r", "\n")
+    longest = "b\t{each("a", "b")}\t\t2\t".pad_end(4093, 'x') + each("xx\n", "x\r\n", "\r\r\n")
     write_file("in", "\u{feff}{header}a\t\t\t007\t\r\r\r\n\n{longest}")
     first = run_command("in -m 1M --issued issued.tsv --corrections -o out")
     again = run_command("in -m 1M --issued out --corrections")

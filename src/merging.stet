@@ -38,10 +38,12 @@ pub fn merge(space: Space, file: Input, batch: Input, may_correct: Bool = false)
   var piece = Piece {}
   header_checksum = read_piece(space, file, 0, 1, edit piece)
   if not issued.is_header(piece.text().cut('\n').0, header) { fail Refused {} }
+  if input.lacks_feed(piece.text()) { fail Refused {} }
+  if may_correct and input.lacks_feed(opening.text()) { fail Refused {} }
 
   (ranges, seed) = (links.hash_ranges(space, file.size + batch.size), Seed.random())
   (rows, issued_ranges, highest, rows_checksum) = deal_rows(space, file, ranges, seed)
-  (lines, lines_checksum) = deal_lines(space, batch, ranges, seed)
+  (lines, lines_checksum) = deal_lines(space, batch, ranges, seed, may_correct)
   deals = [rows, lines]
   shares = crew.run(space, ranges.count, worker => {
     merge_buckets(space, worker, header, deals, may_correct, highest)
@@ -105,6 +107,7 @@ fn deal_rows(
   dealt = crew.run(space, pieces_in(space, file), worker => {
     var dealer = dealer_for(space, worker, ranges, file), collector = Collector(space, worker)
     checksum = each_piece(space, file, piece => {
+      if input.lacks_feed(piece.text()) { fail Refused {} }
       add_rows(space, edit dealer, edit collector, seed, piece)
     })
 
@@ -143,12 +146,19 @@ simd fn add_rows(
 }
 
 // Returns the batch's records, and the checksum of its lines.
-fn deal_lines(space: Space, batch: Input, ranges: Ranges, seed: Seed) -> (Deal, u64) {
+fn deal_lines(
+  space: Space,
+  batch: Input,
+  ranges: Ranges,
+  seed: Seed,
+  may_correct: Bool,
+) -> (Deal, u64) {
   dealt = crew.run(space, pieces_in(space, batch), worker => {
     var dealer = dealer_for(space, worker, ranges, batch), lines = Lines()
     checksum = each_piece(space, batch, piece => {
       lines.find(piece)
       if batch.has_bad_line(space, piece, lines) { fail Refused {} }
+      if may_correct and input.lacks_feed(piece.text()) { fail Refused {} }
       add_lines(edit dealer, seed, piece.buffer, lines.found())
     })
 

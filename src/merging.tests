@@ -1,7 +1,7 @@
 import io
 import system { FakeDisk }
 import ./crew { JobList }
-import ./helpers { input_of, issued_of, small_space }
+import ./helpers { ended_input_of, input_of, issued_of, small_space }
 import ./spool { Scratch, Store }
 
 with Fs, Disk, FileInfo, FileControl = FakeDisk.new()
@@ -12,7 +12,7 @@ fn merged_lines(rows: [Str], lines: [Str]) -> List<Text> {
 }
 
 fn corrected_lines(rows: [Str], lines: [Str]) -> (List<Text>, Corrections) {
-  merged = merge(small_space(), issued_of(rows), input_of(lines), may_correct: true)
+  merged = merge(small_space(), issued_of(rows), ended_input_of(lines), may_correct: true)
   (lines_in(merged.collection), merged.corrected)
 }
 
@@ -50,7 +50,7 @@ test "any other repeat of an id is refused" {
 test "a correction takes the place of its document's whole line, and keeps its mark" {
   rows: [Str] = ["0,1,1,ok,a,,,1,A", "0,2,2,ok,aa,,,1,A", "0,3,3,ok,b,,,1,A"]
   other = each("a,,,1,B", "a,,,1,A,", "a,,,1,A,7", "a,,,01,A", "a,,,1", "a,,,1,A\r", "a,b,,1,")
-  expect corrected_lines(rows, ["b,,,1,A", "c,,,1,A", other])
+  expect corrected_lines(rows, ["b,,,1,A", "c,,,1,A", "{other}\r"])
     == (["{other},1", "aa,,,1,A,2", "b,,,1,A,3", "c,,,1,A,"], Corrections { count: 1 })
 }
 

@@ -2,7 +2,7 @@ import io
 import random
 import system { FakeDisk }
 import ./crew { JobList, Jobs }
-import ./helpers { each_id_size, ids_with, input_of, issued_of, small_space }
+import ./helpers { each_id_size, ended_input_of, ids_with, input_of, issued_of, small_space }
 import ./refusal { BadInput, BadLine, only_problem }
 import ./spool { Scratch, Store }
 
@@ -365,7 +365,8 @@ fn with_batch(rows: [Text], lines: [Text]) -> (List<Text>, PageRange?) {
 
 fn run_batch(rows: [Text], lines: [Text], may_correct: Bool) -> (List<Text>, Tally) {
   var out = List<u8>()
-  (file, batch) = (issued_of(rows.map(row => row[..])), input_of(lines.map(line => line[..])))
+  (file, given) = (issued_of(rows.map(row => row[..])), lines.map(line => line[..]))
+  batch = if may_correct { ended_input_of(given) } else { input_of(given) }
   tally = arrange_both(small_space(), file, batch, may_correct).write(bytes => out.extend(bytes))
   text = out.utf8_lossy().replace("\t", ",")
   written = text.trim_suffix("\n").split('\n').list()[1..].map(line => copy line)
@@ -661,8 +662,10 @@ test "however one byte of a correction or its row is spoiled, it's refused or th
 test "whichever call fails as corrections are made, several workers make them all, or fail" {
   set_time_limit(120s)
   space = Space { ..cramped, memory: 10_000 }
-  (file, batch) =
-    (issued_of(["0,1,1,ok,a,,,1", "0,2,3,,b,c,,2"]), input_of(["a,,,1,A", "b,a,,3", "c,a,,1"]))
+  (file, batch) = (
+    issued_of(["0,1,1,ok,a,,,1", "0,2,3,,b,c,,2"]),
+    ended_input_of(["a,,,1,A", "b,a,,3", "c,a,,1"]),
+  )
   rows = "0,1,1,ok,a,,,1,A\n1,2,4,ok,b,a,,3\n1,5,5,ok,c,a,,1\n"
   with Scratch = Store(space, 0) {
     order = simulate(

@@ -18,6 +18,7 @@ pub type Problem =
   | other_header
   | cr_endings
   | inner_cr
+  | cut_short
   | mistake(Mistake)
   | flaw(Flaw)
   | repeated_id(first_line: Int)
@@ -34,6 +35,7 @@ pub fn Problem.message(self, form: Form = :plain) -> Text {
     :other_header => "expected depth, first_page, last_page and status, and then the input's header"
     :cr_endings => "the lines end in CR alone, and have to end in LF or CR LF"
     :inner_cr => "the line has a CR inside it, and lines have to end in LF or CR LF"
+    :cut_short => "the line doesn't end in LF, so the file may be cut short"
     :mistake(mistake) => mistake.message
     :flaw(flaw) => flaw.message
     :repeated_id(first_line) => "{line_name(first_line, form)} has the same id"
@@ -102,7 +104,7 @@ pub fn explain(shared: Space, source: Input) -> BadInput {
 // Adds each document's id to the sort, with its line number.
 fn read_ids(space: Space, source: Input, edit ids: text_sort.Sorter, edit bad: BadInput) {
   var count = Count {}
-  each_document(space, source, edit bad, (line_number, _, parsed) => {
+  each_document(space, source, needs_feed: false, edit bad, (line_number, _, parsed) => {
     count.add(parsed.pages, line_number, :plain)
     ids.add(parsed.id, u64(line_number).le_bytes())
   })
@@ -117,10 +119,12 @@ fn Count.add(edit self, pages: PageCount, line_number: Int, form: Form) {
   @pages = @pages.checked_add(pages) else fail only_problem(line_number, :too_many_pages, form)
 }
 
-// Calls `visit` with the number, the text and the document of each line that isn't bad.
+// Calls `visit` with the number, the text and the document of each line that isn't bad. With
+// `needs_feed`, a last line that has no LF is bad.
 fn each_document<E>(
   space: Space,
   source: Input,
+  needs_feed: Bool,
   edit bad: BadInput,
   visit: fn(Int, [u8], Document) fails E,
 ) {
@@ -145,9 +149,10 @@ fn each_document<E>(
         fail only_problem(line_number, :long_line(max_bytes: space.max_line_bytes()))
       }
 
-      line = input.without_ending(whole)
+      (line, is_cut) = (input.without_ending(whole), needs_feed and input.lacks_feed(whole))
       if line_number == 1 {
         if not document.is_header(input.without_mark(line)) { fail only_problem(1, :no_header) }
+        if is_cut { bad.add(1, :cut_short) }
         continue
       }
 
@@ -157,7 +162,7 @@ fn each_document<E>(
         continue
       }
 
-      visit(line_number, line, parsed)
+      if is_cut { bad.add(line_number, :cut_short) } else { visit(line_number, line, parsed) }
     }
   }
 
@@ -173,8 +178,18 @@ pub fn explain_both(
   may_correct: Bool = false,
 ) -> BadInput {
   space = Space { ..shared, workers: 1 }
-  (header, _) = links.read_header(space, batch) catch Refused(_) { return explain(space, batch) }
-  bad = find_in_both(space, file, batch, header, may_correct) catch BadInput(only) { return only }
+  (header, opening) = links.read_header(space, batch) catch Refused(_) {
+    return explain(space, batch)
+  }
+
+  bad = find_in_both(space, file, batch, header, may_correct) catch BadInput(only) {
+    // A cut in the batch's header may be why the two differ.
+    is_cut = may_correct and input.lacks_feed(opening.text())
+    var named = copy only
+    if is_cut and only == only_problem(1, :other_header, :issued) { named.add(1, :cut_short) }
+    return named
+  }
+
   if bad.count == 0 { fail input.either_changed(file, batch) }
   bad
 }
@@ -197,7 +212,7 @@ fn find_in_both(
     ids.add(parsed.id, entry.encode())
   })
 
-  each_document(space, batch, edit bad, (line_number, line, parsed) => {
+  each_document(space, batch, needs_feed: may_correct, edit bad, (line_number, line, parsed) => {
     ids.add(parsed.id, Entry { line_number, form: :plain, rest: line[parsed.id.size..] }.encode())
   })
 
@@ -309,19 +324,25 @@ fn each_row<E>(
     _ = issued.read_rows(space, file, from, from + size, edit piece)
     for whole in piece.text().split_inclusive('\n') {
       line_number += 1
-      text = whole.cut('\n').0
-      if line_number == 1 and not issued.is_header(text, header) {
-        fail only_problem(1, :other_header, :issued)
+      (text, is_cut) = (whole.cut('\n').0, input.lacks_feed(whole))
+      if line_number == 1 {
+        if not issued.is_header(text, header) { fail only_problem(1, :other_header, :issued) }
+        if is_cut { bad.add(1, :cut_short, :issued) }
+        continue
       }
 
-      if line_number == 1 or text.is_empty() { continue }
+      if text.is_empty() { continue }
       (line, parsed, range) = parse_row(space, text) catch problem {
         if problem is :long_line(_) { fail only_problem(line_number, problem, :issued) }
         bad.add(line_number, problem, :issued)
         continue
       }
 
-      visit(line_number, line, parsed, range)
+      if is_cut {
+        bad.add(line_number, :cut_short, :issued)
+      } else {
+        visit(line_number, line, parsed, range)
+      }
     }
   }
 

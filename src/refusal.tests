@@ -1,6 +1,6 @@
 import io
 import system { FakeDisk }
-import ./helpers { input_of, issued_of, small_space }
+import ./helpers { ended_input_of, input_of, issued_of, small_space }
 
 with Fs, Disk, FileInfo, FileControl = FakeDisk.new()
 
@@ -59,7 +59,8 @@ test "an input that has no problem the second time must have changed" {
 }
 
 fn messages_of(rows: [Str], lines: [Str], may_correct: Bool = false) -> List<Text> {
-  bad = explain_both(small_space(), issued_of(rows), input_of(lines), may_correct)
+  batch = if may_correct { ended_input_of(lines) } else { input_of(lines) }
+  bad = explain_both(small_space(), issued_of(rows), batch, may_correct)
   bad.listed.map(line => line.message())
 }
 
@@ -144,4 +145,35 @@ test "the limit on pages counts a corrected document by its new line" {
   expect messages_of([large, small], ["b,,,1"], may_correct: true) == ["issued line 3: {too_many}"]
   expect messages_of([small, ",,,,a,a,,1"], ["b,,,{most}"], may_correct: true)
     == ["line 2: {too_many}"]
+}
+
+// Both texts go on from their headers' last names, and have commas for tabs.
+fn messages_of_texts(file: Str, batch: Str, may_correct: Bool = true) -> List<Text> {
+  explain_both(
+    small_space(),
+    input.of_bytes(Form.issued.header_start + file.replace(",", "\t"), :issued),
+    input.of_bytes(document.columns + batch.replace(",", "\t")),
+    may_correct,
+  ).listed.map(line => line.message())
+}
+
+test "a last line with no LF is a bad line among others, and isn't taken for a repeat" {
+  (cut, few) = (Problem.cut_short.message(), Mistake.few_columns.message)
+  row = "0,1,12,{"s".repeat(each(2, 999))},a,,,12"
+  expect messages_of_texts("\n{row}\n{row}", "\nx\na,,,1")
+    == ["issued line 3: {cut}", "line 2: {few}", "line 3: {cut}"]
+  expect messages_of_texts("", "") == ["issued line 1: {cut}", "line 1: {cut}"]
+  expect messages_of_texts("", "\nx\na,,,1", may_correct: false)
+    == ["issued line 1: {cut}", "line 2: {few}"]
+}
+
+test "a last line with no LF that's bad for another reason is named for that" {
+  expect messages_of_texts("\n0,1,12,ok,a,,,1", "\na,,")
+    == ["issued line 2: {Flaw.wrong_span.message}", "line 2: {Mistake.few_columns.message}"]
+
+  other_header = "issued line 1: {Problem.other_header.message()}"
+  expect messages_of_texts(",ti", ",title\n") == [other_header]
+  expect messages_of_texts(",title\n", ",ti", may_correct: false) == [other_header]
+  expect messages_of_texts(",title\n", ",ti")
+    == [other_header, "line 1: {Problem.cut_short.message()}"]
 }
