@@ -657,3 +657,21 @@ test "an issued file or a batch of corrections that ends in mid-line is refused"
       == refused(["line 2: {cut_short}"])
   })
 }
+
+// Outputs that are there already.
+
+test "an old command doesn't replace a newer output" with scenarios {
+  with_tool(() => {
+    write_file("older.tsv", first_issue)
+    write_file("newer.tsv", second_issue)
+    batch = titled_header + tabbed("note,inbox,2024-03-05,2,Note\n")
+    expect run_command("--issued older.tsv -o newer.tsv", input: batch) == CommandResult {
+      exit_code: 2,
+      stderr: messages([
+        "--out would replace a file that isn't empty, so choose a new name (see --help)",
+      ]),
+    }
+
+    expect read_file("newer.tsv") == second_issue
+  })
+}
