@@ -19,6 +19,7 @@ None.
 13. A correction changes the text of its own document, and of no other.
 14. Running the same batch again on the result gives the same bytes, and corrects nothing.
 15. An issued file that's cut anywhere but just after an LF is refused.
+16. A run with `--issued` never replaces an output that was there when it started.
 
 ## Other rules
 - A document whose parent is missing heads a family of its own. That family gets pages, after all the complete families.
@@ -56,6 +57,8 @@ None.
 - Both counts of documents with circular ancestry end "so it gets no new pages", where an ordinary run's end "so it has no pages".
 - FILE's bad lines are listed before the batch's, and then the repeated ids of both.
 - FILE is read twice, or just once, by the rules for the input, and is refused if it changes. `--out` can't name it.
+- `--out` is refused if it leads to a file with anything in it, even the bytes that would be written. That's looked at once, before anything is read.
+- Standard output and standard error are written to wherever they've been sent, if `--out` names one (as `/dev/stdout`, `/dev/fd/1` or `/proc/self/fd/1` does) or is a link straight to such a name. Any other link counts as the file that it leads to.
 
 ### With `--corrections`
 - It's refused without `--issued`.

@@ -5,6 +5,7 @@
 import cli
 import cores
 import file_changes
+import file_details
 import io
 import settings
 import system
@@ -141,17 +142,44 @@ fn replaced_by(out: Path, given: Path?, issued: Path?) -> Form? {
   if issued is some(file) and io.is_same_file(file, out) { :issued } else { none }
 }
 
+const standard_streams: List<Text> = [
+  "/dev/stdout", "/dev/fd/1", "/proc/self/fd/1", "/dev/stderr", "/dev/fd/2", "/proc/self/fd/2",
+]
+
+// Whether it's one of those, or a link straight to one.
+fn is_standard_stream(path: Path) -> Bool {
+  if standard_streams.has(path.display()) { return true }
+  target = file_details.link_target(path) catch _ { return false }
+  standard_streams.has(target.utf8_lossy())
+}
+
+// A standard stream isn't replaced, even if it's been sent to a file that has something in it.
+fn is_occupied(out: Path) -> Bool {
+  found = io.stat(out) else return false
+  found.kind == :file and found.size > 0 and not is_standard_stream(out)
+}
+
+// Why the output can't go here, if it can't. With `--issued`, any file may be a later output, and
+// so the only record of some pages.
+fn objection_to(out: Path, given: Path?, issued: Path?) -> Text? {
+  replaced = replaced_by(out, given, issued)
+  if issued is not none and is_occupied(out) {
+    title = replaced?.title else "a file that isn't empty"
+    return "--out would replace {title}, so choose a new name"
+  }
+
+  replaced.map(form => "--out would replace {form.title}")
+}
+
 fn main() -> u8 {
   options = cli.read<Options>(program) catch e { return cli.report(e) }
   memory = parse_memory(options.memory)
     else return cli.report(cli.invalid(program, "--memory takes a size of 1M or more, such as 64M"))
   (given, issued, output) = (options.file?.path(), options.issued?.path(), options.out?.path())
   if output is some(to) {
-    replaced = replaced_by(to, given, issued) catch e { return report(input_is_refused, "{e}") }
-    if replaced is some(form) {
-      return cli.report(
-        cli.invalid(program, "--out would replace {system.unquoted_line(form.title)}")
-      )
+    objection = objection_to(to, given, issued) catch e { return report(input_is_refused, "{e}") }
+    if objection is some(message) {
+      return cli.report(cli.invalid(program, system.unquoted_line(message)))
     }
   }
 

@@ -197,11 +197,16 @@ test "wrong options and missing files are named" with scenarios {
 // The result of a run, and the output file after it.
 type Outcome = (CommandResult, Text?)
 
+// What the output file has before a run. With `--issued`, it can't have anything.
+fn old_output(command: Str) -> Text {
+  if command.contains("--issued") { "" } else { "old" }
+}
+
 // Runs a command on the file "in", and rewrites that in place before one of its file operations.
 // Returns none if it has fewer.
 fn outcome_of_edit(command: Str, before: Str, after: Str, operation: Int) -> Outcome? {
   write_file("in", before)
-  write_file("out", "old")
+  write_file("out", old_output(command))
   (result, edited) = sim.pause_at_file_operation(
     operation,
     1m,
@@ -306,9 +311,9 @@ test "late documents are listed in their families, with pages after the issued" 
     stderr = messages(["new pages: 7 to 10", one_stray])
     expect run_command("--issued issued.tsv batch.tsv")
       == CommandResult { exit_code: 1, stdout: second_issue, stderr }
-    expect run_command("--issued issued.tsv batch.tsv -o out")
+    expect run_command("--issued issued.tsv batch.tsv -o new")
       == CommandResult { exit_code: 1, stderr }
-    expect read_file("out") == second_issue
+    expect read_file("new") == second_issue
   })
 }
 
@@ -408,15 +413,15 @@ test "issued pages that don't add up are refused" with scenarios {
 test "an issued file that's missing, has another header or is the output is refused"
     with scenarios {
   with_tool(() => {
-    expect run_command("in --issued x -o out") == CommandResult {
+    expect run_command("in --issued x -o new") == CommandResult {
       exit_code: 2,
       stderr: messages(["can't read the issued file: \"x\": no such file or folder"]),
     }
 
     write_file("issued.tsv", each(first_issue, family, "", ordered.replace("\n", "\r\n")))
-    expect run_command("in --issued issued.tsv -o out")
+    expect run_command("in --issued issued.tsv -o new")
       == refused(["issued line 1: {refusal.Problem.other_header.message()}"])
-    expect read_file("out") == "old"
+    expect read_file("new") is none
 
     write_file("issued.tsv", ordered)
     result = run_command("in --issued issued.tsv -o ./issued.tsv")
@@ -432,7 +437,7 @@ fn refusals_of_edits(command: Str, title: Str, before: Str, after: Str) -> Int {
     (outcome_of_edit(command, before, before, 1), outcome_of_edit(command, after, after, 1))
   expect of_before?.0.exit_code == 0 and of_after?.0.exit_code == 0
   stderr = messages(["can't read {title}: \"in\": {io.error("in", :changed).reason}"])
-  as_changed: Outcome = (CommandResult { exit_code: 2, stderr }, "old")
+  as_changed: Outcome = (CommandResult { exit_code: 2, stderr }, old_output(command))
 
   var operation = 1, refusals = 0
   while outcome_of_edit(command, before, after, operation) is some(found) {
@@ -471,7 +476,8 @@ test "whatever fails as a batch is added, the output is the old one or the new o
   set_time_limit(120s)
   with_tool(() => {
     write_file("issued.tsv", run_command("", input: chain(1000)).stdout)
-    check_all_or_nothing("long --issued issued.tsv -o out -m 1M -T spill")
+    write_file("out", "")
+    check_all_or_nothing("long --issued issued.tsv -o {each("out", "new")} -m 1M -T spill")
   })
 }
 
@@ -636,11 +642,11 @@ test "the oddest corrections change nothing when they're made again" with scenar
     write_file("issued.tsv", out_header + tabbed("0,1,7,ok,a,,,7\n0,8,8,ok,b,,,1\n"))
     longest = "b\t{each("a", "b")}\t\t2\t".pad_end(4093, 'x') + each("xx\n", "x\r\n", "\r\r\n")
     write_file("in", "\u{feff}{header}a\t\t\t007\t\r\r\r\n\n{longest}")
-    first = run_command("in -m 1M --issued issued.tsv --corrections -o out")
-    again = run_command("in -m 1M --issued out --corrections")
+    first = run_command("in -m 1M --issued issued.tsv --corrections -o new")
+    again = run_command("in -m 1M --issued new --corrections")
     expect first.stderr.starts_with(messages(["new pages: 9 to 9", "documents corrected: 2"]))
     expect again.stderr.starts_with(messages(["no new pages", "documents corrected: 0"]))
-    expect read_file("out") == again.stdout and again.exit_code == first.exit_code
+    expect read_file("new") == again.stdout and again.exit_code == first.exit_code
   })
 }
 

@@ -46,12 +46,20 @@ def is_near(found, known):
     return abs(found - known) <= known / 10
 
 
+# With --issued, the program won't replace an output.
+def make_way_for(out):
+    if os.path.exists(out):
+        os.remove(out)
+
+
 # Runs the program on the file "in", and checks its memory. Returns its exit code, and its numbers
 # of reads and writes. Only Linux can measure those, or the memory.
 def run_within_memory(megabytes, cores, out, *options):
     os.makedirs("spill", exist_ok=True)
     command = [os.environ["PROGRAM"], "in", "-o", out, "-m", f"{megabytes}M", "-T", "spill"]
     command += options
+    if "--issued" in options:
+        make_way_for(out)
     if sys.platform != "linux":
         return subprocess.run(command, env=environment(cores)).returncode, None, None
 
@@ -146,6 +154,7 @@ def without_parent_or_date(line):
 # Makes the corrections in "in" to an issued file. They have to give "out", and this count.
 def check_count(issued, count):
     command = [os.environ["PROGRAM"], "in", "-o", "again", "--issued", issued, "--corrections"]
+    make_way_for("again")
     stderr = subprocess.run(command, stderr=subprocess.PIPE, text=True).stderr
     assert f"documents corrected: {count}\n" in stderr
     assert filecmp.cmp("out", "again", shallow=False)
