@@ -664,7 +664,7 @@ test "an issued file or a batch of corrections that ends in mid-line is refused"
   })
 }
 
-// Outputs that are there already.
+// Mistakes on the command line that would give cited pages away.
 
 test "an old command doesn't replace a newer output" with scenarios {
   with_tool(() => {
@@ -679,5 +679,17 @@ test "an old command doesn't replace a newer output" with scenarios {
     }
 
     expect read_file("newer.tsv") == second_issue
+  })
+}
+
+const issued_twice = "--issued can only be given once (see --help)"
+
+test "a second --issued doesn't take the place of the first" with scenarios {
+  with_tool(() => {
+    write_file("older.tsv", first_issue)
+    write_file("newer.tsv", second_issue)
+    batch = titled_header + tabbed("note,inbox,2024-03-05,2,Note\n")
+    expect run_command("--issued newer.tsv --issued older.tsv", input: batch)
+      == CommandResult { exit_code: 2, stderr: messages([issued_twice]) }
   })
 }
