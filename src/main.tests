@@ -693,3 +693,20 @@ test "a second --issued doesn't take the place of the first" with scenarios {
       == CommandResult { exit_code: 2, stderr: messages([issued_twice]) }
   })
 }
+
+test "however it's spelled, --issued is refused twice, and other options aren't" with scenarios {
+  set_time_limit(120s)
+  with_tool(() => {
+    for name in ["a", "b"] { write_file(name, ordered) }
+    write_file("--issued", family)
+    first = each("--issued a", "--issued=a")
+    second = each("", "--issued a", "--issued b", "--issued=b", "--issued=b --issued=a")
+    others = each("", "-m 1M -m 2M", "--corrections --corrections", "-o--issued=x -o -")
+    result = run_command("{others} {first} {others} {second} {each("in", "-- --issued")}".trim())
+    if second.is_empty() {
+      expect result is CommandResult { exit_code: 0, .. } and result.stdout == ordered
+    } else {
+      expect result == CommandResult { exit_code: 2, stderr: messages([issued_twice]) }
+    }
+  })
+}
