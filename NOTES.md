@@ -44,6 +44,7 @@ None.
 - Temporary files have no names, and vanish however the run ends. But a run that's killed, or that fails one of its own checks, leaves a hidden draft beside its `--out` file. A later run to that file removes it, unless it was written while another run was writing there too. Then it may stay until it's removed by hand.
 
 ### With `--issued FILE`
+- It's refused if it's given more than once, even for the same file. Any other option that's repeated has its last value.
 - The collection is FILE's documents and the batch's. Only its page numbers differ from an ordinary run's. A row that has them in FILE keeps them, and the other documents are numbered in reading order, after FILE's highest page.
 - FILE's row order, depths and statuses are ignored, whatever they hold. A row with empty page columns is numbered like a new document.
 - A batch line with exactly the text of an issued document is that document. The same id with any other text refuses the run, unless there's `--corrections`. An id that's repeated within either file always does, even on a line that's sent again.

@@ -44,6 +44,14 @@ Options is cli.Cli {
   temp_dir as "-T --temp-dir FOLDER"
 }
 
+// Counts the uses of a long option, in arguments that `cli.read` has accepted. That keeps only the
+// last value, and with a List field its help would say that the option can be repeated.
+fn times_given(option: Str) -> Size {
+  arguments = Env.args()
+  end = arguments.find_where(argument => argument == "--") else arguments.size
+  arguments[..end].count(argument => argument.cut('=').0 == option)
+}
+
 fn parse_memory(text: Str) -> Size? {
   bytes = try settings.SizeBase.binary.parse_size(text)
   if bytes < min_memory { none } else { Size.of(bytes) }
@@ -173,6 +181,10 @@ fn objection_to(out: Path, given: Path?, issued: Path?) -> Text? {
 
 fn main() -> u8 {
   options = cli.read<Options>(program) catch e { return cli.report(e) }
+  if times_given("--issued") > 1 {
+    return cli.report(cli.invalid(program, "--issued can only be given once"))
+  }
+
   memory = parse_memory(options.memory)
     else return cli.report(cli.invalid(program, "--memory takes a size of 1M or more, such as 64M"))
   (given, issued, output) = (options.file?.path(), options.issued?.path(), options.out?.path())
