@@ -710,3 +710,28 @@ test "however it's spelled, --issued is refused twice, and other options aren't"
     }
   })
 }
+
+// Lines with more columns than their header.
+
+test "two exports that are joined in mid-line don't hide a document" with scenarios {
+  with_tool(() => {
+    expect run_command("", input: titled_header + tabbed("top,,,0,Inbox\na,,,1,Memob,,,2,Scan\n"))
+      == refused(["line 3: the line has more columns than the header"])
+  })
+}
+
+test "an issued row may have more columns, and a batch's line fewer or no ending" with scenarios {
+  with_tool(() => {
+    (inbox, offer) = ("0,,,ok,inbox,,,0,Inbox", "1,1,3,ok,offer,inbox,2024-03-01,3,Offer,of sale")
+    expect add_batch(output_of([inbox, offer]), "memo,inbox,2024-02-05,2\nscan,offer,,1,Scan")
+      == CommandResult {
+        stdout: output_of([
+          inbox,
+          "1,4,5,ok,memo,inbox,2024-02-05,2",
+          offer,
+          "2,6,6,ok,scan,offer,,1,Scan",
+        ]),
+        stderr: messages(["new pages: 4 to 6"]),
+      }
+  })
+}
