@@ -726,3 +726,51 @@ test "so is a batch of corrections" {
     batch => arrange_both(small_space(), file, batch, may_correct: true),
   )
 }
+
+// Lines with more columns than their header.
+
+table Route   | may_correct: Bool {
+  alone       | false
+  as_batch    | false
+  corrections | true
+}
+
+// How many rows an input gets, by itself or added to an issued file that has none.
+fn Route.rows(self, header: Str, lines: Str) -> Size {
+  source = input.of_bytes("{header}\n{lines}")
+  file = input.of_bytes("{document.added_columns}{header}\n", :issued)
+  order = if self == :alone {
+    arrange(small_space(), source)
+  } else {
+    arrange_both(small_space(), file, source, @may_correct)
+  }
+
+  order.write(_ => {}).of(:ok)
+}
+
+test "whichever lines have lost their endings, each document gets a row or the input is refused" {
+  more_columns = each("", "\t", "\tt", "\tt\t\tu")
+  endings = [each("\n", ""), each("\n", ""), each("\r\n", ""), "\n"]
+  lines = List.filled_by(4, id => "{id}\t\t\t1{more_columns}{endings[id]}").join("")
+  rows = each(Route.all).rows(document.columns + more_columns, lines) catch BadInput(_) {
+    expect endings.has("")
+    return
+  }
+
+  expect rows == 4
+}
+
+test "a line is refused just when it has more columns than the header, wherever it is" {
+  set_time_limit(120s)
+  (named, filled) = (each(0..3), each(0..4))
+  var lines = List.filled_by(9, id => "{id}\t\t\t1{"\t".pad_end(33, 'x').repeat(min(named, 1))}")
+  index = each(0..9)
+  lines[index] = "a\t\t\t1" + each("\t", "\t".pad_end(19, 'x')).repeat(filled)
+  header = document.columns + each("\t", "\tname").repeat(named)
+  rows = each(Route.all).rows(header, lines.join("\n") + "\n") catch BadInput(bad) {
+    expect filled > named and bad.listed.map(line => line.line_number) == [index + 2]
+    return
+  }
+
+  expect filled <= named and rows == 9
+}
