@@ -33,6 +33,7 @@ None.
 - A document with 0 pages has a place and a depth, but no page numbers.
 - The header has to be the first line. A byte-order mark before it and empty lines after it are skipped, and CR LF is written as LF. A CR alone doesn't end a line. One that's inside the header refuses the input.
 - A document's line is a bad line if it has a CR with anything but more CRs after it. That takes the place of any other complaint about the line. It even does for a line that's too long, if the first byte after the CRs is within the limit. Extra CRs at the very end of a line are part of its text.
+- A line of the input that has more columns than its header is a bad line, even if the extra ones are empty. Only a CR inside it or its length is complained of first. It may have fewer, down to four.
 - One bad line refuses the whole input, because leaving it out would change other documents' pages. The first 100 that are found are named, and the rest are counted.
 - A line may take 1/256 of `--memory` (1M by default), up to 1G. A longer one refuses the input, and is the only problem that's named. If it's refused for a CR instead, the lines after it are still checked, but a pipe is given up on after another 1G with no LF.
 - Input with 2^31 documents or more, or 2^63 pages or more in all, is refused.
@@ -49,7 +50,7 @@ None.
 - FILE's row order, depths and statuses are ignored, whatever they hold. A row with empty page columns is numbered like a new document.
 - A batch line with exactly the text of an issued document is that document. The same id with any other text refuses the run, unless there's `--corrections`. An id that's repeated within either file always does, even on a line that's sent again.
 - FILE's header has to be the four added columns and then exactly the batch's header. So an empty batch still needs its header.
-- A row is refused if its document would be a bad line in the input. It's also refused unless its page columns are both empty, or are numbers from 1 up, with no sign or leading zero, that span its page count.
+- A row is refused if its document would be a bad line in the input, except that it may have more columns than the header, as older outputs do. A batch's line can't, even if it's that row's text. A row is also refused unless its page columns are both empty, or are numbers from 1 up, with no sign or leading zero, that span its page count.
 - A gap or an overlap in FILE's pages refuses the run. The lowest such page is named, and only if nothing else is wrong.
 - Only LF ends a line in FILE, so a CR before it is part of the text. A byte-order mark before the header and empty lines after it are skipped there too.
 - FILE has to end in LF, even if it's only a header. Otherwise its last line is a bad line, and unless it's bad for another reason, the message says that the file may be cut short. Like any bad line, it isn't compared with others for a repeated id.

@@ -35,6 +35,8 @@ pub fn runs_on(first_line: [u8]) -> Bool {
   first_line.starts_with(columns) and first_line.trim_end().has('\r')
 }
 
+pub fn column_count(line: [u8]) -> Size { 1 + line.count(byte => byte == '\t') }
+
 pub fn parse(line: [u8]) -> Document {
   (id, some(after_id)) = line.cut('\t') else fail Mistake.few_columns
   (parent, some(after_parent)) = after_id.cut('\t') else fail Mistake.few_columns

@@ -1,3 +1,4 @@
+import ./document
 import ./families { Families }
 import ./input { Input }
 import ./ledger { Totals }
@@ -9,9 +10,12 @@ import ./scratch { Space }
 // So small that a few documents spill to disk, and a line may have 64 bytes.
 pub fn small_space() -> Space { Space { folder: ".", memory: 1 << 14, workers: 2 } }
 
+// That of the files below, whose lines may have up to six columns.
+pub const wide_header = document.columns + "\ttitle\tnote"
+
 // The input with these lines after its header. Their columns are separated by commas.
 pub fn input_of(lines: [Str]) -> Input {
-  input.of_bytes("id,parent,date,pages\n{lines.join("\n")}".replace(",", "\t"))
+  input.of_bytes("{wide_header}\n{lines.join("\n")}".replace(",", "\t"))
 }
 
 // The same with a last LF, which a batch of corrections needs.
@@ -45,6 +49,6 @@ pub fn rows_of(space: Space, source: Input, again: Input) -> Rows {
 
 // The issued file with these rows after its header. Their columns are separated by commas.
 pub fn issued_of(rows: [Str]) -> Input {
-  text = "depth,first_page,last_page,status,id,parent,date,pages\n{rows.join("\n")}\n"
+  text = "{document.added_columns}{wide_header}\n{rows.join("\n")}\n"
   input.of_bytes(text.replace(",", "\t"), :issued)
 }

@@ -195,10 +195,35 @@ pub fn Input.max_line_bytes(self, space: Space) -> Size {
   space.max_line_bytes() + if @form == :merged { marks.max_bytes + 1 } else { 0 }
 }
 
-// Whether one of a piece's lines is too long, or has a CR inside it. Merged lines have been checked
-// already, and a mark may follow the CRs that end one's text.
-pub fn Input.has_bad_line(self, space: Space, piece: Piece, lines: Lines) -> Bool {
-  lines.longest > @max_line_bytes(space) or (@form != :merged and has_inner_cr(piece.text()))
+// Whether one of a piece's lines is too long, has a CR inside it, or has more than `columns`.
+// Merged lines have been checked already. Their mark is one more column, and may follow the CRs
+// that end a line's text.
+pub fn Input.has_bad_line(self, space: Space, columns: Size, piece: Piece, lines: Lines) -> Bool {
+  if lines.longest > @max_line_bytes(space) { return true }
+  @form != :merged
+    and (has_inner_cr(piece.text()) or most_columns(piece.buffer, lines.found()) > columns)
+}
+
+// The highest `document.column_count` of these lines, in a piece's buffer.
+simd fn most_columns(buffer: [u8], lines: [Line]) -> Size {
+  var most = 0
+  for line in lines {
+    var columns = 1
+    for at in Int(line.start)..line.end by 64 {
+      columns += places_of('\t', buffer, at, line.end).count_ones()
+    }
+
+    most = max(most, columns)
+  }
+
+  most
+}
+
+// Has a bit for each of the 64 places from `at` that's before `end`, and has this byte.
+inline fn places_of(byte: u8, buffer: [u8], at: Size, end: Size) -> u64 {
+  block = buffer[at..at + 64]
+  found = masks.bitmask_x64(k => block[k] == byte)
+  if end - at < 64 { found & ((u64(1) << (end - at)) - 1) } else { found }
 }
 
 // Whole lines, which are `buffer[start..end]`. `buffer[0]` is at offset `at` of the input.
@@ -282,9 +307,7 @@ simd fn find_feeds(buffer: [u8], start: Size, end: Size, edit feeds: List<u32>) 
   var count = 0
   for at in start..end by 64 {
     if feeds.size < count + 64 { feeds.grow_to(count + 1024, 0) }
-    block = buffer[at..at + 64]
-    var found = masks.bitmask_x64(k => block[k] == '\n')
-    if end - at < 64 { found &= (u64(1) << (end - at)) - 1 }
+    var found = places_of('\n', buffer, at, end)
 
     // Whether a block has none, one or two can't be predicted, so two are always stored.
     total = found.count_ones()

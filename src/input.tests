@@ -55,6 +55,17 @@ test "a line that's too long is cut short, but still shows as too long" {
   expect piece.buffer.size < 3000
 }
 
+// The tabs around the line aren't its own.
+test "a line's columns are all counted, however many blocks it spans" {
+  (start, size) = (each(0, 5), each(1..200))
+  for tab_at in 0..size {
+    var buffer = List.filled(start + size + padding_bytes, u8('\t'))
+    buffer[start..][..tab_at].fill('x')
+    line = Line { start: u32(start), end: u32(start + size) }
+    expect most_columns(buffer, [line, Line { start: 0, end: 1 }]) == 1 + size - tab_at
+  }
+}
+
 fn copy_of(text: Str, form: Form = :plain) -> Input {
   io.save("in", text)
   copy_stream(space(), io.reader("in"), form)

@@ -101,7 +101,7 @@ fn Totals.so_far(self) -> Totals { self }
 // Fails with `Refused` at the first sign of a problem. Repeated ids are left to the next pass.
 pub fn read(space: Space, source: Input) -> Links {
   (header, opening) = read_header(space, source)
-  body_at = opening.end
+  (body_at, columns) = (opening.end, document.column_count(header))
   ranges = hash_ranges(space, source.size)
   seed = Seed.random()
   piece_bytes = input.piece_bytes(space)
@@ -114,7 +114,7 @@ pub fn read(space: Space, source: Input) -> Links {
         from = body_at + job * piece_bytes
         source.read_lines(space, from, from + piece_bytes, edit piece)
         lines.find(piece)
-        if source.has_bad_line(space, piece, lines) { fail Refused {} }
+        if source.has_bad_line(space, columns, piece, lines) { fail Refused {} }
         first = Count.add_documents(lines.count)
         pages.grow_to(lines.count, 0)
         Count.add_pages(dealers.add_lines(seed, piece.buffer, lines.found(), first, edit pages))

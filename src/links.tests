@@ -1,6 +1,6 @@
 import system { FakeDisk }
 import ./crew { JobList }
-import ./helpers { input_of, small_space }
+import ./helpers { input_of, small_space, wide_header }
 import ./spool { Scratch, Store }
 
 with Fs, Disk, FileInfo, FileControl = FakeDisk.new()
@@ -33,7 +33,7 @@ test "in order of text, an id is followed by its children's links, by date and t
     ]),
   )
 
-  expect found.count == 6 and found.header == document.columns.bytes
+  expect found.count == 6 and found.header == wide_header.bytes
   expect records_of(found.top_level).map(record => record.1) == [1]
   family = records_of(found.by_parent).filter(record => record.0.starts_with(long))
   expect family.map(record => record.1) == [1 | is_id, 5, 4, 6, 3, 2]
@@ -54,7 +54,7 @@ test "the spans have every document's line, and none crosses into another range"
     expect input.checksum(text) == span.checksum
     if first == 0 {
       expect span.pages.is_empty()
-      expect text.utf8() == if span.at == 0 { "{document.columns}\n" } else { "\n" }
+      expect text.utf8() == if span.at == 0 { "{wide_header}\n" } else { "\n" }
       return
     }
 

@@ -223,7 +223,7 @@ test "a file that grows before any read of it is refused, even in mid-line" with
   with_tool(() => {
     command = each("in -m 1M", "in -m 1M -o out")
     title = "x".repeat(each(0, 3000))
-    early = header + tabbed("a,,,1,{title}\nb,,,1,{title}\n")
+    early = titled_header + tabbed("a,,,1,{title}\nb,,,1,{title}\n")
     whole = early + tabbed("late,,,120\n{each("", "later,,,1,{"x".repeat(900)}\n")}")
     part = whole[..each(0, early.size, early.size + 5, early.size + 9)]
     (of_part, of_whole) =
@@ -456,8 +456,8 @@ test "an issued file or a batch that changes during the run is refused" with sce
   with_tool(() => {
     (is_issued, size) = (each(true, false), each(1, 3000))
     (a, b) = (tabbed("a,,,1,{"x".repeat(size)}\n"), tabbed("b,,,1,{"x".repeat(size)}\n"))
-    (file, batch) = (out_header + "0\t1\t1\tok\t{a}0\t2\t2\tok\t{b}", header + a + b)
-    write_file("other", if is_issued { header } else { out_header })
+    (file, batch) = (titled_out_header + "0\t1\t1\tok\t{a}0\t2\t2\tok\t{b}", titled_header + a + b)
+    write_file("other", if is_issued { titled_header } else { titled_out_header })
     (command, title, before, late) = if is_issued {
       ("other --issued in -m 1M -o out", "the issued file", file, "0\t3\t3\tok\tc\t\t\t1\n")
     } else {
@@ -483,7 +483,7 @@ test "whatever fails as a batch is added, the output is the old one or the new o
 
 test "with an empty batch, an output of the oddest input comes back byte for byte" with scenarios {
   with_tool(() => {
-    first_line = document.columns + each("\n", "\t\r\r\n", "\t".pad_end(4075, 'h') + "\n")
+    first_line = document.columns + "\t\t" + each("\n", "\r\r\n", "h".repeat(4073) + "\n")
     lines = "\u{feff}a\t\t\t007\t\r\r\r\nb\tb\t\t2\t\t\nc\tlost\t\t0\r\n\n"
     longest = "d\t{each("a", "b")}\t\t1\t".pad_end(4095, 'x') + each("x", "\r", "\n")
     first = run_command("-m 1M", input: first_line + lines + longest)
@@ -639,9 +639,9 @@ test "a bad line, a repeated id or --corrections by itself is refused" with scen
 
 test "the oddest corrections change nothing when they're made again" with scenarios {
   with_tool(() => {
-    write_file("issued.tsv", out_header + tabbed("0,1,7,ok,a,,,7\n0,8,8,ok,b,,,1\n"))
+    write_file("issued.tsv", titled_out_header + tabbed("0,1,7,ok,a,,,7\n0,8,8,ok,b,,,1\n"))
     longest = "b\t{each("a", "b")}\t\t2\t".pad_end(4093, 'x') + each("xx\n", "x\r\n", "\r\r\n")
-    write_file("in", "\u{feff}{header}a\t\t\t007\t\r\r\r\n\n{longest}")
+    write_file("in", "\u{feff}{titled_header}a\t\t\t007\t\r\r\r\n\n{longest}")
     first = run_command("in -m 1M --issued issued.tsv --corrections -o new")
     again = run_command("in -m 1M --issued new --corrections")
     expect first.stderr.starts_with(messages(["new pages: 9 to 9", "documents corrected: 2"]))

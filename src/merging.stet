@@ -43,7 +43,8 @@ pub fn merge(space: Space, file: Input, batch: Input, may_correct: Bool = false)
 
   (ranges, seed) = (links.hash_ranges(space, file.size + batch.size), Seed.random())
   (rows, issued_ranges, highest, rows_checksum) = deal_rows(space, file, ranges, seed)
-  (lines, lines_checksum) = deal_lines(space, batch, ranges, seed, may_correct)
+  (lines, lines_checksum) =
+    deal_lines(space, batch, document.column_count(header), ranges, seed, may_correct)
   deals = [rows, lines]
   shares = crew.run(space, ranges.count, worker => {
     merge_buckets(space, worker, header, deals, may_correct, highest)
@@ -149,6 +150,7 @@ simd fn add_rows(
 fn deal_lines(
   space: Space,
   batch: Input,
+  columns: Size,
   ranges: Ranges,
   seed: Seed,
   may_correct: Bool,
@@ -157,7 +159,7 @@ fn deal_lines(
     var dealer = dealer_for(space, worker, ranges, batch), lines = Lines()
     checksum = each_piece(space, batch, piece => {
       lines.find(piece)
-      if batch.has_bad_line(space, piece, lines) { fail Refused {} }
+      if batch.has_bad_line(space, columns, piece, lines) { fail Refused {} }
       if may_correct and input.lacks_feed(piece.text()) { fail Refused {} }
       add_lines(edit dealer, seed, piece.buffer, lines.found())
     })

@@ -21,7 +21,7 @@ fn lines_in(collection: Input) -> List<Text> {
   var text = List.filled(collection.size, u8(0))
   collection.read_at(0, edit text)
   found = text.utf8_lossy().replace("\t", ",").split('\n').map(line => copy line)
-  expect found[0] == "id,parent,date,pages\r" and found.last() == ""
+  expect found[0] == "id,parent,date,pages,title,note\r" and found.last() == ""
   found[1..found.size - 1].sorted()
 }
 

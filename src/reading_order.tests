@@ -2,7 +2,9 @@ import io
 import random
 import system { FakeDisk }
 import ./crew { JobList, Jobs }
-import ./helpers { each_id_size, ended_input_of, ids_with, input_of, issued_of, small_space }
+import ./helpers {
+  each_id_size, ended_input_of, ids_with, input_of, issued_of, small_space, wide_header,
+}
 import ./refusal { BadInput, BadLine, only_problem }
 import ./spool { Scratch, Store }
 
@@ -540,7 +542,7 @@ test "whichever call fails as a batch is added, several workers write what they 
   rows = "0,1,1,ok,a,,,1\n1,4,4,ok,d,a,,1\n,2,3,circular,b,c,,2\n,,,circular,c,b,,1\n"
   with Scratch = Store(space, 0) {
     order = simulate(() => arrange_both(space, file, batch)) catch scratch.Error(_) { return }
-    check_writing(order, "{input.Form.issued.header_start}\n{rows.replace(",", "\t")}")
+    check_writing(order, "{document.added_columns}{wide_header}\n{rows.replace(",", "\t")}")
   }
 }
 
@@ -675,7 +677,7 @@ test "whichever call fails as corrections are made, several workers make them al
     }
 
     expect order.corrected == 2
-    check_writing(order, "{input.Form.issued.header_start}\n{rows.replace(",", "\t")}")
+    check_writing(order, "{document.added_columns}{wide_header}\n{rows.replace(",", "\t")}")
   }
 }
 

@@ -19,6 +19,7 @@ pub type Problem =
   | cr_endings
   | inner_cr
   | cut_short
+  | extra_columns
   | mistake(Mistake)
   | flaw(Flaw)
   | repeated_id(first_line: Int)
@@ -36,6 +37,7 @@ pub fn Problem.message(self, form: Form = :plain) -> Text {
     :cr_endings => "the lines end in CR alone, and have to end in LF or CR LF"
     :inner_cr => "the line has a CR inside it, and lines have to end in LF or CR LF"
     :cut_short => "the line doesn't end in LF, so the file may be cut short"
+    :extra_columns => "the line has more columns than the header"
     :mistake(mistake) => mistake.message
     :flaw(flaw) => flaw.message
     :repeated_id(first_line) => "{line_name(first_line, form)} has the same id"
@@ -77,8 +79,8 @@ pub fn only_problem(line_number: Int, problem: Problem, form: Form = :plain) -> 
 // The failure of a pass that has noticed a problem.
 pub data Refused {}
 
-// Lists the mistakes and inner CRs in order of line, and then the repeated ids in order of id. Any
-// other problem ends the search, and is listed alone.
+// Lists the bad lines in order, and then the repeated ids in order of id. A wrong header, a line
+// that's too long or a total that's too large ends the search, and is listed alone.
 pub fn explain(shared: Space, source: Input) -> BadInput {
   space = Space { ..shared, workers: 1 }
   var bad = BadInput {}, ids = text_sort.Sorter(space)
@@ -128,7 +130,7 @@ fn each_document<E>(
   edit bad: BadInput,
   visit: fn(Int, [u8], Document) fails E,
 ) {
-  var piece = Piece {}, line_number = 0
+  var piece = Piece {}, line_number = 0, columns = 0
   size = input.piece_bytes(space)
   for from in 0..source.size by size {
     source.read_lines(space, from, from + size, edit piece)
@@ -153,10 +155,16 @@ fn each_document<E>(
       if line_number == 1 {
         if not document.is_header(input.without_mark(line)) { fail only_problem(1, :no_header) }
         if is_cut { bad.add(1, :cut_short) }
+        columns = document.column_count(line)
         continue
       }
 
       if line.is_empty() { continue }
+      if document.column_count(line) > columns {
+        bad.add(line_number, :extra_columns)
+        continue
+      }
+
       parsed = document.parse(line) catch mistake {
         bad.add(line_number, :mistake(mistake))
         continue

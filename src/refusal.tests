@@ -177,3 +177,12 @@ test "a last line with no LF that's bad for another reason is named for that" {
   expect messages_of_texts(",title\n", ",ti")
     == [other_header, "line 1: {Problem.cut_short.message()}"]
 }
+
+test "extra columns are named after a CR and a length, but before any other problem" {
+  line = each("a,,,1,,,", ",,x,y,,,z", "a,,,1,A,Bb,,,2")
+  expect problems_of(["a,,,1", line]) == only_problem(3, :extra_columns)
+  expect problems_of([line + "\rx"]) == only_problem(2, :inner_cr)
+  expect problems_of([line.pad_end(65, ',')]) == only_problem(2, :long_line(max_bytes: 64))
+  expect messages_of_texts("\n0,,,ok,b,,,0,,,\n", "\n{line}")
+    == ["line 2: {Problem.extra_columns.message()}"]
+}

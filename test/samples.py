@@ -2,7 +2,7 @@
 import random
 from datetime import datetime, timedelta
 
-HEADER = "id\tparent\tdate\tpages\ttitle\n"
+HEADER = "id\tparent\tdate\tpages\ttitle\tauthor\tnote\n"
 
 
 # Each shape gives the parent of a document, by number. A number beyond the count is missing.
