@@ -735,3 +735,12 @@ test "an issued row may have more columns, and a batch's line fewer or no ending
       }
   })
 }
+
+// A CR inside a header.
+
+test "a header is refused if a space follows its CR" with scenarios {
+  with_tool(() => {
+    expect run_command("", input: tabbed("id,parent,date,pages,title\r \na,,,1,x\n"))
+      == refused(["line 1: {inner_cr}"])
+  })
+}
