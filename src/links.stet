@@ -137,6 +137,8 @@ pub fn read(space: Space, source: Input) -> Links {
 
 // Returns the header, and the piece that has just its line.
 pub fn read_header(space: Space, source: Input) -> (List<u8>, Piece) {
+  claim if succeeds { not input.has_inner_cr(result.0) }
+
   var piece = Piece {}
   source.read_lines(space, 0, 1, edit piece)
   header = input.without_mark(input.without_ending(piece.text()))

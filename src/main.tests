@@ -744,3 +744,18 @@ test "a header is refused if a space follows its CR" with scenarios {
       == refused(["line 1: {inner_cr}"])
   })
 }
+
+test "a CR anywhere inside either file's header is refused, and is mentioned" with scenarios {
+  set_time_limit(120s)
+  with_tool(() => {
+    (is_issued, crs) = (each(false, true), each("\r", "\r\r ", "\r\t"))
+    whole = if is_issued { titled_out_header } else { titled_header }
+    for at in 0..whole.size - Int(crs == "\r") {
+      spoiled = whole[..at] + crs + whole[at..]
+      result = if is_issued { add_batch(spoiled, "") } else { run_command("", input: spoiled) }
+      named = if is_issued { "family-order: issued line 1: " } else { "family-order: line 1: " }
+      expect result is CommandResult { exit_code: 2, stdout: "", .. }
+      expect result.stderr.starts_with(named) and result.stderr.contains(" CR ")
+    }
+  })
+}
