@@ -1,7 +1,7 @@
 # Notes
 
 ## Open questions about the spec
-None.
+- Should an older output still open if its header has a CR with only spaces or tabs after it? The command used to write those, and rule 10 says that any output comes back. But a header like that is to be refused "in either file", so it is, until the CR is taken out by hand.
 
 ## Rules that must always hold
 1. Every document that I hand in comes out exactly once, unchanged. If I correct it, it comes out as corrected.
@@ -31,8 +31,9 @@ None.
 - Top-level documents are siblings of each other, and so are in date order.
 - Documents whose parent is missing are grouped by that parent's id, and are in date order within a group.
 - A document with 0 pages has a place and a depth, but no page numbers.
-- The header has to be the first line. A byte-order mark before it and empty lines after it are skipped, and CR LF is written as LF. A CR alone doesn't end a line. One that's inside the header refuses the input.
+- The header has to be the first line. A byte-order mark before it and empty lines after it are skipped, and CR LF is written as LF. A CR alone doesn't end a line.
 - A document's line is a bad line if it has a CR with anything but more CRs after it. That takes the place of any other complaint about the line. It even does for a line that's too long, if the first byte after the CRs is within the limit. Extra CRs at the very end of a line are part of its text.
+- A header with such a CR is refused too, in the input or an issued file, and is the only problem that's named.
 - A line of the input that has more columns than its header is a bad line, even if the extra ones are empty. Only a CR inside it or its length is complained of first. It may have fewer, down to four.
 - One bad line refuses the whole input, because leaving it out would change other documents' pages. The first 100 that are found are named, and the rest are counted.
 - A line may take 1/256 of `--memory` (1M by default), up to 1G. A longer one refuses the input, and is the only problem that's named. If it's refused for a CR instead, the lines after it are still checked, but a pipe is given up on after another 1G with no LF.

@@ -1,5 +1,6 @@
 // One line of the input: an id, a parent, a date and a page count, separated by tabs.
 import time
+import ./input
 
 // The input begins with these names. Any further columns are only carried along.
 pub const columns = "id\tparent\tdate\tpages"
@@ -27,7 +28,7 @@ pub table Mistake | message: Str {
 
 pub fn is_header(line: [u8]) -> Bool {
   rest = line.strip_prefix(columns) else return false
-  (rest.is_empty() or rest[0] == '\t') and not runs_on(line)
+  (rest.is_empty() or rest[0] == '\t') and not input.has_inner_cr(line)
 }
 
 // If lines end in CR alone, the first has the header and then all the documents.

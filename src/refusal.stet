@@ -142,7 +142,8 @@ fn each_document<E>(
         fail only_problem(1, :cr_endings)
       }
 
-      if line_number > 1 and input.has_inner_cr(whole.first_items(space.max_line_bytes())) {
+      if input.has_inner_cr(whole.first_items(space.max_line_bytes())) {
+        if line_number == 1 { fail only_problem(1, :inner_cr) }
         bad.add(line_number, :inner_cr)
         continue
       }
@@ -334,6 +335,9 @@ fn each_row<E>(
       line_number += 1
       (text, is_cut) = (whole.cut('\n').0, input.lacks_feed(whole))
       if line_number == 1 {
+        start =
+          input.without_mark(text).first_items(document.added_columns.size + space.max_line_bytes())
+        if input.has_inner_cr(start) { fail only_problem(1, :inner_cr, :issued) }
         if not issued.is_header(text, header) { fail only_problem(1, :other_header, :issued) }
         if is_cut { bad.add(1, :cut_short, :issued) }
         continue

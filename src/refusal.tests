@@ -186,3 +186,10 @@ test "extra columns are named after a CR and a length, but before any other prob
   expect messages_of_texts("\n0,,,ok,b,,,0,,,\n", "\n{line}")
     == ["line 2: {Problem.extra_columns.message()}"]
 }
+
+test "a CR inside a header is the only problem, even if the line is too long" {
+  spoiled = ",title\r{" ".repeat(each(1, 3000))}\nx\n"
+  expect messages_of_texts(spoiled, ",title\nx\n")
+    == ["issued line 1: {Problem.inner_cr.message()}"]
+  expect messages_of_texts(spoiled, spoiled) == ["line 1: {Problem.inner_cr.message()}"]
+}
