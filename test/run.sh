@@ -30,9 +30,13 @@ code=0
 [ "$code" = 2 ]
 grep -q 'line 4: .* CR' err
 
-# The issued file may be a pipe too, and one that never ends is refused.
+# The issued file may be a pipe too, and one that's cut short or never ends is refused.
 cat expected | "$PROGRAM" in --issued /dev/stdin 2> err | diff expected -
 grep -q 'no new pages' err
+code=0
+printf %s "$(cat expected)" | "$PROGRAM" in --issued /dev/stdin > out 2> err || code=$?
+[ "$code" = 2 ]
+grep -q 'issued line 3: .* cut short' err
 for start in /dev/null expected; do
   code=0
   cat "$start" /dev/zero | "$PROGRAM" in --issued /dev/stdin -T . > out 2> err || code=$?

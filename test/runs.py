@@ -146,6 +146,18 @@ def try_batch(shape, style, count, *settings):
     assert filecmp.cmp("out", "again", shallow=False)
 
 
+# After `try_batch`, this spoils the end of each file in turn.
+def try_spoiled_ends(*setting):
+    batch = ["late\t\t\t1\tScan\n"]
+    lines = [row.split("\t", 4)[4] for row in open_bytewise("out")][1:]
+    assert run_on([*lines, "late\t\t\t1\tScan", *batch], *setting, "refused")[0] == 2
+    options = ["--issued", "out", "--corrections"]
+    assert run_on([*lines, batch[0][:-2]], *setting, "refused", *options)[0] == 2
+    os.truncate("out", os.path.getsize("out") - 5)
+    assert run_on(batch, *setting, "refused", "--issued", "out")[0] == 2
+    assert not os.path.exists("refused")
+
+
 def without_parent_or_date(line):
     id, _, _, rest = line.split("\t", 3)
     return f"{id}\t\t\t{rest}"
