@@ -95,8 +95,8 @@ fn read_long_row(space: Space, file: Input, start: Size, seed: u64) -> (List<u8>
     file.read_exactly(at, input.piece_bytes(space), edit part)
     checksum = input.checksum(part.text(), checksum)
     for byte in part.text() {
-      if byte == '\n' { return (row + [byte], checksum) }
-      if tabs == 4 and room == 0 { return (row, checksum) }
+      if byte == '\n' { row.push(byte) }
+      if byte == '\n' or (tabs == 4 and room == 0) { return (row, checksum) }
       if byte == '\t' and tabs < 4 {
         row.push(byte)
         tabs += 1
