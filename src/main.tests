@@ -472,12 +472,21 @@ test "an issued file or a batch that changes during the run is refused" with sce
   })
 }
 
-test "whatever fails as a batch is added, the output is the old one or the new one" with scenarios {
+fn check_batch_is_all_or_nothing(out: Str) {
+  write_file("issued.tsv", run_command("", input: chain(1000)).stdout)
+  check_all_or_nothing("long --issued issued.tsv -o {out} -m 1M -T spill")
+}
+
+test "whatever fails as a batch is added, a new output is whole or isn't there" with scenarios {
+  set_time_limit(120s)
+  with_tool(() => check_batch_is_all_or_nothing("new"))
+}
+
+test "whatever fails as a batch is added, an empty output is whole or still empty" with scenarios {
   set_time_limit(120s)
   with_tool(() => {
-    write_file("issued.tsv", run_command("", input: chain(1000)).stdout)
     write_file("out", "")
-    check_all_or_nothing("long --issued issued.tsv -o {each("out", "new")} -m 1M -T spill")
+    check_batch_is_all_or_nothing("out")
   })
 }
 
