@@ -1,25 +1,19 @@
 # Notes
 
-## Open questions about the spec
-- Should an older output still open if its header has a CR with only spaces or tabs after it? The command used to write those, and rule 10 says that any output comes back. But a header like that is to be refused "in either file", so it is, until the CR is taken out by hand.
-
 ## Rules that must always hold
-1. Every document that I hand in comes out exactly once, unchanged. If I correct it, it comes out as corrected.
-2. Every document is followed immediately by all its descendants, and is one level deeper than its parent.
-3. Siblings are in date order.
-4. Page numbers start at 1, and have no gaps or overlaps.
-5. I'm told of every document whose parent is missing or whose ancestry is circular.
-6. However many documents there are, the command stays within the memory that I give it (plus a few megabytes for itself), and never follows parent links around the disk.
-7. A run that fails says so, and never leaves a partial result in my output file.
-8. If the exit code is 0 or 1, every document that was in my file when the command finished reading it has a row of its own.
-9. Two different ids are never taken for the same one.
-10. A page number, once issued, always belongs to the same document. With an empty batch, any output comes back byte for byte.
-11. After any number of batches, every page from 1 to the highest belongs to exactly one document.
-12. The issued file and the batch may both have millions of documents, within the same memory bound. Adding a batch takes at most a few times as long as an ordinary run on the collection, and runs without `--issued` are no slower for it. Nor are runs without `--corrections` any slower for that option.
-13. A correction changes the text of its own document, and of no other.
-14. Running the same batch again on the result gives the same bytes, and corrects nothing.
-15. An issued file that's cut anywhere but just after an LF is refused.
-16. A run with `--issued` never replaces an output that was there when it started.
+1. If the exit code is 0 or 1, every document that was in my files when the command finished reading them comes out exactly once. Its text is unchanged unless I correct it, and a correction changes the text of no other document.
+2. Two different ids are never taken for the same one.
+3. Every document is followed immediately by all its descendants, and is one level deeper than its parent.
+4. Siblings are in date order.
+5. Every page from 1 to the highest belongs to exactly one document, after any number of batches.
+6. A page number, once issued, always belongs to the same document.
+7. Any output that today's program writes comes back byte for byte with an empty batch. So does a batch's result if that batch is run on it again, which corrects nothing.
+8. I'm told of every document whose parent is missing or whose ancestry is circular.
+9. However many documents the input and the issued file have, the command stays within the memory that I give it (plus a few megabytes for itself), and never follows parent links around the disk.
+10. Adding a batch takes at most a few times as long as an ordinary run on the collection.
+11. A run that fails says so, and never leaves a partial result in my output file.
+12. An issued file that's cut anywhere but just after an LF is refused.
+13. A run with `--issued` never replaces an output that was there when it started.
 
 ## Other rules
 - A document whose parent is missing heads a family of its own. That family gets pages, after all the complete families.
@@ -33,7 +27,7 @@
 - A document with 0 pages has a place and a depth, but no page numbers.
 - The header has to be the first line. A byte-order mark before it and empty lines after it are skipped, and CR LF is written as LF. A CR alone doesn't end a line.
 - A document's line is a bad line if it has a CR with anything but more CRs after it. That takes the place of any other complaint about the line. It even does for a line that's too long, if the first byte after the CRs is within the limit. Extra CRs at the very end of a line are part of its text.
-- A header with such a CR is refused too, in the input or an issued file, and is the only problem that's named.
+- A header with such a CR is refused too, in the input or an issued file, and is the only problem that's named. So an older output whose header has one is refused until the CR is removed.
 - A line of the input that has more columns than its header is a bad line, even if the extra ones are empty. Only a CR inside it or its length is complained of first. It may have fewer, down to four.
 - One bad line refuses the whole input, because leaving it out would change other documents' pages. The first 100 that are found are named, and the rest are counted.
 - A line may take 1/256 of `--memory` (1M by default), up to 1G. A longer one refuses the input, and is the only problem that's named. If it's refused for a CR instead, the lines after it are still checked, but a pipe is given up on after another 1G with no LF.
