@@ -139,6 +139,57 @@ test "broken ancestry is listed, counted and shown in the exit code" with scenar
   })
 }
 
+test "documents whose parents are missing are grouped by parent, and then by date" with scenarios {
+  with_tool(() => {
+    input = titled_header + tabbed("""
+      fax,zip,2024-01-01,1,Fax
+      ring,ring,,4,Ring
+      note,box,2024-06-01,2,Note
+      clip,ring,,1,Clip
+      cover,note,,1,Cover
+      memo,box,2024-05-01,1,Memo
+      mail,,,3,Mail
+
+      """)
+    result = run_command("", input: input)
+    expect result.exit_code == 1 and result.stderr.contains("3 documents marked missing-parent")
+    expect result.stdout == output_of([
+      "0,1,3,ok,mail,,,3,Mail",
+      "0,4,4,missing-parent,memo,box,2024-05-01,1,Memo",
+      "0,5,6,missing-parent,note,box,2024-06-01,2,Note",
+      "1,7,7,missing-ancestor,cover,note,,1,Cover",
+      "0,8,8,missing-parent,fax,zip,2024-01-01,1,Fax",
+      ",,,circular-ancestor,clip,ring,,1,Clip",
+      ",,,circular,ring,ring,,4,Ring",
+    ])
+  })
+}
+
+test "dates are compared as moments, and a leap second ties with the next" with scenarios {
+  with_tool(() => {
+    input = "\u{feff}{titled_header}\n" + tabbed("""
+      a,,,1
+      b,,2017-01-01T00:00:00.000000001Z,1
+      d,,2016-12-31T23:59:60Z,1
+
+      c,,2017-01-01,1
+      Z,,2016-12-31T19:00:00-05:00,1
+      e,,2017-01-01T00:30:00+01:00,1
+
+      """)
+    expect run_command("", input: input) == CommandResult {
+      stdout: output_of([
+        "0,1,1,ok,e,,2017-01-01T00:30:00+01:00,1",
+        "0,2,2,ok,Z,,2016-12-31T19:00:00-05:00,1",
+        "0,3,3,ok,c,,2017-01-01,1",
+        "0,4,4,ok,d,,2016-12-31T23:59:60Z,1",
+        "0,5,5,ok,b,,2017-01-01T00:00:00.000000001Z,1",
+        "0,6,6,ok,a,,,1",
+      ]),
+    }
+  })
+}
+
 test "ids that differ only near their start aren't taken for repeats" with scenarios {
   with_tool(() => {
     lines = List.filled_by(2000, index => "{index.zero_pad(6)}-ACME.msg\t\t\t1\n")
@@ -398,13 +449,18 @@ test "a document that's sent again comes out once, unless its text differs" with
   })
 }
 
-test "issued pages that don't add up are refused" with scenarios {
+test "issued pages that don't add up are refused, even if the batch would fill a gap"
+    with scenarios {
   with_tool(() => {
     (a, d) = ("0,1,2,ok,a,,,2,A", "d,,,1,D\n")
     expect add_batch(output_of([a, "0,5,5,ok,c,,,1,C", "0,2,3,ok,b,,,2,B"]), d)
       == refused(["the issued file has an overlap: page 2 belongs to more than one row"])
     expect add_batch(output_of([a, "0,5,5,ok,c,,,1,C"]), d)
       == refused(["the issued file has a gap: page 3 belongs to no row"])
+    expect add_batch(
+      output_of(["0,1,3,ok,offer,,,3,Offer", "0,6,6,ok,scan,,,1,Scan"]),
+      "memo,,,2,Memo\n",
+    ) == refused(["the issued file has a gap: page 4 belongs to no row"])
     expect add_batch(output_of([a, "0,3,3,ok,b,,,1,B", "0,4,5,ok,c,,,3,C"]), d)
       == refused(["issued line 4: the page numbers don't span the document's page count"])
   })
@@ -519,6 +575,12 @@ const one_thread = output_of([
   "2,5,6,ok,scan,reply,,2,Scan",
 ])
 
+const two_messages = output_of([
+  "0,,,ok,inbox,,,0,Inbox",
+  "1,1,3,ok,offer,inbox,2024-03-01,3,Offer",
+  "1,4,5,ok,reply,inbox,2024-03-02,2,Reply",
+])
+
 test "a correction replaces its document's text, and only counts if that differs" with scenarios {
   with_tool(() => {
     expect correct(one_thread, "offer,inbox,2024-03-01,3,Offer (signed)\n") == CommandResult {
@@ -582,6 +644,8 @@ test "a page count that would change an issued page's owner is refused" with sce
   with_tool(() => {
     lower = "a lower page count would take an issued page away"
     higher = "a higher page count would overlap the next issued page"
+    expect correct(two_messages, "offer,inbox,2024-03-01,4,Offer\n")
+      == refused(["line 2: issued line 3 has pages 1 to 3, and {higher}"])
 
     // Together, these would leave no gap or overlap, but page 4 would change hands.
     expect correct(one_thread, "offer,inbox,,4,Offer\nreply,inbox,,0,Re: Offer\n") == refused([
@@ -616,6 +680,32 @@ test "the document with the highest page may grow, and new pages come after it" 
         "documents corrected: 1",
         "1 document marked circular: its own ancestor, so it gets no new pages",
       ]),
+    }
+  })
+}
+
+test "a correction with fewer columns drops the rest" with scenarios {
+  with_tool(() => {
+    expect correct(two_messages, "memo,inbox,2024-02-01,1,Memo\nreply,inbox,2024-03-02,4\n")
+      == CommandResult {
+        stdout: output_of([
+          "0,,,ok,inbox,,,0,Inbox",
+          "1,8,8,ok,memo,inbox,2024-02-01,1,Memo",
+          "1,1,3,ok,offer,inbox,2024-03-01,3,Offer",
+          "1,4,7,ok,reply,inbox,2024-03-02,4",
+        ]),
+        stderr: messages(["new pages: 6 to 8", "documents corrected: 1"]),
+      }
+  })
+}
+
+test "the pages that a correction gives up don't count towards the limit" with scenarios {
+  with_tool(() => {
+    mail = "0,1,1,ok,mail,,,1,Mail"
+    issued = output_of([mail, ",,,circular,ring,ring,,9223372036854775806,Ring"])
+    expect correct(issued, "ring,mail,,2,Ring\nscan,mail,,5,Scan\n") == CommandResult {
+      stdout: output_of([mail, "1,2,3,ok,ring,mail,,2,Ring", "1,4,8,ok,scan,mail,,5,Scan"]),
+      stderr: messages(["new pages: 2 to 8", "documents corrected: 1"]),
     }
   })
 }
@@ -670,6 +760,17 @@ test "an issued file or a batch of corrections that ends in mid-line is refused"
       == refused(["issued line 3: {cut_short}"])
     expect correct(one_thread, "reply,inbox,2024-03-02,1,Re: Of")
       == refused(["line 2: {cut_short}"])
+  })
+}
+
+test "corrections that are cut inside their header are named along with the mismatch"
+    with scenarios {
+  with_tool(() => {
+    write_file("issued.tsv", two_messages)
+    expect run_command(
+      "--issued issued.tsv --corrections",
+      input: tabbed("id,parent,date,pages,ti"),
+    ) == refused(["issued line 1: {refusal.Problem.other_header.message()}", "line 1: {cut_short}"])
   })
 }
 
@@ -747,10 +848,13 @@ test "an issued row may have more columns, and a batch's line fewer or no ending
 
 // A CR inside a header.
 
-test "a header is refused if a space follows its CR" with scenarios {
+test "either file's header is refused if a space follows its CR" with scenarios {
   with_tool(() => {
     expect run_command("", input: tabbed("id,parent,date,pages,title\r \na,,,1,x\n"))
       == refused(["line 1: {inner_cr}"])
+
+    issued = output_of(["0,1,3,ok,offer,,,3,Offer"]).replace("title", "title\r ")
+    expect add_batch(issued, "") == refused(["issued line 1: {inner_cr}"])
   })
 }
 
