@@ -117,19 +117,20 @@ fn run_passes(first_space: Space, source: Input) -> ReadingOrder {
 
 const turn_ended = tasks.Notify.new()
 
-// A longer batch has less of a pause at its start, but delays the disk.
+// A wave is the buckets that the workers are given at one time. A longer one has less of a pause at
+// its start, but delays the disk.
 const saved_buckets_each = 12
 
-// The buckets of a batch take turns to learn where they start, and again to be saved.
+// The buckets of a wave take turns to learn where they start, and again to be saved.
 type Stage = numbering | saving
 
-// Each worker's printer is here between batches. The `progress` runs ahead of what's written.
+// Each worker's printer is here between waves. The `progress` runs ahead of what's written.
 type Shop { printers: List<Printer>, progress: Progress, ledger: Ledger, turns: [Size; 2] = [0; 2] }
 
 locked port Printers = Shop {
   borrow,
   give_back,
-  begin_batch,
+  begin_wave,
   is_turn,
   end_turn,
   advance,
@@ -150,7 +151,7 @@ fn Shop.borrow(edit self, worker: Size) -> Printer { replace(edit @printers[work
 
 fn Shop.give_back(edit self, worker: Size, take printer: Printer) { @printers[worker] = printer }
 
-fn Shop.begin_batch(edit self) { @turns = [0; 2] }
+fn Shop.begin_wave(edit self) { @turns = [0; 2] }
 
 fn Shop.is_turn(self, stage: Stage, index: Size) -> Bool { @turns[Int(stage)] == index }
 
@@ -182,7 +183,7 @@ fn write_bucket<E>(printer: Printer, add: fn([u8]) fails E) {
   add(printer.text())
 }
 
-// Returns false if another worker has failed, and then its failure ends the batch.
+// Returns false if another worker has failed, and then its failure ends the wave.
 fn wait_for_turn(stage: Stage, index: Size) -> Bool {
   turn_ended.wait_until(() => Printers.is_turn(stage, index))
 }
@@ -194,7 +195,7 @@ pub fn ReadingOrder.write<E>(self, add: fn([u8]) fails E) -> Tally {
 
   add(@header_row())
   with Printers = Shop(@printers(), @issued) {
-    @each_batch(@rows.placed, @printers(), (placed, buckets) => {
+    @each_wave(@rows.placed, @printers(), (placed, buckets) => {
       crew.each_at_once(buckets.size, worker => {
         var printer = Printers.borrow(worker)
         _ = @print(edit printer, placed, buckets[worker], worker)
@@ -219,7 +220,7 @@ pub fn ReadingOrder.save(self, edit out: file_changes.Writer) -> Tally {
 
   with Printers = Shop(@printers(), @issued), Saving = Saver(out.take()) {
     Saving.add(@header_row())
-    @each_batch(@rows.placed, @printers() * saved_buckets_each, (placed, buckets) => {
+    @each_wave(@rows.placed, @printers() * saved_buckets_each, (placed, buckets) => {
       crew.each_at_once(
         min(@printers(), buckets.size),
         worker => @save_share(placed, buckets, worker),
@@ -251,23 +252,23 @@ fn ReadingOrder.header_row(self) -> List<u8> { concat([document.added_columns, @
 
 // Passes on the buckets that have rows, in order and up to `size` at a time. One that's too large
 // to print is first dealt out again.
-fn ReadingOrder.each_batch<E>(self, placed: Deal, size: Size, visit: fn(Deal, [Size]) fails E)
+fn ReadingOrder.each_wave<E>(self, placed: Deal, size: Size, visit: fn(Deal, [Size]) fails E)
     fails E | scratch.Error {
-  var batch = List<Size>()
+  var wave = List<Size>()
   for bucket in 0..placed.ranges.count {
     bits = @widest_bits(placed, bucket)
     is_too_large = bits < placed.ranges.bits
-    if not is_too_large and placed.records(bucket) > 0 { batch.push(bucket) }
+    if not is_too_large and placed.records(bucket) > 0 { wave.push(bucket) }
     is_last = bucket == placed.ranges.count - 1
-    if not batch.is_empty() and (batch.size == size or is_too_large or is_last) {
-      Printers.begin_batch()
-      visit(placed, batch.take())
+    if not wave.is_empty() and (wave.size == size or is_too_large or is_last) {
+      Printers.begin_wave()
+      visit(placed, wave.take())
     }
 
     if is_too_large {
       narrow =
         placed.deal_again_together(@space, bucket, placed.ranges.within(@space, bucket, bits))
-      @each_batch(narrow, size, visit)
+      @each_wave(narrow, size, visit)
       narrow.release()
     }
   }
@@ -288,7 +289,7 @@ fn ReadingOrder.max_printed_bytes(self, placed: Deal, bucket: Size) -> Size {
     + input.padding_bytes
 }
 
-// Prints the bucket that's at this index in its batch. Returns false if another worker has failed.
+// Prints the bucket that's at this index in its wave. Returns false if another worker has failed.
 fn ReadingOrder.print(
   self,
   edit printer: Printer,

@@ -317,7 +317,7 @@ fn check_writing(order: ReadingOrder, expected: [u8]) {
   expect out == expected
 }
 
-// The rows are put in buckets of four positions. The first four make a batch for three printers,
+// The rows are put in buckets of four positions. The first four make a wave for three printers,
 // and the next is too large to print at once.
 fn arranged_in_buckets() -> (ReadingOrder, List<u8>) {
   title = "x".repeat(20)

@@ -2,7 +2,7 @@
 //
 // The runtime starts each 8 MB of such a file on its way when a write passes the end of it, but
 // only if no other core is at work. Otherwise it all waits for the final sync, which then takes
-// longer than the writing did. So between batches, the main core writes the two bytes around each
+// longer than the writing did. So between waves, the main core writes the two bytes around each
 // of those ends again. That changes nothing in the file.
 import file_changes { Writer }
 import io

@@ -87,7 +87,7 @@ const max_block_bytes = 128 * 1024  // Larger reads and writes are no faster.
 // The size of a text tape's buffer. A merge has up to 32 of them.
 pub fn Space.block_bytes(self) -> Size { min(@share() / 256, max_block_bytes) }
 
-// The share of a batch that's sorted by text. Its two lists keep their peak sizes, so if lines vary
+// The share of a text sort's buffer. Its two lists keep their peak sizes, so if lines vary
 // it can hold half as much again.
 pub fn Space.text_sort_bytes(self) -> Size { @share() / 8 * 3 }
 

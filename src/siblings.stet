@@ -172,24 +172,24 @@ fn enter_ids(records: [u8], ids: [Entry], edit table: [u32]) {
 }
 
 const no_parent = u64.max_value()
-const batch_size = 64
+const chunk_size = 64
 
-// Each link's likely parent is fetched a batch ahead of being checked, as its record is anywhere.
+// Each link's likely parent is fetched a chunk ahead of being checked, as its record is anywhere.
 fn Sorter.find_parents(edit self, slots: Size, edit strays: Dealer) {
   (records, ids, table) = (@records[..], @entries[..@id_count], @table[..slots])
-  var guesses = [0; batch_size], link = 0
-  for batch in @entries[@id_count..@count].chunks(batch_size) {
-    for index, entry in batch {
+  var guesses = [0; chunk_size], link = 0
+  for chunk in @entries[@id_count..@count].chunks(chunk_size) {
+    for index, entry in chunk {
       guesses[index] = index_in(table[search(table, entry.key, entry.key)])
       ids.prefetch(guesses[index])
       records.prefetch(Int(entry.at) + 24)
     }
 
-    for guess in guesses[..batch.size] {
+    for guess in guesses[..chunk.size] {
       if ids.get(guess) is some(id) { records.prefetch(Int(id.at) + 12) }
     }
 
-    for index, entry in batch {
+    for index, entry in chunk {
       var id = guesses[index], item = if id < 0 { none } else { item_for(records, ids, id, entry) }
       if item is none {
         id = index_in(table[slot_for(records, ids, table, entry)])

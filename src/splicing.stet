@@ -80,7 +80,7 @@ pub proof fn neighbors_are_never_both_spliced_out(first: Step, second: Step, rou
 }
 
 const max_steps_in_memory = 1 << 13  // With more, a round on all cores is faster.
-const batch_bytes = 4096
+const chunk_bytes = 4096
 
 // A part's table has four bytes for each id. An even id and the next are always in the same part.
 fn part_bits(space: Space) -> Bits { deal.bits_within(space.share() / 32).clamp(1, 17) }
@@ -214,7 +214,7 @@ fn change_nexts(edit steps: [u8], table: [u32], first: Size, edit changes: [u8])
 }
 
 // Moves the steps that stay to the front, and returns their size. The choice can't be predicted, so
-// each step is stored both there and in a batch of those that go.
+// each step is stored both there and in a chunk of those that go.
 fn choose(
   edit steps: [u8],
   round: u32,
@@ -222,19 +222,19 @@ fn choose(
   edit new_nexts: Dealer,
   edit rings: spool.Writer,
 ) -> Size {
-  var kept = 0, batch = [u8(0); batch_bytes]
-  for start in 0..steps.size by batch_bytes {
+  var kept = 0, chunk = [u8(0); chunk_bytes]
+  for start in 0..steps.size by chunk_bytes {
     var gone = 0
-    for at in start..min(start + batch_bytes, steps.size) by Step.width {
+    for at in start..min(start + chunk_bytes, steps.size) by Step.width {
       step = Step.load(steps[at..at + Step.width])
       goes = is_spliced_out(step, round) | ((step.next == step.id) & (step.id != anchor))
       steps.copy16(at, kept)
-      batch[gone..gone + Step.width].copy_from(steps[at..at + Step.width])
+      chunk[gone..gone + Step.width].copy_from(steps[at..at + Step.width])
       kept += Step.width * Int(not goes)
       gone += Step.width * Int(goes)
     }
 
-    deal.each_record(batch[..gone], (step: Step) => if step.next == step.id {
+    deal.each_record(chunk[..gone], (step: Step) => if step.next == step.id {
       rings.add(step.id.le_bytes())
     } else {
       (new_next, new_previous) = step.farewell()

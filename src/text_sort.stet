@@ -1,5 +1,5 @@
 // A stable external merge sort of entries, by their keys' bytes.
-import ./batch { Batch }
+import ./sort_buffer { SortBuffer }
 import ./scratch { Space }
 import ./text_tape
 
@@ -11,19 +11,19 @@ fn max_fan_in(space: Space) -> Size { 32 / space.workers }
 type Run { tape: text_tape.Reader, merges: Size }
 
 // The runs are in the order that their entries arrived.
-pub type Sorter { space: Space, batch: Batch, runs: List<Run> = [] }
+pub type Sorter { space: Space, buffer: SortBuffer, runs: List<Run> = [] }
 
-pub fn Sorter.new(space: Space) -> Sorter { Sorter { space, batch: Batch(space) } }
+pub fn Sorter.new(space: Space) -> Sorter { Sorter { space, buffer: SortBuffer(space) } }
 
 pub fn Sorter.add(edit self, key: [u8], value: [u8]) {
-  if not @batch.has_room(key, value) { @end_run() }
-  @batch.add(key, value)
+  if not @buffer.has_room(key, value) { @end_run() }
+  @buffer.add(key, value)
 }
 
 // Runs carry like the digits of a counter, so few are ever open, and each entry is seldom merged.
 fn Sorter.end_run(edit self) {
   var out = text_tape.Writer(@space)
-  @batch.drain(edit out)
+  @buffer.drain(edit out)
   @runs.push(Run { tape: out.rewind(), merges: 0 })
   fan_in = max_fan_in(@space)
   while @runs.size >= fan_in and @runs[@runs.size - fan_in].merges == @runs[@runs.size - 1].merges {
@@ -38,7 +38,7 @@ fn Sorter.merge_last(edit self, count: Size) {
   @runs.push(Run { tape: out.rewind(), merges })
 }
 
-// This frees the batch, so that the result can be read while another sorter is filled.
+// This frees the buffer, so that the result can be read while another sorter is filled.
 pub fn Sorter.finish(take self) -> Sorted {
   var sorter = take self
   sorter.end_run()

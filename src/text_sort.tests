@@ -42,4 +42,4 @@ test "it sorts any number of runs, by merging them in stages" {
   check_sort(random_keys(each(31, 32, 33, 63, 95, 1023, 1025)), 0)  // Each entry is a run.
 }
 
-test "it sorts large batches" { check_sort(random_keys(20_000), each(1 << 19, 1 << 24)) }
+test "it sorts large buffers" { check_sort(random_keys(20_000), each(1 << 19, 1 << 24)) }

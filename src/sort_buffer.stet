@@ -17,7 +17,7 @@ const item_bytes = 12         // An item and an offset.
 const max_capacity = 1 << 31  // So that an offset fits in a u32.
 const prefetch_distance = 16
 
-pub type Batch {
+pub type SortBuffer {
   capacity: Size,
   entries: List<u8> = [],
   offsets: List<u32> = [],
@@ -25,17 +25,17 @@ pub type Batch {
   reserved: Size = 0,
 }
 
-pub fn Batch.new(space: Space) -> Batch {
-  Batch { capacity: min(space.text_sort_bytes(), max_capacity) }
+pub fn SortBuffer.new(space: Space) -> SortBuffer {
+  SortBuffer { capacity: min(space.text_sort_bytes(), max_capacity) }
 }
 
-// An empty batch has room for any one entry.
-pub fn Batch.has_room(self, key: [u8], value: [u8]) -> Bool {
+// An empty buffer has room for any one entry.
+pub fn SortBuffer.has_room(self, key: [u8], value: [u8]) -> Bool {
   needed = @entries.size + text_tape.encoded_size(key, value) + (@offsets.size + 1) * item_bytes
   (needed <= @capacity and @offsets.size <= index_mask) or @offsets.is_empty()
 }
 
-pub fn Batch.add(edit self, key: [u8], value: [u8]) {
+pub fn SortBuffer.add(edit self, key: [u8], value: [u8]) {
   needed = @entries.size + text_tape.encoded_size(key, value)
   if needed > @reserved {
     @reserved = max(min(2 * needed, @capacity), needed)
@@ -47,8 +47,8 @@ pub fn Batch.add(edit self, key: [u8], value: [u8]) {
   text_tape.encode(edit @entries, key, value)
 }
 
-// Writes the entries in order, and empties the batch.
-pub fn Batch.drain(edit self, edit out: text_tape.Writer) {
+// Writes the entries in order, and empties the buffer.
+pub fn SortBuffer.drain(edit self, edit out: text_tape.Writer) {
   count = @offsets.size
   buffers.make_room(edit @items, count, 0)
   for index in 0..count { @items[index] = u64(index) }
