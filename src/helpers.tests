@@ -1,6 +1,6 @@
 import ./document
 import ./families { Families }
-import ./input { Input }
+import ./input { Form, Input }
 import ./ledger { Totals }
 import ./links
 import ./positions
@@ -13,13 +13,12 @@ pub fn small_space() -> Space { Space { folder: ".", memory: 1 << 14, workers: 2
 // That of the files below, whose lines may have up to six columns.
 pub const wide_header = document.columns + "\ttitle\tnote"
 
-// The input with these lines after its header. Their columns are separated by commas.
-pub fn input_of(lines: [Str]) -> Input {
-  input.of_bytes("{wide_header}\n{lines.join("\n")}".replace(",", "\t"))
+// The input with these lines after its header. Their columns are separated by commas. The last only
+// gets an LF if they're corrections, which need one.
+pub fn input_of(lines: [Str], form: Form = :plain) -> Input {
+  ending = if form == :corrections { "\n" } else { "" }
+  input.of_bytes("{wide_header}\n{lines.join("\n")}{ending}".replace(",", "\t"), form)
 }
-
-// The same with a last LF, which a batch of corrections needs.
-pub fn ended_input_of(lines: [Str]) -> Input { input_of([lines.join("\n"), ""]) }
 
 // Tries every size of id up to 300, and a few up to the longest that the default memory allows.
 pub fn each_id_size() -> Size {

@@ -16,12 +16,25 @@ const max_piece_bytes = 128 * 1024
 const overlap_bytes = 512  // Most pieces' last lines end within this.
 const byte_order_mark = "\u{feff}"
 
-// A plain input has a document on each line. An issued one is an earlier output, and a merged one
-// is made from one of each.
-pub table Form | title: Str        | header_start: Text {
-  plain        | "the input"       | document.columns
-  issued       | "the issued file" | document.added_columns + document.columns
-  merged       | "the collection"  | document.columns
+// What a file is to the run, and the rules that follow from that.
+// - A plain input has a document on each line. It may be a batch.
+// - Corrections are a batch whose lines may replace the text of issued documents. One that's cut
+//   short would pass for a correction, so the last needs its LF.
+// - An issued file is an earlier output, and those always end in LF.
+// - A merged input is made from an issued file and a batch.
+pub table Form | title: Str        | needs_last_feed: Bool | replaces_text: Bool {
+  plain        | "the input"       | false                 | false
+  corrections  | "the input"       | true                  | true
+  issued       | "the issued file" | true                  | false
+  merged       | "the collection"  | false                 | false
+}
+
+pub fn Form.is_batch(self) -> Bool { self is :plain | :corrections }
+
+const issued_header_start = document.added_columns + document.columns
+
+pub fn Form.header_start(self) -> Str {
+  if self == :issued { issued_header_start } else { document.columns }
 }
 
 pub data Unreadable { cause: io.Error, form: Form }
@@ -84,7 +97,9 @@ fn copy_stream(space: Space, take stream: io.Reader, form: Form) -> Input {
   limit = space.max_line_bytes()
   while reader.fill(1) > 0 {
     chunk = reader.buffered()
-    opening.extend(chunk.first_items(byte_order_mark.size + form.header_start.size - opening.size))
+    opening.extend(
+      chunk.first_items(byte_order_mark.size + form.header_start().size - opening.size)
+    )
     if chunk.find_last('\n') is some(at) {
       line_start = size + at + 1
       line.clear()
@@ -100,7 +115,7 @@ fn copy_stream(space: Space, take stream: io.Reader, form: Form) -> Input {
 
     size += chunk.size
     reader.skip(chunk.size)
-    if line_start > 0 and not without_mark(opening).starts_with(form.header_start) { break }
+    if line_start > 0 and not without_mark(opening).starts_with(form.header_start()) { break }
     if form == :issued {
       if line_start == 0 and size > limit + opening.size { break }
       if size - line_start > limit + scratch.longest_line_bytes {
@@ -133,8 +148,10 @@ pub fn without_ending(line: [u8]) -> [u8] {
   line.strip_suffix("\r\n") else line.strip_suffix("\n") else line
 }
 
-// Whether the last of these lines has no LF, as when a file is cut short.
-pub fn lacks_feed(text: [u8]) -> Bool { not text.is_empty() and not text.ends_with("\n") }
+// Whether the last of these lines lacks an LF that it has to have.
+pub fn Form.is_cut_short(self, lines: [u8]) -> Bool {
+  @needs_last_feed and not lines.is_empty() and not lines.ends_with("\n")
+}
 
 // Whether a CR has anything but more CRs after it on its line. What follows may be a document.
 pub simd fn has_inner_cr(text: [u8]) -> Bool {

@@ -81,7 +81,7 @@ test "a stream is copied whole, unless it's sure to be refused" {
 }
 
 test "an issued stream is copied past a long row, but not past a wrong header" {
-  header = each("", "\u{feff}") + Form.issued.header_start
+  header = each("", "\u{feff}") + Form.issued.header_start()
   text = "{header.pad_end(2048 + 36, 'x')}\n{"y".repeat(100_000)}\nz\n"
   expect copy_of(text, :issued).size == text.size
   expect copy_of("{document.columns}\n{"y\n".repeat(50_000)}", :issued).size < 50_000

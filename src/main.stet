@@ -58,21 +58,21 @@ fn parse_memory(text: Str) -> Size? {
 }
 
 // All the work is inside the save, so an output that can't be written is noticed at the start.
-fn run(alone: Space, from: Path?, issued: Path?, may_correct: Bool, to: Path?) -> Tally {
+fn run(alone: Space, from: Path?, form: Form, issued: Path?, to: Path?) -> Tally {
   var tally = Tally()
   if to is some(path) and is_plain_file(path) {
     file_changes.save_by_writer(path, (edit out) => {
-      (space, sources) = open(alone, from, issued)
+      (space, sources) = open(alone, from, form, issued)
       with Scratch = Store(space, sources.size()), Jobs = JobList() {
-        tally = sources.arrange(space, may_correct).save(edit out)
+        tally = sources.arrange(space).save(edit out)
         spool.close_files(space)
       }
     })
   } else {
     io.save_or_print(to, add => {
-      (space, sources) = open(alone, from, issued)
+      (space, sources) = open(alone, from, form, issued)
       with Scratch = Store(space, sources.size()), Jobs = JobList() {
-        tally = sources.arrange(space, may_correct).write(add)
+        tally = sources.arrange(space).write(add)
         spool.close_files(space)
       }
     })
@@ -90,17 +90,17 @@ fn is_plain_file(path: Path) -> Bool {
 
 type Sources { file: Input?, batch: Input }
 
-fn open(alone: Space, from: Path?, issued: Path?) -> (Space, Sources) {
+fn open(alone: Space, from: Path?, form: Form, issued: Path?) -> (Space, Sources) {
   file: Input? = if issued is none { none } else { input.open(alone, issued, :issued) }
-  sources = Sources { file, batch: input.open(alone, from, :plain) }
+  sources = Sources { file, batch: input.open(alone, from, form) }
   (alone.shared(cores.count(), sources.size(), is_merging: issued is not none), sources)
 }
 
 fn Sources.size(self) -> Size { (@file?.size else 0) + @batch.size }
 
-fn Sources.arrange(self, space: Space, may_correct: Bool) -> ReadingOrder {
+fn Sources.arrange(self, space: Space) -> ReadingOrder {
   file = @file else return reading_order.arrange(space, @batch)
-  reading_order.arrange_both(space, file, @batch, may_correct)
+  reading_order.arrange_both(space, file, @batch)
 }
 
 fn report(exit_code: u8, message: Str) -> u8 {
@@ -196,7 +196,8 @@ fn main() -> u8 {
   }
 
   space = Space { folder: options.temp_dir?.path() else io.temp_folder(), memory }
-  tally = run(space, given, issued, options.corrections, output) catch failure {
+  form: Form = if options.corrections { :corrections } else { :plain }
+  tally = run(space, given, form, issued, output) catch failure {
     return match failure {
       BadInput(bad) => report_bad_input(bad)
       coverage.Fault(fault) => report_fault(fault)

@@ -9,7 +9,7 @@ import ./crew { Jobs }
 import ./deal { Deal, Dealer, Ranges }
 import ./document { PageCount }
 import ./hashing { Seed }
-import ./input { Input, Lines, Piece }
+import ./input { Form, Input, Lines, Piece }
 import ./issued
 import ./links
 import ./marks
@@ -28,26 +28,22 @@ pub data Merged {
   batch_checksum: u64,
 }
 
-// A record's body is a marked line, and then a byte for where it's from.
-type Origin = file | batch
-
 // Fails with `Refused` at the first sign of a problem. The limits on the whole collection are left
 // to the next pass.
-pub fn merge(space: Space, file: Input, batch: Input, may_correct: Bool = false) -> Merged {
+pub fn merge(space: Space, file: Input, batch: Input) -> Merged {
   (header, opening) = links.read_header(space, batch)
   var piece = Piece {}
   header_checksum = read_piece(space, file, 0, 1, edit piece)
   if not issued.is_header(piece.text().cut('\n').0, header) { fail Refused {} }
-  if input.lacks_feed(piece.text()) { fail Refused {} }
-  if may_correct and input.lacks_feed(opening.text()) { fail Refused {} }
+  if file.form.is_cut_short(piece.text()) { fail Refused {} }
+  if batch.form.is_cut_short(opening.text()) { fail Refused {} }
 
   (ranges, seed) = (links.hash_ranges(space, file.size + batch.size), Seed.random())
   (rows, issued_ranges, highest, rows_checksum) = deal_rows(space, file, ranges, seed)
-  (lines, lines_checksum) =
-    deal_lines(space, batch, document.column_count(header), ranges, seed, may_correct)
+  (lines, lines_checksum) = deal_lines(space, batch, document.column_count(header), ranges, seed)
   deals = [rows, lines]
   shares = crew.run(space, ranges.count, worker => {
-    merge_buckets(space, worker, header, deals, may_correct, highest)
+    merge_buckets(space, worker, header, deals, highest)
   })
 
   deal.release_all(deals)
@@ -108,7 +104,7 @@ fn deal_rows(
   dealt = crew.run(space, pieces_in(space, file), worker => {
     var dealer = dealer_for(space, worker, ranges, file), collector = Collector(space, worker)
     checksum = each_piece(space, file, piece => {
-      if input.lacks_feed(piece.text()) { fail Refused {} }
+      if file.form.is_cut_short(piece.text()) { fail Refused {} }
       add_rows(space, edit dealer, edit collector, seed, piece)
     })
 
@@ -142,7 +138,7 @@ simd fn add_rows(
     parsed = quick_parse.parse(padded, row.line.size) catch _ { fail Refused {} }
     range = row.range(parsed.pages) catch _ { fail Refused {} }
     if range is some(pages) { collector.add(pages) }
-    add_record(edit dealer, seed.hash(padded, parsed.id.size), row.line, row.first_page, :file)
+    add_record(edit dealer, seed.hash(padded, parsed.id.size), row.line, row.first_page, :issued)
   }
 }
 
@@ -153,15 +149,14 @@ fn deal_lines(
   columns: Size,
   ranges: Ranges,
   seed: Seed,
-  may_correct: Bool,
 ) -> (Deal, u64) {
   dealt = crew.run(space, pieces_in(space, batch), worker => {
     var dealer = dealer_for(space, worker, ranges, batch), lines = Lines()
     checksum = each_piece(space, batch, piece => {
       lines.find(piece)
       if batch.has_bad_line(space, columns, piece, lines) { fail Refused {} }
-      if may_correct and input.lacks_feed(piece.text()) { fail Refused {} }
-      add_lines(edit dealer, seed, piece.buffer, lines.found())
+      if batch.form.is_cut_short(piece.text()) { fail Refused {} }
+      add_lines(edit dealer, seed, batch.form, piece.buffer, lines.found())
     })
 
     (dealer.finish(), checksum)
@@ -172,11 +167,11 @@ fn deal_lines(
 }
 
 // A line has to be parsed before it's marked, or the mark could pass for a column that it lacks.
-simd fn add_lines(edit dealer: Dealer, seed: Seed, buffer: [u8], lines: [input.Line]) {
+simd fn add_lines(edit dealer: Dealer, seed: Seed, form: Form, buffer: [u8], lines: [input.Line]) {
   for line in lines {
     (padded, size) = (buffer[line.start..], Int(line.end) - line.start)
     parsed = quick_parse.parse(padded, size) catch _ { fail Refused {} }
-    add_record(edit dealer, seed.hash(padded, parsed.id.size), padded[..size], "", :batch)
+    add_record(edit dealer, seed.hash(padded, parsed.id.size), padded[..size], "", form)
   }
 }
 
@@ -184,11 +179,12 @@ fn dealer_for(space: Space, worker: Size, ranges: Ranges, source: Input) -> Deal
   Dealer(space, worker, ranges, min(links.slot_bytes(space), 8 * source.size))
 }
 
-inline fn add_record(edit dealer: Dealer, hash: u32, line: [u8], first_page: [u8], origin: Origin) {
+// A record's body is a marked line, and then a byte for the form of its file.
+inline fn add_record(edit dealer: Dealer, hash: u32, line: [u8], first_page: [u8], form: Form) {
   size = marks.marked_size(line, first_page)
   dealer.add_sized(hash, size + 1, (edit body) => {
     marks.store(edit body[..size], line, first_page)
-    body[size] = u8(Int(origin))
+    body[size] = u8(Int(form))
   })
 }
 
@@ -198,7 +194,6 @@ fn merge_buckets(
   worker: Size,
   header: [u8],
   deals: [Deal],
-  may_correct: Bool,
   highest: PageCount,
 ) -> (Spool, Corrections) {
   var out = spool.Writer(space, worker), buffer = List<u8>()
@@ -210,7 +205,7 @@ fn merge_buckets(
     var sorted = sort_bucket(space, deals, bucket, edit buffer)
     while sorted.advance() {
       record = Record.decode(sorted.key(), sorted.value())
-      match sieve.kind_of(record, may_correct) {
+      match sieve.kind_of(record) {
         :new => sieve.write(edit out)
         :sent_again => {}
         :correction => corrected.add(sieve.correction_by(record, highest))
@@ -242,31 +237,32 @@ fn sort_bucket(
 }
 
 // A line is its id and the rest.
-data Record { id: [u8], rest: [u8], mark: [u8], origin: Origin }
+data Record { id: [u8], rest: [u8], mark: [u8], form: Form }
 
 inline fn Record.decode(id: [u8], after_id: [u8]) -> Record {
   marked = after_id[..after_id.size - 1]
   rest = marks.line_of(marked)
-  Record { id, rest, mark: marked[rest.size..], origin: Origin.all[after_id[marked.size]] }
+  Record { id, rest, mark: marked[rest.size..], form: Form.all[after_id[marked.size]] }
 }
 
 // Holds the latest line until another id comes, since the next line may correct it.
-type Sieve { id: List<u8> = [], rest: List<u8> = [], mark: List<u8> = [], origin: Origin = :batch }
+type Sieve { id: List<u8> = [], rest: List<u8> = [], mark: List<u8> = [], form: Form = :plain }
 
 type Kind = new | sent_again | correction
 
 // Refuses a repeated id, unless it's an issued document that's sent again or may be corrected.
-fn Sieve.kind_of(self, next: Record, may_correct: Bool) -> Kind {
+fn Sieve.kind_of(self, next: Record) -> Kind {
   // A line only takes another's place if it's the batch's, and that's an issued one with its id.
-  spec is_resent = @origin == :file and next.origin == :batch and next.id == @id
+  spec is_resent = @form == :issued and next.form is :plain | :corrections and next.id == @id
   claim (succeeds and result is :sent_again) == (is_resent and next.rest == @rest)
-  claim (succeeds and result is :correction) == (is_resent and next.rest != @rest and may_correct)
+  claim (succeeds and result is :correction)
+    == (is_resent and next.rest != @rest and next.form == :corrections)
   claim (succeeds and result is :new) == (next.id != @id)
 
   if next.id != @id { return :new }
-  if @origin != :file or next.origin != :batch { fail Refused {} }
+  if @form != :issued or not next.form.is_batch() { fail Refused {} }
   if next.rest == @rest { return :sent_again }
-  if not may_correct { fail Refused {} }
+  if not next.form.replaces_text { fail Refused {} }
   :correction
 }
 
@@ -283,7 +279,7 @@ fn Sieve.correction_by(self, next: Record, highest: PageCount) -> Corrections {
 
 // A document has its latest line, and the mark of its first.
 fn Sieve.hold(edit self, next: Record) {
-  claim @id == next.id and @rest == next.rest and @origin == next.origin
+  claim @id == next.id and @rest == next.rest and @form == next.form
   claim if next.id == old @id { @mark == old @mark } else { @mark == next.mark }
 
   if next.id != @id {
@@ -295,7 +291,7 @@ fn Sieve.hold(edit self, next: Record) {
 
   @rest.clear()
   @rest.extend(next.rest)
-  @origin = next.origin
+  @form = next.form
 }
 
 fn Sieve.write(self, edit out: spool.Writer) {

@@ -1,7 +1,7 @@
 import io
 import system { FakeDisk }
 import ./crew { JobList }
-import ./helpers { ended_input_of, input_of, issued_of, small_space }
+import ./helpers { input_of, issued_of, small_space }
 import ./spool { Scratch, Store }
 
 with Fs, Disk, FileInfo, FileControl = FakeDisk.new()
@@ -12,7 +12,7 @@ fn merged_lines(rows: [Str], lines: [Str]) -> List<Text> {
 }
 
 fn corrected_lines(rows: [Str], lines: [Str]) -> (List<Text>, Corrections) {
-  merged = merge(small_space(), issued_of(rows), ended_input_of(lines), may_correct: true)
+  merged = merge(small_space(), issued_of(rows), input_of(lines, :corrections))
   (lines_in(merged.collection), merged.corrected)
 }
 
@@ -84,8 +84,8 @@ test "a bad line in either file is refused, even if a mark would make up its col
 test "whichever byte of either file has changed by the second reading, it's refused" {
   set_time_limit(120s)
   gap = "\n".repeat(each(0, 300))
-  file = input.of_bytes("{input.Form.issued.header_start}\n{gap}0\t1\t1\tok\ta\t\t\t1\n", :issued)
-  batch = input.of_bytes("\u{feff}{input.Form.plain.header_start}\r\n{gap}b\ta\t\t2")
+  file = input.of_bytes("{input.Form.issued.header_start()}\n{gap}0\t1\t1\tok\ta\t\t\t1\n", :issued)
+  batch = input.of_bytes("\u{feff}{input.Form.plain.header_start()}\r\n{gap}b\ta\t\t2")
   merged = merge(small_space(), file, batch)
   check_second_reading(file, merged.file_checksum)
   check_second_reading(batch, merged.batch_checksum)

@@ -50,19 +50,14 @@ pub fn arrange(space: Space, source: Input) -> ReadingOrder {
 
 // The same, for the documents of an issued file and a batch together. If nothing else is wrong, it
 // may fail with a `coverage.Fault`.
-pub fn arrange_both(
-  space: Space,
-  file: Input,
-  batch: Input,
-  may_correct: Bool = false,
-) -> ReadingOrder {
+pub fn arrange_both(space: Space, file: Input, batch: Input) -> ReadingOrder {
   claim if succeeds { coverage.check returned _ }
   claim if succeeds {
     after Input.read_at returned _ { check_sizes returned _ }
   }
 
-  (order, ranges, corrected) = merge_and_run(space, file, batch, may_correct) catch Refused(_) {
-    bad = refusal.explain_both(space, file, batch, may_correct) catch input.Unreadable(e) {
+  (order, ranges, corrected) = merge_and_run(space, file, batch) catch Refused(_) {
+    bad = refusal.explain_both(space, file, batch) catch input.Unreadable(e) {
       check_sizes(file, batch)  // This may tell which of them has changed.
       fail e
     }
@@ -87,17 +82,12 @@ fn check_sizes(file: Input, batch: Input) {
 }
 
 // Also returns the ranges of pages that were issued, and what was corrected.
-fn merge_and_run(
-  space: Space,
-  file: Input,
-  batch: Input,
-  may_correct: Bool,
-) -> (ReadingOrder, Deal, Corrections) {
+fn merge_and_run(space: Space, file: Input, batch: Input) -> (ReadingOrder, Deal, Corrections) {
   claim if succeeds { merging.read_again(source: file) returned _ }
   claim if succeeds { merging.read_again(source: batch) returned _ }
 
   Merged { collection, ranges, corrected, file_checksum, batch_checksum } =
-    merging.merge(space, file, batch, may_correct)
+    merging.merge(space, file, batch)
   order = run_passes(space, collection)
   collection.release()
   merging.read_again(order.space, file, file_checksum)

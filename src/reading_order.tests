@@ -2,9 +2,7 @@ import io
 import random
 import system { FakeDisk }
 import ./crew { JobList, Jobs }
-import ./helpers {
-  each_id_size, ended_input_of, ids_with, input_of, issued_of, small_space, wide_header,
-}
+import ./helpers { each_id_size, ids_with, input_of, issued_of, small_space, wide_header }
 import ./refusal { BadInput, BadLine, only_problem }
 import ./spool { Scratch, Store }
 
@@ -361,15 +359,15 @@ test "whichever call fails as workers take turns to save, the file is whole or e
 
 // The rows that the program writes, as in `rows_of`, and the pages that it says are new.
 fn with_batch(rows: [Text], lines: [Text]) -> (List<Text>, PageRange?) {
-  (written, tally) = run_batch(rows, lines, may_correct: false)
+  (written, tally) = run_batch(rows, lines, :plain)
   (written, tally.new_pages)
 }
 
-fn run_batch(rows: [Text], lines: [Text], may_correct: Bool) -> (List<Text>, Tally) {
+fn run_batch(rows: [Text], lines: [Text], form: input.Form) -> (List<Text>, Tally) {
   var out = List<u8>()
   (file, given) = (issued_of(rows.map(row => row[..])), lines.map(line => line[..]))
-  batch = if may_correct { ended_input_of(given) } else { input_of(given) }
-  tally = arrange_both(small_space(), file, batch, may_correct).write(bytes => out.extend(bytes))
+  batch = input_of(given, form)
+  tally = arrange_both(small_space(), file, batch).write(bytes => out.extend(bytes))
   text = out.utf8_lossy().replace("\t", ",")
   written = text.trim_suffix("\n").split('\n').list()[1..].map(line => copy line)
   for status in Status.all {
@@ -550,7 +548,7 @@ test "whichever call fails as a batch is added, several workers write what they 
 
 // Makes a batch's corrections, and checks the rules that must hold.
 fn checked_corrections(issued: [Text], lines: [Text]) -> (List<Text>, Tally) {
-  (rows, tally) = run_batch(issued, lines, may_correct: true)
+  (rows, tally) = run_batch(issued, lines, :corrections)
   now = pages_by_id(rows)
   for id, (first, last) in pages_by_id(issued) {
     expect now.get(id) is some(range) and range.0 == first and range.1 >= last
@@ -562,7 +560,7 @@ fn checked_corrections(issued: [Text], lines: [Text]) -> (List<Text>, Tally) {
   for line in lines { texts[line.cut(',').0] = line }
   expect texts_by_id(rows) == texts and rows.size == texts.size
 
-  (again, second) = run_batch(rows, lines, may_correct: true)
+  (again, second) = run_batch(rows, lines, :corrections)
   expect again == rows and second.corrected == 0 and second.new_pages is none
   (rows, tally)
 }
@@ -592,7 +590,7 @@ fn corrected_pages(issued: [Text], collection: [Paper]) -> Map<Text, (Int, Int)>
 fn compare_corrections(issued: [Text], batch: [Paper], collection: [Paper]) -> List<Text>? {
   lines = batch.map(paper => paper.line())
   kept = corrected_pages(issued, collection) else {
-    expect run_batch(issued, lines, may_correct: true) fails BadInput { .. }
+    expect run_batch(issued, lines, :corrections) fails BadInput { .. }
     return none
   }
 
@@ -653,7 +651,7 @@ test "however one byte of a correction or its row is spoiled, it's refused or th
   at = each(0..text.size)
   text = text[..at] + each("", ",", "\n", "0", "1", "a") + text[at + each(0, 1)..]
   files = texts.map(file => file.split('\n').filter(it => not it.is_empty()).map(it => copy it))
-  _ = run_batch(files[0], files[1], may_correct: true) catch failure {
+  _ = run_batch(files[0], files[1], :corrections) catch failure {
     expect failure is BadInput(_) | coverage.Fault(_)
     return
   }
@@ -666,15 +664,11 @@ test "whichever call fails as corrections are made, several workers make them al
   space = Space { ..cramped, memory: 10_000 }
   (file, batch) = (
     issued_of(["0,1,1,ok,a,,,1", "0,2,3,,b,c,,2"]),
-    ended_input_of(["a,,,1,A", "b,a,,3", "c,a,,1"]),
+    input_of(["a,,,1,A", "b,a,,3", "c,a,,1"], :corrections),
   )
   rows = "0,1,1,ok,a,,,1,A\n1,2,4,ok,b,a,,3\n1,5,5,ok,c,a,,1\n"
   with Scratch = Store(space, 0) {
-    order = simulate(
-      () => arrange_both(space, file, batch, may_correct: true)
-    ) catch scratch.Error(_) {
-      return
-    }
+    order = simulate(() => arrange_both(space, file, batch)) catch scratch.Error(_) { return }
 
     expect order.corrected == 2
     check_writing(order, "{document.added_columns}{wide_header}\n{rows.replace(",", "\t")}")
@@ -709,11 +703,11 @@ test "an issued file that's cut anywhere but just after an LF is refused" {
   set_time_limit(120s)
   header = "{document.columns}\ttitle\n"
   rows = "0,1,12,ok,a,,,12,Export\r\n\n0,,,{"s".repeat(each(2, 900))},b,,,0,Box\n0,,,ok,c,,,0\n"
-  may_correct = each(false, true)
+  form = each(input.Form.plain, :corrections)
   check_every_cut(
     "\u{feff}{document.added_columns}{header}{rows.replace(",", "\t")}",
     :issued,
-    file => arrange_both(small_space(), file, input.of_bytes(header), may_correct),
+    file => arrange_both(small_space(), file, input.of_bytes(header, form)),
   )
 }
 
@@ -724,27 +718,27 @@ test "so is a batch of corrections" {
   lines = "\na,,,12,Export\n\n{List.filled_by(20, id => "{id},a,,10,Title\n").join("")}"
   check_every_cut(
     header + lines.replace(",", "\t").replace("\n", each("\n", "\r\n")),
-    :plain,
-    batch => arrange_both(small_space(), file, batch, may_correct: true),
+    :corrections,
+    batch => arrange_both(small_space(), file, batch),
   )
 }
 
 // Lines with more columns than their header.
 
-table Route   | may_correct: Bool {
-  alone       | false
-  as_batch    | false
-  corrections | true
+table Route   | form: input.Form {
+  alone       | :plain
+  as_batch    | :plain
+  corrections | :corrections
 }
 
 // How many rows an input gets, by itself or added to an issued file that has none.
 fn Route.rows(self, header: Str, lines: Str) -> Size {
-  source = input.of_bytes("{header}\n{lines}")
+  source = input.of_bytes("{header}\n{lines}", @form)
   file = input.of_bytes("{document.added_columns}{header}\n", :issued)
   order = if self == :alone {
     arrange(small_space(), source)
   } else {
-    arrange_both(small_space(), file, source, @may_correct)
+    arrange_both(small_space(), file, source)
   }
 
   order.write(_ => {}).of(:ok)

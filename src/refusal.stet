@@ -106,8 +106,8 @@ pub fn explain(shared: Space, source: Input) -> BadInput {
 // Adds each document's id to the sort, with its line number.
 fn read_ids(space: Space, source: Input, edit ids: text_sort.Sorter, edit bad: BadInput) {
   var count = Count {}
-  each_document(space, source, needs_feed: false, edit bad, (line_number, _, parsed) => {
-    count.add(parsed.pages, line_number, :plain)
+  each_document(space, source, edit bad, (line_number, _, parsed) => {
+    count.add(parsed.pages, line_number, source.form)
     ids.add(parsed.id, u64(line_number).le_bytes())
   })
 }
@@ -121,12 +121,10 @@ fn Count.add(edit self, pages: PageCount, line_number: Int, form: Form) {
   @pages = @pages.checked_add(pages) else fail only_problem(line_number, :too_many_pages, form)
 }
 
-// Calls `visit` with the number, the text and the document of each line that isn't bad. With
-// `needs_feed`, a last line that has no LF is bad.
+// Calls `visit` with the number, the text and the document of each line that isn't bad.
 fn each_document<E>(
   space: Space,
   source: Input,
-  needs_feed: Bool,
   edit bad: BadInput,
   visit: fn(Int, [u8], Document) fails E,
 ) {
@@ -139,63 +137,68 @@ fn each_document<E>(
 
       // These go before the length, since more memory wouldn't help.
       if line_number == 1 and document.runs_on(input.without_mark(whole)) {
-        fail only_problem(1, :cr_endings)
+        fail only_problem(1, :cr_endings, source.form)
       }
 
       if input.has_inner_cr(whole.first_items(space.max_line_bytes())) {
-        if line_number == 1 { fail only_problem(1, :inner_cr) }
-        bad.add(line_number, :inner_cr)
+        if line_number == 1 { fail only_problem(1, :inner_cr, source.form) }
+        bad.add(line_number, :inner_cr, source.form)
         continue
       }
 
       if whole.size > space.max_line_bytes() {
-        fail only_problem(line_number, :long_line(max_bytes: space.max_line_bytes()))
+        fail only_problem(line_number, :long_line(max_bytes: space.max_line_bytes()), source.form)
       }
 
-      (line, is_cut) = (input.without_ending(whole), needs_feed and input.lacks_feed(whole))
+      (line, is_cut) = (input.without_ending(whole), source.form.is_cut_short(whole))
       if line_number == 1 {
-        if not document.is_header(input.without_mark(line)) { fail only_problem(1, :no_header) }
-        if is_cut { bad.add(1, :cut_short) }
+        if not document.is_header(input.without_mark(line)) {
+          fail only_problem(1, :no_header, source.form)
+        }
+
+        if is_cut { bad.add(1, :cut_short, source.form) }
         columns = document.column_count(line)
         continue
       }
 
       if line.is_empty() { continue }
       if document.column_count(line) > columns {
-        bad.add(line_number, :extra_columns)
+        bad.add(line_number, :extra_columns, source.form)
         continue
       }
 
       parsed = document.parse(line) catch mistake {
-        bad.add(line_number, :mistake(mistake))
+        bad.add(line_number, :mistake(mistake), source.form)
         continue
       }
 
-      if is_cut { bad.add(line_number, :cut_short) } else { visit(line_number, line, parsed) }
+      if is_cut {
+        bad.add(line_number, :cut_short, source.form)
+      } else {
+        visit(line_number, line, parsed)
+      }
     }
   }
 
-  if line_number == 0 { fail only_problem(1, :no_header) }
+  if line_number == 0 { fail only_problem(1, :no_header, source.form) }
 }
 
 // The same as `explain`, for a batch and the issued file that it's added to. The file's bad lines
 // are listed before the batch's.
-pub fn explain_both(
-  shared: Space,
-  file: Input,
-  batch: Input,
-  may_correct: Bool = false,
-) -> BadInput {
+pub fn explain_both(shared: Space, file: Input, batch: Input) -> BadInput {
   space = Space { ..shared, workers: 1 }
   (header, opening) = links.read_header(space, batch) catch Refused(_) {
     return explain(space, batch)
   }
 
-  bad = find_in_both(space, file, batch, header, may_correct) catch BadInput(only) {
+  bad = find_in_both(space, file, batch, header) catch BadInput(only) {
     // A cut in the batch's header may be why the two differ.
-    is_cut = may_correct and input.lacks_feed(opening.text())
+    is_cut = batch.form.is_cut_short(opening.text())
     var named = copy only
-    if is_cut and only == only_problem(1, :other_header, :issued) { named.add(1, :cut_short) }
+    if is_cut and only == only_problem(1, :other_header, :issued) {
+      named.add(1, :cut_short, batch.form)
+    }
+
     return named
   }
 
@@ -203,29 +206,27 @@ pub fn explain_both(
   bad
 }
 
-// A correction changes what a row adds to the collection, so with `may_correct` the rows are only
-// counted once they've met the batch's lines.
-fn find_in_both(
-  space: Space,
-  file: Input,
-  batch: Input,
-  header: [u8],
-  may_correct: Bool,
-) -> BadInput {
+// A correction changes what a row adds to the collection, so if the batch may have any, the rows
+// are only counted once they've met the batch's lines.
+fn find_in_both(space: Space, file: Input, batch: Input, header: [u8]) -> BadInput {
   var bad = BadInput {}, count = Count {}, ids = text_sort.Sorter(space), highest = 0
+  counts_rows_late = batch.form.replaces_text
   each_row(space, file, header, edit bad, (line_number, line, parsed, range) => {
-    if not may_correct { count.add(parsed.pages, line_number, :issued) }
+    if not counts_rows_late { count.add(parsed.pages, line_number, :issued) }
     last_page = range?.last else 0
     highest = max(highest, last_page)
     entry = Entry { line_number, form: :issued, last_page, rest: line[parsed.id.size..] }
     ids.add(parsed.id, entry.encode())
   })
 
-  each_document(space, batch, needs_feed: may_correct, edit bad, (line_number, line, parsed) => {
-    ids.add(parsed.id, Entry { line_number, form: :plain, rest: line[parsed.id.size..] }.encode())
+  each_document(space, batch, edit bad, (line_number, line, parsed) => {
+    ids.add(
+      parsed.id,
+      Entry { line_number, form: batch.form, rest: line[parsed.id.size..] }.encode(),
+    )
   })
 
-  find_repeats(space, ids.finish(), may_correct, highest, edit bad).add_to(edit count)
+  find_repeats(space, ids.finish(), counts_rows_late, highest, edit bad).add_to(edit count)
   bad
 }
 
@@ -249,7 +250,7 @@ fn Entry.pages(self) -> PageCount { document.pages_of(@rest) }
 fn find_repeats(
   space: Space,
   take ids: text_sort.Sorted,
-  may_correct: Bool,
+  counts_rows_late: Bool,
   highest: PageCount,
   edit bad: BadInput,
 ) -> Uncounted {
@@ -266,14 +267,14 @@ fn find_repeats(
       bad.add(entry.line_number, :repeated_id(first_line), entry.form)
     } else if entry.form == :issued {
       (in_file, issued_entry) = (entry.line_number, copy sorted.value())
-      if may_correct { uncounted.go_by(entry) }
+      if counts_rows_late { uncounted.go_by(entry) }
     } else {
       in_batch = entry.line_number
       if in_file is not none {
         row = Entry.decode(issued_entry)
         if entry.rest == row.rest { continue }
-        check_correction(row, entry, may_correct, highest) catch problem {
-          bad.add(entry.line_number, problem)
+        check_correction(row, entry, highest) catch problem {
+          bad.add(entry.line_number, problem, entry.form)
           continue
         }
       }
@@ -287,8 +288,8 @@ fn find_repeats(
 }
 
 // Fails with the Problem of a line that has a row's id and other text, if it has one.
-fn check_correction(row: Entry, line: Entry, may_correct: Bool, highest: PageCount) {
-  if not may_correct { fail Problem.other_text(issued_line: row.line_number) }
+fn check_correction(row: Entry, line: Entry, highest: PageCount) {
+  if not line.form.replaces_text { fail Problem.other_text(issued_line: row.line_number) }
   if row.last_page == 0 { return }
   range = PageRange { first: row.last_page - row.pages() + 1, last: row.last_page }
   _ = corrections.added_pages(range, line.pages(), highest) catch clash {
@@ -306,7 +307,7 @@ fn Uncounted.go_by(edit self, entry: Entry) {
 
 fn Uncounted.end_document(edit self) {
   (form, line_number, pages) = @latest.take() else return
-  key = concat([[u8(Int(form == :plain))][..], u64(line_number).be_bytes()])
+  key = concat([[u8(Int(form != :issued)), u8(Int(form))][..], u64(line_number).be_bytes()])
   @by_line.add(key, u64(pages).le_bytes())
 }
 
@@ -314,8 +315,8 @@ fn Uncounted.end_document(edit self) {
 fn Uncounted.add_to(take self, edit count: Count) {
   var sorted = (take @by_line).finish()
   while sorted.advance() {
-    form: Form = if sorted.key()[0] == 0 { :issued } else { :plain }
-    count.add(Int(sorted.value().load_le64(0)), Int(sorted.key().load_be64(1)), form)
+    form = Form.all[sorted.key()[1]]
+    count.add(Int(sorted.value().load_le64(0)), Int(sorted.key().load_be64(2)), form)
   }
 }
 
@@ -333,7 +334,7 @@ fn each_row<E>(
     _ = issued.read_rows(space, file, from, from + size, edit piece)
     for whole in piece.text().split_inclusive('\n') {
       line_number += 1
-      (text, is_cut) = (whole.cut('\n').0, input.lacks_feed(whole))
+      (text, is_cut) = (whole.cut('\n').0, file.form.is_cut_short(whole))
       if line_number == 1 {
         start =
           input.without_mark(text).first_items(document.added_columns.size + space.max_line_bytes())

@@ -1,6 +1,6 @@
 import io
 import system { FakeDisk }
-import ./helpers { ended_input_of, input_of, issued_of, small_space }
+import ./helpers { input_of, issued_of, small_space }
 
 with Fs, Disk, FileInfo, FileControl = FakeDisk.new()
 
@@ -58,9 +58,8 @@ test "an input that has no problem the second time must have changed" {
   }
 }
 
-fn messages_of(rows: [Str], lines: [Str], may_correct: Bool = false) -> List<Text> {
-  batch = if may_correct { ended_input_of(lines) } else { input_of(lines) }
-  bad = explain_both(small_space(), issued_of(rows), batch, may_correct)
+fn messages_of(rows: [Str], lines: [Str], form: Form = :plain) -> List<Text> {
+  bad = explain_both(small_space(), issued_of(rows), input_of(lines, form))
   bad.listed.map(line => line.message())
 }
 
@@ -108,7 +107,7 @@ test "the limit on pages is the collection's, where a document that's sent again
 }
 
 test "a wrong header is the only problem, and the batch's is looked at first" {
-  header = Form.issued.header_start
+  header = Form.issued.header_start()
   file = input.of_bytes(
     each("", "\n{header}", "{header}\r\nx", "{header}\tx", document.columns),
     :issued,
@@ -128,7 +127,7 @@ test "if neither file has a problem the second time, one must have changed" {
 test "a correction is only named if its id is repeated, or its page count can't be had" {
   rows: [Str] = ["0,6,7,,d,,,2", "0,1,2,,a,,,2", "0,3,4,,b,,,2", "0,5,5,,c,,,1", ",,,,e,e,,1"]
   lines: [Str] = ["a,,,1", "b,,,3", "c,a,,01,C", "d,,,3", "e,,,9", "c,,,1"]
-  expect messages_of(rows, lines, may_correct: true) == [
+  expect messages_of(rows, lines, :corrections) == [
     "line 2: issued line 3 has pages 1 to 2, and {Clash.lost_page.message}",
     "line 3: issued line 4 has pages 3 to 4, and {Clash.taken_page.message}",
     "line 7: line 4 has the same id",
@@ -138,22 +137,20 @@ test "a correction is only named if its id is repeated, or its page count can't 
 test "the limit on pages counts a corrected document by its new line" {
   (most, too_many) = (Int.max_value(), Problem.too_many_pages.message())
   (large, small) = (",,,,z,z,,{most}", "0,1,1,ok,b,,,1")
-  expect messages_of([large, small], ["z,z,,{most - 1}", ",,,0"], may_correct: true)
+  expect messages_of([large, small], ["z,z,,{most - 1}", ",,,0"], :corrections)
     == ["line 3: the id is empty"]
-  expect messages_of([large, small], ["z,z,,{most - 1}", "a,,,1"], may_correct: true)
+  expect messages_of([large, small], ["z,z,,{most - 1}", "a,,,1"], :corrections)
     == ["line 3: {too_many}"]
-  expect messages_of([large, small], ["b,,,1"], may_correct: true) == ["issued line 3: {too_many}"]
-  expect messages_of([small, ",,,,a,a,,1"], ["b,,,{most}"], may_correct: true)
-    == ["line 2: {too_many}"]
+  expect messages_of([large, small], ["b,,,1"], :corrections) == ["issued line 3: {too_many}"]
+  expect messages_of([small, ",,,,a,a,,1"], ["b,,,{most}"], :corrections) == ["line 2: {too_many}"]
 }
 
 // Both texts go on from their headers' last names, and have commas for tabs.
-fn messages_of_texts(file: Str, batch: Str, may_correct: Bool = true) -> List<Text> {
+fn messages_of_texts(file: Str, batch: Str, form: Form = :corrections) -> List<Text> {
   explain_both(
     small_space(),
-    input.of_bytes(Form.issued.header_start + file.replace(",", "\t"), :issued),
-    input.of_bytes(document.columns + batch.replace(",", "\t")),
-    may_correct,
+    input.of_bytes(Form.issued.header_start() + file.replace(",", "\t"), :issued),
+    input.of_bytes(document.columns + batch.replace(",", "\t"), form),
   ).listed.map(line => line.message())
 }
 
@@ -163,8 +160,7 @@ test "a last line with no LF is a bad line among others, and isn't taken for a r
   expect messages_of_texts("\n{row}\n{row}", "\nx\na,,,1")
     == ["issued line 3: {cut}", "line 2: {few}", "line 3: {cut}"]
   expect messages_of_texts("", "") == ["issued line 1: {cut}", "line 1: {cut}"]
-  expect messages_of_texts("", "\nx\na,,,1", may_correct: false)
-    == ["issued line 1: {cut}", "line 2: {few}"]
+  expect messages_of_texts("", "\nx\na,,,1", :plain) == ["issued line 1: {cut}", "line 2: {few}"]
 }
 
 test "a last line with no LF that's bad for another reason is named for that" {
@@ -173,7 +169,7 @@ test "a last line with no LF that's bad for another reason is named for that" {
 
   other_header = "issued line 1: {Problem.other_header.message()}"
   expect messages_of_texts(",ti", ",title\n") == [other_header]
-  expect messages_of_texts(",title\n", ",ti", may_correct: false) == [other_header]
+  expect messages_of_texts(",title\n", ",ti", :plain) == [other_header]
   expect messages_of_texts(",title\n", ",ti")
     == [other_header, "line 1: {Problem.cut_short.message()}"]
 }
