@@ -6,6 +6,7 @@ import ./links
 import ./positions
 import ./rows { Rows }
 import ./scratch { Space }
+import ./sources { Pair }
 
 // So small that a few documents spill to disk, and a line may have 64 bytes.
 pub fn small_space() -> Space { Space { folder: ".", memory: 1 << 14, workers: 2 } }
@@ -47,7 +48,11 @@ pub fn rows_of(space: Space, source: Input, again: Input) -> Rows {
 }
 
 // The issued file with these rows after its header. Their columns are separated by commas.
-pub fn issued_of(rows: [Str]) -> Input {
+fn issued_of(rows: [Str]) -> Input {
   text = "{document.added_columns}{wide_header}\n{rows.join("\n")}\n"
   input.of_bytes(text.replace(",", "\t"), :issued)
+}
+
+pub fn pair_of(rows: [Str], lines: [Str], form: Form = :plain) -> Pair {
+  Pair { issued: issued_of(rows), batch: input_of(lines, form) }
 }

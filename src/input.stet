@@ -41,7 +41,12 @@ pub data Unreadable { cause: io.Error, form: Form }
 
 type Storage = held(List<u8>) | file(io.File) | copied(scratch.File) | spooled(List<Spool>)
 
-pub type Input { pub readonly size: Size, pub readonly form: Form, name: Text, storage: Storage }
+pub type Input {
+  pub readonly size: Size,
+  pub readonly form: Form,
+  pub readonly name: Text,
+  storage: Storage,
+}
 
 // Opens a file, or standard input if there's no path.
 pub fn open(space: Space, path: Path?, form: Form) -> Input {
@@ -175,14 +180,6 @@ spec fn follows_cr(text: [u8], later: Int) -> Bool {
 // The failure for an input that isn't what it was when it was first read.
 pub fn Input.changed(self) -> Unreadable {
   Unreadable { cause: io.Error { path: copy @name, reason: :changed }, form: @form }
-}
-
-// The same, where it's not known which of two inputs has changed.
-pub fn either_changed(one: Input, other: Input) -> Unreadable {
-  Unreadable {
-    cause: io.Error { path: "{one.name} or {other.name}", reason: :changed },
-    form: :merged,
-  }
 }
 
 // No read goes past the size that the file had when it was opened. So this has to follow the last

@@ -11,11 +11,12 @@ import settings
 import system
 import ./coverage
 import ./crew { JobList, Jobs }
-import ./input { Form, Input, Unreadable }
+import ./input { Unreadable }
 import ./printing { Status, Tally }
 import ./reading_order { ReadingOrder }
 import ./refusal { BadInput }
 import ./scratch { Space }
+import ./sources { Paths, Sources }
 import ./spool { Scratch, Store }
 
 const program = "family-order"
@@ -28,20 +29,28 @@ const writing_failed: u8 = 3
 // Puts documents in family order, with depths and continuous page numbers. The input's columns are
 // id, parent, date and pages, separated by tabs, under a header that names them.
 data Options {
-  file: cli.FileOrDash?,  // the documents (default: standard input)
-  issued: cli.File?,      // an earlier output to add them to, whose page numbers stay as they are
-  corrections: Bool,      // let the input replace the text of issued documents that have its ids
-  out: cli.FileOrDash?,   // where to write the reading order (default: standard output)
-  memory: Text = "256M",  // how much memory to work in, at least 1M
-  temp_dir: cli.File?,    // where to keep temporary files (default: $TMPDIR, or /tmp)
+  input: cli.FileOrDash?,  // the documents (default: standard input)
+  issued: cli.File?,       // an earlier output to add them to, whose page numbers stay as they are
+  corrections: Bool,       // let the input replace the text of issued documents that have its ids
+  out: cli.FileOrDash?,    // where to write the reading order (default: standard output)
+  memory: Text = "256M",   // how much memory to work in, at least 1M
+  temp_dir: cli.File?,     // where to keep temporary files (default: $TMPDIR, or /tmp)
 } where issued is not none or not corrections, "--corrections needs --issued FILE"
 
 Options is cli.Cli {
-  file as "FILE"
+  input as "FILE"
   issued as "--issued FILE"
   out as "-o --out FILE"
   memory as "-m --memory SIZE"
   temp_dir as "-T --temp-dir FOLDER"
+}
+
+fn Options.paths(self) -> Paths {
+  Paths {
+    input: @input?.path(),
+    input_form: if @corrections { :corrections } else { :plain },
+    issued: @issued?.path(),
+  }
 }
 
 // Counts the uses of a long option, in arguments that `cli.read` has accepted. That keeps only the
@@ -58,21 +67,21 @@ fn parse_memory(text: Str) -> Size? {
 }
 
 // All the work is inside the save, so an output that can't be written is noticed at the start.
-fn run(alone: Space, from: Path?, form: Form, issued: Path?, to: Path?) -> Tally {
+fn run(alone: Space, paths: Paths, to: Path?) -> Tally {
   var tally = Tally()
   if to is some(path) and is_plain_file(path) {
     file_changes.save_by_writer(path, (edit out) => {
-      (space, sources) = open(alone, from, form, issued)
-      with Scratch = Store(space, sources.size()), Jobs = JobList() {
-        tally = sources.arrange(space).save(edit out)
+      (space, opened) = open(alone, paths)
+      with Scratch = Store(space, opened.size()), Jobs = JobList() {
+        tally = arrange(space, opened).save(edit out)
         spool.close_files(space)
       }
     })
   } else {
     io.save_or_print(to, add => {
-      (space, sources) = open(alone, from, form, issued)
-      with Scratch = Store(space, sources.size()), Jobs = JobList() {
-        tally = sources.arrange(space).write(add)
+      (space, opened) = open(alone, paths)
+      with Scratch = Store(space, opened.size()), Jobs = JobList() {
+        tally = arrange(space, opened).write(add)
         spool.close_files(space)
       }
     })
@@ -88,19 +97,16 @@ fn is_plain_file(path: Path) -> Bool {
   (found?.kind else :file) == :file
 }
 
-type Sources { file: Input?, batch: Input }
-
-fn open(alone: Space, from: Path?, form: Form, issued: Path?) -> (Space, Sources) {
-  file: Input? = if issued is none { none } else { input.open(alone, issued, :issued) }
-  sources = Sources { file, batch: input.open(alone, from, form) }
-  (alone.shared(cores.count(), sources.size(), is_merging: issued is not none), sources)
+fn open(alone: Space, paths: Paths) -> (Space, Sources) {
+  opened = paths.open(alone)
+  (alone.shared(cores.count(), opened.size(), is_merging: opened is :both(_)), opened)
 }
 
-fn Sources.size(self) -> Size { (@file?.size else 0) + @batch.size }
-
-fn Sources.arrange(self, space: Space) -> ReadingOrder {
-  file = @file else return reading_order.arrange(space, @batch)
-  reading_order.arrange_both(space, file, @batch)
+fn arrange(space: Space, opened: Sources) -> ReadingOrder {
+  match opened {
+    :alone(source) => reading_order.arrange(space, source)
+    :both(pair) => reading_order.arrange_both(space, pair)
+  }
 }
 
 fn report(exit_code: u8, message: Str) -> u8 {
@@ -144,12 +150,6 @@ fn report_flagged(tally: Tally, is_batch: Bool) -> u8 {
   exit_code
 }
 
-// Which of the files that are read is also the output, if either is.
-fn replaced_by(out: Path, given: Path?, issued: Path?) -> Form? {
-  if input.is_read_from(given, out) { return :plain }
-  if issued is some(file) and io.is_same_file(file, out) { :issued } else { none }
-}
-
 const standard_streams: List<Text> = [
   "/dev/stdout", "/dev/fd/1", "/proc/self/fd/1", "/dev/stderr", "/dev/fd/2", "/proc/self/fd/2",
 ]
@@ -169,9 +169,9 @@ fn is_occupied(out: Path) -> Bool {
 
 // Why the output can't go here, if it can't. With `--issued`, any file may be a later output, and
 // so the only record of some pages.
-fn objection_to(out: Path, given: Path?, issued: Path?) -> Text? {
-  replaced = replaced_by(out, given, issued)
-  if issued is not none and is_occupied(out) {
+fn objection_to(out: Path, paths: Paths) -> Text? {
+  replaced = paths.form_of(out)
+  if paths.issued is not none and is_occupied(out) {
     title = replaced?.title else "a file that isn't empty"
     return "--out would replace {title}, so choose a new name"
   }
@@ -187,17 +187,16 @@ fn main() -> u8 {
 
   memory = parse_memory(options.memory)
     else return cli.report(cli.invalid(program, "--memory takes a size of 1M or more, such as 64M"))
-  (given, issued, output) = (options.file?.path(), options.issued?.path(), options.out?.path())
+  (paths, output) = (options.paths(), options.out?.path())
   if output is some(to) {
-    objection = objection_to(to, given, issued) catch e { return report(input_is_refused, "{e}") }
+    objection = objection_to(to, paths) catch e { return report(input_is_refused, "{e}") }
     if objection is some(message) {
       return cli.report(cli.invalid(program, system.unquoted_line(message)))
     }
   }
 
   space = Space { folder: options.temp_dir?.path() else io.temp_folder(), memory }
-  form: Form = if options.corrections { :corrections } else { :plain }
-  tally = run(space, given, form, issued, output) catch failure {
+  tally = run(space, paths, output) catch failure {
     return match failure {
       BadInput(bad) => report_bad_input(bad)
       coverage.Fault(fault) => report_fault(fault)
@@ -207,7 +206,7 @@ fn main() -> u8 {
     }
   }
 
-  if issued is not none { report_new_pages(tally) }
+  if paths.issued is not none { report_new_pages(tally) }
   if options.corrections { _ = report(0, "documents corrected: {tally.corrected}") }
-  report_flagged(tally, is_batch: issued is not none)
+  report_flagged(tally, is_batch: paths.issued is not none)
 }

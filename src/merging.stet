@@ -17,6 +17,7 @@ import ./pages { PageRange }
 import ./quick_parse
 import ./refusal { Refused }
 import ./scratch { Space }
+import ./sources { Pair }
 import ./spool { Spool }
 import ./text_sort
 
@@ -24,23 +25,24 @@ pub data Merged {
   collection: Input,
   ranges: Deal,  // The issued pages, for `coverage` to check.
   corrected: Corrections,
-  file_checksum: u64,
+  issued_checksum: u64,
   batch_checksum: u64,
 }
 
 // Fails with `Refused` at the first sign of a problem. The limits on the whole collection are left
 // to the next pass.
-pub fn merge(space: Space, file: Input, batch: Input) -> Merged {
-  (header, opening) = links.read_header(space, batch)
+pub fn merge(space: Space, pair: Pair) -> Merged {
+  (header, opening) = links.read_header(space, pair.batch)
   var piece = Piece {}
-  header_checksum = read_piece(space, file, 0, 1, edit piece)
+  header_checksum = read_piece(space, pair.issued, 0, 1, edit piece)
   if not issued.is_header(piece.text().cut('\n').0, header) { fail Refused {} }
-  if file.form.is_cut_short(piece.text()) { fail Refused {} }
-  if batch.form.is_cut_short(opening.text()) { fail Refused {} }
+  if pair.issued.form.is_cut_short(piece.text()) { fail Refused {} }
+  if pair.batch.form.is_cut_short(opening.text()) { fail Refused {} }
 
-  (ranges, seed) = (links.hash_ranges(space, file.size + batch.size), Seed.random())
-  (rows, issued_ranges, highest, rows_checksum) = deal_rows(space, file, ranges, seed)
-  (lines, lines_checksum) = deal_lines(space, batch, document.column_count(header), ranges, seed)
+  (ranges, seed) = (links.hash_ranges(space, pair.size()), Seed.random())
+  (rows, issued_ranges, highest, rows_checksum) = deal_rows(space, pair.issued, ranges, seed)
+  (lines, lines_checksum) =
+    deal_lines(space, pair.batch, document.column_count(header), ranges, seed)
   deals = [rows, lines]
   shares = crew.run(space, ranges.count, worker => {
     merge_buckets(space, worker, header, deals, highest)
@@ -53,7 +55,7 @@ pub fn merge(space: Space, file: Input, batch: Input) -> Merged {
     collection: input.of_spools(shares.map(share => share.0)),
     ranges: issued_ranges,
     corrected,
-    file_checksum: header_checksum +% rows_checksum,
+    issued_checksum: header_checksum +% rows_checksum,
     batch_checksum: opening.checksum() +% lines_checksum,
   }
 }
@@ -188,7 +190,8 @@ inline fn add_record(edit dealer: Dealer, hash: u32, line: [u8], first_page: [u8
   })
 }
 
-// `deals` are the file's records and then the batch's. The sort keeps that order within an id.
+// `deals` are the issued file's records and then the batch's. The sort keeps that order within an
+// id.
 fn merge_buckets(
   space: Space,
   worker: Size,

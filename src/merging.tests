@@ -1,18 +1,18 @@
 import io
 import system { FakeDisk }
 import ./crew { JobList }
-import ./helpers { input_of, issued_of, small_space }
+import ./helpers { pair_of, small_space }
 import ./spool { Scratch, Store }
 
 with Fs, Disk, FileInfo, FileControl = FakeDisk.new()
 with Scratch = Store(small_space(), 0), Jobs = JobList()
 
 fn merged_lines(rows: [Str], lines: [Str]) -> List<Text> {
-  lines_in(merge(small_space(), issued_of(rows), input_of(lines)).collection)
+  lines_in(merge(small_space(), pair_of(rows, lines)).collection)
 }
 
 fn corrected_lines(rows: [Str], lines: [Str]) -> (List<Text>, Corrections) {
-  merged = merge(small_space(), issued_of(rows), input_of(lines, :corrections))
+  merged = merge(small_space(), pair_of(rows, lines, :corrections))
   (lines_in(merged.collection), merged.corrected)
 }
 
@@ -86,9 +86,10 @@ test "whichever byte of either file has changed by the second reading, it's refu
   gap = "\n".repeat(each(0, 300))
   file = input.of_bytes("{input.Form.issued.header_start()}\n{gap}0\t1\t1\tok\ta\t\t\t1\n", :issued)
   batch = input.of_bytes("\u{feff}{input.Form.plain.header_start()}\r\n{gap}b\ta\t\t2")
-  merged = merge(small_space(), file, batch)
-  check_second_reading(file, merged.file_checksum)
-  check_second_reading(batch, merged.batch_checksum)
+  pair = Pair { issued: file, batch }
+  merged = merge(small_space(), pair)
+  check_second_reading(pair.issued, merged.issued_checksum)
+  check_second_reading(pair.batch, merged.batch_checksum)
 }
 
 fn check_second_reading(source: Input, checksum: u64) {

@@ -19,6 +19,7 @@ import ./refusal { Refused }
 import ./rows { Rows }
 import ./saving { Saver, Saving }
 import ./scratch { Space }
+import ./sources { Pair }
 import ./text_sort
 
 // If a batch is being added, `issued` is the highest page so far, or 0, and the lines have marks.
@@ -50,48 +51,39 @@ pub fn arrange(space: Space, source: Input) -> ReadingOrder {
 
 // The same, for the documents of an issued file and a batch together. If nothing else is wrong, it
 // may fail with a `coverage.Fault`.
-pub fn arrange_both(space: Space, file: Input, batch: Input) -> ReadingOrder {
+pub fn arrange_both(space: Space, pair: Pair) -> ReadingOrder {
   claim if succeeds { coverage.check returned _ }
   claim if succeeds {
-    after Input.read_at returned _ { check_sizes returned _ }
+    after Input.read_at returned _ { Pair.check_sizes returned _ }
   }
 
-  (order, ranges, corrected) = merge_and_run(space, file, batch) catch Refused(_) {
-    bad = refusal.explain_both(space, file, batch) catch input.Unreadable(e) {
-      check_sizes(file, batch)  // This may tell which of them has changed.
+  (order, ranges, corrected) = merge_and_run(space, pair) catch Refused(_) {
+    bad = refusal.explain_both(space, pair) catch input.Unreadable(e) {
+      pair.check_sizes()  // This may tell which of them has changed.
       fail e
     }
 
-    check_sizes(file, batch)
+    pair.check_sizes()
     fail bad
   }
 
-  check_sizes(file, batch)
+  pair.check_sizes()
   var pager = Pager(coverage.check(space, ranges))
   added_pages = pager.assign(corrected.added_pages)
   ReadingOrder { ..order, issued: pager.used, corrected: corrected.count, added_pages }
 }
 
-fn check_sizes(file: Input, batch: Input) {
-  claim if succeeds {
-    Input.check_size(file) returned _ and Input.check_size(batch) returned _
-  }
-
-  file.check_size()
-  batch.check_size()
-}
-
 // Also returns the ranges of pages that were issued, and what was corrected.
-fn merge_and_run(space: Space, file: Input, batch: Input) -> (ReadingOrder, Deal, Corrections) {
-  claim if succeeds { merging.read_again(source: file) returned _ }
-  claim if succeeds { merging.read_again(source: batch) returned _ }
+fn merge_and_run(space: Space, pair: Pair) -> (ReadingOrder, Deal, Corrections) {
+  claim if succeeds { merging.read_again(source: pair.issued) returned _ }
+  claim if succeeds { merging.read_again(source: pair.batch) returned _ }
 
-  Merged { collection, ranges, corrected, file_checksum, batch_checksum } =
-    merging.merge(space, file, batch)
+  Merged { collection, ranges, corrected, issued_checksum, batch_checksum } =
+    merging.merge(space, pair)
   order = run_passes(space, collection)
   collection.release()
-  merging.read_again(order.space, file, file_checksum)
-  merging.read_again(order.space, batch, batch_checksum)
+  merging.read_again(order.space, pair.issued, issued_checksum)
+  merging.read_again(order.space, pair.batch, batch_checksum)
   (order, ranges, corrected)
 }
 

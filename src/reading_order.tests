@@ -2,7 +2,7 @@ import io
 import random
 import system { FakeDisk }
 import ./crew { JobList, Jobs }
-import ./helpers { each_id_size, ids_with, input_of, issued_of, small_space, wide_header }
+import ./helpers { each_id_size, ids_with, input_of, pair_of, small_space, wide_header }
 import ./refusal { BadInput, BadLine, only_problem }
 import ./spool { Scratch, Store }
 
@@ -365,9 +365,8 @@ fn with_batch(rows: [Text], lines: [Text]) -> (List<Text>, PageRange?) {
 
 fn run_batch(rows: [Text], lines: [Text], form: input.Form) -> (List<Text>, Tally) {
   var out = List<u8>()
-  (file, given) = (issued_of(rows.map(row => row[..])), lines.map(line => line[..]))
-  batch = input_of(given, form)
-  tally = arrange_both(small_space(), file, batch).write(bytes => out.extend(bytes))
+  pair = pair_of(rows.map(row => row[..]), lines.map(line => line[..]), form)
+  tally = arrange_both(small_space(), pair).write(bytes => out.extend(bytes))
   text = out.utf8_lossy().replace("\t", ",")
   written = text.trim_suffix("\n").split('\n').list()[1..].map(line => copy line)
   for status in Status.all {
@@ -535,11 +534,10 @@ test "however one byte of an issued file is spoiled, it's refused or no page mov
 test "whichever call fails as a batch is added, several workers write what they should, or fail" {
   set_time_limit(120s)
   space = Space { ..cramped, memory: 10_000 }
-  (file, batch) =
-    (issued_of(["0,1,1,ok,a,,,1", "0,2,3,,b,c,,2"]), input_of(["a,,,1", "c,b,,1", "d,a,,1"]))
+  pair = pair_of(["0,1,1,ok,a,,,1", "0,2,3,,b,c,,2"], ["a,,,1", "c,b,,1", "d,a,,1"])
   rows = "0,1,1,ok,a,,,1\n1,4,4,ok,d,a,,1\n,2,3,circular,b,c,,2\n,,,circular,c,b,,1\n"
   with Scratch = Store(space, 0) {
-    order = simulate(() => arrange_both(space, file, batch)) catch scratch.Error(_) { return }
+    order = simulate(() => arrange_both(space, pair)) catch scratch.Error(_) { return }
     check_writing(order, "{document.added_columns}{wide_header}\n{rows.replace(",", "\t")}")
   }
 }
@@ -662,13 +660,11 @@ test "however one byte of a correction or its row is spoiled, it's refused or th
 test "whichever call fails as corrections are made, several workers make them all, or fail" {
   set_time_limit(120s)
   space = Space { ..cramped, memory: 10_000 }
-  (file, batch) = (
-    issued_of(["0,1,1,ok,a,,,1", "0,2,3,,b,c,,2"]),
-    input_of(["a,,,1,A", "b,a,,3", "c,a,,1"], :corrections),
-  )
+  lines: [Str] = ["a,,,1,A", "b,a,,3", "c,a,,1"]
+  pair = pair_of(["0,1,1,ok,a,,,1", "0,2,3,,b,c,,2"], lines, :corrections)
   rows = "0,1,1,ok,a,,,1,A\n1,2,4,ok,b,a,,3\n1,5,5,ok,c,a,,1\n"
   with Scratch = Store(space, 0) {
-    order = simulate(() => arrange_both(space, file, batch)) catch scratch.Error(_) { return }
+    order = simulate(() => arrange_both(space, pair)) catch scratch.Error(_) { return }
 
     expect order.corrected == 2
     check_writing(order, "{document.added_columns}{wide_header}\n{rows.replace(",", "\t")}")
@@ -682,7 +678,7 @@ test "whichever call fails as corrections are made, several workers make them al
 fn check_every_cut<E>(
   whole: Str,
   form: input.Form,
-  run: fn(Input) -> ReadingOrder fails E | BadInput,
+  run: fn(take Input) -> ReadingOrder fails E | BadInput,
 ) {
   for size in 1..=whole.size {
     text = whole.bytes[..size]
@@ -707,19 +703,19 @@ test "an issued file that's cut anywhere but just after an LF is refused" {
   check_every_cut(
     "\u{feff}{document.added_columns}{header}{rows.replace(",", "\t")}",
     :issued,
-    file => arrange_both(small_space(), file, input.of_bytes(header, form)),
+    issued => arrange_both(small_space(), Pair { issued, batch: input.of_bytes(header, form) }),
   )
 }
 
 test "so is a batch of corrections" {
   set_time_limit(120s)
   header = "{document.columns}\ttitle"
-  file = input.of_bytes("{document.added_columns}{header}\n", :issued)
+  issued = "{document.added_columns}{header}\n"
   lines = "\na,,,12,Export\n\n{List.filled_by(20, id => "{id},a,,10,Title\n").join("")}"
   check_every_cut(
     header + lines.replace(",", "\t").replace("\n", each("\n", "\r\n")),
     :corrections,
-    batch => arrange_both(small_space(), file, batch),
+    batch => arrange_both(small_space(), Pair { issued: input.of_bytes(issued, :issued), batch }),
   )
 }
 
@@ -734,11 +730,11 @@ table Route   | form: input.Form {
 // How many rows an input gets, by itself or added to an issued file that has none.
 fn Route.rows(self, header: Str, lines: Str) -> Size {
   source = input.of_bytes("{header}\n{lines}", @form)
-  file = input.of_bytes("{document.added_columns}{header}\n", :issued)
+  issued = input.of_bytes("{document.added_columns}{header}\n", :issued)
   order = if self == :alone {
     arrange(small_space(), source)
   } else {
-    arrange_both(small_space(), file, source)
+    arrange_both(small_space(), Pair { issued, batch: source })
   }
 
   order.write(_ => {}).of(:ok)

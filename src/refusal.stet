@@ -7,6 +7,7 @@ import ./issued { Flaw }
 import ./links
 import ./pages { PageRange }
 import ./scratch { Space }
+import ./sources { Pair }
 import ./text_sort
 
 // Each document has two steps in the tour, and a step's id is a u32.
@@ -185,33 +186,33 @@ fn each_document<E>(
 
 // The same as `explain`, for a batch and the issued file that it's added to. The file's bad lines
 // are listed before the batch's.
-pub fn explain_both(shared: Space, file: Input, batch: Input) -> BadInput {
+pub fn explain_both(shared: Space, pair: Pair) -> BadInput {
   space = Space { ..shared, workers: 1 }
-  (header, opening) = links.read_header(space, batch) catch Refused(_) {
-    return explain(space, batch)
+  (header, opening) = links.read_header(space, pair.batch) catch Refused(_) {
+    return explain(space, pair.batch)
   }
 
-  bad = find_in_both(space, file, batch, header) catch BadInput(only) {
+  bad = find_in_both(space, pair, header) catch BadInput(only) {
     // A cut in the batch's header may be why the two differ.
-    is_cut = batch.form.is_cut_short(opening.text())
+    is_cut = pair.batch.form.is_cut_short(opening.text())
     var named = copy only
     if is_cut and only == only_problem(1, :other_header, :issued) {
-      named.add(1, :cut_short, batch.form)
+      named.add(1, :cut_short, pair.batch.form)
     }
 
     return named
   }
 
-  if bad.count == 0 { fail input.either_changed(file, batch) }
+  if bad.count == 0 { fail pair.changed() }
   bad
 }
 
 // A correction changes what a row adds to the collection, so if the batch may have any, the rows
 // are only counted once they've met the batch's lines.
-fn find_in_both(space: Space, file: Input, batch: Input, header: [u8]) -> BadInput {
+fn find_in_both(space: Space, pair: Pair, header: [u8]) -> BadInput {
   var bad = BadInput {}, count = Count {}, ids = text_sort.Sorter(space), highest = 0
-  counts_rows_late = batch.form.replaces_text
-  each_row(space, file, header, edit bad, (line_number, line, parsed, range) => {
+  counts_rows_late = pair.batch.form.replaces_text
+  each_row(space, pair.issued, header, edit bad, (line_number, line, parsed, range) => {
     if not counts_rows_late { count.add(parsed.pages, line_number, :issued) }
     last_page = range?.last else 0
     highest = max(highest, last_page)
@@ -219,10 +220,10 @@ fn find_in_both(space: Space, file: Input, batch: Input, header: [u8]) -> BadInp
     ids.add(parsed.id, entry.encode())
   })
 
-  each_document(space, batch, edit bad, (line_number, line, parsed) => {
+  each_document(space, pair.batch, edit bad, (line_number, line, parsed) => {
     ids.add(
       parsed.id,
-      Entry { line_number, form: batch.form, rest: line[parsed.id.size..] }.encode(),
+      Entry { line_number, form: pair.batch.form, rest: line[parsed.id.size..] }.encode(),
     )
   })
 

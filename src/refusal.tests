@@ -1,6 +1,6 @@
 import io
 import system { FakeDisk }
-import ./helpers { input_of, issued_of, small_space }
+import ./helpers { input_of, pair_of, small_space }
 
 with Fs, Disk, FileInfo, FileControl = FakeDisk.new()
 
@@ -59,7 +59,7 @@ test "an input that has no problem the second time must have changed" {
 }
 
 fn messages_of(rows: [Str], lines: [Str], form: Form = :plain) -> List<Text> {
-  bad = explain_both(small_space(), issued_of(rows), input_of(lines, form))
+  bad = explain_both(small_space(), pair_of(rows, lines, form))
   bad.listed.map(line => line.message())
 }
 
@@ -108,13 +108,11 @@ test "the limit on pages is the collection's, where a document that's sent again
 
 test "a wrong header is the only problem, and the batch's is looked at first" {
   header = Form.issued.header_start()
-  file = input.of_bytes(
-    each("", "\n{header}", "{header}\r\nx", "{header}\tx", document.columns),
-    :issued,
-  )
-  expect explain_both(small_space(), file, input_of(["x"]))
-    == only_problem(1, :other_header, :issued)
-  expect explain_both(small_space(), file, input.of_bytes("")) == only_problem(1, :no_header)
+  wrong = each("", "\n{header}", "{header}\r\nx", "{header}\tx", document.columns)
+  var pair = Pair { issued: input.of_bytes(wrong, :issued), batch: input_of(["x"]) }
+  expect explain_both(small_space(), pair) == only_problem(1, :other_header, :issued)
+  pair.batch = input.of_bytes("")
+  expect explain_both(small_space(), pair) == only_problem(1, :no_header)
 }
 
 test "if neither file has a problem the second time, one must have changed" {
@@ -147,11 +145,12 @@ test "the limit on pages counts a corrected document by its new line" {
 
 // Both texts go on from their headers' last names, and have commas for tabs.
 fn messages_of_texts(file: Str, batch: Str, form: Form = :corrections) -> List<Text> {
-  explain_both(
-    small_space(),
-    input.of_bytes(Form.issued.header_start() + file.replace(",", "\t"), :issued),
-    input.of_bytes(document.columns + batch.replace(",", "\t"), form),
-  ).listed.map(line => line.message())
+  pair = Pair {
+    issued: input.of_bytes(Form.issued.header_start() + file.replace(",", "\t"), :issued),
+    batch: input.of_bytes(document.columns + batch.replace(",", "\t"), form),
+  }
+
+  explain_both(small_space(), pair).listed.map(line => line.message())
 }
 
 test "a last line with no LF is a bad line among others, and isn't taken for a repeat" {
