@@ -3,7 +3,7 @@ import ./buffers { make_room }
 import ./crew
 import ./deal { Bits, Deal, Dealer, Record }
 import ./links { is_id, text_at }
-import ./refusal { Refused }
+import ./problems { Refused }
 import ./scratch { Space }
 import ./siblings
 import ./spool { Spool }

@@ -6,11 +6,11 @@ part links_proofs
 import ./crew { Jobs }
 import ./deal { Bits, Deal, Dealer, Hand, Ranges }
 import ./document { Date, Document }
-import ./input { Input, Line, Lines, Piece }
-import ./quick_parse
-import ./refusal { Refused, max_documents }
-import ./scratch { Space }
 import ./hashing { Seed, finish_hash, words_of }
+import ./input { Input, Line, Lines, Piece }
+import ./problems { Refused, max_documents }
+import ./quick_parse
+import ./scratch { Space }
 
 // A record's body is a document's number, as four bytes, and then a text.
 // - An id's number has `is_id` set, and its text is the id and a NUL.

@@ -13,8 +13,8 @@ import ./coverage
 import ./crew { JobList, Jobs }
 import ./input { Unreadable }
 import ./printing { Status, Tally }
+import ./problems { BadInput }
 import ./reading_order { ReadingOrder }
-import ./refusal { BadInput }
 import ./scratch { Space }
 import ./sources { Paths, Sources }
 import ./spool { Scratch, Store }

@@ -6,6 +6,7 @@ import server/scenarios {
   start_command, write_file,
 }
 import ./document
+import ./problems { Problem }
 
 fn tabbed(text: Str) -> Text { text.replace(",", "\t") }
 
@@ -201,7 +202,7 @@ test "ids that differ only near their start aren't taken for repeats" with scena
 
 test "bad input is refused, and the output file is left alone" with scenarios {
   with_tool(() => {
-    no_header = "line 1: {refusal.Problem.no_header.message()}"
+    no_header = "line 1: {Problem.no_header.message()}"
     expect run_command("-o out") == refused([no_header])
     expect run_command("-o out", input: "a\t\t\t1\n") == refused([no_header])
     expect run_command("-o out", input: family + "\t\t\t1\nbox\t\t\t1\n")
@@ -476,7 +477,7 @@ test "an issued file that's missing, has another header or is the output is refu
 
     write_file("issued.tsv", each(first_issue, family, "", ordered.replace("\n", "\r\n")))
     expect run_command("in --issued issued.tsv -o new")
-      == refused(["issued line 1: {refusal.Problem.other_header.message()}"])
+      == refused(["issued line 1: {Problem.other_header.message()}"])
     expect read_file("new") is none
 
     write_file("issued.tsv", ordered)
@@ -770,7 +771,7 @@ test "corrections that are cut inside their header are named along with the mism
     expect run_command(
       "--issued issued.tsv --corrections",
       input: tabbed("id,parent,date,pages,ti"),
-    ) == refused(["issued line 1: {refusal.Problem.other_header.message()}", "line 1: {cut_short}"])
+    ) == refused(["issued line 1: {Problem.other_header.message()}", "line 1: {cut_short}"])
   })
 }
 

@@ -14,8 +14,8 @@ import ./issued
 import ./links
 import ./marks
 import ./pages { PageRange }
+import ./problems { Refused }
 import ./quick_parse
-import ./refusal { Refused }
 import ./scratch { Space }
 import ./sources { Pair }
 import ./spool { Spool }

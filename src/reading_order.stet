@@ -15,7 +15,8 @@ import ./merging { Merged }
 import ./pages { PageRange, Pager }
 import ./positions
 import ./printing { Printer, Status, Tally }
-import ./refusal { Refused }
+import ./problems { Refused }
+import ./refusal
 import ./rows { Rows }
 import ./saving { Saver, Saving }
 import ./scratch { Space }
@@ -33,7 +34,7 @@ pub data ReadingOrder {
   added_pages: PageRange? = none,  // Those that a correction has added, which end at `issued`.
 }
 
-// Fails with a `refusal.BadInput` if the input has a problem. Nothing reads the input after this.
+// Fails with a `BadInput` if the input has a problem. Nothing reads the input after this.
 pub fn arrange(space: Space, source: Input) -> ReadingOrder {
   claim if succeeds {
     after Input.read_at returned _ { Input.check_size returned _ }

@@ -3,7 +3,7 @@ import random
 import system { FakeDisk }
 import ./crew { JobList, Jobs }
 import ./helpers { each_id_size, ids_with, input_of, pair_of, small_space, wide_header }
-import ./refusal { BadInput, BadLine, only_problem }
+import ./problems { BadInput, BadLine, only_problem }
 import ./spool { Scratch, Store }
 
 with Fs, Disk, FileInfo, FileControl = FakeDisk.new()

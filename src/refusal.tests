@@ -1,6 +1,10 @@
 import io
 import system { FakeDisk }
+import ./corrections { Clash }
+import ./document { Mistake }
 import ./helpers { input_of, pair_of, small_space }
+import ./issued { Flaw }
+import ./problems { BadLine }
 
 with Fs, Disk, FileInfo, FileControl = FakeDisk.new()
 

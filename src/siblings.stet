@@ -6,7 +6,7 @@ import sorted/numbers
 import ./buffers { make_room }
 import ./deal { Deal, Dealer }
 import ./links { is_id, text_at }
-import ./refusal { Refused }
+import ./problems { Refused }
 import ./scratch { Space }
 import ./spool
 
