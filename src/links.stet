@@ -7,7 +7,7 @@ import ./crew { Jobs }
 import ./deal { Bits, Deal, Dealer, Hand, Ranges }
 import ./document { Date, Document }
 import ./hashing { Seed, finish_hash, words_of }
-import ./input { Input, Line, Lines, Piece }
+import ./input { Form, Input, Line, Lines, Piece }
 import ./problems { Refused, max_documents }
 import ./quick_parse
 import ./scratch { Space }
@@ -100,15 +100,15 @@ fn Totals.so_far(self) -> Totals { self }
 
 // Fails with `Refused` at the first sign of a problem. Repeated ids are left to the next pass.
 pub fn read(space: Space, source: Input) -> Links {
-  (header, opening) = read_header(space, source)
-  (body_at, columns) = (opening.end, document.column_count(header))
+  header = read_header(space, source)
+  (body_at, columns) = (header.piece.end, header.columns())
   ranges = hash_ranges(space, source.size)
   seed = Seed.random()
   piece_bytes = input.piece_bytes(space)
   with Count = Totals {} {
     hands = crew.run(space, (source.size - body_at).ceil_div(piece_bytes), worker => {
       var dealers = Dealers(space, worker, ranges, source.size)
-      if worker == 0 { add_gap(edit dealers.spans, 0, opening.text()) }
+      if worker == 0 { add_gap(edit dealers.spans, 0, header.piece.text()) }
       var piece = Piece {}, lines = Lines(), pages = List<u8>()
       while Jobs.next() is some(job) {
         from = body_at + job * piece_bytes
@@ -125,7 +125,7 @@ pub fn read(space: Space, source: Input) -> Links {
     })
 
     Links {
-      header,
+      header: header.names,
       count: Count.so_far().documents,
       pages: Count.so_far().pages,
       by_parent: Deal { layout: :sized, ranges, hands: hands.map(all => all.0) },
@@ -135,15 +135,21 @@ pub fn read(space: Space, source: Input) -> Links {
   }
 }
 
-// Returns the header, and the piece that has just its line.
-pub fn read_header(space: Space, source: Input) -> (List<u8>, Piece) {
-  claim if succeeds { not input.has_inner_cr(result.0) }
+// An input's first line. `piece` has all of it, and `names` has no byte-order mark or ending.
+pub data Header { names: List<u8>, piece: Piece, form: Form }
+
+pub fn Header.columns(self) -> Size { document.column_count(@names) }
+
+pub fn Header.is_cut_short(self) -> Bool { @form.is_cut_short(@piece.text()) }
+
+pub fn read_header(space: Space, source: Input) -> Header {
+  claim if succeeds { not input.has_inner_cr(result.names) }
 
   var piece = Piece {}
   source.read_lines(space, 0, 1, edit piece)
-  header = input.without_mark(input.without_ending(piece.text()))
-  if piece.end > source.max_line_bytes(space) or not document.is_header(header) { fail Refused {} }
-  (copy header, piece)
+  names = input.without_mark(input.without_ending(piece.text()))
+  if piece.end > source.max_line_bytes(space) or not document.is_header(names) { fail Refused {} }
+  Header { names: copy names, piece, form: source.form }
 }
 
 pub fn slot_bytes(space: Space) -> Size { space.share() / 4 * 3 }

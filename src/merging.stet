@@ -17,7 +17,7 @@ import ./pages { PageRange }
 import ./problems { Refused }
 import ./quick_parse
 import ./scratch { Space }
-import ./sources { Pair }
+import ./sources { Pair, read_piece }
 import ./spool { Spool }
 import ./text_sort
 
@@ -32,20 +32,19 @@ pub data Merged {
 // Fails with `Refused` at the first sign of a problem. The limits on the whole collection are left
 // to the next pass.
 pub fn merge(space: Space, pair: Pair) -> Merged {
-  (header, opening) = links.read_header(space, pair.batch)
+  header = links.read_header(space, pair.batch)
   var piece = Piece {}
   header_checksum = read_piece(space, pair.issued, 0, 1, edit piece)
-  if not issued.is_header(piece.text().cut('\n').0, header) { fail Refused {} }
+  if not issued.is_header(piece.text().cut('\n').0, header.names) { fail Refused {} }
   if pair.issued.form.is_cut_short(piece.text()) { fail Refused {} }
-  if pair.batch.form.is_cut_short(opening.text()) { fail Refused {} }
+  if header.is_cut_short() { fail Refused {} }
 
   (ranges, seed) = (links.hash_ranges(space, pair.size()), Seed.random())
   (rows, issued_ranges, highest, rows_checksum) = deal_rows(space, pair.issued, ranges, seed)
-  (lines, lines_checksum) =
-    deal_lines(space, pair.batch, document.column_count(header), ranges, seed)
+  (lines, lines_checksum) = deal_lines(space, pair.batch, header.columns(), ranges, seed)
   deals = [rows, lines]
   shares = crew.run(space, ranges.count, worker => {
-    merge_buckets(space, worker, header, deals, highest)
+    merge_buckets(space, worker, header.names, deals, highest)
   })
 
   deal.release_all(deals)
@@ -56,7 +55,7 @@ pub fn merge(space: Space, pair: Pair) -> Merged {
     ranges: issued_ranges,
     corrected,
     issued_checksum: header_checksum +% rows_checksum,
-    batch_checksum: opening.checksum() +% lines_checksum,
+    batch_checksum: header.piece.checksum() +% lines_checksum,
   }
 }
 
@@ -86,13 +85,6 @@ fn each_piece<E>(space: Space, source: Input, visit: fn(Piece) fails E) -> u64 {
   }
 
   sum
-}
-
-// Returns a checksum of what it read.
-fn read_piece(space: Space, source: Input, from: Size, to: Size, edit piece: Piece) -> u64 {
-  if source.form == :issued { return issued.read_rows(space, source, from, to, edit piece) }
-  source.read_lines(space, from, to, edit piece)
-  piece.checksum()
 }
 
 // Returns the issued documents' records, their ranges of pages, the highest page in those, and the

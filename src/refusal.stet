@@ -1,9 +1,9 @@
 // Says what's wrong with an input. The fast passes only notice that something is, and keep no line
 // numbers, so this reads the input again, in order and with the plain parser.
 import ./corrections
-import ./document { Document, PageCount }
-import ./input { Form, Input, Piece }
-import ./issued
+import ./document { PageCount }
+import ./input { Form, Input }
+import ./line_checks { each_document, each_row }
 import ./links
 import ./pages { PageRange }
 import ./problems { BadInput, Problem, Refused, max_documents, only_problem }
@@ -38,9 +38,9 @@ pub fn explain(shared: Space, source: Input) -> BadInput {
 // Adds each document's id to the sort, with its line number.
 fn read_ids(space: Space, source: Input, edit ids: text_sort.Sorter, edit bad: BadInput) {
   var count = Count {}
-  each_document(space, source, edit bad, (line_number, _, parsed) => {
-    count.add(parsed.pages, line_number, source.form)
-    ids.add(parsed.id, u64(line_number).le_bytes())
+  each_document(space, source, edit bad, (line_number, line) => {
+    count.add(line.document.pages, line_number, source.form)
+    ids.add(line.document.id, u64(line_number).le_bytes())
   })
 }
 
@@ -53,108 +53,46 @@ fn Count.add(edit self, pages: PageCount, line_number: Int, form: Form) {
   @pages = @pages.checked_add(pages) else fail only_problem(line_number, :too_many_pages, form)
 }
 
-// Calls `visit` with the number, the text and the document of each line that isn't bad.
-fn each_document<E>(
-  space: Space,
-  source: Input,
-  edit bad: BadInput,
-  visit: fn(Int, [u8], Document) fails E,
-) {
-  var piece = Piece {}, line_number = 0, columns = 0
-  size = input.piece_bytes(space)
-  for from in 0..source.size by size {
-    source.read_lines(space, from, from + size, edit piece)
-    for whole in piece.text().split_inclusive('\n') {
-      line_number += 1
-
-      // These go before the length, since more memory wouldn't help.
-      if line_number == 1 and document.runs_on(input.without_mark(whole)) {
-        fail only_problem(1, :cr_endings, source.form)
-      }
-
-      if input.has_inner_cr(whole.first_items(space.max_line_bytes())) {
-        if line_number == 1 { fail only_problem(1, :inner_cr, source.form) }
-        bad.add(line_number, :inner_cr, source.form)
-        continue
-      }
-
-      if whole.size > space.max_line_bytes() {
-        fail only_problem(line_number, :long_line(max_bytes: space.max_line_bytes()), source.form)
-      }
-
-      (line, is_cut) = (input.without_ending(whole), source.form.is_cut_short(whole))
-      if line_number == 1 {
-        if not document.is_header(input.without_mark(line)) {
-          fail only_problem(1, :no_header, source.form)
-        }
-
-        if is_cut { bad.add(1, :cut_short, source.form) }
-        columns = document.column_count(line)
-        continue
-      }
-
-      if line.is_empty() { continue }
-      if document.column_count(line) > columns {
-        bad.add(line_number, :extra_columns, source.form)
-        continue
-      }
-
-      parsed = document.parse(line) catch mistake {
-        bad.add(line_number, :mistake(mistake), source.form)
-        continue
-      }
-
-      if is_cut {
-        bad.add(line_number, :cut_short, source.form)
-      } else {
-        visit(line_number, line, parsed)
-      }
-    }
-  }
-
-  if line_number == 0 { fail only_problem(1, :no_header, source.form) }
-}
-
 // The same as `explain`, for a batch and the issued file that it's added to. The file's bad lines
 // are listed before the batch's.
 pub fn explain_both(shared: Space, pair: Pair) -> BadInput {
   space = Space { ..shared, workers: 1 }
-  (header, opening) = links.read_header(space, pair.batch) catch Refused(_) {
+  header = links.read_header(space, pair.batch) catch Refused(_) {
     return explain(space, pair.batch)
   }
 
-  bad = find_in_both(space, pair, header) catch BadInput(only) {
-    // A cut in the batch's header may be why the two differ.
-    is_cut = pair.batch.form.is_cut_short(opening.text())
-    var named = copy only
-    if is_cut and only == only_problem(1, :other_header, :issued) {
-      named.add(1, :cut_short, pair.batch.form)
-    }
-
-    return named
-  }
-
+  bad = find_in_both(space, pair, header) catch BadInput(only) { return only }
   if bad.count == 0 { fail pair.changed() }
   bad
 }
 
 // A correction changes what a row adds to the collection, so if the batch may have any, the rows
 // are only counted once they've met the batch's lines.
-fn find_in_both(space: Space, pair: Pair, header: [u8]) -> BadInput {
+fn find_in_both(space: Space, pair: Pair, header: links.Header) -> BadInput {
   var bad = BadInput {}, count = Count {}, ids = text_sort.Sorter(space), highest = 0
   counts_rows_late = pair.batch.form.replaces_text
-  each_row(space, pair.issued, header, edit bad, (line_number, line, parsed, range) => {
-    if not counts_rows_late { count.add(parsed.pages, line_number, :issued) }
-    last_page = range?.last else 0
+  each_row(space, pair.issued, header, edit bad, (line_number, line) => {
+    if not counts_rows_late { count.add(line.document.pages, line_number, :issued) }
+    last_page = line.issued_pages?.last else 0
     highest = max(highest, last_page)
-    entry = Entry { line_number, form: :issued, last_page, rest: line[parsed.id.size..] }
-    ids.add(parsed.id, entry.encode())
+    entry = Entry {
+      line_number,
+      form: :issued,
+      last_page,
+      rest: line.text[line.document.id.size..],
+    }
+
+    ids.add(line.document.id, entry.encode())
   })
 
-  each_document(space, pair.batch, edit bad, (line_number, line, parsed) => {
+  each_document(space, pair.batch, edit bad, (line_number, line) => {
     ids.add(
-      parsed.id,
-      Entry { line_number, form: pair.batch.form, rest: line[parsed.id.size..] }.encode(),
+      line.document.id,
+      Entry {
+        line_number,
+        form: pair.batch.form,
+        rest: line.text[line.document.id.size..],
+      }.encode(),
     )
   })
 
@@ -250,56 +188,4 @@ fn Uncounted.add_to(take self, edit count: Count) {
     form = Form.all[sorted.key()[1]]
     count.add(Int(sorted.value().load_le64(0)), Int(sorted.key().load_be64(2)), form)
   }
-}
-
-// The same as `each_document`, for the rows of an issued file. It passes on their pages too.
-fn each_row<E>(
-  space: Space,
-  file: Input,
-  header: [u8],
-  edit bad: BadInput,
-  visit: fn(Int, [u8], Document, PageRange?) fails E,
-) {
-  var piece = Piece {}, line_number = 0
-  size = input.piece_bytes(space)
-  for from in 0..file.size by size {
-    _ = issued.read_rows(space, file, from, from + size, edit piece)
-    for whole in piece.text().split_inclusive('\n') {
-      line_number += 1
-      (text, is_cut) = (whole.cut('\n').0, file.form.is_cut_short(whole))
-      if line_number == 1 {
-        start =
-          input.without_mark(text).first_items(document.added_columns.size + space.max_line_bytes())
-        if input.has_inner_cr(start) { fail only_problem(1, :inner_cr, :issued) }
-        if not issued.is_header(text, header) { fail only_problem(1, :other_header, :issued) }
-        if is_cut { bad.add(1, :cut_short, :issued) }
-        continue
-      }
-
-      if text.is_empty() { continue }
-      (line, parsed, range) = parse_row(space, text) catch problem {
-        if problem is :long_line(_) { fail only_problem(line_number, problem, :issued) }
-        bad.add(line_number, problem, :issued)
-        continue
-      }
-
-      if is_cut {
-        bad.add(line_number, :cut_short, :issued)
-      } else {
-        visit(line_number, line, parsed, range)
-      }
-    }
-  }
-
-  if line_number == 0 { fail only_problem(1, :other_header, :issued) }
-}
-
-// Returns a row's line, its document and its pages, or fails with its Problem.
-fn parse_row(space: Space, text: [u8]) -> ([u8], Document, PageRange?) {
-  row = issued.split(text) catch flaw { fail Problem.flaw(flaw) }
-  if input.has_inner_cr(row.line.first_items(space.max_line_bytes())) { fail Problem.inner_cr }
-  if row.is_too_long(space) { fail Problem.long_line(max_bytes: space.max_line_bytes()) }
-  parsed = document.parse(row.line) catch mistake { fail Problem.mistake(mistake) }
-  range = row.range(parsed.pages) catch flaw { fail Problem.flaw(flaw) }
-  (row.line, parsed, range)
 }
