@@ -35,7 +35,7 @@ test "the collection has the top level by date, and then the strays by their par
   lines = ["a,z,,1", "b,aa,,1", "c,,,1", "d,z,2024-01-01,1", "e,a,,1", "f,,2024-01-01,1"]
   space = either_space()
   linked = links.read(space, input_of(lines))
-  (found, strays) = find(space, linked.count, linked.by_parent, linked.top_level)
+  (found, strays) = find(space, linked.all.rows, linked.by_parent, linked.top_level)
   expect children_of(found) == Map<u32, List<u32>>.of_pairs([(0, [6, 3, 2, 4, 1]), (1, [5])])
   var listed = List<u32>(), buffer = List<u8>()
   strays.each(0, edit buffer, (stray: Stray) => listed.push(stray.document))

@@ -1,7 +1,6 @@
 import ./document
 import ./families { Families }
 import ./input { Form, Input }
-import ./ledger { Totals }
 import ./links
 import ./positions
 import ./rows { Rows }
@@ -36,15 +35,15 @@ pub fn ids_with(letter: Char, size: Size) -> List<Text> {
 
 pub fn families_of(space: Space, lines: [Str]) -> Families {
   found = links.read(space, input_of(lines))
-  families.find(space, found.count, found.by_parent, found.top_level).0
+  families.find(space, found.all.rows, found.by_parent, found.top_level).0
 }
 
 // The first reading is of `source`, and the second of `again`.
 pub fn rows_of(space: Space, source: Input, again: Input) -> Rows {
   found = links.read(space, source)
-  (lists, strays) = families.find(space, found.count, found.by_parent, found.top_level)
-  all = Totals { rows: found.count, pages: found.pages }
-  rows.deal_out(space, again, all, found.spans, positions.find(space, found.count, lists), strays)
+  (lists, strays) = families.find(space, found.all.rows, found.by_parent, found.top_level)
+  tour = positions.find(space, found.all.rows, lists)
+  rows.deal_out(space, again, found.all, found.spans, tour, strays)
 }
 
 // The issued file with these rows after its header. Their columns are separated by commas.

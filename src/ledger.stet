@@ -4,13 +4,12 @@
 // that one's rows and pages. Here that's compared with where the printing really ended.
 import ./document { PageCount }
 import ./pages { PageRange, Pager }
+import ./totals { Totals }
 
 // How far the output has got.
 pub data Progress { rows: Size = 0, pager: Pager = Pager() }
 
-// What a bucket holds, apart from any pages that were issued earlier.
-pub data Totals { rows: Size, pages: PageCount }
-
+// `totals` are a bucket's, apart from any pages that were issued earlier.
 pub fn Progress.advance(edit self, totals: Totals) {
   claim @rows == old @rows + totals.rows and @pager.used == old @pager.used + totals.pages
 

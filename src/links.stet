@@ -8,9 +8,10 @@ import ./deal { Bits, Deal, Dealer, Hand, Ranges }
 import ./document { Date, Document }
 import ./hashing { Seed, finish_hash, words_of }
 import ./input { Form, Input, Line, Lines, Piece }
-import ./problems { Refused, max_documents }
+import ./problems { Refused }
 import ./quick_parse
 import ./scratch { Space }
+import ./totals { Count, Totals }
 
 // A record's body is a document's number, as four bytes, and then a text.
 // - An id's number has `is_id` set, and its text is the id and a NUL.
@@ -74,29 +75,11 @@ pub fn span_bits(space: Space) -> Bits { min(deal.bits_within(space.memory / 256
 
 pub data Links {
   header: List<u8>,
-  count: Size,
-  pages: Int,
+  all: Totals,
   by_parent: Deal,
   top_level: Deal,  // The links that have no parent, in one bucket.
   spans: Deal,      // In one bucket.
 }
-
-type Totals { documents: Size = 0, pages: Int = 0 }
-
-locked port Count = Totals { add_documents, add_pages, so_far }
-
-// Returns the number of the first.
-fn Totals.add_documents(edit self, count: Size) -> Size fails Refused {
-  if count > max_documents - @documents { fail Refused {} }
-  @documents += count
-  @documents - count + 1
-}
-
-fn Totals.add_pages(edit self, pages: Int) fails Refused {
-  @pages = @pages.checked_add(pages) else fail Refused {}
-}
-
-fn Totals.so_far(self) -> Totals { self }
 
 // Fails with `Refused` at the first sign of a problem. Repeated ids are left to the next pass.
 pub fn read(space: Space, source: Input) -> Links {
@@ -115,9 +98,10 @@ pub fn read(space: Space, source: Input) -> Links {
         source.read_lines(space, from, from + piece_bytes, edit piece)
         lines.find(piece)
         if source.has_bad_line(space, columns, piece, lines) { fail Refused {} }
-        first = Count.add_documents(lines.count)
+        first = Count.add_rows(lines.count) catch _ { fail Refused {} }
         pages.grow_to(lines.count, 0)
-        Count.add_pages(dealers.add_lines(seed, piece.buffer, lines.found(), first, edit pages))
+        total = dealers.add_lines(seed, piece.buffer, lines.found(), first, edit pages)
+        Count.add_pages(total) catch _ { fail Refused {} }
         add_spans(edit dealers.spans, span_bits(space), piece, lines.found(), first, pages)
       }
 
@@ -126,8 +110,7 @@ pub fn read(space: Space, source: Input) -> Links {
 
     Links {
       header: header.names,
-      count: Count.so_far().documents,
-      pages: Count.so_far().pages,
+      all: Count.so_far(),
       by_parent: Deal { layout: :sized, ranges, hands: hands.map(all => all.0) },
       top_level: Deal { layout: :sized, ranges: deal.one_bucket, hands: hands.map(all => all.1) },
       spans: Deal { layout: :sized, ranges: deal.one_bucket, hands: hands.map(all => all.2) },

@@ -33,7 +33,7 @@ test "in order of text, an id is followed by its children's links, by date and t
     ]),
   )
 
-  expect found.count == 6 and found.header == wide_header.bytes
+  expect found.all.rows == 6 and found.header == wide_header.bytes
   expect records_of(found.top_level).map(record => record.1) == [1]
   family = records_of(found.by_parent).filter(record => record.0.starts_with(long))
   expect family.map(record => record.1) == [1 | is_id, 5, 4, 6, 3, 2]
@@ -76,10 +76,4 @@ test "every kind of problem but a repeated id is noticed" {
   expect read(small_space(), input_of([most, "\n".repeat(900), "b,,,1"])) fails Refused {}
   expect read(small_space(), input_of([most, "b,,,0"])) succeeds
   expect read(small_space(), input.of_bytes(each("", "a\t\t\t1"))) fails Refused {}
-}
-
-test "the documents have to be few enough to number" {
-  var totals = Totals { documents: max_documents - 2 }
-  expect totals.add_documents(2) == max_documents - 1
-  expect totals.add_documents(1) fails Refused {}
 }

@@ -6,10 +6,11 @@ import ./buffers { make_room }
 import ./deal { Deal }
 import ./document { PageCount }
 import ./input
-import ./ledger { Progress, Stretch, Totals }
+import ./ledger { Progress, Stretch }
 import ./links { many_pages }
 import ./marks
 import ./pages { PageRange, Pager }
+import ./totals { Totals }
 
 pub table Status    | label: Str          | is_placed: Bool | meaning: Str {
   ok                | "ok"                | true            | "in a complete family"
@@ -65,6 +66,7 @@ pub type Printer {
 // The lines of a merged input have marks.
 pub fn Printer.new(are_marked: Bool = false) -> Printer { Printer { are_marked } }
 
+// Returns the bucket's totals, apart from any pages that were issued earlier.
 pub fn Printer.load(edit self, placed: Deal, bucket: Size) -> Totals {
   size = placed.load(bucket, edit @rows, input.padding_bytes)
   keys = placed.ranges.keys_in(bucket)

@@ -4,9 +4,8 @@ import ./document { Mistake }
 import ./input { Form }
 import ./issued { Flaw }
 import ./pages { PageRange }
+import ./totals { Excess }
 
-// Each document has two steps in the tour, and a step's id is a u32.
-pub const max_documents = (1 << 31) - 1
 const max_listed_problems = 100
 
 pub type Problem =
@@ -22,8 +21,7 @@ pub type Problem =
   | other_text(issued_line: Int)
   | other_count(issued_line: Int, range: PageRange, clash: Clash)
   | long_line(max_bytes: Int)
-  | too_many_pages
-  | too_many_documents
+  | excess(Excess)
 
 // For a line of a file that has this form.
 pub fn Problem.message(self, form: Form = :plain) -> Text {
@@ -43,8 +41,7 @@ pub fn Problem.message(self, form: Form = :plain) -> Text {
       "{row} has pages {range.first} to {range.last}, and {clash.message}"
     }
     :long_line(max_bytes) => "the line is over {max_bytes} bytes, and needs a larger --memory"
-    :too_many_pages => "the pages add up to more than 2^63 - 1"
-    :too_many_documents => "there are more than {max_documents.with_commas()} documents"
+    :excess(excess) => excess.message
   }
 }
 

@@ -8,7 +8,7 @@ import ./deal { Deal }
 import ./document { PageCount }
 import ./families
 import ./input { Input }
-import ./ledger { Ledger, Progress, Stretch, Totals }
+import ./ledger { Ledger, Progress, Stretch }
 import ./links
 import ./marks
 import ./merging { Merged }
@@ -22,6 +22,7 @@ import ./saving { Saver, Saving }
 import ./scratch { Space }
 import ./sources { Pair }
 import ./text_sort
+import ./totals { Totals }
 
 // If a batch is being added, `issued` is the highest page so far, or 0, and the lines have marks.
 pub data ReadingOrder {
@@ -89,12 +90,10 @@ fn merge_and_run(space: Space, pair: Pair) -> (ReadingOrder, Deal, Corrections) 
 }
 
 fn run_passes(first_space: Space, source: Input) -> ReadingOrder {
-  links.Links { header, count, pages, by_parent, top_level, spans } =
-    links.read(first_space, source)
-  space = first_space.for_documents(count)
-  (lists, strays) = families.find(space, count, by_parent, top_level)
-  found = positions.find(space, count, lists)
-  all = Totals { rows: count, pages }
+  links.Links { header, all, by_parent, top_level, spans } = links.read(first_space, source)
+  space = first_space.for_documents(all.rows)
+  (lists, strays) = families.find(space, all.rows, by_parent, top_level)
+  found = positions.find(space, all.rows, lists)
   ReadingOrder { space, header, all, rows: rows.deal_out(space, source, all, spans, found, strays) }
 }
 
@@ -296,7 +295,7 @@ fn ReadingOrder.write_unplaced<E>(self, add: fn([u8]) fails E) -> Tally {
     for status in Status.all { tally.add(status, printed.of(status)) }
   }
 
-  var unplaced = Totals { rows: 0, pages: 0 }
+  var unplaced = Totals {}
   var sorter = text_sort.Sorter(Space { ..@space, workers: 1 })
   var buffer = List<u8>(), row = List<u8>()
   @rows.unplaced.each_block(

@@ -223,7 +223,7 @@ test "bad lines beyond the first hundred are only counted" {
 
 test "the pages have to add up to a number that can be printed" {
   expect problems_of(["a,,,9223372036854775806", "b,,,1"]).count == 0
-  expect problems_of(["a,,,9223372036854775807", "b,,,1"]) == only_problem(3, :too_many_pages)
+  expect problems_of(["a,,,9223372036854775807", "b,,,1"]) == only_problem(3, :excess(:pages))
 }
 
 // It leaves some buckets empty, and makes others too large to print at once.

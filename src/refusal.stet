@@ -6,10 +6,11 @@ import ./input { Form, Input }
 import ./line_checks { each_document, each_row }
 import ./links
 import ./pages { PageRange }
-import ./problems { BadInput, Problem, Refused, max_documents, only_problem }
+import ./problems { BadInput, Problem, Refused, only_problem }
 import ./scratch { Space }
 import ./sources { Pair }
 import ./text_sort
+import ./totals { Totals }
 
 // Lists the bad lines in order, and then the repeated ids in order of id. A wrong header, a line
 // that's too long or a total that's too large ends the search, and is listed alone.
@@ -37,20 +38,21 @@ pub fn explain(shared: Space, source: Input) -> BadInput {
 
 // Adds each document's id to the sort, with its line number.
 fn read_ids(space: Space, source: Input, edit ids: text_sort.Sorter, edit bad: BadInput) {
-  var count = Count {}
+  var all = Totals {}
   each_document(space, source, edit bad, (line_number, line) => {
-    count.add(line.document.pages, line_number, source.form)
+    count(edit all, line.document.pages, line_number, source.form)
     ids.add(line.document.id, u64(line_number).le_bytes())
   })
 }
 
-type Count { documents: Size = 0, pages: PageCount = 0 }
-
 // Fails if the document on this line takes the collection over a limit.
-fn Count.add(edit self, pages: PageCount, line_number: Int, form: Form) {
-  @documents += 1
-  if @documents > max_documents { fail only_problem(line_number, :too_many_documents, form) }
-  @pages = @pages.checked_add(pages) else fail only_problem(line_number, :too_many_pages, form)
+fn count(edit all: Totals, pages: PageCount, line_number: Int, form: Form) {
+  {
+    _ = all.add_rows(1)
+    all.add_pages(pages)
+  } catch excess {
+    fail only_problem(line_number, :excess(excess), form)
+  }
 }
 
 // The same as `explain`, for a batch and the issued file that it's added to. The file's bad lines
@@ -69,10 +71,10 @@ pub fn explain_both(shared: Space, pair: Pair) -> BadInput {
 // A correction changes what a row adds to the collection, so if the batch may have any, the rows
 // are only counted once they've met the batch's lines.
 fn find_in_both(space: Space, pair: Pair, header: links.Header) -> BadInput {
-  var bad = BadInput {}, count = Count {}, ids = text_sort.Sorter(space), highest = 0
+  var bad = BadInput {}, all = Totals {}, ids = text_sort.Sorter(space), highest = 0
   counts_rows_late = pair.batch.form.replaces_text
   each_row(space, pair.issued, header, edit bad, (line_number, line) => {
-    if not counts_rows_late { count.add(line.document.pages, line_number, :issued) }
+    if not counts_rows_late { count(edit all, line.document.pages, line_number, :issued) }
     last_page = line.issued_pages?.last else 0
     highest = max(highest, last_page)
     entry = Entry {
@@ -96,7 +98,7 @@ fn find_in_both(space: Space, pair: Pair, header: links.Header) -> BadInput {
     )
   })
 
-  find_repeats(space, ids.finish(), counts_rows_late, highest, edit bad).add_to(edit count)
+  find_repeats(space, ids.finish(), counts_rows_late, highest, edit bad).add_to(edit all)
   bad
 }
 
@@ -182,10 +184,10 @@ fn Uncounted.end_document(edit self) {
 }
 
 // Counts them in the order of their lines, with the issued file's first.
-fn Uncounted.add_to(take self, edit count: Count) {
+fn Uncounted.add_to(take self, edit all: Totals) {
   var sorted = (take @by_line).finish()
   while sorted.advance() {
     form = Form.all[sorted.key()[1]]
-    count.add(Int(sorted.value().load_le64(0)), Int(sorted.key().load_be64(2)), form)
+    count(edit all, Int(sorted.value().load_le64(0)), Int(sorted.key().load_be64(2)), form)
   }
 }

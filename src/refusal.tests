@@ -105,7 +105,7 @@ test "a row whose line is too long is the only problem, unless it has a CR insid
 
 test "the limit on pages is the collection's, where a document that's sent again counts once" {
   large = "a,,,9223372036854775806"
-  too_many = Problem.too_many_pages.message()
+  too_many = Problem.excess(:pages).message()
   expect messages_of(["0,,,ok,{large}"], [large, "z,,,1", "b,,,1"]) == ["line 4: {too_many}"]
   expect messages_of(["0,,,ok,{large}", "0,,,ok,b,,,2"], []) == ["issued line 3: {too_many}"]
 }
@@ -137,7 +137,7 @@ test "a correction is only named if its id is repeated, or its page count can't 
 }
 
 test "the limit on pages counts a corrected document by its new line" {
-  (most, too_many) = (Int.max_value(), Problem.too_many_pages.message())
+  (most, too_many) = (Int.max_value(), Problem.excess(:pages).message())
   (large, small) = (",,,,z,z,,{most}", "0,1,1,ok,b,,,1")
   expect messages_of([large, small], ["z,z,,{most - 1}", ",,,0"], :corrections)
     == ["line 3: the id is empty"]

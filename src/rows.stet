@@ -6,11 +6,11 @@ import ./crew
 import ./deal { Bits, Deal, Dealer, Hand, Ranges }
 import ./families { Stray }
 import ./input { Input, Lines, Piece }
-import ./ledger { Totals }
 import ./links { Span }
 import ./positions { Position, Positions }
 import ./printing
 import ./scratch { Space }
+import ./totals { Totals }
 
 // A row is a sized record, whose key is a position and whose body is its `Span`'s byte for its
 // pages, and then its line.

@@ -83,9 +83,9 @@ test "two dates that have changed by the second reading don't hide each other" {
 fn deal_by_tour_of(other: [Str], lines: [Str]) {
   space = Space { ..small_space(), workers: 1 }
   (source, linked) = (input_of(lines), links.read(space, input_of(lines)))
-  (_, strays) = families.find(space, linked.count, linked.by_parent, linked.top_level)
+  (_, strays) = families.find(space, linked.all.rows, linked.by_parent, linked.top_level)
   found = positions.find(space, other.size, helpers.families_of(space, other))
-  _ = deal_out(space, source, Totals { rows: linked.count, pages: 0 }, linked.spans, found, strays)
+  _ = deal_out(space, source, linked.all, linked.spans, found, strays)
 }
 
 test "a wrong tour stops the run" {
