@@ -3,8 +3,9 @@ import system { FakeDisk }
 import ./corrections { Clash }
 import ./document { Mistake }
 import ./helpers { input_of, pair_of, small_space }
+import ./input { Form }
 import ./issued { Flaw }
-import ./problems { BadLine }
+import ./problems { BadLine, only_problem }
 
 with Fs, Disk, FileInfo, FileControl = FakeDisk.new()
 
@@ -145,6 +146,14 @@ test "the limit on pages counts a corrected document by its new line" {
     == ["line 3: {too_many}"]
   expect messages_of([large, small], ["b,,,1"], :corrections) == ["issued line 3: {too_many}"]
   expect messages_of([small, ",,,,a,a,,1"], ["b,,,{most}"], :corrections) == ["line 2: {too_many}"]
+}
+
+test "too many issued pages are named before a later long line, unless there may be corrections" {
+  rows: [Str] = [",,,,a,a,,9223372036854775807", ",,,,b,b,,1"]
+  long = "c,,,1,".pad_end(65, 'x')
+  expect messages_of(rows, [long]) == ["issued line 3: {Problem.excess(:pages).message()}"]
+  expect messages_of(rows, [long], :corrections)
+    == ["line 2: {Problem.long_line(max_bytes: 64).message()}"]
 }
 
 // Both texts go on from their headers' last names, and have commas for tabs.
