@@ -33,6 +33,10 @@ pub fn Tally.of(self, status: Status) -> Size { @counts[Int(status)] }
 
 pub inline fn Tally.add(edit self, status: Status, count: Size) { @counts[Int(status)] += count }
 
+pub fn Tally.add_all(edit self, more: Tally) {
+  for status in Status.all { @add(status, more.of(status)) }
+}
+
 // The most that a row grows by when it's printed, in an output with these totals.
 pub fn growth(all: Totals, longest: Status) -> Size {
   columns = digits_in(all.rows) + 2 * digits_in(all.pages) + longest.label.size

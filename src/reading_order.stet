@@ -1,6 +1,6 @@
 // Runs the passes that put the documents in reading order, and writes them out.
 import file_changes
-import tasks
+import ./circles
 import ./corrections { Corrections }
 import ./coverage
 import ./crew
@@ -8,9 +8,8 @@ import ./deal { Deal }
 import ./document { PageCount }
 import ./families
 import ./input { Input }
-import ./ledger { Ledger, Progress, Stretch }
+import ./ledger { Ledger }
 import ./links
-import ./marks
 import ./merging { Merged }
 import ./pages { PageRange, Pager }
 import ./positions
@@ -21,8 +20,8 @@ import ./rows { Rows }
 import ./saving { Saver, Saving }
 import ./scratch { Space }
 import ./sources { Pair }
-import ./text_sort
 import ./totals { Totals }
+import ./turns { Printers, Shop, wait_for_turn, write_bucket }
 
 // If a batch is being added, `issued` is the highest page so far, or 0, and the lines have marks.
 pub data ReadingOrder {
@@ -97,78 +96,9 @@ fn run_passes(first_space: Space, source: Input) -> ReadingOrder {
   ReadingOrder { space, header, all, rows: rows.deal_out(space, source, all, spans, found, strays) }
 }
 
-const turn_ended = tasks.Notify.new()
-
 // A wave is the buckets that the workers are given at one time. A longer one has less of a pause at
 // its start, but delays the disk.
 const saved_buckets_each = 12
-
-// The buckets of a wave take turns to learn where they start, and again to be saved.
-type Stage = numbering | saving
-
-// Each worker's printer is here between waves. The `progress` runs ahead of what's written.
-type Shop { printers: List<Printer>, progress: Progress, ledger: Ledger, turns: [Size; 2] = [0; 2] }
-
-locked port Printers = Shop {
-  borrow,
-  give_back,
-  begin_wave,
-  is_turn,
-  end_turn,
-  advance,
-  record,
-  close,
-}
-
-fn Shop.new(printers: Size, issued: PageCount?) -> Shop {
-  ledger = Ledger(issued else 0)
-  Shop {
-    printers: List.filled(printers, Printer(are_marked: issued is not none)),
-    progress: ledger.written,
-    ledger,
-  }
-}
-
-fn Shop.borrow(edit self, worker: Size) -> Printer { replace(edit @printers[worker], Printer()) }
-
-fn Shop.give_back(edit self, worker: Size, take printer: Printer) { @printers[worker] = printer }
-
-fn Shop.begin_wave(edit self) { @turns = [0; 2] }
-
-fn Shop.is_turn(self, stage: Stage, index: Size) -> Bool { @turns[Int(stage)] == index }
-
-fn Shop.end_turn(edit self, stage: Stage) {
-  @turns[Int(stage)] += 1
-  turn_ended.wake_all()
-}
-
-// Returns where the output had got to.
-fn Shop.advance(edit self, totals: Totals) -> Progress {
-  claim result == old @progress
-  claim @progress.rows == result.rows + totals.rows
-  claim @progress.pager.used == result.pager.used + totals.pages
-
-  start = @progress
-  @progress.advance(totals)
-  start
-}
-
-fn Shop.record(edit self, stretch: Stretch) { @ledger.record(stretch) }
-
-fn Shop.close(self, unplaced: Totals, input: Totals) -> PageRange? {
-  @ledger.close(unplaced, input)
-}
-
-// Every bucket is written through here, so that the ledger has it first.
-fn write_bucket<E>(printer: Printer, add: fn([u8]) fails E) {
-  Printers.record(printer.stretch)
-  add(printer.text())
-}
-
-// Returns false if another worker has failed, and then its failure ends the wave.
-fn wait_for_turn(stage: Stage, index: Size) -> Bool {
-  turn_ended.wait_until(() => Printers.is_turn(stage, index))
-}
 
 // Writes a header, and then each document's row. Only this core can call `add`, so the workers
 // print a bucket each, and then wait while those are written.
@@ -191,7 +121,7 @@ pub fn ReadingOrder.write<E>(self, add: fn([u8]) fails E) -> Tally {
       }
     })
 
-    @write_unplaced(add)
+    @finish(add)
   }
 }
 
@@ -211,7 +141,7 @@ pub fn ReadingOrder.save(self, edit out: file_changes.Writer) -> Tally {
     })
 
     out = Saving.finish()
-    @write_unplaced(bytes => out.add(bytes))
+    @finish(bytes => out.add(bytes))
   }
 }
 
@@ -287,47 +217,10 @@ fn ReadingOrder.print(
   true
 }
 
-// Writes the documents that the tour doesn't reach, in order of id. Returns the tally of them all.
-fn ReadingOrder.write_unplaced<E>(self, add: fn([u8]) fails E) -> Tally {
-  var tally = Tally()
-  for worker in 0..@printers() {
-    printed = Printers.borrow(worker).tally
-    for status in Status.all { tally.add(status, printed.of(status)) }
-  }
-
-  var unplaced = Totals {}
-  var sorter = text_sort.Sorter(Space { ..@space, workers: 1 })
-  var buffer = List<u8>(), row = List<u8>()
-  @rows.unplaced.each_block(
-    0,
-    edit buffer,
-    (edit block) => deal.each_sized(block, (position, body) => {
-      (line, issued) = marks.take_off(body[1..], @issued is not none)
-      status: Status = if position > @rows.length { :circular } else { :circular_ancestor }
-      tally.add(status, 1)
-      count = document.pages_of(line)
-      row.clear()
-      if issued is some(first) {
-        row.extend("\t{first}\t{first - 1 + count}\t")
-      } else {
-        row.extend("\t\t\t")
-        unplaced.pages += count
-      }
-
-      row.extend(status.label)
-      row.push('\t')
-      row.extend(line)
-      row.push('\n')
-      sorter.add(line.cut('\t').0, row)
-    }),
-  )
-
-  var sorted = sorter.finish()
-  while sorted.advance() {
-    add(sorted.value())
-    unplaced.rows += 1
-  }
-
+// Ends the output with the rows that have no place, and checks that everything adds up.
+fn ReadingOrder.finish<E>(self, add: fn([u8]) fails E) -> Tally {
+  var tally = Printers.dismiss()  // Sorting those rows needs the printers' memory.
+  unplaced = circles.write(@space, @rows, @issued is not none, edit tally, add)
   numbered = Printers.close(unplaced, @all)
   tally.new_pages = if @added_pages is some(added) {
     PageRange { first: added.first, last: (numbered else added).last }
