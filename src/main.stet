@@ -11,10 +11,10 @@ import settings
 import system
 import ./coverage
 import ./crew { JobList, Jobs }
-import ./input { Unreadable }
-import ./printing { Status, Tally }
+import ./input { Form, Unreadable }
+import ./printing { Status }
 import ./problems { BadInput }
-import ./reading_order { ReadingOrder }
+import ./reading_order { Arrangement, BatchSummary, Summary }
 import ./scratch { Space }
 import ./sources { Paths, Sources }
 import ./spool { Scratch, Store }
@@ -67,13 +67,13 @@ fn parse_memory(text: Str) -> Size? {
 }
 
 // All the work is inside the save, so an output that can't be written is noticed at the start.
-fn run(alone: Space, paths: Paths, to: Path?) -> Tally {
-  var tally = Tally()
+fn run(alone: Space, paths: Paths, to: Path?) -> Summary {
+  var summary: Summary? = none
   if to is some(path) and is_plain_file(path) {
     file_changes.save_by_writer(path, (edit out) => {
       (space, opened) = open(alone, paths)
       with Scratch = Store(space, opened.size()), Jobs = JobList() {
-        tally = arrange(space, opened).save(edit out)
+        summary = arrange(space, opened).save(edit out)
         spool.close_files(space)
       }
     })
@@ -81,13 +81,13 @@ fn run(alone: Space, paths: Paths, to: Path?) -> Tally {
     io.save_or_print(to, add => {
       (space, opened) = open(alone, paths)
       with Scratch = Store(space, opened.size()), Jobs = JobList() {
-        tally = arrange(space, opened).write(add)
+        summary = arrange(space, opened).write(add)
         spool.close_files(space)
       }
     })
   }
 
-  tally
+  summary else panic("a save that succeeds has run its closure")
 }
 
 // A link, a pipe or a device is left to `io.save_or_print`, and so is saying what's wrong with a
@@ -102,7 +102,7 @@ fn open(alone: Space, paths: Paths) -> (Space, Sources) {
   (alone.shared(cores.count(), opened.size(), is_merging: opened is :both(_)), opened)
 }
 
-fn arrange(space: Space, opened: Sources) -> ReadingOrder {
+fn arrange(space: Space, opened: Sources) -> Arrangement {
   match opened {
     :alone(source) => reading_order.arrange(space, source)
     :both(pair) => reading_order.arrange_both(space, pair)
@@ -129,15 +129,18 @@ fn report_refusal() -> u8 {
   report(input_is_refused, "the input was refused, and nothing was written")
 }
 
-fn report_new_pages(tally: Tally) {
-  _ = if tally.new_pages is some(range) {
+fn report_batch(batch: BatchSummary, form: Form) {
+  _ = if batch.new_pages is some(range) {
     report(0, "new pages: {range.first} to {range.last}")
   } else {
     report(0, "no new pages")
   }
+
+  if form.replaces_text { _ = report(0, "documents corrected: {batch.corrected}") }
 }
 
-fn report_flagged(tally: Tally, is_batch: Bool) -> u8 {
+fn report_flagged(summary: Summary) -> u8 {
+  (tally, is_batch) = (summary.tally, summary.batch is not none)
   unnumbered = if is_batch { "so it gets no new pages" } else { "so it has no pages" }
   var exit_code: u8 = 0
   for status in Status.all {
@@ -196,7 +199,7 @@ fn main() -> u8 {
   }
 
   space = Space { folder: options.temp_dir?.path() else io.temp_folder(), memory }
-  tally = run(space, paths, output) catch failure {
+  summary = run(space, paths, output) catch failure {
     return match failure {
       BadInput(bad) => report_bad_input(bad)
       coverage.Fault(fault) => report_fault(fault)
@@ -206,7 +209,6 @@ fn main() -> u8 {
     }
   }
 
-  if paths.issued is not none { report_new_pages(tally) }
-  if options.corrections { _ = report(0, "documents corrected: {tally.corrected}") }
-  report_flagged(tally, is_batch: paths.issued is not none)
+  if summary.batch is some(batch) { report_batch(batch, paths.input_form) }
+  report_flagged(summary)
 }

@@ -9,7 +9,7 @@ import ./input
 import ./ledger { Progress, Stretch }
 import ./links { many_pages }
 import ./marks
-import ./pages { PageRange, Pager }
+import ./pages { Pager }
 import ./totals { Totals }
 
 pub table Status    | label: Str          | is_placed: Bool | meaning: Str {
@@ -20,12 +20,8 @@ pub table Status    | label: Str          | is_placed: Bool | meaning: Str {
   circular_ancestor | "circular-ancestor" | false           | "inside a circle"
 }
 
-// How many documents have each status or were corrected, and which pages were handed out.
-pub type Tally {
-  counts: [Size; 5] = [0; 5],
-  pub corrected: Size = 0,
-  pub new_pages: PageRange? = none,
-}
+// How many documents have each status.
+pub type Tally { counts: [Size; 5] = [0; 5] }
 
 pub fn Tally.new() -> Tally { Tally {} }
 

@@ -5,17 +5,18 @@ import ./corrections { Corrections }
 import ./coverage
 import ./crew
 import ./deal { Deal }
-import ./document { PageCount }
+import ./document
 import ./families
 import ./input { Input }
 import ./ledger { Ledger }
 import ./links
 import ./merging { Merged }
-import ./pages { PageRange, Pager }
+import ./pages { PageRange }
 import ./positions
 import ./printing { Printer, Status, Tally }
 import ./problems { Refused }
 import ./refusal
+import ./revision { Revision }
 import ./rows { Rows }
 import ./saving { Saver, Saving }
 import ./scratch { Space }
@@ -23,19 +24,15 @@ import ./sources { Pair }
 import ./totals { Totals }
 import ./turns { Printers, Shop, wait_for_turn, write_bucket }
 
-// If a batch is being added, `issued` is the highest page so far, or 0, and the lines have marks.
-pub data ReadingOrder {
-  space: Space,
-  header: List<u8>,
-  all: Totals,
-  rows: Rows,
-  issued: PageCount? = none,
-  corrected: Size = 0,
-  added_pages: PageRange? = none,  // Those that a correction has added, which end at `issued`.
-}
+// What the passes make of an input: its lines, dealt out by their positions in the reading order.
+pub data ReadingOrder { space: Space, header: List<u8>, all: Totals, rows: Rows }
+
+// All that it takes to write the output. If a batch is being added, there's a revision, and the
+// lines have marks.
+pub data Arrangement { order: ReadingOrder, revision: Revision? }
 
 // Fails with a `BadInput` if the input has a problem. Nothing reads the input after this.
-pub fn arrange(space: Space, source: Input) -> ReadingOrder {
+pub fn arrange(space: Space, source: Input) -> Arrangement {
   claim if succeeds {
     after Input.read_at returned _ { Input.check_size returned _ }
   }
@@ -47,12 +44,12 @@ pub fn arrange(space: Space, source: Input) -> ReadingOrder {
   }
 
   source.check_size()
-  order
+  Arrangement { order, revision: none }
 }
 
 // The same, for the documents of an issued file and a batch together. If nothing else is wrong, it
 // may fail with a `coverage.Fault`.
-pub fn arrange_both(space: Space, pair: Pair) -> ReadingOrder {
+pub fn arrange_both(space: Space, pair: Pair) -> Arrangement {
   claim if succeeds { coverage.check returned _ }
   claim if succeeds {
     after Input.read_at returned _ { Pair.check_sizes returned _ }
@@ -69,9 +66,7 @@ pub fn arrange_both(space: Space, pair: Pair) -> ReadingOrder {
   }
 
   pair.check_sizes()
-  var pager = Pager(coverage.check(space, ranges))
-  added_pages = pager.assign(corrected.added_pages)
-  ReadingOrder { ..order, issued: pager.used, corrected: corrected.count, added_pages }
+  Arrangement { order, revision: Revision(coverage.check(space, ranges), corrected) }
 }
 
 // Also returns the ranges of pages that were issued, and what was corrected.
@@ -100,17 +95,21 @@ fn run_passes(first_space: Space, source: Input) -> ReadingOrder {
 // its start, but delays the disk.
 const saved_buckets_each = 12
 
+// What a run reports once it has written the output.
+pub data Summary { tally: Tally, batch: BatchSummary? }
+pub data BatchSummary { new_pages: PageRange?, corrected: Size }
+
 // Writes a header, and then each document's row. Only this core can call `add`, so the workers
 // print a bucket each, and then wait while those are written.
-pub fn ReadingOrder.write<E>(self, add: fn([u8]) fails E) -> Tally {
+pub fn Arrangement.write<E>(self, add: fn([u8]) fails E) -> Summary {
   claim if succeeds { Ledger.close returned _ }
 
-  add(@header_row())
-  with Printers = Shop(@printers(), @issued) {
-    @each_wave(@rows.placed, @printers(), (placed, buckets) => {
+  add(@order.header_row())
+  with Printers = Shop(@order.printers(), @revision?.last_kept) {
+    @order.each_wave(@order.rows.placed, @order.printers(), (placed, buckets) => {
       crew.each_at_once(buckets.size, worker => {
         var printer = Printers.borrow(worker)
-        _ = @print(edit printer, placed, buckets[worker], worker)
+        _ = @order.print(edit printer, placed, buckets[worker], worker)
         Printers.give_back(worker, printer)
       })
 
@@ -127,18 +126,22 @@ pub fn ReadingOrder.write<E>(self, add: fn([u8]) fails E) -> Tally {
 
 // Writes the same as `write`, but each worker saves what it has printed while the others print
 // more.
-pub fn ReadingOrder.save(self, edit out: file_changes.Writer) -> Tally {
+pub fn Arrangement.save(self, edit out: file_changes.Writer) -> Summary {
   claim if succeeds { Ledger.close returned _ }
 
-  with Printers = Shop(@printers(), @issued), Saving = Saver(out.take()) {
-    Saving.add(@header_row())
-    @each_wave(@rows.placed, @printers() * saved_buckets_each, (placed, buckets) => {
-      crew.each_at_once(
-        min(@printers(), buckets.size),
-        worker => @save_share(placed, buckets, worker),
-      )
-      Saving.send_to_disk()
-    })
+  with Printers = Shop(@order.printers(), @revision?.last_kept), Saving = Saver(out.take()) {
+    Saving.add(@order.header_row())
+    @order.each_wave(
+      @order.rows.placed,
+      @order.printers() * saved_buckets_each,
+      (placed, buckets) => {
+        crew.each_at_once(
+          min(@order.printers(), buckets.size),
+          worker => @order.save_share(placed, buckets, worker),
+        )
+        Saving.send_to_disk()
+      },
+    )
 
     out = Saving.finish()
     @finish(bytes => out.add(bytes))
@@ -218,16 +221,14 @@ fn ReadingOrder.print(
 }
 
 // Ends the output with the rows that have no place, and checks that everything adds up.
-fn ReadingOrder.finish<E>(self, add: fn([u8]) fails E) -> Tally {
+fn Arrangement.finish<E>(self, add: fn([u8]) fails E) -> Summary {
   var tally = Printers.dismiss()  // Sorting those rows needs the printers' memory.
-  unplaced = circles.write(@space, @rows, @issued is not none, edit tally, add)
-  numbered = Printers.close(unplaced, @all)
-  tally.new_pages = if @added_pages is some(added) {
-    PageRange { first: added.first, last: (numbered else added).last }
-  } else {
-    numbered
-  }
+  are_marked = @revision is not none
+  unplaced = circles.write(@order.space, @order.rows, are_marked, edit tally, add)
+  numbered = Printers.close(unplaced, @order.all)
+  batch = @revision.map(revised => {
+    BatchSummary { new_pages: revised.new_pages(numbered), corrected: revised.corrected }
+  })
 
-  tally.corrected = @corrected
-  tally
+  Summary { tally, batch }
 }

@@ -12,7 +12,7 @@ with Scratch = Store(small_space(), 0), Jobs = JobList()
 // The rows that the program writes, without the header, and with commas for tabs.
 fn rows_of(lines: [Str], space: Space = small_space()) -> List<Text> {
   var out = List<u8>()
-  tally = arrange(space, input_of(lines)).write(bytes => out.extend(bytes))
+  tally = arrange(space, input_of(lines)).write(bytes => out.extend(bytes)).tally
   text = out.utf8_lossy().replace("\t", ",")
   for status in Status.all { expect tally.of(status) == text.count(",{status.label},") }
   text.lines()[1..].map(line => copy line)
@@ -181,12 +181,12 @@ test "whatever ends the lines, each document gets a row or else the input is ref
   lines =
     ["{document.columns}{more_columns}"] + List.filled_by(count, id => "{id}\t\t\t1{more_columns}")
   text = each("", "\u{feff}") + lines.join(ending.text) + each("", ending.text)
-  order = arrange(small_space(), input.of_bytes(text)) catch BadInput(_) {
+  arranged = arrange(small_space(), input.of_bytes(text)) catch BadInput(_) {
     expect not ending.is_understood
     return
   }
 
-  tally = order.write(_ => {})
+  tally = arranged.write(_ => {}).tally
   expect Status.all.sum(status => tally.of(status)) == count
 }
 
@@ -199,12 +199,12 @@ test "however line endings are mixed, each document gets a row or else the input
     text.add("{line}{more_columns}{ending.text}")
   }
 
-  order = arrange(small_space(), input.of_bytes(text)) catch BadInput(_) {
+  arranged = arrange(small_space(), input.of_bytes(text)) catch BadInput(_) {
     expect endings.any(ending => not ending.is_understood)
     return
   }
 
-  expect order.write(_ => {}).of(:ok) == 3
+  expect arranged.write(_ => {}).tally.of(:ok) == 3
 }
 
 test "a CR is noticed anywhere inside a line, wherever that is in its piece" {
@@ -291,23 +291,23 @@ fn every_kind() -> Input {
 test "whichever call fails in any pass, several workers write what one does, or else fail" {
   expected = written_by(1, every_kind())
   with Scratch = Store(cramped, 0) {
-    order = simulate(() => arrange(cramped, every_kind())) catch scratch.Error(_) { return }
-    check_writing(order, expected)
+    arranged = simulate(() => arrange(cramped, every_kind())) catch scratch.Error(_) { return }
+    check_writing(arranged, expected)
   }
 }
 
 test "whichever call fails as every kind of row is written, what's been written is right" {
   expected = written_by(1, every_kind())
   with Scratch = Store(cramped, 0) {
-    order = arrange(cramped, every_kind())
-    simulate(() => check_writing(order, expected))
+    arranged = arrange(cramped, every_kind())
+    simulate(() => check_writing(arranged, expected))
   }
 }
 
 // What's written before a failure has to be right too, since it may have gone down a pipe.
-fn check_writing(order: ReadingOrder, expected: [u8]) {
+fn check_writing(arranged: Arrangement, expected: [u8]) {
   var out = List<u8>()
-  _ = order.write(bytes => out.extend(bytes)) catch scratch.Error(_) {
+  _ = arranged.write(bytes => out.extend(bytes)) catch scratch.Error(_) {
     expect expected.starts_with(out)
     return
   }
@@ -317,33 +317,34 @@ fn check_writing(order: ReadingOrder, expected: [u8]) {
 
 // The rows are put in buckets of four positions. The first four make a wave for three printers,
 // and the next is too large to print at once.
-fn arranged_in_buckets() -> (ReadingOrder, List<u8>) {
+fn arranged_in_buckets() -> (Arrangement, List<u8>) {
   title = "x".repeat(20)
   lines = List.filled_by(8, index => "{index},,,{index % 3}")
     + ["a,,,1,{title}", "b,a,,1,{title}", "c,b,,1,{title}", "o,o,,1"]
   source = input_of(lines.map(line => line[..]))
-  var order = arrange(cramped, source)
-  ranges = deal.Ranges { first: 0, keys: order.rows.length, bits: 2, count: 6 }
-  order.rows.placed = order.rows.placed.deal_again(cramped, 0, 0, ranges)
-  order.space.memory = 1 << 10
-  widths = List.filled_by(5, bucket => Int(order.widest_bits(order.rows.placed, bucket)))
-  expect order.printers() == 3 and widths == [2, 2, 2, 2, 1]
-  (order, written_by(1, source))
+  var arranged = arrange(cramped, source)
+  ranges = deal.Ranges { first: 0, keys: arranged.order.rows.length, bits: 2, count: 6 }
+  arranged.order.rows.placed = arranged.order.rows.placed.deal_again(cramped, 0, 0, ranges)
+  arranged.order.space.memory = 1 << 10
+  widths =
+    List.filled_by(5, bucket => Int(arranged.order.widest_bits(arranged.order.rows.placed, bucket)))
+  expect arranged.order.printers() == 3 and widths == [2, 2, 2, 2, 1]
+  (arranged, written_by(1, source))
 }
 
 test "whichever call fails as workers take turns to print, what they've written is right" {
   with Scratch = Store(cramped, 0) {
-    (order, expected) = arranged_in_buckets()
-    simulate(() => check_writing(order, expected))
+    (arranged, expected) = arranged_in_buckets()
+    simulate(() => check_writing(arranged, expected))
   }
 }
 
 test "whichever call fails as workers take turns to save, the file is whole or else the old one" {
   with Scratch = Store(cramped, 0) {
-    (order, expected) = arranged_in_buckets()
+    (arranged, expected) = arranged_in_buckets()
     io.save("out", "old")
     has_saved = simulate(() => {
-      file_changes.save_by_writer("out", (edit out) => { _ = order.save(edit out) }) catch _ {
+      file_changes.save_by_writer("out", (edit out) => { _ = arranged.save(edit out) }) catch _ {
         return false
       }
 
@@ -359,21 +360,21 @@ test "whichever call fails as workers take turns to save, the file is whole or e
 
 // The rows that the program writes, as in `rows_of`, and the pages that it says are new.
 fn with_batch(rows: [Text], lines: [Text]) -> (List<Text>, PageRange?) {
-  (written, tally) = run_batch(rows, lines, :plain)
-  (written, tally.new_pages)
+  (written, summary) = run_batch(rows, lines, :plain)
+  (written, summary.new_pages)
 }
 
-fn run_batch(rows: [Text], lines: [Text], form: input.Form) -> (List<Text>, Tally) {
+fn run_batch(rows: [Text], lines: [Text], form: input.Form) -> (List<Text>, BatchSummary) {
   var out = List<u8>()
   pair = pair_of(rows.map(row => row[..]), lines.map(line => line[..]), form)
-  tally = arrange_both(small_space(), pair).write(bytes => out.extend(bytes))
+  summary = arrange_both(small_space(), pair).write(bytes => out.extend(bytes))
   text = out.utf8_lossy().replace("\t", ",")
   written = text.trim_suffix("\n").split('\n').list()[1..].map(line => copy line)
   for status in Status.all {
-    expect tally.of(status) == written.count(row => columns_of(row)[3] == status.label)
+    expect summary.tally.of(status) == written.count(row => columns_of(row)[3] == status.label)
   }
 
-  (written, tally)
+  (written, summary.batch else panic("a batch was added"))
 }
 
 test "issued rows keep their pages wherever they go, and the others follow the highest" {
@@ -537,16 +538,16 @@ test "whichever call fails as a batch is added, several workers write what they 
   pair = pair_of(["0,1,1,ok,a,,,1", "0,2,3,,b,c,,2"], ["a,,,1", "c,b,,1", "d,a,,1"])
   rows = "0,1,1,ok,a,,,1\n1,4,4,ok,d,a,,1\n,2,3,circular,b,c,,2\n,,,circular,c,b,,1\n"
   with Scratch = Store(space, 0) {
-    order = simulate(() => arrange_both(space, pair)) catch scratch.Error(_) { return }
-    check_writing(order, "{document.added_columns}{wide_header}\n{rows.replace(",", "\t")}")
+    arranged = simulate(() => arrange_both(space, pair)) catch scratch.Error(_) { return }
+    check_writing(arranged, "{document.added_columns}{wide_header}\n{rows.replace(",", "\t")}")
   }
 }
 
 // Corrections.
 
 // Makes a batch's corrections, and checks the rules that must hold.
-fn checked_corrections(issued: [Text], lines: [Text]) -> (List<Text>, Tally) {
-  (rows, tally) = run_batch(issued, lines, :corrections)
+fn checked_corrections(issued: [Text], lines: [Text]) -> (List<Text>, BatchSummary) {
+  (rows, summary) = run_batch(issued, lines, :corrections)
   now = pages_by_id(rows)
   for id, (first, last) in pages_by_id(issued) {
     expect now.get(id) is some(range) and range.0 == first and range.1 >= last
@@ -560,7 +561,7 @@ fn checked_corrections(issued: [Text], lines: [Text]) -> (List<Text>, Tally) {
 
   (again, second) = run_batch(rows, lines, :corrections)
   expect again == rows and second.corrected == 0 and second.new_pages is none
-  (rows, tally)
+  (rows, summary)
 }
 
 fn texts_by_id(rows: [Text]) -> Map<Text, Text> {
@@ -592,13 +593,14 @@ fn compare_corrections(issued: [Text], batch: [Paper], collection: [Paper]) -> L
     return none
   }
 
-  (rows, tally) = checked_corrections(issued, lines)
+  (rows, summary) = checked_corrections(issued, lines)
   expect rows == expected_with_batch(kept, collection).0
 
   (first, last) = (highest_in(pages_by_id(issued)) + 1, highest_in(pages_by_id(rows)))
-  expect tally.new_pages == if first <= last { PageRange { first, last } } else { none }
+  expect summary.new_pages == if first <= last { PageRange { first, last } } else { none }
   texts = texts_by_id(issued)
-  expect tally.corrected == batch.count(it => texts.get(it.id) is some(text) and text != it.line())
+  expect summary.corrected
+    == batch.count(it => texts.get(it.id) is some(text) and text != it.line())
   rows
 }
 
@@ -664,10 +666,10 @@ test "whichever call fails as corrections are made, several workers make them al
   pair = pair_of(["0,1,1,ok,a,,,1", "0,2,3,,b,c,,2"], lines, :corrections)
   rows = "0,1,1,ok,a,,,1,A\n1,2,4,ok,b,a,,3\n1,5,5,ok,c,a,,1\n"
   with Scratch = Store(space, 0) {
-    order = simulate(() => arrange_both(space, pair)) catch scratch.Error(_) { return }
+    arranged = simulate(() => arrange_both(space, pair)) catch scratch.Error(_) { return }
 
-    expect order.corrected == 2
-    check_writing(order, "{document.added_columns}{wide_header}\n{rows.replace(",", "\t")}")
+    expect arranged.revision?.corrected == 2
+    check_writing(arranged, "{document.added_columns}{wide_header}\n{rows.replace(",", "\t")}")
   }
 }
 
@@ -678,19 +680,20 @@ test "whichever call fails as corrections are made, several workers make them al
 fn check_every_cut<E>(
   whole: Str,
   form: input.Form,
-  run: fn(take Input) -> ReadingOrder fails E | BadInput,
+  run: fn(take Input) -> Arrangement fails E | BadInput,
 ) {
   for size in 1..=whole.size {
     text = whole.bytes[..size]
     lines = text.split('\n').list()
-    order = run(input.of_bytes(text, form)) catch BadInput(bad) {
+    arranged = run(input.of_bytes(text, form)) catch BadInput(bad) {
       expect not text.ends_with("\n")
       expect bad.listed.any(line => line.form == form and line.line_number == lines.size)
       continue
     }
 
     expect text.ends_with("\n")
-    expect order.write(_ => {}).of(:ok) == lines[1..].count(line => not line.trim().is_empty())
+    expect arranged.write(_ => {}).tally.of(:ok)
+      == lines[1..].count(line => not line.trim().is_empty())
   }
 }
 
@@ -731,13 +734,13 @@ table Route   | form: input.Form {
 fn Route.rows(self, header: Str, lines: Str) -> Size {
   source = input.of_bytes("{header}\n{lines}", @form)
   issued = input.of_bytes("{document.added_columns}{header}\n", :issued)
-  order = if self == :alone {
+  arranged = if self == :alone {
     arrange(small_space(), source)
   } else {
     arrange_both(small_space(), Pair { issued, batch: source })
   }
 
-  order.write(_ => {}).of(:ok)
+  arranged.write(_ => {}).tally.of(:ok)
 }
 
 test "whichever lines have lost their endings, each document gets a row or the input is refused" {
