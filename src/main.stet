@@ -1,6 +1,6 @@
 // family-order [FILE] [--issued FILE [--corrections]] [-o FILE] [--memory SIZE] [--temp-dir FOLDER]
 //
-// The passes are, in order: links, families, positions (with splicing), rows and reading_order.
+// The passes are, in order: links, families, positions (with splicing), rows and writing.
 // With `--issued`, merging comes first.
 import cli
 import cores
@@ -14,10 +14,11 @@ import ./crew { JobList, Jobs }
 import ./input { Form, Unreadable }
 import ./printing { Status }
 import ./problems { BadInput }
-import ./reading_order { Arrangement, BatchSummary, Summary }
+import ./reading_order { Arrangement }
 import ./scratch { Space }
 import ./sources { Paths, Sources }
 import ./spool { Scratch, Store }
+import ./writing { BatchSummary, Summary }
 
 const program = "family-order"
 const min_memory = 1 << 20
@@ -73,7 +74,7 @@ fn run(alone: Space, paths: Paths, to: Path?) -> Summary {
     file_changes.save_by_writer(path, (edit out) => {
       (space, opened) = open(alone, paths)
       with Scratch = Store(space, opened.size()), Jobs = JobList() {
-        summary = arrange(space, opened).save(edit out)
+        summary = writing.save(arrange(space, opened), edit out)
         spool.close_files(space)
       }
     })
@@ -81,7 +82,7 @@ fn run(alone: Space, paths: Paths, to: Path?) -> Summary {
     io.save_or_print(to, add => {
       (space, opened) = open(alone, paths)
       with Scratch = Store(space, opened.size()), Jobs = JobList() {
-        summary = arrange(space, opened).write(add)
+        summary = writing.write(arrange(space, opened), add)
         spool.close_files(space)
       }
     })

@@ -1,10 +1,13 @@
-import io
 import random
 import system { FakeDisk }
 import ./crew { JobList, Jobs }
+import ./document
 import ./helpers { each_id_size, ids_with, input_of, pair_of, small_space, wide_header }
+import ./pages { PageRange }
+import ./printing { Status }
 import ./problems { BadInput, BadLine, only_problem }
 import ./spool { Scratch, Store }
+import ./writing { BatchSummary, check_writing }
 
 with Fs, Disk, FileInfo, FileControl = FakeDisk.new()
 with Scratch = Store(small_space(), 0), Jobs = JobList()
@@ -12,7 +15,7 @@ with Scratch = Store(small_space(), 0), Jobs = JobList()
 // The rows that the program writes, without the header, and with commas for tabs.
 fn rows_of(lines: [Str], space: Space = small_space()) -> List<Text> {
   var out = List<u8>()
-  tally = arrange(space, input_of(lines)).write(bytes => out.extend(bytes)).tally
+  tally = writing.write(arrange(space, input_of(lines)), bytes => out.extend(bytes)).tally
   text = out.utf8_lossy().replace("\t", ",")
   for status in Status.all { expect tally.of(status) == text.count(",{status.label},") }
   text.lines()[1..].map(line => copy line)
@@ -186,7 +189,7 @@ test "whatever ends the lines, each document gets a row or else the input is ref
     return
   }
 
-  tally = arranged.write(_ => {}).tally
+  tally = writing.write(arranged, _ => {}).tally
   expect Status.all.sum(status => tally.of(status)) == count
 }
 
@@ -204,7 +207,7 @@ test "however line endings are mixed, each document gets a row or else the input
     return
   }
 
-  expect arranged.write(_ => {}).tally.of(:ok) == 3
+  expect writing.write(arranged, _ => {}).tally.of(:ok) == 3
 }
 
 test "a CR is noticed anywhere inside a line, wherever that is in its piece" {
@@ -226,136 +229,6 @@ test "the pages have to add up to a number that can be printed" {
   expect problems_of(["a,,,9223372036854775807", "b,,,1"]) == only_problem(3, :excess(:pages))
 }
 
-// It leaves some buckets empty, and makes others too large to print at once.
-fn long_chain() -> Input {
-  lines = ["0,,,1", "s,lost,,1", "c,c,,1"]
-    + List.filled_by(300, index => "{index + 1},{index},,{index % 3},{"x".repeat(200)}")
-  input_of(lines.map(line => line[..]))
-}
-
-test "however several workers take turns, they write what one does, or else fail" {
-  set_time_limit(120s)
-  source = long_chain()
-  expected = written_by(1, source)
-  expect written_by(3, source) == expected
-  simulate(() => {
-    found = written_by(3, source) catch scratch.Error(_) { return }
-    expect found == expected
-  })
-}
-
-test "however several workers take turns to save a file, it's whole or else the old one" {
-  set_time_limit(120s)
-  source = long_chain()
-  expected = written_by(1, source)
-  save_by(3, source)
-  expect io.read("out") == expected
-
-  io.save("out", "old")
-  has_saved = simulate(() => {
-    save_by(3, source) catch _ { return false }
-    true
-  })
-
-  found = io.read("out")
-  expect found == expected or (not has_saved and found == "old".bytes)
-}
-
-fn save_by(workers: scratch.Workers, source: Input) {
-  space = Space { folder: ".", memory: 1 << 16, workers }
-  with Scratch = Store(space, source.size) {
-    file_changes.save_by_writer("out", (edit out) => { _ = arrange(space, source).save(edit out) })
-  }
-}
-
-fn written_by(workers: scratch.Workers, source: Input) -> List<u8> {
-  space = Space { folder: ".", memory: 1 << 16, workers }
-  var out = List<u8>()
-  with Scratch = Store(space, source.size) {
-    _ = arrange(space, source).write(bytes => out.extend(bytes))
-  }
-
-  out
-}
-
-// The simulations above are so long that a run tries few of their faults. These are short enough
-// for `--thorough` to try each one, and its summary says so if an edit makes them too long.
-
-const cramped = Space { folder: ".", memory: 1 << 13, workers: 3 }
-
-// It has a leaf, a fold, a stray and a circle.
-fn every_kind() -> Input {
-  input_of(["a,,,1", "b,a,,2", "c,b,,0", "d,a,,3", "s,lost,,1", "o,o,,1", "p,o,,1"])
-}
-
-test "whichever call fails in any pass, several workers write what one does, or else fail" {
-  expected = written_by(1, every_kind())
-  with Scratch = Store(cramped, 0) {
-    arranged = simulate(() => arrange(cramped, every_kind())) catch scratch.Error(_) { return }
-    check_writing(arranged, expected)
-  }
-}
-
-test "whichever call fails as every kind of row is written, what's been written is right" {
-  expected = written_by(1, every_kind())
-  with Scratch = Store(cramped, 0) {
-    arranged = arrange(cramped, every_kind())
-    simulate(() => check_writing(arranged, expected))
-  }
-}
-
-// What's written before a failure has to be right too, since it may have gone down a pipe.
-fn check_writing(arranged: Arrangement, expected: [u8]) {
-  var out = List<u8>()
-  _ = arranged.write(bytes => out.extend(bytes)) catch scratch.Error(_) {
-    expect expected.starts_with(out)
-    return
-  }
-
-  expect out == expected
-}
-
-// The rows are put in buckets of four positions. The first four make a wave for three printers,
-// and the next is too large to print at once.
-fn arranged_in_buckets() -> (Arrangement, List<u8>) {
-  title = "x".repeat(20)
-  lines = List.filled_by(8, index => "{index},,,{index % 3}")
-    + ["a,,,1,{title}", "b,a,,1,{title}", "c,b,,1,{title}", "o,o,,1"]
-  source = input_of(lines.map(line => line[..]))
-  var arranged = arrange(cramped, source)
-  ranges = deal.Ranges { first: 0, keys: arranged.order.rows.length, bits: 2, count: 6 }
-  arranged.order.rows.placed = arranged.order.rows.placed.deal_again(cramped, 0, 0, ranges)
-  arranged.order.space.memory = 1 << 10
-  widths =
-    List.filled_by(5, bucket => Int(arranged.order.widest_bits(arranged.order.rows.placed, bucket)))
-  expect arranged.order.printers() == 3 and widths == [2, 2, 2, 2, 1]
-  (arranged, written_by(1, source))
-}
-
-test "whichever call fails as workers take turns to print, what they've written is right" {
-  with Scratch = Store(cramped, 0) {
-    (arranged, expected) = arranged_in_buckets()
-    simulate(() => check_writing(arranged, expected))
-  }
-}
-
-test "whichever call fails as workers take turns to save, the file is whole or else the old one" {
-  with Scratch = Store(cramped, 0) {
-    (arranged, expected) = arranged_in_buckets()
-    io.save("out", "old")
-    has_saved = simulate(() => {
-      file_changes.save_by_writer("out", (edit out) => { _ = arranged.save(edit out) }) catch _ {
-        return false
-      }
-
-      true
-    })
-
-    found = io.read("out")
-    expect found == expected or (not has_saved and found == "old".bytes)
-  }
-}
-
 // Adding a batch.
 
 // The rows that the program writes, as in `rows_of`, and the pages that it says are new.
@@ -367,7 +240,7 @@ fn with_batch(rows: [Text], lines: [Text]) -> (List<Text>, PageRange?) {
 fn run_batch(rows: [Text], lines: [Text], form: input.Form) -> (List<Text>, BatchSummary) {
   var out = List<u8>()
   pair = pair_of(rows.map(row => row[..]), lines.map(line => line[..]), form)
-  summary = arrange_both(small_space(), pair).write(bytes => out.extend(bytes))
+  summary = writing.write(arrange_both(small_space(), pair), bytes => out.extend(bytes))
   text = out.utf8_lossy().replace("\t", ",")
   written = text.trim_suffix("\n").split('\n').list()[1..].map(line => copy line)
   for status in Status.all {
@@ -531,10 +404,12 @@ test "however one byte of an issued file is spoiled, it's refused or no page mov
   check_citations(spoiled, rows)
 }
 
+const three_workers = Space { folder: ".", memory: 10_000, workers: 3 }
+
 // The batch sends one document again, and puts another in a circle.
 test "whichever call fails as a batch is added, several workers write what they should, or fail" {
   set_time_limit(120s)
-  space = Space { ..cramped, memory: 10_000 }
+  space = three_workers
   pair = pair_of(["0,1,1,ok,a,,,1", "0,2,3,,b,c,,2"], ["a,,,1", "c,b,,1", "d,a,,1"])
   rows = "0,1,1,ok,a,,,1\n1,4,4,ok,d,a,,1\n,2,3,circular,b,c,,2\n,,,circular,c,b,,1\n"
   with Scratch = Store(space, 0) {
@@ -661,7 +536,7 @@ test "however one byte of a correction or its row is spoiled, it's refused or th
 
 test "whichever call fails as corrections are made, several workers make them all, or fail" {
   set_time_limit(120s)
-  space = Space { ..cramped, memory: 10_000 }
+  space = three_workers
   lines: [Str] = ["a,,,1,A", "b,a,,3", "c,a,,1"]
   pair = pair_of(["0,1,1,ok,a,,,1", "0,2,3,,b,c,,2"], lines, :corrections)
   rows = "0,1,1,ok,a,,,1,A\n1,2,4,ok,b,a,,3\n1,5,5,ok,c,a,,1\n"
@@ -692,7 +567,7 @@ fn check_every_cut<E>(
     }
 
     expect text.ends_with("\n")
-    expect arranged.write(_ => {}).tally.of(:ok)
+    expect writing.write(arranged, _ => {}).tally.of(:ok)
       == lines[1..].count(line => not line.trim().is_empty())
   }
 }
@@ -740,7 +615,7 @@ fn Route.rows(self, header: Str, lines: Str) -> Size {
     arrange_both(small_space(), Pair { issued, batch: source })
   }
 
-  arranged.write(_ => {}).tally.of(:ok)
+  writing.write(arranged, _ => {}).tally.of(:ok)
 }
 
 test "whichever lines have lost their endings, each document gets a row or the input is refused" {
