@@ -7,6 +7,11 @@ import ./rows { Rows }
 import ./scratch { Space }
 import ./sources { Pair }
 
+// The tests write commas for tabs.
+pub fn tabbed(text: Str) -> Text { text.replace(",", "\t") }
+
+pub fn untabbed(bytes: [u8]) -> Text { bytes.utf8_lossy().replace("\t", ",") }
+
 // So small that a few documents spill to disk, and a line may have 64 bytes.
 pub fn small_space() -> Space { Space { folder: ".", memory: 1 << 14, workers: 2 } }
 
@@ -17,7 +22,7 @@ pub const wide_header = document.columns + "\ttitle\tnote"
 // gets an LF if they're corrections, which need one.
 pub fn input_of(lines: [Str], form: Form = :plain) -> Input {
   ending = if form == :corrections { "\n" } else { "" }
-  input.of_bytes("{wide_header}\n{lines.join("\n")}{ending}".replace(",", "\t"), form)
+  input.of_bytes(tabbed("{wide_header}\n{lines.join("\n")}{ending}"), form)
 }
 
 // Tries every size of id up to 300, and a few up to the longest that the default memory allows.
@@ -39,7 +44,7 @@ pub fn families_of(space: Space, lines: [Str]) -> Families {
 }
 
 // The first reading is of `source`, and the second of `again`.
-pub fn rows_of(space: Space, source: Input, again: Input) -> Rows {
+pub fn dealt_rows(space: Space, source: Input, again: Input) -> Rows {
   found = links.read(space, source)
   (lists, strays) = families.find(space, found.all.rows, found.by_parent, found.top_level)
   tour = positions.find(space, found.all.rows, lists)
@@ -49,7 +54,7 @@ pub fn rows_of(space: Space, source: Input, again: Input) -> Rows {
 // The issued file with these rows after its header. Their columns are separated by commas.
 fn issued_of(rows: [Str]) -> Input {
   text = "{document.added_columns}{wide_header}\n{rows.join("\n")}\n"
-  input.of_bytes(text.replace(",", "\t"), :issued)
+  input.of_bytes(tabbed(text), :issued)
 }
 
 pub fn pair_of(rows: [Str], lines: [Str], form: Form = :plain) -> Pair {

@@ -1,10 +1,10 @@
 import system { FakeDisk }
-import ./helpers { small_space }
+import ./helpers { small_space, tabbed }
 
 with Fs, Disk, FileInfo, FileControl = FakeDisk.new()
 
 fn range_of(columns: Str, count: PageCount) -> PageRange? {
-  split("0,{columns},ok,a,,,{count}".replace(",", "\t")).range(count)
+  split(tabbed("0,{columns},ok,a,,,{count}")).range(count)
 }
 
 test "a row is split at its first four tabs, whatever its depth and status" {

@@ -6,9 +6,8 @@ import server/scenarios {
   start_command, write_file,
 }
 import ./document
+import ./helpers { tabbed }
 import ./problems { Problem }
-
-fn tabbed(text: Str) -> Text { text.replace(",", "\t") }
 
 const header = "id\tparent\tdate\tpages\n"
 const family = header + tabbed("memo,box,2024-03-09T17:30:00Z,2\nbox,,,0\n")
@@ -269,6 +268,27 @@ fn outcome_of_edit(command: Str, before: Str, after: Str, operation: Int) -> Out
   if edited is none { none } else { (result, read_file("out")) }
 }
 
+// Runs a command on the file "in" as it's changed before each file operation in turn. It has to be
+// refused from when the file is opened until it has been read. Returns how often it was.
+fn refusals_of_edits(command: Str, title: Str, before: Str, after: Str) -> Int {
+  (of_before, of_after) =
+    (outcome_of_edit(command, before, before, 1), outcome_of_edit(command, after, after, 1))
+  stderr = messages(["can't read {title}: \"in\": {io.error("in", :changed).reason}"])
+  as_changed: Outcome = (CommandResult { exit_code: 2, stderr }, old_output(command))
+
+  var operation = 1, refusals = 0
+  while outcome_of_edit(command, before, after, operation) is some(found) {
+    // If it makes no difference to spoil the file at this point, it has been read.
+    is_read = outcome_of_edit(command, before, "?".repeat(before.size), operation) == of_before
+    is_unread = refusals == 0 and found == of_after
+    expect found == as_changed or is_unread or (is_read and found == of_before)
+    refusals += Int(found == as_changed)
+    operation += 1
+  }
+
+  refusals
+}
+
 // A named file of up to 4,096 bytes is held in memory, and a larger one is read twice.
 test "a file that grows before any read of it is refused, even in mid-line" with scenarios {
   set_time_limit(120s)
@@ -278,22 +298,7 @@ test "a file that grows before any read of it is refused, even in mid-line" with
     early = titled_header + tabbed("a,,,1,{title}\nb,,,1,{title}\n")
     whole = early + tabbed("late,,,120\n{each("", "later,,,1,{"x".repeat(900)}\n")}")
     part = whole[..each(0, early.size, early.size + 5, early.size + 9)]
-    (of_part, of_whole) =
-      (outcome_of_edit(command, part, part, 1), outcome_of_edit(command, whole, whole, 1))
-    stderr = "family-order: can't read the input: \"in\": {io.error("in", :changed).reason}\n"
-    as_changed: Outcome = (CommandResult { exit_code: 2, stderr }, "old")
-
-    var operation = 1, refusals = 0
-    while outcome_of_edit(command, part, whole, operation) is some(found) {
-      // If it makes no difference to spoil the file at this point, it has been read.
-      is_read = outcome_of_edit(command, part, "?".repeat(part.size), operation) == of_part
-      is_unopened = refusals == 0 and found == of_whole
-      expect found == as_changed or is_unopened or (is_read and found == of_part)
-      refusals += Int(found == as_changed)
-      operation += 1
-    }
-
-    expect refusals > 0
+    expect refusals_of_edits(command, "the input", part, whole) > 0
   })
 }
 
@@ -328,9 +333,9 @@ const titled_out_header = "depth\tfirst_page\tlast_page\tstatus\t" + titled_head
 
 fn output_of(rows: [Str]) -> Text { titled_out_header + tabbed(rows.join("\n")) + "\n" }
 
-fn add_batch(issued: Str, lines: Str) -> CommandResult {
+fn add_batch(issued: Str, lines: Str, options: Str = "") -> CommandResult {
   write_file("issued.tsv", issued)
-  run_command("--issued issued.tsv", input: titled_header + tabbed(lines))
+  run_command("--issued issued.tsv {options}".trim(), input: titled_header + tabbed(lines))
 }
 
 fn messages(lines: [Str]) -> Text { lines.map(line => "family-order: {line}\n").join("") }
@@ -487,27 +492,6 @@ test "an issued file that's missing, has another header or is the output is refu
   })
 }
 
-// Runs a command on the file "in" as it's changed before each file operation in turn. It has to be
-// refused from when the file is opened until it has been read. Returns how often it was.
-fn refusals_of_edits(command: Str, title: Str, before: Str, after: Str) -> Int {
-  (of_before, of_after) =
-    (outcome_of_edit(command, before, before, 1), outcome_of_edit(command, after, after, 1))
-  expect of_before?.0.exit_code == 0 and of_after?.0.exit_code == 0
-  stderr = messages(["can't read {title}: \"in\": {io.error("in", :changed).reason}"])
-  as_changed: Outcome = (CommandResult { exit_code: 2, stderr }, old_output(command))
-
-  var operation = 1, refusals = 0
-  while outcome_of_edit(command, before, after, operation) is some(found) {
-    is_read = outcome_of_edit(command, before, "?".repeat(before.size), operation) == of_before
-    is_unread = refusals == 0 and found == of_after
-    expect found == as_changed or is_unread or (is_read and found == of_before)
-    refusals += Int(found == as_changed)
-    operation += 1
-  }
-
-  refusals
-}
-
 test "an issued file or a batch that changes during the run is refused" with scenarios {
   set_time_limit(120s)
   with_tool(() => {
@@ -521,10 +505,15 @@ test "an issued file or a batch that changes during the run is refused" with sce
       ("in --issued other -m 1M -o out", "the input", batch, "c\t\t\t1\n")
     }
 
-    expect refusals_of_edits(command, title, before, before + late) > 0
+    (grown, edited) = (before + late, before.replace("x", "y"))
+    for text in [before, grown, edited] {
+      expect outcome_of_edit(command, text, text, 1)?.0.exit_code == 0
+    }
+
+    expect refusals_of_edits(command, title, before, grown) > 0
 
     // A small file is read just once.
-    refusals = refusals_of_edits(command, title, before, before.replace("x", "y"))
+    refusals = refusals_of_edits(command, title, before, edited)
     expect (refusals > 0) == (size > 1)
   })
 }
@@ -564,10 +553,7 @@ test "with an empty batch, an output of the oddest input comes back byte for byt
 
 // Corrections.
 
-fn correct(issued: Str, lines: Str) -> CommandResult {
-  write_file("issued.tsv", issued)
-  run_command("--issued issued.tsv --corrections", input: titled_header + tabbed(lines))
-}
+fn correct(issued: Str, lines: Str) -> CommandResult { add_batch(issued, lines, "--corrections") }
 
 const one_thread = output_of([
   "0,,,ok,inbox,,,0,Inbox",

@@ -1,7 +1,7 @@
 import io
 import system { FakeDisk }
 import ./crew { JobList }
-import ./helpers { pair_of, small_space }
+import ./helpers { pair_of, small_space, untabbed }
 import ./spool { Scratch, Store }
 
 with Fs, Disk, FileInfo, FileControl = FakeDisk.new()
@@ -20,7 +20,7 @@ fn corrected_lines(rows: [Str], lines: [Str]) -> (List<Text>, Corrections) {
 fn lines_in(collection: Input) -> List<Text> {
   var text = List.filled(collection.size, u8(0))
   collection.read_at(0, edit text)
-  found = text.utf8_lossy().replace("\t", ",").split('\n').map(line => copy line)
+  found = untabbed(text).split('\n').map(line => copy line)
   expect found[0] == "id,parent,date,pages,title,note\r" and found.last() == ""
   found[1..found.size - 1].sorted()
 }

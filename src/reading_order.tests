@@ -2,23 +2,32 @@ import random
 import system { FakeDisk }
 import ./crew { JobList, Jobs }
 import ./document
-import ./helpers { each_id_size, ids_with, input_of, pair_of, small_space, wide_header }
+import ./helpers {
+  each_id_size, ids_with, input_of, pair_of, small_space, tabbed, untabbed, wide_header,
+}
 import ./pages { PageRange }
 import ./printing { Status }
 import ./problems { BadInput, BadLine, only_problem }
 import ./spool { Scratch, Store }
-import ./writing { BatchSummary, check_writing }
+import ./writing { BatchSummary, Summary, check_writing }
 
 with Fs, Disk, FileInfo, FileControl = FakeDisk.new()
 with Scratch = Store(small_space(), 0), Jobs = JobList()
 
-// The rows that the program writes, without the header, and with commas for tabs.
-fn rows_of(lines: [Str], space: Space = small_space()) -> List<Text> {
+// The rows that the program writes, without the header and with commas for tabs, and its summary.
+pub fn write_rows(arranged: Arrangement) -> (List<Text>, Summary) {
   var out = List<u8>()
-  tally = writing.write(arrange(space, input_of(lines)), bytes => out.extend(bytes)).tally
-  text = out.utf8_lossy().replace("\t", ",")
-  for status in Status.all { expect tally.of(status) == text.count(",{status.label},") }
-  text.lines()[1..].map(line => copy line)
+  summary = writing.write(arranged, bytes => out.extend(bytes))
+  written = untabbed(out).trim_suffix("\n").split('\n').list()[1..].map(row => copy row)
+  for status in Status.all {
+    expect summary.tally.of(status) == written.count(row => columns_of(row)[3] == status.label)
+  }
+
+  (written, summary)
+}
+
+fn rows_of(lines: [Str], space: Space = small_space()) -> List<Text> {
+  write_rows(arrange(space, input_of(lines))).0
 }
 
 test "a family is followed by broken families, and then by circles" {
@@ -231,22 +240,15 @@ test "the pages have to add up to a number that can be printed" {
 
 // Adding a batch.
 
-// The rows that the program writes, as in `rows_of`, and the pages that it says are new.
+// The rows that the program writes, as in `write_rows`, and the pages that it says are new.
 fn with_batch(rows: [Text], lines: [Text]) -> (List<Text>, PageRange?) {
   (written, summary) = run_batch(rows, lines, :plain)
   (written, summary.new_pages)
 }
 
 fn run_batch(rows: [Text], lines: [Text], form: input.Form) -> (List<Text>, BatchSummary) {
-  var out = List<u8>()
   pair = pair_of(rows.map(row => row[..]), lines.map(line => line[..]), form)
-  summary = writing.write(arrange_both(small_space(), pair), bytes => out.extend(bytes))
-  text = out.utf8_lossy().replace("\t", ",")
-  written = text.trim_suffix("\n").split('\n').list()[1..].map(line => copy line)
-  for status in Status.all {
-    expect summary.tally.of(status) == written.count(row => columns_of(row)[3] == status.label)
-  }
-
+  (written, summary) = write_rows(arrange_both(small_space(), pair))
   (written, summary.batch else panic("a batch was added"))
 }
 
@@ -365,7 +367,7 @@ test "a batch agrees with the plain version on every way to link and split three
 type FewPapers = u8 where it <= 120
 
 // Before each batch, the rows are shuffled, and some get another parent and date.
-test "so do several batches, with overlaps and corrections" (
+test "so do several batches that overlap, where the issued file is edited between them" (
   count: FewPapers,
   reach: u8,
   seed: u8,
@@ -414,7 +416,7 @@ test "whichever call fails as a batch is added, several workers write what they 
   rows = "0,1,1,ok,a,,,1\n1,4,4,ok,d,a,,1\n,2,3,circular,b,c,,2\n,,,circular,c,b,,1\n"
   with Scratch = Store(space, 0) {
     arranged = simulate(() => arrange_both(space, pair)) catch scratch.Error(_) { return }
-    check_writing(arranged, "{document.added_columns}{wide_header}\n{rows.replace(",", "\t")}")
+    check_writing(arranged, "{document.added_columns}{wide_header}\n{tabbed(rows)}")
   }
 }
 
@@ -544,7 +546,7 @@ test "whichever call fails as corrections are made, several workers make them al
     arranged = simulate(() => arrange_both(space, pair)) catch scratch.Error(_) { return }
 
     expect arranged.revision?.corrected == 2
-    check_writing(arranged, "{document.added_columns}{wide_header}\n{rows.replace(",", "\t")}")
+    check_writing(arranged, "{document.added_columns}{wide_header}\n{tabbed(rows)}")
   }
 }
 
@@ -579,7 +581,7 @@ test "an issued file that's cut anywhere but just after an LF is refused" {
   rows = "0,1,12,ok,a,,,12,Export\r\n\n0,,,{"s".repeat(each(2, 900))},b,,,0,Box\n0,,,ok,c,,,0\n"
   form = each(input.Form.plain, :corrections)
   check_every_cut(
-    "\u{feff}{document.added_columns}{header}{rows.replace(",", "\t")}",
+    "\u{feff}{document.added_columns}{header}{tabbed(rows)}",
     :issued,
     issued => arrange_both(small_space(), Pair { issued, batch: input.of_bytes(header, form) }),
   )
@@ -591,7 +593,7 @@ test "so is a batch of corrections" {
   issued = "{document.added_columns}{header}\n"
   lines = "\na,,,12,Export\n\n{List.filled_by(20, id => "{id},a,,10,Title\n").join("")}"
   check_every_cut(
-    header + lines.replace(",", "\t").replace("\n", each("\n", "\r\n")),
+    header + tabbed(lines).replace("\n", each("\n", "\r\n")),
     :corrections,
     batch => arrange_both(small_space(), Pair { issued: input.of_bytes(issued, :issued), batch }),
   )

@@ -2,7 +2,7 @@ import io
 import system { FakeDisk }
 import ./corrections { Clash }
 import ./document { Mistake }
-import ./helpers { input_of, pair_of, small_space }
+import ./helpers { input_of, pair_of, small_space, tabbed }
 import ./input { Form }
 import ./issued { Flaw }
 import ./problems { BadLine, only_problem }
@@ -159,8 +159,8 @@ test "too many issued pages are named before a later long line, unless there may
 // Both texts go on from their headers' last names, and have commas for tabs.
 fn messages_of_texts(file: Str, batch: Str, form: Form = :corrections) -> List<Text> {
   pair = Pair {
-    issued: input.of_bytes(Form.issued.header_start() + file.replace(",", "\t"), :issued),
-    batch: input.of_bytes(document.columns + batch.replace(",", "\t"), form),
+    issued: input.of_bytes(Form.issued.header_start() + tabbed(file), :issued),
+    batch: input.of_bytes(document.columns + tabbed(batch), form),
   }
 
   explain_both(small_space(), pair).listed.map(line => line.message())

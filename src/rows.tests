@@ -5,7 +5,7 @@ import system { FakeDisk }
 import tasks
 import ./crew { JobList, Jobs }
 import ./document
-import ./helpers { input_of, rows_of, small_space }
+import ./helpers { dealt_rows, input_of, small_space, untabbed }
 import ./spool { Scratch, Store }
 
 with Fs, Disk, FileInfo, FileControl = FakeDisk.new()
@@ -15,9 +15,7 @@ fn listed(dealt: Deal) -> List<(u32, Text)> {
   var buffer = List<u8>(), found = List<(u32, Text)>()
   for bucket in 0..dealt.ranges.count {
     size = dealt.load(bucket, edit buffer)
-    deal.each_sized(buffer[..size], (key, line) => {
-      found.push((key, line[1..].utf8_lossy().replace("\t", ",")))
-    })
+    deal.each_sized(buffer[..size], (key, line) => { found.push((key, untabbed(line[1..]))) })
   }
 
   found.sorted()
@@ -25,7 +23,7 @@ fn listed(dealt: Deal) -> List<(u32, Text)> {
 
 test "each line is dealt out with its position" {
   source = input_of(["b,a,,1,x\r", "", "s,lost,,1", "c,c,,1", "d,c,,1", "a,,,0"])
-  found = rows_of(small_space(), source, source)
+  found = dealt_rows(small_space(), source, source)
   expect listed(found.placed) == [(0, "a,,,0"), (1, "b,a,,1,x"), (4, "s,lost,,1")]
   expect listed(found.unplaced) == [(6, "d,c,,1"), (7, "c,c,,1")]
   expect found.length == 6 and found.strays_from == 4
@@ -33,7 +31,7 @@ test "each line is dealt out with its position" {
 
 test "an input that has changed by the second reading is refused" {
   source = input_of(["a,,,1,x"])
-  expect rows_of(small_space(), source, input_of(["a,,,1,y"])) fails input.Unreadable {
+  expect dealt_rows(small_space(), source, input_of(["a,,,1,y"])) fails input.Unreadable {
     cause: io.Error { reason: :changed, .. },
     form: :plain,
   }
@@ -41,7 +39,7 @@ test "an input that has changed by the second reading is refused" {
 
 test "a document that's written over empty lines between the readings isn't left out" {
   (before, after) = (input_of(["\n\n\n\n\n", "a,,,1"]), input_of(["b,,,1", "a,,,1"]))
-  expect rows_of(small_space(), before, after) fails input.Unreadable {
+  expect dealt_rows(small_space(), before, after) fails input.Unreadable {
     cause: io.Error { reason: :changed, .. },
     form: :plain,
   }
@@ -55,7 +53,7 @@ test "whichever byte has changed by the second reading, the input is refused" {
   for at in 0..text.size {
     var changed = copy text.bytes
     changed[at] ^= 1
-    expect rows_of(
+    expect dealt_rows(
       small_space(),
       input.of_bytes(text),
       input.of_bytes(changed),
@@ -73,7 +71,7 @@ fn dated(first: Int, second: Int) -> Input {
 
 test "two dates that have changed by the second reading don't hide each other" {
   space = Space { ..small_space(), workers: 1 }
-  expect rows_of(space, dated(2011, 2018), dated(2019, 2013)) fails input.Unreadable {
+  expect dealt_rows(space, dated(2011, 2018), dated(2019, 2013)) fails input.Unreadable {
     cause: io.Error { reason: :changed, .. },
     form: :plain,
   }
