@@ -119,22 +119,26 @@ def run_on(lines, megabytes, cores, out, *options):
     return exit_code, after.ru_utime + after.ru_stime - before.ru_utime - before.ru_stime
 
 
-# Issues half of a collection, and adds the rest in a batch that overlaps it. The issued rows are
-# shuffled, which leaves the most pages to sort. Each setting is megabytes and cores.
-def try_batch(shape, style, count, *settings):
-    print(f"a batch of {count} documents, {shape.__name__}, {style.__name__}", flush=True)
+# Says what's being tried, and returns a new collection's lines without the header.
+def lines_for(trial, shape, style, count):
+    print(f"{trial} {count} documents, {shape.__name__}, {style.__name__}", flush=True)
     generate(shape, style, count)
-    lines = open_bytewise("in").readlines()[1:]
-    run_on(lines[: len(lines) // 2], 256, 4, "issued")
-    header, *rows = open_bytewise("issued")
-    random.Random(1).shuffle(rows)
-    with open_bytewise("issued", "w") as file:
-        file.writelines([header, *rows])
+    return open_bytewise("in").readlines()[1:]
 
+
+# Here and below, a setting is megabytes and cores.
+def check_refused(lines, setting, *options):
+    assert run_on(lines, *setting, "refused", *options)[0] == 2
+    assert not os.path.exists("refused")
+
+
+# Adds a batch to the file "issued" in each setting, and checks the result and the time against an
+# ordinary run's on the whole collection. Leaves the result in "out", and returns the exit code.
+def compare_with_ordinary(collection, batch, settings, *options):
     for setting in settings:
-        exit_code, ordinary = run_on(lines, *setting, "ordinary")
+        exit_code, ordinary = run_on(collection, *setting, "ordinary")
         out = "out" if setting == settings[0] else "again"
-        found, seconds = run_on(lines[len(lines) // 4 :], *setting, out, "--issued", "issued")
+        found, seconds = run_on(batch, *setting, out, "--issued", "issued", *options)
         print(f"{seconds:.2f} s of processor time, and {ordinary:.2f} s without --issued")
         assert found == exit_code and filecmp.cmp("out", out, shallow=False)
 
@@ -142,20 +146,33 @@ def try_batch(shape, style, count, *settings):
         assert seconds < 6 * ordinary + 1
 
     check_batch("issued", "ordinary", "out")
+    return exit_code
+
+
+# Issues half of a collection, and adds the rest in a batch that overlaps it. The issued rows are
+# shuffled, which leaves the most pages to sort.
+def try_batch(shape, style, count, *settings):
+    lines = lines_for("a batch of", shape, style, count)
+    run_on(lines[: len(lines) // 2], 256, 4, "issued")
+    header, *rows = open_bytewise("issued")
+    random.Random(1).shuffle(rows)
+    with open_bytewise("issued", "w") as file:
+        file.writelines([header, *rows])
+
+    exit_code = compare_with_ordinary(lines, lines[len(lines) // 4 :], settings)
     assert run_on([], *settings[0], "again", "--issued", "out")[0] == exit_code
     assert filecmp.cmp("out", "again", shallow=False)
 
 
-# After `try_batch`, this spoils the end of each file in turn.
-def try_spoiled_ends(*setting):
-    batch = ["late\t\t\t1\tScan\n"]
-    lines = [row.split("\t", 4)[4] for row in open_bytewise("out")][1:]
-    assert run_on([*lines, "late\t\t\t1\tScan", *batch], *setting, "refused")[0] == 2
-    options = ["--issued", "out", "--corrections"]
-    assert run_on([*lines, batch[0][:-2]], *setting, "refused", *options)[0] == 2
-    os.truncate("out", os.path.getsize("out") - 5)
-    assert run_on(batch, *setting, "refused", "--issued", "out")[0] == 2
-    assert not os.path.exists("refused")
+# Spoils the end of an input, of a batch of corrections and of an issued file, in turn.
+def try_spoiled_ends(shape, style, count, setting):
+    lines = lines_for("spoiled ends of", shape, style, count)
+    run_on(lines, 256, 4, "issued")
+    late = "late\t\t\t1\tScan\n"
+    check_refused([*lines, late[:-1], late], setting)
+    check_refused([*lines, late[:-2]], setting, "--issued", "issued", "--corrections")
+    os.truncate("issued", os.path.getsize("issued") - 5)
+    check_refused([late], setting, "--issued", "issued")
 
 
 def without_parent_or_date(line):
@@ -175,24 +192,15 @@ def check_count(issued, count):
 # Issues three quarters of a collection, the last of them with no parents or dates. Then a batch
 # sends the second quarter again, corrects the third and adds the fourth.
 def try_corrections(shape, style, count, *settings):
-    print(f"corrections to {count} documents, {shape.__name__}, {style.__name__}", flush=True)
-    generate(shape, style, count)
-    lines = [line for line in open_bytewise("in") if line != "\n"][1:]
+    lines = [line for line in lines_for("corrections to", shape, style, count) if line != "\n"]
     quarter = count // 4
     right, batch = lines[2 * quarter : 3 * quarter], lines[quarter:]
     wrong = [without_parent_or_date(line) for line in right]
     run_on(lines[: 2 * quarter] + wrong, 256, 4, "issued")
-    options = ["--issued", "issued", "--corrections"]
 
     for setting in settings:
-        exit_code, ordinary = run_on(lines, *setting, "ordinary")
-        assert run_on(batch + wrong[:1], *setting, "refused", *options)[0] == 2
-        out = "out" if setting == settings[0] else "again"
-        found, seconds = run_on(batch, *setting, out, *options)
-        assert found == exit_code and filecmp.cmp("out", out, shallow=False)
-        assert seconds < 6 * ordinary + 1
+        check_refused(batch + wrong[:1], setting, "--issued", "issued", "--corrections")
 
-    assert not os.path.exists("refused")
-    check_batch("issued", "ordinary", "out")
+    compare_with_ordinary(lines, batch, settings, "--corrections")
     check_count("issued", sum(old != new for old, new in zip(wrong, right)))
     check_count("out", 0)
