@@ -23,7 +23,7 @@ pub type Collector {
 }
 
 pub fn Collector.new(space: Space, worker: Size) -> Collector {
-  Collector { dealer: Dealer(space, worker, deal.one_bucket, space.share() / 64) }
+  Collector { dealer: Dealer.for_pile(space, worker) }
 }
 
 pub fn Collector.add(edit self, range: PageRange) {

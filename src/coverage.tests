@@ -15,7 +15,7 @@ fn highest_of(ranges: [(Int, Int)]) -> PageCount {
     hands.push(collector.finish())
   }
 
-  check(small_space(), Deal { layout: :sized, ranges: deal.one_bucket, hands })
+  check(small_space(), deal.pile(hands))
 }
 
 fn check_by_counting(ranges: [(Int, Int)]) {

@@ -148,6 +148,15 @@ pub fn Dealer.new(space: Space, worker: Size, ranges: Ranges, memory: Size) -> D
   }
 }
 
+// A pile has just one bucket, for the records that a pass sets aside. The pass's main slots take
+// most of a worker's share, so a pile's gets a sliver. That's still a whole block with the least
+// memory that the command takes, and only limits the slot in the tests' smaller spaces.
+const piles_per_share = 64
+
+pub fn Dealer.for_pile(space: Space, worker: Size) -> Dealer {
+  Dealer(space, worker, one_bucket, space.share() / piles_per_share)
+}
+
 inline fn Dealer.bucket_of(self, key: u32) -> Int { (Int(key) - @ranges.first) >> @ranges.bits }
 
 inline fn Dealer.slot_at(self, bucket: Int) -> Int { bucket * (Int(@block_bytes) + slack_bytes) }
@@ -259,6 +268,9 @@ pub data Deal { layout: Layout, ranges: Ranges, hands: List<Hand> }
 pub fn of<T: Record>(ranges: Ranges, take hands: List<Hand>) -> Deal {
   Deal { layout: :fixed(T.width), ranges, hands }
 }
+
+// A pile of sized records.
+pub fn pile(take hands: List<Hand>) -> Deal { Deal { layout: :sized, ranges: one_bucket, hands } }
 
 pub fn Deal.bytes(self, bucket: Size) -> Size { @hands.sum(hand => hand.chains[bucket].bytes) }
 

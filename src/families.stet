@@ -34,6 +34,7 @@ pub inline fn Parents.may_have(self, document: u32) -> Bool {
 
 pub inline fn Parents.prefetch(self, document: u32) { @bits.prefetch(document >> 6) }
 
+// Each word has 64 documents, and the words take up to an eighth of the memory.
 pub fn Parents.new(space: Space, documents: Size, take lists: List<Spool>) -> Parents {
   var bits = List<u64>()
   make_room(edit bits, min(documents / 64 + 1, space.memory / 64), 0)
@@ -67,7 +68,7 @@ pub fn find(
   found = crew.run(space, deals[0].ranges.count, worker => sort_buckets(space, worker, deals))
   deal.release_all(deals)
 
-  unmatched = Deal { layout: :sized, ranges: deal.one_bucket, hands: found.map(all => all.2) }
+  unmatched = deal.pile(found.map(all => all.2))
   (top, strays) = list_collection(space, [top_level, unmatched])
   parents = Parents(space, documents, found.map(all => all.1))
   (Families { lists: found.map(all => all.0) + [top], parents }, strays)
@@ -78,7 +79,7 @@ fn sort_buckets(space: Space, worker: Size, deals: [Deal]) -> (Spool, Spool, dea
   var found = Findings {
     families: spool.Writer(space, worker),
     parents: spool.Writer(space, worker),
-    strays: Dealer(space, worker, deal.one_bucket, space.share() / 64),
+    strays: Dealer.for_pile(space, worker),
   }
 
   total_bytes = deals[0].total_bytes()
@@ -165,7 +166,7 @@ fn Findings.add_sorted(edit self, take records: text_sort.Sorted) {
 fn list_collection(space: Space, take deals: [Deal; 2]) -> (Spool, Deal) {
   var sorted = sort_on_disk(Space { ..space, workers: 1 }, deals, 0)
   var family = spool.Writer(space, 0)
-  var strays = Dealer(space, 0, deal.one_bucket, space.share() / 64)
+  var strays = Dealer.for_pile(space, 0)
   family.add((collection | is_id).le_bytes())
   while sorted.advance() {
     if sorted.key()[0] != 0 { strays.add(Stray { document: sorted.value().load_le32(0) }) }

@@ -90,8 +90,8 @@ fn children_by_one_hash(space: Space, ids: [Text], parents: [Text]) -> Map<u32, 
     })
   }
 
-  by_parent = Deal { layout: :sized, ranges: deal.one_bucket, hands: [dealer.finish()] }
-  top_level = Deal { layout: :sized, ranges: deal.one_bucket, hands: [] }
+  by_parent = deal.pile([dealer.finish()])
+  top_level = deal.pile([])
   children_of(find(space, texts.size, by_parent, top_level).0)
 }
 

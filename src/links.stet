@@ -112,8 +112,8 @@ pub fn read(space: Space, source: Input) -> Links {
       header: header.names,
       all: Count.so_far(),
       by_parent: Deal { layout: :sized, ranges, hands: hands.map(all => all.0) },
-      top_level: Deal { layout: :sized, ranges: deal.one_bucket, hands: hands.map(all => all.1) },
-      spans: Deal { layout: :sized, ranges: deal.one_bucket, hands: hands.map(all => all.2) },
+      top_level: deal.pile(hands.map(all => all.1)),
+      spans: deal.pile(hands.map(all => all.2)),
     }
   }
 }
@@ -135,7 +135,17 @@ pub fn read_header(space: Space, source: Input) -> Header {
   Header { names: copy names, piece, form: source.form }
 }
 
-pub fn slot_bytes(space: Space) -> Size { space.share() / 4 * 3 }
+// The other quarter is left for a piece of the input, its lines and the piles.
+fn slot_bytes(space: Space) -> Size { space.share() / 4 * 3 }
+
+// Even the shortest line's records take well under this many times its size, so a small input has
+// no use for more slots than that.
+const max_growth = 8
+
+// A dealer for the records of an input this large.
+pub fn hash_dealer(space: Space, worker: Size, ranges: Ranges, input_bytes: Size) -> Dealer {
+  Dealer(space, worker, ranges, min(slot_bytes(space), max_growth * input_bytes))
+}
 
 // The records usually take a little less room than the input does.
 pub fn hash_ranges(space: Space, input_bytes: Size) -> Ranges {
@@ -148,9 +158,9 @@ type Dealers { by_parent: Dealer, top_level: Dealer, spans: Dealer }
 
 fn Dealers.new(space: Space, worker: Size, ranges: Ranges, input_bytes: Size) -> Dealers {
   Dealers {
-    by_parent: Dealer(space, worker, ranges, min(slot_bytes(space), 8 * input_bytes)),
-    top_level: Dealer(space, worker, deal.one_bucket, space.share() / 64),
-    spans: Dealer(space, worker, deal.one_bucket, space.share() / 64),
+    by_parent: hash_dealer(space, worker, ranges, input_bytes),
+    top_level: Dealer.for_pile(space, worker),
+    spans: Dealer.for_pile(space, worker),
   }
 }
 

@@ -96,7 +96,8 @@ fn deal_rows(
   seed: Seed,
 ) -> (Deal, Deal, PageCount, u64) {
   dealt = crew.run(space, pieces_in(space, file), worker => {
-    var dealer = dealer_for(space, worker, ranges, file), collector = Collector(space, worker)
+    var dealer = links.hash_dealer(space, worker, ranges, file.size)
+    var collector = Collector(space, worker)
     checksum = each_piece(space, file, piece => {
       if file.form.is_cut_short(piece.text()) { fail Refused {} }
       add_rows(space, edit dealer, edit collector, seed, piece)
@@ -108,7 +109,7 @@ fn deal_rows(
 
   (
     Deal { layout: :sized, ranges, hands: dealt.map(all => all.0) },
-    Deal { layout: :sized, ranges: deal.one_bucket, hands: dealt.map(all => all.1) },
+    deal.pile(dealt.map(all => all.1)),
     dealt.map(all => all.2).max() else panic("there's always a worker"),
     wrapping_sum(dealt.map(all => all.3)),
   )
@@ -145,7 +146,7 @@ fn deal_lines(
   seed: Seed,
 ) -> (Deal, u64) {
   dealt = crew.run(space, pieces_in(space, batch), worker => {
-    var dealer = dealer_for(space, worker, ranges, batch), lines = Lines()
+    var dealer = links.hash_dealer(space, worker, ranges, batch.size), lines = Lines()
     checksum = each_piece(space, batch, piece => {
       lines.find(piece)
       if batch.has_bad_line(space, columns, piece, lines) { fail Refused {} }
@@ -167,10 +168,6 @@ simd fn add_lines(edit dealer: Dealer, seed: Seed, form: Form, buffer: [u8], lin
     parsed = quick_parse.parse(padded, size) catch _ { fail Refused {} }
     add_record(edit dealer, seed.hash(padded, parsed.id.size), padded[..size], "", form)
   }
-}
-
-fn dealer_for(space: Space, worker: Size, ranges: Ranges, source: Input) -> Dealer {
-  Dealer(space, worker, ranges, min(links.slot_bytes(space), 8 * source.size))
 }
 
 // A record's body is a marked line, and then a byte for the form of its file.

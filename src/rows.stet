@@ -27,9 +27,11 @@ const usual_max_buckets = 1024
 // The most that a bucket may take once it's printed. It takes a little less before.
 pub fn bucket_bytes(space: Space) -> Size { buffers.within(min(space.share() / 2, 1 << 31)) }
 
-// To put a bucket in order takes four bytes for each position that it spans.
+// To put a bucket in order takes four bytes for each position that it spans, and that table gets
+// a sixteenth of the share.
 pub fn table_bits(space: Space) -> Bits { deal.bits_within(space.share() / 64) }
 
+// The other quarter is left for a span's lines and their documents' positions.
 fn slot_bytes(space: Space) -> Size { space.share() / 4 * 3 }
 
 // About every other position has a row, and buckets vary a little.
@@ -66,7 +68,7 @@ pub fn deal_out(
   dealt = crew.run(space, documents.count, worker => {
     var placer = Placer {
       placed: Dealer(space, worker, ranges, min(slot_bytes(space), 2 * source.size)),
-      unplaced: Dealer(space, worker, deal.one_bucket, space.share() / 64),
+      unplaced: Dealer.for_pile(space, worker),
       length,
       audit: blank,
     }
@@ -88,7 +90,7 @@ pub fn deal_out(
   if not whole.passes() { panic("the tour failed its check") }
   Rows {
     placed: Deal { layout: :sized, ranges, hands: dealt.map(it => it.0) },
-    unplaced: Deal { layout: :sized, ranges: deal.one_bucket, hands: dealt.map(it => it.1) },
+    unplaced: deal.pile(dealt.map(it => it.1)),
     length,
     strays_from: whole.strays_from,
   }
