@@ -1,7 +1,7 @@
 // The second pass. It sorts the links by parent and date, and so lists each document's children.
 import ./buffers { make_room }
 import ./crew
-import ./deal { Bits, Deal, Dealer, Record }
+import ./deal { Bits, Deal, Dealer, Hand, Record }
 import ./links { is_id, text_at }
 import ./problems { Refused }
 import ./scratch { Space }
@@ -53,8 +53,9 @@ pub fn Parents.new(space: Space, documents: Size, take lists: List<Spool>) -> Pa
   Parents { bits }
 }
 
-// What one worker finds.
+// What one worker finds, as it goes and once it's done.
 type Findings { families: spool.Writer, parents: spool.Writer, strays: Dealer }
+data Found { families: Spool, parents: Spool, strays: Hand }
 
 // Takes the links of this many documents, and also returns the Strays, in one bucket. Fails with
 // `Refused` if two have the same id.
@@ -68,13 +69,13 @@ pub fn find(
   found = crew.run(space, deals[0].ranges.count, worker => sort_buckets(space, worker, deals))
   deal.release_all(deals)
 
-  unmatched = deal.pile(found.map(all => all.2))
+  unmatched = deal.pile(found.map(it => it.strays))
   (top, strays) = list_collection(space, [top_level, unmatched])
-  parents = Parents(space, documents, found.map(all => all.1))
-  (Families { lists: found.map(all => all.0) + [top], parents }, strays)
+  parents = Parents(space, documents, found.map(it => it.parents))
+  (Families { lists: found.map(it => it.families) + [top], parents }, strays)
 }
 
-fn sort_buckets(space: Space, worker: Size, deals: [Deal]) -> (Spool, Spool, deal.Hand) {
+fn sort_buckets(space: Space, worker: Size, deals: [Deal]) -> Found {
   var sorter = siblings.Sorter()
   var found = Findings {
     families: spool.Writer(space, worker),
@@ -92,7 +93,7 @@ fn sort_buckets(space: Space, worker: Size, deals: [Deal]) -> (Spool, Spool, dea
   )
 
   Findings { families, parents, strays } = take found
-  (families.finish(), parents.finish(), strays.finish())
+  Found { families: families.finish(), parents: parents.finish(), strays: strays.finish() }
 }
 
 fn Findings.add_part(

@@ -111,9 +111,9 @@ pub fn read(space: Space, source: Input) -> Links {
     Links {
       header: header.names,
       all: Count.so_far(),
-      by_parent: Deal { layout: :sized, ranges, hands: hands.map(all => all.0) },
-      top_level: deal.pile(hands.map(all => all.1)),
-      spans: deal.pile(hands.map(all => all.2)),
+      by_parent: Deal { layout: :sized, ranges, hands: hands.map(it => it.by_parent) },
+      top_level: deal.pile(hands.map(it => it.top_level)),
+      spans: deal.pile(hands.map(it => it.spans)),
     }
   }
 }
@@ -154,7 +154,9 @@ pub fn hash_ranges(space: Space, input_bytes: Size) -> Ranges {
   Ranges(0, 1 << 32, bits, slot_bytes(space))
 }
 
+// One worker's dealers, and what they've dealt.
 type Dealers { by_parent: Dealer, top_level: Dealer, spans: Dealer }
+data Hands { by_parent: Hand, top_level: Hand, spans: Hand }
 
 fn Dealers.new(space: Space, worker: Size, ranges: Ranges, input_bytes: Size) -> Dealers {
   Dealers {
@@ -164,9 +166,9 @@ fn Dealers.new(space: Space, worker: Size, ranges: Ranges, input_bytes: Size) ->
   }
 }
 
-fn Dealers.finish(take self) -> (Hand, Hand, Hand) {
+fn Dealers.finish(take self) -> Hands {
   Dealers { by_parent, top_level, spans } = take self
-  (by_parent.finish(), top_level.finish(), spans.finish())
+  Hands { by_parent: by_parent.finish(), top_level: top_level.finish(), spans: spans.finish() }
 }
 
 // Puts each line's pages in `pages`, and returns their total.

@@ -6,7 +6,7 @@
 import ./corrections { Corrections }
 import ./coverage { Collector }
 import ./crew { Jobs }
-import ./deal { Deal, Dealer, Ranges }
+import ./deal { Deal, Dealer, Hand, Ranges }
 import ./document { PageCount }
 import ./hashing { Seed }
 import ./input { Form, Input, Lines, Piece }
@@ -40,22 +40,22 @@ pub fn merge(space: Space, pair: Pair) -> Merged {
   if header.is_cut_short() { fail Refused {} }
 
   (ranges, seed) = (links.hash_ranges(space, pair.size()), Seed.random())
-  (rows, issued_ranges, highest, rows_checksum) = deal_rows(space, pair.issued, ranges, seed)
-  (lines, lines_checksum) = deal_lines(space, pair.batch, header.columns(), ranges, seed)
-  deals = [rows, lines]
+  (rows, issued_pages) = deal_rows(space, pair.issued, ranges, seed)
+  lines = deal_lines(space, pair.batch, header.columns(), ranges, seed)
+  deals = [take rows.records, take lines.records]
   shares = crew.run(space, ranges.count, worker => {
-    merge_buckets(space, worker, header.names, deals, highest)
+    merge_buckets(space, worker, header.names, deals, issued_pages.highest)
   })
 
   deal.release_all(deals)
   var corrected = Corrections {}
-  for share in shares { corrected.add(share.1) }
+  for share in shares { corrected.add(share.corrected) }
   Merged {
-    collection: input.of_spools(shares.map(share => share.0)),
-    ranges: issued_ranges,
+    collection: input.of_spools(shares.map(share => share.lines)),
+    ranges: issued_pages.ranges,
     corrected,
-    issued_checksum: header_checksum +% rows_checksum,
-    batch_checksum: header.piece.checksum() +% lines_checksum,
+    issued_checksum: header_checksum +% rows.checksum,
+    batch_checksum: header.piece.checksum() +% lines.checksum,
   }
 }
 
@@ -87,32 +87,43 @@ fn each_piece<E>(space: Space, source: Input, visit: fn(Piece) fails E) -> u64 {
   sum
 }
 
-// Returns the issued documents' records, their ranges of pages, the highest page in those, and the
-// checksum of their rows.
-fn deal_rows(
-  space: Space,
-  file: Input,
-  ranges: Ranges,
-  seed: Seed,
-) -> (Deal, Deal, PageCount, u64) {
-  dealt = crew.run(space, pieces_in(space, file), worker => {
-    var dealer = links.hash_dealer(space, worker, ranges, file.size)
+// A file's records, and the checksum of all that follows its header.
+data DealtFile { records: Deal, checksum: u64 }
+
+// One worker's part of that.
+data FileShare { records: Hand, checksum: u64 }
+
+fn DealtFile.new(ranges: Ranges, shares: [FileShare]) -> DealtFile {
+  DealtFile {
+    records: Deal { layout: :sized, ranges, hands: shares.map(it => it.records) },
+    checksum: wrapping_sum(shares.map(it => it.checksum)),
+  }
+}
+
+// The issued file's ranges of pages, and the highest page in those.
+data IssuedPages { ranges: Deal, highest: PageCount }
+
+data IssuedShare { rows: FileShare, ranges: Hand, highest: PageCount }
+
+fn deal_rows(space: Space, source: Input, ranges: Ranges, seed: Seed) -> (DealtFile, IssuedPages) {
+  shares = crew.run(space, pieces_in(space, source), worker => {
+    var dealer = links.hash_dealer(space, worker, ranges, source.size)
     var collector = Collector(space, worker)
-    checksum = each_piece(space, file, piece => {
-      if file.form.is_cut_short(piece.text()) { fail Refused {} }
+    checksum = each_piece(space, source, piece => {
+      if source.form.is_cut_short(piece.text()) { fail Refused {} }
       add_rows(space, edit dealer, edit collector, seed, piece)
     })
 
-    highest = collector.highest
-    (dealer.finish(), collector.finish(), highest, checksum)
+    rows = FileShare { records: dealer.finish(), checksum }
+    IssuedShare { rows, highest: collector.highest, ranges: collector.finish() }
   })
 
-  (
-    Deal { layout: :sized, ranges, hands: dealt.map(all => all.0) },
-    deal.pile(dealt.map(all => all.1)),
-    dealt.map(all => all.2).max() else panic("there's always a worker"),
-    wrapping_sum(dealt.map(all => all.3)),
-  )
+  issued_pages = IssuedPages {
+    ranges: deal.pile(shares.map(it => it.ranges)),
+    highest: shares.map(it => it.highest).max() else panic("there's always a worker"),
+  }
+
+  (DealtFile(ranges, shares.map(it => it.rows)), issued_pages)
 }
 
 simd fn add_rows(
@@ -137,15 +148,8 @@ simd fn add_rows(
   }
 }
 
-// Returns the batch's records, and the checksum of its lines.
-fn deal_lines(
-  space: Space,
-  batch: Input,
-  columns: Size,
-  ranges: Ranges,
-  seed: Seed,
-) -> (Deal, u64) {
-  dealt = crew.run(space, pieces_in(space, batch), worker => {
+fn deal_lines(space: Space, batch: Input, columns: Size, ranges: Ranges, seed: Seed) -> DealtFile {
+  shares = crew.run(space, pieces_in(space, batch), worker => {
     var dealer = links.hash_dealer(space, worker, ranges, batch.size), lines = Lines()
     checksum = each_piece(space, batch, piece => {
       lines.find(piece)
@@ -154,11 +158,10 @@ fn deal_lines(
       add_lines(edit dealer, seed, batch.form, piece.buffer, lines.found())
     })
 
-    (dealer.finish(), checksum)
+    FileShare { records: dealer.finish(), checksum }
   })
 
-  hands = dealt.map(all => all.0)
-  (Deal { layout: :sized, ranges, hands }, wrapping_sum(dealt.map(all => all.1)))
+  DealtFile(ranges, shares)
 }
 
 // A line has to be parsed before it's marked, or the mark could pass for a column that it lacks.
@@ -179,6 +182,8 @@ inline fn add_record(edit dealer: Dealer, hash: u32, line: [u8], first_page: [u8
   })
 }
 
+data MergedShare { lines: Spool, corrected: Corrections }
+
 // `deals` are the issued file's records and then the batch's. The sort keeps that order within an
 // id.
 fn merge_buckets(
@@ -187,7 +192,7 @@ fn merge_buckets(
   header: [u8],
   deals: [Deal],
   highest: PageCount,
-) -> (Spool, Corrections) {
+) -> MergedShare {
   var out = spool.Writer(space, worker), buffer = List<u8>()
   var sieve = Sieve {}, corrected = Corrections {}
 
@@ -208,7 +213,7 @@ fn merge_buckets(
   }
 
   sieve.write(edit out)
-  (out.finish(), corrected)
+  MergedShare { lines: out.finish(), corrected }
 }
 
 fn sort_bucket(

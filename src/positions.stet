@@ -50,8 +50,8 @@ pub fn find(space: Space, documents: Size, take found: Families) -> Positions {
   found.release()
 
   sides = [
-    deal.of<Outside>(ranges, chained.map(all => all.0)),
-    deal.of<Inside>(ranges, chained.map(all => all.1)),
+    deal.of<Outside>(ranges, chained.map(it => it.outsides)),
+    deal.of<Inside>(ranges, chained.map(it => it.insides)),
   ]
 
   built = crew.run(space, ranges.count, worker => build_steps(space, worker, sides))
@@ -59,14 +59,14 @@ pub fn find(space: Space, documents: Size, take found: Families) -> Positions {
 
   Ranking { places, length } = splicing.rank(
     space,
-    deal.of<Step>(ranges, built.map(all => all.0)),
-    deal.of<NewPrevious>(ranges, built.map(all => all.1)),
+    deal.of<Step>(ranges, built.map(it => it.steps)),
+    deal.of<NewPrevious>(ranges, built.map(it => it.changes)),
   )
 
   ranked = [
     places,
-    deal.of<Fold>(ranges, built.map(all => all.2)),
-    deal.of<Leaf>(ranges, chained.map(all => all.2)),
+    deal.of<Fold>(ranges, built.map(it => it.folds)),
+    deal.of<Leaf>(ranges, chained.map(it => it.leaves)),
   ]
 
   by_document = Ranges(0, documents + 1, links.span_bits(space), space.share() / 2)
@@ -123,8 +123,9 @@ inline fn Chain.linked_to(self, next: u32) -> (Inside, Outside?) {
   }
 }
 
-// Returns hands of Outsides, Insides and Leaves.
-fn chain_lists(space: Space, worker: Size, ranges: Ranges, found: Families) -> (Hand, Hand, Hand) {
+data Chained { outsides: Hand, insides: Hand, leaves: Hand }
+
+fn chain_lists(space: Space, worker: Size, ranges: Ranges, found: Families) -> Chained {
   slots = min(splicing.slot_bytes(space), found.lists.sum(list => list.size))
   var chainer = Chainer {
     outsides: Dealer(space, worker, ranges, slots),
@@ -148,7 +149,7 @@ fn chain_lists(space: Space, worker: Size, ranges: Ranges, found: Families) -> (
   }
 
   Chainer { outsides, insides, leaves } = take chainer
-  (outsides.finish(), insides.finish(), leaves.finish())
+  Chained { outsides: outsides.finish(), insides: insides.finish(), leaves: leaves.finish() }
 }
 
 // Goes on with the family that the last piece ended in, and returns the one that this ends in.
@@ -181,11 +182,12 @@ inline fn Chainer.close(edit self, finished: Chain) {
 }
 
 type Builder { steps: Dealer, changes: Dealer, folds: Dealer }
+data Built { steps: Hand, changes: Hand, folds: Hand }
 
 const childless = Inside { step: 0, first: 0, last: 0, leaves: 0 }
 
-// Joins each Outside with its Inside. Returns hands of Steps, of their changes and of Folds.
-fn build_steps(space: Space, worker: Size, sides: [Deal; 2]) -> (Hand, Hand, Hand) {
+// Joins each Outside with its Inside.
+fn build_steps(space: Space, worker: Size, sides: [Deal; 2]) -> Built {
   ranges = sides[0].ranges
   slots = min(splicing.slot_bytes(space) / 2, sides[0].total_bytes())
   var builder = Builder {
@@ -214,7 +216,7 @@ fn build_steps(space: Space, worker: Size, sides: [Deal; 2]) -> (Hand, Hand, Han
   })
 
   Builder { steps, changes, folds } = take builder
-  (steps.finish(), changes.finish(), folds.finish())
+  Built { steps: steps.finish(), changes: changes.finish(), folds: folds.finish() }
 }
 
 inline fn Builder.add(edit self, outside: Outside, inside: Inside) {

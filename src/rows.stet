@@ -86,11 +86,11 @@ pub fn deal_out(
 
   deal.release_all(deals)
   var whole = copy blank
-  for (_, _, share) in dealt { whole.merge(share) }
+  for share in dealt { whole.merge(share.audit) }
   if not whole.passes() { panic("the tour failed its check") }
   Rows {
-    placed: Deal { layout: :sized, ranges, hands: dealt.map(it => it.0) },
-    unplaced: deal.pile(dealt.map(it => it.1)),
+    placed: Deal { layout: :sized, ranges, hands: dealt.map(it => it.placed) },
+    unplaced: deal.pile(dealt.map(it => it.unplaced)),
     length,
     strays_from: whole.strays_from,
   }
@@ -156,7 +156,10 @@ simd fn Placer.audit_lines(edit self, first: Size) {
   @audit = so_far
 }
 
-fn Placer.finish(take self) -> (Hand, Hand, Audit) {
+// What one worker has dealt, and its part of the check.
+data Share { placed: Hand, unplaced: Hand, audit: Audit }
+
+fn Placer.finish(take self) -> Share {
   Placer { placed, unplaced, audit, .. } = take self
-  (placed.finish(), unplaced.finish(), audit)
+  Share { placed: placed.finish(), unplaced: unplaced.finish(), audit }
 }
