@@ -8,13 +8,14 @@ import ./document
 import ./marks
 import ./scratch { Space }
 import ./spool { Spool }
+import ./stream_watch { Watch }
 
 // A piece's buffer goes on for this long after its text, so that it can be read in whole vectors.
 pub const padding_bytes = 64
 
 const max_piece_bytes = 128 * 1024
 const overlap_bytes = 512  // Most pieces' last lines end within this.
-const byte_order_mark = "\u{feff}"
+pub const byte_order_mark = "\u{feff}"
 
 // What a file is to the run, and the rules that follow from that.
 // - A plain input has a document on each line. It may be a batch.
@@ -92,25 +93,12 @@ pub fn Input.release(take self) {
   for one in take spools { one.release() }
 }
 
-// This stops early at a wrong header or a line that's too long, since the stream may never end.
-// What it has copied by then is enough for the input to be refused. But a long line with an inner
-// CR is only one bad line among others, so the copy goes on after it. So it does after a long
-// issued row, whose added columns don't count.
+// Holds a stream in memory if it fits in a block, and otherwise copies it to a temporary file.
 fn copy_stream(space: Space, take stream: io.Reader, form: Form) -> Input {
-  var reader = take stream, held = List<u8>(), file = scratch.File(space)
-  var size = 0, line_start = 0, opening = List<u8>(), line = List<u8>()
-  limit = space.max_line_bytes()
+  var reader = take stream, watch = Watch(space, form)
+  var held = List<u8>(), file = scratch.File(space), size = 0
   while reader.fill(1) > 0 {
     chunk = reader.buffered()
-    opening.extend(
-      chunk.first_items(byte_order_mark.size + form.header_start().size - opening.size)
-    )
-    if chunk.find_last('\n') is some(at) {
-      line_start = size + at + 1
-      line.clear()
-    }
-
-    line.extend(chunk[max(line_start - size, 0)..].first_items(limit - line.size))
     if size + chunk.size <= space.block_bytes() {
       held.extend(chunk)
     } else {
@@ -119,15 +107,13 @@ fn copy_stream(space: Space, take stream: io.Reader, form: Form) -> Input {
     }
 
     size += chunk.size
+    watch.add(chunk)
     reader.skip(chunk.size)
-    if line_start > 0 and not without_mark(opening).starts_with(form.header_start()) { break }
-    if form == :issued {
-      if line_start == 0 and size > limit + opening.size { break }
-      if size - line_start > limit + scratch.longest_line_bytes {
-        fail io.Error { path: copy reader.name, reason: :too_large }
-      }
-    } else if size - line_start > limit {
-      if line_start == 0 or not has_inner_cr(line) or not skip_to_feed(edit reader) { break }
+    match watch.advice() {
+      :go_on => {}
+      :skip_line => if not skip_to_feed(edit reader) { break }
+      :stop => break
+      :too_large => fail io.Error { path: copy reader.name, reason: :too_large }
     }
   }
 
