@@ -5,18 +5,18 @@
 import cli
 import cores
 import file_changes
-import file_details
 import io
 import settings
 import system
 import ./coverage
 import ./crew { JobList, Jobs }
 import ./input { Form, Unreadable }
+import ./out_file
 import ./printing { Status }
 import ./problems { BadInput }
 import ./reading_order { Arrangement }
 import ./scratch { Space }
-import ./sources { Paths, Sources }
+import ./sources { Paths }
 import ./spool { Scratch, Store }
 import ./writing { BatchSummary, Summary }
 
@@ -70,44 +70,36 @@ fn parse_memory(text: Str) -> Size? {
 // All the work is inside the save, so an output that can't be written is noticed at the start.
 fn run(alone: Space, paths: Paths, to: Path?) -> Summary {
   var summary: Summary? = none
-  if to is some(path) and is_plain_file(path) {
-    file_changes.save_by_writer(path, (edit out) => {
-      (space, opened) = open(alone, paths)
-      with Scratch = Store(space, opened.size()), Jobs = JobList() {
-        summary = writing.save(arrange(space, opened), edit out)
-        spool.close_files(space)
-      }
-    })
-  } else {
-    io.save_or_print(to, add => {
-      (space, opened) = open(alone, paths)
-      with Scratch = Store(space, opened.size()), Jobs = JobList() {
-        summary = writing.write(arrange(space, opened), add)
-        spool.close_files(space)
-      }
-    })
+  with Scratch = Store(alone, 0), Jobs = JobList() {
+    if to is some(path) and out_file.is_plain_file(path) {
+      file_changes.save_by_writer(path, (edit out) => {
+        summary = arrange_and_write(alone, paths, arranged => writing.save(arranged, edit out))
+      })
+    } else {
+      io.save_or_print(to, add => {
+        summary = arrange_and_write(alone, paths, arranged => writing.write(arranged, add))
+      })
+    }
   }
 
   summary else panic("a save that succeeds has run its closure")
 }
 
-// A link, a pipe or a device is left to `io.save_or_print`, and so is saying what's wrong with a
-// path.
-fn is_plain_file(path: Path) -> Bool {
-  found = io.stat_no_follow(path) catch _ { return false }
-  (found?.kind else :file) == :file
-}
-
-fn open(alone: Space, paths: Paths) -> (Space, Sources) {
+fn arrange_and_write<E>(
+  alone: Space,
+  paths: Paths,
+  write: fn(Arrangement) -> Summary fails E,
+) -> Summary {
   opened = paths.open(alone)
-  (alone.shared(cores.count(), opened.size(), is_merging: opened is :both(_)), opened)
-}
-
-fn arrange(space: Space, opened: Sources) -> Arrangement {
-  match opened {
+  space = alone.shared(cores.count(), opened.size(), is_merging: opened is :both(_))
+  Scratch.restart(space, opened.size())
+  summary = write(match opened {
     :alone(source) => reading_order.arrange(space, source)
     :both(pair) => reading_order.arrange_both(space, pair)
-  }
+  })
+
+  spool.close_files(space)
+  summary
 }
 
 fn report(exit_code: u8, message: Str) -> u8 {
@@ -154,35 +146,6 @@ fn report_flagged(summary: Summary) -> u8 {
   exit_code
 }
 
-const standard_streams: List<Text> = [
-  "/dev/stdout", "/dev/fd/1", "/proc/self/fd/1", "/dev/stderr", "/dev/fd/2", "/proc/self/fd/2",
-]
-
-// Whether it's one of those, or a link straight to one.
-fn is_standard_stream(path: Path) -> Bool {
-  if standard_streams.has(path.display()) { return true }
-  target = file_details.link_target(path) catch _ { return false }
-  standard_streams.has(target.utf8_lossy())
-}
-
-// A standard stream isn't replaced, even if it's been sent to a file that has something in it.
-fn is_occupied(out: Path) -> Bool {
-  found = io.stat(out) else return false
-  found.kind == :file and found.size > 0 and not is_standard_stream(out)
-}
-
-// Why the output can't go here, if it can't. With `--issued`, any file may be a later output, and
-// so the only record of some pages.
-fn objection_to(out: Path, paths: Paths) -> Text? {
-  replaced = paths.form_of(out)
-  if paths.issued is not none and is_occupied(out) {
-    title = replaced?.title else "a file that isn't empty"
-    return "--out would replace {title}, so choose a new name"
-  }
-
-  replaced.map(form => "--out would replace {form.title}")
-}
-
 fn main() -> u8 {
   options = cli.read<Options>(program) catch e { return cli.report(e) }
   if times_given("--issued") > 1 {
@@ -193,7 +156,7 @@ fn main() -> u8 {
     else return cli.report(cli.invalid(program, "--memory takes a size of 1M or more, such as 64M"))
   (paths, output) = (options.paths(), options.out?.path())
   if output is some(to) {
-    objection = objection_to(to, paths) catch e { return report(input_is_refused, "{e}") }
+    objection = out_file.objection_to(to, paths) catch e { return report(input_is_refused, "{e}") }
     if objection is some(message) {
       return cli.report(cli.invalid(program, system.unquoted_line(message)))
     }

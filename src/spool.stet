@@ -25,7 +25,7 @@ data Extent { file: FileId, start: Size, size: Size }
 
 pub type Store { folder: Path, extent_bytes: Size, lanes: List<Lane> }
 
-pub locked port Scratch = Store { allocate, release, take_file }
+pub locked port Scratch = Store { restart, allocate, release, take_file }
 
 pub fn Store.new(space: Space, input_bytes: Size) -> Store {
   Store {
@@ -34,6 +34,9 @@ pub fn Store.new(space: Space, input_bytes: Size) -> Store {
     lanes: List.filled_by(space.workers, _ => Lane {}),
   }
 }
+
+// For when the input's size is known, which has to be before any spool is written.
+fn Store.restart(edit self, space: Space, input_bytes: Size) { self = Store(space, input_bytes) }
 
 fn Store.allocate(edit self, worker: Size) -> Extent fails io.Error {
   edit lane = @lanes[worker]
